@@ -1,0 +1,1 @@
+// Reads and writes the header cards and binary tables of FITS files.
