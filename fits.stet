@@ -1,1 +1,7 @@
 // Reads and writes the header cards and binary tables of FITS files.
+
+must only panic explicitly
+
+import ./src/card
+
+pub type Card = card.Card

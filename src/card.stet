@@ -1,0 +1,187 @@
+// Header cards, and how they're read (FITS 4.0, section 4).
+//
+// A card is 80 characters long: a keyword in the first eight, then `= ` if it has a value, then the
+// value, and then perhaps a slash and a comment. A string that ends in `&` goes on in the next
+// card, if that one's keyword is CONTINUE.
+
+pub const card_size = 80
+pub const keyword_size = 8
+
+pub type Value =
+  // The card has an equals sign, and nothing after it.
+  | undefined
+  | logical(Bool)
+  | integer(Int)
+  | real(F64)
+  // A string of any length.
+  | text(Text)
+  // A number that's kept as it's written, because it's complex or beyond the range of the others.
+  | numeral(Text)
+  // The rest of a card that has no equals sign, such as COMMENT or HISTORY.
+  | commentary(Text)
+  // All 80 bytes of a card that breaks the format's rules. It can't be written.
+  | malformed(List<u8>)
+
+// A keyword and its value. A long string takes several cards in a file, and one Card here.
+pub data Card { keyword: Text, value: Value, comment: Text = "" }
+
+const digits = ascii_set("0123456789")
+const keyword_characters = ascii_set("ABCDEFGHIJKLMNOPQRSTUVWXYZ0123456789_-")
+
+pub fn is_printable(bytes: [u8]) -> Bool { bytes.all(byte => ' ' <= byte <= '~') }
+
+pub fn is_keyword(word: [u8]) -> Bool {
+  word.size <= keyword_size and word.all(byte => keyword_characters.has(byte))
+}
+
+// Whether cards with this keyword are free text, even if they seem to have an equals sign.
+pub fn is_always_commentary(keyword: Str) -> Bool {
+  keyword is "" | "COMMENT" | "HISTORY" | "CONTINUE"
+}
+
+// Reads a series of whole cards, and joins each continued string.
+pub fn read_cards(bytes: [u8]) -> List<Card> {
+  var cards = List<Card>(), may_continue = false
+  for index in 0..bytes.size / card_size {
+    line = bytes[index * card_size..(index + 1) * card_size]
+    if may_continue and continuation(line) is some((more, comment)) {
+      edit last = cards.last() else panic("a string was read before its continuation")
+      last.join(more, comment)
+      may_continue = more.ends_with("&")
+    } else {
+      card = read_card(line)
+      may_continue = card.value is :text(text) and text.ends_with("&")
+      cards.push(card)
+    }
+  }
+
+  // A space before an `&` is padding too, if nothing came after it.
+  for edit card in cards {
+    if edit card.value is :text(text) { text = copy text.trim_end() }
+  }
+
+  cards
+}
+
+// Puts the next piece of a string in place of its final `&`.
+fn Card.join(edit self, more: Str, comment: Str) {
+  if edit @value is :text(text) {
+    _ = text.pop()
+    text.add(more)
+  }
+
+  if not @comment.is_empty() and not comment.is_empty() { @comment.add(" ") }
+  @comment.add(comment)
+}
+
+// Returns the string and the comment of a CONTINUE card.
+fn continuation(line: [u8]) -> (Text, Text)? {
+  (value, comment) = try read_field(try line.strip_prefix("CONTINUE"))
+  :text(text) = value else return none
+  (text, comment)
+}
+
+// One bad card is common in real files, so it's kept for the caller and doesn't spoil the header.
+fn read_card(line: [u8]) -> Card {
+  require line.size == card_size
+
+  if read_well_formed_card(line) is some(card) { return card }
+
+  // The keyword is tidied, so that a lookup of TZERO1 notices a card that says `tzero1=5`.
+  (name, _) = line[..keyword_size].cut('=')
+  Card { keyword: readable(name.upper_ascii()), value: :malformed(copy line) }
+}
+
+fn read_well_formed_card(line: [u8]) -> Card? {
+  require line.size == card_size
+
+  keyword = try line[..keyword_size].trim_end().utf8()
+  rest = line[keyword_size..]
+  if not is_keyword(keyword) { return none }
+
+  if not is_always_commentary(keyword) and rest.strip_prefix("= ") is some(field) {
+    (value, comment) = try read_field(field)
+    return Card { keyword, value, comment }
+  }
+
+  if not is_printable(rest) { return none }
+  Card { keyword, value: :commentary(try rest.trim_end().utf8()) }
+}
+
+// Reads a value and the comment after it.
+fn read_field(field: [u8]) -> (Value, Text)? {
+  if field.trim_start().strip_prefix("'") is some(quoted) {
+    (text, rest) = try read_string(quoted)
+    (gap, comment) = rest.cut('/')
+    if not gap.trim().is_empty() { return none }
+    return (:text(text), readable(comment else ""))
+  }
+
+  (token, comment) = field.cut('/')
+  (try read_token(try token.trim().utf8()), readable(comment else ""))
+}
+
+// Reads from just after a string's opening quote. Also returns what follows its closing one.
+fn read_string(quoted: [u8]) -> (Text, [u8])? {
+  var text = List<u8>(), at: Size = 0
+  while at < quoted.size {
+    if quoted[at] == '\'' {
+      at += 1
+      if quoted.get(at) != some('\'') {
+        if not is_printable(text) { return none }
+        return (try text.trim_end().utf8(), quoted[at..])
+      }
+    }
+
+    text.push(quoted[at])
+    at += 1
+  }
+
+  none
+}
+
+// Reads any value that isn't a string.
+pub fn read_token(token: Str) -> Value? {
+  if token == "" { return :undefined }
+  if token is "T" | "F" { return :logical(token == "T") }
+  if token.to_int() is some(number) { return :integer(number) }
+  if is_digits(without_sign(token)) or is_complex(token) { return :numeral(token) }
+  if not is_real(token) { return none }
+
+  real = token.bytes.upper_ascii().replace("D", "E").to_float() else return :numeral(token)
+  (mantissa, _) = token.bytes.cut_in(exponent_letters)
+  is_too_small = real == 0.0 and mantissa.any(byte => byte is '1'..='9')
+  if is_too_small { :numeral(token) } else { :real(real) }
+}
+
+// The standard allows only the capitals, but C's printf writes the others.
+const exponent_letters = ascii_set("EDed")
+
+fn is_real(token: [u8]) -> Bool {
+  (mantissa, exponent) = without_sign(token).cut_in(exponent_letters)
+  if exponent is some(power) and not is_digits(without_sign(power)) { return false }
+  is_digits(mantissa.replace_first(".", ""))
+}
+
+fn is_complex(token: Str) -> Bool {
+  inside = token.strip_prefix("(")?.strip_suffix(")") else return false
+  (real, rest) = inside.cut(',')
+  imaginary = rest else return false
+  is_printable(token) and is_real(real.trim()) and is_real(imaginary.trim())
+}
+
+fn is_digits(token: [u8]) -> Bool { not token.is_empty() and token.all(byte => digits.has(byte)) }
+
+fn without_sign(token: [u8]) -> [u8] {
+  token.strip_prefix("+") else token.strip_prefix("-") else token
+}
+
+// Trims a comment, and puts a question mark for each byte that FITS doesn't allow.
+fn readable(bytes: [u8]) -> Text {
+  var text = ""
+  for byte in bytes.trim() {
+    text.push(if ' ' <= byte <= '~' { byte } else { '?' })
+  }
+
+  text
+}

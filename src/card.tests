@@ -1,0 +1,69 @@
+fn cards_of(lines: [Str]) -> List<Card> {
+  read_cards(lines.map(line => line.pad_end(card_size)).join(""))
+}
+
+fn value_of(field: Str) -> Value { cards_of(["KEY     = {field}"])[0].value }
+
+test "each kind of value" {
+  expect value_of("") == :undefined
+  expect value_of("                   T") == :logical(true)
+  expect value_of("F / no") == :logical(false)
+  expect value_of("+007") == :integer(7)
+  expect value_of("-9223372036854775808") == :integer(Int.min_value())
+  expect value_of("1.420405751D9") == :real(1420405751.0)
+  expect value_of("-.5") == :real(-0.5)
+  expect value_of("5.") == :real(5.0)
+  expect value_of("+2.e-1") == :real(0.2)
+  expect value_of("0.0E-999") == :real(0.0)
+  expect value_of("'O''HARA  '") == :text("O'HARA")
+  expect value_of("'  km/s'") == :text("  km/s")
+  expect value_of("''") == :text("")
+}
+
+test "a number that would change is kept as it's written" {
+  token = each("9223372036854775808", "-9223372036854775809", "1E999", "1D-999", "(1, -2.5E3)")
+  expect value_of(token) == :numeral(token)
+}
+
+test "a value that breaks the rules is kept as bytes" {
+  field = each("'open", "'a' b", "TRUE", "1 2", ".", "1E", "1.2.3", "NaN", "(1)", "--1", "'\t'")
+  expect value_of(field) is :malformed(bytes) and bytes.starts_with("KEY     = {field}")
+}
+
+test "a bad keyword can still be found" {
+  expect cards_of(["tzero1=5"]) is [Card { keyword: "TZERO1", value: :malformed(_), .. }]
+}
+
+test "comments" {
+  expect cards_of(["RESTFRQ =  1.5 / [Hz] a / b"])[0].comment == "[Hz] a / b"
+  expect cards_of(["BUNIT   = 'K/s'/rate"])[0].comment == "rate"
+  expect read_cards(concat(["A       = 1 / ", [u8(0xb0)], "C".pad_end(65)]))[0].comment == "?C"
+}
+
+test "commentary" {
+  expect cards_of(["COMMENT = 'not a value'", "", "HIERARCH DISH SIZE = 3"]) == [
+    Card { keyword: "COMMENT", value: :commentary("= 'not a value'") },
+    Card { keyword: "", value: :commentary("") },
+    Card { keyword: "HIERARCH", value: :commentary(" DISH SIZE = 3") },
+  ]
+}
+
+test "a continued string is joined, and so are its comments" {
+  lines = [
+    "WEATHER = 'Partly cloudy &'  / from the",
+    "CONTINUE  'in the evening&   '",
+    "CONTINUE  ', then clear. &'",
+    "CONTINUE  '' / log",
+  ]
+  text = "Partly cloudy in the evening, then clear."
+  expect cards_of(lines)
+    == [Card { keyword: "WEATHER", value: :text(text), comment: "from the log" }]
+}
+
+test "an ampersand stays unless a string continues it" {
+  expect cards_of(["A       = 'R&'", "B       = 'x'"])[0].value == :text("R&")
+  expect cards_of(["A       = 'R&'", "CONTINUE  5"]).map(card => card.value)
+    == [:text("R&"), :commentary("  5")]
+  expect cards_of(["A       = 'R&&'", "CONTINUE  ''", "CONTINUE  'x'"]).map(card => card.value)
+    == [:text("R&"), :commentary("  'x'")]
+}
