@@ -1,0 +1,128 @@
+// Writes header cards, so that each is read back with the value that it was given.
+
+import ./card { Card, card_size, keyword_size }
+import ./problem { Problem }
+
+// In the standard's fixed format, a value takes columns 11 to 30.
+const fixed_width = 20
+
+// How many characters fit between the quotes of one card.
+const string_room = 68
+
+// How much of a comment fits after `CONTINUE  '&' / `.
+const comment_room = 64
+
+const continued = "CONTINUE  "
+
+// FITS takes spaces at the end of a string for padding, so they wouldn't come back.
+pub fn is_storable_text(text: Str) -> Bool { card.is_printable(text) and not text.ends_with(" ") }
+
+// Returns the lines that a Card takes, without their padding. Only a string can take several.
+pub fn lines_of(entry: Card) -> List<Text> fails Problem {
+  keyword = entry.keyword
+  if not card.is_keyword(keyword) or keyword == "END" { fail Problem(:bad_keyword, keyword) }
+  if not card.is_printable(entry.comment) { fail Problem(:bad_text, keyword) }
+  if card.is_always_commentary(keyword) and entry.value is not :commentary(_) {
+    fail Problem(:bad_value, keyword)
+  }
+
+  comment = entry.comment.trim()
+  token: Text = match entry.value {
+    :undefined => ""
+    :logical(is_true) => if is_true { "T" } else { "F" }
+    :integer(number) => "{number}"
+    :real(number) if number.is_finite() => real_token(number)
+    :numeral(numeral) if card.read_token(numeral) == entry.value => numeral
+    :text(text) => return string_lines(keyword, text, comment)
+    :commentary(text) if comment.is_empty() => return [commentary_line(keyword, text)]
+    :real(_) | :numeral(_) | :commentary(_) | :malformed(_) => fail Problem(:bad_value, keyword)
+  }
+
+  line = value_line(valued(keyword), token.pad_start(fixed_width), token, comment)
+  [line else fail Problem(:too_long, keyword)]
+}
+
+fn valued(keyword: Str) -> Text { "{keyword.pad_end(keyword_size)}= " }
+
+// Lines the value up if there's room, and otherwise leaves out every space that it can.
+fn value_line(start: Str, aligned: Str, token: Str, comment: Str) -> Text? {
+  roomy = if comment.is_empty() { "{start}{aligned}" } else { "{start}{aligned} / {comment}" }
+  if roomy.size <= card_size { return roomy }
+  tight = "{start}{token}/{comment}"
+  if tight.size <= card_size { tight } else { none }
+}
+
+// Uses the fewest digits that give the same number back. The point keeps it from being an integer.
+fn real_token(number: F64) -> Text {
+  shortest = if number.bits() == (-0.0).bits() { "-0" } else { "{number}" }
+  (mantissa, exponent) = shortest.cut('e')
+  point = if mantissa.has('.') { "" } else { ".0" }
+  if exponent is some(power) { "{mantissa}{point}E{power}" } else { "{mantissa}{point}" }
+}
+
+fn commentary_line(keyword: Str, text: Str) -> Text fails Problem {
+  if not card.is_printable(text) { fail Problem(:bad_text, keyword) }
+  if not card.is_always_commentary(keyword) and "{text} ".starts_with("= ") {
+    fail Problem(:bad_value, keyword)  // It would be read as a value.
+  }
+
+  line = "{keyword.pad_end(keyword_size)}{text.trim_end()}"
+  if line.size > card_size { fail Problem(:too_long, keyword) }
+  line
+}
+
+fn string_lines(keyword: Str, text: Str, comment: Str) -> List<Text> fails Problem {
+  if not is_storable_text(text) { fail Problem(:bad_text, keyword) }
+
+  var lines = List<Text>(), start = valued(keyword), piece = ""
+  for at, character in text.bytes {
+    written = if character == '\'' { "''" } else { "{Char(character)}" }
+
+    // The very last character may use the place of the `&`.
+    is_last = at == text.size - 1 and character != '&' and comment.is_empty()
+    if piece.size + written.size > (if is_last { string_room } else { string_room - 1 }) {
+      lines.push("{start}'{piece}&'")
+      start = continued
+      piece.clear()
+    }
+
+    piece.add(written)
+  }
+
+  // Old readers expect eight characters. An empty string isn't padded, since '' and ' ' differ.
+  padded = if piece.is_empty() or not lines.is_empty() { piece } else { piece.pad_end(8) }
+  aligned = "'{padded}'".pad_end(if comment.is_empty() { 0 } else { fixed_width })
+
+  // A string that really ends in `&` is continued too, so that no later card can be joined to it.
+  if not text.ends_with("&") and value_line(start, aligned, "'{piece}'", comment) is some(line) {
+    lines.push(line)
+    return lines
+  }
+
+  lines.push("{start}'{piece}&'")
+  lines + (closing_lines(comment) else fail Problem(:too_long, keyword))
+}
+
+// Returns the cards that end a continued string and carry its comment. The comment is only broken
+// at a lone space, since a reader puts one space between its parts.
+fn closing_lines(comment: Str) -> List<Text>? {
+  var lines = List<Text>(), rest = comment
+  while rest.size > comment_room {
+    at = try last_lone_space(rest.first_bytes(comment_room + 2))
+    lines.push("{continued}'&' / {rest.first_bytes(at)}")
+    rest = rest.last_bytes(rest.size - at - 1)
+  }
+
+  lines.push(if rest.is_empty() { "{continued}''" } else { "{continued}'' / {rest}" })
+  lines
+}
+
+fn last_lone_space(text: [u8]) -> Size? {
+  claim if result is some(at) { at < text.size }
+
+  for at in reverse 1..text.size - 1 {
+    if text[at] == ' ' and text[at - 1] != ' ' and text[at + 1] != ' ' { return at }
+  }
+
+  none
+}

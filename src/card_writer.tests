@@ -1,0 +1,112 @@
+import ./card { Value }
+
+fn written(value: Value, comment: Str = "") -> List<Text> {
+  lines_of(Card { keyword: "KEY", value, comment })
+}
+
+fn read_back(entries: [Card]) -> List<Card> {
+  var bytes = ""
+  for entry in entries {
+    for line in lines_of(entry) {
+      expect line.size <= 80
+      bytes.add(line.pad_end(80))
+    }
+  }
+
+  card.read_cards(bytes)
+}
+
+test "values are in the standard's fixed format" {
+  expect written(:logical(true)) == ["KEY     =                    T"]
+  expect written(:integer(-42), "gain") == ["KEY     =                  -42 / gain"]
+  expect written(:real(3.0)) == ["KEY     =                  3.0"]
+  expect written(:real(1e300)) == ["KEY     =             1.0E+300"]
+  expect written(:text("O'H"), "who") == ["KEY     = 'O''H    '           / who"]
+  expect written(:text("")) == ["KEY     = ''"]
+}
+
+test "a string is continued only when it has to be" {
+  expect written(:text("x".repeat(68))) == ["KEY     = '{"x".repeat(68)}'"]
+  expect written(:text("x".repeat(69))) == ["KEY     = '{"x".repeat(67)}&'", "CONTINUE  'xx'"]
+  expect written(:text("R&")) == ["KEY     = 'R&&'", "CONTINUE  ''"]
+}
+
+test "a doubled quote is never split between cards" {
+  start = "x".repeat(66)
+  expect written(:text("{start}'yz")) == ["KEY     = '{start}&'", "CONTINUE  '''yz'"]
+}
+
+test "any integer comes back" (number: Int) {
+  entry = Card { keyword: "N", value: :integer(number) }
+  expect read_back([entry]) == [entry]
+}
+
+fn expect_same_bits(number: F64) {
+  back = read_back([Card { keyword: "X", value: :real(number) }])
+  expect back[0].value is :real(same) and same.bits() == number.bits()
+}
+
+test "any finite real comes back with the same bits" (bits: u64) {
+  number = F64.from_bits(bits)
+  if number.is_finite() {
+    expect_same_bits(number)
+  } else {
+    expect written(:real(number)) fails Problem { reason: :bad_value, .. }
+  }
+}
+
+test "reals at the edges come back" {
+  expect_same_bits(each(-0.0, 0.1, 5e-324, 1e21, 1.2345678901234568e20, F64.max_value()))
+}
+
+test "awkward characters come back from every place in a card" {
+  text = "{"x".repeat(each(0..140))}{each("'", "''", "&", "&&", " &", " / y", "&'", "   y")}"
+  entry = Card { keyword: "KEY", value: :text(text), comment: each("", "it's / fine") }
+  orphan = Card { keyword: "CONTINUE", value: :commentary("  'not mine'") }
+  expect read_back([entry, orphan]) == [entry, orphan]
+}
+
+test "any string comes back, with any comment" (picks: List<u8>, words: List<u8>) {
+  text = picks.map(pick => ["'", "&", " ", "/", "abcdefghijklm"][pick % 5]).join("")
+  comment = words.map(word => ["a", "b  c", "receiver's", "&"][word % 4]).join(" ")
+  entry = Card { keyword: "KEY", value: :text(text.trim_end()), comment }
+  expect read_back([entry]) == [entry]
+}
+
+test "other kinds of card come back" {
+  entries = [
+    Card { keyword: "A", value: :undefined, comment: "unknown" },
+    Card { keyword: "B", value: :numeral("18446744073709551616") },
+    Card { keyword: "C", value: :numeral("(1.5, -2)") },
+    Card { keyword: "D", value: :integer(1), comment: "c".repeat(68) },
+    Card { keyword: "HISTORY", value: :commentary("= {"h".repeat(70)}") },
+    Card { keyword: "", value: :commentary("") },
+  ]
+  expect read_back(entries) == entries
+}
+
+test "what wouldn't come back is refused" {
+  expect written(:text(each("end ", "café", "a\nb"))) fails Problem { reason: :bad_text, .. }
+  expect written(:integer(1), "\n") fails Problem { reason: :bad_text, .. }
+  expect written(:commentary("\n")) fails Problem { reason: :bad_text, .. }
+  expect written(:integer(1), "c".repeat(69)) fails Problem { reason: :too_long, .. }
+  expect written(:text("a"), "c".repeat(70)) fails Problem { reason: :too_long, .. }
+  expect written(:commentary("h".repeat(73))) fails Problem { reason: :too_long, .. }
+  expect written(:commentary("h"), "c") fails Problem { reason: :bad_value, .. }
+}
+
+test "a value that would be read as another is refused" {
+  value: Value = each(:numeral("5"), :numeral("x"), :commentary("= 1"), :commentary("="))
+  expect written(value) fails Problem { reason: :bad_value, place: "KEY" }
+  expect written(:malformed([])) fails Problem { reason: :bad_value, .. }
+  expect written(:real(F64.nan())) fails Problem { reason: :bad_value, .. }
+  expect lines_of(Card { keyword: "COMMENT", value: :integer(1) }) fails Problem {
+    reason: :bad_value,
+    ..,
+  }
+}
+
+test "a bad keyword is refused" {
+  entry = Card { keyword: each("lower", "NINECHARS", "A B", "END"), value: :integer(1) }
+  expect lines_of(entry) fails Problem { reason: :bad_keyword, .. }
+}

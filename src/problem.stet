@@ -1,0 +1,20 @@
+// Why a file couldn't be read, or a table couldn't be written.
+
+pub table Reason | explanation: Str {
+  bad_keyword    | "a keyword has up to 8 capitals, digits, hyphens or underscores"
+  bad_value      | "the value isn't one that FITS allows here"
+  bad_text       | "text has to be printable ASCII, and can't end in a space"
+  too_long       | "it doesn't fit in a card"
+}
+
+// The place is a keyword, a column or a part of the file, in words for a person.
+pub data Problem { reason: Reason, place: Text }
+
+pub fn Problem.new(reason: Reason, place: Str) -> Problem { Problem { reason, place } }
+
+// Returns a line that says what went wrong, and where.
+export fn Problem.message(self) -> Text { "{@place}: {@reason.explanation}" }
+
+Problem is Shown {
+  fn text(self) -> Text { @message() }
+}
