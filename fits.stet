@@ -2,6 +2,4 @@
 
 must only panic explicitly
 
-import ./src/card
-
-pub type Card = card.Card
+import ./src/part

@@ -1,10 +1,15 @@
 // Why a file couldn't be read, or a table couldn't be written.
 
-pub table Reason | explanation: Str {
-  bad_keyword    | "a keyword has up to 8 capitals, digits, hyphens or underscores"
-  bad_value      | "the value isn't one that FITS allows here"
-  bad_text       | "text has to be printable ASCII, and can't end in a space"
-  too_long       | "it doesn't fit in a card"
+pub table Reason      | explanation: Str {
+  not_fits            | "no FITS header starts here"
+  truncated           | "the file ends before this part's last block does"
+  missing_keyword     | "the header needs this keyword"
+  conflicting_keyword | "the header gives this keyword two different values"
+  reserved_keyword    | "the library writes this keyword itself, or it doesn't belong in this header"
+  bad_keyword         | "a keyword has up to 8 capitals, digits, hyphens or underscores"
+  bad_value           | "the value isn't one that FITS allows here"
+  bad_text            | "text has to be printable ASCII, and can't end in a space"
+  too_long            | "it doesn't fit in a card"
 }
 
 // The place is a keyword, a column or a part of the file, in words for a person.

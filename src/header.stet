@@ -1,0 +1,89 @@
+// A header is a series of cards, then an END card, and then spaces to the end of the block.
+
+import ./block
+import ./card { Card, Value, card_size }
+import ./card_writer
+import ./problem { Problem }
+
+pub fn write(cards: [Card]) -> List<u8> fails Problem {
+  claim if succeeds { result.size > 0 and result.size % 2880 == 0 }
+
+  var bytes = List<u8>()
+  for entry in cards {
+    for line in card_writer.lines_of(entry) { bytes.extend(line.pad_end(card_size)) }
+  }
+
+  bytes.extend("END")
+  block.pad(edit bytes, ' ')
+  bytes
+}
+
+// Returns the cards of the header that the bytes start with, and its size with its padding. Returns
+// none if the bytes end first.
+pub fn read(bytes: [u8]) -> (List<Card>, Size)? {
+  claim if result is some((_, size)) { 0 < size <= bytes.size and size % 2880 == 0 }
+
+  for index in 0..bytes.size / card_size {
+    at = index * card_size
+    if bytes[at..].starts_with("END     ") {
+      size = block.padded_size(at + card_size)
+      if size > bytes.size { return none }
+      return (card.read_cards(bytes[..at]), size)
+    }
+  }
+
+  none
+}
+
+// A header's values, by keyword. A keyword with two different values has none.
+pub type Keywords { values: Map<Text, Value?> }
+
+pub fn Keywords.new(cards: [Card]) -> Keywords {
+  var values = Map<Text, Value?>()
+  for entry in cards {
+    edit known = values.get_or_insert(entry.keyword, some(entry.value))
+    if known != some(entry.value) { known = none }
+  }
+
+  Keywords { values }
+}
+
+// Returns the keyword's value, which is undefined if the header doesn't have it.
+pub fn Keywords.value(self, keyword: Str) -> Value fails Problem {
+  known = @values.get(keyword) else return :undefined
+  known else fail Problem(:conflicting_keyword, keyword)
+}
+
+pub fn Keywords.integer(self, keyword: Str) -> Int? fails Problem {
+  match @value(keyword) {
+    :undefined => none
+    :integer(number) => number
+    else => fail Problem(:bad_value, keyword)
+  }
+}
+
+// Returns a count that the header must have.
+pub fn Keywords.count(self, keyword: Str) -> Size fails Problem {
+  number = @integer(keyword) else fail Problem(:missing_keyword, keyword)
+  Size.of(number) else fail Problem(:bad_value, keyword)
+}
+
+pub fn Keywords.text(self, keyword: Str) -> Text? fails Problem {
+  match @value(keyword) {
+    :undefined => none
+    :text(text) => text
+    else => fail Problem(:bad_value, keyword)
+  }
+}
+
+// Whether the keyword says how a part is stored. One that a caller gave could contradict the
+// library's own, and a checksum would be stale.
+pub fn is_structural(keyword: Str) -> Bool {
+  keyword is "SIMPLE" | "XTENSION" | "BITPIX" | "NAXIS" | "PCOUNT" | "GCOUNT" | "GROUPS" | "EXTEND"
+    or keyword is "TFIELDS" | "THEAP" | "CHECKSUM" | "DATASUM"
+    or ["NAXIS", "TFORM", "TTYPE", "TUNIT", "TNULL", "TZERO", "TSCAL"].any(stem => {
+      keyword.strip_prefix(stem)?.to_u64() is not none
+    })
+}
+
+pub fn integer_card(keyword: Str, number: Int) -> Card { Card { keyword, value: :integer(number) } }

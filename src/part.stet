@@ -1,0 +1,106 @@
+// A file is a series of parts, which the standard calls HDUs. Each has a header and then its data.
+// The first is the primary part, and tables come after it.
+
+import ./block
+import ./card { Card }
+import ./header { Keywords, integer_card }
+import ./problem { Problem }
+
+pub type PartKind = primary | binary_table | other_extension
+
+pub data Part {
+  kind: PartKind,
+  // Every card of the header, apart from END.
+  cards: List<Card>,
+  // Where the data starts in the file, and its size without padding.
+  data_start: Size,
+  data_size: Size,
+  // Where the next part starts. That's the file's size, if this part is the last.
+  end: Size,
+}
+
+// Returns the start of a file: a primary header with these cards, and no image.
+export fn write_primary(cards: [Card]) -> List<u8> fails Problem {
+  claim if succeeds { result.size > 0 and result.size % 2880 == 0 }
+
+  if cards.first_where(entry => header.is_structural(entry.keyword)) is some(entry) {
+    fail Problem(:reserved_keyword, entry.keyword)
+  }
+
+  required: List<Card> = [
+    Card { keyword: "SIMPLE", value: :logical(true) },
+    integer_card("BITPIX", 8),
+    integer_card("NAXIS", 0),
+    Card { keyword: "EXTEND", value: :logical(true) },
+  ]
+  header.write(required + cards)
+}
+
+// Reads the header of the part that starts at this byte of the file. The first starts at 0, and
+// each of the others at the `end` of the one before.
+export fn read_part(file: [u8], start: Int) -> Part fails Problem {
+  // A walk through a file always moves on, by whole blocks, and stays inside the file.
+  claim if succeeds { 0 <= start < result.data_start }
+  claim if succeeds {
+    result.data_start + result.data_size <= result.end <= file.size
+  }
+
+  claim if succeeds { result.data_start % 2880 == 0 and result.end % 2880 == 0 }
+
+  place = "byte {start}"
+  if not (0 <= start <= file.size) or start % block.block_size != 0 {
+    fail Problem(:not_fits, place)
+  }
+
+  // Only as much as is there is compared, so that a file that's cut short is reported as that.
+  signature = if start == 0 { "SIMPLE  = " } else { "XTENSION= " }
+  if not signature.starts_with(file[start..].first_items(signature.size)) {
+    fail Problem(:not_fits, place)
+  }
+
+  (cards, header_size) = header.read(file[start..]) else fail Problem(:truncated, place)
+  keywords = Keywords(cards)
+  kind = kind_of(keywords, start)
+  data_start = start + header_size
+  data_size = declared_size(keywords, kind) else fail Problem(:truncated, place)
+  end = data_start + block.padded_size(data_size)
+  if end > file.size { fail Problem(:truncated, place) }
+  Part { kind, cards, data_start, data_size, end }
+}
+
+fn kind_of(keywords: Keywords, start: Int) -> PartKind fails Problem {
+  if start == 0 {
+    if keywords.value("SIMPLE") != :logical(true) { fail Problem(:not_fits, "SIMPLE") }
+    return :primary
+  }
+
+  // A3DTABLE is the name that AIPS gave to binary tables before they were standard.
+  name = keywords.text("XTENSION") else fail Problem(:missing_keyword, "XTENSION")
+  if name is "BINTABLE" | "A3DTABLE" { :binary_table } else { :other_extension }
+}
+
+// Returns the size of a part's data (FITS 4.0, equations 1, 2 and 4), or none if no file is so
+// large.
+fn declared_size(keywords: Keywords, kind: PartKind) -> Size? fails Problem {
+  bits = keywords.integer("BITPIX") else fail Problem(:missing_keyword, "BITPIX")
+  if bits is not 8 | 16 | 32 | 64 | -32 | -64 { fail Problem(:bad_value, "BITPIX") }
+
+  var axes = List<Size>()
+  for axis in 1..=keywords.count("NAXIS") { axes.push(keywords.count("NAXIS{axis}")) }
+  if axes.is_empty() { return 0 }
+
+  // Interferometers write "random groups", whose first axis is a placeholder.
+  has_groups = kind == :primary and axes[0] == 0 and keywords.value("GROUPS") == :logical(true)
+  items = try product(if has_groups { axes[1..] } else { axes[..] })
+  if kind == :primary and not has_groups { return product([bits.abs() / 8, items]) }
+
+  group = try Size.of(keywords.count("PCOUNT") + items)
+  product([bits.abs() / 8, keywords.count("GCOUNT"), group])
+}
+
+fn product(factors: [Size]) -> Size? {
+  if factors.has(0) { return 0 }
+  var total: Size = 1
+  for factor in factors { total = try Size.of(try total.checked_mul(factor)) }
+  total
+}
