@@ -3,3 +3,4 @@
 must only panic explicitly
 
 import ./src/part
+import ./src/table_writer

@@ -86,4 +86,10 @@ pub fn is_structural(keyword: Str) -> Bool {
     })
 }
 
+pub fn refuse_structural(cards: [Card]) fails Problem {
+  if cards.first_where(entry => is_structural(entry.keyword)) is some(entry) {
+    fail Problem(:reserved_keyword, entry.keyword)
+  }
+}
+
 pub fn integer_card(keyword: Str, number: Int) -> Card { Card { keyword, value: :integer(number) } }

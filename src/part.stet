@@ -23,10 +23,7 @@ pub data Part {
 export fn write_primary(cards: [Card]) -> List<u8> fails Problem {
   claim if succeeds { result.size > 0 and result.size % 2880 == 0 }
 
-  if cards.first_where(entry => header.is_structural(entry.keyword)) is some(entry) {
-    fail Problem(:reserved_keyword, entry.keyword)
-  }
-
+  header.refuse_structural(cards)
   required: List<Card> = [
     Card { keyword: "SIMPLE", value: :logical(true) },
     integer_card("BITPIX", 8),

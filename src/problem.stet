@@ -10,6 +10,9 @@ pub table Reason      | explanation: Str {
   bad_value           | "the value isn't one that FITS allows here"
   bad_text            | "text has to be printable ASCII, and can't end in a space"
   too_long            | "it doesn't fit in a card"
+  wrong_count         | "the number of values or flags doesn't match the rows and the shape"
+  too_many_columns    | "a table has at most 999 columns"
+  too_large           | "no file could hold that much"
 }
 
 // The place is a keyword, a column or a part of the file, in words for a person.

@@ -1,0 +1,51 @@
+// A table, as a caller gives it to the library and gets it back.
+
+import ./card { Card }
+
+// All of a column's values, row after row. The library chooses how wide they are in the file.
+pub type Values =
+  | integers(List<Int>)
+  // A column is only read as this if one of its values is too large for `integers`.
+  | unsigned(List<u64>)
+  // A NaN is a missing value, whatever its flag says.
+  | reals(List<F64>)
+  | logicals(List<Bool>)
+
+// How a column's values are divided among the rows.
+pub type Shape =
+  // Each row has this many.
+  | fixed(Size)
+
+pub data Column {
+  name: Text,
+  unit: Text = "",
+  // The comment on the card that names the column.
+  comment: Text = "",
+  shape: Shape = :fixed(1),
+  values: Values,
+  // A flag for each value. To write a column that has no gaps, it can be left empty.
+  missing: List<Bool> = [],
+}
+
+pub data Table {
+  // The header's cards, apart from those that say how the table is stored.
+  cards: List<Card> = [],
+  rows: Size,
+  columns: List<Column>,
+}
+
+pub fn Values.size(self) -> Size {
+  match self {
+    :integers(values) => values.size
+    :unsigned(values) => values.size
+    :reals(values) => values.size
+    :logicals(values) => values.size
+  }
+}
+
+// Returns how many values that many rows hold, or none if the shape can't be theirs.
+pub fn Shape.total(self, rows: Size) -> Size? {
+  match self {
+    :fixed(count) => Size.of(try count.checked_mul(rows))
+  }
+}

@@ -1,0 +1,68 @@
+// Chooses a column's type from its values, and turns them into bytes.
+
+import ./card { Card }
+import ./column { Column, Shape }
+import ./form { Element }
+import ./header { integer_card }
+import ./integer_format { Readings }
+import ./integers
+import ./problem { Problem }
+import ./reals
+
+pub data Encoded {
+  element: Element,
+  // How many elements each row has.
+  shape: Shape,
+  // Each row's bytes, one row after another.
+  bytes: List<u8>,
+  // What a reader needs besides TFORM, such as TZERO.
+  cards: List<Card> = [],
+}
+
+// The number is the column's position, from 1, as its keywords give it.
+pub fn encode(source: Column, number: Int, rows: Size) -> Encoded fails Problem {
+  place = "column {number}"
+  size = source.values.size()
+  if source.shape.total(rows) != some(size) { fail Problem(:wrong_count, place) }
+  missing = if source.missing.is_empty() { List.filled(size, false) } else { source.missing }
+  if missing.size != size { fail Problem(:wrong_count, place) }
+
+  shape = source.shape
+  match source.values {
+    :integers(numbers) =>
+      encode_integers(Readings { numbers: :signed(numbers), missing }, shape, number)
+    :unsigned(numbers) =>
+      encode_integers(Readings { numbers: :unsigned(numbers), missing }, shape, number)
+    :reals(numbers) => {
+      (precision, bytes) = reals.pack(numbers, missing)
+      Encoded { element: if precision == :single { :single } else { :double }, shape, bytes }
+    }
+    :logicals(flags) => {
+      bytes = List.filled_by(flags.size, i => logical_byte(flags[i], missing[i]))
+      Encoded { element: :logical, shape, bytes }
+    }
+  }
+}
+
+fn encode_integers(readings: Readings, shape: Shape, number: Int) -> Encoded {
+  packed = integers.pack(readings, may_offset: true) else never
+  var cards = List<Card>()
+  if packed.zero != 0 {
+    cards.push(
+      if Int.of(packed.zero) is some(zero) {
+        integer_card("TZERO{number}", zero)
+      } else {
+        Card { keyword: "TZERO{number}", value: :numeral("{packed.zero}") }
+      }
+    )
+  }
+
+  if packed.marker is some(marker) { cards.push(integer_card("TNULL{number}", marker)) }
+  Encoded { element: form.element_of(packed.width), shape, bytes: packed.bytes, cards }
+}
+
+table logical_byte(is_true: Bool, is_missing: Bool) -> u8 {
+  _     | true  => 0
+  true  | false => 'T'
+  false | false => 'F'
+}

@@ -1,0 +1,85 @@
+// Writes a binary table: its header, and then its rows (FITS 4.0, section 7.3).
+
+import ./block
+import ./card { Card }
+import ./card_writer
+import ./column { Column, Table }
+import ./encoder
+import ./form { Form }
+import ./header { integer_card }
+import ./problem { Problem }
+
+// A keyword such as TFORM999 has room for only three digits.
+const max_columns = 999
+
+// What a column puts in the rows: its cells, one row after another.
+data Field { form: Form, cells: List<u8> }
+
+// Returns a table as one whole part of a file, to go after the primary header or any later part.
+export fn write_table(source: Table) -> List<u8> fails Problem {
+  claim if succeeds { result.size > 0 and result.size % 2880 == 0 }
+
+  if source.columns.size > max_columns { fail Problem(:too_many_columns, "TFIELDS") }
+  header.refuse_structural(source.cards)
+
+  var fields = List<Field>(), column_cards = List<Card>()
+  for index, each in source.columns {
+    number = index + 1
+    encoded = encoder.encode(each, number, source.rows)
+    :fixed(repeat) = encoded.shape
+    field = Field { form: Form { repeat, element: encoded.element }, cells: encoded.bytes }
+    column_cards += describe(each, number, field.form) + encoded.cards
+    fields.push(field)
+  }
+
+  row_size = Size.of(fields.sum(field => i128(field.form.cell_size())))
+    else fail Problem(:too_large, "NAXIS1")
+  required: List<Card> = [
+    text_card("XTENSION", "BINTABLE"),
+    integer_card("BITPIX", 8),
+    integer_card("NAXIS", 2),
+    integer_card("NAXIS1", row_size),
+    integer_card("NAXIS2", source.rows),
+    integer_card("PCOUNT", 0),
+    integer_card("GCOUNT", 1),
+    integer_card("TFIELDS", fields.size),
+  ]
+
+  var bytes = header.write(required + column_cards + source.cards)
+  add_rows(edit bytes, fields, source.rows)
+  block.pad(edit bytes, 0)
+  bytes
+}
+
+fn describe(source: Column, number: Int, layout: Form) -> List<Card> fails Problem {
+  var cards = List<Card>()
+  if not source.name.is_empty() or not source.comment.is_empty() {
+    cards.push(text_card("TTYPE{number}", source.name, source.comment))
+  }
+
+  cards.push(text_card("TFORM{number}", layout.code()))
+  if not source.unit.is_empty() { cards.push(text_card("TUNIT{number}", source.unit)) }
+
+  // The standard doesn't let these keywords be continued, so other programs would cut them short.
+  for entry in cards {
+    if card_writer.lines_of(entry).size > 1 { fail Problem(:too_long, entry.keyword) }
+  }
+
+  cards
+}
+
+fn text_card(keyword: Str, text: Str, comment: Str = "") -> Card {
+  Card { keyword, value: :text(text), comment }
+}
+
+fn add_rows(edit bytes: List<u8>, fields: [Field], rows: Size) {
+  // Rows that take no bytes can be too many to count through.
+  if fields.all(field => field.cells.is_empty()) { return }
+
+  for row in 0..rows {
+    for field in fields {
+      size = field.cells.size / rows
+      bytes.extend(field.cells[row * size..(row + 1) * size])
+    }
+  }
+}

@@ -1,0 +1,90 @@
+import ./column { Values }
+import ./samples { padded }
+
+fn table_of(values: Values, missing: List<Bool> = []) -> Table {
+  Table { rows: 2, columns: [Column { name: "A", values, missing }] }
+}
+
+test "a table, byte for byte" {
+  columns: List<Column> = [
+    Column { name: "POWER", unit: "count", values: :integers([40000, 9]), missing: [false, true] },
+    Column {
+      name: "AIM",
+      comment: "az, el",
+      shape: :fixed(2),
+      values: :reals([1.0, 2.0, 0.5, 0.0]),
+    },
+    Column { name: "", values: :logicals([true, true]), missing: [false, true] },
+  ]
+  lines = [
+    "XTENSION= 'BINTABLE'",
+    "BITPIX  =                    8",
+    "NAXIS   =                    2",
+    "NAXIS1  =                   11",
+    "NAXIS2  =                    2",
+    "PCOUNT  =                    0",
+    "GCOUNT  =                    1",
+    "TFIELDS =                    3",
+    "TTYPE1  = 'POWER   '",
+    "TFORM1  = '1I      '",
+    "TUNIT1  = 'count   '",
+    "TZERO1  =                32768",
+    "TNULL1  =                32767",
+    "TTYPE2  = 'AIM     '           / az, el",
+    "TFORM2  = '2E      '",
+    "TFORM3  = '1L      '",
+    "EXTNAME = 'SCAN    '",
+    "END",
+  ]
+  first: List<u8> = [0x1c, 0x40, 0x3f, 0x80, 0, 0, 0x40, 0, 0, 0, 'T']
+  second: List<u8> = [0x7f, 0xff, 0x3f, 0, 0, 0, 0, 0, 0, 0, 0]
+  expect write_table(Table { cards: [text_card("EXTNAME", "SCAN")], rows: 2, columns })
+    == padded(lines.map(line => line.pad_end(80)).join(""), ' ') + padded(first + second)
+}
+
+test "the offset of the widest unsigned type is written in full" {
+  expect write_table(table_of(:unsigned([0, u64.max_value()])))
+    .contains("TZERO1  =  9223372036854775808 ")
+}
+
+test "data that fills its blocks gets no more padding" {
+  (rows, size) = each((0, 2880), (1, 5760), (2880, 5760), (2881, 8640))
+  columns: List<Column> = [Column { name: "A", values: :integers(List.filled(rows, 1)) }]
+  expect write_table(Table { rows, columns }).size == size
+}
+
+test "the values and the flags have to match the rows" {
+  expect write_table(table_of(:integers([1]))) fails Problem {
+    reason: :wrong_count,
+    place: "column 1",
+  }
+
+  expect write_table(table_of(:integers([1, 2]), [true])) fails Problem { reason: :wrong_count, .. }
+}
+
+test "a caller's card can't contradict the table" {
+  source = Table { ..table_of(:integers([1, 2])), cards: [integer_card("TZERO1", 5)] }
+  expect write_table(source) fails Problem { reason: :reserved_keyword, place: "TZERO1" }
+}
+
+test "a column's name has to fit in one card" {
+  columns: List<Column> = [Column { name: "N".repeat(69), values: :integers([]) }]
+  expect write_table(Table { rows: 0, columns }) fails Problem {
+    reason: :too_long,
+    place: "TTYPE1",
+  }
+}
+
+test "the format's limits" {
+  empty = Column { name: "A", shape: :fixed(0), values: :integers([]) }
+  expect write_table(Table { rows: 1 << 56, columns: List.filled(999, empty) }).contains("TFORM999")
+  expect write_table(Table { rows: 0, columns: List.filled(1000, empty) }) fails Problem {
+    reason: :too_many_columns,
+    ..,
+  }
+
+  expect write_table(Table {
+    rows: 0,
+    columns: List.filled(2, Column { ..empty, shape: :fixed(1 << 56) }),
+  }) fails Problem { reason: :too_large, .. }
+}
