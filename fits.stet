@@ -4,3 +4,4 @@ must only panic explicitly
 
 import ./src/part
 import ./src/table_writer
+import ./src/table_reader

@@ -28,3 +28,20 @@ pub data Form { repeat: Size, element: Element }
 pub fn Form.cell_size(self) -> Int { @element.bytes_for(@repeat) }
 
 pub fn Form.code(self) -> Text { "{@repeat}{Char(@element.letter)}" }
+
+pub fn parse(code: Str) -> Form? {
+  text = code.trim().bytes
+  digits = text.span(ascii_set("0123456789")).size
+  repeat = if digits == 0 { 1 } else { try Size.of(try text[..digits].to_int()) }
+
+  // The standard lets other characters follow the letter, and gives them no meaning.
+  Form { repeat, element: try element_named(try text.get(digits)) }
+}
+
+fn element_named(letter: u8) -> Element? {
+  for element in Element.all {
+    if element.letter == letter { return element }
+  }
+
+  none
+}

@@ -36,17 +36,20 @@ pub fn read(bytes: [u8]) -> (List<Card>, Size)? {
 }
 
 // A header's values, by keyword. A keyword with two different values has none.
-pub type Keywords { values: Map<Text, Value?> }
+pub type Keywords { values: Map<Text, Value?>, comments: Map<Text, Text> }
 
 pub fn Keywords.new(cards: [Card]) -> Keywords {
-  var values = Map<Text, Value?>()
+  var values = Map<Text, Value?>(), comments = Map<Text, Text>()
   for entry in cards {
+    if not entry.comment.is_empty() { comments[entry.keyword] = entry.comment }
     edit known = values.get_or_insert(entry.keyword, some(entry.value))
     if known != some(entry.value) { known = none }
   }
 
-  Keywords { values }
+  Keywords { values, comments }
 }
+
+pub fn Keywords.comment(self, keyword: Str) -> Text { @comments.get(keyword) else "" }
 
 // Returns the keyword's value, which is undefined if the header doesn't have it.
 pub fn Keywords.value(self, keyword: Str) -> Value fails Problem {

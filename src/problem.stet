@@ -13,6 +13,9 @@ pub table Reason      | explanation: Str {
   wrong_count         | "the number of values or flags doesn't match the rows and the shape"
   too_many_columns    | "a table has at most 999 columns"
   too_large           | "no file could hold that much"
+  not_a_table         | "this part isn't a binary table"
+  out_of_range        | "a value doesn't fit exactly in the type that it's returned as"
+  over_limit          | "the table has more values than the caller allowed"
 }
 
 // The place is a keyword, a column or a part of the file, in words for a person.

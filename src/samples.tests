@@ -19,3 +19,18 @@ pub fn padded(bytes: [u8], fill: u8 = 0) -> List<u8> {
 }
 
 pub fn empty_primary() -> List<u8> { header_of(["SIMPLE=T", "BITPIX=8", "NAXIS=0"]) }
+
+// Returns a file whose table starts at byte 2880. The cards go after NAXIS2.
+pub fn table_file(row_size: Int, rows: Int, cards: [Str], area: [u8]) -> List<u8> {
+  sizes: List<Text> = ["NAXIS1={row_size}", "NAXIS2={rows}", "PCOUNT={area.size - row_size * rows}"]
+  start: List<Str> = [
+    "XTENSION='BINTABLE'",
+    "BITPIX=8",
+    "NAXIS=2",
+    sizes[0],
+    sizes[1],
+    sizes[2],
+    "GCOUNT=1",
+  ]
+  empty_primary() + header_of(start + cards) + padded(area)
+}

@@ -1,0 +1,44 @@
+// Writes whole files, and reads them back.
+
+import ./src/column { Column, Shape, Table, Values }
+
+fn round_trip(source: Table) -> Table {
+  file = part.write_primary([]) + table_writer.write_table(source)
+  expect file.size % 2880 == 0 and part.read_part(file, 2880).end == file.size
+  table_reader.read_table(file, 2880, Int.max_value())
+}
+
+// A row with a value for each kind of column. The small types lead to the narrow formats.
+data Row { tiny: i8?, short: u16?, long: i32?, wide: Int?, huge: u64, real: i32, flag: Bool? }
+
+fn integer_column(name: Str, readings: [Int?]) -> Column {
+  values: Values = :integers(readings.map(reading => reading else 0))
+  Column { name, values, missing: readings.map(reading => reading is none) }
+}
+
+test "any table comes back" (first: Row, others: List<Row>) {
+  // The first row makes sure that the unsigned column is read as that.
+  rows = [Row { ..first, huge: u64.max_value() }] + others
+  no_gaps = List.filled(rows.size, false)
+  columns: List<Column> = [
+    integer_column("TINY", rows.map(row => row.tiny.map(n => Int(n)))),
+    integer_column("SHORT", rows.map(row => row.short.map(n => Int(n)))),
+    integer_column("LONG", rows.map(row => row.long.map(n => Int(n)))),
+    integer_column("WIDE", rows.map(row => row.wide)),
+    Column { name: "HUGE", values: :unsigned(rows.map(row => row.huge)), missing: no_gaps },
+    Column { name: "REAL", values: :reals(rows.map(row => F64(row.real) / 4.0)), missing: no_gaps },
+    Column {
+      name: "FLAG",
+      values: :logicals(rows.map(row => row.flag else false)),
+      missing: rows.map(row => row.flag is none),
+    },
+  ]
+  source = Table { rows: rows.size, columns }
+  expect round_trip(source) == source
+}
+
+test "a table with no rows, or no columns, comes back" {
+  columns: List<Column> = [Column { name: "A", shape: :fixed(3), values: :integers([]) }]
+  source = each(Table { rows: 0, columns }, Table { rows: 5, columns: [] })
+  expect round_trip(source) == source
+}

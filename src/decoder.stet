@@ -1,0 +1,81 @@
+// Turns a column's bytes back into values, by what the header says of that column.
+
+import ./column { Column, Shape, Values }
+import ./form { Element }
+import ./header { Keywords }
+import ./integer_format { Width }
+import ./integers { Packed, Zero }
+import ./problem { Problem }
+import ./reals { Precision }
+
+// A column as it's stored, taken out of the rows.
+pub data Stored {
+  // The column's position, from 1, as its keywords give it.
+  number: Size,
+  element: Element,
+  // How many elements each row has.
+  shape: Shape,
+  // Each row's bytes, one row after another.
+  bytes: List<u8>,
+}
+
+fn Stored.place(self) -> Text { "column {@number}" }
+
+// Returns the column without its name, unit and comment.
+pub fn decode(take stored: Stored, keywords: Keywords) -> Column fails Problem {
+  shape = stored.shape
+  (values, missing) = match stored.element {
+    :logical => decode_logicals(stored)
+    :byte => decode_integers(stored, :bits_8, keywords)
+    :short => decode_integers(stored, :bits_16, keywords)
+    :long => decode_integers(stored, :bits_32, keywords)
+    :long_long => decode_integers(stored, :bits_64, keywords)
+    :single => decode_reals(stored, :single)
+    :double => decode_reals(stored, :double)
+  }
+
+  Column { name: "", shape, values, missing }
+}
+
+fn decode_logicals(stored: Stored) -> (Values, List<Bool>) fails Problem {
+  if not stored.bytes.all(byte => byte is 'T' | 'F' | 0) {
+    fail Problem(:bad_value, stored.place())
+  }
+
+  (:logicals(stored.bytes.map(byte => byte == 'T')), stored.bytes.map(byte => byte == 0))
+}
+
+fn decode_integers(take stored: Stored, width: Width, keywords: Keywords) -> (Values, List<Bool>)
+    fails Problem {
+  place = stored.place()
+  marker = keywords.integer("TNULL{stored.number}")
+  zero = whole_zero(keywords, stored.number) else fail Problem(:bad_value, "TZERO{stored.number}")
+  unpacked = integers.unpack(Packed { width, zero, marker, bytes: take stored.bytes })
+    else fail Problem(:out_of_range, place)
+
+  match take unpacked.numbers {
+    :signed(numbers) => (:integers(numbers), unpacked.missing)
+    :unsigned(numbers) => (:unsigned(numbers), unpacked.missing)
+  }
+}
+
+// Returns the column's TZERO, if it's known to be a whole number.
+fn whole_zero(keywords: Keywords, number: Size) -> Zero? fails Problem {
+  match keywords.value("TZERO{number}") {
+    :undefined => 0
+    :integer(zero) => zero
+    :numeral(digits) => Zero.of(i128.parse(digits) catch _ { return none })
+
+    // Many programs write an offset as 32768.0. From 2^53 on, a real may have been rounded as it
+    // was read, so only the standard's own offset is trusted there.
+    :real(zero) if zero == 9223372036854775808.0 => 9223372036854775808
+    :real(zero) if zero == zero.floor() and zero.abs() < 9007199254740992.0 => try zero.to_int()
+    else => none
+  }
+}
+
+fn decode_reals(stored: Stored, precision: Precision) -> (Values, List<Bool>) {
+  numbers = reals.unpack(stored.bytes, precision)
+  missing = numbers.map(number => number.is_nan())
+  (:reals(numbers), missing)
+}

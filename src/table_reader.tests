@@ -1,0 +1,117 @@
+import ./card { Card }
+import ./samples { empty_primary, table_file }
+
+fn read(file: [u8]) -> Table { read_table(file, 2880, 1000) }
+
+// Reads a table that has one row and one column.
+fn read_cell(code: Str, cards: [Str], cell: [u8]) -> Column {
+  form_card = "TFORM1='{code}'"
+  start: List<Str> = ["TFIELDS=1", form_card]
+  read(table_file(cell.size, 1, start + cards, cell)).columns[0]
+}
+
+fn sample() -> List<u8> {
+  cards = [
+    "TFIELDS=3",
+    "TFORM1='I'",
+    "TTYPE1='POWER' / raw",
+    "TUNIT1='count'",
+    "TZERO1=32768",
+    "TNULL1=-1",
+    "TFORM2='2L'",
+    "TFORM3='1E'",
+    "TELESCOP='Dish'",
+    "CHECKSUM='stale'",
+  ]
+  table_file(8, 2, cards, [0x80, 1, 'T', 0, 0x3f, 0x80, 0, 0, 0xff, 0xff, 'F', 'T', 0xc0, 0, 0, 0])
+}
+
+test "a table that was made by hand" {
+  expect read(sample()) == Table {
+    cards: [Card { keyword: "TELESCOP", value: :text("Dish") }],
+    rows: 2,
+    columns: [
+      Column {
+        name: "POWER",
+        unit: "count",
+        comment: "raw",
+        values: :integers([1, 0]),
+        missing: [false, true],
+      },
+      Column {
+        name: "",
+        shape: :fixed(2),
+        values: :logicals([true, false, false, true]),
+        missing: [false, true, false, false],
+      },
+      Column { name: "", values: :reals([1.0, -2.0]), missing: [false, false] },
+    ],
+  }
+}
+
+test "an offset is exact however it's written" {
+  expect read_cell(
+    "I",
+    [each("TZERO1=32768", "TZERO1=32768.", "TZERO1=3.2768D4")],
+    [0x7f, 0xff],
+  ).values == :integers([65535])
+
+  zero = each("TZERO1=9223372036854775808", "TZERO1=9.223372036854775808E18")
+  expect read_cell("K", [zero], [0x7f, 255, 255, 255, 255, 255, 255, 254]).values
+    == :unsigned([u64.max_value() - 1])
+}
+
+test "the marker is compared before the offset is added" {
+  expect read_cell("2B", ["TZERO1=-128", "TNULL1=0"], [0, 128]).missing == [true, false]
+}
+
+test "a value that no integer type holds is refused" {
+  expect read_cell("B", ["TZERO1=18446744073709551615"], [1]) fails Problem {
+    reason: :out_of_range,
+    ..,
+  }
+}
+
+test "a marker or an offset that can't be read isn't ignored" {
+  expect read_cell(
+    "B",
+    [each("TNULL1='x'", "tnull1=5", "TZERO1=1 2", "TZERO1=T")],
+    [1],
+  ) fails Problem { reason: :bad_value, .. }
+}
+
+test "a logical is T, F or zero" {
+  expect read_cell("L", [], [1]) fails Problem { reason: :bad_value, place: "column 1" }
+}
+
+test "the columns have to add up to a row" {
+  expect read_cell(each("B", "3B"), [], [1, 2]) fails Problem {
+    reason: :bad_value,
+    place: "NAXIS1",
+  }
+}
+
+test "a form has to be known" {
+  expect read_cell(each("", "1", "Z", "-1B", "99999999999999999999B"), [], [1]) fails Problem {
+    reason: :bad_value,
+    place: "TFORM1",
+  }
+
+  expect read(table_file(0, 0, ["TFIELDS=1"], [])) fails Problem {
+    reason: :missing_keyword,
+    place: "TFORM1",
+  }
+}
+
+test "only a table is read as one" {
+  expect read_table(empty_primary(), 0, 1000) fails Problem { reason: :not_a_table, .. }
+}
+
+test "the caller's limit counts the values of every column" {
+  expect read_table(sample(), 2880, 8).rows == 2
+  expect read_table(sample(), 2880, each(7, -1)) fails Problem { reason: :over_limit, .. }
+}
+
+test "rows that take no bytes take no time" {
+  expect read(table_file(0, 1 << 56, ["TFIELDS=1", "TFORM1='0J'"], [])).rows == 1 << 56
+}
