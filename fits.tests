@@ -42,3 +42,17 @@ test "a table with no rows, or no columns, comes back" {
   source = each(Table { rows: 0, columns }, Table { rows: 5, columns: [] })
   expect round_trip(source) == source
 }
+
+fn list_column(name: Str, lists: [List<Int?>]) -> Column {
+  Column { ..integer_column(name, lists.join([])), shape: :lists(lists.map(list => list.size)) }
+}
+
+test "any lists come back" (rows: List<(List<Int?>, List<u8?>)>) {
+  columns: List<Column> = [
+    list_column("WIDE", rows.map(row => row.0)),
+    integer_column("SIZE", rows.map(row => some(row.0.size))),
+    list_column("NARROW", rows.map(row => row.1.map(byte => byte.map(n => Int(n))))),
+  ]
+  source = Table { rows: rows.size, columns }
+  expect round_trip(source) == source
+}

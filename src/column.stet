@@ -15,6 +15,8 @@ pub type Values =
 pub type Shape =
   // Each row has this many.
   | fixed(Size)
+  // Each row has a list of its own length.
+  | lists(List<Size>)
 
 pub data Column {
   name: Text,
@@ -47,5 +49,11 @@ pub fn Values.size(self) -> Size {
 pub fn Shape.total(self, rows: Size) -> Size? {
   match self {
     :fixed(count) => Size.of(try count.checked_mul(rows))
+    :lists(lengths) => {
+      if lengths.size != rows { return none }
+      var total: Size = 0
+      for length in lengths { total = try Size.of(total + length) }
+      total
+    }
   }
 }

@@ -22,20 +22,48 @@ pub table element_of(width: Width) -> Element {
 // Returns how many bytes a run of these elements takes.
 pub fn Element.bytes_for(self, count: Size) -> Int { count * @size }
 
-pub data Form { repeat: Size, element: Element }
+// What a row holds in place of a list: two numbers of 32 bits, or of 64.
+pub table Descriptor | letter: u8 | size: Size {
+  narrow             | 'P'        | 8
+  wide               | 'Q'        | 16
+}
+
+pub data Form { element: Element, layout: Layout }
+
+pub type Layout = repeated(Size) | in_heap(Descriptor)
 
 // Returns how many bytes of each row the column takes.
-pub fn Form.cell_size(self) -> Int { @element.bytes_for(@repeat) }
+pub fn Form.cell_size(self) -> Int {
+  match @layout {
+    :repeated(count) => @element.bytes_for(count)
+    :in_heap(descriptor) => descriptor.size
+  }
+}
 
-pub fn Form.code(self) -> Text { "{@repeat}{Char(@element.letter)}" }
+// Returns the TFORM. Only a column of lists gives its longest.
+pub fn Form.code(self, longest: Size) -> Text {
+  match @layout {
+    :repeated(count) => "{count}{Char(@element.letter)}"
+    :in_heap(descriptor) => "1{Char(descriptor.letter)}{Char(@element.letter)}({longest})"
+  }
+}
 
+// The standard lets other characters follow the element's letter, and a reader needs none of them.
 pub fn parse(code: Str) -> Form? {
   text = code.trim().bytes
   digits = text.span(ascii_set("0123456789")).size
   repeat = if digits == 0 { 1 } else { try Size.of(try text[..digits].to_int()) }
+  letter = try text.get(digits)
+  if letter is not 'P' | 'Q' {
+    return Form { element: try element_named(letter), layout: :repeated(repeat) }
+  }
 
-  // The standard lets other characters follow the letter, and gives them no meaning.
-  Form { repeat, element: try element_named(try text.get(digits)) }
+  element = try element_named(try text.get(digits + 1))
+  match repeat {
+    0 => Form { element, layout: :repeated(0) }
+    1 => Form { element, layout: :in_heap(if letter == 'P' { :narrow } else { :wide }) }
+    else => none
+  }
 }
 
 fn element_named(letter: u8) -> Element? {

@@ -16,6 +16,7 @@ pub table Reason      | explanation: Str {
   not_a_table         | "this part isn't a binary table"
   out_of_range        | "a value doesn't fit exactly in the type that it's returned as"
   over_limit          | "the table has more values than the caller allowed"
+  outside_heap        | "the list doesn't lie inside the table's storage area"
 }
 
 // The place is a keyword, a column or a part of the file, in words for a person.

@@ -4,6 +4,7 @@ import ./column { Column, Table }
 import ./decoder { Stored }
 import ./form { Form }
 import ./header { Keywords }
+import ./heap
 import ./part
 import ./problem { Problem }
 
@@ -17,8 +18,8 @@ fn Allowance.spend(edit self, count: Size) fails Problem {
 
 // Reads the table that starts at this byte of the file.
 //
-// A small file can stand for a great many values, so it fails before it would make more than
-// `max_values` of them.
+// Lists may share their storage, so a small file can stand for a great many values. It fails before
+// it would make more than `max_values` of them.
 export fn read_table(file: [u8], start: Int, max_values: Int) -> Table fails Problem {
   found = part.read_part(file, start)
   if found.kind != :binary_table { fail Problem(:not_a_table, "byte {start}") }
@@ -31,20 +32,16 @@ export fn read_table(file: [u8], start: Int, max_values: Int) -> Table fails Pro
   forms = read_forms(keywords)
   rows = keywords.count("NAXIS2")
   row_size = keywords.count("NAXIS1")
-  if forms.sum(layout => i128(layout.cell_size())) != row_size {
-    fail Problem(:bad_value, "NAXIS1")
-  }
+  if forms.sum(each => i128(each.cell_size())) != row_size { fail Problem(:bad_value, "NAXIS1") }
 
-  area = file[found.data_start..found.data_start + found.data_size]
+  areas = split_areas(file[found.data_start..found.data_start + found.data_size], keywords)
   var allowance = Allowance { left: max_values }, columns = List<Column>(), offset: Size = 0
-  for index, layout in forms {
+  for index, each in forms {
     number = index + 1
-    end = Size.of(offset + layout.cell_size()) else fail Problem(:bad_value, "NAXIS1")
-    shape: column.Shape = :fixed(layout.repeat)
-    allowance.spend(shape.total(rows) else fail Problem(:too_large, "column {number}"))
-    cells = gather(area, rows, row_size, offset, end)
+    end = Size.of(offset + each.cell_size()) else panic("the columns add up to a row")
+    cells = gather(areas.rows, rows, row_size, offset, end)
     decoded =
-      decoder.decode(Stored { number, element: layout.element, shape, bytes: cells }, keywords)
+      decoder.decode(take_out(each, number, rows, cells, areas.heap, edit allowance), keywords)
     columns.push(Column {
       ..decoded,
       name: keywords.text("TTYPE{number}") else "",
@@ -71,6 +68,46 @@ fn read_forms(keywords: Keywords) -> List<Form> fails Problem {
   }
 
   forms
+}
+
+data Areas { rows: [u8], heap: [u8] }
+
+// The heap starts at THEAP, or else straight after the rows. It ends with the data, so the padding
+// is no part of it.
+fn split_areas(area: [u8], keywords: Keywords) -> Areas fails Problem {
+  rows_size = Size.of(area.size - keywords.count("PCOUNT")) else panic("the data includes PCOUNT")
+  heap_start = keywords.integer("THEAP") else rows_size
+  if not (rows_size <= heap_start <= area.size) { fail Problem(:bad_value, "THEAP") }
+  Areas { rows: area[..rows_size], heap: area[heap_start..] }
+}
+
+// Returns a column's elements. They're its cells, or else the lists that those describe.
+fn take_out(
+  of: Form,
+  number: Size,
+  rows: Size,
+  take cells: List<u8>,
+  heap_bytes: [u8],
+  edit allowance: Allowance,
+) -> Stored fails Problem {
+  element = of.element
+  match of.layout {
+    :repeated(count) => {
+      allowance.spend(Size.of(i128(count) * rows) else fail Problem(:too_large, "column {number}"))
+      Stored { number, element, shape: :fixed(count), bytes: cells }
+    }
+    :in_heap(descriptor) => {
+      spans = heap.read_spans(cells, descriptor, element, heap_bytes.size) catch outside {
+        fail Problem(:outside_heap, "column {number}, row {outside.row + 1}")
+      }
+
+      // Lists may share their bytes, so they're all counted before any is copied.
+      for span in spans { allowance.spend(span.count) }
+      var bytes = List<u8>()
+      for span in spans { bytes.extend(heap_bytes[span.start..span.end]) }
+      Stored { number, element, shape: :lists(spans.map(span => span.count)), bytes }
+    }
+  }
 }
 
 // Returns the bytes from `start` to `end` of each row.

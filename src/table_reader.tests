@@ -115,3 +115,58 @@ test "the caller's limit counts the values of every column" {
 test "rows that take no bytes take no time" {
   expect read(table_file(0, 1 << 56, ["TFIELDS=1", "TFORM1='0J'"], [])).rows == 1 << 56
 }
+
+// Returns a file with a column of lists. Each row is a count and an offset.
+fn lists_file(code: Str, rows: [(Int, Int)], after_rows: [u8], cards: [Str] = []) -> List<u8> {
+  is_wide = code.contains("Q")
+  var area = List<u8>()
+  for (count, offset) in rows {
+    for number in [count, offset] {
+      if is_wide { area.put_be64(u64.wrap(number)) } else { area.put_be32(u32.wrap(number)) }
+    }
+  }
+
+  form_card = "TFORM1='{code}'"
+  start: List<Str> = ["TFIELDS=1", form_card]
+  table_file(if is_wide { 16 } else { 8 }, rows.size, start + cards, area + after_rows)
+}
+
+test "lists may be out of order, shared, empty, or longer than their form says" {
+  file = lists_file(each("PB", "1PB(1)", "1QB(3)"), [(2, 2), (0, -1), (3, 0)], [1, 2, 3, 4])
+  lists = read(file).columns[0]
+  expect lists.shape == :lists([2, 0, 3]) and lists.values == :integers([3, 4, 1, 2, 3])
+}
+
+test "a list can't reach the padding, or the rows" {
+  bad = each((2, 1), (3, 0), (1, 4), (1, -2), (-1, 0))
+  expect read(lists_file(each("1PI", "1QI"), [(2, 0), bad], [0, 1, 0, 2])) fails Problem {
+    reason: :outside_heap,
+    place: "column 1, row 2",
+  }
+}
+
+test "THEAP moves the heap's start, and not its end" {
+  expect read(lists_file("PB", [(1, 0)], [9, 9, 5], ["THEAP=10"])).columns[0].values
+    == :integers([5])
+  expect read(lists_file("PB", [(2, 0)], [9, 9, 5], ["THEAP=10"])) fails Problem {
+    reason: :outside_heap,
+    ..,
+  }
+
+  expect read(lists_file("PB", [(0, 0)], [9, 9, 5], [each("THEAP=7", "THEAP=12")])) fails Problem {
+    reason: :bad_value,
+    place: "THEAP",
+  }
+}
+
+test "a row has at most one list in a column" {
+  expect read_cell("0PJ", [], []).shape == :fixed(0)
+  expect read_cell("2PJ", [], [0; 16]) fails Problem { reason: :bad_value, place: "TFORM1" }
+}
+
+test "shared lists count toward the limit each time" {
+  expect read(lists_file("PB", List.filled(11, (100, 0)), [0; 100])) fails Problem {
+    reason: :over_limit,
+    ..,
+  }
+}

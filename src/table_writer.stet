@@ -1,19 +1,27 @@
-// Writes a binary table: its header, and then its rows (FITS 4.0, section 7.3).
+// Writes a binary table: its header, its rows and then its heap (FITS 4.0, section 7.3).
 
 import ./block
 import ./card { Card }
 import ./card_writer
 import ./column { Column, Table }
-import ./encoder
+import ./encoder { Encoded }
 import ./form { Form }
 import ./header { integer_card }
+import ./heap
 import ./problem { Problem }
 
 // A keyword such as TFORM999 has room for only three digits.
 const max_columns = 999
 
-// What a column puts in the rows: its cells, one row after another.
-data Field { form: Form, cells: List<u8> }
+// What a column puts in the file.
+data Field {
+  form: Form,
+  // Its share of each row, one row after another.
+  cells: List<u8>,
+  // Its share of the heap, and the length of its longest list there.
+  lists: List<u8> = [],
+  longest: Size = 0,
+}
 
 // Returns a table as one whole part of a file, to go after the primary header or any later part.
 export fn write_table(source: Table) -> List<u8> fails Problem {
@@ -22,13 +30,14 @@ export fn write_table(source: Table) -> List<u8> fails Problem {
   if source.columns.size > max_columns { fail Problem(:too_many_columns, "TFIELDS") }
   header.refuse_structural(source.cards)
 
-  var fields = List<Field>(), column_cards = List<Card>()
+  var fields = List<Field>(), column_cards = List<Card>(), heap_size: Size = 0
   for index, each in source.columns {
     number = index + 1
     encoded = encoder.encode(each, number, source.rows)
-    :fixed(repeat) = encoded.shape
-    field = Field { form: Form { repeat, element: encoded.element }, cells: encoded.bytes }
-    column_cards += describe(each, number, field.form) + encoded.cards
+    storage_cards = encoded.cards
+    field = field_for(encoded, heap_size)
+    heap_size = Size.of(heap_size + field.lists.size) else fail Problem(:too_large, "PCOUNT")
+    column_cards += describe(each, number, field.form.code(field.longest)) + storage_cards
     fields.push(field)
   }
 
@@ -40,24 +49,40 @@ export fn write_table(source: Table) -> List<u8> fails Problem {
     integer_card("NAXIS", 2),
     integer_card("NAXIS1", row_size),
     integer_card("NAXIS2", source.rows),
-    integer_card("PCOUNT", 0),
+    integer_card("PCOUNT", heap_size),
     integer_card("GCOUNT", 1),
     integer_card("TFIELDS", fields.size),
   ]
 
   var bytes = header.write(required + column_cards + source.cards)
   add_rows(edit bytes, fields, source.rows)
+  for field in fields { bytes.extend(field.lists) }
   block.pad(edit bytes, 0)
   bytes
 }
 
-fn describe(source: Column, number: Int, layout: Form) -> List<Card> fails Problem {
+fn field_for(take encoded: Encoded, heap_start: Size) -> Field fails Problem {
+  Encoded { element, shape, bytes, .. } = take encoded
+  match shape {
+    :fixed(count) => Field { form: Form { element, layout: :repeated(count) }, cells: bytes }
+    :lists(lengths) => {
+      heap_end = Size.of(heap_start + bytes.size) else fail Problem(:too_large, "PCOUNT")
+      spans = heap.lay_out(lengths, element, heap_start, heap_end)
+        else panic("a column's bytes are just those of its lists")
+      (descriptor, cells) = heap.write_spans(spans)
+      longest = lengths.max() else 0
+      Field { form: Form { element, layout: :in_heap(descriptor) }, cells, lists: bytes, longest }
+    }
+  }
+}
+
+fn describe(source: Column, number: Int, code: Str) -> List<Card> fails Problem {
   var cards = List<Card>()
   if not source.name.is_empty() or not source.comment.is_empty() {
     cards.push(text_card("TTYPE{number}", source.name, source.comment))
   }
 
-  cards.push(text_card("TFORM{number}", layout.code()))
+  cards.push(text_card("TFORM{number}", code))
   if not source.unit.is_empty() { cards.push(text_card("TUNIT{number}", source.unit)) }
 
   // The standard doesn't let these keywords be continued, so other programs would cut them short.

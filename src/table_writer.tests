@@ -88,3 +88,25 @@ test "the format's limits" {
     columns: List.filled(2, Column { ..empty, shape: :fixed(1 << 56) }),
   }) fails Problem { reason: :too_large, .. }
 }
+
+test "lists go in the heap, after the rows" {
+  columns: List<Column> = [
+    Column { name: "A", shape: :lists([2, 0]), values: :integers([258, 3]) },
+    Column { name: "B", shape: :lists([1, 2]), values: :integers([7, 8, 9]) },
+  ]
+  bytes = write_table(Table { rows: 2, columns })
+  expect bytes.contains("PCOUNT  =                    7")
+  expect bytes.contains("TFORM1  = '1PI(2)  '") and bytes.contains("TFORM2  = '1PB(2)  '")
+
+  first: List<u8> = [0, 0, 0, 2, 0, 0, 0, 0, 0, 0, 0, 1, 0, 0, 0, 4]
+  second: List<u8> = [0, 0, 0, 0, 0, 0, 0, 4, 0, 0, 0, 2, 0, 0, 0, 5]
+  expect bytes[2880..] == padded(first + second + [1, 2, 0, 3, 7, 8, 9])
+}
+
+test "there's a length for each row, and they add up to the values" {
+  lengths: List<Size> = each([3], [1, 1], [2, 2], [1, 1, 1], [1 << 56, 1 << 56])
+  columns: List<Column> = [
+    Column { name: "A", shape: :lists(lengths), values: :integers([1, 2, 3]) },
+  ]
+  expect write_table(Table { rows: 2, columns }) fails Problem { reason: :wrong_count, .. }
+}
