@@ -56,3 +56,21 @@ test "any lists come back" (rows: List<(List<Int?>, List<u8?>)>) {
   source = Table { rows: rows.size, columns }
   expect round_trip(source) == source
 }
+
+fn text_column(shape: Shape, texts: List<Text>) -> Column {
+  Column { name: "TEXT", shape, values: :texts(texts), missing: List.filled(texts.size, false) }
+}
+
+test "any texts come back" (rows: List<(List<u8>, List<u8>)>) {
+  firsts = rows.map(row => storable(row.0))
+  columns: List<Column> = [
+    text_column(:fixed(0), []),
+    text_column(:fixed(1), firsts),
+    text_column(:fixed(2), rows.flat_map(row => [storable(row.0), storable(row.1)])),
+    text_column(:lists(List.filled(rows.size, 1)), firsts),
+  ]
+  source = Table { rows: rows.size, columns }
+  expect round_trip(source) == source
+}
+
+fn storable(bytes: [u8]) -> Text { bytes.map(byte => ' ' + byte % 95).trim_end().utf8_lossy() }

@@ -10,6 +10,8 @@ pub type Values =
   // A NaN is a missing value, whatever its flag says.
   | reals(List<F64>)
   | logicals(List<Bool>)
+  // A text can't be missing, but it can be empty. In a column of lists, each list is one text.
+  | texts(List<Text>)
 
 // How a column's values are divided among the rows.
 pub type Shape =
@@ -42,6 +44,7 @@ pub fn Values.size(self) -> Size {
     :unsigned(values) => values.size
     :reals(values) => values.size
     :logicals(values) => values.size
+    :texts(values) => values.size
   }
 }
 
@@ -56,4 +59,14 @@ pub fn Shape.total(self, rows: Size) -> Size? {
       total
     }
   }
+}
+
+// Returns each text column's TDIM keyword. It includes the width, so it's the library's to write.
+pub fn text_axes_keywords(columns: [Column]) -> Set<Text> {
+  var keywords = Set<Text>()
+  for index, each in columns {
+    if each.values is :texts(_) { keywords.add("TDIM{index + 1}") }
+  }
+
+  keywords
 }

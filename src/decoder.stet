@@ -7,6 +7,7 @@ import ./integer_format { Width }
 import ./integers { Packed, Zero }
 import ./problem { Problem }
 import ./reals { Precision }
+import ./texts
 
 // A column as it's stored, taken out of the rows.
 pub data Stored {
@@ -26,6 +27,7 @@ pub fn decode(take stored: Stored, keywords: Keywords) -> Column fails Problem {
   shape = stored.shape
   (values, missing) = match stored.element {
     :logical => decode_logicals(stored)
+    :character => return decode_texts(stored, keywords)
     :byte => decode_integers(stored, :bits_8, keywords)
     :short => decode_integers(stored, :bits_16, keywords)
     :long => decode_integers(stored, :bits_32, keywords)
@@ -78,4 +80,35 @@ fn decode_reals(stored: Stored, precision: Precision) -> (Values, List<Bool>) {
   numbers = reals.unpack(stored.bytes, precision)
   missing = numbers.map(number => number.is_nan())
   (:reals(numbers), missing)
+}
+
+fn decode_texts(stored: Stored, keywords: Keywords) -> Column fails Problem {
+  (shape, strings) = match stored.shape {
+    :fixed(cell_size) => {
+      division = text_division(keywords, stored.number, cell_size)
+      (Shape.fixed(division.count), texts.unpack(stored.bytes, cell_size, division))
+    }
+    :lists(sizes) => {
+      // Reading several texts as one would lose all but the first.
+      keyword = "TDIM{stored.number}"
+      if keywords.text(keyword) is some(axes) and axes.has(',') {
+        fail Problem(:bad_value, keyword)
+      }
+
+      (Shape.lists(List.filled(sizes.size, 1)), texts.unpack_lists(stored.bytes, sizes))
+    }
+  }
+
+  values = strings else fail Problem(:bad_text, stored.place())
+  Column { name: "", shape, missing: List.filled(values.size, false), values: :texts(values) }
+}
+
+fn text_division(keywords: Keywords, number: Size, cell_size: Size) -> texts.Division
+    fails Problem {
+  if keywords.text("TDIM{number}") is some(axes) {
+    return texts.division_by_axes(axes, cell_size) else fail Problem(:bad_value, "TDIM{number}")
+  }
+
+  code = keywords.text("TFORM{number}") else fail Problem(:missing_keyword, "TFORM{number}")
+  texts.division_by_form(code, cell_size)
 }

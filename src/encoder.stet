@@ -1,6 +1,7 @@
 // Chooses a column's type from its values, and turns them into bytes.
 
 import ./card { Card }
+import ./card_writer
 import ./column { Column, Shape }
 import ./form { Element }
 import ./header { integer_card }
@@ -8,6 +9,7 @@ import ./integer_format { Readings }
 import ./integers
 import ./problem { Problem }
 import ./reals
+import ./texts
 
 pub data Encoded {
   element: Element,
@@ -41,6 +43,10 @@ pub fn encode(source: Column, number: Int, rows: Size) -> Encoded fails Problem 
       bytes = List.filled_by(flags.size, i => logical_byte(flags[i], missing[i]))
       Encoded { element: :logical, shape, bytes }
     }
+    :texts(strings) => {
+      if missing.has(true) { fail Problem(:cant_be_missing, place) }
+      encode_texts(strings, shape, number)
+    }
   }
 }
 
@@ -59,6 +65,29 @@ fn encode_integers(readings: Readings, shape: Shape, number: Int) -> Encoded {
 
   if packed.marker is some(marker) { cards.push(integer_card("TNULL{number}", marker)) }
   Encoded { element: form.element_of(packed.width), shape, bytes: packed.bytes, cards }
+}
+
+fn encode_texts(strings: [Text], shape: Shape, number: Int) -> Encoded fails Problem {
+  place = "column {number}"
+  if not strings.all(text => card_writer.is_storable_text(text)) { fail Problem(:bad_text, place) }
+
+  match shape {
+    :fixed(count) => {
+      (width, bytes) = texts.pack(strings)
+      repeat = Size.of(i128(width) * count) else fail Problem(:too_large, place)
+      var cards = List<Card>()
+      if count > 1 {
+        cards.push(Card { keyword: "TDIM{number}", value: :text("({width},{count})") })
+      }
+
+      Encoded { element: :character, shape: :fixed(repeat), bytes, cards }
+    }
+    :lists(lengths) => {
+      if lengths.any(length => length != 1) { fail Problem(:wrong_count, place) }
+      sizes: List<Size> = strings.map(text => text.size)
+      Encoded { element: :character, shape: :lists(sizes), bytes: strings.join("").into_bytes() }
+    }
+  }
 }
 
 table logical_byte(is_true: Bool, is_missing: Bool) -> u8 {

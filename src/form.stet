@@ -4,6 +4,7 @@ import ./integer_format { Width }
 
 pub table Element | letter: u8 | size: Size {
   logical         | 'L'        | 1
+  character       | 'A'        | 1
   byte            | 'B'        | 1
   short           | 'I'        | 2
   long            | 'J'        | 4

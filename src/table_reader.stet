@@ -19,7 +19,7 @@ fn Allowance.spend(edit self, count: Size) fails Problem {
 // Reads the table that starts at this byte of the file.
 //
 // Lists may share their storage, so a small file can stand for a great many values. It fails before
-// it would make more than `max_values` of them.
+// it would make more than `max_values` of them. Each character of a text counts as one.
 export fn read_table(file: [u8], start: Int, max_values: Int) -> Table fails Problem {
   found = part.read_part(file, start)
   if found.kind != :binary_table { fail Problem(:not_a_table, "byte {start}") }
@@ -52,11 +52,12 @@ export fn read_table(file: [u8], start: Int, max_values: Int) -> Table fails Pro
     offset = end
   }
 
-  Table {
-    cards: found.cards.filter(entry => not header.is_structural(entry.keyword)),
-    rows,
-    columns,
-  }
+  text_axes = column.text_axes_keywords(columns)
+  cards = found.cards.filter(entry => {
+    not header.is_structural(entry.keyword) and not text_axes.has(entry.keyword)
+  })
+
+  Table { cards, rows, columns }
 }
 
 fn read_forms(keywords: Keywords) -> List<Form> fails Problem {

@@ -170,3 +170,27 @@ test "shared lists count toward the limit each time" {
     ..,
   }
 }
+
+test "a text ends at a zero, and loses its padding" {
+  expect read_cell("6A", [], " Sun  ").values == :texts([" Sun"])
+  expect read_cell("4A", [], ['M', '1', 0, 0xff]).values == :texts(["M1"])
+  expect read_cell("2A", [], ['M', 0xff]) fails Problem { reason: :bad_text, place: "column 1" }
+}
+
+test "a cell can hold several texts" {
+  expect read_cell("7A", ["TDIM1='(3, 1, 2)'"], "XX YY ?").values == :texts(["XX", "YY"])
+  expect read_cell("7A3", [], "XX YY Z").values == :texts(["XX", "YY", "Z"])
+  expect read_cell(
+    "4A",
+    ["TDIM1='{each("(3,2)", "(0,2)", "(2,-1)", "2,2", "()")}'"],
+    "XXYY",
+  ) fails Problem { reason: :bad_value, place: "TDIM1" }
+}
+
+test "a list of characters is one text" {
+  expect read(lists_file("PA", [(3, 0), (0, 0)], "Sun")).columns[0].values == :texts(["Sun", ""])
+  expect read(lists_file("PA", [(4, 0)], "XXYY", ["TDIM1='(2,2)'"])) fails Problem {
+    reason: :bad_value,
+    place: "TDIM1",
+  }
+}

@@ -29,6 +29,10 @@ export fn write_table(source: Table) -> List<u8> fails Problem {
 
   if source.columns.size > max_columns { fail Problem(:too_many_columns, "TFIELDS") }
   header.refuse_structural(source.cards)
+  text_axes = column.text_axes_keywords(source.columns)
+  if source.cards.first_where(entry => text_axes.has(entry.keyword)) is some(entry) {
+    fail Problem(:reserved_keyword, entry.keyword)
+  }
 
   var fields = List<Field>(), column_cards = List<Card>(), heap_size: Size = 0
   for index, each in source.columns {

@@ -110,3 +110,33 @@ test "there's a length for each row, and they add up to the values" {
   ]
   expect write_table(Table { rows: 2, columns }) fails Problem { reason: :wrong_count, .. }
 }
+
+test "a text column is as wide as its longest text" {
+  bytes = write_table(table_of(:texts(["Sun", "Cas A"])))
+  expect bytes.contains("TFORM1  = '5A      '")
+  expect bytes[2880..] == padded(concat(["Sun", [u8(0), 0], "Cas A"]))
+}
+
+test "a text that wouldn't come back is refused" {
+  expect write_table(table_of(:texts(["Sun", each("end ", "é", "a\nb")]))) fails Problem {
+    reason: :bad_text,
+    place: "column 1",
+  }
+
+  expect write_table(table_of(:texts(["a", "b"]), [true, false])) fails Problem {
+    reason: :cant_be_missing,
+    ..,
+  }
+
+  columns: List<Column> = [Column { name: "A", shape: :lists([2]), values: :texts(["a", "b"]) }]
+  expect write_table(Table { rows: 1, columns }) fails Problem { reason: :wrong_count, .. }
+}
+
+test "a caller may give the axes of numbers, but not of texts" {
+  cards: List<Card> = [text_card("TDIM1", "(1,1)")]
+  expect write_table(Table { ..table_of(:integers([1, 2])), cards }).contains("TDIM1")
+  expect write_table(Table { ..table_of(:texts(["a", "b"])), cards }) fails Problem {
+    reason: :reserved_keyword,
+    place: "TDIM1",
+  }
+}
