@@ -1,6 +1,6 @@
 // Writes whole files, and reads them back.
 
-import ./src/column { Column, Shape, Table, Values }
+import ./src/column { Column, Complex, Shape, Table, Values }
 
 fn round_trip(source: Table) -> Table {
   file = part.write_primary([]) + table_writer.write_table(source)
@@ -74,3 +74,20 @@ test "any texts come back" (rows: List<(List<u8>, List<u8>)>) {
 }
 
 fn storable(bytes: [u8]) -> Text { bytes.map(byte => ' ' + byte % 95).trim_end().utf8_lossy() }
+
+fn whole_column(shape: Shape, values: Values) -> Column {
+  Column { name: "A", shape, values, missing: List.filled(values.size(), false) }
+}
+
+test "any bits and complex numbers come back" (rows: List<(List<Bool>, [Bool; 11], i32, i8)>) {
+  columns: List<Column> = [
+    whole_column(:lists(rows.map(row => row.0.size)), :bits(rows.flat_map(row => row.0))),
+    whole_column(:fixed(11), :bits(rows.flat_map(row => row.1))),
+    whole_column(
+      :fixed(1),
+      :complex(rows.map(row => Complex { real: F64(row.2), imaginary: F64(row.3) })),
+    ),
+  ]
+  source = Table { rows: rows.size, columns }
+  expect round_trip(source) == source
+}

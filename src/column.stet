@@ -2,6 +2,8 @@
 
 import ./card { Card }
 
+pub data Complex { real: F64, imaginary: F64 }
+
 // All of a column's values, row after row. The library chooses how wide they are in the file.
 pub type Values =
   | integers(List<Int>)
@@ -9,7 +11,11 @@ pub type Values =
   | unsigned(List<u64>)
   // A NaN is a missing value, whatever its flag says.
   | reals(List<F64>)
+  // A value is missing if either of its parts is NaN.
+  | complex(List<Complex>)
   | logicals(List<Bool>)
+  // These take an eighth of the room of logicals, but can't be missing.
+  | bits(List<Bool>)
   // A text can't be missing, but it can be empty. In a column of lists, each list is one text.
   | texts(List<Text>)
 
@@ -43,7 +49,8 @@ pub fn Values.size(self) -> Size {
     :integers(values) => values.size
     :unsigned(values) => values.size
     :reals(values) => values.size
-    :logicals(values) => values.size
+    :complex(values) => values.size
+    :logicals(values) | :bits(values) => values.size
     :texts(values) => values.size
   }
 }
@@ -58,6 +65,13 @@ pub fn Shape.total(self, rows: Size) -> Size? {
       for length in lengths { total = try Size.of(total + length) }
       total
     }
+  }
+}
+
+pub fn Shape.count_in(self, row: Size) -> Size {
+  match self {
+    :fixed(count) => count
+    :lists(lengths) => lengths.get(row) else panic("there's a length for each row")
   }
 }
 

@@ -1,6 +1,7 @@
 // Turns a column's bytes back into values, by what the header says of that column.
 
-import ./column { Column, Shape, Values }
+import ./bits
+import ./column { Column, Complex, Shape, Values }
 import ./form { Element }
 import ./header { Keywords }
 import ./integer_format { Width }
@@ -26,6 +27,7 @@ fn Stored.place(self) -> Text { "column {@number}" }
 pub fn decode(take stored: Stored, keywords: Keywords) -> Column fails Problem {
   shape = stored.shape
   (values, missing) = match stored.element {
+    :bit => decode_bits(stored)
     :logical => decode_logicals(stored)
     :character => return decode_texts(stored, keywords)
     :byte => decode_integers(stored, :bits_8, keywords)
@@ -34,9 +36,17 @@ pub fn decode(take stored: Stored, keywords: Keywords) -> Column fails Problem {
     :long_long => decode_integers(stored, :bits_64, keywords)
     :single => decode_reals(stored, :single)
     :double => decode_reals(stored, :double)
+    :single_complex => decode_complex(stored, :single)
+    :double_complex => decode_complex(stored, :double)
   }
 
   Column { name: "", shape, values, missing }
+}
+
+fn decode_bits(stored: Stored) -> (Values, List<Bool>) {
+  flags = bits.unpack(stored.bytes, stored.shape)
+  missing = List.filled(flags.size, false)
+  (:bits(flags), missing)
 }
 
 fn decode_logicals(stored: Stored) -> (Values, List<Bool>) fails Problem {
@@ -80,6 +90,14 @@ fn decode_reals(stored: Stored, precision: Precision) -> (Values, List<Bool>) {
   numbers = reals.unpack(stored.bytes, precision)
   missing = numbers.map(number => number.is_nan())
   (:reals(numbers), missing)
+}
+
+fn decode_complex(stored: Stored, precision: Precision) -> (Values, List<Bool>) {
+  parts = reals.unpack(stored.bytes, precision)
+  numbers =
+    List.filled_by(parts.size / 2, i => Complex { real: parts[2 * i], imaginary: parts[2 * i + 1] })
+  missing = numbers.map(number => number.real.is_nan() or number.imaginary.is_nan())
+  (:complex(numbers), missing)
 }
 
 fn decode_texts(stored: Stored, keywords: Keywords) -> Column fails Problem {

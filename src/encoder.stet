@@ -1,5 +1,6 @@
 // Chooses a column's type from its values, and turns them into bytes.
 
+import ./bits
 import ./card { Card }
 import ./card_writer
 import ./column { Column, Shape }
@@ -38,6 +39,16 @@ pub fn encode(source: Column, number: Int, rows: Size) -> Encoded fails Problem 
     :reals(numbers) => {
       (precision, bytes) = reals.pack(numbers, missing)
       Encoded { element: if precision == :single { :single } else { :double }, shape, bytes }
+    }
+    :complex(numbers) => {
+      parts = numbers.flat_map(each => [each.real, each.imaginary])
+      (precision, bytes) = reals.pack(parts, missing.flat_map(flag => [flag, flag]))
+      element: Element = if precision == :single { :single_complex } else { :double_complex }
+      Encoded { element, shape, bytes }
+    }
+    :bits(flags) => {
+      if missing.has(true) { fail Problem(:cant_be_missing, place) }
+      Encoded { element: :bit, shape, bytes: bits.pack(flags, shape) }
     }
     :logicals(flags) => {
       bytes = List.filled_by(flags.size, i => logical_byte(flags[i], missing[i]))

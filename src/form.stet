@@ -3,6 +3,7 @@
 import ./integer_format { Width }
 
 pub table Element | letter: u8 | size: Size {
+  bit             | 'X'        | 1  // This is the size of eight.
   logical         | 'L'        | 1
   character       | 'A'        | 1
   byte            | 'B'        | 1
@@ -11,6 +12,8 @@ pub table Element | letter: u8 | size: Size {
   long_long       | 'K'        | 8
   single          | 'E'        | 4
   double          | 'D'        | 8
+  single_complex  | 'C'        | 8
+  double_complex  | 'M'        | 16
 }
 
 pub table element_of(width: Width) -> Element {
@@ -21,7 +24,9 @@ pub table element_of(width: Width) -> Element {
 }
 
 // Returns how many bytes a run of these elements takes.
-pub fn Element.bytes_for(self, count: Size) -> Int { count * @size }
+pub fn Element.bytes_for(self, count: Size) -> Int {
+  (if self == :bit { (count + 7) / 8 } else { count }) * @size
+}
 
 // What a row holds in place of a list: two numbers of 32 bits, or of 64.
 pub table Descriptor | letter: u8 | size: Size {

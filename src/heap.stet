@@ -29,10 +29,12 @@ pub fn locate(count: u64, offset: u64, element: Element, heap_size: Size) -> Spa
 // The standard's sizes, written out again so that the claims don't depend on the code's table.
 spec fn bytes_needed(element: Element, count: Int) -> Int {
   match element {
+    :bit => count.ceil_div(8)
     :logical | :character | :byte => count
     :short => 2 * count
     :long | :single => 4 * count
-    :long_long | :double => 8 * count
+    :long_long | :double | :single_complex => 8 * count
+    :double_complex => 16 * count
   }
 }
 

@@ -194,3 +194,9 @@ test "a list of characters is one text" {
     place: "TDIM1",
   }
 }
+
+test "a complex number is missing if either part is" {
+  found = read_cell("2C", [], [0x3f, 0x80, 0, 0, 0xc0, 0, 0, 0, 0, 0, 0, 0, 255, 255, 255, 255])
+  expect found.values is :complex([first, _]) and first.real == 1.0 and first.imaginary == -2.0
+  expect found.missing == [false, true]
+}

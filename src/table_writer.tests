@@ -1,4 +1,4 @@
-import ./column { Values }
+import ./column { Complex, Values }
 import ./samples { padded }
 
 fn table_of(values: Values, missing: List<Bool> = []) -> Table {
@@ -139,4 +139,21 @@ test "a caller may give the axes of numbers, but not of texts" {
     reason: :reserved_keyword,
     place: "TDIM1",
   }
+}
+
+test "each row of bits starts a new byte" {
+  flags = "100000001 011111110".replace(" ", "").bytes.map(digit => digit == '1')
+  columns: List<Column> = [Column { name: "A", shape: :fixed(9), values: :bits(flags) }]
+  bytes = write_table(Table { rows: 2, columns })
+  expect bytes.contains("TFORM1  = '9X      '") and bytes[2880..] == padded([0x80, 0x80, 0x7f, 0])
+  expect write_table(table_of(:bits([true, true]), [true, false])) fails Problem {
+    reason: :cant_be_missing,
+    ..,
+  }
+}
+
+test "a complex number is its real part and then its imaginary one" {
+  (imaginary, code) = each((-2.0, "'1C "), (0.1, "'1M "))
+  bytes = write_table(table_of(:complex(List.filled(2, Complex { real: 0.0, imaginary }))))
+  expect bytes.contains(code) and bytes[2880..2884] == [0, 0, 0, 0]
 }
