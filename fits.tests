@@ -1,6 +1,6 @@
 // Writes whole files, and reads them back.
 
-import ./src/column { Column, Complex, Shape, Table, Values }
+import ./src/column { Column, Complex, Scaled, Shape, Table, Values }
 
 fn round_trip(source: Table) -> Table {
   file = part.write_primary([]) + table_writer.write_table(source)
@@ -90,4 +90,16 @@ test "any bits and complex numbers come back" (rows: List<(List<Bool>, [Bool; 11
   ]
   source = Table { rows: rows.size, columns }
   expect round_trip(source) == source
+}
+
+test "any scaled integers come back" (wide: List<Int>, narrow: List<u16>) {
+  stored = each(wide, narrow.map(number => Int(number)))
+  values: Values = :scaled(Scaled { stored, scale: 0.1, zero: -273.15 })
+  source = Table { rows: stored.size, columns: [whole_column(:fixed(1), values)] }
+  expect round_trip(source) == source
+}
+
+test "zero keeps its sign" {
+  source = Table { rows: 1, columns: [whole_column(:fixed(1), :reals([-0.0]))] }
+  expect round_trip(source).columns[0].values is :reals([zero]) and zero.bits() == 1 << 63
 }

@@ -4,11 +4,16 @@ import ./card { Card }
 
 pub data Complex { real: F64, imaginary: F64 }
 
+// Integers that stand for the reals `zero + scale * stored`. They're kept apart, so none is
+// rounded.
+pub data Scaled { stored: List<Int>, scale: F64, zero: F64 }
+
 // All of a column's values, row after row. The library chooses how wide they are in the file.
 pub type Values =
   | integers(List<Int>)
   // A column is only read as this if one of its values is too large for `integers`.
   | unsigned(List<u64>)
+  | scaled(Scaled)
   // A NaN is a missing value, whatever its flag says.
   | reals(List<F64>)
   // A value is missing if either of its parts is NaN.
@@ -48,6 +53,7 @@ pub fn Values.size(self) -> Size {
   match self {
     :integers(values) => values.size
     :unsigned(values) => values.size
+    :scaled(values) => values.stored.size
     :reals(values) => values.size
     :complex(values) => values.size
     :logicals(values) | :bits(values) => values.size

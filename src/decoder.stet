@@ -1,13 +1,14 @@
 // Turns a column's bytes back into values, by what the header says of that column.
 
 import ./bits
-import ./column { Column, Complex, Shape, Values }
+import ./column { Column, Complex, Scaled, Shape, Values }
 import ./form { Element }
 import ./header { Keywords }
 import ./integer_format { Width }
-import ./integers { Packed, Zero }
+import ./integers { Packed, Unpacked }
 import ./problem { Problem }
 import ./reals { Precision }
+import ./scaling { Scaling }
 import ./texts
 
 // A column as it's stored, taken out of the rows.
@@ -34,10 +35,10 @@ pub fn decode(take stored: Stored, keywords: Keywords) -> Column fails Problem {
     :short => decode_integers(stored, :bits_16, keywords)
     :long => decode_integers(stored, :bits_32, keywords)
     :long_long => decode_integers(stored, :bits_64, keywords)
-    :single => decode_reals(stored, :single)
-    :double => decode_reals(stored, :double)
-    :single_complex => decode_complex(stored, :single)
-    :double_complex => decode_complex(stored, :double)
+    :single => decode_reals(stored, :single, keywords)
+    :double => decode_reals(stored, :double, keywords)
+    :single_complex => decode_complex(stored, :single, keywords)
+    :double_complex => decode_complex(stored, :double, keywords)
   }
 
   Column { name: "", shape, values, missing }
@@ -61,41 +62,40 @@ fn decode_integers(take stored: Stored, width: Width, keywords: Keywords) -> (Va
     fails Problem {
   place = stored.place()
   marker = keywords.integer("TNULL{stored.number}")
-  zero = whole_zero(keywords, stored.number) else fail Problem(:bad_value, "TZERO{stored.number}")
-  unpacked = integers.unpack(Packed { width, zero, marker, bytes: take stored.bytes })
-    else fail Problem(:out_of_range, place)
+  whole_zero = scaling.whole_zero(keywords, stored.number)
+  Scaling { scale, zero } = scaling.read(keywords, stored.number)
+  packed = Packed { width, zero: whole_zero else 0, marker, bytes: take stored.bytes }
+  Unpacked { numbers, missing } = integers.unpack(packed) else fail Problem(:out_of_range, place)
 
-  match take unpacked.numbers {
-    :signed(numbers) => (:integers(numbers), unpacked.missing)
-    :unsigned(numbers) => (:unsigned(numbers), unpacked.missing)
+  // Without a zero, every stored number is a signed one.
+  values: Values = match take numbers {
+    :signed(signed) if whole_zero is none => :scaled(Scaled { stored: signed, scale, zero })
+    :signed(signed) => :integers(signed)
+    :unsigned(unsigned) => :unsigned(unsigned)
   }
+
+  (values, missing)
 }
 
-// Returns the column's TZERO, if it's known to be a whole number.
-fn whole_zero(keywords: Keywords, number: Size) -> Zero? fails Problem {
-  match keywords.value("TZERO{number}") {
-    :undefined => 0
-    :integer(zero) => zero
-    :numeral(digits) => Zero.of(i128.parse(digits) catch _ { return none })
-
-    // Many programs write an offset as 32768.0. From 2^53 on, a real may have been rounded as it
-    // was read, so only the standard's own offset is trusted there.
-    :real(zero) if zero == 9223372036854775808.0 => 9223372036854775808
-    :real(zero) if zero == zero.floor() and zero.abs() < 9007199254740992.0 => try zero.to_int()
-    else => none
-  }
-}
-
-fn decode_reals(stored: Stored, precision: Precision) -> (Values, List<Bool>) {
-  numbers = reals.unpack(stored.bytes, precision)
+fn decode_reals(stored: Stored, precision: Precision, keywords: Keywords) -> (Values, List<Bool>)
+    fails Problem {
+  factors = scaling.read(keywords, stored.number)
+  var numbers = reals.unpack(stored.bytes, precision)
+  for edit number in numbers { number = factors.apply(number) }
   missing = numbers.map(number => number.is_nan())
   (:reals(numbers), missing)
 }
 
-fn decode_complex(stored: Stored, precision: Precision) -> (Values, List<Bool>) {
+fn decode_complex(stored: Stored, precision: Precision, keywords: Keywords) -> (Values, List<Bool>)
+    fails Problem {
+  factors = scaling.read(keywords, stored.number)
   parts = reals.unpack(stored.bytes, precision)
-  numbers =
-    List.filled_by(parts.size / 2, i => Complex { real: parts[2 * i], imaginary: parts[2 * i + 1] })
+
+  // TZERO is a real number, so it leaves the imaginary part alone.
+  numbers = List.filled_by(parts.size / 2, i => {
+    Complex { real: factors.apply(parts[2 * i]), imaginary: factors.scale * parts[2 * i + 1] }
+  })
+
   missing = numbers.map(number => number.real.is_nan() or number.imaginary.is_nan())
   (:complex(numbers), missing)
 }

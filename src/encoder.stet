@@ -3,13 +3,14 @@
 import ./bits
 import ./card { Card }
 import ./card_writer
-import ./column { Column, Shape }
+import ./column { Column, Scaled, Shape }
 import ./form { Element }
 import ./header { integer_card }
 import ./integer_format { Readings }
 import ./integers
 import ./problem { Problem }
 import ./reals
+import ./scaling { Scaling }
 import ./texts
 
 pub data Encoded {
@@ -36,6 +37,7 @@ pub fn encode(source: Column, number: Int, rows: Size) -> Encoded fails Problem 
       encode_integers(Readings { numbers: :signed(numbers), missing }, shape, number)
     :unsigned(numbers) =>
       encode_integers(Readings { numbers: :unsigned(numbers), missing }, shape, number)
+    :scaled(scaled) => encode_scaled(scaled, missing, shape, number)
     :reals(numbers) => {
       (precision, bytes) = reals.pack(numbers, missing)
       Encoded { element: if precision == :single { :single } else { :double }, shape, bytes }
@@ -61,8 +63,13 @@ pub fn encode(source: Column, number: Int, rows: Size) -> Encoded fails Problem 
   }
 }
 
-fn encode_integers(readings: Readings, shape: Shape, number: Int) -> Encoded {
-  packed = integers.pack(readings, may_offset: true) else never
+fn encode_integers(
+  readings: Readings,
+  shape: Shape,
+  number: Int,
+  may_offset: Bool = true,
+) -> Encoded {
+  packed = integers.pack(readings, may_offset) else panic("signed integers never need an offset")
   var cards = List<Card>()
   if packed.zero != 0 {
     cards.push(
@@ -76,6 +83,23 @@ fn encode_integers(readings: Readings, shape: Shape, number: Int) -> Encoded {
 
   if packed.marker is some(marker) { cards.push(integer_card("TNULL{number}", marker)) }
   Encoded { element: form.element_of(packed.width), shape, bytes: packed.bytes, cards }
+}
+
+fn encode_scaled(scaled: Scaled, missing: [Bool], shape: Shape, number: Int) -> Encoded
+    fails Problem {
+  require missing.size == scaled.stored.size
+
+  // This would be read as plain integers, which is how the caller should give them.
+  if (Scaling { scale: scaled.scale, zero: scaled.zero }).whole_zero() is not none {
+    fail Problem(:bad_value, "TSCAL{number}")
+  }
+
+  // TZERO is taken, so it can't make the column unsigned too.
+  readings = Readings { numbers: :signed(scaled.stored), missing }
+  var encoded = encode_integers(readings, shape, number, may_offset: false)
+  encoded.cards.push(Card { keyword: "TSCAL{number}", value: :real(scaled.scale) })
+  encoded.cards.push(Card { keyword: "TZERO{number}", value: :real(scaled.zero) })
+  encoded
 }
 
 fn encode_texts(strings: [Text], shape: Shape, number: Int) -> Encoded fails Problem {

@@ -1,4 +1,5 @@
 import ./card { Card }
+import ./column { Scaled }
 import ./samples { empty_primary, table_file }
 
 fn read(file: [u8]) -> Table { read_table(file, 2880, 1000) }
@@ -199,4 +200,24 @@ test "a complex number is missing if either part is" {
   found = read_cell("2C", [], [0x3f, 0x80, 0, 0, 0xc0, 0, 0, 0, 0, 0, 0, 0, 255, 255, 255, 255])
   expect found.values is :complex([first, _]) and first.real == 1.0 and first.imaginary == -2.0
   expect found.missing == [false, true]
+}
+
+test "scaled integers are returned as they're stored" {
+  expect read_cell("B", ["TSCAL1=0.1", "TZERO1=-3"], [7]).values
+    == :scaled(Scaled { stored: [7], scale: 0.1, zero: -3.0 })
+  expect read_cell("B", ["TZERO1=0.5"], [7]).values
+    == :scaled(Scaled { stored: [7], scale: 1.0, zero: 0.5 })
+  expect read_cell("B", ["TZERO1=9007199254740993.0"], [7]).values is :scaled(_)
+  expect read_cell("B", ["TSCAL1=1.0", "TZERO1=9007199254740993"], [7]).values
+    == :integers([9007199254741000])
+  expect read_cell("B", ["TSCAL1='x'"], [7]) fails Problem { reason: :bad_value, place: "TSCAL1" }
+}
+
+test "scaled floats are returned as what they stand for" {
+  cards: List<Str> = ["TSCAL1=2", "TZERO1=10"]
+  ones: List<u8> = [0x3f, 0x80, 0, 0, 0x3f, 0x80, 0, 0]
+  expect read_cell("2E", cards, ones).values == :reals([12.0, 12.0])
+  expect read_cell("C", cards, ones).values is :complex([number])
+    and number.real == 12.0
+    and number.imaginary == 2.0
 }

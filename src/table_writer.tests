@@ -1,4 +1,4 @@
-import ./column { Complex, Values }
+import ./column { Complex, Scaled, Values }
 import ./samples { padded }
 
 fn table_of(values: Values, missing: List<Bool> = []) -> Table {
@@ -156,4 +156,12 @@ test "a complex number is its real part and then its imaginary one" {
   (imaginary, code) = each((-2.0, "'1C "), (0.1, "'1M "))
   bytes = write_table(table_of(:complex(List.filled(2, Complex { real: 0.0, imaginary }))))
   expect bytes.contains(code) and bytes[2880..2884] == [0, 0, 0, 0]
+}
+
+test "a scaling has to be finite, and do more than add a whole number" {
+  (scale, zero) = each((1.0, 5.0), (F64.nan(), 0.0), (2.0, F64.infinity()))
+  expect write_table(table_of(:scaled(Scaled { stored: [1, 2], scale, zero }))) fails Problem {
+    reason: :bad_value,
+    ..,
+  }
 }
