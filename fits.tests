@@ -1,6 +1,6 @@
 // Writes whole files, and reads them back.
 
-import ./src/column { Column, Complex, Scaled, Shape, Table, Values }
+import ./src/column { Complex, Scaled, Shape, Values }
 
 fn round_trip(source: Table) -> Table {
   file = part.write_primary([]) + table_writer.write_table(source)
@@ -102,4 +102,51 @@ test "any scaled integers come back" (wide: List<Int>, narrow: List<u16>) {
 test "zero keeps its sign" {
   source = Table { rows: 1, columns: [whole_column(:fixed(1), :reals([-0.0]))] }
   expect round_trip(source).columns[0].values is :reals([zero]) and zero.bits() == 1 << 63
+}
+
+test "cards and columns are found by name" {
+  cards: List<Card> = [Card { keyword: "OBJECT", value: :text("Sun") }]
+  source = Table {
+    cards,
+    rows: 0,
+    columns: [integer_column("TIME", []), integer_column("Power", [])],
+  }
+
+  expect find_card(cards, "OBJECT") == 0 and find_card(cards, "OBJ") is none
+  expect find_column(source, "POWER") == 1 and find_column(source, "FLUX") is none
+}
+
+test "integers become reals only if that's exact" {
+  expect to_reals(integer_column("A", [0, -9007199254740991, Int.min_value(), none]))
+      is [zero, odd, least, gap]
+    and zero == 0.0
+    and odd == -9007199254740991.0
+    and least == -9223372036854775808.0
+    and gap.is_nan()
+  values: Values = each(:integers([9007199254740993]), :unsigned([u64.max_value()]))
+  expect to_reals(whole_column(:fixed(1), values)) fails Problem { reason: :out_of_range, .. }
+}
+
+test "scaled integers become the reals that they stand for" {
+  values: Values = :scaled(Scaled { stored: [3], scale: 0.5, zero: 10.0 })
+  expect to_reals(whole_column(:fixed(1), values)) == [11.5]
+  expect to_reals(text_column(:fixed(1), ["1"])) fails Problem { reason: :wrong_kind, .. }
+}
+
+test "any unsigned integers come back as unsigned" (numbers: List<u64>) {
+  source = Table { rows: numbers.size, columns: [whole_column(:fixed(1), :unsigned(numbers))] }
+  expect to_unsigned(round_trip(source).columns[0]) == numbers
+}
+
+test "only integers from 0 up become unsigned" {
+  expect to_unsigned(integer_column("A", [-1])) fails Problem { reason: :out_of_range, .. }
+  expect to_unsigned(whole_column(:fixed(1), :reals([1.0]))) fails Problem {
+    reason: :wrong_kind,
+    ..,
+  }
+}
+
+test "what's in a missing value's place doesn't matter" {
+  gap = Column { name: "A", values: :integers([-9007199254740993]), missing: [true] }
+  expect to_reals(gap)[0].is_nan() and to_unsigned(gap) == [0]
 }

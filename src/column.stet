@@ -61,6 +61,14 @@ pub fn Values.size(self) -> Size {
   }
 }
 
+// Returns whether each value is missing, or none if the column has the wrong number of flags.
+pub fn Column.flags(self) -> List<Bool>? {
+  claim if result is some(flags) { flags.size == @values.size() }
+
+  if @missing.is_empty() { return List.filled(@values.size(), false) }
+  if @missing.size == @values.size() { @missing } else { none }
+}
+
 // Returns how many values that many rows hold, or none if the shape can't be theirs.
 pub fn Shape.total(self, rows: Size) -> Size? {
   match self {

@@ -28,8 +28,7 @@ pub fn encode(source: Column, number: Int, rows: Size) -> Encoded fails Problem 
   place = "column {number}"
   size = source.values.size()
   if source.shape.total(rows) != some(size) { fail Problem(:wrong_count, place) }
-  missing = if source.missing.is_empty() { List.filled(size, false) } else { source.missing }
-  if missing.size != size { fail Problem(:wrong_count, place) }
+  missing = source.flags() else fail Problem(:wrong_count, place)
 
   shape = source.shape
   match source.values {

@@ -18,6 +18,7 @@ pub table Reason      | explanation: Str {
   over_limit          | "the table has more values than the caller allowed"
   outside_heap        | "the list doesn't lie inside the table's storage area"
   cant_be_missing     | "FITS has no marker for a missing value of this kind"
+  wrong_kind          | "the column holds another kind of value"
 }
 
 // The place is a keyword, a column or a part of the file, in words for a person.
