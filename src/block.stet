@@ -1,6 +1,6 @@
 // A FITS file is made of blocks, and each header and each data area fills a whole number of them.
 
-pub const block_size = 2880
+export const block_size = 2880
 
 // Returns how much room that many bytes take once they're padded.
 pub fn padded_size(size: Size) -> Int {

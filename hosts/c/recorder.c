@@ -1,0 +1,229 @@
+// A small recorder, to start your own from. It keeps the receiver and the files, and leaves the
+// format to the library.
+//
+//   recorder record FILE SOURCE   adds a scan from a pretend receiver to the file
+//   recorder show FILE            prints each table in the file
+
+#include "fits.h"
+
+#include <inttypes.h>
+#include <stdio.h>
+#include <stdlib.h>
+#include <string.h>
+
+enum { samples = 4, max_peaks = 3 };
+
+// This keeps a strange file from taking more than a few gigabytes of memory.
+static const int64_t max_values = 100000000;
+
+// The library reads a caller's text in place, as long as its capacity is 0.
+static fits_Text text(const char *string) { return (fits_Text){string, strlen(string), 0}; }
+
+// The arguments for printf's "%.*s", since the library's text has no zero byte after it.
+#define PRINTED(string) (int)(string).size, (string).size ? (string).data : ""
+
+static bool report(fits_Problem *problem) {
+  fits_Text message = fits_Problem_message(problem);
+  fprintf(stderr, "recorder: %.*s\n", PRINTED(message));
+  fits_drop_Text(&message);
+  fits_drop_Problem(problem);
+  return false;
+}
+
+static bool report_errno(const char *path) {
+  perror(path);
+  return false;
+}
+
+// ---- Recording ----
+
+static bool encode_scan(const char *source, fits_U8List *bytes) {
+  // The third sample was lost, and each sample has its own number of peaks.
+  int64_t nanoseconds[samples], power[samples], peak_counts[samples], peaks[samples * max_peaks];
+  bool lost[samples];
+  size_t peak_total = 0;
+  for (int i = 0; i < samples; i++) {
+    nanoseconds[i] = INT64_C(1799366400000000001) + i * INT64_C(250000000);
+    power[i] = 40000 + 1500 * i;
+    lost[i] = i == 2;
+    peak_counts[i] = lost[i] ? 0 : i % max_peaks + 1;
+    for (int peak = 0; peak < peak_counts[i]; peak++) peaks[peak_total++] = 120 + 7 * i + peak;
+  }
+
+  fits_Shape one = {.kind = fits_Shape_fixed, .fixed = 1};
+  fits_Column columns[] = {
+      {.name = text("TIME"),
+       .unit = text("ns"),
+       .shape = one,
+       .values = {.kind = fits_Values_integers, .integers = {nanoseconds, samples, 0}}},
+      {.name = text("POWER"),
+       .unit = text("adu"),
+       .shape = one,
+       .values = {.kind = fits_Values_integers, .integers = {power, samples, 0}},
+       .missing = {lost, samples, 0}},
+      {.name = text("PEAKS"),
+       .unit = text("chan"),
+       .shape = {.kind = fits_Shape_lists, .lists = {peak_counts, samples, 0}},
+       .values = {.kind = fits_Values_integers, .integers = {peaks, peak_total, 0}}},
+  };
+  fits_Card cards[] = {
+      {.keyword = text("OBJECT"), .value = {.kind = fits_Value_text, .text = text(source)}},
+      {.keyword = text("RESTFRQ"),
+       .value = {.kind = fits_Value_real, .real = 1420405751.768},
+       .comment = text("[Hz] the hydrogen line")},
+  };
+  fits_Table table = {.cards = {cards, 2, 0}, .rows = samples, .columns = {columns, 3, 0}};
+
+  // The source's name came from outside. If it isn't UTF-8 the call stops, which without fits_TRY
+  // would end the program.
+  fits_U8ListOrProblem written;
+  if (fits_TRY(NULL, written = fits_write_table(&table)) != fits_RETURNED) {
+    fprintf(stderr, "recorder: %s\n", fits_stopped());
+    return false;
+  }
+  if (written.kind == fits_U8ListOrProblem_failed) return report(&written.failed);
+  *bytes = written.ok;
+  return true;
+}
+
+static bool save(FILE *file, const char *path, const fits_U8List *bytes) {
+  return fwrite(bytes->data, 1, bytes->size, file) == bytes->size || report_errno(path);
+}
+
+// Starts the file if it's new. A table that was added to a partial block could never be found.
+static bool prepare(FILE *file, const char *path) {
+  long size = fseek(file, 0, SEEK_END) == 0 ? ftell(file) : -1;
+  if (size < 0) return report_errno(path);
+  if (size % fits_block_size != 0) {
+    fprintf(stderr, "recorder: %s doesn't end at a whole block\n", path);
+    return false;
+  }
+  if (size > 0) return true;
+
+  fits_U8ListOrProblem primary = fits_write_primary((fits_CardSlice){NULL, 0});
+  if (primary.kind == fits_U8ListOrProblem_failed) return report(&primary.failed);
+  bool saved = save(file, path, &primary.ok);
+  fits_drop_U8List(&primary.ok);
+  return saved;
+}
+
+static bool record(const char *path, const char *source) {
+  fits_U8List scan;
+  if (!encode_scan(source, &scan)) return false;
+
+  FILE *file = fopen(path, "ab");
+  bool saved = file ? prepare(file, path) && save(file, path, &scan) : report_errno(path);
+  if (file && fclose(file) != 0) saved = report_errno(path);
+  fits_drop_U8List(&scan);
+  return saved;
+}
+
+// ---- Showing ----
+
+static void show_card(const fits_Card *card) {
+  const fits_Value *value = &card->value;
+  printf("%.*s: ", PRINTED(card->keyword));
+  switch (value->kind) {
+    case fits_Value_undefined: printf("(undefined)"); break;
+    case fits_Value_logical: printf("%c", value->logical ? 'T' : 'F'); break;
+    case fits_Value_integer: printf("%" PRId64, value->integer); break;
+    case fits_Value_real: printf("%.15g", value->real); break;
+    case fits_Value_text: printf("%.*s", PRINTED(value->text)); break;
+    case fits_Value_numeral: printf("%.*s", PRINTED(value->numeral)); break;
+    case fits_Value_commentary: printf("%.*s", PRINTED(value->commentary)); break;
+    case fits_Value_malformed: printf("(malformed)"); break;
+  }
+  printf("\n");
+}
+
+static void show_value(const fits_Column *column, size_t i) {
+  const fits_Values *values = &column->values;
+  if (column->missing.data[i]) {
+    printf("-");
+    return;
+  }
+
+  switch (values->kind) {
+    case fits_Values_integers: printf("%" PRId64, values->integers.data[i]); break;
+    case fits_Values_unsigned: printf("%" PRIu64, values->unsigned_.data[i]); break;
+    case fits_Values_scaled:
+      printf("%.15g", values->scaled.zero + values->scaled.scale * values->scaled.stored.data[i]);
+      break;
+    case fits_Values_reals: printf("%.15g", values->reals.data[i]); break;
+    case fits_Values_complex:
+      printf("%.15g%+.15gi", values->complex_.data[i].real, values->complex_.data[i].imaginary_);
+      break;
+    case fits_Values_logicals: printf("%c", values->logicals.data[i] ? 'T' : 'F'); break;
+    case fits_Values_bits: printf("%d", values->bits.data[i]); break;
+    case fits_Values_texts: printf("\"%.*s\"", PRINTED(values->texts.data[i])); break;
+  }
+}
+
+// Prints a column on one line. A row that can hold several values is in brackets.
+static void show_column(const fits_Column *column, int64_t rows) {
+  const fits_Shape *shape = &column->shape;
+  bool is_fixed = shape->kind == fits_Shape_fixed, is_single = is_fixed && shape->fixed == 1;
+  printf("%.*s (%.*s):", PRINTED(column->name), PRINTED(column->unit));
+
+  // A file can declare any number of rows that hold nothing.
+  if (is_fixed && shape->fixed == 0) rows = 0;
+
+  size_t next = 0;
+  for (int64_t row = 0; row < rows; row++) {
+    int64_t count = is_fixed ? shape->fixed : shape->lists.data[row];
+    printf(is_single ? " " : " [");
+    for (int64_t i = 0; i < count; i++) {
+      if (i > 0) printf(" ");
+      show_value(column, next++);
+    }
+    if (!is_single) printf("]");
+  }
+  printf("\n");
+}
+
+static bool show_table(fits_Bytes file, int64_t start) {
+  fits_TableOrProblem read = fits_read_table(file, start, max_values);
+  if (read.kind == fits_TableOrProblem_failed) return report(&read.failed);
+
+  fits_Table *table = &read.ok;
+  printf("A table of %" PRId64 " rows, at byte %" PRId64 "\n", table->rows, start);
+  for (size_t i = 0; i < table->cards.size; i++) show_card(&table->cards.data[i]);
+  for (size_t i = 0; i < table->columns.size; i++) show_column(&table->columns.data[i], table->rows);
+  fits_drop_Table(table);
+  return true;
+}
+
+// One bad table doesn't hide the others, as long as its header says where it ends.
+static bool show_tables(fits_Bytes file) {
+  bool all_shown = true;
+  int64_t start = 0;
+  do {
+    fits_PartOrProblem part = fits_read_part(file, start);
+    if (part.kind == fits_PartOrProblem_failed) return report(&part.failed);
+    if (part.ok.kind == fits_PartKind_binary_table) all_shown &= show_table(file, start);
+    start = part.ok.end;
+    fits_drop_Part(&part.ok);
+  } while ((size_t)start < file.size);
+  return all_shown;
+}
+
+static bool show(const char *path) {
+  FILE *file = fopen(path, "rb");
+  if (!file) return report_errno(path);
+
+  long size = fseek(file, 0, SEEK_END) == 0 ? ftell(file) : -1;
+  uint8_t *bytes = size < 0 ? NULL : malloc((size_t)size + 1);
+  rewind(file);
+  bool is_loaded = bytes && fread(bytes, 1, (size_t)size, file) == (size_t)size;
+  bool shown = is_loaded ? show_tables((fits_Bytes){bytes, (size_t)size}) : report_errno(path);
+  free(bytes);
+  fclose(file);
+  return shown;
+}
+
+int main(int count, char **arguments) {
+  if (count == 4 && !strcmp(arguments[1], "record")) return !record(arguments[2], arguments[3]);
+  if (count == 3 && !strcmp(arguments[1], "show")) return !show(arguments[2]);
+  fprintf(stderr, "usage: recorder record FILE SOURCE\n       recorder show FILE\n");
+  return 2;
+}

@@ -1,0 +1,57 @@
+#!/bin/sh
+# Builds the library for C, and tests the programs in hosts/c/. It runs in the package's folder.
+set -eu
+
+work=$(mktemp -d)
+trap 'rm -rf "$work"' EXIT
+
+stet build --lib c fits.stet -o "$work/c"
+
+compile() {
+  cc -O2 -Wall -Wextra -Werror -iquote "$work/c" "hosts/c/$1.c" "$work/c/fits_rt.c" \
+    "$work/c/libfits.a" -pthread -lm -o "$work/$1"
+}
+
+# Runs the recorder, and expects it to fail with a message that has these words.
+expect_refusal() {
+  words=$1
+  shift
+  status=0
+  "$work/recorder" "$@" >"$work/output" 2>"$work/errors" || status=$?
+  test "$status" -eq 1
+  grep -qF "$words" "$work/errors"
+}
+
+compile recorder
+
+# Two scans go in one file, and a long name is continued.
+long_name="The Sun, as it drifted through the beam of the club's dish on the roof of the gym"
+"$work/recorder" record "$work/log.fits" "Cas A"
+"$work/recorder" record "$work/log.fits" "$long_name"
+test "$(wc -c <"$work/log.fits")" -eq 14400
+grep -qa "CONTINUE  '" "$work/log.fits"
+
+scan() {
+  cat <<END
+A table of 4 rows, at byte $1
+OBJECT: $2
+RESTFRQ: 1420405751.768
+TIME (ns): 1799366400000000001 1799366400250000001 1799366400500000001 1799366400750000001
+POWER (adu): 40000 41500 - 44500
+PEAKS (chan): [120] [127 128] [] [141]
+END
+}
+{ scan 2880 "Cas A"; scan 8640 "$long_name"; } >"$work/expected"
+"$work/recorder" show "$work/log.fits" >"$work/output"
+diff "$work/expected" "$work/output"
+
+# A name that FITS can't hold leaves the file alone.
+expect_refusal "OBJECT: text has to be printable ASCII" record "$work/log.fits" "Véga"
+expect_refusal "recorder: " record "$work/log.fits" "$(printf 'V\351ga')"
+test "$(wc -c <"$work/log.fits")" -eq 14400
+
+# If the second scan is cut short, the first can still be read, and nothing more is added.
+head -c 12000 "$work/log.fits" >"$work/cut.fits"
+expect_refusal "byte 8640: the file ends before" show "$work/cut.fits"
+scan 2880 "Cas A" | diff - "$work/output"
+expect_refusal "doesn't end at a whole block" record "$work/cut.fits" "Sun"
