@@ -22,6 +22,10 @@ expect_refusal() {
   grep -qF "$words" "$work/errors"
 }
 
+compile tests
+"$work/tests"
+"$work/tests" 2000000
+
 compile recorder
 
 # Two scans go in one file, and a long name is continued.
