@@ -19,7 +19,8 @@ fn Allowance.spend(edit self, count: Size) fails Problem {
 // Reads the table that starts at this byte of the file.
 //
 // Lists may share their storage, so a small file can stand for a great many values. It fails before
-// it would make more than `max_values` of them. Each character of a text counts as one.
+// it would make more than `max_values` of them. Each character of a text counts as one, and so
+// does an empty list.
 export fn read_table(file: [u8], start: Int, max_values: Int) -> Table fails Problem {
   found = part.read_part(file, start)
   if found.kind != :binary_table { fail Problem(:not_a_table, "byte {start}") }
@@ -103,7 +104,7 @@ fn take_out(
       }
 
       // Lists may share their bytes, so they're all counted before any is copied.
-      for span in spans { allowance.spend(span.count) }
+      for span in spans { allowance.spend(max(span.count, 1)) }
       var bytes = List<u8>()
       for span in spans { bytes.extend(heap_bytes[span.start..span.end]) }
       Stored { number, element, shape: :lists(spans.map(span => span.count)), bytes }

@@ -221,3 +221,9 @@ test "scaled floats are returned as what they stand for" {
     and number.real == 12.0
     and number.imaginary == 2.0
 }
+
+test "an empty list takes room too, so it counts toward the limit" {
+  file = lists_file("PA", List.filled(3, (0, 0)), [])
+  expect read_table(file, 2880, 3).rows == 3
+  expect read_table(file, 2880, 2) fails Problem { reason: :over_limit, .. }
+}
