@@ -17,3 +17,33 @@
    otherwise is refused.
 5. Headers and data are padded to whole blocks of 2,880 bytes.
 6. A damaged file never crashes the recorder.
+
+## Other rules
+Cards
+- Text is printable ASCII. Spaces at the end of a string are padding: they're dropped when it's
+  read, and a string that ends in one can't be written. Comments are trimmed both ways.
+- A header's real is read as the nearest double. An integer beyond 64 signed bits, a complex number
+  or a real beyond a double's range is kept as it's written, as a `numeral`.
+- A card that breaks the rules is returned as `malformed`, with its bytes, and can't be written. It
+  only stops a table from being read if the table depends on it. In a comment, a byte that FITS
+  doesn't allow is read as `?`.
+- A HIERARCH card is commentary, so it's copied but not interpreted.
+- A keyword that a table depends on can't appear twice with different values.
+- The keywords that say how a part is stored, including CHECKSUM and DATASUM, are left out of a
+  table's cards, and a caller can't give them. Checksums are neither written nor verified.
+- Only a string's comment can go on to another card. A column's name with its comment, and its unit,
+  have to fit in one card each.
+
+Columns
+- Integers are read as `integers` whenever they all fit, even if they were written as `unsigned`. A
+  column that fits neither type is refused. A missing integer reads as 0.
+- A NaN is always a missing value. TNULL only counts in a column of integers.
+- Texts and bits can't be missing.
+- Another program's whole-number TZERO is added exactly. With any other scaling, integers are
+  returned as they're stored, as `scaled`, and floats are returned with the scaling applied.
+- A `scaled` column can't be written if its scaling only adds a whole number. Give it as integers.
+- TDIM on a column of numbers is an ordinary card, which isn't checked. On a column of texts it
+  divides each cell into texts, and any axes after the width are flattened into one.
+- Lists that are read may overlap, and an empty one may have any offset. Lists that are written
+  never overlap, and use 64-bit descriptors only where 32 bits won't do.
+- A problem counts columns and rows from 1, as FITS does.
