@@ -61,16 +61,19 @@ rules.
 - A column of integers that's packed into bytes is unpacked with the same values, and the same ones
   missing.
 - The marker for a missing integer never equals a real value in its column.
-- No narrower standard integer type could hold that column and its marker.
+- No narrower standard integer type could hold that column and its marker. That goes by the
+  library's own table of ranges, whose edges are tested.
 - A list's count and offset are accepted exactly when the list is empty or lies inside the heap.
 - Each header and each table that's written fills whole blocks, and each part that's read lies
   inside the file.
-- No index is out of range, and no sum overflows, apart from two row counters.
+- In the library's own code, no index is out of range and no sum overflows, apart from two row
+  counters that are checked as they run.
 
 ## What's only tested, or checked as it runs
 - Tests cover everything around those proofs: putting a column's bytes in the rows and taking them
   out, carrying its type, offset and marker through the header, and finding the heap and each list's
-  count and offset. So the round trip of a whole file is tested, and not proved.
+  count and offset. So the round trip of a whole file is tested, and not proved, as is the fact
+  that a good file or table isn't refused.
 - Cards, continued strings, reals, logicals, bits and texts are only tested.
 - That the lists being written fill just their share of the heap is checked on every call.
 - Ten other checks of the library's own bookkeeping would abort if they failed. That no damaged file
