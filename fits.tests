@@ -37,6 +37,24 @@ test "any table comes back" (first: Row, others: List<Row>) {
   expect round_trip(source) == source
 }
 
+// Fills a type's range apart from one value, which then has to be the marker, and adds a gap.
+fn expect_gap_comes_back(least: Int, count: Size, spare: Int) {
+  readings: List<Int?> =
+    List.filled_by(count, i => if least + i == spare { none } else { least + i })
+  source = Table { rows: count, columns: [integer_column("A", readings)] }
+  expect round_trip(source) == source
+}
+
+test "a gap comes back, whichever byte marks it" {
+  least = each(0, -128)
+  expect_gap_comes_back(least, 256, least + each(0..256))
+}
+
+test "a gap comes back when its marker is -1, 0 or 1" {
+  zero = each(0, 32768)
+  expect_gap_comes_back(zero - 32768, 65536, zero + each(-1, 0, 1))
+}
+
 test "a table with no rows, or no columns, comes back" {
   columns: List<Column> = [Column { name: "A", shape: :fixed(3), values: :integers([]) }]
   source = each(Table { rows: 0, columns }, Table { rows: 5, columns: [] })

@@ -146,6 +146,15 @@ test "a list can't reach the padding, or the rows" {
   }
 }
 
+test "no bit of a count or an offset is ignored" {
+  (code, bits) = each(("1PB", 32), ("1QB", 64))
+  number = Int.wrap(u64(1) << each(0..bits))
+  expect read(lists_file(code, [each((1, number), (number + 1, 0))], [7])) fails Problem {
+    reason: :outside_heap,
+    place: "column 1, row 1",
+  }
+}
+
 test "THEAP moves the heap's start, and not its end" {
   expect read(lists_file("PB", [(1, 0)], [9, 9, 5], ["THEAP=10"])).columns[0].values
     == :integers([5])
