@@ -25,7 +25,28 @@ pub table element_of(width: Width) -> Element {
 
 // Returns how many bytes a run of these elements takes.
 pub fn Element.bytes_for(self, count: Size) -> Int {
+  claim result == bytes_needed(self, count)
+
   (if self == :bit { (count + 7) / 8 } else { count }) * @size
+}
+
+// The standard's sizes, written out again so that the claims don't depend on the code's table.
+pub spec fn bytes_needed(element: Element, count: Int) -> Int {
+  match element {
+    :bit => count.ceil_div(8)
+    :logical | :character | :byte => count
+    :short => 2 * count
+    :long | :single => 4 * count
+    :long_long | :double | :single_complex => 8 * count
+    :double_complex => 16 * count
+  }
+}
+
+// How many bytes lists of these lengths take, end to end.
+pub spec fn room_for(element: Element, lengths: [Size]) -> Int {
+  claim result >= 0
+
+  lengths.sum(count => bytes_needed(element, count))
 }
 
 // What a row holds in place of a list: two numbers of 32 bits, or of 64.

@@ -1,7 +1,7 @@
 // Variable-length lists are stored in a heap after the rows. In a list's place, its row has a
 // descriptor: the number of elements, and the offset of the first in the heap (FITS 4.0, 7.3.5).
 
-import ./form { Descriptor, Element }
+import ./form { Descriptor, Element, bytes_needed, room_for }
 
 // Where a list lies in the heap.
 pub data Span { count: Size, start: Size, end: Size } where start <= end
@@ -26,16 +26,41 @@ pub fn locate(count: u64, offset: u64, element: Element, heap_size: Size) -> Spa
   Span { count: length, start, end }
 }
 
-// The standard's sizes, written out again so that the claims don't depend on the code's table.
-spec fn bytes_needed(element: Element, count: Int) -> Int {
-  match element {
-    :bit => count.ceil_div(8)
-    :logical | :character | :byte => count
-    :short => 2 * count
-    :long | :single => 4 * count
-    :long_long | :double | :single_complex => 8 * count
-    :double_complex => 16 * count
+// The count in a row's descriptor, as the standard defines it.
+pub spec fn count_at(cells: [u8], descriptor: Descriptor, row: Int) -> Int {
+  claim result >= 0
+
+  number_at(cells, descriptor, 2 * row)
+}
+
+// The offset in a row's descriptor.
+pub spec fn offset_at(cells: [u8], descriptor: Descriptor, row: Int) -> Int {
+  claim result >= 0
+
+  number_at(cells, descriptor, 2 * row + 1)
+}
+
+spec fn number_at(cells: [u8], descriptor: Descriptor, index: Int) -> Int {
+  claim result >= 0
+
+  (start, end) = match descriptor {
+    :narrow => (4 * index, 4 * index + 4)
+    :wide => (8 * index, 8 * index + 8)
   }
+
+  if 0 <= start and end <= cells.size { big_endian(cells[start..end]) } else { 0 }
+}
+
+// Whether the list that a row's descriptor names is empty, or lies inside a heap of this size.
+pub spec fn is_inside(
+  cells: [u8],
+  descriptor: Descriptor,
+  row: Int,
+  element: Element,
+  heap_size: Int,
+) -> Bool {
+  count = count_at(cells, descriptor, row)
+  count == 0 or offset_at(cells, descriptor, row) + bytes_needed(element, count) <= heap_size
 }
 
 pub type Outside { pub row: Size }
@@ -48,8 +73,24 @@ pub fn read_spans(
   heap_size: Size,
 ) -> List<Span> fails Outside {
   claim if succeeds { result.size == cells.size / descriptor.size }
+
+  // Each span is the one that its descriptor's bytes name.
   claim if succeeds {
-    every span in result { span.end <= heap_size }
+    every row, span in result {
+      span.count == count_at(cells, descriptor, row)
+        and (span.count == 0 or span.start == offset_at(cells, descriptor, row))
+        and span.end - span.start == bytes_needed(element, span.count)
+        and span.end <= heap_size
+    }
+  }
+
+  // It fails just when a list is outside, in any heap that memory could hold.
+  claim if succeeds {
+    every row in 0..result.size { is_inside(cells, descriptor, row, element, heap_size) }
+  }
+
+  claim if heap_size <= 1 << 48 and fails Outside { row } {
+    row < cells.size / descriptor.size and not is_inside(cells, descriptor, row, element, heap_size)
   }
 
   var spans = List<Span>()
@@ -72,14 +113,26 @@ pub fn lay_out(lengths: [Size], element: Element, start: Size, end: Size) -> Lis
   claim if result is some(spans) {
     spans.size == lengths.size and every row, span in spans {
       start <= span.start
+        and span.start == start + room_for(element, lengths[..row])
         and span.end <= end
         and span.count == lengths[row]
         and span.end - span.start == bytes_needed(element, span.count)
     }
   }
 
+  claim (result is not none) == (start + room_for(element, lengths) == end)
+
+  // No two lists overlap.
+  claim if result is some(spans) {
+    every later in 0..spans.size {
+      every earlier in 0..later { spans[earlier].end <= spans[later].start }
+    }
+  }
+
   var spans = List<Span>(), at = start
-  for count in lengths {
+  for row, count in lengths {
+    invariant at == start + room_for(element, lengths[..row])
+
     next = at + element.bytes_for(count)
     if next > end { return none }
     spans.push(Span { count, start: at, end: next })
@@ -91,6 +144,15 @@ pub fn lay_out(lengths: [Size], element: Element, start: Size, end: Size) -> Lis
 
 // Returns each row's descriptor, in 32 bits if every number fits there as a signed one.
 pub fn write_spans(spans: [Span]) -> (Descriptor, List<u8>) {
+  claim result.1.size == spans.size * result.0.size
+  claim every row, span in spans {
+    count_at(result.1, result.0, row) == span.count
+      and offset_at(result.1, result.0, row) == span.start
+  }
+
+  claim (result.0 == :narrow)
+    == every span in spans { span.count < 1 << 31 and span.start < 1 << 31 }
+
   var cells = List<u8>()
   if spans.all(span => span.count <= i32.max_value() and span.start <= i32.max_value()) {
     for span in spans {
