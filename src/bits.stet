@@ -2,11 +2,19 @@
 
 import ./column { Shape }
 
-pub fn pack(bits: [Bool], shape: Shape) -> List<u8> {
-  var bytes = List<u8>(), rest = bits, row: Size = 0
-  while not rest.is_empty() {
+pub fn pack(bits: [Bool], shape: Shape, rows: Size) -> List<u8> {
+  proved require shape.holds(rows, bits.size)
+  claim shape.takes(rows, :bit, result.size)
+
+  // Rows that take no bytes can be too many to count through.
+  if shape == :fixed(0) { return [] }
+
+  var bytes = List<u8>(), rest = bits
+  for row in 0..rows {
+    invariant rest.size == bits.size - shape.values_in(row)
+    invariant bytes.size == shape.bytes_in(row, :bit)
+
     count = shape.count_in(row)
-    if count > rest.size { panic("the shape adds up to the bits") }
     for eight in rest[..count].chunks(8) {
       var byte = u8(0)
       for at in 0..8 {
@@ -17,7 +25,6 @@ pub fn pack(bits: [Bool], shape: Shape) -> List<u8> {
     }
 
     rest = rest[count..]
-    row += 1
   }
 
   bytes

@@ -1,6 +1,7 @@
 // A table, as a caller gives it to the library and gets it back.
 
 import ./card { Card }
+import ./form { Element, bytes_needed, room_for }
 
 pub data Complex { real: F64, imaginary: F64 }
 
@@ -71,6 +72,11 @@ pub fn Column.flags(self) -> List<Bool>? {
 
 // Returns how many values that many rows hold, or none if the shape can't be theirs.
 pub fn Shape.total(self, rows: Size) -> Size? {
+  claim if result is some(total) { @holds(rows, total) }
+  claim if result is none {
+    every total: Size { not @holds(rows, total) }
+  }
+
   match self {
     :fixed(count) => Size.of(try count.checked_mul(rows))
     :lists(lengths) => {
@@ -80,6 +86,47 @@ pub fn Shape.total(self, rows: Size) -> Size? {
       total
     }
   }
+}
+
+// How many values the first rows hold.
+pub spec fn Shape.values_in(self, rows: Int) -> Int {
+  match self {
+    :fixed(count) => count * rows
+    :lists(lengths) => if 0 <= rows <= lengths.size { lengths[..rows].sum() } else { 0 }
+  }
+}
+
+// How many bytes the first rows take. Each row starts a new byte.
+pub spec fn Shape.bytes_in(self, rows: Int, element: Element) -> Int {
+  match self {
+    :fixed(count) => bytes_needed(element, count) * rows
+    :lists(lengths) => if 0 <= rows <= lengths.size {
+      room_for(element, lengths[..rows])
+    } else {
+      0
+    }
+  }
+}
+
+// Whether a column of that many rows can have this shape.
+pub spec fn Shape.suits(self, rows: Int) -> Bool {
+  if self is :lists(lengths) { lengths.size == rows } else { true }
+}
+
+// Whether such a column has that many values in all.
+pub spec fn Shape.holds(self, rows: Int, total: Int) -> Bool {
+  @suits(rows) and total == @values_in(rows)
+}
+
+// Whether such a column takes that many bytes in all.
+pub spec fn Shape.takes(self, rows: Int, element: Element, size: Int) -> Bool {
+  @suits(rows) and size == @bytes_in(rows, element)
+}
+
+// Apart from bits, a column's size goes by how many values it has, however they're divided.
+pub proof fn size_goes_by_values(shape: Shape, rows: Size, element: Element) {
+  require element != :bit and shape.suits(rows)
+  claim shape.bytes_in(rows, element) == element.size * shape.values_in(rows)
 }
 
 pub fn Shape.count_in(self, row: Size) -> Size {

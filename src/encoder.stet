@@ -25,12 +25,20 @@ pub data Encoded {
 
 // The number is the column's position, from 1, as its keywords give it.
 pub fn encode(source: Column, number: Int, rows: Size) -> Encoded fails Problem {
+  claim if succeeds { result.shape.takes(rows, result.element, result.bytes.size) }
+
   place = "column {number}"
   size = source.values.size()
   if source.shape.total(rows) != some(size) { fail Problem(:wrong_count, place) }
   missing = source.flags() else fail Problem(:wrong_count, place)
 
   shape = source.shape
+  prove every element: Element {
+    if element != :bit { shape.takes(rows, element, element.size * size) }
+  } by {
+    column.size_goes_by_values(shape, rows, element)
+  }
+
   match source.values {
     :integers(numbers) =>
       encode_integers(Readings { numbers: :signed(numbers), missing }, shape, number)
@@ -49,7 +57,7 @@ pub fn encode(source: Column, number: Int, rows: Size) -> Encoded fails Problem 
     }
     :bits(flags) => {
       if missing.has(true) { fail Problem(:cant_be_missing, place) }
-      Encoded { element: :bit, shape, bytes: bits.pack(flags, shape) }
+      Encoded { element: :bit, shape, bytes: bits.pack(flags, shape, rows) }
     }
     :logicals(flags) => {
       bytes = List.filled_by(flags.size, i => logical_byte(flags[i], missing[i]))
@@ -57,7 +65,7 @@ pub fn encode(source: Column, number: Int, rows: Size) -> Encoded fails Problem 
     }
     :texts(strings) => {
       if missing.has(true) { fail Problem(:cant_be_missing, place) }
-      encode_texts(strings, shape, number)
+      encode_texts(strings, shape, number, rows)
     }
   }
 }
@@ -68,7 +76,9 @@ fn encode_integers(
   number: Int,
   may_offset: Bool = true,
 ) -> Encoded {
-  packed = integers.pack(readings, may_offset) else panic("signed integers never need an offset")
+  proved require may_offset or readings.numbers is :signed(_)
+
+  packed = integers.pack(readings, may_offset) else never
   var cards = List<Card>()
   if packed.zero != 0 {
     cards.push(
@@ -101,7 +111,10 @@ fn encode_scaled(scaled: Scaled, missing: [Bool], shape: Shape, number: Int) -> 
   encoded
 }
 
-fn encode_texts(strings: [Text], shape: Shape, number: Int) -> Encoded fails Problem {
+fn encode_texts(strings: [Text], shape: Shape, number: Int, rows: Size) -> Encoded fails Problem {
+  proved require shape.holds(rows, strings.size)
+  claim if succeeds { result.shape.takes(rows, result.element, result.bytes.size) }
+
   place = "column {number}"
   if not strings.all(text => card_writer.is_storable_text(text)) { fail Problem(:bad_text, place) }
 
@@ -109,6 +122,7 @@ fn encode_texts(strings: [Text], shape: Shape, number: Int) -> Encoded fails Pro
     :fixed(count) => {
       (width, bytes) = texts.pack(strings)
       repeat = Size.of(i128(width) * count) else fail Problem(:too_large, place)
+      prove bytes.size == repeat * rows
       var cards = List<Card>()
       if count > 1 {
         cards.push(Card { keyword: "TDIM{number}", value: :text("({width},{count})") })
@@ -119,7 +133,11 @@ fn encode_texts(strings: [Text], shape: Shape, number: Int) -> Encoded fails Pro
     :lists(lengths) => {
       if lengths.any(length => length != 1) { fail Problem(:wrong_count, place) }
       sizes: List<Size> = strings.map(text => text.size)
-      Encoded { element: :character, shape: :lists(sizes), bytes: strings.join("").into_bytes() }
+      bytes = strings.join("").into_bytes()
+      prove lengths.sum() == rows
+      prove bytes.size == strings.sum(text => text.size)
+      prove bytes.size == form.room_for(:character, sizes)
+      Encoded { element: :character, shape: :lists(sizes), bytes }
     }
   }
 }

@@ -15,7 +15,7 @@ pub data Unpacked { numbers: Integers, missing: List<Bool> }
 
 // Without offsets, it returns none if the readings need one.
 pub fn pack(readings: Readings, may_offset: Bool) -> Packed? {
-  claim if may_offset { result is not none }
+  claim if may_offset or readings.numbers is :signed(_) { result is not none }
   claim if result is some(packed) { packed.holds(readings) }
 
   choice = try integer_format.choose(readings, may_offset)
@@ -25,7 +25,7 @@ pub fn pack(readings: Readings, may_offset: Bool) -> Packed? {
   stored.reserve(readings.missing.size)
   for i, is_missing in readings.missing {
     if is_missing {
-      stored.push(choice.marker else panic("a column with a gap has a marker"))
+      stored.push(choice.marker else never)
     } else {
       stored.push(Int(readings.numbers.at(i) - zero))
     }

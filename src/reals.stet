@@ -5,6 +5,7 @@ pub type Precision = single | double
 // Uses single precision if that changes no bit of any number that's there.
 pub fn pack(numbers: [F64], missing: [Bool]) -> (Precision, List<u8>) {
   require missing.size == numbers.size
+  claim result.1.size == numbers.size * if result.0 == :single { 4 } else { 8 }
 
   stored = List.filled_by(numbers.size, i => if missing[i] { F64.nan() } else { numbers[i] })
   var bytes = List<u8>()

@@ -39,7 +39,7 @@ export fn write_table(source: Table) -> List<u8> fails Problem {
     number = index + 1
     encoded = encoder.encode(each, number, source.rows)
     storage_cards = encoded.cards
-    field = field_for(encoded, heap_size)
+    field = field_for(encoded, source.rows, heap_size)
     heap_size = Size.of(heap_size + field.lists.size) else fail Problem(:too_large, "PCOUNT")
     column_cards += describe(each, number, field.form.code(field.longest)) + storage_cards
     fields.push(field)
@@ -65,14 +65,15 @@ export fn write_table(source: Table) -> List<u8> fails Problem {
   bytes
 }
 
-fn field_for(take encoded: Encoded, heap_start: Size) -> Field fails Problem {
+fn field_for(take encoded: Encoded, rows: Size, heap_start: Size) -> Field fails Problem {
+  proved require encoded.shape.takes(rows, encoded.element, encoded.bytes.size)
+
   Encoded { element, shape, bytes, .. } = take encoded
   match shape {
     :fixed(count) => Field { form: Form { element, layout: :repeated(count) }, cells: bytes }
     :lists(lengths) => {
       heap_end = Size.of(heap_start + bytes.size) else fail Problem(:too_large, "PCOUNT")
-      spans = heap.lay_out(lengths, element, heap_start, heap_end)
-        else panic("a column's bytes are just those of its lists")
+      spans = heap.lay_out(lengths, element, heap_start, heap_end) else never
       (descriptor, cells) = heap.write_spans(spans)
       longest = lengths.max() else 0
       Field { form: Form { element, layout: :in_heap(descriptor) }, cells, lists: bytes, longest }

@@ -5,12 +5,17 @@ import ./card
 
 // Gives each text a field as wide as the longest. Returns that width, and the fields.
 pub fn pack(texts: [Text]) -> (Size, List<u8>) {
+  claim result.1.size == result.0 * texts.size
+
   // A field of no characters wouldn't be there at all.
   var width: Size = 1
   for text in texts { width = max(width, text.size) }
+  prove every text in texts { text.size <= width }
 
   var bytes = List<u8>()
-  for text in texts {
+  for index, text in texts {
+    invariant bytes.size == width * index
+
     bytes.extend(text)
     bytes.grow_by(width - text.size, 0)
   }
