@@ -35,29 +35,64 @@ pub fn read(bytes: [u8]) -> (List<Card>, Size)? {
   none
 }
 
+// The value on the first card that has this keyword, or undefined if none has it.
+pub spec fn value_of(cards: [Card], keyword: [u8]) -> Value {
+  at = cards.find_where(entry => entry.keyword.bytes == keyword) else return :undefined
+  cards[at].value
+}
+
+pub spec fn integer_of(cards: [Card], keyword: [u8]) -> Int? {
+  if value_of(cards, keyword) is :integer(number) { number } else { none }
+}
+
 // A header's values, by keyword. A keyword with two different values has none.
-pub type Keywords { values: Map<Text, Value?>, comments: Map<Text, Text> }
+pub type Keywords {
+  values: Map<Text, Value?>,
+  comments: Map<Text, Text>,
+  pub readonly cards: ProofOnly<List<Card>>,
+}
+  claim is_index_of(@values, @cards)
+
+spec fn is_index_of(values: Map<Text, Value?>, cards: [Card]) -> Bool {
+  every keyword: Text {
+    match values.get(keyword) {
+      none => every entry in cards { entry.keyword != keyword }
+      some(known) => {
+        (any entry in cards { entry.keyword == keyword })
+          and if known is some(value) { identical(value, value_of(cards, keyword)) }
+      }
+    }
+  }
+}
 
 pub fn Keywords.new(cards: [Card]) -> Keywords {
+  claim identical(result.cards, cards)
+
   var values = Map<Text, Value?>(), comments = Map<Text, Text>()
-  for entry in cards {
+  for index, entry in cards {
+    invariant is_index_of(values, cards[..index])
+
     if not entry.comment.is_empty() { comments[entry.keyword] = entry.comment }
     edit known = values.get_or_insert(entry.keyword, some(entry.value))
     if known != some(entry.value) { known = none }
   }
 
-  Keywords { values, comments }
+  Keywords { values, comments, cards: proof_only(cards) }
 }
 
 pub fn Keywords.comment(self, keyword: Str) -> Text { @comments.get(keyword) else "" }
 
 // Returns the keyword's value, which is undefined if the header doesn't have it.
 pub fn Keywords.value(self, keyword: Str) -> Value fails Problem {
+  claim if succeeds { identical(result, value_of(@cards, keyword)) }
+
   known = @values.get(keyword) else return :undefined
   known else fail Problem(:conflicting_keyword, keyword)
 }
 
 pub fn Keywords.integer(self, keyword: Str) -> Int? fails Problem {
+  claim if succeeds { result == integer_of(@cards, keyword) }
+
   match @value(keyword) {
     :undefined => none
     :integer(number) => number
@@ -67,6 +102,8 @@ pub fn Keywords.integer(self, keyword: Str) -> Int? fails Problem {
 
 // Returns a count that the header must have.
 pub fn Keywords.count(self, keyword: Str) -> Size fails Problem {
+  claim if succeeds { integer_of(@cards, keyword) == result }
+
   number = @integer(keyword) else fail Problem(:missing_keyword, keyword)
   Size.of(number) else fail Problem(:bad_value, keyword)
 }

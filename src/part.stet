@@ -3,7 +3,7 @@
 
 import ./block
 import ./card { Card }
-import ./header { Keywords, integer_card }
+import ./header { Keywords, integer_card, integer_of }
 import ./problem { Problem }
 
 pub type PartKind = primary | binary_table | other_extension
@@ -43,6 +43,9 @@ export fn read_part(file: [u8], start: Int) -> Part fails Problem {
   }
 
   claim if succeeds { result.data_start % 2880 == 0 and result.end % 2880 == 0 }
+  claim if succeeds and result.kind == :binary_table {
+    is_table_size(result.cards, result.data_size)
+  }
 
   place = "byte {start}"
   if not (0 <= start <= file.size) or start % block.block_size != 0 {
@@ -79,6 +82,10 @@ fn kind_of(keywords: Keywords, start: Int) -> PartKind fails Problem {
 // Returns the size of a part's data (FITS 4.0, equations 1, 2 and 4), or none if no file is so
 // large.
 fn declared_size(keywords: Keywords, kind: PartKind) -> Size? fails Problem {
+  claim if succeeds and kind == :binary_table and result is some(size) {
+    is_table_size(keywords.cards, size)
+  }
+
   bits = keywords.integer("BITPIX") else fail Problem(:missing_keyword, "BITPIX")
   if bits is not 8 | 16 | 32 | 64 | -32 | -64 { fail Problem(:bad_value, "BITPIX") }
 
@@ -95,9 +102,30 @@ fn declared_size(keywords: Keywords, kind: PartKind) -> Size? fails Problem {
   product([bits.abs() / 8, keywords.count("GCOUNT"), group])
 }
 
+// If the cards are those of a table, its data is its rows and then PCOUNT more bytes.
+pub spec fn is_table_size(cards: [Card], size: Int) -> Bool {
+  if integer_of(cards, "BITPIX") == 8
+      and integer_of(cards, "NAXIS") == 2
+      and integer_of(cards, "GCOUNT") == 1 {
+    integer_of(cards, "NAXIS1") is some(row_size)
+      and integer_of(cards, "NAXIS2") is some(rows)
+      and integer_of(cards, "PCOUNT") is some(rest)
+      and size == row_size * rows + rest
+  }
+}
+
 fn product(factors: [Size]) -> Size? {
+  claim if result is some(total) { total == exact_product(factors) }
+
   if factors.has(0) { return 0 }
   var total: Size = 1
   for factor in factors { total = try Size.of(try total.checked_mul(factor)) }
   total
+}
+
+spec fn exact_product(factors: [Size]) -> Int {
+  claim if factors.has(0) { result == 0 }
+
+  last = factors.last() else return 1
+  exact_product(factors[..factors.size - 1]) * last
 }
