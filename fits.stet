@@ -4,8 +4,8 @@
 // file, save what `write_primary` returns, and then what `write_table` returns for each table. To
 // read one, walk through it with `read_part`, and call `read_table` at each table that you want.
 
-// A panic would end the recorder, so every index and sum has to be proved safe.
-must only panic explicitly
+// A panic would end the recorder, so it has to be proved that no call can reach one.
+must not panic
 
 import ./src/card { Card }
 import ./src/column { Column, Table }

@@ -30,15 +30,20 @@ pub fn pack(bits: [Bool], shape: Shape, rows: Size) -> List<u8> {
   bytes
 }
 
-pub fn unpack(bytes: [u8], shape: Shape) -> List<Bool> {
-  var bits = List<Bool>(), rest = bytes, row: Size = 0
-  while not rest.is_empty() {
+pub fn unpack(bytes: [u8], shape: Shape, rows: Size) -> List<Bool> {
+  proved require shape.takes(rows, :bit, bytes.size)
+  claim shape.holds(rows, result.size)
+
+  if shape == :fixed(0) { return [] }
+
+  var bits = List<Bool>(), rest = bytes
+  for row in 0..rows {
+    invariant rest.size == bytes.size - shape.bytes_in(row, :bit)
+    invariant bits.size == shape.values_in(row)
+
     count = shape.count_in(row)
-    size = (count + 7) / 8
-    if size > rest.size { panic("the shape adds up to the bytes") }
     for at in 0..count { bits.push((rest[at / 8] & (u8(0x80) >> (at % 8))) != 0) }
-    rest = rest[size..]
-    row += 1
+    rest = rest[(count + 7) / 8..]
   }
 
   bits

@@ -45,7 +45,7 @@ pub fn read_cards(bytes: [u8]) -> List<Card> {
   for index in 0..bytes.size / card_size {
     line = bytes[index * card_size..(index + 1) * card_size]
     if may_continue and continuation(line) is some((more, comment)) {
-      edit last = cards.last() else panic("a string was read before its continuation")
+      edit last = cards.last() else never
       last.join(more, comment)
       may_continue = more.ends_with("&")
     } else {

@@ -129,10 +129,18 @@ pub proof fn size_goes_by_values(shape: Shape, rows: Size, element: Element) {
   claim shape.bytes_in(rows, element) == element.size * shape.values_in(rows)
 }
 
+// Whether the shape divides the values among that many rows, and each value has a flag. A caller in
+// C relies on this when it indexes them.
+pub spec fn Column.is_whole(self, rows: Int) -> Bool {
+  @shape.holds(rows, @values.size()) and @missing.size == @values.size()
+}
+
 pub fn Shape.count_in(self, row: Size) -> Size {
+  proved require if self is :lists(lengths) { row < lengths.size }
+
   match self {
     :fixed(count) => count
-    :lists(lengths) => lengths.get(row) else panic("there's a length for each row")
+    :lists(lengths) => lengths[row]
   }
 }
 

@@ -16,16 +16,27 @@ pub data Stored {
   // The column's position, from 1, as its keywords give it.
   number: Size,
   element: Element,
+  rows: Size,
   // How many elements each row has.
   shape: Shape,
   // Each row's bytes, one row after another.
   bytes: List<u8>,
 }
 
+// Whether it has just the bytes that its rows take.
+pub spec fn Stored.is_whole(self) -> Bool { @shape.takes(@rows, @element, @bytes.size) }
+
 fn Stored.place(self) -> Text { "column {@number}" }
 
 // Returns the column without its name, unit and comment.
 pub fn decode(take stored: Stored, keywords: Keywords) -> Column fails Problem {
+  proved require stored.is_whole()
+  claim if succeeds { result.is_whole(old stored.rows) }
+
+  if stored.element != :bit {
+    proof column.size_goes_by_values(stored.shape, stored.rows, stored.element)
+  }
+
   shape = stored.shape
   (values, missing) = match stored.element {
     :bit => decode_bits(stored)
@@ -45,7 +56,9 @@ pub fn decode(take stored: Stored, keywords: Keywords) -> Column fails Problem {
 }
 
 fn decode_bits(stored: Stored) -> (Values, List<Bool>) {
-  flags = bits.unpack(stored.bytes, stored.shape)
+  proved require stored.is_whole() and stored.element == :bit
+
+  flags = bits.unpack(stored.bytes, stored.shape, stored.rows)
   missing = List.filled(flags.size, false)
   (:bits(flags), missing)
 }
@@ -101,10 +114,13 @@ fn decode_complex(stored: Stored, precision: Precision, keywords: Keywords) -> (
 }
 
 fn decode_texts(stored: Stored, keywords: Keywords) -> Column fails Problem {
+  proved require stored.is_whole() and stored.element == :character
+  claim if succeeds { result.is_whole(stored.rows) }
+
   (shape, strings) = match stored.shape {
     :fixed(cell_size) => {
       division = text_division(keywords, stored.number, cell_size)
-      (Shape.fixed(division.count), texts.unpack(stored.bytes, cell_size, division))
+      (Shape.fixed(division.count), texts.unpack(stored.bytes, stored.rows, cell_size, division))
     }
     :lists(sizes) => {
       // Reading several texts as one would lose all but the first.

@@ -67,6 +67,13 @@ pub fn Form.cell_size(self) -> Int {
   }
 }
 
+// How many bytes of each row these columns take.
+pub spec fn row_size_of(forms: [Form]) -> Int {
+  claim result >= 0
+
+  forms.sum(each => each.cell_size())
+}
+
 // Returns the TFORM. Only a column of lists gives its longest.
 pub fn Form.code(self, longest: Size) -> Text {
   match @layout {

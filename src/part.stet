@@ -36,6 +36,8 @@ export fn write_primary(cards: [Card]) -> List<u8> fails Problem {
 // Reads the header of the part that starts at this byte of the file. The first starts at 0, and
 // each of the others at the `end` of the one before.
 export fn read_part(file: [u8], start: Int) -> Part fails Problem {
+  claim terminates
+
   // A walk through a file always moves on, by whole blocks, and stays inside the file.
   claim if succeeds { 0 <= start < result.data_start }
   claim if succeeds {
@@ -110,6 +112,7 @@ pub spec fn is_table_size(cards: [Card], size: Int) -> Bool {
     integer_of(cards, "NAXIS1") is some(row_size)
       and integer_of(cards, "NAXIS2") is some(rows)
       and integer_of(cards, "PCOUNT") is some(rest)
+      and rest >= 0
       and size == row_size * rows + rest
   }
 }

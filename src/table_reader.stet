@@ -22,24 +22,36 @@ fn Allowance.spend(edit self, count: Size) fails Problem {
 // it would make more than `max_values` of them. Each character of a text counts as one, and so
 // does an empty list.
 export fn read_table(file: [u8], start: Int, max_values: Int) -> Table fails Problem {
+  claim terminates
+  claim if succeeds {
+    every each in result.columns { each.is_whole(result.rows) }
+  }
+
   found = part.read_part(file, start)
   if found.kind != :binary_table { fail Problem(:not_a_table, "byte {start}") }
 
   keywords = Keywords(found.cards)
-  for (keyword, needed) in [("BITPIX", 8), ("NAXIS", 2), ("GCOUNT", 1)] {
-    if keywords.integer(keyword) != some(needed) { fail Problem(:bad_value, keyword) }
-  }
+  check_value(keywords, "BITPIX", 8)
+  check_value(keywords, "NAXIS", 2)
+  check_value(keywords, "GCOUNT", 1)
 
   forms = read_forms(keywords)
   rows = keywords.count("NAXIS2")
   row_size = keywords.count("NAXIS1")
   if forms.sum(each => i128(each.cell_size())) != row_size { fail Problem(:bad_value, "NAXIS1") }
 
-  areas = split_areas(file[found.data_start..found.data_start + found.data_size], keywords)
+  prove header.integer_of(found.cards, "NAXIS1") == row_size
+  prove header.integer_of(found.cards, "NAXIS2") == rows
+  prove header.integer_of(found.cards, "PCOUNT") is some(rest) and rest >= 0
+  prove row_size * rows <= found.data_size
+  area = file[found.data_start..found.data_start + found.data_size]
+  areas = split_areas(area, row_size * rows, keywords)
   var allowance = Allowance { left: max_values }, columns = List<Column>(), offset: Size = 0
   for index, each in forms {
+    invariant offset == form.row_size_of(forms[..index])
+
     number = index + 1
-    end = Size.of(offset + each.cell_size()) else panic("the columns add up to a row")
+    end = offset + each.cell_size()
     cells = gather(areas.rows, rows, row_size, offset, end)
     decoded =
       decoder.decode(take_out(each, number, rows, cells, areas.heap, edit allowance), keywords)
@@ -61,6 +73,10 @@ export fn read_table(file: [u8], start: Int, max_values: Int) -> Table fails Pro
   Table { cards, rows, columns }
 }
 
+fn check_value(keywords: Keywords, keyword: Str, needed: Int) fails Problem {
+  if keywords.integer(keyword) != some(needed) { fail Problem(:bad_value, keyword) }
+}
+
 fn read_forms(keywords: Keywords) -> List<Form> fails Problem {
   var forms = List<Form>()
   for number in 1..=keywords.count("TFIELDS") {
@@ -76,8 +92,7 @@ data Areas { rows: [u8], heap: [u8] }
 
 // The heap starts at THEAP, or else straight after the rows. It ends with the data, so the padding
 // is no part of it.
-fn split_areas(area: [u8], keywords: Keywords) -> Areas fails Problem {
-  rows_size = Size.of(area.size - keywords.count("PCOUNT")) else panic("the data includes PCOUNT")
+fn split_areas(area: [u8], rows_size: Size, keywords: Keywords) -> Areas fails Problem {
   heap_start = keywords.integer("THEAP") else rows_size
   if not (rows_size <= heap_start <= area.size) { fail Problem(:bad_value, "THEAP") }
   Areas { rows: area[..rows_size], heap: area[heap_start..] }
@@ -92,11 +107,14 @@ fn take_out(
   heap_bytes: [u8],
   edit allowance: Allowance,
 ) -> Stored fails Problem {
+  proved require cells.size == of.cell_size() * rows
+  claim if succeeds { result.is_whole() and result.rows == rows }
+
   element = of.element
   match of.layout {
     :repeated(count) => {
       allowance.spend(Size.of(i128(count) * rows) else fail Problem(:too_large, "column {number}"))
-      Stored { number, element, shape: :fixed(count), bytes: cells }
+      Stored { number, element, rows, shape: :fixed(count), bytes: cells }
     }
     :in_heap(descriptor) => {
       spans = heap.read_spans(cells, descriptor, element, heap_bytes.size) catch outside {
@@ -106,22 +124,30 @@ fn take_out(
       // Lists may share their bytes, so they're all counted before any is copied.
       for span in spans { allowance.spend(max(span.count, 1)) }
       var bytes = List<u8>()
-      for span in spans { bytes.extend(heap_bytes[span.start..span.end]) }
-      Stored { number, element, shape: :lists(spans.map(span => span.count)), bytes }
+      lengths = spans.map(span => span.count)
+      for row, span in spans {
+        invariant bytes.size == form.room_for(element, lengths[..row])
+
+        bytes.extend(heap_bytes[span.start..span.end])
+      }
+
+      Stored { number, element, rows, shape: :lists(lengths), bytes }
     }
   }
 }
 
 // Returns the bytes from `start` to `end` of each row.
 fn gather(area: [u8], rows: Size, row_size: Size, start: Size, end: Size) -> List<u8> {
+  proved require area.size == row_size * rows and start <= end <= row_size
+  claim result.size == (end - start) * rows
+
   var cells = List<u8>()
   if start == end { return cells }  // Rows that take no bytes can be too many to count through.
 
-  var rest = area
-  for _ in 0..rows {
-    row = rest.slice(0, row_size) else panic("the part's size allows for every row")
-    cells.extend(row.slice(start, end) else panic("the columns add up to a row"))
-    rest = rest[row_size..]
+  for row in 0..rows {
+    invariant cells.size == (end - start) * row
+
+    cells.extend(area[row * row_size + start..row * row_size + end])
   }
 
   cells

@@ -104,6 +104,17 @@ test "a form has to be known" {
   }
 }
 
+test "a table has one group of bytes, in two axes" {
+  (keyword, usual, other) = each(("BITPIX", 8, 16), ("NAXIS", 2, 1), ("GCOUNT", 1, 0))
+  file = table_file(1, 1, ["TFIELDS=1", "TFORM1='B'"], [7])
+  table_part = file[2880..].replace(
+    "{keyword.pad_end(8)}= {usual} ",
+    "{keyword.pad_end(8)}= {"{other}".pad_end(2)}",
+  )
+  expect read(file[..2880] + table_part) fails Problem { reason: :bad_value, place }
+    and place == keyword
+}
+
 test "only a table is read as one" {
   expect read_table(empty_primary(), 0, 1000) fails Problem { reason: :not_a_table, .. }
 }

@@ -34,12 +34,23 @@ fn read_field(field: [u8]) -> Text? {
 // the end of the cell, and anything after it is fill.
 pub data Division { width: Size, count: Size }
 
-pub fn unpack(bytes: [u8], cell_size: Size, division: Division) -> List<Text>? {
+// Whether a cell of this size has some of every field.
+pub spec fn Division.fits(self, cell_size: Int) -> Bool {
+  @count == 0 or (@width > 0 and (@count - 1) * @width < cell_size)
+}
+
+pub fn unpack(bytes: [u8], rows: Size, cell_size: Size, division: Division) -> List<Text>? {
+  proved require bytes.size == cell_size * rows and division.fits(cell_size)
+  claim if result is some(texts) { texts.size == division.count * rows }
+
   var texts = List<Text>()
-  if cell_size == 0 or division.width == 0 { return texts }
-  for cell in bytes.chunks(cell_size) {
-    for index, field in cell.chunks(division.width) {
-      if index < division.count { texts.push(try read_field(field)) }
+  if division.count == 0 { return texts }
+  for row in 0..rows {
+    invariant texts.size == division.count * row
+
+    cell = bytes[row * cell_size..(row + 1) * cell_size]
+    for index in 0..division.count {
+      texts.push(try read_field(cell[index * division.width..].first_items(division.width)))
     }
   }
 
@@ -48,9 +59,14 @@ pub fn unpack(bytes: [u8], cell_size: Size, division: Division) -> List<Text>? {
 
 // Reads fields of these sizes, which lie end to end.
 pub fn unpack_lists(bytes: [u8], sizes: [Size]) -> List<Text>? {
+  proved require bytes.size == sizes.sum()
+  claim if result is some(texts) { texts.size == sizes.size }
+
   var texts = List<Text>(), rest = bytes
-  for size in sizes {
-    texts.push(try read_field(rest.slice(0, size) else panic("the sizes add up to the bytes")))
+  for row, size in sizes {
+    invariant rest.size == sizes[row..].sum()
+
+    texts.push(try read_field(rest[..size]))
     rest = rest[size..]
   }
 
@@ -60,6 +76,8 @@ pub fn unpack_lists(bytes: [u8], sizes: [Size]) -> List<Text>? {
 // Reads a TDIM such as `(8,4,2)`, whose first axis is the width. Returns none if it isn't one, or
 // if it needs more than the cell has.
 pub fn division_by_axes(axes: Str, cell_size: Size) -> Division? {
+  claim if result is some(division) { division.fits(cell_size) }
+
   inside = try axes.trim().strip_prefix("(")?.strip_suffix(")")
   (first, others) = inside.cut(',')
   width = try Size.of(try first.trim().to_int())
@@ -77,6 +95,8 @@ pub fn division_by_axes(axes: Str, cell_size: Size) -> Division? {
 
 // A cell is one text, unless its TFORM gives a width after the letter, as `80A8` does.
 pub fn division_by_form(code: Str, cell_size: Size) -> Division {
+  claim result.fits(cell_size)
+
   (_, suffix) = code.cut('A')
   width = if suffix?.to_int() is some(given) and 0 < given < cell_size { given } else { cell_size }
   Division { width, count: if width == 0 { 0 } else { cell_size.ceil_div(width) } }
