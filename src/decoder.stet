@@ -32,6 +32,7 @@ fn Stored.place(self) -> Text { "column {@number}" }
 pub fn decode(take stored: Stored, keywords: Keywords) -> Column fails Problem {
   proved require stored.is_whole()
   claim if succeeds { result.is_whole(old stored.rows) }
+  claim if succeeds and old stored.element != :character { result.shape == old stored.shape }
 
   if stored.element != :bit {
     proof column.size_goes_by_values(stored.shape, stored.rows, stored.element)

@@ -5,6 +5,7 @@ import ./block
 import ./card { Card }
 import ./header { Keywords, integer_card, integer_of }
 import ./problem { Problem }
+import ./standard
 
 pub type PartKind = primary | binary_table | other_extension
 
@@ -17,6 +18,11 @@ pub data Part {
   data_size: Size,
   // Where the next part starts. That's the file's size, if this part is the last.
   end: Size,
+}
+
+// The part's data, without its padding.
+pub spec fn Part.area_in(self, file: [u8]) -> [u8] {
+  standard.between(file, @data_start, @data_start + @data_size)
 }
 
 // Returns the start of a file: a primary header with these cards, and no image.

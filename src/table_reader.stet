@@ -7,6 +7,7 @@ import ./header { Keywords }
 import ./heap
 import ./part
 import ./problem { Problem }
+import ./standard { Field }
 
 // How many more values the caller has room for.
 type Allowance { left: Int }
@@ -25,6 +26,12 @@ export fn read_table(file: [u8], start: Int, max_values: Int) -> Table fails Pro
   claim terminates
   claim if succeeds {
     every each in result.columns { each.is_whole(result.rows) }
+  }
+
+  // The table is the one that the file stores, and each list lies inside the heap that it declares.
+  claim if succeeds {
+    part.read_part(file, start) returns found
+      and standard.means(found.cards, found.area_in(file), result)
   }
 
   found = part.read_part(file, start)
@@ -46,12 +53,22 @@ export fn read_table(file: [u8], start: Int, max_values: Int) -> Table fails Pro
   prove row_size * rows <= found.data_size
   area = file[found.data_start..found.data_start + found.data_size]
   areas = split_areas(area, row_size * rows, keywords)
+  prove standard.declared_by(found.cards) is not none
+  spec declared = standard.declared_by(found.cards) else never
+  prove declared.forms == forms and declared.rows == rows and declared.row_size == row_size
+  prove declared.matches(area)
+  prove areas.rows == standard.between(area, 0, row_size * rows)
+  prove areas.heap == standard.between(area, declared.heap_start, declared.heap_end)
+
   var allowance = Allowance { left: max_values }, columns = List<Column>(), offset: Size = 0
   for index, each in forms {
     invariant offset == form.row_size_of(forms[..index])
+    invariant columns.size == index
+    invariant every at, done in columns { declared.field(area, at).means(done) }
 
     number = index + 1
     end = offset + each.cell_size()
+    prove end <= row_size
     cells = gather(areas.rows, rows, row_size, offset, end)
     decoded =
       decoder.decode(take_out(each, number, rows, cells, areas.heap, edit allowance), keywords)
@@ -78,8 +95,15 @@ fn check_value(keywords: Keywords, keyword: Str, needed: Int) fails Problem {
 }
 
 fn read_forms(keywords: Keywords) -> List<Form> fails Problem {
+  claim if succeeds {
+    header.integer_of(keywords.cards, "TFIELDS") is some(count)
+      and standard.forms_of(keywords.cards, count) == result
+  }
+
   var forms = List<Form>()
   for number in 1..=keywords.count("TFIELDS") {
+    invariant forms.size == number - 1 and standard.forms_of(keywords.cards, forms.size) == forms
+
     keyword = "TFORM{number}"
     code = keywords.text(keyword) else fail Problem(:missing_keyword, keyword)
     forms.push(form.parse(code) else fail Problem(:bad_value, keyword))
@@ -109,6 +133,14 @@ fn take_out(
 ) -> Stored fails Problem {
   proved require cells.size == of.cell_size() * rows
   claim if succeeds { result.is_whole() and result.rows == rows }
+  spec field = Field { form: of, rows, cells: old cells, heap: heap_bytes }
+  claim if succeeds {
+    result.number == number
+      and result.element == of.element
+      and field.has_lists_inside()
+      and field.has_shape(result.shape)
+      and result.bytes == field.bytes()
+  }
 
   element = of.element
   match of.layout {
@@ -127,6 +159,7 @@ fn take_out(
       lengths = spans.map(span => span.count)
       for row, span in spans {
         invariant bytes.size == form.room_for(element, lengths[..row])
+        invariant bytes == standard.lists_of(heap_bytes, cells, descriptor, element, row)
 
         bytes.extend(heap_bytes[span.start..span.end])
       }
@@ -140,12 +173,14 @@ fn take_out(
 fn gather(area: [u8], rows: Size, row_size: Size, start: Size, end: Size) -> List<u8> {
   proved require area.size == row_size * rows and start <= end <= row_size
   claim result.size == (end - start) * rows
+  claim result == standard.cells_of(area, rows, row_size, start, end)
 
   var cells = List<u8>()
   if start == end { return cells }  // Rows that take no bytes can be too many to count through.
 
   for row in 0..rows {
     invariant cells.size == (end - start) * row
+    invariant cells == standard.cells_of(area, row, row_size, start, end)
 
     cells.extend(area[row * row_size + start..row * row_size + end])
   }
