@@ -62,6 +62,17 @@ pub fn Values.size(self) -> Size {
   }
 }
 
+// The integer at an index, or none if there isn't one. A scaled one is as it's stored.
+pub spec fn Values.integer_at(self, index: Int) -> Int? {
+  match self {
+    :integers(numbers) | :scaled(Scaled { stored: numbers, .. }) => numbers.get(index)
+    :unsigned(numbers) => if 0 <= index < numbers.size { Int(numbers[index]) } else { none }
+    else => none
+  }
+}
+
+pub spec fn Column.is_missing(self, index: Int) -> Bool { @missing.get(index) == true }
+
 // Returns whether each value is missing, or none if the column has the wrong number of flags.
 pub fn Column.flags(self) -> List<Bool>? {
   claim if result is some(flags) { flags.size == @values.size() }

@@ -9,6 +9,7 @@ import ./integers { Packed, Unpacked }
 import ./problem { Problem }
 import ./reals { Precision }
 import ./scaling { Scaling }
+import ./standard
 import ./texts
 
 // A column as it's stored, taken out of the rows.
@@ -33,6 +34,10 @@ pub fn decode(take stored: Stored, keywords: Keywords) -> Column fails Problem {
   proved require stored.is_whole()
   claim if succeeds { result.is_whole(old stored.rows) }
   claim if succeeds and old stored.element != :character { result.shape == old stored.shape }
+  claim if succeeds {
+    standard.coding_of(keywords.cards, old stored.number)
+      .means(old stored.element, old stored.bytes, result)
+  }
 
   if stored.element != :bit {
     proof column.size_goes_by_values(stored.shape, stored.rows, stored.element)

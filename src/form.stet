@@ -23,6 +23,17 @@ pub table element_of(width: Width) -> Element {
   :bits_64 => :long_long
 }
 
+// The standard's integer types, written out again for the claims.
+pub spec fn width_of(element: Element) -> Width? {
+  match element {
+    :byte => :bits_8
+    :short => :bits_16
+    :long => :bits_32
+    :long_long => :bits_64
+    else => none
+  }
+}
+
 // Returns how many bytes a run of these elements takes.
 pub fn Element.bytes_for(self, count: Size) -> Int {
   claim result == bytes_needed(self, count)

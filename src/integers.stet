@@ -37,6 +37,8 @@ pub fn pack(readings: Readings, may_offset: Bool) -> Packed? {
 // The numbers are unsigned only if one is too large for an Int. Returns none if they fit neither
 // type.
 pub fn unpack(packed: Packed) -> Unpacked? {
+  claim if result is some(unpacked) { packed.gives(unpacked) }
+
   stored = from_bytes(packed.bytes, packed.width)
   missing = stored.map(number => some(number) == packed.marker)
 
@@ -95,7 +97,7 @@ fn from_bytes(bytes: [u8], width: Width) -> List<Int> {
 }
 
 // The number at an index, as the standard defines it: big-endian, and in two's complement.
-spec fn stored_at(bytes: [u8], width: Width, index: Int) -> Int {
+pub spec fn stored_at(bytes: [u8], width: Width, index: Int) -> Int {
   if index < 0 or (index + 1) * width.size > bytes.size { return 0 }
   match width {
     :bits_8 => bytes[index]
@@ -114,7 +116,16 @@ spec fn Packed.holds(self, readings: Readings) -> Bool {
   }
 }
 
-spec fn Integers.at(self, index: Int) -> Int? {
+// Whether a reader that follows the standard would find just these numbers.
+pub spec fn Packed.gives(self, unpacked: Unpacked) -> Bool {
+  unpacked.missing.size == @bytes.size / @width.size and every i, is_missing in unpacked.missing {
+    stored = stored_at(@bytes, @width, i)
+    is_missing == (@marker is some(marker) and marker == stored)
+      and unpacked.numbers.at(i) == if is_missing { 0 } else { stored + @zero }
+  }
+}
+
+pub spec fn Integers.at(self, index: Int) -> Int? {
   match self {
     :signed(numbers) => numbers.get(index)
     :unsigned(numbers) => if 0 <= index < numbers.size { Int(numbers[index]) } else { none }

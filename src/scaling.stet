@@ -3,6 +3,7 @@
 import ./header { Keywords }
 import ./integers { Zero }
 import ./problem { Problem }
+import ./standard
 
 pub data Scaling { scale: F64, zero: F64 }
 
@@ -30,6 +31,10 @@ pub fn Scaling.apply(self, stored: F64) -> F64 {
 
 // Returns the column's exact TZERO, if all that its scaling does is add a whole number.
 pub fn whole_zero(keywords: Keywords, number: Size) -> Zero? fails Problem {
+  claim if succeeds and standard.zero_of(keywords.cards, number) is some(zero) {
+    result is some(found) and found == zero
+  }
+
   scaling = read(keywords, number)
   if scaling.scale != 1.0 { return none }
   match keywords.value("TZERO{number}") {

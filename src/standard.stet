@@ -3,10 +3,11 @@
 // returns what a file means.
 
 import ./card { Card }
-import ./column { Column, Shape, Table }
+import ./column { Column, Shape, Table, Values }
 import ./form { Descriptor, Element, Form, bytes_needed, row_size_of }
 import ./header { integer_of, value_of }
 import ./heap { count_at, offset_at }
+import ./integers
 
 // What a header says of its table. The heap's two ends are counted from the start of the data.
 pub spec data Declared {
@@ -15,18 +16,25 @@ pub spec data Declared {
   heap_start: Int,
   heap_end: Int,
   forms: List<Form>,
+  codings: List<Coding>,
 }
+
+// How a column's stored integers stand for its values: its TNULL, and the whole number that its
+// TZERO adds. The zero is none if the column has some other scaling, or gives it as a real.
+pub spec data Coding { marker: Int?, zero: Int? }
 
 // Returns none if a keyword that every table needs is absent.
 pub spec fn declared_by(cards: [Card]) -> Declared? {
   rows = try integer_of(cards, "NAXIS2")
   row_size = try integer_of(cards, "NAXIS1")
+  count = try integer_of(cards, "TFIELDS")
   Declared {
     rows,
     row_size,
     heap_start: integer_of(cards, "THEAP") else row_size * rows,
     heap_end: row_size * rows + try integer_of(cards, "PCOUNT"),
-    forms: try forms_of(cards, try integer_of(cards, "TFIELDS")),
+    forms: try forms_of(cards, count),
+    codings: range_list(0, count).map(index => coding_of(cards, index + 1)),
   }
 }
 
@@ -41,6 +49,45 @@ pub spec fn form_of(cards: [Card], number: Int) -> Form? {
   if value_of(cards, "TFORM{number}") is :text(code) { form.parse(code) } else { none }
 }
 
+pub spec fn coding_of(cards: [Card], number: Int) -> Coding {
+  Coding { marker: integer_of(cards, "TNULL{number}"), zero: zero_of(cards, number) }
+}
+
+pub spec fn zero_of(cards: [Card], number: Int) -> Int? {
+  if value_of(cards, "TSCAL{number}") is not :undefined | :integer(1) { return none }
+  match value_of(cards, "TZERO{number}") {
+    :undefined => 0
+    :integer(zero) => zero
+    :numeral(digits) if parsed_int(digits) is some(zero) and -(1 << 64) <= zero <= 1 << 64 => zero
+    else => none
+  }
+}
+
+// Whether these elements store this column, as far as integers go.
+pub spec fn Coding.means(self, element: Element, bytes: [u8], found: Column) -> Bool {
+  match found.values {
+    :integers(_) | :unsigned(_) => @gives(element, bytes, found)
+    :scaled(_) => @zero is none and @gives(element, bytes, found)
+    else => form.width_of(element) is none
+  }
+}
+
+// Whether these elements are integers that stand for just this column's values and gaps. A scaled
+// column's values are the stored integers themselves.
+pub spec fn Coding.gives(self, element: Element, bytes: [u8], found: Column) -> Bool {
+  width = form.width_of(element) else return false
+  bytes.size == found.values.size() * width.size and every i in 0..found.values.size() {
+    stored = integers.stored_at(bytes, width, i)
+    found.is_missing(i) == (@marker == stored)
+      and (found.is_missing(i) or @stands_for(stored, found.values, i))
+  }
+}
+
+spec fn Coding.stands_for(self, stored: Int, values: Values, index: Int) -> Bool {
+  if values is :scaled(_) { return values.integer_at(index) == stored }
+  if @zero is some(zero) { values.integer_at(index) == stored + zero }
+}
+
 // Whether the columns add up to a row, and the data is the rows and then the heap.
 pub spec fn Declared.matches(self, area: [u8]) -> Bool {
   @row_size == row_size_of(@forms)
@@ -49,8 +96,10 @@ pub spec fn Declared.matches(self, area: [u8]) -> Bool {
     and @heap_end == area.size
 }
 
-// One column of a table: its form, its share of each row, and the heap that its lists are in.
-pub spec data Field { form: Form, rows: Int, cells: [u8], heap: [u8] }
+pub spec fn Declared.heap(self, area: [u8]) -> [u8] { between(area, @heap_start, @heap_end) }
+
+// A column's form, and its share of each row.
+pub spec data Field { form: Form, rows: Int, cells: [u8] }
 
 pub spec fn Declared.field(self, area: [u8], index: Int) -> Field {
   require 0 <= index < @forms.size
@@ -61,15 +110,14 @@ pub spec fn Declared.field(self, area: [u8], index: Int) -> Field {
     form: @forms[index],
     rows: @rows,
     cells: cells_of(between(area, 0, @row_size * @rows), @rows, @row_size, start, end),
-    heap: between(area, @heap_start, @heap_end),
   }
 }
 
-// Whether each of its lists is empty, or lies inside the heap.
-pub spec fn Field.has_lists_inside(self) -> Bool {
+// Whether each of its lists is empty, or lies inside a heap of this size.
+pub spec fn Field.has_lists_inside(self, heap_size: Int) -> Bool {
   if @form.layout is :in_heap(descriptor) {
     every row in 0..@rows {
-      heap.is_inside(@cells, descriptor, row, @form.element, @heap.size)
+      heap.is_inside(@cells, descriptor, row, @form.element, heap_size)
     }
   }
 }
@@ -87,25 +135,29 @@ pub spec fn Field.has_shape(self, shape: Shape) -> Bool {
 }
 
 // Its elements' bytes, row after row.
-pub spec fn Field.bytes(self) -> [u8] {
+pub spec fn Field.bytes(self, heap_bytes: [u8]) -> [u8] {
   match @form.layout {
     :repeated(_) => @cells
-    :in_heap(descriptor) => lists_of(@heap, @cells, descriptor, @form.element, @rows)
+    :in_heap(descriptor) => lists_of(heap_bytes, @cells, descriptor, @form.element, @rows)
   }
 }
 
 // Whether it stores this column. A text column's shape counts texts, and isn't covered.
-pub spec fn Field.means(self, found: Column) -> Bool {
-  @has_lists_inside() and (@form.element == :character or @has_shape(found.shape))
+pub spec fn Field.means(self, heap_bytes: [u8], coding: Coding, found: Column) -> Bool {
+  @has_lists_inside(heap_bytes.size)
+    and (@form.element == :character or @has_shape(found.shape))
+    and coding.means(@form.element, @bytes(heap_bytes), found)
 }
 
-// Whether a header's cards and the data after them store this table.
-pub spec fn means(cards: [Card], area: [u8], found: Table) -> Bool {
-  declared_by(cards) is some(declared)
-    and declared.matches(area)
-    and declared.rows == found.rows
-    and declared.forms.size == found.columns.size
-    and every index, each in found.columns { declared.field(area, index).means(each) }
+// Whether the data after a header that declares this stores this table.
+pub spec fn Declared.means(self, area: [u8], found: Table) -> Bool {
+  @matches(area)
+    and @rows == found.rows
+    and @forms.size == found.columns.size
+    and @codings.size == found.columns.size
+    and every index, each in found.columns {
+      @field(area, index).means(@heap(area), @codings[index], each)
+    }
 }
 
 // The bytes from `start` to `end` of each of the first rows.

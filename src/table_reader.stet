@@ -31,7 +31,8 @@ export fn read_table(file: [u8], start: Int, max_values: Int) -> Table fails Pro
   // The table is the one that the file stores, and each list lies inside the heap that it declares.
   claim if succeeds {
     part.read_part(file, start) returns found
-      and standard.means(found.cards, found.area_in(file), result)
+      and standard.declared_by(found.cards) is some(declared)
+      and declared.means(found.area_in(file), result)
   }
 
   found = part.read_part(file, start)
@@ -58,13 +59,15 @@ export fn read_table(file: [u8], start: Int, max_values: Int) -> Table fails Pro
   prove declared.forms == forms and declared.rows == rows and declared.row_size == row_size
   prove declared.matches(area)
   prove areas.rows == standard.between(area, 0, row_size * rows)
-  prove areas.heap == standard.between(area, declared.heap_start, declared.heap_end)
+  prove areas.heap == declared.heap(area)
 
   var allowance = Allowance { left: max_values }, columns = List<Column>(), offset: Size = 0
   for index, each in forms {
     invariant offset == form.row_size_of(forms[..index])
     invariant columns.size == index
-    invariant every at, done in columns { declared.field(area, at).means(done) }
+    invariant every at, done in columns {
+      declared.field(area, at).means(areas.heap, declared.codings[at], done)
+    }
 
     number = index + 1
     end = offset + each.cell_size()
@@ -133,13 +136,13 @@ fn take_out(
 ) -> Stored fails Problem {
   proved require cells.size == of.cell_size() * rows
   claim if succeeds { result.is_whole() and result.rows == rows }
-  spec field = Field { form: of, rows, cells: old cells, heap: heap_bytes }
+  spec field = Field { form: of, rows, cells: old cells }
   claim if succeeds {
     result.number == number
       and result.element == of.element
-      and field.has_lists_inside()
+      and field.has_lists_inside(heap_bytes.size)
       and field.has_shape(result.shape)
-      and result.bytes == field.bytes()
+      and result.bytes == field.bytes(heap_bytes)
   }
 
   element = of.element
