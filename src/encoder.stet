@@ -11,6 +11,7 @@ import ./integers
 import ./problem { Problem }
 import ./reals
 import ./scaling { Scaling }
+import ./standard
 import ./texts
 
 pub data Encoded {
@@ -24,8 +25,14 @@ pub data Encoded {
 }
 
 // The number is the column's position, from 1, as its keywords give it.
-pub fn encode(source: Column, number: Int, rows: Size) -> Encoded fails Problem {
+pub fn encode(source: Column, number: Size, rows: Size) -> Encoded fails Problem {
   claim if succeeds { result.shape.takes(rows, result.element, result.bytes.size) }
+  claim if succeeds and result.element != :character { result.shape == source.shape }
+
+  // Its cards give a reader just the offset and the marker that its integers were stored with.
+  claim if succeeds {
+    standard.coding_of(result.cards, number).keeps(result.element, result.bytes, source)
+  }
 
   place = "column {number}"
   size = source.values.size()
@@ -70,13 +77,28 @@ pub fn encode(source: Column, number: Int, rows: Size) -> Encoded fails Problem 
   }
 }
 
+// Whether a reader that goes by the cards would find just these readings.
+spec fn Encoded.stores(self, readings: Readings, number: Size) -> Bool {
+  coding = standard.coding_of(@cards, number)
+  width = form.width_of(@element) else return false
+  zero = coding.zero else return false
+  @bytes.size == readings.missing.size * width.size and every i, is_missing in readings.missing {
+    stored = integers.stored_at(@bytes, width, i)
+    is_missing == (coding.marker == stored)
+      and (is_missing or stored + zero == readings.numbers.at(i))
+  }
+}
+
 fn encode_integers(
   readings: Readings,
   shape: Shape,
-  number: Int,
+  number: Size,
   may_offset: Bool = true,
 ) -> Encoded {
   proved require may_offset or readings.numbers is :signed(_)
+  claim result.shape == shape and result.stores(readings, number)
+  claim may_offset or standard.zero_of(result.cards, number) == 0
+  claim may_offset or every entry in result.cards { entry.keyword == "TNULL{number}" }
 
   packed = integers.pack(readings, may_offset) else never
   var cards = List<Card>()
@@ -94,7 +116,7 @@ fn encode_integers(
   Encoded { element: form.element_of(packed.width), shape, bytes: packed.bytes, cards }
 }
 
-fn encode_scaled(scaled: Scaled, missing: [Bool], shape: Shape, number: Int) -> Encoded
+fn encode_scaled(scaled: Scaled, missing: [Bool], shape: Shape, number: Size) -> Encoded
     fails Problem {
   require missing.size == scaled.stored.size
 
@@ -111,7 +133,7 @@ fn encode_scaled(scaled: Scaled, missing: [Bool], shape: Shape, number: Int) -> 
   encoded
 }
 
-fn encode_texts(strings: [Text], shape: Shape, number: Int, rows: Size) -> Encoded fails Problem {
+fn encode_texts(strings: [Text], shape: Shape, number: Size, rows: Size) -> Encoded fails Problem {
   proved require shape.holds(rows, strings.size)
   claim if succeeds { result.shape.takes(rows, result.element, result.bytes.size) }
 

@@ -93,6 +93,27 @@ pub fn Form.code(self, longest: Size) -> Text {
   }
 }
 
+pub proof fn code_reads_back(written: Form, longest: Size) {
+  claim parse(written.code(longest)) == written
+
+  code = written.code(longest)
+  match written.layout {
+    :repeated(count) => {
+      prove code.bytes == decimal(count) + [written.element.letter]
+      prove code.trim() == code
+      prove code.bytes.span(ascii_set("0123456789")) == decimal(count)
+      prove parse(code) == written
+    }
+    :in_heap(descriptor) => {
+      prove code.bytes
+        == ['1', descriptor.letter, written.element.letter, '('] + decimal(longest) + [')']
+      prove code.trim() == code
+      prove code.bytes.span(ascii_set("0123456789")).size == 1
+      prove parse(code) == written
+    }
+  }
+}
+
 // The standard lets other characters follow the element's letter, and a reader needs none of them.
 pub fn parse(code: Str) -> Form? {
   text = code.trim().bytes
@@ -112,6 +133,8 @@ pub fn parse(code: Str) -> Form? {
 }
 
 fn element_named(letter: u8) -> Element? {
+  claim every element: Element { (result == element) == (element.letter == letter) }
+
   for element in Element.all {
     if element.letter == letter { return element }
   }

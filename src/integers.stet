@@ -17,6 +17,9 @@ pub data Unpacked { numbers: Integers, missing: List<Bool> }
 pub fn pack(readings: Readings, may_offset: Bool) -> Packed? {
   claim if may_offset or readings.numbers is :signed(_) { result is not none }
   claim if result is some(packed) { packed.holds(readings) }
+  claim if result is some(packed) {
+    -128 <= packed.zero <= 1 << 63 and (may_offset or packed.zero == 0)
+  }
 
   choice = try integer_format.choose(readings, may_offset)
   width = choice.format.width
@@ -108,7 +111,7 @@ pub spec fn stored_at(bytes: [u8], width: Width, index: Int) -> Int {
 }
 
 // Whether a reader that follows the standard would find just these readings.
-spec fn Packed.holds(self, readings: Readings) -> Bool {
+pub spec fn Packed.holds(self, readings: Readings) -> Bool {
   @bytes.size == readings.missing.size * @width.size and every i in 0..readings.missing.size {
     stored = stored_at(@bytes, @width, i)
     readings.missing[i] == (@marker is some(marker) and marker == stored)

@@ -72,6 +72,12 @@ pub spec fn Coding.means(self, element: Element, bytes: [u8], found: Column) -> 
   }
 }
 
+// The same, and a reader is sure to take plain integers for that.
+pub spec fn Coding.keeps(self, element: Element, bytes: [u8], source: Column) -> Bool {
+  @means(element, bytes, source)
+    and if source.values is :integers(_) | :unsigned(_) { @zero is not none }
+}
+
 // Whether these elements are integers that stand for just this column's values and gaps. A scaled
 // column's values are the stored integers themselves.
 pub spec fn Coding.gives(self, element: Element, bytes: [u8], found: Column) -> Bool {
