@@ -128,6 +128,23 @@ pub spec fn Field.has_lists_inside(self, heap_size: Int) -> Bool {
   }
 }
 
+// Whether its lists lie in this stretch of the heap, in order and without overlapping.
+pub spec fn Field.has_lists_in(self, start: Int, end: Int) -> Bool {
+  if @form.layout is :in_heap(descriptor) {
+    every row in 0..@rows {
+      offset = offset_at(@cells, descriptor, row)
+      start <= offset
+        and @list_end(descriptor, row) <= end
+        and every earlier in 0..row { @list_end(descriptor, earlier) <= offset }
+    }
+  }
+}
+
+pub spec fn Field.list_end(self, descriptor: Descriptor, row: Int) -> Int {
+  offset_at(@cells, descriptor, row)
+    + bytes_needed(@form.element, count_at(@cells, descriptor, row))
+}
+
 // Whether this is how many elements each row has.
 pub spec fn Field.has_shape(self, shape: Shape) -> Bool {
   match @form.layout {

@@ -9,6 +9,9 @@ import ./form { Form }
 import ./header { integer_card }
 import ./heap
 import ./problem { Problem }
+import ./standard
+
+part proofs/table_writer
 
 // A keyword such as TFORM999 has room for only three digits.
 const max_columns = 999
@@ -21,6 +24,10 @@ data Field {
   // Its share of the heap, and the length of its longest list there.
   lists: List<u8> = [],
   longest: Size = 0,
+}
+
+spec fn Field.stored(self, rows: Int) -> standard.Field {
+  standard.Field { form: @form, rows, cells: @cells }
 }
 
 // Returns a table as one whole part of a file, to go after the primary header or any later part.
@@ -36,6 +43,8 @@ export fn write_table(source: Table) -> List<u8> fails Problem {
 
   var fields = List<Field>(), column_cards = List<Card>(), heap_size: Size = 0
   for index, each in source.columns {
+    invariant are_whole(fields, source.rows)
+
     number = index + 1
     encoded = encoder.encode(each, number, source.rows)
     storage_cards = encoded.cards
@@ -59,14 +68,28 @@ export fn write_table(source: Table) -> List<u8> fails Problem {
   ]
 
   var bytes = header.write(required + column_cards + source.cards)
-  add_rows(edit bytes, fields, source.rows)
-  for field in fields { bytes.extend(field.lists) }
+  add_data(edit bytes, fields, source.rows)
   block.pad(edit bytes, 0)
   bytes
 }
 
 fn field_for(take encoded: Encoded, rows: Size, heap_start: Size) -> Field fails Problem {
   proved require encoded.shape.takes(rows, encoded.element, encoded.bytes.size)
+  claim if succeeds {
+    result.form.element == old encoded.element
+      and result.cells.size == result.form.cell_size() * rows
+      and result.stored(rows).has_shape(old encoded.shape)
+      and result.stored(rows).has_lists_in(heap_start, heap_start + result.lists.size)
+  }
+
+  // Its descriptors lead back to its bytes, whatever is in the heap around them.
+  claim if succeeds {
+    every heap_bytes: List<u8> {
+      if appears_at(heap_bytes, result.lists, heap_start) {
+        result.stored(rows).bytes(heap_bytes) == old encoded.bytes
+      }
+    }
+  }
 
   Encoded { element, shape, bytes, .. } = take encoded
   match shape {
@@ -75,6 +98,14 @@ fn field_for(take encoded: Encoded, rows: Size, heap_start: Size) -> Field fails
       heap_end = Size.of(heap_start + bytes.size) else fail Problem(:too_large, "PCOUNT")
       spans = heap.lay_out(lengths, element, heap_start, heap_end) else never
       (descriptor, cells) = heap.write_spans(spans)
+      prove every heap_bytes: List<u8> {
+        if appears_at(heap_bytes, bytes, heap_start) {
+          standard.lists_of(heap_bytes, cells, descriptor, element, rows) == bytes
+        }
+      } by {
+        lists_join_up(heap_bytes, cells, descriptor, element, lengths, heap_start, rows)
+      }
+
       longest = lengths.max() else 0
       Field { form: Form { element, layout: :in_heap(descriptor) }, cells, lists: bytes, longest }
     }
@@ -102,12 +133,39 @@ fn text_card(keyword: Str, text: Str, comment: Str = "") -> Card {
   Card { keyword, value: :text(text), comment }
 }
 
+// Adds the rows, and then the heap.
+fn add_data(edit bytes: List<u8>, fields: [Field], rows: Size) {
+  proved require are_whole(fields, rows)
+  claim (old bytes).is_prefix_of(bytes) and has_fields(bytes[old bytes.size..], fields, rows)
+
+  add_rows(edit bytes, fields, rows)
+  spec with_rows = bytes
+  for index, field in fields {
+    invariant bytes == with_rows + heap_of(fields[..index])
+
+    bytes.extend(field.lists)
+  }
+
+  prove bytes[old bytes.size..] == rows_of(fields, rows) + heap_of(fields)
+  proof fields_come_back(fields, rows)
+}
+
 fn add_rows(edit bytes: List<u8>, fields: [Field], rows: Size) {
+  proved require are_whole(fields, rows)
+  claim bytes == old bytes + rows_of(fields, rows)
+
   // Rows that take no bytes can be too many to count through.
-  if fields.all(field => field.cells.is_empty()) { return }
+  if fields.all(field => field.cells.is_empty()) {
+    proof rows_have_one_size(fields, rows, rows)
+    return
+  }
 
   for row in 0..rows {
-    for field in fields {
+    invariant bytes == old bytes + rows_of(fields, row)
+
+    for index, field in fields {
+      invariant bytes == old bytes + rows_of(fields, row) + row_of(fields[..index], row)
+
       size = field.cells.size / rows
       bytes.extend(field.cells[row * size..(row + 1) * size])
     }
