@@ -29,9 +29,12 @@ pub fn encode(source: Column, number: Size, rows: Size) -> Encoded fails Problem
   claim if succeeds { result.shape.takes(rows, result.element, result.bytes.size) }
   claim if succeeds and result.element != :character { result.shape == source.shape }
 
+  claim if succeeds { standard.are_for_column(result.cards, number) }
+
   // Its cards give a reader just the offset and the marker that its integers were stored with.
   claim if succeeds {
-    standard.coding_of(result.cards, number).keeps(result.element, result.bytes, source)
+    coding = standard.coding_of(result.cards, number)
+    coding.means(result.element, result.bytes, source) and coding.is_plain_for(source.values)
   }
 
   place = "column {number}"
@@ -96,6 +99,7 @@ fn encode_integers(
   may_offset: Bool = true,
 ) -> Encoded {
   proved require may_offset or readings.numbers is :signed(_)
+  claim standard.are_for_column(result.cards, number)
   claim result.shape == shape and result.stores(readings, number)
   claim may_offset or standard.zero_of(result.cards, number) == 0
   claim may_offset or every entry in result.cards { entry.keyword == "TNULL{number}" }

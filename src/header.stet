@@ -4,6 +4,7 @@ import ./block
 import ./card { Card, Value, card_size }
 import ./card_writer
 import ./problem { Problem }
+import ./standard
 
 pub fn write(cards: [Card]) -> List<u8> fails Problem {
   claim if succeeds { result.size > 0 and result.size % 2880 == 0 }
@@ -119,6 +120,8 @@ pub fn Keywords.text(self, keyword: Str) -> Text? fails Problem {
 // Whether the keyword says how a part is stored. One that a caller gave could contradict the
 // library's own, and a checksum would be stale.
 pub fn is_structural(keyword: Str) -> Bool {
+  claim if standard.is_table_keyword(keyword) { result }
+
   keyword is "SIMPLE" | "XTENSION" | "BITPIX" | "NAXIS" | "PCOUNT" | "GCOUNT" | "GROUPS" | "EXTEND"
     or keyword is "TFIELDS" | "THEAP" | "CHECKSUM" | "DATASUM"
     or ["NAXIS", "TFORM", "TTYPE", "TUNIT", "TNULL", "TZERO", "TSCAL"].any(stem => {
@@ -127,6 +130,10 @@ pub fn is_structural(keyword: Str) -> Bool {
 }
 
 pub fn refuse_structural(cards: [Card]) fails Problem {
+  claim if succeeds {
+    every entry in cards { not standard.is_table_keyword(entry.keyword) }
+  }
+
   if cards.first_where(entry => is_structural(entry.keyword)) is some(entry) {
     fail Problem(:reserved_keyword, entry.keyword)
   }

@@ -72,10 +72,9 @@ pub spec fn Coding.means(self, element: Element, bytes: [u8], found: Column) -> 
   }
 }
 
-// The same, and a reader is sure to take plain integers for that.
-pub spec fn Coding.keeps(self, element: Element, bytes: [u8], source: Column) -> Bool {
-  @means(element, bytes, source)
-    and if source.values is :integers(_) | :unsigned(_) { @zero is not none }
+// Whether a reader is sure to take plain integers for that, and not for scaled ones.
+pub spec fn Coding.is_plain_for(self, values: Values) -> Bool {
+  if values is :integers(_) | :unsigned(_) { @zero is not none }
 }
 
 // Whether these elements are integers that stand for just this column's values and gaps. A scaled
@@ -92,6 +91,26 @@ pub spec fn Coding.gives(self, element: Element, bytes: [u8], found: Column) -> 
 spec fn Coding.stands_for(self, stored: Int, values: Values, index: Int) -> Bool {
   if values is :scaled(_) { return values.integer_at(index) == stored }
   if @zero is some(zero) { values.integer_at(index) == stored + zero }
+}
+
+// Whether `declared_by` may go by this keyword.
+pub spec fn is_table_keyword(keyword: [u8]) -> Bool {
+  keyword is "NAXIS1" | "NAXIS2" | "PCOUNT" | "THEAP" | "TFIELDS"
+    or any number: Size { is_column_keyword(keyword, number) }
+}
+
+pub spec fn is_column_keyword(keyword: [u8], number: Int) -> Bool {
+  keyword == "TFORM{number}"
+    or keyword == "TNULL{number}"
+    or keyword == "TZERO{number}"
+    or keyword == "TSCAL{number}"
+}
+
+// Whether the cards say nothing of how the table or any other column is stored.
+pub spec fn are_for_column(cards: [Card], number: Int) -> Bool {
+  every entry in cards {
+    is_column_keyword(entry.keyword, number) or not is_table_keyword(entry.keyword)
+  }
 }
 
 // Whether the columns add up to a row, and the data is the rows and then the heap.
@@ -140,6 +159,17 @@ pub spec fn Field.has_lists_in(self, start: Int, end: Int) -> Bool {
   }
 }
 
+// Whether all of its lists end before any of the other's starts.
+pub spec fn Field.comes_before(self, other: Field) -> Bool {
+  if @form.layout is :in_heap(descriptor) and other.form.layout is :in_heap(others) {
+    every row in 0..@rows {
+      every other_row in 0..other.rows {
+        @list_end(descriptor, row) <= offset_at(other.cells, others, other_row)
+      }
+    }
+  }
+}
+
 pub spec fn Field.list_end(self, descriptor: Descriptor, row: Int) -> Int {
   offset_at(@cells, descriptor, row)
     + bytes_needed(@form.element, count_at(@cells, descriptor, row))
@@ -181,6 +211,17 @@ pub spec fn Declared.means(self, area: [u8], found: Table) -> Bool {
     and every index, each in found.columns {
       @field(area, index).means(@heap(area), @codings[index], each)
     }
+}
+
+// The same, and the table is stored as the library promises to: a reader is sure to take plain
+// integers for that, and no two lists overlap.
+pub spec fn Declared.keeps(self, area: [u8], source: Table) -> Bool {
+  @means(area, source) and every index, each in source.columns {
+    field = @field(area, index)
+    @codings[index].is_plain_for(each.values)
+      and field.has_lists_in(0, @heap_end - @heap_start)
+      and every earlier in 0..index { @field(area, earlier).comes_before(field) }
+  }
 }
 
 // The bytes from `start` to `end` of each of the first rows.

@@ -24,6 +24,8 @@ data Field {
   // Its share of the heap, and the length of its longest list there.
   lists: List<u8> = [],
   longest: Size = 0,
+  // Its share of the header.
+  cards: List<Card> = [],
 }
 
 spec fn Field.stored(self, rows: Int) -> standard.Field {
@@ -34,6 +36,20 @@ spec fn Field.stored(self, rows: Int) -> standard.Field {
 export fn write_table(source: Table) -> List<u8> fails Problem {
   claim if succeeds { result.size > 0 and result.size % 2880 == 0 }
 
+  // After the header comes data that, going by the header's cards, stores just this table. Its
+  // lists lie inside PCOUNT, and never overlap.
+  claim if succeeds {
+    fields_of(source) returns fields
+      and cards_for(source, fields) returns cards
+      and header.write(cards) returns start
+      and start.is_prefix_of(result)
+      and standard.declared_by(cards) is some(declared)
+      and declared.keeps(
+        standard.between(result, start.size, start.size + declared.heap_end),
+        source,
+      )
+  }
+
   if source.columns.size > max_columns { fail Problem(:too_many_columns, "TFIELDS") }
   header.refuse_structural(source.cards)
   text_axes = column.text_axes_keywords(source.columns)
@@ -41,21 +57,47 @@ export fn write_table(source: Table) -> List<u8> fails Problem {
     fail Problem(:reserved_keyword, entry.keyword)
   }
 
-  var fields = List<Field>(), column_cards = List<Card>(), heap_size: Size = 0
-  for index, each in source.columns {
-    invariant are_whole(fields, source.rows)
+  fields = fields_of(source)
+  cards = cards_for(source, fields)
+  var bytes = header.write(cards)
+  spec header_size = bytes.size
+  add_data(edit bytes, fields, source.rows)
+  spec area = bytes[header_size..]
+  proof table_is_kept(source, fields, area)
+  block.pad(edit bytes, 0)
+  prove standard.between(bytes, header_size, header_size + area.size) == area
+  bytes
+}
 
-    number = index + 1
-    encoded = encoder.encode(each, number, source.rows)
-    storage_cards = encoded.cards
-    field = field_for(encoded, source.rows, heap_size)
+fn fields_of(source: Table) -> List<Field> fails Problem {
+  claim if succeeds {
+    result.size == source.columns.size and are_fields_of(result, source)
+  }
+
+  var fields = List<Field>(), heap_size: Size = 0
+  for index, each in source.columns {
+    invariant fields.size == index and heap_size == heap_of(fields).size
+    invariant are_fields_of(fields, source)
+
+    field = described_field(each, index + 1, source.rows, heap_size)
     heap_size = Size.of(heap_size + field.lists.size) else fail Problem(:too_large, "PCOUNT")
-    column_cards += describe(each, number, field.form.code(field.longest)) + storage_cards
     fields.push(field)
+  }
+
+  fields
+}
+
+fn cards_for(source: Table, fields: [Field]) -> List<Card> fails Problem {
+  proved require every index, field in fields { field.is_described(index + 1) }
+  proved require every entry in source.cards { not standard.is_table_keyword(entry.keyword) }
+  claim if succeeds {
+    standard.declared_by(result) == declared_for(fields, source.rows)
   }
 
   row_size = Size.of(fields.sum(field => i128(field.form.cell_size())))
     else fail Problem(:too_large, "NAXIS1")
+  heap_size =
+    Size.of(fields.sum(field => i128(field.lists.size))) else fail Problem(:too_large, "PCOUNT")
   required: List<Card> = [
     text_card("XTENSION", "BINTABLE"),
     integer_card("BITPIX", 8),
@@ -67,10 +109,41 @@ export fn write_table(source: Table) -> List<u8> fails Problem {
     integer_card("TFIELDS", fields.size),
   ]
 
-  var bytes = header.write(required + column_cards + source.cards)
-  add_data(edit bytes, fields, source.rows)
-  block.pad(edit bytes, 0)
-  bytes
+  spec before = required
+  cards = required + fields.flat_map(field => field.cards) + source.cards
+  prove row_size == form.row_size_of(forms_of(fields)) and heap_size == heap_of(fields).size
+  prove every index, field in fields {
+    standard.form_of(cards, index + 1) == field.form
+      and standard.coding_of(cards, index + 1) == standard.coding_of(field.cards, index + 1)
+  } by {
+    own_cards_decide(before, fields, source.cards, index)
+  }
+
+  proof forms_are_declared(cards, fields, fields.size)
+  proof no_field_moves_the_heap(fields)
+  prove header.value_of(cards, "THEAP") is :undefined
+  prove header.integer_of(cards, "NAXIS1") == row_size
+  prove header.integer_of(cards, "NAXIS2") == source.rows
+  prove header.integer_of(cards, "PCOUNT") == heap_size
+  prove header.integer_of(cards, "TFIELDS") == fields.size
+  cards
+}
+
+// The number is the column's position, from 1, as its keywords give it.
+fn described_field(source: Column, number: Size, rows: Size, heap_start: Size) -> Field
+    fails Problem {
+  claim if succeeds { result.is_described(number) }
+  claim if succeeds { result.stores(source, number, rows, heap_start) }
+
+  encoded = encoder.encode(source, number, rows)
+  storage_cards = encoded.cards
+  var field = field_for(encoded, rows, heap_start)
+  code = field.form.code(field.longest)
+  proof form.code_reads_back(field.form, field.longest)
+  naming_cards = describe(source, number, code)
+  field.cards = naming_cards + storage_cards
+  prove standard.coding_of(field.cards, number) == standard.coding_of(storage_cards, number)
+  field
 }
 
 fn field_for(take encoded: Encoded, rows: Size, heap_start: Size) -> Field fails Problem {
@@ -112,7 +185,15 @@ fn field_for(take encoded: Encoded, rows: Size, heap_start: Size) -> Field fails
   }
 }
 
-fn describe(source: Column, number: Int, code: Str) -> List<Card> fails Problem {
+fn describe(source: Column, number: Size, code: Str) -> List<Card> fails Problem {
+  claim if succeeds {
+    header.value_of(result, "TFORM{number}") == :text(code) and every entry in result {
+      entry.keyword == "TTYPE{number}"
+        or entry.keyword == "TFORM{number}"
+        or entry.keyword == "TUNIT{number}"
+    }
+  }
+
   var cards = List<Card>()
   if not source.name.is_empty() or not source.comment.is_empty() {
     cards.push(text_card("TTYPE{number}", source.name, source.comment))
