@@ -4,6 +4,8 @@
 // value, and then perhaps a slash and a comment. A string that ends in `&` goes on in the next
 // card, if that one's keyword is CONTINUE.
 
+import ./spelling
+
 pub const card_size = 80
 pub const keyword_size = 8
 
@@ -31,6 +33,8 @@ const keyword_characters = ascii_set("ABCDEFGHIJKLMNOPQRSTUVWXYZ0123456789_-")
 pub fn is_printable(bytes: [u8]) -> Bool { bytes.all(byte => ' ' <= byte <= '~') }
 
 pub fn is_keyword(word: [u8]) -> Bool {
+  claim result == spelling.is_name(word)
+
   word.size <= keyword_size and word.all(byte => keyword_characters.has(byte))
 }
 

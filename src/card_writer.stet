@@ -2,6 +2,7 @@
 
 import ./card { Card, card_size, keyword_size }
 import ./problem { Problem }
+import ./spelling
 
 // In the standard's fixed format, a value takes columns 11 to 30.
 const fixed_width = 20
@@ -19,6 +20,12 @@ pub fn is_storable_text(text: Str) -> Bool { card.is_printable(text) and not tex
 
 // Returns the lines that a Card takes, without their padding. Only a string can take several.
 pub fn lines_of(entry: Card) -> List<Text> fails Problem {
+  claim if succeeds { spelling.is_name(entry.keyword) and entry.keyword != "END" }
+  claim if succeeds { result.size > 0 and are_lines_of(result, entry.keyword) }
+  claim if succeeds and spelling.is_simple(entry) {
+    spelling.gives(spelling.padded(result[0]), entry.value)
+  }
+
   keyword = entry.keyword
   if not card.is_keyword(keyword) or keyword == "END" { fail Problem(:bad_keyword, keyword) }
   if not card.is_printable(entry.comment) { fail Problem(:bad_text, keyword) }
@@ -38,11 +45,54 @@ pub fn lines_of(entry: Card) -> List<Text> fails Problem {
     :real(_) | :numeral(_) | :commentary(_) | :malformed(_) => fail Problem(:bad_value, keyword)
   }
 
-  line = value_line(valued(keyword), token.pad_start(fixed_width), token, comment)
-  [line else fail Problem(:too_long, keyword)]
+  [token_line(keyword, token, comment) else fail Problem(:too_long, keyword)]
 }
 
-fn valued(keyword: Str) -> Text { "{keyword.pad_end(keyword_size)}= " }
+// Whether each line fits in a card, and the first has this keyword and the others continue it.
+pub spec fn are_lines_of(lines: [Text], keyword: [u8]) -> Bool {
+  every index, line in lines {
+    line.size <= 80
+      and line.bytes.starts_with(if index == 0 { heading(keyword) } else { "CONTINUE" })
+  }
+}
+
+pub spec fn heading(keyword: [u8]) -> [u8] { keyword + repeated_byte(' ', 8 - keyword.size) }
+
+fn token_line(keyword: Str, token: Str, comment: Str) -> Text? {
+  proved require spelling.is_name(keyword)
+  claim if result is some(line) {
+    line.size <= 80 and line.bytes.starts_with(heading(keyword) + "= ")
+  }
+
+  claim if result is some(line) and every byte in token.bytes { byte is '0'..='9' | '-' } {
+    spelling.token_of(spelling.padded(line)[10..]) == token.bytes
+  }
+
+  aligned = token.pad_start(fixed_width)
+  line = try value_line(valued(keyword), aligned, token, comment)
+  spec field = spelling.padded(line)[10..]
+  prove if every byte in token.bytes { byte is '0'..='9' | '-' } {
+    spelling.token_of(field) == token.bytes
+  } by {
+    start = aligned.size - token.size
+    if comment.is_empty() and 10 + aligned.size <= 80 {
+      spelling.token_is(field, token, start, 70)
+    } else if not comment.is_empty() and 13 + aligned.size + comment.size <= 80 {
+      spelling.token_is(field, token, start, aligned.size + 1)
+    } else {
+      spelling.token_is(field, token, 0, token.size)
+    }
+  }
+
+  line
+}
+
+fn valued(keyword: Str) -> Text {
+  proved require spelling.is_name(keyword)
+  claim result.bytes == heading(keyword) + "= "
+
+  "{keyword.pad_end(keyword_size)}= "
+}
 
 // Lines the value up if there's room, and otherwise leaves out every space that it can.
 fn value_line(start: Str, aligned: Str, token: Str, comment: Str) -> Text? {
@@ -61,6 +111,11 @@ fn real_token(number: F64) -> Text {
 }
 
 fn commentary_line(keyword: Str, text: Str) -> Text fails Problem {
+  proved require spelling.is_name(keyword)
+  claim if succeeds {
+    result.size <= 80 and result.bytes.starts_with(heading(keyword))
+  }
+
   if not card.is_printable(text) { fail Problem(:bad_text, keyword) }
   if not card.is_always_commentary(keyword) and "{text} ".starts_with("= ") {
     fail Problem(:bad_value, keyword)  // It would be read as a value.
@@ -72,10 +127,26 @@ fn commentary_line(keyword: Str, text: Str) -> Text fails Problem {
 }
 
 fn string_lines(keyword: Str, text: Str, comment: Str) -> List<Text> fails Problem {
+  proved require spelling.is_name(keyword)
+  claim if succeeds { result.size > 0 and are_lines_of(result, keyword) }
+  claim if succeeds and spelling.is_word(text) and comment.size == 0 {
+    spelling.gives(spelling.padded(result[0]), :text(text))
+  }
+
   if not is_storable_text(text) { fail Problem(:bad_text, keyword) }
 
   var lines = List<Text>(), start = valued(keyword), piece = ""
   for at, character in text.bytes {
+    invariant are_lines_of(lines, keyword)
+    invariant start.bytes
+      == if lines.is_empty() { heading(keyword) + "= " } else { continued.bytes }
+    invariant every byte in piece.bytes { byte < 128 }
+    invariant piece.size <= 67
+      or (piece.size == 68 and at == text.size and comment.is_empty() and text[at - 1] != '&')
+    invariant if spelling.is_word(text) and comment.size == 0 {
+      lines.is_empty() and piece.bytes == text.bytes[..at]
+    }
+
     written = if character == '\'' { "''" } else { "{Char(character)}" }
 
     // The very last character may use the place of the `&`.
@@ -92,6 +163,17 @@ fn string_lines(keyword: Str, text: Str, comment: Str) -> List<Text> fails Probl
   // Old readers expect eight characters. An empty string isn't padded, since '' and ' ' differ.
   padded = if piece.is_empty() or not lines.is_empty() { piece } else { piece.pad_end(8) }
   aligned = "'{padded}'".pad_end(if comment.is_empty() { 0 } else { fixed_width })
+  prove piece.char_count() == piece.size
+  prove padded.size <= max(piece.size, 8)
+  prove if comment.is_empty() { aligned.bytes == "'" + padded.bytes + "'" }
+  prove if comment.is_empty() {
+    value_line(start, aligned, "'{piece}'", comment) == "{start}{aligned}"
+  }
+
+  prove if spelling.is_word(text) and comment.is_empty() {
+    padded.bytes == text.bytes + repeated_byte(' ', 8 - text.size)
+      and spelling.is_quoted(spelling.padded(start.bytes + aligned.bytes)[10..], text)
+  }
 
   // A string that really ends in `&` is continued too, so that no later card can be joined to it.
   if not text.ends_with("&") and value_line(start, aligned, "'{piece}'", comment) is some(line) {
@@ -106,6 +188,10 @@ fn string_lines(keyword: Str, text: Str, comment: Str) -> List<Text> fails Probl
 // Returns the cards that end a continued string and carry its comment. The comment is only broken
 // at a lone space, since a reader puts one space between its parts.
 fn closing_lines(comment: Str) -> List<Text>? {
+  claim if result is some(lines) {
+    every line in lines { line.size <= 80 and line.starts_with("CONTINUE") }
+  }
+
   var lines = List<Text>(), rest = comment
   while rest.size > comment_room {
     at = try last_lone_space(rest.first_bytes(comment_room + 2))
@@ -118,7 +204,7 @@ fn closing_lines(comment: Str) -> List<Text>? {
 }
 
 fn last_lone_space(text: [u8]) -> Size? {
-  claim if result is some(at) { at < text.size }
+  claim if result is some(at) { at < text.size - 1 }
 
   for at in reverse 1..text.size - 1 {
     if text[at] == ' ' and text[at - 1] != ' ' and text[at + 1] != ' ' { return at }

@@ -1,0 +1,98 @@
+// How a card's keyword and its simpler values are spelled (FITS 4.0, section 4). Only claims use
+// this. The writer's say that it spells them so, and the reader's say that it understands that.
+
+import ./card { Card, Value }
+
+pub spec fn keyword_of(line: [u8]) -> [u8] {
+  if line.size < 8 { [] } else { line[..8].trim_end() }
+}
+
+pub spec fn is_name(word: [u8]) -> Bool {
+  word.size <= 8 and every byte in word { byte is 'A'..='Z' | '0'..='9' | '_' | '-' }
+}
+
+// Whether a card with this keyword can have a value.
+pub spec fn is_valued(keyword: [u8]) -> Bool {
+  is_name(keyword) and keyword is not "" | "COMMENT" | "HISTORY" | "CONTINUE"
+}
+
+// Whether the proofs follow this card's value. They follow any integer, and the kinds of numeral
+// and string that say how a table is stored.
+pub spec fn is_simple(entry: Card) -> Bool {
+  match entry.value {
+    :integer(_) => true
+    :numeral(digits) => is_large_number(digits)
+    :text(text) => is_word(text) and entry.comment.size == 0
+    else => false
+  }
+}
+
+pub spec fn is_large_number(digits: [u8]) -> Bool {
+  (every byte in digits { byte is '0'..='9' })
+    and parsed_int(digits) is some(number)
+    and number >= 1 << 63
+}
+
+pub spec fn is_word(text: [u8]) -> Bool {
+  1 <= text.size <= 68 and every byte in text { byte is 'A'..='Z' | '0'..='9' | '(' | ')' }
+}
+
+// Whether a line gives its keyword this value.
+pub spec fn gives(line: [u8], value: Value) -> Bool {
+  line.size >= 10 and line[8] == '=' and line[9] == ' ' and spells(line[10..], value)
+}
+
+// Whether what follows the equals sign is this value.
+pub spec fn spells(field: [u8], value: Value) -> Bool {
+  match value {
+    :integer(number) => token_of(field) == signed_decimal(number)
+    :numeral(digits) => is_large_number(digits) and token_of(field) == digits.bytes
+    :text(text) => is_word(text) and is_quoted(field, text)
+    else => false
+  }
+}
+
+// What comes before any comment, without the spaces around it.
+pub spec fn token_of(field: [u8]) -> [u8] { field.cut('/').0.trim() }
+
+// Whether it's the text between quotes, padded to eight characters, and then only spaces.
+pub spec fn is_quoted(field: [u8], text: [u8]) -> Bool {
+  end = 1 + max(text.size, 8)
+  end < field.size and every at, byte in field {
+    byte == if at == 0 or at == end { '\'' } else if at <= text.size { text[at - 1] } else { ' ' }
+  }
+}
+
+// A line as it's stored.
+pub spec fn padded(line: [u8]) -> [u8] { line + repeated_byte(' ', 80 - line.size) }
+
+// Whether the bytes are these spaces, then the word, and then only spaces.
+pub spec fn is_between_spaces(bytes: [u8], word: [u8], start: Int) -> Bool {
+  appears_at(bytes, word, start) and every at, byte in bytes {
+    if start <= at < start + word.size { byte > ' ' } else { byte == ' ' }
+  }
+}
+
+pub proof fn trimming_leaves(bytes: [u8], word: [u8], start: Int) {
+  require is_between_spaces(bytes, word, start)
+  claim bytes.trim() == word
+  claim if start == 0 { bytes.trim_end() == word }
+}
+
+pub proof fn keyword_is(line: [u8], keyword: [u8]) {
+  require is_name(keyword) and line.starts_with(keyword + repeated_byte(' ', 8 - keyword.size))
+  claim keyword_of(line) == keyword
+
+  trimming_leaves(line[..8], keyword, 0)
+}
+
+// The field has the word among spaces as far as `end`, where it ends or its comment starts.
+pub proof fn token_is(field: [u8], word: [u8], start: Int, end: Int) {
+  require 0 <= end <= field.size and (end == field.size or field[end] == '/')
+  require is_between_spaces(field[..end], word, start) and not word.has('/')
+  claim token_of(field) == word
+
+  prove field.cut('/').0 == field[..end]
+
+  trimming_leaves(field[..end], word, start)
+}
