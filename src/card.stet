@@ -4,7 +4,10 @@
 // value, and then perhaps a slash and a comment. A string that ends in `&` goes on in the next
 // card, if that one's keyword is CONTINUE.
 
+import ./header
 import ./spelling
+
+part proofs/card
 
 pub const card_size = 80
 pub const keyword_size = 8
@@ -45,30 +48,61 @@ pub fn is_always_commentary(keyword: Str) -> Bool {
 
 // Reads a series of whole cards, and joins each continued string.
 pub fn read_cards(bytes: [u8]) -> List<Card> {
+  claim if spelling.is_tidy(bytes) { spelling.are_read_from(result, bytes) }
+
   var cards = List<Card>(), may_continue = false
   for index in 0..bytes.size / card_size {
+    invariant if spelling.is_tidy(bytes) {
+      spelling.are_read_from(cards, bytes[..index * card_size])
+    }
+
+    invariant if may_continue { cards.last() is some(last) and is_unfinished(last.value) }
+
+    spec before = cards
+    spec done = bytes[..index * card_size]
     line = bytes[index * card_size..(index + 1) * card_size]
+    prove bytes[..(index + 1) * card_size] == done + line
     if may_continue and continuation(line) is some((more, comment)) {
       edit last = cards.last() else never
       last.join(more, comment)
       may_continue = more.ends_with("&")
+      prove if spelling.is_tidy(bytes) { spelling.are_read_from(cards, done + line) } by {
+        tidying_changes_nothing(before, cards, done)
+        continuation_changes_nothing(cards, done, line)
+      }
     } else {
       card = read_card(line)
       may_continue = card.value is :text(text) and text.ends_with("&")
+      spec added = card
       cards.push(card)
+      prove if spelling.is_tidy(bytes) { spelling.are_read_from(cards, done + line) } by {
+        one_more_card(before, done, added, line)
+      }
     }
   }
 
   // A space before an `&` is padding too, if nothing came after it.
-  for edit card in cards {
-    if edit card.value is :text(text) { text = copy text.trim_end() }
+  spec joined = cards
+  for edit card in cards { card.trim() }
+  prove if spelling.is_tidy(bytes) { spelling.are_read_from(cards, bytes) } by {
+    tidying_changes_nothing(joined, cards, bytes)
   }
 
   cards
 }
 
+fn Card.trim(edit self) {
+  claim is_tidied(old self, self)
+
+  if edit @value is :text(text) { text = copy text.trim_end() }
+}
+
 // Puts the next piece of a string in place of its final `&`.
 fn Card.join(edit self, more: Str, comment: Str) {
+  proved require is_unfinished(@value)
+  claim is_tidied(old self, self)
+  claim if more.ends_with("&") { is_unfinished(@value) }
+
   if edit @value is :text(text) {
     _ = text.pop()
     text.add(more)
@@ -80,6 +114,8 @@ fn Card.join(edit self, more: Str, comment: Str) {
 
 // Returns the string and the comment of a CONTINUE card.
 fn continuation(line: [u8]) -> (Text, Text)? {
+  claim if result is not none { spelling.keyword_of(line) == "CONTINUE" }
+
   (value, comment) = try read_field(try line.strip_prefix("CONTINUE"))
   :text(text) = value else return none
   (text, comment)
@@ -88,6 +124,7 @@ fn continuation(line: [u8]) -> (Text, Text)? {
 // One bad card is common in real files, so it's kept for the caller and doesn't spoil the header.
 fn read_card(line: [u8]) -> Card {
   require line.size == card_size
+  claim if spelling.is_name(spelling.keyword_of(line)) { is_card_of(result, line) }
 
   if read_well_formed_card(line) is some(card) { return card }
 
@@ -98,6 +135,12 @@ fn read_card(line: [u8]) -> Card {
 
 fn read_well_formed_card(line: [u8]) -> Card? {
   require line.size == card_size
+  claim if result is some(card) { card.keyword.bytes == spelling.keyword_of(line) }
+  claim every value: Value {
+    if spelling.is_valued(spelling.keyword_of(line)) and spelling.gives(line, value) {
+      result is some(card) and card.value == value
+    }
+  }
 
   keyword = try line[..keyword_size].trim_end().utf8()
   rest = line[keyword_size..]
@@ -114,6 +157,10 @@ fn read_well_formed_card(line: [u8]) -> Card? {
 
 // Reads a value and the comment after it.
 fn read_field(field: [u8]) -> (Value, Text)? {
+  claim every value: Value {
+    if spelling.spells(field, value) { result is some((found, _)) and found == value }
+  }
+
   if field.trim_start().strip_prefix("'") is some(quoted) {
     (text, rest) = try read_string(quoted)
     (gap, comment) = rest.cut('/')
@@ -127,8 +174,20 @@ fn read_field(field: [u8]) -> (Value, Text)? {
 
 // Reads from just after a string's opening quote. Also returns what follows its closing one.
 fn read_string(quoted: [u8]) -> (Text, [u8])? {
+  claim every word: Text {
+    if spelling.is_word(word) and spelling.is_quoted("'" + quoted, word) {
+      result is some((found, rest)) and found == word and every byte in rest { byte == ' ' }
+    }
+  }
+
   var text = List<u8>(), at: Size = 0
   while at < quoted.size {
+    invariant every word: Text {
+      if spelling.is_word(word) and spelling.is_quoted("'" + quoted, word) {
+        at <= max(word.size, 8) and text == quoted[..at]
+      }
+    }
+
     if quoted[at] == '\'' {
       at += 1
       if quoted.get(at) != some('\'') {
@@ -146,6 +205,12 @@ fn read_string(quoted: [u8]) -> (Text, [u8])? {
 
 // Reads any value that isn't a string.
 pub fn read_token(token: Str) -> Value? {
+  claim every number: Int {
+    if token.bytes == signed_decimal(number) { result == :integer(number) }
+  }
+
+  claim if spelling.is_large_number(token) { result is some(:numeral(kept)) and kept == token }
+
   if token == "" { return :undefined }
   if token is "T" | "F" { return :logical(token == "T") }
   if token.to_int() is some(number) { return :integer(number) }
@@ -182,6 +247,8 @@ fn without_sign(token: [u8]) -> [u8] {
 
 // Trims a comment, and puts a question mark for each byte that FITS doesn't allow.
 fn readable(bytes: [u8]) -> Text {
+  claim if is_printable(bytes.trim()) { result.bytes == bytes.trim() }
+
   var text = ""
   for byte in bytes.trim() {
     text.push(if ' ' <= byte <= '~' { byte } else { '?' })

@@ -42,6 +42,17 @@ pub spec fn value_of(cards: [Card], keyword: [u8]) -> Value {
   cards[at].value
 }
 
+pub spec fn lacks(cards: [Card], keyword: [u8]) -> Bool {
+  every entry in cards { entry.keyword.bytes != keyword }
+}
+
+pub proof fn first_card_decides(first: [Card], second: [Card], keyword: [u8]) {
+  claim identical(
+    value_of(first + second, keyword),
+    value_of(if lacks(first, keyword) { second } else { first }, keyword),
+  )
+}
+
 pub spec fn integer_of(cards: [Card], keyword: [u8]) -> Int? {
   if value_of(cards, keyword) is :integer(number) { number } else { none }
 }

@@ -2,6 +2,7 @@
 // this. The writer's say that it spells them so, and the reader's say that it understands that.
 
 import ./card { Card, Value }
+import ./header { lacks, value_of }
 
 pub spec fn keyword_of(line: [u8]) -> [u8] {
   if line.size < 8 { [] } else { line[..8].trim_end() }
@@ -60,6 +61,37 @@ pub spec fn is_quoted(field: [u8], text: [u8]) -> Bool {
   end = 1 + max(text.size, 8)
   end < field.size and every at, byte in field {
     byte == if at == 0 or at == end { '\'' } else if at <= text.size { text[at - 1] } else { ' ' }
+  }
+}
+
+// Whether the bytes are whole lines, each with a well-formed keyword that isn't END.
+pub spec fn is_tidy(lines: [u8]) -> Bool {
+  lines.size % 80 == 0 and every index in 0..lines.size / 80 {
+    keyword = keyword_of(lines[80 * index..80 * index + 80])
+    is_name(keyword) and keyword != "END"
+  }
+}
+
+// The first line that has this keyword.
+pub spec fn line_for(lines: [u8], keyword: [u8]) -> [u8]? {
+  if lines.size < 80 { return none }
+  if line_for(lines[..lines.size - 80], keyword) is some(line) { return line }
+  last = lines[lines.size - 80..]
+  if keyword_of(last) == keyword { last } else { none }
+}
+
+// Whether the cards have each keyword that the lines have and no other, with any value that's
+// spelled there.
+pub spec fn are_read_from(cards: [Card], lines: [u8]) -> Bool {
+  every keyword: Text {
+    if is_valued(keyword) { is_read_from(cards, lines, keyword) }
+  }
+}
+
+pub spec fn is_read_from(cards: [Card], lines: [u8], keyword: [u8]) -> Bool {
+  line = line_for(lines, keyword) else return lacks(cards, keyword)
+  not lacks(cards, keyword) and every value: Value {
+    if gives(line, value) { value_of(cards, keyword) == value }
   }
 }
 

@@ -6,7 +6,7 @@ import ./card_writer
 import ./column { Column, Table }
 import ./encoder { Encoded }
 import ./form { Form }
-import ./header { integer_card }
+import ./header { first_card_decides, integer_card, lacks }
 import ./heap
 import ./problem { Problem }
 import ./standard

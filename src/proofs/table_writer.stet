@@ -212,17 +212,6 @@ proof fn table_is_kept(source: Table, fields: [Field], area: [u8]) {
 
 spec fn cards_of(fields: [Field]) -> [Card] { fields.flat_map(field => field.cards) }
 
-spec fn lacks(cards: [Card], keyword: [u8]) -> Bool {
-  every entry in cards { entry.keyword.bytes != keyword }
-}
-
-proof fn first_card_decides(first: [Card], second: [Card], keyword: [u8]) {
-  claim identical(
-    header.value_of(first + second, keyword),
-    header.value_of(if lacks(first, keyword) { second } else { first }, keyword),
-  )
-}
-
 // No keyword belongs to two columns.
 proof fn keyword_has_one_column(keyword: [u8], number: Int, other: Int) {
   require standard.is_column_keyword(keyword, number) and standard.is_column_keyword(keyword, other)
