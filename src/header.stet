@@ -4,29 +4,80 @@ import ./block
 import ./card { Card, Value, card_size }
 import ./card_writer
 import ./problem { Problem }
+import ./spelling
 import ./standard
+
+part proofs/header
 
 pub fn write(cards: [Card]) -> List<u8> fails Problem {
   claim if succeeds { result.size > 0 and result.size % 2880 == 0 }
-
-  var bytes = List<u8>()
-  for entry in cards {
-    for line in card_writer.lines_of(entry) { bytes.extend(line.pad_end(card_size)) }
+  claim if succeeds {
+    any at: Size {
+      ends_at(result, at, result.size) and are_written_as(cards, result[..at])
+    }
   }
 
+  var bytes = List<u8>()
+  for index, entry in cards {
+    invariant spelling.is_tidy(bytes) and are_written_as(cards[..index], bytes)
+
+    spec before = bytes
+    add_card(edit bytes, entry)
+    proof one_more_card(cards[..index], before, entry, bytes[before.size..])
+    prove bytes == before + bytes[before.size..]
+    prove identical(cards[..index + 1], cards[..index] + [entry])
+  }
+
+  spec lines = bytes
   bytes.extend("END")
   block.pad(edit bytes, ' ')
+  prove bytes[..lines.size] == lines and ends_at(bytes, lines.size, bytes.size)
   bytes
+}
+
+fn add_card(edit bytes: List<u8>, entry: Card) fails Problem {
+  claim if succeeds {
+    (old bytes).is_prefix_of(bytes) and is_written_as(entry, bytes[old bytes.size..])
+  }
+
+  lines = card_writer.lines_of(entry)
+  for index, line in lines {
+    invariant bytes.size == old bytes.size + 80 * index and (old bytes).is_prefix_of(bytes)
+    invariant index == 0 or is_written_as(entry, bytes[old bytes.size..])
+
+    spec before = bytes[old bytes.size..]
+    bytes.extend(line)
+    bytes.grow_by(card_size - line.size, ' ')
+    prove bytes[old bytes.size..] == before + spelling.padded(line)
+    proof spelling.keyword_is(
+      spelling.padded(line),
+      if index == 0 { entry.keyword.bytes } else { "CONTINUE" },
+    )
+  }
 }
 
 // Returns the cards of the header that the bytes start with, and its size with its padding. Returns
 // none if the bytes end first.
 pub fn read(bytes: [u8]) -> (List<Card>, Size)? {
   claim if result is some((_, size)) { 0 < size <= bytes.size and size % 2880 == 0 }
+  claim every at: Size {
+    every size: Size {
+      if ends_at(bytes, at, size) {
+        result is some((cards, found))
+          and found == size
+          and spelling.are_read_from(cards, bytes[..at])
+      }
+    }
+  }
 
   for index in 0..bytes.size / card_size {
+    invariant every end: Size {
+      if end % 80 == 0 and appears_at(bytes, "END     ", end) { index * card_size <= end }
+    }
+
     at = index * card_size
     if bytes[at..].starts_with("END     ") {
+      proof spelling.keyword_is(bytes[at..at + 80], "END")
       size = block.padded_size(at + card_size)
       if size > bytes.size { return none }
       return (card.read_cards(bytes[..at]), size)
@@ -34,6 +85,38 @@ pub fn read(bytes: [u8]) -> (List<Card>, Size)? {
   }
 
   none
+}
+
+// A header is read back with its size, and with each keyword's value if that's a simple one, such
+// as any integer. No such keyword appears that wasn't written.
+pub proof fn reads_back(cards: [Card], file: [u8]) {
+  claim if write(cards) returns bytes and bytes.is_prefix_of(file) and read(file) returns found {
+    found is some((back, size)) and size == bytes.size and are_kept(cards, back)
+  }
+
+  if write(cards) returns bytes and bytes.is_prefix_of(file) and read(file) returns found {
+    prove every at: Size {
+      if ends_at(bytes, at, bytes.size) and are_written_as(cards, bytes[..at]) {
+        found is some((back, size)) and size == bytes.size and are_kept(cards, back)
+      }
+    } by {
+      prove file[..at] == bytes[..at] and ends_at(file, at, bytes.size)
+    }
+  }
+}
+
+pub spec fn are_kept(cards: [Card], back: [Card]) -> Bool {
+  every keyword: Text {
+    if spelling.is_valued(keyword) and is_simple_in(cards, keyword) {
+      value_of(back, keyword) == value_of(cards, keyword)
+    }
+  }
+}
+
+// Whether no card has this keyword, or the first that does is a simple one.
+pub spec fn is_simple_in(cards: [Card], keyword: [u8]) -> Bool {
+  at = cards.find_where(entry => entry.keyword.bytes == keyword) else return true
+  spelling.is_simple(cards[at])
 }
 
 // The value on the first card that has this keyword, or undefined if none has it.

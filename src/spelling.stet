@@ -67,9 +67,13 @@ pub spec fn is_quoted(field: [u8], text: [u8]) -> Bool {
 // Whether the bytes are whole lines, each with a well-formed keyword that isn't END.
 pub spec fn is_tidy(lines: [u8]) -> Bool {
   lines.size % 80 == 0 and every index in 0..lines.size / 80 {
-    keyword = keyword_of(lines[80 * index..80 * index + 80])
+    keyword = keyword_at(lines, index)
     is_name(keyword) and keyword != "END"
   }
+}
+
+pub spec fn keyword_at(lines: [u8], index: Int) -> [u8] {
+  if 0 <= index < lines.size / 80 { keyword_of(lines[80 * index..80 * index + 80]) } else { [] }
 }
 
 // The first line that has this keyword.
