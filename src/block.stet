@@ -9,6 +9,13 @@ pub fn padded_size(size: Size) -> Int {
   size.round_up(block_size)
 }
 
+// Whether the bytes after the first `size` are all this one, and just fill that block.
+pub spec fn is_padded(bytes: [u8], size: Int, fill: u8) -> Bool {
+  bytes.size % 2880 == 0
+    and 0 <= size <= bytes.size < size + 2880
+    and every at in size..bytes.size { bytes[at] == fill }
+}
+
 // Fills the rest of the last block.
 pub fn pad(edit bytes: List<u8>, fill: u8) {
   claim bytes.size % 2880 == 0 and old bytes.size <= bytes.size < old bytes.size + 2880

@@ -35,8 +35,8 @@ pub fn decode(take stored: Stored, keywords: Keywords) -> Column fails Problem {
   claim if succeeds { result.is_whole(old stored.rows) }
   claim if succeeds and old stored.element != :character { result.shape == old stored.shape }
   claim if succeeds {
-    standard.coding_of(keywords.cards, old stored.number)
-      .means(old stored.element, old stored.bytes, result)
+    coding = standard.coding_of(keywords.cards, old stored.number)
+    coding.means(old stored.element, old stored.bytes, result) and coding.allows(result.values)
   }
 
   if stored.element != :bit {

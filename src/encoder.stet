@@ -34,7 +34,9 @@ pub fn encode(source: Column, number: Size, rows: Size) -> Encoded fails Problem
   // Its cards give a reader just the offset and the marker that its integers were stored with.
   claim if succeeds {
     coding = standard.coding_of(result.cards, number)
-    coding.means(result.element, result.bytes, source) and coding.is_plain_for(source.values)
+    coding.means(result.element, result.bytes, source)
+      and coding.is_plain_for(source.values)
+      and coding.allows(source.values)
   }
 
   place = "column {number}"

@@ -1,6 +1,7 @@
 // A column's TFORM, which says what each row holds of it (FITS 4.0, table 18).
 
 import ./integer_format { Width }
+import ./spelling
 
 pub table Element | letter: u8 | size: Size {
   bit             | 'X'        | 1  // This is the size of eight.
@@ -87,6 +88,8 @@ pub spec fn row_size_of(forms: [Form]) -> Int {
 
 // Returns the TFORM. Only a column of lists gives its longest.
 pub fn Form.code(self, longest: Size) -> Text {
+  claim spelling.is_word(result)
+
   match @layout {
     :repeated(count) => "{count}{Char(@element.letter)}"
     :in_heap(descriptor) => "1{Char(descriptor.letter)}{Char(@element.letter)}({longest})"

@@ -8,6 +8,9 @@ import ./form { Descriptor, Element, Form, bytes_needed, row_size_of }
 import ./header { integer_of, value_of }
 import ./heap { count_at, offset_at }
 import ./integers
+import ./spelling
+
+part proofs/standard
 
 // What a header says of its table. The heap's two ends are counted from the start of the data.
 pub spec data Declared {
@@ -66,10 +69,14 @@ pub spec fn zero_of(cards: [Card], number: Int) -> Int? {
 // Whether these elements store this column, as far as integers go.
 pub spec fn Coding.means(self, element: Element, bytes: [u8], found: Column) -> Bool {
   match found.values {
-    :integers(_) | :unsigned(_) => @gives(element, bytes, found)
-    :scaled(_) => @zero is none and @gives(element, bytes, found)
+    :integers(_) | :unsigned(_) | :scaled(_) => @gives(element, bytes, found)
     else => form.width_of(element) is none
   }
+}
+
+// Whether integers are only taken for scaled ones where the header does more than add an offset.
+pub spec fn Coding.allows(self, values: Values) -> Bool {
+  if values is :scaled(_) { @zero is none }
 }
 
 // Whether a reader is sure to take plain integers for that, and not for scaled ones.
@@ -109,8 +116,18 @@ pub spec fn is_column_keyword(keyword: [u8], number: Int) -> Bool {
 // Whether the cards say nothing of how the table or any other column is stored.
 pub spec fn are_for_column(cards: [Card], number: Int) -> Bool {
   every entry in cards {
-    is_column_keyword(entry.keyword, number) or not is_table_keyword(entry.keyword)
+    is_followed(entry)
+      and (is_column_keyword(entry.keyword, number) or not is_table_keyword(entry.keyword))
   }
+}
+
+// Whether the card is known to come back from a file, where that matters to `declared_by`. A real
+// isn't, so it may only be part of a scaling.
+pub spec fn is_followed(entry: Card) -> Bool {
+  not is_table_keyword(entry.keyword)
+    or spelling.is_simple(entry)
+    or (entry.value is :real(_)
+      and (entry.keyword.starts_with("TZERO") or entry.keyword.starts_with("TSCAL")))
 }
 
 // Whether the columns add up to a row, and the data is the rows and then the heap.
@@ -213,7 +230,12 @@ pub spec fn Declared.means(self, area: [u8], found: Table) -> Bool {
     }
 }
 
-// The same, and the table is stored as the library promises to: a reader is sure to take plain
+// The same, and no column of plain integers is taken for a scaled one.
+pub spec fn Declared.is_read_as(self, area: [u8], found: Table) -> Bool {
+  @means(area, found) and every index, each in found.columns { @codings[index].allows(each.values) }
+}
+
+// Whether it stores this table as the library promises to: a reader is sure to take plain
 // integers for that, and no two lists overlap.
 pub spec fn Declared.keeps(self, area: [u8], source: Table) -> Bool {
   @means(area, source) and every index, each in source.columns {

@@ -32,7 +32,7 @@ export fn read_table(file: [u8], start: Int, max_values: Int) -> Table fails Pro
   claim if succeeds {
     part.read_part(file, start) returns found
       and standard.declared_by(found.cards) is some(declared)
-      and declared.means(found.area_in(file), result)
+      and declared.is_read_as(found.area_in(file), result)
   }
 
   found = part.read_part(file, start)
@@ -67,6 +67,7 @@ export fn read_table(file: [u8], start: Int, max_values: Int) -> Table fails Pro
     invariant columns.size == index
     invariant every at, done in columns {
       declared.field(area, at).means(areas.heap, declared.codings[at], done)
+        and declared.codings[at].allows(done.values)
     }
 
     number = index + 1

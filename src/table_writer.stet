@@ -9,6 +9,7 @@ import ./form { Form }
 import ./header { first_card_decides, integer_card, lacks }
 import ./heap
 import ./problem { Problem }
+import ./spelling
 import ./standard
 
 part proofs/table_writer
@@ -36,18 +37,12 @@ spec fn Field.stored(self, rows: Int) -> standard.Field {
 export fn write_table(source: Table) -> List<u8> fails Problem {
   claim if succeeds { result.size > 0 and result.size % 2880 == 0 }
 
-  // After the header comes data that, going by the header's cards, stores just this table. Its
-  // lists lie inside PCOUNT, and never overlap.
-  claim if succeeds {
-    fields_of(source) returns fields
-      and cards_for(source, fields) returns cards
-      and header.write(cards) returns start
-      and start.is_prefix_of(result)
-      and standard.declared_by(cards) is some(declared)
-      and declared.keeps(
-        standard.between(result, start.size, start.size + declared.heap_end),
-        source,
-      )
+  // In any file, it's read as a header, then data that stores just this table, and then zeros to
+  // the end of the block. Its lists lie inside the PCOUNT that it gives, and never overlap.
+  claim every file: List<u8> {
+    if succeeds and result.is_prefix_of(file) and header.read(file) returns found {
+      found is some((cards, size)) and is_table(cards, size, file, result, source)
+    }
   }
 
   if source.columns.size > max_columns { fail Problem(:too_many_columns, "TFIELDS") }
@@ -60,13 +55,34 @@ export fn write_table(source: Table) -> List<u8> fails Problem {
   fields = fields_of(source)
   cards = cards_for(source, fields)
   var bytes = header.write(cards)
-  spec header_size = bytes.size
+  spec start = bytes
   add_data(edit bytes, fields, source.rows)
-  spec area = bytes[header_size..]
+  spec area = bytes[start.size..]
   proof table_is_kept(source, fields, area)
   block.pad(edit bytes, 0)
-  prove standard.between(bytes, header_size, header_size + area.size) == area
+  prove standard.between(bytes, start.size, start.size + area.size) == area
+  prove every file: List<u8> {
+    if bytes.is_prefix_of(file) and header.read(file) returns found {
+      found is some((back, size)) and is_table(back, size, file, bytes, source)
+    }
+  } by {
+    prove start.is_prefix_of(file)
+    header.reads_back(cards, file)
+    prove standard.between(file, start.size, start.size + area.size) == area
+    if header.read(file) returns found and found is some((back, _)) {
+      standard.table_is_still_kept(cards, back, area, source)
+    }
+  }
+
   bytes
+}
+
+// Whether a header of this size is followed by the table's data, and then by the last of the bytes
+// that were written, which are padding.
+pub spec fn is_table(cards: [Card], size: Int, file: [u8], written: [u8], source: Table) -> Bool {
+  standard.declared_by(cards) is some(declared)
+    and declared.keeps(standard.between(file, size, size + declared.heap_end), source)
+    and block.is_padded(written, size + declared.heap_end, 0)
 }
 
 fn fields_of(source: Table) -> List<Field> fails Problem {
@@ -92,6 +108,10 @@ fn cards_for(source: Table, fields: [Field]) -> List<Card> fails Problem {
   proved require every entry in source.cards { not standard.is_table_keyword(entry.keyword) }
   claim if succeeds {
     standard.declared_by(result) == declared_for(fields, source.rows)
+  }
+
+  claim if succeeds {
+    every entry in result { standard.is_followed(entry) }
   }
 
   row_size = Size.of(fields.sum(field => i128(field.form.cell_size())))
@@ -186,6 +206,8 @@ fn field_for(take encoded: Encoded, rows: Size, heap_start: Size) -> Field fails
 }
 
 fn describe(source: Column, number: Size, code: Str) -> List<Card> fails Problem {
+  proved require spelling.is_word(code)
+  claim if succeeds { standard.are_for_column(result, number) }
   claim if succeeds {
     header.value_of(result, "TFORM{number}") == :text(code) and every entry in result {
       entry.keyword == "TTYPE{number}"
