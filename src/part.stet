@@ -51,6 +51,16 @@ export fn read_part(file: [u8], start: Int) -> Part fails Problem {
   }
 
   claim if succeeds { result.data_start % 2880 == 0 and result.end % 2880 == 0 }
+
+  // Its cards are those of the header that's there, and it ends with its data's last block.
+  claim if succeeds {
+    header.read(file[start..]) returns _
+      and header.read(file[start..]) is some((cards, size))
+      and identical(cards, result.cards)
+      and result.data_start == start + size
+      and result.end < result.data_start + result.data_size + 2880
+  }
+
   claim if succeeds and result.kind == :binary_table {
     is_table_size(result.cards, result.data_size)
   }

@@ -1,0 +1,77 @@
+// The rule about writing a table and then reading it, in any file that has the table's bytes at
+// some place, whatever is around them.
+
+import ./src/column { Column, Table }
+import ./src/header
+import ./src/part
+import ./src/standard { Coding, Field }
+import ./src/table_reader { read_table }
+import ./src/table_writer { write_table }
+
+// Every integer comes back exactly, in its own column and row, and just the missing ones come back
+// as missing.
+// - That the table isn't refused when it's read is only tested.
+// - So is the fact that a scaled column is read as scaled, which depends on the reals in its
+//   header.
+pub proof fn integers_come_back(source: Table, file: [u8], start: Size, max_values: Int) {
+  claim if write_table(source) returns written
+      and is_at(file, written, start)
+      and part.read_part(file, start) returns _
+      and read_table(file, start, max_values) returns back {
+    back.rows == source.rows
+      and back.columns.size == source.columns.size
+      and every index, each in source.columns { has_come_back(each, back.columns[index]) }
+  }
+
+  if write_table(source) returns written
+      and is_at(file, written, start)
+      and part.read_part(file, start) returns found
+      and read_table(file, start, max_values) returns back {
+    declared = standard.declared_by(found.cards) else never
+    prove header.read(file[start..]) returns _
+    prove header.read(file[start..]) is some((cards, size))
+      and identical(cards, found.cards)
+      and table_writer.is_table(cards, size, file[start..], written, source)
+
+    area = found.area_in(file)
+    prove declared.keeps(area, source) and declared.is_read_as(area, back)
+    prove every index, each in source.columns { has_come_back(each, back.columns[index]) } by {
+      columns_are_alike(
+        declared.field(area, index),
+        declared.heap(area),
+        declared.codings[index],
+        each,
+        back.columns[index],
+      )
+    }
+  }
+}
+
+spec fn has_come_back(source: Column, back: Column) -> Bool {
+  match source.values {
+    :integers(_) | :unsigned(_) =>
+      back.values is :integers(_) | :unsigned(_) and has_same_integers(source, back)
+    :scaled(_) => if back.values is :scaled(_) { has_same_integers(source, back) }
+    else => true
+  }
+}
+
+spec fn has_same_integers(source: Column, back: Column) -> Bool {
+  back.shape == source.shape
+    and back.values.size() == source.values.size()
+    and every i in 0..source.values.size() {
+      back.is_missing(i) == source.is_missing(i)
+        and (source.is_missing(i) or back.values.integer_at(i) == source.values.integer_at(i))
+    }
+}
+
+spec fn is_at(file: [u8], written: [u8], start: Int) -> Bool {
+  0 <= start <= file.size and written.is_prefix_of(file[start..])
+}
+
+// The same bytes can't mean two different columns of integers.
+proof fn columns_are_alike(field: Field, heap: [u8], coding: Coding, source: Column, back: Column) {
+  require field.means(heap, coding, source) and coding.is_plain_for(source.values)
+  require field.means(heap, coding, back) and coding.allows(back.values)
+  claim has_come_back(source, back)
+}
