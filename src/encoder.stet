@@ -6,13 +6,15 @@ import ./card_writer
 import ./column { Column, Scaled, Shape }
 import ./form { Element }
 import ./header { integer_card }
-import ./integer_format { Readings }
+import ./integer_format { Format, Readings }
 import ./integers
 import ./problem { Problem }
 import ./reals
 import ./scaling { Scaling }
 import ./standard
 import ./texts
+
+part proofs/encoder
 
 pub data Encoded {
   element: Element,
@@ -30,6 +32,8 @@ pub fn encode(source: Column, number: Size, rows: Size) -> Encoded fails Problem
   claim if succeeds and result.element != :character { result.shape == source.shape }
 
   claim if succeeds { standard.are_for_column(result.cards, number) }
+
+  claim if succeeds { standard.is_narrowest(result.element, source) }
 
   // Its cards give a reader just the offset and the marker that its integers were stored with.
   claim if succeeds {
@@ -52,11 +56,20 @@ pub fn encode(source: Column, number: Size, rows: Size) -> Encoded fails Problem
   }
 
   match source.values {
-    :integers(numbers) =>
-      encode_integers(Readings { numbers: :signed(numbers), missing }, shape, number)
-    :unsigned(numbers) =>
-      encode_integers(Readings { numbers: :unsigned(numbers), missing }, shape, number)
-    :scaled(scaled) => encode_scaled(scaled, missing, shape, number)
+    :integers(numbers) => {
+      readings = Readings { numbers: :signed(numbers), missing }
+      proof narrowest_is_alike(source, readings, true)
+      encode_integers(readings, shape, number)
+    }
+    :unsigned(numbers) => {
+      readings = Readings { numbers: :unsigned(numbers), missing }
+      proof narrowest_is_alike(source, readings, true)
+      encode_integers(readings, shape, number)
+    }
+    :scaled(scaled) => {
+      proof narrowest_is_alike(source, Readings { numbers: :signed(scaled.stored), missing }, false)
+      encode_scaled(scaled, missing, shape, number)
+    }
     :reals(numbers) => {
       (precision, bytes) = reals.pack(numbers, missing)
       Encoded { element: if precision == :single { :single } else { :double }, shape, bytes }
@@ -82,18 +95,6 @@ pub fn encode(source: Column, number: Size, rows: Size) -> Encoded fails Problem
   }
 }
 
-// Whether a reader that goes by the cards would find just these readings.
-spec fn Encoded.stores(self, readings: Readings, number: Size) -> Bool {
-  coding = standard.coding_of(@cards, number)
-  width = form.width_of(@element) else return false
-  zero = coding.zero else return false
-  @bytes.size == readings.missing.size * width.size and every i, is_missing in readings.missing {
-    stored = integers.stored_at(@bytes, width, i)
-    is_missing == (coding.marker == stored)
-      and (is_missing or stored + zero == readings.numbers.at(i))
-  }
-}
-
 fn encode_integers(
   readings: Readings,
   shape: Shape,
@@ -102,6 +103,7 @@ fn encode_integers(
 ) -> Encoded {
   proved require may_offset or readings.numbers is :signed(_)
   claim standard.are_for_column(result.cards, number)
+  claim form.width_of(result.element) is some(width) and readings.need(width, may_offset)
   claim result.shape == shape and result.stores(readings, number)
   claim may_offset or standard.zero_of(result.cards, number) == 0
   claim may_offset or every entry in result.cards { entry.keyword == "TNULL{number}" }

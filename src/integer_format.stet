@@ -25,6 +25,13 @@ pub table Format | width: Width | zero: i128 {
 pub fn Format.least(self) -> i128 { @zero + @width.least }
 pub fn Format.greatest(self) -> i128 { @zero + @width.greatest }
 
+// Whether no format that would hold the readings is narrower than this.
+pub spec fn Readings.need(self, width: Width, may_offset: Bool) -> Bool {
+  every other: Format {
+    if @fit(other) and (may_offset or other.zero == 0) { width.size <= other.width.size }
+  }
+}
+
 // A column's integers, and for each of them whether it's missing.
 pub data Readings { numbers: Numbers, missing: [Bool] } where missing.size == numbers.size()
 

@@ -17,6 +17,7 @@ pub data Unpacked { numbers: Integers, missing: List<Bool> }
 pub fn pack(readings: Readings, may_offset: Bool) -> Packed? {
   claim if may_offset or readings.numbers is :signed(_) { result is not none }
   claim if result is some(packed) { packed.holds(readings) }
+  claim if result is some(packed) { readings.need(packed.width, may_offset) }
   claim if result is some(packed) {
     -128 <= packed.zero <= 1 << 63 and (may_offset or packed.zero == 0)
   }

@@ -7,6 +7,7 @@ import ./column { Column, Shape, Table, Values }
 import ./form { Descriptor, Element, Form, bytes_needed, row_size_of }
 import ./header { integer_of, value_of }
 import ./heap { count_at, offset_at }
+import ./integer_format { Format }
 import ./integers
 import ./spelling
 
@@ -98,6 +99,45 @@ pub spec fn Coding.gives(self, element: Element, bytes: [u8], found: Column) -> 
 spec fn Coding.stands_for(self, stored: Int, values: Values, index: Int) -> Bool {
   if values is :scaled(_) { return values.integer_at(index) == stored }
   if @zero is some(zero) { values.integer_at(index) == stored + zero }
+}
+
+// Whether none of the standard's integer types is narrower than this element, and could hold the
+// column. Each comes signed and unsigned, but a scaled column has no TZERO to spare for that.
+pub spec fn is_narrowest(element: Element, source: Column) -> Bool {
+  width = form.width_of(element) else return true
+  every other: Format {
+    (start, end) = range_of(other)
+    if (other.zero == 0 or source.values is not :scaled(_)) and fits(source, start, end) {
+      width.size <= other.width.size
+    }
+  }
+}
+
+// The standard's ranges, written out again so that the claims don't depend on the code's tables.
+pub spec fn range_of(format: Format) -> (Int, Int) {
+  match format {
+    :unsigned_8 => (0, 1 << 8)
+    :signed_8 => (-(1 << 7), 1 << 7)
+    :unsigned_16 => (0, 1 << 16)
+    :signed_16 => (-(1 << 15), 1 << 15)
+    :unsigned_32 => (0, 1 << 32)
+    :signed_32 => (-(1 << 31), 1 << 31)
+    :unsigned_64 => (0, 1 << 64)
+    :signed_64 => (-(1 << 63), 1 << 63)
+  }
+}
+
+// Whether `start..end` has a place for every value, and one to spare if any is missing.
+pub spec fn fits(source: Column, start: Int, end: Int) -> Bool {
+  indexes = source.values.size()
+  (every i in 0..indexes {
+    source.is_missing(i) or (source.values.integer_at(i) is some(value) and start <= value < end)
+  })
+    and if source.missing.has(true) {
+      any spare in start..end {
+        every i in 0..indexes { source.is_missing(i) or source.values.integer_at(i) != spare }
+      }
+    }
 }
 
 // Whether `declared_by` may go by this keyword.
@@ -241,6 +281,7 @@ pub spec fn Declared.keeps(self, area: [u8], source: Table) -> Bool {
   @means(area, source) and every index, each in source.columns {
     field = @field(area, index)
     @codings[index].is_plain_for(each.values)
+      and is_narrowest(field.form.element, each)
       and field.has_lists_in(0, @heap_end - @heap_start)
       and every earlier in 0..index { @field(area, earlier).comes_before(field) }
   }

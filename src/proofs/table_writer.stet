@@ -157,6 +157,7 @@ spec fn Field.stores(self, source: Column, number: Int, rows: Int, heap_start: I
   @cells.size == @form.cell_size() * rows
     and @stored(rows).has_lists_in(heap_start, heap_start + @lists.size)
     and coding.is_plain_for(source.values)
+    and standard.is_narrowest(@form.element, source)
     and every heap_bytes: List<u8> {
       if appears_at(heap_bytes, @lists, heap_start) {
         @stored(rows).means(heap_bytes, coding, source)
