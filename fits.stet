@@ -54,6 +54,12 @@ fn exact_real(number: i128, place: Str) -> F64 fails Problem {
 // Returns a column of integers as unsigned ones, however they were read, with 0 for each that's
 // missing. Fails if one is negative.
 export fn to_unsigned(source: Column) -> List<u64> fails Problem {
+  claim if succeeds {
+    result.size == source.values.size() and every i, number in result {
+      if source.is_missing(i) { number == 0 } else { source.values.integer_at(i) == Int(number) }
+    }
+  }
+
   missing = source.flags() else fail Problem(:wrong_count, source.name)
   List.filled_by(missing.size, i => {
     match source.values {

@@ -27,12 +27,21 @@ pub data Stored {
 // Whether it has just the bytes that its rows take.
 pub spec fn Stored.is_whole(self) -> Bool { @shape.takes(@rows, @element, @bytes.size) }
 
+// The most values that it can stand for. An empty list can be a text.
+pub spec fn Stored.most_values(self) -> Int {
+  match @shape {
+    :fixed(count) => count * @rows
+    :lists(lengths) => lengths.sum(each => max(each, 1))
+  }
+}
+
 fn Stored.place(self) -> Text { "column {@number}" }
 
 // Returns the column without its name, unit and comment.
 pub fn decode(take stored: Stored, keywords: Keywords) -> Column fails Problem {
   proved require stored.is_whole()
   claim if succeeds { result.is_whole(old stored.rows) }
+  claim if succeeds { result.values.size() <= (old stored).most_values() }
   claim if succeeds and old stored.element != :character { result.shape == old stored.shape }
   claim if succeeds {
     coding = standard.coding_of(keywords.cards, old stored.number)
@@ -122,6 +131,7 @@ fn decode_complex(stored: Stored, precision: Precision, keywords: Keywords) -> (
 fn decode_texts(stored: Stored, keywords: Keywords) -> Column fails Problem {
   proved require stored.is_whole() and stored.element == :character
   claim if succeeds { result.is_whole(stored.rows) }
+  claim if succeeds { result.values.size() <= stored.most_values() }
 
   (shape, strings) = match stored.shape {
     :fixed(cell_size) => {

@@ -73,6 +73,12 @@ pub type Layout = repeated(Size) | in_heap(Descriptor)
 
 // Returns how many bytes of each row the column takes.
 pub fn Form.cell_size(self) -> Int {
+  claim result == match @layout {
+    :repeated(count) => bytes_needed(@element, count)
+    :in_heap(:narrow) => 8
+    :in_heap(:wide) => 16
+  }
+
   match @layout {
     :repeated(count) => @element.bytes_for(count)
     :in_heap(descriptor) => descriptor.size

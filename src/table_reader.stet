@@ -28,6 +28,8 @@ export fn read_table(file: [u8], start: Int, max_values: Int) -> Table fails Pro
     every each in result.columns { each.is_whole(result.rows) }
   }
 
+  claim if succeeds { values_in(result.columns) <= max(max_values, 0) }
+
   // The table is the one that the file stores, and each list lies inside the heap that it declares.
   claim if succeeds {
     part.read_part(file, start) returns found
@@ -65,6 +67,8 @@ export fn read_table(file: [u8], start: Int, max_values: Int) -> Table fails Pro
   for index, each in forms {
     invariant offset == form.row_size_of(forms[..index])
     invariant columns.size == index
+    invariant values_in(columns) <= max_values - allowance.left
+    invariant index == 0 or values_in(columns) == 0 or allowance.left >= 0
     invariant every at, done in columns {
       declared.field(area, at).means(areas.heap, declared.codings[at], done)
         and declared.codings[at].allows(done.values)
@@ -93,6 +97,8 @@ export fn read_table(file: [u8], start: Int, max_values: Int) -> Table fails Pro
 
   Table { cards, rows, columns }
 }
+
+spec fn values_in(columns: [Column]) -> Int { columns.sum(each => each.values.size()) }
 
 fn check_value(keywords: Keywords, keyword: Str, needed: Int) fails Problem {
   if keywords.integer(keyword) != some(needed) { fail Problem(:bad_value, keyword) }
@@ -137,6 +143,11 @@ fn take_out(
 ) -> Stored fails Problem {
   proved require cells.size == of.cell_size() * rows
   claim if succeeds { result.is_whole() and result.rows == rows }
+  claim if succeeds {
+    result.most_values() <= old allowance.left - allowance.left
+      and (allowance.left >= 0 or allowance.left == old allowance.left)
+  }
+
   spec field = Field { form: of, rows, cells: old cells }
   claim if succeeds {
     result.number == number
@@ -158,9 +169,15 @@ fn take_out(
       }
 
       // Lists may share their bytes, so they're all counted before any is copied.
-      for span in spans { allowance.spend(max(span.count, 1)) }
-      var bytes = List<u8>()
       lengths = spans.map(span => span.count)
+      for row, length in lengths {
+        invariant allowance.left == old allowance.left - lengths[..row].sum(each => max(each, 1))
+        invariant row == 0 or allowance.left >= 0
+
+        allowance.spend(max(length, 1))
+      }
+
+      var bytes = List<u8>()
       for row, span in spans {
         invariant bytes.size == form.room_for(element, lengths[..row])
         invariant bytes == standard.lists_of(heap_bytes, cells, descriptor, element, row)
