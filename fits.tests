@@ -117,6 +117,36 @@ test "any scaled integers come back" (wide: List<Int>, narrow: List<u16>) {
   expect round_trip(source) == source
 }
 
+fn expect_same_real(found: F64, written: F64) {
+  expect found.bits() == written.bits()  // Every NaN has the same bits.
+}
+
+test "any reals come back with the same bits, and their gaps" (
+  wide: List<F64?>,
+  narrow: List<F32?>,
+) {
+  readings = each(wide, narrow.map(reading => reading.map(number => F64(number))))
+  values: Values = :reals(readings.map(reading => reading else 0.1))
+  missing = readings.map(reading => reading is none)
+  source = Table { rows: readings.size, columns: [Column { name: "A", values, missing }] }
+  back = round_trip(source).columns[0]
+  numbers = to_reals(back)
+  expect back.values is :reals(_) and numbers.size == readings.size
+  for i, reading in readings {
+    expect_same_real(numbers[i], reading else F64.nan())
+    expect back.missing[i] == (reading else F64.nan()).is_nan()
+  }
+}
+
+test "a complex number that's missing comes back as missing" {
+  given = Complex { real: each(1.5, 0.1), imaginary: -2.0 }
+  values: Values = :complex([given, given, given])
+  source = Table { rows: 3, columns: [Column { name: "A", values, missing: [false, true, false] }] }
+  back = round_trip(source).columns[0]
+  expect back.missing == [false, true, false]
+  expect back.values is :complex([first, _, last]) and first == given and last == given
+}
+
 test "zero keeps its sign" {
   source = Table { rows: 1, columns: [whole_column(:fixed(1), :reals([-0.0]))] }
   expect round_trip(source).columns[0].values is :reals([zero]) and zero.bits() == 1 << 63
