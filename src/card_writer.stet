@@ -140,7 +140,6 @@ fn string_lines(keyword: Str, text: Str, comment: Str) -> List<Text> fails Probl
     invariant are_lines_of(lines, keyword)
     invariant start.bytes
       == if lines.is_empty() { heading(keyword) + "= " } else { continued.bytes }
-    invariant every byte in piece.bytes { byte < 128 }
     invariant piece.size <= 67
       or (piece.size == 68 and at == text.size and comment.is_empty() and text[at - 1] != '&')
     invariant if spelling.is_word(text) and comment.size == 0 {
@@ -164,11 +163,7 @@ fn string_lines(keyword: Str, text: Str, comment: Str) -> List<Text> fails Probl
   padded = if piece.is_empty() or not lines.is_empty() { piece } else { piece.pad_end(8) }
   aligned = "'{padded}'".pad_end(if comment.is_empty() { 0 } else { fixed_width })
   prove piece.char_count() == piece.size
-  prove padded.size <= max(piece.size, 8)
   prove if comment.is_empty() { aligned.bytes == "'" + padded.bytes + "'" }
-  prove if comment.is_empty() {
-    value_line(start, aligned, "'{piece}'", comment) == "{start}{aligned}"
-  }
 
   prove if spelling.is_word(text) and comment.is_empty() {
     padded.bytes == text.bytes + repeated_byte(' ', 8 - text.size)

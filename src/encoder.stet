@@ -51,8 +51,6 @@ pub fn encode(source: Column, number: Size, rows: Size) -> Encoded fails Problem
   shape = source.shape
   prove every element: Element {
     if element != :bit { shape.takes(rows, element, element.size * size) }
-  } by {
-    column.size_goes_by_values(shape, rows, element)
   }
 
   match source.values {
@@ -152,7 +150,6 @@ fn encode_texts(strings: [Text], shape: Shape, number: Size, rows: Size) -> Enco
     :fixed(count) => {
       (width, bytes) = texts.pack(strings)
       repeat = Size.of(i128(width) * count) else fail Problem(:too_large, place)
-      prove bytes.size == repeat * rows
       var cards = List<Card>()
       if count > 1 {
         cards.push(Card { keyword: "TDIM{number}", value: :text("({width},{count})") })
@@ -164,9 +161,7 @@ fn encode_texts(strings: [Text], shape: Shape, number: Size, rows: Size) -> Enco
       if lengths.any(length => length != 1) { fail Problem(:wrong_count, place) }
       sizes: List<Size> = strings.map(text => text.size)
       bytes = strings.join("").into_bytes()
-      prove lengths.sum() == rows
       prove bytes.size == strings.sum(text => text.size)
-      prove bytes.size == form.room_for(:character, sizes)
       Encoded { element: :character, shape: :lists(sizes), bytes }
     }
   }

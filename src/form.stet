@@ -110,15 +110,12 @@ pub proof fn code_reads_back(written: Form, longest: Size) {
     :repeated(count) => {
       prove code.bytes == decimal(count) + [written.element.letter]
       prove code.trim() == code
-      prove code.bytes.span(ascii_set("0123456789")) == decimal(count)
-      prove parse(code) == written
     }
     :in_heap(descriptor) => {
       prove code.bytes
         == ['1', descriptor.letter, written.element.letter, '('] + decimal(longest) + [')']
       prove code.trim() == code
       prove code.bytes.span(ascii_set("0123456789")).size == 1
-      prove parse(code) == written
     }
   }
 }

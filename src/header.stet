@@ -19,19 +19,16 @@ pub fn write(cards: [Card]) -> List<u8> fails Problem {
 
   var bytes = List<u8>()
   for index, entry in cards {
+    // No line so far could be taken for END, and they spell the cards so far.
     invariant spelling.is_tidy(bytes) and are_written_as(cards[..index], bytes)
 
     spec before = bytes
     add_card(edit bytes, entry)
     proof one_more_card(cards[..index], before, entry, bytes[before.size..])
-    prove bytes == before + bytes[before.size..]
-    prove identical(cards[..index + 1], cards[..index] + [entry])
   }
 
-  spec lines = bytes
   bytes.extend("END")
   block.pad(edit bytes, ' ')
-  prove bytes[..lines.size] == lines and ends_at(bytes, lines.size, bytes.size)
   bytes
 }
 
@@ -45,10 +42,8 @@ fn add_card(edit bytes: List<u8>, entry: Card) fails Problem {
     invariant bytes.size == old bytes.size + 80 * index and (old bytes).is_prefix_of(bytes)
     invariant index == 0 or is_written_as(entry, bytes[old bytes.size..])
 
-    spec before = bytes[old bytes.size..]
     bytes.extend(line)
     bytes.grow_by(card_size - line.size, ' ')
-    prove bytes[old bytes.size..] == before + spelling.padded(line)
     proof spelling.keyword_is(
       spelling.padded(line),
       if index == 0 { entry.keyword.bytes } else { "CONTINUE" },
@@ -127,13 +122,6 @@ pub spec fn value_of(cards: [Card], keyword: [u8]) -> Value {
 
 pub spec fn lacks(cards: [Card], keyword: [u8]) -> Bool {
   every entry in cards { entry.keyword.bytes != keyword }
-}
-
-pub proof fn first_card_decides(first: [Card], second: [Card], keyword: [u8]) {
-  claim identical(
-    value_of(first + second, keyword),
-    value_of(if lacks(first, keyword) { second } else { first }, keyword),
-  )
 }
 
 pub spec fn integer_of(cards: [Card], keyword: [u8]) -> Int? {

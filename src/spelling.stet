@@ -109,17 +109,9 @@ pub spec fn is_between_spaces(bytes: [u8], word: [u8], start: Int) -> Bool {
   }
 }
 
-pub proof fn trimming_leaves(bytes: [u8], word: [u8], start: Int) {
-  require is_between_spaces(bytes, word, start)
-  claim bytes.trim() == word
-  claim if start == 0 { bytes.trim_end() == word }
-}
-
 pub proof fn keyword_is(line: [u8], keyword: [u8]) {
   require is_name(keyword) and line.starts_with(keyword + repeated_byte(' ', 8 - keyword.size))
   claim keyword_of(line) == keyword
-
-  trimming_leaves(line[..8], keyword, 0)
 }
 
 // The field has the word among spaces as far as `end`, where it ends or its comment starts.
@@ -127,8 +119,4 @@ pub proof fn token_is(field: [u8], word: [u8], start: Int, end: Int) {
   require 0 <= end <= field.size and (end == field.size or field[end] == '/')
   require is_between_spaces(field[..end], word, start) and not word.has('/')
   claim token_of(field) == word
-
-  prove field.cut('/').0 == field[..end]
-
-  trimming_leaves(field[..end], word, start)
 }

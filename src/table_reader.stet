@@ -170,12 +170,7 @@ fn take_out(
 
       // Lists may share their bytes, so they're all counted before any is copied.
       lengths = spans.map(span => span.count)
-      for row, length in lengths {
-        invariant allowance.left == old allowance.left - lengths[..row].sum(each => max(each, 1))
-        invariant row == 0 or allowance.left >= 0
-
-        allowance.spend(max(length, 1))
-      }
+      for length in lengths { allowance.spend(max(length, 1)) }
 
       var bytes = List<u8>()
       for row, span in spans {
@@ -200,9 +195,6 @@ fn gather(area: [u8], rows: Size, row_size: Size, start: Size, end: Size) -> Lis
   if start == end { return cells }  // Rows that take no bytes can be too many to count through.
 
   for row in 0..rows {
-    invariant cells.size == (end - start) * row
-    invariant cells == standard.cells_of(area, row, row_size, start, end)
-
     cells.extend(area[row * row_size + start..row * row_size + end])
   }
 

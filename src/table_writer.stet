@@ -6,7 +6,7 @@ import ./card_writer
 import ./column { Column, Table }
 import ./encoder { Encoded }
 import ./form { Form }
-import ./header { first_card_decides, integer_card, lacks }
+import ./header { integer_card, lacks }
 import ./heap
 import ./problem { Problem }
 import ./spelling
@@ -93,6 +93,8 @@ fn fields_of(source: Table) -> List<Field> fails Problem {
   var fields = List<Field>(), heap_size: Size = 0
   for index, each in source.columns {
     invariant fields.size == index and heap_size == heap_of(fields).size
+
+    // Each field stores its column, with its lists just after those of the fields before it.
     invariant are_fields_of(fields, source)
 
     field = described_field(each, index + 1, source.rows, heap_size)
@@ -249,7 +251,6 @@ fn add_data(edit bytes: List<u8>, fields: [Field], rows: Size) {
     bytes.extend(field.lists)
   }
 
-  prove bytes[old bytes.size..] == rows_of(fields, rows) + heap_of(fields)
   proof fields_come_back(fields, rows)
 }
 

@@ -13,9 +13,7 @@ pub fn pack(texts: [Text]) -> (Size, List<u8>) {
   prove every text in texts { text.size <= width }
 
   var bytes = List<u8>()
-  for index, text in texts {
-    invariant bytes.size == width * index
-
+  for text in texts {
     bytes.extend(text)
     bytes.grow_by(width - text.size, 0)
   }
@@ -46,8 +44,6 @@ pub fn unpack(bytes: [u8], rows: Size, cell_size: Size, division: Division) -> L
   var texts = List<Text>()
   if division.count == 0 { return texts }
   for row in 0..rows {
-    invariant texts.size == division.count * row
-
     cell = bytes[row * cell_size..(row + 1) * cell_size]
     for index in 0..division.count {
       texts.push(try read_field(cell[index * division.width..].first_items(division.width)))

@@ -22,13 +22,6 @@ proof fn tidying_changes_nothing(before: [Card], after: [Card], lines: [u8]) {
   require after.size == before.size and every at, card in before { is_tidied(card, after[at]) }
   require spelling.are_read_from(before, lines)
   claim spelling.are_read_from(after, lines)
-
-  prove every keyword: Text {
-    if spelling.is_valued(keyword) { spelling.is_read_from(after, lines, keyword) }
-  } by {
-    prove after.find_where(entry => entry.keyword.bytes == keyword.bytes)
-      == before.find_where(entry => entry.keyword.bytes == keyword.bytes)
-  }
 }
 
 proof fn continuation_changes_nothing(cards: [Card], lines: [u8], line: [u8]) {
@@ -41,10 +34,4 @@ proof fn one_more_card(cards: [Card], lines: [u8], card: Card, line: [u8]) {
   require spelling.are_read_from(cards, lines)
   require line.size == 80 and is_card_of(card, line)
   claim spelling.are_read_from(cards + [card], lines + line)
-
-  prove every keyword: Text {
-    if spelling.is_valued(keyword) { spelling.is_read_from(cards + [card], lines + line, keyword) }
-  } by {
-    header.first_card_decides(cards, [card], keyword)
-  }
 }

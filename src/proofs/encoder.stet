@@ -31,12 +31,8 @@ proof fn narrowest_is_alike(source: Column, readings: Readings, may_offset: Bool
     }
   }
 
-  prove source.missing.has(true) == readings.missing.has(true)
   prove every other: Format {
     (start, end) = standard.range_of(other)
     if standard.fits(source, start, end) { readings.fit(other) }
-  } by {
-    prove standard.range_of(other).0 == other.least()
-      and standard.range_of(other).1 == other.greatest() + 1
   }
 }

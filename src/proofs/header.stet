@@ -45,16 +45,7 @@ proof fn only_the_first_line_counts(lines: [u8], entry: Card, more: [u8], keywor
     last = more.size / 80 - 1
     prove spelling.keyword_at(more, last) == "CONTINUE"
     only_the_first_line_counts(lines, entry, fewer, keyword)
-    prove (lines + more)[..lines.size + fewer.size] == lines + fewer
   }
-}
-
-proof fn card_is_tidy(entry: Card, lines: [u8]) {
-  require is_written_as(entry, lines)
-  claim spelling.is_tidy(lines)
-
-  prove spelling.is_name("CONTINUE")
-  prove spelling.keyword_at(lines, 0) == entry.keyword.bytes
 }
 
 proof fn tidy_lines_join(first: [u8], second: [u8]) {
@@ -62,9 +53,6 @@ proof fn tidy_lines_join(first: [u8], second: [u8]) {
   claim spelling.is_tidy(first + second)
 
   count = first.size / 80
-  prove every index in 0..count {
-    spelling.keyword_at(first + second, index) == spelling.keyword_at(first, index)
-  }
 
   prove every index in count..count + second.size / 80 {
     spelling.keyword_at(first + second, index) == spelling.keyword_at(second, index - count)
@@ -76,12 +64,10 @@ proof fn one_more_card(cards: [Card], lines: [u8], entry: Card, more: [u8]) {
   claim spelling.is_tidy(lines + more)
   claim are_written_as(cards + [entry], lines + more)
 
-  card_is_tidy(entry, more)
   tidy_lines_join(lines, more)
   prove every keyword: Text {
     if spelling.is_valued(keyword) { is_written_in(cards + [entry], lines + more, keyword) }
   } by {
     only_the_first_line_counts(lines, entry, more, keyword)
-    first_card_decides(cards, [entry], keyword)
   }
 }

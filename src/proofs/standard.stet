@@ -11,11 +11,6 @@ proof fn value_is_kept(cards: [Card], back: [Card], keyword: [u8]) {
   claim value_of(back, keyword) == value_of(cards, keyword)
     or (value_of(cards, keyword) is :real(_)
       and (keyword.starts_with("TZERO") or keyword.starts_with("TSCAL")))
-
-  utf8_ascii(keyword)
-  if keyword.utf8() is some(text) {
-    prove if header.is_simple_in(cards, text) { value_of(back, text) == value_of(cards, text) }
-  }
 }
 
 // The same marker, and the same offset if it had a plain one.
@@ -27,8 +22,6 @@ proof fn column_is_kept(cards: [Card], back: [Card], number: Size) {
   require is_read_back(cards, back) and number <= 999
   claim form_of(back, number) == form_of(cards, number)
   claim coding_of(cards, number).is_kept_in(coding_of(back, number))
-
-  prove decimal(number).size <= 3
 
   value_is_kept(cards, back, "TFORM{number}")
   value_is_kept(cards, back, "TNULL{number}")

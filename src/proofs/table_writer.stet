@@ -58,7 +58,6 @@ proof fn fields_come_back(fields: [Field], rows: Int) {
 
   rows_have_one_size(fields, rows, rows)
   declared = declared_for(fields, rows)
-  prove standard.between(area, 0, declared.row_size * rows) == rows_of(fields, rows)
   prove every index, field in fields { declared.field(area, index) == field.stored(rows) } by {
     cells_come_back(fields, rows, index, rows_of(fields, rows), rows)
   }
@@ -68,10 +67,7 @@ proof fn row_has_every_cell(fields: [Field], rows: Int, row: Int) {
   require are_whole(fields, rows) and 0 <= row < rows
   claim row_of(fields, row).size == form.row_size_of(forms_of(fields))
 
-  if fields.last() is some(last) {
-    row_has_every_cell(fields[..fields.size - 1], rows, row)
-    prove cell_of(last, row).size == last.form.cell_size()
-  }
+  if fields.last() is some(last) { row_has_every_cell(fields[..fields.size - 1], rows, row) }
 }
 
 proof fn rows_have_one_size(fields: [Field], rows: Int, done: Int) {
@@ -91,10 +87,8 @@ proof fn cell_is_in_its_row(fields: [Field], rows: Int, row: Int, index: Int) {
   claim appears_at(row_of(fields, row), cell_of(fields[index], row), start)
 
   others = fields[..fields.size - 1]
-  prove forms_of(others) == forms_of(fields)[..fields.size - 1]
   if index < others.size {
     cell_is_in_its_row(others, rows, row, index)
-    prove forms_of(others)[..index] == forms_of(fields)[..index]
   } else {
     row_has_every_cell(others, rows, row)
   }
@@ -116,11 +110,6 @@ proof fn cells_come_back(fields: [Field], rows: Int, index: Int, area: [u8], don
     cells_come_back(fields, rows, index, area, row)
     rows_have_one_size(fields, rows, row)
     cell_is_in_its_row(fields, rows, row, index)
-    prove size * row + size <= fields[index].cells.size
-    prove cell_of(fields[index], row).size == size
-    prove appears_at(area, row_of(fields, row), row * row_size)
-    prove standard.between(area, row * row_size + start, row * row_size + start + size)
-      == cell_of(fields[index], row)
   }
 }
 
@@ -213,14 +202,6 @@ proof fn table_is_kept(source: Table, fields: [Field], area: [u8]) {
 
 spec fn cards_of(fields: [Field]) -> [Card] { fields.flat_map(field => field.cards) }
 
-// No keyword belongs to two columns.
-proof fn keyword_has_one_column(keyword: [u8], number: Int, other: Int) {
-  require standard.is_column_keyword(keyword, number) and standard.is_column_keyword(keyword, other)
-  claim number == other
-
-  prove keyword[5..] == signed_decimal(number) and keyword[5..] == signed_decimal(other)
-}
-
 proof fn only_its_field_has(fields: [Field], index: Size, keyword: [u8]) {
   require every at, field in fields { field.is_described(at + 1) }
   require standard.is_column_keyword(keyword, index + 1) and index < 1 << 48
@@ -235,13 +216,7 @@ proof fn only_its_field_has(fields: [Field], index: Size, keyword: [u8]) {
   if fields.last() is some(last) {
     others = fields[..fields.size - 1]
     only_its_field_has(others, index, keyword)
-    first_card_decides(cards_of(others), last.cards, keyword)
     prove standard.is_table_keyword(keyword)
-    if standard.is_column_keyword(keyword, fields.size) {
-      keyword_has_one_column(keyword, index + 1, fields.size)
-    } else {
-      prove lacks(last.cards, keyword)
-    }
   }
 }
 
@@ -261,8 +236,6 @@ proof fn own_card_decides(
   )
 
   only_its_field_has(fields, index, keyword)
-  first_card_decides(before, cards_of(fields), keyword)
-  first_card_decides(before + cards_of(fields), after, keyword)
 }
 
 // In the whole header, a column's form and coding are those that its own cards give.
