@@ -61,6 +61,12 @@ test "a table with no rows, or no columns, comes back" {
   expect round_trip(source) == source
 }
 
+test "rows that take no bytes take no time, whatever their kind" {
+  values: Values = each(:integers([]), :reals([]), :logicals([]), :bits([]), :texts([]))
+  source = Table { rows: 1 << 56, columns: [Column { name: "A", shape: :fixed(0), values }] }
+  expect round_trip(source) == source
+}
+
 fn list_column(name: Str, lists: [List<Int?>]) -> Column {
   Column { ..integer_column(name, lists.join([])), shape: :lists(lists.map(list => list.size)) }
 }
@@ -112,7 +118,8 @@ test "any bits and complex numbers come back" (rows: List<(List<Bool>, [Bool; 11
 
 test "any scaled integers come back" (wide: List<Int>, narrow: List<u16>) {
   stored = each(wide, narrow.map(number => Int(number)))
-  values: Values = :scaled(Scaled { stored, scale: 0.1, zero: -273.15 })
+  (scale, zero) = each((0.1, -273.15), (2.0, 5.0), (2.0, 0.0), (1.0, 0.5), (1.0, 1e19))
+  values: Values = :scaled(Scaled { stored, scale, zero })
   source = Table { rows: stored.size, columns: [whole_column(:fixed(1), values)] }
   expect round_trip(source) == source
 }
@@ -167,7 +174,7 @@ test "cards and columns are found by name" {
 test "integers become reals only if that's exact" {
   expect to_reals(integer_column("A", [0, -9007199254740991, Int.min_value(), none]))
       is [zero, odd, least, gap]
-    and zero == 0.0
+    and zero.bits() == 0
     and odd == -9007199254740991.0
     and least == -9223372036854775808.0
     and gap.is_nan()
@@ -184,6 +191,12 @@ test "scaled integers become the reals that they stand for" {
 test "any unsigned integers come back as unsigned" (numbers: List<u64>) {
   source = Table { rows: numbers.size, columns: [whole_column(:fixed(1), :unsigned(numbers))] }
   expect to_unsigned(round_trip(source).columns[0]) == numbers
+}
+
+test "a column needs a flag for each value, or none at all" {
+  source = Column { name: "A", values: :integers([1, 2]), missing: [false] }
+  expect to_reals(source) fails Problem { reason: :wrong_count, place: "A" }
+  expect to_unsigned(source) fails Problem { reason: :wrong_count, place: "A" }
 }
 
 test "only integers from 0 up become unsigned" {

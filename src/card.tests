@@ -30,6 +30,18 @@ test "a value that breaks the rules is kept as bytes" {
   expect value_of(field) is :malformed(bytes) and bytes.starts_with("KEY     = {field}")
 }
 
+test "both parts of a complex number have to be reals" {
+  expect value_of(each("(x, 1)", "(1, x)", "(1, \t2)")) is :malformed(_)
+}
+
+test "commentary has to be printable" {
+  expect cards_of(["COMMENT a\tb"]) is [Card { keyword: "COMMENT", value: :malformed(_), .. }]
+}
+
+test "CONTINUE never has a value of its own" {
+  expect cards_of(["CONTINUE= 5"]) == [Card { keyword: "CONTINUE", value: :commentary("= 5") }]
+}
+
 test "a bad keyword can still be found" {
   expect cards_of(["tzero1=5"]) is [Card { keyword: "TZERO1", value: :malformed(_), .. }]
 }

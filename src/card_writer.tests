@@ -31,6 +31,13 @@ test "a string is continued only when it has to be" {
   expect written(:text("R&")) == ["KEY     = 'R&&'", "CONTINUE  ''"]
 }
 
+test "a long comment is only broken where it has to be" {
+  word = "c".repeat(64)
+  expect written(:text("R&"), word) == ["KEY     = 'R&&'", "CONTINUE  '' / {word}"]
+  expect written(:text("R&"), "{word} d")
+    == ["KEY     = 'R&&'", "CONTINUE  '&' / {word}", "CONTINUE  '' / d"]
+}
+
 test "a doubled quote is never split between cards" {
   start = "x".repeat(66)
   expect written(:text("{start}'yz")) == ["KEY     = '{start}&'", "CONTINUE  '''yz'"]
@@ -76,6 +83,7 @@ test "any string comes back, with any comment" (picks: List<u8>, words: List<u8>
 test "other kinds of card come back" {
   entries = [
     Card { keyword: "A", value: :undefined, comment: "unknown" },
+    Card { keyword: "F", value: :logical(false) },
     Card { keyword: "B", value: :numeral("18446744073709551616") },
     Card { keyword: "C", value: :numeral("(1.5, -2)") },
     Card { keyword: "D", value: :integer(1), comment: "c".repeat(68) },

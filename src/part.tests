@@ -26,7 +26,7 @@ test "END starts a new block when the cards fill one" {
 }
 
 test "a caller can't give a structural keyword" {
-  keyword = each("SIMPLE", "NAXIS", "NAXIS1", "TZERO12", "CHECKSUM")
+  keyword = each("SIMPLE", "NAXIS", "NAXIS1", "GROUPS", "TZERO12", "CHECKSUM")
   expect write_primary([integer_card(keyword, 1)]) fails Problem { reason: :reserved_keyword, .. }
   _ = write_primary([integer_card("TZEROING", 1)])
 }
@@ -57,6 +57,12 @@ test "a file that's cut short anywhere is refused" {
 test "a size that overflows is refused" {
   cards = ["SIMPLE=T", "BITPIX=64", "NAXIS=2", "NAXIS1=4294967296", "NAXIS2=4294967296"]
   expect read_part(header_of(cards), 0) fails Problem { reason: :truncated, .. }
+}
+
+test "an axis of 0 leaves no data, however large the others are" {
+  axes: List<Str> = ["NAXIS=3", "NAXIS1=4294967296", "NAXIS2=4294967296", "NAXIS3=0"]
+  start: List<Str> = ["SIMPLE=T", "BITPIX=8"]
+  expect read_part(header_of(start + axes), 0).data_size == 0
 }
 
 test "only a header can be read as one" {

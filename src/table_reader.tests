@@ -195,7 +195,10 @@ test "shared lists count toward the limit each time" {
 test "a text ends at a zero, and loses its padding" {
   expect read_cell("6A", [], " Sun  ").values == :texts([" Sun"])
   expect read_cell("4A", [], ['M', '1', 0, 0xff]).values == :texts(["M1"])
-  expect read_cell("2A", [], ['M', 0xff]) fails Problem { reason: :bad_text, place: "column 1" }
+  expect read_cell("2A", [], ['M', each(0xff, 0x7f, '\t')]) fails Problem {
+    reason: :bad_text,
+    place: "column 1",
+  }
 }
 
 test "a cell can hold several texts" {
@@ -206,6 +209,11 @@ test "a cell can hold several texts" {
     ["TDIM1='{each("(3,2)", "(0,2)", "(2,-1)", "2,2", "()")}'"],
     "XXYY",
   ) fails Problem { reason: :bad_value, place: "TDIM1" }
+}
+
+test "a width of 0, or a cell of no characters, divides nothing" {
+  expect read_cell("3A0", [], "Sun").values == :texts(["Sun"])
+  expect read_cell("0A", ["TDIM1='(3,2)'"], []).values == :texts([])
 }
 
 test "a list of characters is one text" {
@@ -231,6 +239,12 @@ test "scaled integers are returned as they're stored" {
   expect read_cell("B", ["TSCAL1=1.0", "TZERO1=9007199254740993"], [7]).values
     == :integers([9007199254741000])
   expect read_cell("B", ["TSCAL1='x'"], [7]) fails Problem { reason: :bad_value, place: "TSCAL1" }
+}
+
+test "a whole offset doesn't hide a scale" {
+  zero = each("TZERO1=5", "TZERO1=5.0")
+  expect read_cell("B", ["TSCAL1=2", zero], [7]).values
+    == :scaled(Scaled { stored: [7], scale: 2.0, zero: 5.0 })
 }
 
 test "scaled floats are returned as what they stand for" {

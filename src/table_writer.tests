@@ -113,7 +113,7 @@ test "there's a length for each row, and they add up to the values" {
 
 test "a text column is as wide as its longest text" {
   bytes = write_table(table_of(:texts(["Sun", "Cas A"])))
-  expect bytes.contains("TFORM1  = '5A      '")
+  expect bytes.contains("TFORM1  = '5A      '") and not bytes.contains("TDIM1")
   expect bytes[2880..] == padded(concat(["Sun", [u8(0), 0], "Cas A"]))
 }
 
