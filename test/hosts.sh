@@ -59,3 +59,10 @@ head -c 12000 "$work/log.fits" >"$work/cut.fits"
 expect_refusal "byte 8640: the file ends before" show "$work/cut.fits"
 scan 2880 "Cas A" | diff - "$work/output"
 expect_refusal "doesn't end at a whole block" record "$work/cut.fits" "Sun"
+
+# If a list in the first scan leaves its heap, that scan is refused, and the second is still shown.
+# The first row's offset comes after 8 bytes of TIME, 2 of POWER and 4 of the list's count.
+cp "$work/log.fits" "$work/outside.fits"
+printf '\001' | dd of="$work/outside.fits" bs=1 seek=$((5760 + 14)) conv=notrunc 2>/dev/null
+expect_refusal "column 3, row 1: the list doesn't lie inside" show "$work/outside.fits"
+scan 8640 "$long_name" | diff - "$work/output"
