@@ -1,5 +1,5 @@
 import ./card { Card }
-import ./column { Scaled }
+import ./column { Complex, Scaled }
 import ./samples { empty_primary, table_file }
 
 fn read(file: [u8]) -> Table { read_table(file, 2880, 1000) }
@@ -48,6 +48,21 @@ test "a table that was made by hand" {
       Column { name: "", values: :reals([1.0, -2.0]), missing: [false, false] },
     ],
   }
+}
+
+// The claims share the table of letters with the code, so only a test can check it.
+test "each letter names the standard's type" {
+  expect read_cell("B", [], [0xfe]).values == :integers([254])
+  expect read_cell("I", [], [0xff, 0xfe]).values == :integers([-2])
+  expect read_cell("J", [], [0xff, 0xff, 0xff, 0xfe]).values == :integers([-2])
+  expect read_cell("K", [], [0, 0, 0, 1, 0, 0, 0, 2]).values == :integers([4294967298])
+  expect read_cell("E", [], [0xc0, 0, 0, 0]).values == :reals([-2.0])
+  expect read_cell("X", [], [0x80]).values == :bits([true])
+
+  two: List<u8> = [0x40, 0, 0, 0, 0, 0, 0, 0]
+  expect read_cell("D", [], two).values == :reals([2.0])
+  expect read_cell("C", [], two).values == :complex([Complex { real: 2.0, imaginary: 0.0 }])
+  expect read_cell("M", [], two + two).values == :complex([Complex { real: 2.0, imaginary: 2.0 }])
 }
 
 test "an offset is exact however it's written" {
