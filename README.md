@@ -58,25 +58,51 @@ Images and ASCII tables are passed over, and only their headers are read. NOTES.
 rules.
 
 ## What's proved
-- A column of integers that's packed into bytes is unpacked with the same values, and the same ones
-  missing.
-- The marker for a missing integer never equals a real value in its column.
-- No narrower standard integer type could hold that column and its marker. That goes by the
-  library's own table of ranges, whose edges are tested.
-- A list's count and offset are accepted exactly when the list is empty or lies inside the heap.
-- Each header and each table that's written fills whole blocks, and each part that's read lies
-  inside the file.
-- In the library's own code, no index is out of range and no sum overflows, apart from two row
-  counters that are checked as they run.
+These hold for every table and every file. proved.stet has the first, and src/standard.stet says
+what the claims take a table's header and bytes to mean.
+
+Writing and reading back
+- If a table is written, and then read from any file that has its bytes, each column of integers
+  comes back with the same values in the same rows, and the same ones missing. That covers lists,
+  and the whole way there and back: the type, TZERO and TNULL, the header's text, the rows and the
+  heap. It's only about a table that isn't refused, and a `scaled` column that's read as `scaled`.
+- `to_unsigned` changes no value that it returns.
+
+Writing
+- In the bytes that are written, the marker for a missing integer never equals a real value in its
+  column.
+- No narrower standard integer type could hold that column and its marker.
+- Each list lies inside the PCOUNT that's written, and no two overlap.
+- Each header fills whole blocks, and a table's data is padded with zeros to the end of a block.
+- Packing a column of reals into bytes and unpacking it changes no bit of a number that's there. A
+  NaN or a missing one comes back as NaN. Carrying them through a file is only tested.
+
+Reading
+- A table is only returned if each of its lists is empty or lies inside the heap that PCOUNT and
+  THEAP declare, going by every bit of its descriptor.
+- Its gaps are those that TNULL marks. Its integers are the stored ones plus TZERO, if that's absent
+  or written as an integer within 64 bits, and TSCAL is absent or the integer 1.
+- Those two go by the header's cards as the library parses them. For another program's header, that
+  parsing is only tested.
+- Each part that's read lies inside the file, on whole blocks.
+- A table has no more values than `max_values`. Each column has just the values that its shape and
+  the rows call for, and a flag for each, so a C program can index them.
+
+Crashes
+- No call panics, and `read_part` and `read_table` always finish, whatever is in the file. That
+  leaves out a lack of memory, and the bad arguments from C that are listed above.
 
 ## What's only tested, or checked as it runs
-- Tests cover everything around those proofs: putting a column's bytes in the rows and taking them
-  out, carrying its type, offset and marker through the header, and finding the heap and each list's
-  count and offset. So the round trip of a whole file is tested, and not proved, as is the fact
-  that a good file or table isn't refused.
-- Cards, continued strings, reals, logicals, bits and texts are only tested.
-- That the lists being written fill just their share of the heap is checked on every call.
-- Ten other checks of the library's own bookkeeping would abort if they failed. That no damaged file
-  makes one fail is only tested.
-- The tests' files were made by hand from the standard. None came from an observatory, and no other
-  FITS program has read this one's output.
+- That a good table or file isn't refused, and that a refusal gives the right reason.
+- That a `scaled` column is read as that, with its scale and zero, and any other TSCAL or TZERO.
+- Reals and complex numbers through a whole file, the values of logicals, bits and texts, and
+  `to_reals`.
+- A caller's own cards, a column's name and unit, continued strings and comments.
+- What a TFORM says, such as which letter names which type. The claims use the code's own parser.
+- The sizes of images and other parts that are passed over.
+- How much memory and time a call takes.
+- The recorder's own C code.
+- Arguments from C are checked on every call, for text that isn't UTF-8 and negative sizes.
+
+The tests' files were made by hand from the standard, and so was src/standard.stet. No file came
+from an observatory, and no other FITS program has read this one's output.

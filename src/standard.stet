@@ -13,6 +13,8 @@ import ./spelling
 
 part proofs/standard
 
+// ## What a header declares
+
 // What a header says of its table. The heap's two ends are counted from the start of the data.
 pub spec data Declared {
   rows: Int,
@@ -66,6 +68,8 @@ pub spec fn zero_of(cards: [Card], number: Int) -> Int? {
     else => none
   }
 }
+
+// ## What a column's bytes stand for
 
 // Whether these elements store this column, as far as integers go.
 pub spec fn Coding.means(self, element: Element, bytes: [u8], found: Column) -> Bool {
@@ -140,6 +144,8 @@ pub spec fn fits(source: Column, start: Int, end: Int) -> Bool {
     }
 }
 
+// ## The cards that a table depends on
+
 // Whether `declared_by` may go by this keyword.
 pub spec fn is_table_keyword(keyword: [u8]) -> Bool {
   keyword is "NAXIS1" | "NAXIS2" | "PCOUNT" | "THEAP" | "TFIELDS"
@@ -169,6 +175,8 @@ pub spec fn is_followed(entry: Card) -> Bool {
     or (entry.value is :real(_)
       and (entry.keyword.starts_with("TZERO") or entry.keyword.starts_with("TSCAL")))
 }
+
+// ## Where a column's bytes are
 
 // Whether the columns add up to a row, and the data is the rows and then the heap.
 pub spec fn Declared.matches(self, area: [u8]) -> Bool {
