@@ -52,6 +52,13 @@ export fn read_part(file: [u8], start: Int) -> Part fails Problem {
 
   claim if succeeds { result.data_start % 2880 == 0 and result.end % 2880 == 0 }
 
+  // Its header doesn't take in the start of another part, whose data would pass for its own.
+  claim if succeeds {
+    every at in start + 1..result.data_start {
+      if at % 2880 == 0 { not appears_at(file, "XTENSION= ", at) }
+    }
+  }
+
   // Its cards are those of the header that's there, and it ends with its data's last block.
   claim if succeeds {
     header.read(file[start..]) returns _
