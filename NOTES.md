@@ -27,6 +27,7 @@ Cards
 - A card that breaks the rules is returned as `malformed`, with its bytes, and can't be written. It
   only stops a table from being read if the table depends on it. In a comment, a byte that FITS
   doesn't allow is read as `?`.
+- A header is refused for lack of an END if one of its later blocks starts with XTENSION.
 - A HIERARCH card is commentary, so it's copied but not interpreted.
 - A keyword that a table depends on can't appear twice with different values.
 - The keywords that say how a part is stored, including CHECKSUM and DATASUM, are left out of a

@@ -7,6 +7,8 @@ import ./header { Keywords, integer_card, integer_of }
 import ./problem { Problem }
 import ./standard
 
+const extension_signature = "XTENSION= "
+
 pub type PartKind = primary | binary_table | other_extension
 
 pub data Part {
@@ -78,19 +80,36 @@ export fn read_part(file: [u8], start: Int) -> Part fails Problem {
   }
 
   // Only as much as is there is compared, so that a file that's cut short is reported as that.
-  signature = if start == 0 { "SIMPLE  = " } else { "XTENSION= " }
+  signature = if start == 0 { "SIMPLE  = " } else { extension_signature }
   if not signature.starts_with(file[start..].first_items(signature.size)) {
     fail Problem(:not_fits, place)
   }
 
   (cards, header_size) = header.read(file[start..]) else fail Problem(:truncated, place)
+  data_start = start + header_size
+
+  // If its END is damaged, a header runs on to the next one's, and would get that part's data.
+  if has_extension(file, start + block.block_size, data_start) {
+    fail Problem(:missing_keyword, "END")
+  }
+
   keywords = Keywords(cards)
   kind = kind_of(keywords, start)
-  data_start = start + header_size
   data_size = declared_size(keywords, kind) else fail Problem(:truncated, place)
   end = data_start + block.padded_size(data_size)
   if end > file.size { fail Problem(:truncated, place) }
   Part { kind, cards, data_start, data_size, end }
+}
+
+// Whether one of the blocks from `start` to `end` begins as an extension does.
+fn has_extension(file: [u8], start: Size, end: Size) -> Bool {
+  proved require end <= file.size
+
+  for index in start / block.block_size..end / block.block_size {
+    if file[index * block.block_size..].starts_with(extension_signature) { return true }
+  }
+
+  false
 }
 
 fn kind_of(keywords: Keywords, start: Int) -> PartKind fails Problem {

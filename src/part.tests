@@ -93,3 +93,15 @@ test "a problem names its keyword" {
   ) fails Problem { reason: :conflicting_keyword, place: "NAXIS" }
   expect Problem(:missing_keyword, "NAXIS1").message() == "NAXIS1: the header needs this keyword"
 }
+
+test "only a block's first card can start another part" {
+  start: List<Str> = ["XTENSION='IMAGE'", "BITPIX=8", "NAXIS=0"]
+  others = each(0, 32, 33, 34, 68, 69, 70)
+  filler: List<Str> = List.filled(others, "A=1")
+  file = empty_primary() + header_of(start + filler + start[..1])
+  if others is 33 | 69 {
+    expect read_part(file, 2880) fails Problem { reason: :missing_keyword, place: "END" }
+  } else {
+    expect read_part(file, 2880).end == file.size
+  }
+}
