@@ -227,3 +227,12 @@ test "a table whose END is damaged doesn't get the next table's readings" {
 
   expect table_reader.read_table(file, 8640, 10).columns[0].values == :integers([2])
 }
+
+test "a scaled integer isn't rounded on its way to a real" {
+  // This stands for 1.
+  scaled = Scaled { stored: [9007199254740993], scale: 1.0, zero: -9007199254740992.0 }
+  expect to_reals(whole_column(:fixed(1), :scaled(scaled))) fails Problem {
+    reason: :out_of_range,
+    ..,
+  }
+}

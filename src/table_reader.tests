@@ -276,3 +276,18 @@ test "an empty list takes room too, so it counts toward the limit" {
   expect read_table(file, 2880, 3).rows == 3
   expect read_table(file, 2880, 2) fails Problem { reason: :over_limit, .. }
 }
+
+test "a scaled column's offset isn't rounded" {
+  // These are ticks of a microsecond, from a start that's given in nanoseconds.
+  expect read_cell("B", ["TSCAL1=1000", "TZERO1=1799366400000000001"], [7]) fails Problem {
+    reason: :out_of_range,
+    place: "TZERO1",
+  }
+}
+
+test "a scale that's too small for a double isn't read as 0" {
+  expect read_cell("B", ["TSCAL1=1E-999"], [7]) fails Problem {
+    reason: :out_of_range,
+    place: "TSCAL1",
+  }
+}
