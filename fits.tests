@@ -1,6 +1,7 @@
 // Writes whole files, and reads them back.
 
 import ./src/column { Complex, Scaled, Shape, Values }
+import ./src/samples { odd_number }
 
 fn round_trip(source: Table) -> Table {
   file = part.write_primary([]) + table_writer.write_table(source)
@@ -234,5 +235,23 @@ test "a scaled integer isn't rounded on its way to a real" {
   expect to_reals(whole_column(:fixed(1), :scaled(scaled))) fails Problem {
     reason: :out_of_range,
     ..,
+  }
+}
+
+test "any integer becomes just that real, or is refused if no double holds it" (noise: u64) {
+  width = each(1, 52, 53, 54, 63)
+  size = Int(odd_number(width, noise) << each(0, 63 - width))
+  (number, values): (Int, Values) = each(
+    (size, :integers([size])),
+    (-size, :integers([-size])),
+    (size, :unsigned([u64(size)])),
+    (-size, :scaled(Scaled { stored: [size], scale: -1.0, zero: 0.0 })),
+    (size, :scaled(Scaled { stored: [-size], scale: -1.0, zero: 0.0 })),
+  )
+  source = whole_column(:fixed(1), values)
+  if width > 53 {
+    expect to_reals(source) fails Problem { reason: :out_of_range, .. }
+  } else {
+    expect to_reals(source)[0].to_int() == number
   }
 }

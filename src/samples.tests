@@ -34,3 +34,6 @@ pub fn table_file(row_size: Int, rows: Int, cards: [Str], area: [u8]) -> List<u8
   ]
   empty_primary() + header_of(start + cards) + padded(area)
 }
+
+// Returns an odd number of just this many bits. A double holds it only if that's 53 or fewer.
+pub fn odd_number(width: Int, noise: u64) -> i128 { i128((noise | 1 << 63) >> (64 - width) | 1) }

@@ -1,6 +1,6 @@
 import ./card { Card }
 import ./column { Complex, Scaled }
-import ./samples { empty_primary, table_file }
+import ./samples { empty_primary, odd_number, table_file }
 
 fn read(file: [u8]) -> Table { read_table(file, 2880, 1000) }
 
@@ -289,5 +289,22 @@ test "a scale that's too small for a double isn't read as 0" {
   expect read_cell("B", ["TSCAL1=1E-999"], [7]) fails Problem {
     reason: :out_of_range,
     place: "TSCAL1",
+  }
+}
+
+test "any integer in a scaling comes back exactly, or is refused if no double holds it" (
+  noise: u64,
+  is_negative: Bool,
+) {
+  (width, shift) = (each(2, 52, 53, 54, 63, 64), each(0, 10, 11, 40))
+  number = (odd_number(width, noise) << shift) * if is_negative { -1 } else { 1 }
+  (keyword, other) = each(("TZERO1", "TSCAL1=0.5"), ("TSCAL1", "TZERO1=0.5"))
+  given = "{keyword}={number}"
+  if width > 53 {
+    expect read_cell("B", [given, other], [7]) fails Problem { reason: :out_of_range, place }
+      and place == keyword
+  } else {
+    expect read_cell("B", [given, other], [7]).values is :scaled(Scaled { scale, zero, .. })
+      and (if keyword == "TZERO1" { zero } else { scale }).to_fixed(0) == "{number}"
   }
 }
