@@ -40,8 +40,11 @@ Columns
   column that fits neither type is refused. A missing integer reads as 0.
 - A NaN is always a missing value. TNULL only counts in a column of integers.
 - Texts and bits can't be missing.
-- Another program's whole-number TZERO is added exactly. With any other scaling, integers are
-  returned as they're stored, as `scaled`, and floats are returned with the scaling applied.
+- Another program's whole-number TZERO is added exactly. One that's written as a real goes by the
+  nearest double, and only counts as whole if that's 2^63, or under 2^53 in size.
+- With any other scaling, integers are returned as they're stored, as `scaled`, and floats are
+  returned with the scaling applied. A `scaled` column is refused if its TSCAL or TZERO is an integer
+  that no double holds, or a real beyond a double's range.
 - A `scaled` column can't be written if its scaling only adds a whole number. Give it as integers.
 - TDIM on a column of numbers is an ordinary card, which isn't checked. On a column of texts it
   divides each cell into texts, and any axes after the width are flattened into one.

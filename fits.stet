@@ -8,7 +8,7 @@
 must not panic
 
 import ./src/card { Card }
-import ./src/column { Column, Table }
+import ./src/column { Column, Scaled, Table }
 import ./src/part
 import ./src/problem { Problem }
 import ./src/scaling { Scaling }
@@ -26,7 +26,7 @@ export fn find_column(source: Table, name: Str) -> Int? {
 }
 
 // Returns a column of numbers as reals, with any scaling applied, and NaN for each that's missing.
-// Fails if an integer would be rounded.
+// Fails if an integer would be rounded before that. The scaling itself rounds as doubles do.
 export fn to_reals(source: Column) -> List<F64> fails Problem {
   missing = source.flags() else fail Problem(:wrong_count, source.name)
   List.filled_by(missing.size, i => {
@@ -36,8 +36,8 @@ export fn to_reals(source: Column) -> List<F64> fails Problem {
       :reals(numbers) => numbers[i]
       :integers(numbers) => exact_real(numbers[i], source.name)
       :unsigned(numbers) => exact_real(numbers[i], source.name)
-      :scaled(scaled) =>
-        (Scaling { scale: scaled.scale, zero: scaled.zero }).apply(F64(scaled.stored[i]))
+      :scaled(Scaled { stored, scale, zero }) =>
+        (Scaling { scale, zero }).apply(exact_real(stored[i], source.name))
     }
   })
 }

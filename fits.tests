@@ -1,6 +1,6 @@
 // Writes whole files, and reads them back.
 
-import ./src/column { Complex, Scaled, Shape, Values }
+import ./src/column { Complex, Shape, Values }
 import ./src/samples { odd_number }
 
 fn round_trip(source: Table) -> Table {

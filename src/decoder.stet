@@ -91,13 +91,15 @@ fn decode_integers(take stored: Stored, width: Width, keywords: Keywords) -> (Va
   place = stored.place()
   marker = keywords.integer("TNULL{stored.number}")
   whole_zero = scaling.whole_zero(keywords, stored.number)
-  Scaling { scale, zero } = scaling.read(keywords, stored.number)
   packed = Packed { width, zero: whole_zero else 0, marker, bytes: take stored.bytes }
   Unpacked { numbers, missing } = integers.unpack(packed) else fail Problem(:out_of_range, place)
 
   // Without a zero, every stored number is a signed one.
   values: Values = match take numbers {
-    :signed(signed) if whole_zero is none => :scaled(Scaled { stored: signed, scale, zero })
+    :signed(signed) if whole_zero is none => {
+      Scaling { scale, zero } = scaling.read_exactly(keywords, stored.number)
+      :scaled(Scaled { stored: signed, scale, zero })
+    }
     :signed(signed) => :integers(signed)
     :unsigned(unsigned) => :unsigned(unsigned)
   }

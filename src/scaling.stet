@@ -14,6 +14,29 @@ pub fn read(keywords: Keywords, number: Size) -> Scaling fails Problem {
   }
 }
 
+// Returns the scaling of a column that's returned with it, and may be written again. Rounding
+// either number would move every value.
+pub fn read_exactly(keywords: Keywords, number: Size) -> Scaling fails Problem {
+  Scaling {
+    scale: exact_value(keywords, "TSCAL{number}") else 1.0,
+    zero: exact_value(keywords, "TZERO{number}") else 0.0,
+  }
+}
+
+fn exact_value(keywords: Keywords, keyword: Str) -> F64? fails Problem {
+  real = try real_value(keywords, keyword)
+  is_exact = match keywords.value(keyword) {
+    :integer(number) => real.to_int() == some(number)
+    :numeral(digits) => real.abs().to_fixed(0) == digits[digits.skip(0, sign_or_zero)..]
+    else => true
+  }
+
+  if not is_exact { fail Problem(:out_of_range, keyword) }
+  real
+}
+
+const sign_or_zero = ascii_set("+-0")
+
 fn real_value(keywords: Keywords, keyword: Str) -> F64? fails Problem {
   match keywords.value(keyword) {
     :undefined => none

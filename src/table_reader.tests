@@ -285,6 +285,12 @@ test "a scaled column's offset isn't rounded" {
   }
 }
 
+test "a large offset is kept if a double holds it, however it's spelled" {
+  zero = each("TZERO1=18446744073709551616", "TZERO1=+0018446744073709551616")
+  expect read_cell("B", ["TSCAL1=2", zero], [7]).values
+    == :scaled(Scaled { stored: [7], scale: 2.0, zero: 18446744073709551616.0 })
+}
+
 test "a scale that's too small for a double isn't read as 0" {
   expect read_cell("B", ["TSCAL1=1E-999"], [7]) fails Problem {
     reason: :out_of_range,
