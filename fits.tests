@@ -255,3 +255,8 @@ test "any integer becomes just that real, or is refused if no double holds it" (
     expect to_reals(source)[0].to_int() == number
   }
 }
+
+test "a column's name or unit can end in an ampersand" {
+  source = Table { rows: 1, columns: [Column { ..integer_column("L&", [1]), unit: "R&" }] }
+  expect round_trip(source) == source
+}
