@@ -260,3 +260,23 @@ test "a column's name or unit can end in an ampersand" {
   source = Table { rows: 1, columns: [Column { ..integer_column("L&", [1]), unit: "R&" }] }
   expect round_trip(source) == source
 }
+
+// Returns a text that takes just this many characters in a card, where a quote takes two.
+fn text_taking(room: Size, start: Str, end: Str) -> Text {
+  "{start}{"x".repeat(room - start.size - end.size - start.count("'") - end.count("'"))}{end}"
+}
+
+test "any name and unit come back if they fit in a card, and are refused if they don't" {
+  room = each(4, 67, 68, 69)
+  text = text_taking(room, each("", " ", "'"), storable([u8(each(1..95))]))
+  named = Column { ..integer_column(text, [1]), unit: text }
+
+  // Neither may be joined to a caller's card that follows it.
+  orphan = Card { keyword: "CONTINUE", value: :commentary("  'not mine'") }
+  source = Table { cards: each([], [orphan]), rows: 1, columns: [named] }
+  if room <= 68 {
+    expect round_trip(source) == source
+  } else {
+    expect round_trip(source) fails Problem { reason: :too_long, place: "TTYPE1" }
+  }
+}
