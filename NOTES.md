@@ -32,6 +32,7 @@ Cards
 - A keyword that a table depends on can't appear twice with different values.
 - The keywords that say how a part is stored, including CHECKSUM and DATASUM, are left out of a
   table's cards, and a caller can't give them. Checksums are neither written nor verified.
+- A string that ends in `&` only gets a CONTINUE card for that if the caller's next card is one.
 - Only a string's comment can go on to another card. A column's name with its comment, and its unit,
   have to fit in one card each.
 

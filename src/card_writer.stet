@@ -19,7 +19,7 @@ const continued = "CONTINUE  "
 pub fn is_storable_text(text: Str) -> Bool { card.is_printable(text) and not text.ends_with(" ") }
 
 // Returns the lines that a Card takes, without their padding. Only a string can take several.
-pub fn lines_of(entry: Card) -> List<Text> fails Problem {
+pub fn lines_of(entry: Card, may_precede_continue: Bool = true) -> List<Text> fails Problem {
   claim if succeeds { spelling.is_name(entry.keyword) and entry.keyword != "END" }
   claim if succeeds { result.size > 0 and are_lines_of(result, entry.keyword) }
   claim if succeeds and spelling.is_simple(entry) {
@@ -40,7 +40,7 @@ pub fn lines_of(entry: Card) -> List<Text> fails Problem {
     :integer(number) => "{number}"
     :real(number) if number.is_finite() => real_token(number)
     :numeral(numeral) if card.read_token(numeral) == entry.value => numeral
-    :text(text) => return string_lines(keyword, text, comment)
+    :text(text) => return string_lines(keyword, text, comment, may_precede_continue)
     :commentary(text) if comment.is_empty() => return [commentary_line(keyword, text)]
     :real(_) | :numeral(_) | :commentary(_) | :malformed(_) => fail Problem(:bad_value, keyword)
   }
@@ -126,7 +126,8 @@ fn commentary_line(keyword: Str, text: Str) -> Text fails Problem {
   line
 }
 
-fn string_lines(keyword: Str, text: Str, comment: Str) -> List<Text> fails Problem {
+fn string_lines(keyword: Str, text: Str, comment: Str, may_precede_continue: Bool) -> List<Text>
+    fails Problem {
   proved require spelling.is_name(keyword)
   claim if succeeds { result.size > 0 and are_lines_of(result, keyword) }
   claim if succeeds and spelling.is_word(text) and comment.size == 0 {
@@ -135,13 +136,16 @@ fn string_lines(keyword: Str, text: Str, comment: Str) -> List<Text> fails Probl
 
   if not is_storable_text(text) { fail Problem(:bad_text, keyword) }
 
+  // A string that really ends in `&` has to be closed, or a CONTINUE card would be joined to it.
+  needs_closing = may_precede_continue and text.ends_with("&")
+
   var lines = List<Text>(), start = valued(keyword), piece = ""
   for at, character in text.bytes {
     invariant are_lines_of(lines, keyword)
     invariant start.bytes
       == if lines.is_empty() { heading(keyword) + "= " } else { continued.bytes }
     invariant piece.size <= 67
-      or (piece.size == 68 and at == text.size and comment.is_empty() and text[at - 1] != '&')
+      or (piece.size == 68 and at == text.size and comment.is_empty() and not needs_closing)
     invariant if spelling.is_word(text) and comment.size == 0 {
       lines.is_empty() and piece.bytes == text.bytes[..at]
     }
@@ -149,7 +153,7 @@ fn string_lines(keyword: Str, text: Str, comment: Str) -> List<Text> fails Probl
     written = if character == '\'' { "''" } else { "{Char(character)}" }
 
     // The very last character may use the place of the `&`.
-    is_last = at == text.size - 1 and character != '&' and comment.is_empty()
+    is_last = at == text.size - 1 and not needs_closing and comment.is_empty()
     if piece.size + written.size > (if is_last { string_room } else { string_room - 1 }) {
       lines.push("{start}'{piece}&'")
       start = continued
@@ -170,8 +174,7 @@ fn string_lines(keyword: Str, text: Str, comment: Str) -> List<Text> fails Probl
       and spelling.is_quoted(spelling.padded(start.bytes + aligned.bytes)[10..], text)
   }
 
-  // A string that really ends in `&` is continued too, so that no later card can be joined to it.
-  if not text.ends_with("&") and value_line(start, aligned, "'{piece}'", comment) is some(line) {
+  if not needs_closing and value_line(start, aligned, "'{piece}'", comment) is some(line) {
     lines.push(line)
     return lines
   }

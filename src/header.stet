@@ -23,7 +23,8 @@ pub fn write(cards: [Card]) -> List<u8> fails Problem {
     invariant spelling.is_tidy(bytes) and are_written_as(cards[..index], bytes)
 
     spec before = bytes
-    add_card(edit bytes, entry)
+    precedes_continue = cards.get(index + 1)?.keyword is some("CONTINUE")
+    add_card(edit bytes, entry, precedes_continue)
     proof one_more_card(cards[..index], before, entry, bytes[before.size..])
   }
 
@@ -32,12 +33,12 @@ pub fn write(cards: [Card]) -> List<u8> fails Problem {
   bytes
 }
 
-fn add_card(edit bytes: List<u8>, entry: Card) fails Problem {
+fn add_card(edit bytes: List<u8>, entry: Card, precedes_continue: Bool) fails Problem {
   claim if succeeds {
     (old bytes).is_prefix_of(bytes) and is_written_as(entry, bytes[old bytes.size..])
   }
 
-  lines = card_writer.lines_of(entry)
+  lines = card_writer.lines_of(entry, precedes_continue)
   for index, line in lines {
     invariant bytes.size == old bytes.size + 80 * index and (old bytes).is_prefix_of(bytes)
     invariant index == 0 or is_written_as(entry, bytes[old bytes.size..])

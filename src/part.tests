@@ -105,3 +105,12 @@ test "only a block's first card can start another part" {
     expect read_part(file, 2880).end == file.size
   }
 }
+
+test "a final ampersand is only closed off where a CONTINUE card follows" {
+  entry = Card { keyword: "A", value: :text("R&") }
+  orphan = Card { keyword: "CONTINUE", value: :commentary("  'not mine'") }
+  (cards, closings): (List<Card>, Int) = each(([entry, entry], 0), ([entry, entry, orphan], 1))
+  file = write_primary(cards)
+  expect read_part(file, 0).cards[4..] == cards
+  expect file.utf8_lossy().count("CONTINUE  '' ") == closings
+}

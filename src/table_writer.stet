@@ -228,7 +228,8 @@ fn describe(source: Column, number: Size, code: Str) -> List<Card> fails Problem
 
   // The standard doesn't let these keywords be continued, so other programs would cut them short.
   for entry in cards {
-    if card_writer.lines_of(entry).size > 1 { fail Problem(:too_long, entry.keyword) }
+    lines = card_writer.lines_of(entry, may_precede_continue: false)
+    if lines.size > 1 { fail Problem(:too_long, entry.keyword) }
   }
 
   cards
