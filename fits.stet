@@ -54,6 +54,13 @@ fn exact_real(number: i128, place: Str) -> F64 fails Problem {
 // Returns a column of integers as unsigned ones, however they were read, with 0 for each that's
 // missing. Fails if one is negative.
 export fn to_unsigned(source: Column) -> List<u64> fails Problem {
+  // A scaled column's integers aren't its values, so they're never returned.
+  claim succeeds
+    == (source.flags() is not none and every i in 0..source.values.size() {
+      source.values is :integers(_) | :unsigned(_)
+        and (source.is_missing(i) or (source.values.integer_at(i) is some(number) and number >= 0))
+    })
+
   claim if succeeds {
     result.size == source.values.size() and every i, number in result {
       if source.is_missing(i) { number == 0 } else { source.values.integer_at(i) == Int(number) }

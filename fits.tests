@@ -202,10 +202,8 @@ test "a column needs a flag for each value, or none at all" {
 
 test "only integers from 0 up become unsigned" {
   expect to_unsigned(integer_column("A", [-1])) fails Problem { reason: :out_of_range, .. }
-  expect to_unsigned(whole_column(:fixed(1), :reals([1.0]))) fails Problem {
-    reason: :wrong_kind,
-    ..,
-  }
+  values: Values = each(:reals([1.0]), :scaled(Scaled { stored: [3], scale: 0.5, zero: 10.0 }))
+  expect to_unsigned(whole_column(:fixed(1), values)) fails Problem { reason: :wrong_kind, .. }
 }
 
 test "what's in a missing value's place doesn't matter" {
