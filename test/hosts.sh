@@ -66,3 +66,7 @@ cp "$work/log.fits" "$work/outside.fits"
 printf '\001' | dd of="$work/outside.fits" bs=1 seek=$((5760 + 14)) conv=notrunc 2>/dev/null
 expect_refusal "column 3, row 1: the list doesn't lie inside" show "$work/outside.fits"
 scan 8640 "$long_name" | diff - "$work/output"
+
+# If the second scan has its header and no data, a third isn't added where that data should be.
+head -c 11520 "$work/log.fits" >"$work/cut.fits"
+expect_refusal "byte 8640: the file ends before" record "$work/cut.fits" "Sun"
