@@ -70,3 +70,32 @@ scan 8640 "$long_name" | diff - "$work/output"
 # If the second scan has its header and no data, a third isn't added where that data should be.
 head -c 11520 "$work/log.fits" >"$work/cut.fits"
 expect_refusal "byte 8640: the file ends before" record "$work/cut.fits" "Sun"
+
+# Whatever is in a file, a scan is either added where it can be found, or refused with nothing changed.
+expect_found_or_refused() {
+  cp "$work/any.fits" "$work/before"
+  status=0
+  "$work/recorder" record "$work/any.fits" "Moon" 2>"$work/errors" || status=$?
+  test "$status" -eq "$1" || { echo "$2: record gave $status, and not $1" >&2; exit 1; }
+  if test "$status" -eq 0; then
+    "$work/recorder" show "$work/any.fits" >"$work/output"
+    tail -n 6 "$work/output" >"$work/last"
+    scan $(($(wc -c <"$work/any.fits") - 5760)) "Moon" | diff - "$work/last"
+  else
+    cmp "$work/before" "$work/any.fits"
+  fi
+}
+
+for size in $(seq 0 720 14400); do
+  head -c "$size" "$work/log.fits" >"$work/any.fits"
+  case $size in
+    0 | 2880 | 8640 | 14400) expect_found_or_refused 0 "cut at $size" ;;
+    *) expect_found_or_refused 1 "cut at $size" ;;
+  esac
+done
+
+for header in 0 1 3; do
+  cp "$work/log.fits" "$work/any.fits"
+  dd if=/dev/zero of="$work/any.fits" bs=2880 seek="$header" count=1 conv=notrunc 2>/dev/null
+  expect_found_or_refused 1 "block $header wiped"
+done
