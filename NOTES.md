@@ -52,3 +52,6 @@ Columns
 - Lists that are read may overlap, and an empty one may have any offset. Lists that are written
   never overlap, and use 64-bit descriptors only where 32 bits won't do.
 - A problem counts columns and rows from 1, as FITS does.
+
+The recorder
+- It only adds a scan to a file that's empty, or that's whole FITS parts to its end.

@@ -58,7 +58,7 @@ test "$(wc -c <"$work/log.fits")" -eq 14400
 head -c 12000 "$work/log.fits" >"$work/cut.fits"
 expect_refusal "byte 8640: the file ends before" show "$work/cut.fits"
 scan 2880 "Cas A" | diff - "$work/output"
-expect_refusal "doesn't end at a whole block" record "$work/cut.fits" "Sun"
+expect_refusal "byte 8640: the file ends before" record "$work/cut.fits" "Sun"
 
 # If a list in the first scan leaves its heap, that scan is refused, and the second is still shown.
 # The first row's offset comes after 8 bytes of TIME, 2 of POWER and 4 of the list's count.

@@ -10,6 +10,7 @@
 #include <stdio.h>
 #include <stdlib.h>
 #include <string.h>
+#include <sys/mman.h>
 
 enum { samples = 4, max_peaks = 3 };
 
@@ -33,6 +34,16 @@ static bool report(fits_Problem *problem) {
 static bool report_errno(const char *path) {
   perror(path);
   return false;
+}
+
+// Moves `start` past the part that's there, and gives its kind.
+static bool pass_part(fits_Bytes file, int64_t *start, fits_PartKind *kind) {
+  fits_PartOrProblem part = fits_read_part(file, *start);
+  if (part.kind == fits_PartOrProblem_failed) return report(&part.failed);
+  *start = part.ok.end;
+  *kind = part.ok.kind;
+  fits_drop_Part(&part.ok);
+  return true;
 }
 
 // ---- Recording ----
@@ -90,15 +101,23 @@ static bool save(FILE *file, const char *path, const fits_U8List *bytes) {
   return fwrite(bytes->data, 1, bytes->size, file) == bytes->size || report_errno(path);
 }
 
-// Starts the file if it's new. A table that was added to a partial block could never be found.
+// Whether a walk through the file gets to its end. It's mapped, so that only its headers are read.
+static bool is_whole(FILE *file, const char *path, size_t size) {
+  uint8_t *bytes = mmap(NULL, size, PROT_READ, MAP_SHARED, fileno(file), 0);
+  if (bytes == MAP_FAILED) return report_errno(path);
+
+  int64_t start = 0;
+  fits_PartKind kind;
+  while ((size_t)start < size && pass_part((fits_Bytes){bytes, size}, &start, &kind)) continue;
+  munmap(bytes, size);
+  return (size_t)start == size;
+}
+
+// Starts the file if it's new. A table that was added after a broken part could never be found.
 static bool prepare(FILE *file, const char *path) {
   long size = fseek(file, 0, SEEK_END) == 0 ? ftell(file) : -1;
   if (size < 0) return report_errno(path);
-  if (size % fits_block_size != 0) {
-    fprintf(stderr, "recorder: %s doesn't end at a whole block\n", path);
-    return false;
-  }
-  if (size > 0) return true;
+  if (size > 0) return is_whole(file, path, (size_t)size);
 
   fits_U8ListOrProblem primary = fits_write_primary((fits_CardSlice){NULL, 0});
   if (primary.kind == fits_U8ListOrProblem_failed) return report(&primary.failed);
@@ -111,7 +130,7 @@ static bool record(const char *path, const char *source) {
   fits_U8List scan;
   if (!encode_scan(source, &scan)) return false;
 
-  FILE *file = fopen(path, "ab");
+  FILE *file = fopen(path, "a+b");
   bool saved = file ? prepare(file, path) && save(file, path, &scan) : report_errno(path);
   if (file && fclose(file) != 0) saved = report_errno(path);
   fits_drop_U8List(&scan);
@@ -198,11 +217,10 @@ static bool show_tables(fits_Bytes file) {
   bool all_shown = true;
   int64_t start = 0;
   do {
-    fits_PartOrProblem part = fits_read_part(file, start);
-    if (part.kind == fits_PartOrProblem_failed) return report(&part.failed);
-    if (part.ok.kind == fits_PartKind_binary_table) all_shown &= show_table(file, start);
-    start = part.ok.end;
-    fits_drop_Part(&part.ok);
+    int64_t here = start;
+    fits_PartKind kind;
+    if (!pass_part(file, &start, &kind)) return false;
+    if (kind == fits_PartKind_binary_table) all_shown &= show_table(file, here);
   } while ((size_t)start < file.size);
   return all_shown;
 }
