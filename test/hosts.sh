@@ -99,3 +99,15 @@ for header in 0 1 3; do
   dd if=/dev/zero of="$work/any.fits" bs=2880 seek="$header" count=1 conv=notrunc 2>/dev/null
   expect_found_or_refused 1 "block $header wiped"
 done
+
+# Records with room for only this many 512-byte units in a file, as on a disk that's nearly full.
+record_within() {
+  (trap '' XFSZ; ulimit -f "$1"; exec "$work/recorder" record "$work/full.fits" "Moon" 2>/dev/null)
+}
+
+# A scan that didn't fit doesn't stop the next from being recorded.
+cp "$work/log.fits" "$work/full.fits"
+status=0
+record_within 32 || status=$?
+test "$status" -eq 1
+"$work/recorder" record "$work/full.fits" "Moon"
