@@ -111,3 +111,16 @@ status=0
 record_within 32 || status=$?
 test "$status" -eq 1
 "$work/recorder" record "$work/full.fits" "Moon"
+
+# Wherever the room runs out, in a new file or an old one, the file is left as it was.
+for size in 0 2880 8640; do
+  head -c "$size" "$work/log.fits" >"$work/before"
+  needed=$((size == 0 ? 8640 : size + 5760))
+  for units in $(seq 0 $(((needed - 1) / 512))); do
+    cp "$work/before" "$work/full.fits"
+    status=0
+    record_within "$units" || status=$?
+    test "$status" -eq 1
+    cmp "$work/before" "$work/full.fits"
+  done
+done
