@@ -55,3 +55,5 @@ Columns
 
 The recorder
 - It only adds a scan to a file that's empty, or that's whole FITS parts to its end.
+- If a write fails, the file is put back as it was. A crash or a power cut can still leave part of a
+  scan. The recorder then refuses that file, and doesn't repair it.

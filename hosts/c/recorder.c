@@ -6,11 +6,13 @@
 
 #include "fits.h"
 
+#include <fcntl.h>
 #include <inttypes.h>
 #include <stdio.h>
 #include <stdlib.h>
 #include <string.h>
 #include <sys/mman.h>
+#include <unistd.h>
 
 enum { samples = 4, max_peaks = 3 };
 
@@ -97,13 +99,26 @@ static bool encode_scan(const char *source, fits_U8List *bytes) {
   return true;
 }
 
-static bool save(FILE *file, const char *path, const fits_U8List *bytes) {
-  return fwrite(bytes->data, 1, bytes->size, file) == bytes->size || report_errno(path);
+static bool save(int file, const char *path, const fits_U8List *bytes) {
+  for (size_t done = 0; done < bytes->size;) {
+    ssize_t count = write(file, bytes->data + done, bytes->size - done);
+    if (count < 0) return report_errno(path);
+    done += (size_t)count;
+  }
+  return true;
+}
+
+static bool save_primary(int file, const char *path) {
+  fits_U8ListOrProblem primary = fits_write_primary((fits_CardSlice){NULL, 0});
+  if (primary.kind == fits_U8ListOrProblem_failed) return report(&primary.failed);
+  bool saved = save(file, path, &primary.ok);
+  fits_drop_U8List(&primary.ok);
+  return saved;
 }
 
 // Whether a walk through the file gets to its end. It's mapped, so that only its headers are read.
-static bool is_whole(FILE *file, const char *path, size_t size) {
-  uint8_t *bytes = mmap(NULL, size, PROT_READ, MAP_SHARED, fileno(file), 0);
+static bool is_whole(int file, const char *path, size_t size) {
+  uint8_t *bytes = mmap(NULL, size, PROT_READ, MAP_SHARED, file, 0);
   if (bytes == MAP_FAILED) return report_errno(path);
 
   int64_t start = 0;
@@ -113,26 +128,25 @@ static bool is_whole(FILE *file, const char *path, size_t size) {
   return (size_t)start == size;
 }
 
-// Starts the file if it's new. A table that was added after a broken part could never be found.
-static bool prepare(FILE *file, const char *path) {
-  long size = fseek(file, 0, SEEK_END) == 0 ? ftell(file) : -1;
+// A table that's after a broken part could never be found. So this doesn't add to a file that has
+// one, and takes back what it wrote if it can't finish.
+static bool add_scan(int file, const char *path, const fits_U8List *scan) {
+  off_t size = lseek(file, 0, SEEK_END);
   if (size < 0) return report_errno(path);
-  if (size > 0) return is_whole(file, path, (size_t)size);
+  if (size > 0 && !is_whole(file, path, (size_t)size)) return false;
 
-  fits_U8ListOrProblem primary = fits_write_primary((fits_CardSlice){NULL, 0});
-  if (primary.kind == fits_U8ListOrProblem_failed) return report(&primary.failed);
-  bool saved = save(file, path, &primary.ok);
-  fits_drop_U8List(&primary.ok);
-  return saved;
+  if ((size > 0 || save_primary(file, path)) && save(file, path, scan)) return true;
+  if (ftruncate(file, size) != 0) perror(path);
+  return false;
 }
 
 static bool record(const char *path, const char *source) {
   fits_U8List scan;
   if (!encode_scan(source, &scan)) return false;
 
-  FILE *file = fopen(path, "a+b");
-  bool saved = file ? prepare(file, path) && save(file, path, &scan) : report_errno(path);
-  if (file && fclose(file) != 0) saved = report_errno(path);
+  int file = open(path, O_RDWR | O_APPEND | O_CREAT, 0666);
+  bool saved = file >= 0 ? add_scan(file, path, &scan) : report_errno(path);
+  if (file >= 0 && close(file) != 0) saved = report_errno(path);
   fits_drop_U8List(&scan);
   return saved;
 }
