@@ -124,3 +124,18 @@ for size in 0 2880 8640; do
     cmp "$work/before" "$work/full.fits"
   done
 done
+
+# Recorders that share a file, from its first byte on, each get their whole scan into it.
+for round in $(seq 10); do
+  rm -f "$work/shared.fits"
+  recorders=
+  for dish in $(seq 20); do
+    "$work/recorder" record "$work/shared.fits" "Dish $dish" &
+    recorders="$recorders $!"
+  done
+  status=0
+  for recorder in $recorders; do wait "$recorder" || status=$?; done
+  test "$status" -eq 0
+  "$work/recorder" show "$work/shared.fits" >"$work/output"
+  test "$(sed -n 's/^OBJECT: Dish //p' "$work/output" | sort -n)" = "$(seq 20)"
+done
