@@ -57,3 +57,5 @@ The recorder
 - It only adds a scan to a file that's empty, or that's whole FITS parts to its end.
 - If a write fails, the file is put back as it was. A crash or a power cut can still leave part of a
   scan. The recorder then refuses that file, and doesn't repair it.
+- Recorders that share a file take turns. `show` doesn't wait for them, so it may find the last scan
+  cut short.

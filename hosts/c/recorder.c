@@ -11,6 +11,7 @@
 #include <stdio.h>
 #include <stdlib.h>
 #include <string.h>
+#include <sys/file.h>
 #include <sys/mman.h>
 #include <unistd.h>
 
@@ -131,7 +132,8 @@ static bool is_whole(int file, const char *path, size_t size) {
 // A table that's after a broken part could never be found. So this doesn't add to a file that has
 // one, and takes back what it wrote if it can't finish.
 static bool add_scan(int file, const char *path, const fits_U8List *scan) {
-  off_t size = lseek(file, 0, SEEK_END);
+  // Another recorder waits here until this one has closed the file.
+  off_t size = flock(file, LOCK_EX) == 0 ? lseek(file, 0, SEEK_END) : -1;
   if (size < 0) return report_errno(path);
   if (size > 0 && !is_whole(file, path, (size_t)size)) return false;
 
