@@ -8,8 +8,10 @@ trap 'rm -rf "$work"' EXIT
 stet build --lib c fits.stet -o "$work/c"
 
 compile() {
-  cc -O2 -Wall -Wextra -Werror -iquote "$work/c" "hosts/c/$1.c" "$work/c/fits_rt.c" \
-    "$work/c/libfits.a" -pthread -lm -o "$work/$1"
+  program=$1
+  shift
+  cc -O2 -Wall -Wextra -Werror -iquote "$work/c" "$@" "$work/c/fits_rt.c" "$work/c/libfits.a" \
+    -pthread -lm -o "$work/$program"
 }
 
 # Runs the recorder, and expects it to fail with a message that has these words.
@@ -22,11 +24,11 @@ expect_refusal() {
   grep -qF "$words" "$work/errors"
 }
 
-compile tests
+compile tests hosts/c/tests.c
 "$work/tests"
 "$work/tests" 2000000
 
-compile recorder
+compile recorder hosts/c/recorder.c
 
 # Two scans go in one file, and a long name is continued.
 long_name="The Sun, as it drifted through the beam of the club's dish on the roof of the gym"
@@ -139,3 +141,23 @@ for round in $(seq 10); do
   "$work/recorder" show "$work/shared.fits" >"$work/output"
   test "$(sed -n 's/^OBJECT: Dish //p' "$work/output" | sort -n)" = "$(seq 20)"
 done
+
+compile scarce_recorder hosts/c/recorder.c hosts/c/scarce_memory.c
+
+# In this table of 250 KB, 10,000 rows share one list of 10,000 complex numbers, which comes to
+# gigabytes. It's refused if there isn't the memory, and the scan after it is still shown.
+{
+  head -c 2880 "$work/log.fits"
+  printf '%-8s= %-70s' XTENSION "'BINTABLE'" BITPIX 8 NAXIS 2 NAXIS1 8 NAXIS2 10000 PCOUNT 161920 \
+    GCOUNT 1 TFIELDS 1 TFORM1 "'1PM'"
+  printf '%-2160s' END
+  printf '\000\000\047\020\000\000\000\000%.0s' $(seq 10000)
+  head -c 161920 /dev/zero
+  head -c 8640 "$work/log.fits" | tail -c 5760
+} >"$work/vast.fits"
+status=0
+LARGEST_BLOCK=10000000 "$work/scarce_recorder" show "$work/vast.fits" >"$work/output" \
+  2>"$work/errors" || status=$?
+test "$status" -eq 1
+grep -qF "not enough memory" "$work/errors"
+scan 247680 "Cas A" | diff - "$work/output"
