@@ -161,3 +161,37 @@ LARGEST_BLOCK=10000000 "$work/scarce_recorder" show "$work/vast.fits" >"$work/ou
 test "$status" -eq 1
 grep -qF "not enough memory" "$work/errors"
 scan 247680 "Cas A" | diff - "$work/output"
+
+# Wherever the memory runs out, the recorder says so and leaves the file alone. This gives it one
+# more block each time, and leaves the status of the first run that has enough.
+starve() {
+  blocks=0
+  while :; do
+    cp "$work/before" "$work/starved.fits"
+    status=0
+    BLOCKS=$blocks "$work/scarce_recorder" "$@" >"$work/output" 2>"$work/errors" || status=$?
+    grep -qF "not enough memory" "$work/errors" || break
+    test "$status" -eq 1
+    cmp "$work/before" "$work/starved.fits"
+    blocks=$((blocks + 1))
+  done
+  test "$blocks" -gt 0 || { echo "$1 gave $status with no memory" >&2; exit 1; }
+}
+
+: >"$work/before"
+starve record "$work/starved.fits" "Cas A"
+test "$status" -eq 0
+cp "$work/starved.fits" "$work/before"
+starve record "$work/starved.fits" "$long_name"
+test "$status" -eq 0
+cmp "$work/log.fits" "$work/starved.fits"
+
+cp "$work/log.fits" "$work/before"
+starve show "$work/starved.fits"
+test "$status" -eq 0
+diff "$work/expected" "$work/output"
+
+cp "$work/outside.fits" "$work/before"
+starve show "$work/starved.fits"
+test "$status" -eq 1
+grep -qF "the list doesn't lie inside" "$work/errors"
