@@ -59,3 +59,4 @@ The recorder
   scan. The recorder then refuses that file, and doesn't repair it.
 - Recorders that share a file take turns. `show` doesn't wait for them, so it may find the last scan
   cut short.
+- It refuses a table that has over 100 million values, or needs over half of the machine's memory.

@@ -47,12 +47,15 @@ which is a fixed number or a length for each row. A second array can flag the mi
 | texts | A, as wide as the longest |
 
 - Leave `capacity` at 0 in an array or a text of your own, and the library reads it in place.
-- Free each result's `ok` or `failed` with its `fits_drop_…` function.
+- Free each result's `ok` or `failed` with its `fits_drop_…` function. If you make your calls with a
+  `fits_Heap`, as the recorder does, use `fits_free_heap` instead.
 - The library's texts have no zero byte after them.
 - Text that isn't UTF-8, a negative size or a lack of memory aborts the program, unless you make the
-  call inside `fits_TRY`, as the recorder does when it writes.
-- A whole table is held in memory, at 9 bytes or more for each value. One with 17 million integers
-  takes under a second each way. For a long observation, add a table for each scan.
+  call inside `fits_TRY`, as the recorder does.
+- A whole table is held in memory, at 9 bytes for each integer. One with 17 million takes under a
+  second each way. For a long observation, add a table for each scan.
+- While it's read, a table can take about 50 bytes for each value that `max_values` allows, however
+  small its file is. To cap its memory, set a heap's `limit`.
 
 Images and ASCII tables are passed over, and only their headers are read. NOTES.md has the finer
 rules.

@@ -17,7 +17,7 @@
 
 enum { samples = 4, max_peaks = 3 };
 
-// This keeps a strange file from taking more than a few gigabytes of memory.
+// Lists can share their storage, so a small file can stand for any number of values.
 static const int64_t max_values = 100000000;
 
 // The library reads a caller's text in place, as long as its capacity is 0.
@@ -26,11 +26,27 @@ static fits_Text text(const char *string) { return (fits_Text){string, strlen(st
 // The arguments for printf's "%.*s", since the library's text has no zero byte after it.
 #define PRINTED(string) (int)(string).size, (string).size ? (string).data : ""
 
-static bool report(fits_Problem *problem) {
-  fits_Text message = fits_Problem_message(problem);
+// Holds the results of the library's calls, until fits_free_heap frees them all. Without a limit,
+// the system could kill the program before any allocation failed.
+static fits_Heap new_heap(void) {
+  return (fits_Heap){.limit = (size_t)sysconf(_SC_PHYS_PAGES) / 2 * (size_t)sysconf(_SC_PAGESIZE)};
+}
+
+// A call stops if it runs out of memory or is given text that isn't UTF-8. Without fits_TRY, that
+// would end the program.
+#define CALL(heap, ...) has_returned(fits_TRY(heap, __VA_ARGS__))
+
+static bool has_returned(fits_TryStatus status) {
+  if (status == fits_RETURNED) return true;
+  const char *reason = status == fits_OUT_OF_MEMORY ? "not enough memory" : fits_stopped();
+  fprintf(stderr, "recorder: %s\n", reason);
+  return false;
+}
+
+static bool report(fits_Heap *heap, const fits_Problem *problem) {
+  fits_Text message;
+  if (!CALL(heap, message = fits_Problem_message(problem))) return false;
   fprintf(stderr, "recorder: %.*s\n", PRINTED(message));
-  fits_drop_Text(&message);
-  fits_drop_Problem(problem);
   return false;
 }
 
@@ -41,17 +57,21 @@ static bool report_errno(const char *path) {
 
 // Moves `start` past the part that's there, and gives its kind.
 static bool pass_part(fits_Bytes file, int64_t *start, fits_PartKind *kind) {
-  fits_PartOrProblem part = fits_read_part(file, *start);
-  if (part.kind == fits_PartOrProblem_failed) return report(&part.failed);
-  *start = part.ok.end;
-  *kind = part.ok.kind;
-  fits_drop_Part(&part.ok);
-  return true;
+  fits_Heap heap = new_heap();
+  fits_PartOrProblem part;
+  bool is_read = CALL(&heap, part = fits_read_part(file, *start)) &&
+                 (part.kind == fits_PartOrProblem_ok || report(&heap, &part.failed));
+  if (is_read) {
+    *start = part.ok.end;
+    *kind = part.ok.kind;
+  }
+  fits_free_heap(&heap);
+  return is_read;
 }
 
 // ---- Recording ----
 
-static bool encode_scan(const char *source, fits_U8List *bytes) {
+static bool encode_scan(fits_Heap *heap, const char *source, fits_U8List *bytes) {
   // The third sample was lost, and each sample has its own number of peaks.
   int64_t nanoseconds[samples], power[samples], peak_counts[samples], peaks[samples * max_peaks];
   bool lost[samples];
@@ -88,14 +108,9 @@ static bool encode_scan(const char *source, fits_U8List *bytes) {
   };
   fits_Table table = {.cards = {cards, 2, 0}, .rows = samples, .columns = {columns, 3, 0}};
 
-  // The source's name came from outside. If it isn't UTF-8 the call stops, which without fits_TRY
-  // would end the program.
   fits_U8ListOrProblem written;
-  if (fits_TRY(NULL, written = fits_write_table(&table)) != fits_RETURNED) {
-    fprintf(stderr, "recorder: %s\n", fits_stopped());
-    return false;
-  }
-  if (written.kind == fits_U8ListOrProblem_failed) return report(&written.failed);
+  if (!CALL(heap, written = fits_write_table(&table))) return false;
+  if (written.kind == fits_U8ListOrProblem_failed) return report(heap, &written.failed);
   *bytes = written.ok;
   return true;
 }
@@ -110,10 +125,12 @@ static bool save(int file, const char *path, const fits_U8List *bytes) {
 }
 
 static bool save_primary(int file, const char *path) {
-  fits_U8ListOrProblem primary = fits_write_primary((fits_CardSlice){NULL, 0});
-  if (primary.kind == fits_U8ListOrProblem_failed) return report(&primary.failed);
-  bool saved = save(file, path, &primary.ok);
-  fits_drop_U8List(&primary.ok);
+  fits_Heap heap = new_heap();
+  fits_U8ListOrProblem primary;
+  bool saved = CALL(&heap, primary = fits_write_primary((fits_CardSlice){NULL, 0})) &&
+               (primary.kind == fits_U8ListOrProblem_ok || report(&heap, &primary.failed)) &&
+               save(file, path, &primary.ok);
+  fits_free_heap(&heap);
   return saved;
 }
 
@@ -142,14 +159,18 @@ static bool add_scan(int file, const char *path, const fits_U8List *scan) {
   return false;
 }
 
-static bool record(const char *path, const char *source) {
-  fits_U8List scan;
-  if (!encode_scan(source, &scan)) return false;
-
+static bool save_scan(const char *path, const fits_U8List *scan) {
   int file = open(path, O_RDWR | O_APPEND | O_CREAT, 0666);
-  bool saved = file >= 0 ? add_scan(file, path, &scan) : report_errno(path);
-  if (file >= 0 && close(file) != 0) saved = report_errno(path);
-  fits_drop_U8List(&scan);
+  if (file < 0) return report_errno(path);
+  bool saved = add_scan(file, path, scan);
+  return close(file) == 0 ? saved : report_errno(path);
+}
+
+static bool record(const char *path, const char *source) {
+  fits_Heap heap = new_heap();
+  fits_U8List scan;
+  bool saved = encode_scan(&heap, source, &scan) && save_scan(path, &scan);
+  fits_free_heap(&heap);
   return saved;
 }
 
@@ -216,16 +237,20 @@ static void show_column(const fits_Column *column, int64_t rows) {
   printf("\n");
 }
 
-static bool show_table(fits_Bytes file, int64_t start) {
-  fits_TableOrProblem read = fits_read_table(file, start, max_values);
-  if (read.kind == fits_TableOrProblem_failed) return report(&read.failed);
-
-  fits_Table *table = &read.ok;
+static void show_table(const fits_Table *table, int64_t start) {
   printf("A table of %" PRId64 " rows, at byte %" PRId64 "\n", table->rows, start);
   for (size_t i = 0; i < table->cards.size; i++) show_card(&table->cards.data[i]);
   for (size_t i = 0; i < table->columns.size; i++) show_column(&table->columns.data[i], table->rows);
-  fits_drop_Table(table);
-  return true;
+}
+
+static bool show_table_at(fits_Bytes file, int64_t start) {
+  fits_Heap heap = new_heap();
+  fits_TableOrProblem read;
+  bool is_read = CALL(&heap, read = fits_read_table(file, start, max_values)) &&
+                 (read.kind == fits_TableOrProblem_ok || report(&heap, &read.failed));
+  if (is_read) show_table(&read.ok, start);
+  fits_free_heap(&heap);
+  return is_read;
 }
 
 // One bad table doesn't hide the others, as long as its header says where it ends.
@@ -236,7 +261,7 @@ static bool show_tables(fits_Bytes file) {
     int64_t here = start;
     fits_PartKind kind;
     if (!pass_part(file, &start, &kind)) return false;
-    if (kind == fits_PartKind_binary_table) all_shown &= show_table(file, here);
+    if (kind == fits_PartKind_binary_table) all_shown &= show_table_at(file, here);
   } while ((size_t)start < file.size);
   return all_shown;
 }
