@@ -195,3 +195,9 @@ cp "$work/outside.fits" "$work/before"
 starve show "$work/starved.fits"
 test "$status" -eq 1
 grep -qF "the list doesn't lie inside" "$work/errors"
+
+# A listing that couldn't be saved isn't reported as a success.
+status=0
+(trap '' XFSZ; ulimit -f 0; exec "$work/recorder" show "$work/log.fits" >"$work/output" 2>&1) ||
+  status=$?
+test "$status" -eq 1
