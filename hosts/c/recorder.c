@@ -277,7 +277,7 @@ static bool show(const char *path) {
   bool shown = is_loaded ? show_tables((fits_Bytes){bytes, (size_t)size}) : report_errno(path);
   free(bytes);
   fclose(file);
-  return shown;
+  return fflush(stdout) == 0 && !ferror(stdout) ? shown : report_errno("standard output");
 }
 
 int main(int count, char **arguments) {
