@@ -125,6 +125,23 @@ test "any scaled integers come back" (wide: List<Int>, narrow: List<u16>) {
   expect round_trip(source) == source
 }
 
+test "a scaled column comes back with any scale and zero" (scale_bits: u64, zero_bits: u64) {
+  scale = each(F64.from_bits(scale_bits), 1.0)
+  zero = each(F64.from_bits(zero_bits), -0.0, 9007199254740992.0, -9223372036854775808.0)
+  values: Values = :scaled(Scaled { stored: [-1], scale, zero })
+  source = Table { rows: 1, columns: [whole_column(:fixed(1), values)] }
+  is_offset = zero == 9223372036854775808.0 or (zero == zero.floor() and zero.abs() < 2.0.powi(53))
+  if not scale.is_finite() or not zero.is_finite() or (scale == 1.0 and is_offset) {
+    expect round_trip(source) fails Problem { reason: :bad_value, .. }
+    return
+  }
+
+  expect round_trip(source).columns[0].values is :scaled(back)
+    and back.stored == [-1]
+    and back.scale.bits() == scale.bits()
+    and back.zero.bits() == zero.bits()
+}
+
 fn expect_same_real(found: F64, written: F64) {
   expect found.bits() == written.bits()  // Every NaN has the same bits.
 }
