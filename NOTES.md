@@ -6,6 +6,20 @@
   TFORM says has only one meaning, so it's read.
 - Should a file be read if only its last padding is cut off? We refuse that part, since the spec
   asks for whole blocks, and a table that was added after it couldn't be found.
+- Should one bad column or card cost the whole table? It does now. That includes a name or a unit
+  that isn't ASCII, a TNULL that's written as `7.0`, and a `scaled` column whose TZERO no double
+  holds. We could read the other columns, or put `?` in a name.
+- Should a TZERO that's written as a real go by its digits? We take the nearest double, so
+  `9223372036854775807.0` counts as 2^63, the standard's offset. Its digits would give values that
+  are 1 less.
+- Should a long OBJECT or EXTNAME be continued? We continue any of a caller's strings. As we recall
+  it, the standard forbids that for the keywords that it defines, so a strict reader may cut one
+  short. The alternative is to refuse it.
+- Do the observatories use the substring convention, as in `8A:SSTR4`? It's no part of the standard,
+  and we only follow its short form, `8A4`. The long form is read as one text, which ends at the
+  first zero byte, so any later substrings are lost.
+- Should a numbered keyword with a leading zero, such as TZERO01, be applied or refused? The
+  standard doesn't allow it. We ignore it, and leave it out of the table's cards.
 
 ## Rules that must always hold
 1. Every integer that I write comes back exactly.
@@ -17,6 +31,7 @@
    otherwise is refused.
 5. Headers and data are padded to whole blocks of 2,880 bytes.
 6. A damaged file never crashes the recorder.
+7. A scan that the recorder reports as saved can be found in its file.
 
 ## Other rules
 Cards
@@ -44,8 +59,8 @@ Columns
 - Another program's whole-number TZERO is added exactly. One that's written as a real goes by the
   nearest double, and only counts as whole if that's 2^63, or under 2^53 in size.
 - With any other scaling, integers are returned as they're stored, as `scaled`, and floats are
-  returned with the scaling applied. A `scaled` column is refused if its TSCAL or TZERO is an integer
-  that no double holds, or a real beyond a double's range.
+  returned with the scaling applied. A `scaled` column is refused if its TSCAL or TZERO is an
+  integer that no double holds, or a real beyond a double's range.
 - A `scaled` column can't be written if its scaling only adds a whole number. Give it as integers.
 - TDIM on a column of numbers is an ordinary card, which isn't checked. On a column of texts it
   divides each cell into texts, and any axes after the width are flattened into one.

@@ -19,8 +19,8 @@ That prints:
     POWER (adu): 40000 41500 - 44500
     PEAKS (chan): [120] [127 128] [] [141]
 
-Start your own program from hosts/c/recorder.c. test/hosts.sh builds and runs it, along with the
-tests in hosts/c/tests.c.
+Start your own program from hosts/c/recorder.c, which uses POSIX calls for its files. test/hosts.sh
+builds and runs it, along with the tests in hosts/c/tests.c.
 
 ## Calling it
 out/fits.h has each type and function, with its comments.
@@ -69,12 +69,14 @@ Writing and reading back
   comes back with the same values in the same rows, and the same ones missing. That covers lists,
   and the whole way there and back: the type, TZERO and TNULL, the header's text, the rows and the
   heap. It's only about a table that isn't refused, and a `scaled` column that's read as `scaled`.
-- `to_unsigned` changes no value that it returns.
+- `to_unsigned` changes no value that it returns. It accepts any column of plain integers whose
+  flags match and that has no negative reading, and never returns a value of another kind.
 
 Writing
 - In the bytes that are written, the marker for a missing integer never equals a real value in its
   column.
-- No narrower standard integer type could hold that column and its marker.
+- No narrower standard integer type could hold that column and its marker. For a `scaled` column,
+  that leaves out the types that need a TZERO.
 - Each list lies inside the PCOUNT that's written, and no two overlap.
 - Each header fills whole blocks, and a table's data is padded with zeros to the end of a block.
 - Packing a column of reals into bytes and unpacking it changes no bit of a number that's there. A
@@ -83,11 +85,13 @@ Writing
 Reading
 - A table is only returned if each of its lists is empty or lies inside the heap that PCOUNT and
   THEAP declare, going by every bit of its descriptor.
-- Its gaps are those that TNULL marks. Its integers are the stored ones plus TZERO, if that's absent
-  or written as an integer within 64 bits, and TSCAL is absent or the integer 1.
+- In a column of integers, the gaps are those that TNULL marks. The values are the stored ones plus
+  TZERO, if that's absent or written as an integer within 64 bits, and TSCAL is absent or the
+  integer 1.
 - Those two go by the header's cards as the library parses them. For another program's header, that
   parsing is only tested.
-- Each part that's read lies inside the file, on whole blocks.
+- Each part that's read lies inside the file, on whole blocks. Its header never takes in a block
+  that starts with XTENSION, as the next part does.
 - A table has no more values than `max_values`. Each column has just the values that its shape and
   the rows call for, and a flag for each, so a C program can index them.
 
@@ -102,9 +106,11 @@ Crashes
   `to_reals`.
 - A caller's own cards, a column's name and unit, continued strings and comments.
 - What a TFORM says, such as which letter names which type. The claims use the code's own parser.
+- That a header's padding is spaces, and that a column of reals is as narrow as it can be.
 - The sizes of images and other parts that are passed over.
 - How much memory and time a call takes.
-- The recorder's own C code.
+- The recorder's own C code, including how it copes with a broken log, a full disk, a lack of memory
+  and other recorders. Its limit of half the machine's memory was only tried by hand.
 - Arguments from C are checked on every call, for text that isn't UTF-8 and negative sizes.
 
 The tests' files were made by hand from the standard, and so was src/standard.stet. No file came

@@ -73,7 +73,7 @@ scan 8640 "$long_name" | diff - "$work/output"
 head -c 11520 "$work/log.fits" >"$work/cut.fits"
 expect_refusal "byte 8640: the file ends before" record "$work/cut.fits" "Sun"
 
-# Whatever is in a file, a scan is either added where it can be found, or refused with nothing changed.
+# Whatever is in a file, a scan is added where it can be found, or refused with nothing changed.
 expect_found_or_refused() {
   cp "$work/any.fits" "$work/before"
   status=0
