@@ -1,20 +1,9 @@
 # Notes
 
 ## Open questions
-- Does a list's "declared storage area" mean only the heap, or also the greatest length that a
-  column's TFORM gives, as in `1PJ(5)`? We take it to be the heap. A list that's longer than its
-  TFORM says has only one meaning, so it's read.
-- Should a file be read if only its last padding is cut off? We refuse that part, since the spec
-  asks for whole blocks, and a table that was added after it couldn't be found.
-- Should one bad column or card cost the whole table? It does now. That includes a name or a unit
-  that isn't ASCII, a TNULL that's written as `7.0`, and a `scaled` column whose TZERO no double
-  holds. We could read the other columns, or put `?` in a name.
 - Should a TZERO that's written as a real go by its digits? We take the nearest double, so
   `9223372036854775807.0` counts as 2^63, the standard's offset. Its digits would give values that
   are 1 less.
-- Should a long OBJECT or EXTNAME be continued? We continue any of a caller's strings. As we recall
-  it, the standard forbids that for the keywords that it defines, so a strict reader may cut one
-  short. The alternative is to refuse it.
 - Do the observatories use the substring convention, as in `8A:SSTR4`? It's no part of the standard,
   and we only follow its short form, `8A4`. The long form is read as one text, which ends at the
   first zero byte, so any later substrings are lost.
@@ -27,8 +16,8 @@
    a gap, and no gap turns into a reading.
 3. A column is as narrow as it can be without changing a value. What FITS can't hold unchanged is
    refused, and never rounded or cut short.
-4. Each variable-length list lies inside its table's declared storage area. A file that says
-   otherwise is refused.
+4. Each variable-length list lies inside its table's declared storage area, which is the heap. A
+   file that says otherwise is refused.
 5. Headers and data are padded to whole blocks of 2,880 bytes.
 6. A damaged file never crashes the recorder.
 7. A scan that the recorder reports as saved can be found in its file.
@@ -42,16 +31,20 @@ Cards
 - A card that breaks the rules is returned as `malformed`, with its bytes, and can't be written. It
   only stops a table from being read if the table depends on it. In a comment, a byte that FITS
   doesn't allow is read as `?`.
+- A part whose last padding is cut off is refused.
 - A header is refused for lack of an END if one of its later blocks starts with XTENSION.
 - A HIERARCH card is commentary, so it's copied but not interpreted.
 - A keyword that a table depends on can't appear twice with different values.
 - The keywords that say how a part is stored, including CHECKSUM and DATASUM, are left out of a
   table's cards, and a caller can't give them. Checksums are neither written nor verified.
+- A caller's long string is continued, even for OBJECT or EXTNAME.
 - A string that ends in `&` only gets a CONTINUE card for that if the caller's next card is one.
 - Only a string's comment can go on to another card. A column's name with its comment, and its unit,
   have to fit in one card each.
 
 Columns
+- When a whole table is read, one bad column, name or unit refuses it. Nothing in those is replaced
+  by `?`.
 - Integers are read as `integers` whenever they all fit, even if they were written as `unsigned`. A
   column that fits neither type is refused. A missing integer reads as 0.
 - A NaN is always a missing value. TNULL only counts in a column of integers.
@@ -64,6 +57,7 @@ Columns
 - A `scaled` column can't be written if its scaling only adds a whole number. Give it as integers.
 - TDIM on a column of numbers is an ordinary card, which isn't checked. On a column of texts it
   divides each cell into texts, and any axes after the width are flattened into one.
+- A list that's longer than its TFORM says, as in `1PJ(5)`, is read.
 - Lists that are read may overlap, and an empty one may have any offset. Lists that are written
   never overlap, and use 64-bit descriptors only where 32 bits won't do.
 - A problem counts columns and rows from 1, as FITS does.
