@@ -314,3 +314,23 @@ test "any integer in a scaling comes back exactly, or is refused if no double ho
       and (if keyword == "TZERO1" { zero } else { scale }).to_fixed(0) == "{number}"
   }
 }
+
+test "an offset, a scale or a marker with a leading zero isn't ignored" {
+  stored: List<u8> = [0x1c, 0x40]
+  expect read_cell("1I", ["TZERO1=32768"], stored).values == :integers([40000])
+
+  (cards, keyword): (List<Str>, Str) = each(
+    (["TZERO01=32768"], "TZERO01"),
+    (["TZERO1=32768", "TZERO01=32768"], "TZERO01"),
+    (["TSCAL001=0.5"], "TSCAL001"),
+    (["TNULL01=7232"], "TNULL01"),
+  )
+  expect read_cell("1I", cards, stored) fails Problem { reason: :bad_keyword, place }
+    and place == keyword
+}
+
+test "the header of a table with a leading zero can be read by itself" {
+  file = table_file(2, 1, ["TFIELDS=1", "TFORM1='1I'", "TZERO01=32768"], [0x1c, 0x40])
+  found = part.read_part(file, 2880)
+  expect found.cards.has(header.integer_card("TZERO01", 32768)) and found.end == file.size
+}

@@ -69,6 +69,18 @@ printf '\001' | dd of="$work/outside.fits" bs=1 seek=$((5760 + 14)) conv=notrunc
 expect_refusal "column 3, row 1: the list doesn't lie inside" show "$work/outside.fits"
 scan 8640 "$long_name" | diff - "$work/output"
 
+# A table whose offset is spelled TZERO01 is refused by that name, and the scan after it is shown.
+{
+  head -c 2880 "$work/log.fits"
+  printf '%-8s= %-70s' XTENSION "'BINTABLE'" BITPIX 8 NAXIS 2 NAXIS1 2 NAXIS2 1 PCOUNT 0 GCOUNT 1 \
+    TFIELDS 1 TFORM1 "'1I'" TZERO01 32768
+  printf '%-2080s\034\100' END
+  head -c 2878 /dev/zero
+  head -c 8640 "$work/log.fits" | tail -c 5760
+} >"$work/misspelled.fits"
+expect_refusal "recorder: TZERO01: " show "$work/misspelled.fits"
+scan 8640 "Cas A" | diff - "$work/output"
+
 # If the second scan has its header and no data, a third isn't added where that data should be.
 head -c 11520 "$work/log.fits" >"$work/cut.fits"
 expect_refusal "byte 8640: the file ends before" record "$work/cut.fits" "Sun"
