@@ -1,6 +1,7 @@
 import ./card { Card }
 import ./column { Complex, Scaled }
 import ./samples { empty_primary, odd_number, table_file }
+import ./table_writer
 
 fn read(file: [u8]) -> Table { read_table(file, 2880, 1000) }
 
@@ -333,4 +334,39 @@ test "the header of a table with a leading zero can be read by itself" {
   file = table_file(2, 1, ["TFIELDS=1", "TFORM1='1I'", "TZERO01=32768"], [0x1c, 0x40])
   found = part.read_part(file, 2880)
   expect found.cards.has(header.integer_card("TZERO01", 32768)) and found.end == file.size
+}
+
+// Reads a row of columns that have this form, each of which stores a byte that's 7.
+fn read_sevens(count: Size, code: Str, cards: [Str]) -> Table {
+  start = ["TFIELDS={count}"] + List.filled_by(count, i => "TFORM{i + 1}='{code}'")
+  read(table_file(count, 1, start.map(entry => entry[..]) + cards, List.filled(count, u8(7))))
+}
+
+test "a card that scales or marks a column is applied or refused, however it's numbered" {
+  (count, number) = each((1, 0), (1, 1), (1, 2), (1, 10), (12, 10), (12, 12), (12, 13), (101, 100))
+  stem = each("TZERO", "TSCAL", "TNULL", "tzero")
+  zeros = each(0..5)
+  keyword = "{stem}{"0".repeat(zeros)}{number}"
+  given = "{keyword}=7"
+  code = each("B", "8X")
+  without = read_sevens(count, code, [])
+  if not (1 <= number <= count) {
+    expect read_sevens(count, code, [given]) == without
+  } else if zeros > 0 {
+    expect read_sevens(count, code, [given]) fails Problem { reason: :bad_keyword, place }
+      and place == keyword
+  } else if code == "B" and stem != "tzero" {
+    expect read_sevens(count, code, [given]).columns[number - 1] != without.columns[number - 1]
+  }
+}
+
+test "a caller's card that only looks like a misnumbered one comes back" {
+  entry = each(header.integer_card(each("TZERO01A", "TDIM01", "XTZERO01"), 7), Card {
+    keyword: each("", "TZERO", "COMMENT"),
+    value: :commentary(each("01= 7", "TZERO01 = 7")),
+  })
+
+  columns: List<Column> = [Column { name: "A", values: :integers([7]), missing: [false] }]
+  source = Table { cards: [entry], rows: 1, columns }
+  expect read(empty_primary() + table_writer.write_table(source)) == source
 }
