@@ -7,8 +7,6 @@
 - Do the observatories use the substring convention, as in `8A:SSTR4`? It's no part of the standard,
   and we only follow its short form, `8A4`. The long form is read as one text, which ends at the
   first zero byte, so any later substrings are lost.
-- Should a numbered keyword with a leading zero, such as TZERO01, be applied or refused? The
-  standard doesn't allow it. We ignore it, and leave it out of the table's cards.
 
 ## Rules that must always hold
 1. Every integer that I write comes back exactly.
@@ -21,6 +19,9 @@
 5. Headers and data are padded to whole blocks of 2,880 bytes.
 6. A damaged file never crashes the recorder.
 7. A scan that the recorder reports as saved can be found in its file.
+8. An integer that's returned as plain is the one that the file's sender recorded. If the header
+   leaves that in doubt, the table is refused.
+9. Every table that the library writes, or has ever written, goes on reading back the same.
 
 ## Other rules
 Cards
@@ -48,6 +49,11 @@ Columns
 - Integers are read as `integers` whenever they all fit, even if they were written as `unsigned`. A
   column that fits neither type is refused. A missing integer reads as 0.
 - A NaN is always a missing value. TNULL only counts in a column of integers.
+- A table is refused as `bad_keyword` if it has TZERO, TSCAL or TNULL followed by one of its
+  columns' numbers with leading zeros, as in TZERO01. That goes for any kind of column, and even if
+  the keyword is in small letters or runs past eight characters. The problem names it as it's
+  written. The header can still be read by itself, and later tables can be reached.
+- Any other keyword with a leading zero, such as TUNIT01, says nothing about a column.
 - Texts and bits can't be missing.
 - Another program's whole-number TZERO is added exactly. One that's written as a real goes by the
   nearest double, and only counts as whole if that's 2^63, or under 2^53 in size.

@@ -104,6 +104,7 @@ Crashes
 ## What's only tested, or checked as it runs
 - That a good table or file isn't refused, and that a refusal gives the right reason.
 - That a `scaled` column is read as that, with its scale and zero, and any other TSCAL or TZERO.
+- That a table with a keyword such as TZERO01 is refused.
 - Reals and complex numbers through a whole file, the values of logicals, bits and texts, and
   `to_reals`.
 - A caller's own cards, a column's name and unit, continued strings and comments.

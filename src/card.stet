@@ -32,6 +32,7 @@ pub data Card { keyword: Text, value: Value, comment: Text = "" }
 
 const digits = ascii_set("0123456789")
 const keyword_characters = ascii_set("ABCDEFGHIJKLMNOPQRSTUVWXYZ0123456789_-")
+const keyword_ends = ascii_set_where(byte => byte is not 'A'..='Z' | 'a'..='z' | '0'..='9')
 
 pub fn is_printable(bytes: [u8]) -> Bool { bytes.all(byte => ' ' <= byte <= '~') }
 
@@ -44,6 +45,17 @@ pub fn is_keyword(word: [u8]) -> Bool {
 // Whether cards with this keyword are free text, even if they seem to have an equals sign.
 pub fn is_always_commentary(keyword: Str) -> Bool {
   keyword is "" | "COMMENT" | "HISTORY" | "CONTINUE"
+}
+
+// Returns the keyword as it's written, which may be in small letters, or have a number that runs
+// past its eight characters.
+pub fn Card.written_keyword(self) -> Text {
+  match @value {
+    :malformed(line) => readable(line.trim_start().cut_in(keyword_ends).0)
+    :commentary(rest) if @keyword.size == keyword_size =>
+      @keyword + readable(rest.bytes.span(digits))
+    else => @keyword
+  }
 }
 
 // Reads a series of whole cards, and joins each continued string.

@@ -6,7 +6,7 @@ pub table Reason      | explanation: Str {
   missing_keyword     | "the header needs this keyword"
   conflicting_keyword | "the header gives this keyword two different values"
   reserved_keyword    | "the library writes this keyword itself, or it doesn't belong in this header"
-  bad_keyword         | "a keyword has up to 8 capitals, digits, hyphens or underscores"
+  bad_keyword         | "a keyword has up to 8 capitals, digits, hyphens or underscores, and a column's number can't start with 0"
   bad_value           | "the value isn't one that FITS allows here"
   bad_text            | "text has to be printable ASCII, and can't end in a space"
   too_long            | "it doesn't fit in a card"

@@ -1,5 +1,6 @@
 // Reads a binary table out of a file's bytes (FITS 4.0, section 7.3).
 
+import ./card { Card }
 import ./column { Column, Table }
 import ./decoder { Stored }
 import ./form { Form }
@@ -46,6 +47,7 @@ export fn read_table(file: [u8], start: Int, max_values: Int) -> Table fails Pro
   check_value(keywords, "GCOUNT", 1)
 
   forms = read_forms(keywords)
+  refuse_leading_zeros(found.cards, forms.size)
   rows = keywords.count("NAXIS2")
   row_size = keywords.count("NAXIS1")
   if forms.sum(each => i128(each.cell_size())) != row_size { fail Problem(:bad_value, "NAXIS1") }
@@ -120,6 +122,21 @@ fn read_forms(keywords: Keywords) -> List<Form> fails Problem {
   }
 
   forms
+}
+
+// The standard doesn't allow a keyword such as TZERO01, so applying it would be a guess. Ignoring
+// it would change the column's values without a word.
+fn refuse_leading_zeros(cards: [Card], columns: Size) fails Problem {
+  for entry in cards {
+    for stem in ["TZERO", "TSCAL", "TNULL"] {
+      if not entry.keyword.starts_with(stem) or not header.is_structural(entry.keyword) { continue }
+      written = entry.written_keyword()
+      if written.upper_ascii().strip_prefix("{stem}0")?.to_u64() is some(number)
+          and 1 <= number <= columns {
+        fail Problem(:bad_keyword, written)
+      }
+    }
+  }
 }
 
 data Areas { rows: [u8], heap: [u8] }
