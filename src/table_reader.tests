@@ -227,6 +227,24 @@ test "a cell can hold several texts" {
   ) fails Problem { reason: :bad_value, place: "TDIM1" }
 }
 
+test "no substring is lost" {
+  cell = each("XX\0\0YY\0\0", "XX  YY  ")
+  found = read_cell("8A:SSTR4", [], cell)
+  expect found.shape == :fixed(2) and found.values == :texts(["XX", "YY"])
+  expect read_cell("10A:SSTR4", [], "{cell}ZZ").values == :texts(["XX", "YY", "ZZ"])
+}
+
+test "substrings with a separator, or in a list, are one text" {
+  expect read_cell("8A:SSTR4/032", [], "XX YY\0\0\0").values == :texts(["XX YY"])
+  file = lists_file(each("1PA(8):SSTR4", "1PA:SSTR4"), [(8, 0)], "XX  YY  ")
+  expect read(file).columns[0].values == :texts(["XX  YY"])
+}
+
+test "a TDIM comes before a width for substrings" {
+  expect read_cell("8A:SSTR4", ["TDIM1='(2,4)'"], "AABBCCDD").values
+    == :texts(["AA", "BB", "CC", "DD"])
+}
+
 test "a width of 0, or a cell of no characters, divides nothing" {
   expect read_cell("3A0", [], "Sun").values == :texts(["Sun"])
   expect read_cell("0A", ["TDIM1='(3,2)'"], []).values == :texts([])
