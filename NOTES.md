@@ -4,9 +4,6 @@
 - Should a TZERO that's written as a real go by its digits? We take the nearest double, so
   `9223372036854775807.0` counts as 2^63, the standard's offset. Its digits would give values that
   are 1 less.
-- Do the observatories use the substring convention, as in `8A:SSTR4`? It's no part of the standard,
-  and we only follow its short form, `8A4`. The long form is read as one text, which ends at the
-  first zero byte, so any later substrings are lost.
 
 ## Rules that must always hold
 1. Every integer that I write comes back exactly.
@@ -63,6 +60,9 @@ Columns
 - A `scaled` column can't be written if its scaling only adds a whole number. Give it as integers.
 - TDIM on a column of numbers is an ordinary card, which isn't checked. On a column of texts it
   divides each cell into texts, and any axes after the width are flattened into one.
+- Without a TDIM, a TFORM of `rAw` or `rA:SSTRw` divides each cell into texts of width w, and the
+  last may be shorter. The form with a separator, as in `8A:SSTR4/032`, is one text, and so is each
+  list of characters.
 - A list that's longer than its TFORM says, as in `1PJ(5)`, is read.
 - Lists that are read may overlap, and an empty one may have any offset. Lists that are written
   never overlap, and use 64-bit descriptors only where 32 bits won't do.

@@ -59,6 +59,10 @@ which is a fixed number or a length for each row. A second array can flag the mi
 - While it's read, a table can take about 50 bytes for each value that `max_values` allows, however
   small its file is. To cap its memory, set a heap's `limit`.
 
+A cell is read as several texts if it has a TDIM, or else a TFORM such as `8A4` or `8A:SSTR4`. The
+form with a separator, as in `8A:SSTR4/032`, is read as one text, and so is each list of characters.
+A text ends at its first zero byte, so any substrings after one are lost there.
+
 Images and ASCII tables are passed over, and only their headers are read. NOTES.md has the finer
 rules.
 

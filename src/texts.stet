@@ -89,11 +89,13 @@ pub fn division_by_axes(axes: Str, cell_size: Size) -> Division? {
   Division { width, count }
 }
 
-// A cell is one text, unless its TFORM gives a width after the letter, as `80A8` does.
+// A cell is one text, unless its TFORM gives a width after the letter, as `80A8` and
+// `80A:SSTR8` do. With a separator, as in `80A:SSTR8/032`, the texts have no fixed width.
 pub fn division_by_form(code: Str, cell_size: Size) -> Division {
   claim result.fits(cell_size)
 
   (_, suffix) = code.cut('A')
-  width = if suffix?.to_int() is some(given) and 0 < given < cell_size { given } else { cell_size }
+  declared = suffix?.trim_prefix(":SSTR").to_int()
+  width = if declared is some(given) and 0 < given < cell_size { given } else { cell_size }
   Division { width, count: if width == 0 { 0 } else { cell_size.ceil_div(width) } }
 }
