@@ -419,3 +419,32 @@ test "a caller's card that only looks like a misnumbered one comes back" {
   source = Table { cards: [entry], rows: 1, columns }
   expect read(empty_primary() + table_writer.write_table(source)) == source
 }
+
+test "the standard's widest offset counts only if that's what its digits say" {
+  stored: List<u8> = [0x80, 0, 0, 0, 0, 0, 0, 5]
+  zero = each(
+    "9223372036854775808.0",
+    "9.223372036854776E18",
+    "9.2233720368547758E18",
+    "9223372036854776000.0",
+  )
+  expect read_cell("1K", ["TZERO1={zero}"], stored).values == :integers([5])
+  expect read_cell("1K", ["TZERO1=9223372036854775807"], stored).values == :integers([4])
+
+  other = each("9223372036854775807.0", "9.223372036854775807E18")
+  expect read_cell("1K", ["TZERO1={other}"], stored) fails Problem {
+    reason: :out_of_range,
+    place: "TZERO1",
+  }
+}
+
+test "integers aren't passed off as plain by rounding their scaling" {
+  one: List<u8> = [0, 0, 0, 1]
+  expect read_cell("1J", ["TZERO1=3.2768D+04", "TSCAL1=1.000E0"], one).values == :integers([32769])
+  expect read_cell("1J", ["TZERO1=0.1"], one).values
+    == :scaled(Scaled { stored: [1], scale: 1.0, zero: 0.1 })
+
+  (keyword, real) = each(("TZERO1", "4503599627370496.5"), ("TSCAL1", "1.0000000000000001"))
+  expect read_cell("1J", ["{keyword}={real}"], one) fails Problem { reason: :out_of_range, place }
+    and place == keyword
+}
