@@ -448,3 +448,82 @@ test "integers aren't passed off as plain by rounding their scaling" {
   expect read_cell("1J", ["{keyword}={real}"], one) fails Problem { reason: :out_of_range, place }
     and place == keyword
 }
+
+// Spells `digits` / 10^`places` as a real, in each way that a sender might.
+fn any_spelling(sign: Str, digits: Str, places: Int) -> Text {
+  (whole, fraction) = (digits[..digits.size - places], digits[digits.size - places..])
+  sign + each(
+    "{whole}.{fraction}",
+    "00{whole}.{fraction}00",
+    "{digits[..1]}.{digits[1..]}E{whole.size - 1}",
+    ".00{digits}d+0{whole.size + 2}",
+    "{digits}0D-{places + 1}",
+  )
+}
+
+test "a real only makes a column plain if it's the whole number that it's taken for" (noise: u64) {
+  whole = each(0, odd_number(each(1, 16, 52, 53), noise))
+  fraction = each("", "5", "0000000000000001", "99999999999999999")
+  sign = each("", "-")
+  given = "TZERO1={any_spelling(sign, "{whole}{fraction}", fraction.size)} / 1.0"
+  nearest = "{sign}{whole}.{fraction}".to_float() else never
+  if fraction.is_empty() {
+    expect read_cell("B", [given], [7]).values
+      == :integers([Int(if sign == "-" { 7 - whole } else { 7 + whole })])
+  } else if nearest == nearest.floor() and nearest.abs() < 2.0.powi(53) {
+    expect read_cell("B", [given], [7]) fails Problem { reason: :out_of_range, place: "TZERO1" }
+  } else {
+    expect read_cell("B", [given], [7]).values
+      == :scaled(Scaled { stored: [7], scale: 1.0, zero: nearest })
+  }
+}
+
+test "of all the integers that are taken for 2^63, only its roundings count" {
+  zero = (i128(1) << 63) + each(-513..=1025)
+  given = "TZERO1={zero}.0"
+  if "{zero}".strip_prefix("922337203685477") is some("5808" | "5810" | "5800" | "6000") {
+    expect read_cell("B", [given], [7]).values == :unsigned([(1 << 63) + 7])
+  } else if -512 <= zero - (i128(1) << 63) <= 1024 {
+    expect read_cell("B", [given], [7]) fails Problem { reason: :out_of_range, place: "TZERO1" }
+  } else {
+    expect read_cell("B", [given], [7]).values is :scaled(_)
+  }
+}
+
+test "a scale that's taken for 1 has to be 1, however it and the offset are written" {
+  (digits, places) = each(("1", 0), ("10000000000000001", 16), ("099999999999999999", 17))
+  scale = "TSCAL1={any_spelling(each("", "+"), digits, places)}"
+  zero = each("TZERO1=", "TZERO1=5", "TZERO1=5.0", "TZERO1=9223372036854775808")
+  if digits == "1" {
+    expect read_cell("B", [scale, zero], [7]) == read_cell("B", [zero], [7])
+  } else {
+    expect read_cell("B", [scale, zero], [7]) fails Problem {
+      reason: :out_of_range,
+      place: "TSCAL1",
+    }
+  }
+}
+
+test "each card of a repeated offset has to agree, in any column" {
+  (exact, other) = ("TZERO2=32768.0", "TZERO2=32768.0000000000000001")
+  expect read_sevens(2, "B", [exact, "TZERO2=3.2768E4"]).columns[1].values == :integers([32775])
+  expect read_sevens(2, "B", each([exact, other], [other, exact])) fails Problem {
+    reason: :out_of_range,
+    place: "TZERO2",
+  }
+}
+
+test "digits don't matter for a scaled column, for floats, or for no column" {
+  (scale, zero) = ("TSCAL1=1.0000000000000001", "TZERO1=4503599627370496.5")
+  expect read_cell("B", [scale, "TZERO1=0.5"], [7]).values
+    == :scaled(Scaled { stored: [7], scale: 1.0, zero: 0.5 })
+  expect read_cell("B", ["TSCAL1=2", zero], [7]).values
+    == :scaled(Scaled { stored: [7], scale: 2.0, zero: 4503599627370496.0 })
+  expect read_cell("E", [scale, zero], [0x3f, 0x80, 0, 0]).values == :reals([4503599627370497.0])
+  expect read_cell("B", ["TZERO10=4503599627370496.5"], [7]).values == :integers([7])
+}
+
+test "a card that's left after END has no say" {
+  cards = ["TFIELDS=1", "TFORM1='B'", "TZERO1=5.0", "END=", "TZERO1=5.0000000000000001"]
+  expect read(table_file(1, 1, cards, [7])).columns[0].values == :integers([12])
+}
