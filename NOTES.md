@@ -1,9 +1,7 @@
 # Notes
 
 ## Open questions
-- Should a TZERO that's written as a real go by its digits? We take the nearest double, so
-  `9223372036854775807.0` counts as 2^63, the standard's offset. Its digits would give values that
-  are 1 less.
+None.
 
 ## Rules that must always hold
 1. Every integer that I write comes back exactly.
@@ -54,6 +52,10 @@ Columns
 - Texts and bits can't be missing.
 - Another program's whole-number TZERO is added exactly. One that's written as a real goes by the
   nearest double, and only counts as whole if that's 2^63, or under 2^53 in size.
+- Where a column is plain integers because TZERO is taken for a whole number and TSCAL for 1, each
+  card that gives either has to agree with that. It agrees if it equals that number, or is that
+  number rounded at the last written digit that isn't 0. Otherwise the table is refused as
+  `out_of_range`, naming the keyword, or TZERO if neither agrees.
 - With any other scaling, integers are returned as they're stored, as `scaled`, and floats are
   returned with the scaling applied. A `scaled` column is refused if its TSCAL or TZERO is an
   integer that no double holds, or a real beyond a double's range.

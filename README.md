@@ -59,6 +59,13 @@ which is a fixed number or a length for each row. A second array can flag the mi
 - While it's read, a table can take about 50 bytes for each value that `max_values` allows, however
   small its file is. To cap its memory, set a heap's `limit`.
 
+A header's real is read as the nearest double. Where that makes a column plain integers, because
+TZERO is taken for a whole number and TSCAL for 1, each written number has to agree with what it's
+taken for. It agrees if it equals that number, or is that number rounded at the last written digit
+that isn't 0. So `9.223372036854776E18` counts as 2^63, the standard's offset, but a table with
+`9223372036854775807.0` is refused as `out_of_range`. The rule leaves out `scaled` columns and
+columns of floats.
+
 A cell is read as several texts if it has a TDIM, or else a TFORM such as `8A4` or `8A:SSTR4`. The
 form with a separator, as in `8A:SSTR4/032`, is read as one text, and so is each list of characters.
 A text ends at its first zero byte, so any substrings after one are lost there.
@@ -108,7 +115,8 @@ Crashes
 ## What's only tested, or checked as it runs
 - That a good table or file isn't refused, and that a refusal gives the right reason.
 - That a `scaled` column is read as that, with its scale and zero, and any other TSCAL or TZERO.
-- That a table with a keyword such as TZERO01 is refused.
+- That a table is refused for a keyword such as TZERO01, or for a real TZERO or TSCAL that doesn't
+  agree with the whole number that it's taken for.
 - Reals and complex numbers through a whole file, the values of logicals, bits and texts, and
   `to_reals`.
 - A caller's own cards, a column's name and unit, continued strings and comments.

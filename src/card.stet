@@ -235,6 +235,16 @@ pub fn read_token(token: Str) -> Value? {
   if is_too_small { :numeral(token) } else { :real(real) }
 }
 
+// If a line's value is a real, returns its keyword, and the digits that are written from the first
+// that isn't 0 to the last. A Card only has the nearest double.
+pub fn significant_digits(line: [u8]) -> (Text, Text)? {
+  if line.size != card_size { return none }
+  Card { keyword, value: :real(_), .. } = read_card(line) else return none
+  (token, _) = line[keyword_size..].cut('/')
+  (mantissa, _) = token.cut_in(exponent_letters)
+  (keyword, readable(mantissa.filter(byte => digits.has(byte)).trim_chars("0")))
+}
+
 // The standard allows only the capitals, but C's printf writes the others.
 const exponent_letters = ascii_set("EDed")
 

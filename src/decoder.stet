@@ -8,7 +8,7 @@ import ./integer_format { Width }
 import ./integers { Packed, Unpacked }
 import ./problem { Problem }
 import ./reals { Precision }
-import ./scaling { Scaling }
+import ./scaling { Digits, Scaling }
 import ./standard
 import ./texts
 
@@ -38,7 +38,7 @@ pub spec fn Stored.most_values(self) -> Int {
 fn Stored.place(self) -> Text { "column {@number}" }
 
 // Returns the column without its name, unit and comment.
-pub fn decode(take stored: Stored, keywords: Keywords) -> Column fails Problem {
+pub fn decode(take stored: Stored, keywords: Keywords, written: Digits) -> Column fails Problem {
   proved require stored.is_whole()
   claim if succeeds { result.is_whole(old stored.rows) }
   claim if succeeds { result.values.size() <= (old stored).most_values() }
@@ -57,10 +57,10 @@ pub fn decode(take stored: Stored, keywords: Keywords) -> Column fails Problem {
     :bit => decode_bits(stored)
     :logical => decode_logicals(stored)
     :character => return decode_texts(stored, keywords)
-    :byte => decode_integers(stored, :bits_8, keywords)
-    :short => decode_integers(stored, :bits_16, keywords)
-    :long => decode_integers(stored, :bits_32, keywords)
-    :long_long => decode_integers(stored, :bits_64, keywords)
+    :byte => decode_integers(stored, :bits_8, keywords, written)
+    :short => decode_integers(stored, :bits_16, keywords, written)
+    :long => decode_integers(stored, :bits_32, keywords, written)
+    :long_long => decode_integers(stored, :bits_64, keywords, written)
     :single => decode_reals(stored, :single, keywords)
     :double => decode_reals(stored, :double, keywords)
     :single_complex => decode_complex(stored, :single, keywords)
@@ -86,11 +86,15 @@ fn decode_logicals(stored: Stored) -> (Values, List<Bool>) fails Problem {
   (:logicals(stored.bytes.map(byte => byte == 'T')), stored.bytes.map(byte => byte == 0))
 }
 
-fn decode_integers(take stored: Stored, width: Width, keywords: Keywords) -> (Values, List<Bool>)
-    fails Problem {
+fn decode_integers(
+  take stored: Stored,
+  width: Width,
+  keywords: Keywords,
+  written: Digits,
+) -> (Values, List<Bool>) fails Problem {
   place = stored.place()
   marker = keywords.integer("TNULL{stored.number}")
-  whole_zero = scaling.whole_zero(keywords, stored.number)
+  whole_zero = scaling.whole_zero(keywords, written, stored.number)
   packed = Packed { width, zero: whole_zero else 0, marker, bytes: take stored.bytes }
   Unpacked { numbers, missing } = integers.unpack(packed) else fail Problem(:out_of_range, place)
 

@@ -9,6 +9,8 @@ import ./standard
 
 part proofs/header
 
+pub const end_keyword = "END     "
+
 pub fn write(cards: [Card]) -> List<u8> fails Problem {
   claim if succeeds { result.size > 0 and result.size % 2880 == 0 }
   claim if succeeds {
@@ -72,7 +74,7 @@ pub fn read(bytes: [u8]) -> (List<Card>, Size)? {
     }
 
     at = index * card_size
-    if bytes[at..].starts_with("END     ") {
+    if bytes[at..].starts_with(end_keyword) {
       proof spelling.keyword_is(bytes[at..at + 80], "END")
       size = block.padded_size(at + card_size)
       if size > bytes.size { return none }

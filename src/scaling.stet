@@ -1,5 +1,6 @@
 // A column's TZERO and TSCAL say that each value is `zero + scale * stored`.
 
+import ./card { card_size }
 import ./header { Keywords }
 import ./integers { Zero }
 import ./problem { Problem }
@@ -52,19 +53,56 @@ pub fn Scaling.apply(self, stored: F64) -> F64 {
   if @zero == 0.0 { @scale * stored } else { @zero + @scale * stored }
 }
 
-// Returns the column's exact TZERO, if all that its scaling does is add a whole number.
-pub fn whole_zero(keywords: Keywords, number: Size) -> Zero? fails Problem {
+// The significant digits of each TZERO and TSCAL that's written as a real. A keyword's cards can
+// have different digits and the same double, so they're all kept.
+pub type Digits { by_keyword: Map<Text, List<Text>> }
+
+pub fn Digits.new(header_bytes: [u8]) -> Digits {
+  var by_keyword = Map<Text, List<Text>>()
+  for line in header_bytes.chunks(card_size) {
+    if line.starts_with(header.end_keyword) { break }
+    if not line.starts_with("TZERO") and not line.starts_with("TSCAL") { continue }
+    (keyword, digits) = card.significant_digits(line) else continue
+    by_keyword.get_or_insert(keyword, []).push(digits)
+  }
+
+  Digits { by_keyword }
+}
+
+// Fails if the keyword is written as a real that doesn't agree with the number that it's taken for.
+fn Digits.check(self, keyword: Str, taken_for: Zero) fails Problem {
+  written = @by_keyword.get(keyword) else return
+  if not written.all(digits => agrees(digits, taken_for)) { fail Problem(:out_of_range, keyword) }
+}
+
+// Whether these are the digits of the whole number, rounded to that many. That number is the real's
+// nearest double, so their signs and their powers of ten needn't be compared.
+fn agrees(digits: Str, whole: Zero) -> Bool {
+  if digits.is_empty() { return whole == 0 }
+  exact = "{whole.abs()}"
+  kept = exact.first_bytes(digits.size).to_u64() else return false
+  carry = if exact.get(digits.size) is some('5'..='9') { 1 } else { 0 }
+  digits == "{i128(kept) + carry}"
+}
+
+// Returns the column's exact TZERO, if all that its scaling does is add a whole number. Fails if it
+// only seems to because a real was rounded, since the integers wouldn't be the sender's.
+pub fn whole_zero(keywords: Keywords, written: Digits, number: Size) -> Zero? fails Problem {
   claim if succeeds and standard.zero_of(keywords.cards, number) is some(zero) {
     result is some(found) and found == zero
   }
 
   scaling = read(keywords, number)
   if scaling.scale != 1.0 { return none }
-  match keywords.value("TZERO{number}") {
+  whole: Zero = match keywords.value("TZERO{number}") {
     :integer(zero) => zero
-    :numeral(digits) => Zero.of(i128.parse(digits) catch _ { return none })
-    else => scaling.whole_zero()
+    :numeral(digits) => try Zero.of(i128.parse(digits) catch _ { return none })
+    else => try scaling.whole_zero()
   }
+
+  written.check("TZERO{number}", whole)
+  written.check("TSCAL{number}", 1)
+  whole
 }
 
 // Many programs write an offset as 32768.0. From 2^53 on, a real may have been rounded as it was

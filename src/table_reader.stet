@@ -8,6 +8,7 @@ import ./header { Keywords }
 import ./heap
 import ./part
 import ./problem { Problem }
+import ./scaling { Digits }
 import ./standard { Field }
 
 // How many more values the caller has room for.
@@ -65,6 +66,7 @@ export fn read_table(file: [u8], start: Int, max_values: Int) -> Table fails Pro
   prove areas.rows == standard.between(area, 0, row_size * rows)
   prove areas.heap == declared.heap(area)
 
+  written = Digits(file[start..found.data_start])
   var allowance = Allowance { left: max_values }, columns = List<Column>(), offset: Size = 0
   for index, each in forms {
     invariant offset == form.row_size_of(forms[..index])
@@ -80,8 +82,8 @@ export fn read_table(file: [u8], start: Int, max_values: Int) -> Table fails Pro
     end = offset + each.cell_size()
     prove end <= row_size
     cells = gather(areas.rows, rows, row_size, offset, end)
-    decoded =
-      decoder.decode(take_out(each, number, rows, cells, areas.heap, edit allowance), keywords)
+    stored = take_out(each, number, rows, cells, areas.heap, edit allowance)
+    decoded = decoder.decode(stored, keywords, written)
     columns.push(Column {
       ..decoded,
       name: keywords.text("TTYPE{number}") else "",
