@@ -125,7 +125,7 @@ Crashes
 - The sizes of images and other parts that are passed over.
 - How much memory and time a call takes.
 - The recorder's own C code, including how it copes with a broken log, a full disk, a lack of memory
-  and other recorders. Its limit of half the machine's memory was only tried by hand.
+  and other recorders, and its limit of half the machine's memory.
 - Arguments from C are checked on every call, for text that isn't UTF-8 and negative sizes.
 
 The tests' files were made by hand from the standard, and so was src/standard.stet. No file came

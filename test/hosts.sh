@@ -156,23 +156,42 @@ done
 
 compile scarce_recorder hosts/c/recorder.c hosts/c/scarce_memory.c
 
-# In this table of 250 KB, 10,000 rows share one list of 10,000 complex numbers, which comes to
-# gigabytes. It's refused if there isn't the memory, and the scan after it is still shown.
-{
+# Prints a file with a table of 250 KB, in which this many rows share one list of 10,000 complex
+# numbers, and then a scan.
+shared_list_file() {
+  heap_size=$((241920 - 8 * $1))
   head -c 2880 "$work/log.fits"
-  printf '%-8s= %-70s' XTENSION "'BINTABLE'" BITPIX 8 NAXIS 2 NAXIS1 8 NAXIS2 10000 PCOUNT 161920 \
-    GCOUNT 1 TFIELDS 1 TFORM1 "'1PM'"
+  printf '%-8s= %-70s' XTENSION "'BINTABLE'" BITPIX 8 NAXIS 2 NAXIS1 8 NAXIS2 "$1" \
+    PCOUNT "$heap_size" GCOUNT 1 TFIELDS 1 TFORM1 "'1PM'"
   printf '%-2160s' END
-  printf '\000\000\047\020\000\000\000\000%.0s' $(seq 10000)
-  head -c 161920 /dev/zero
+  printf '\000\000\047\020\000\000\000\000%.0s' $(seq "$1")
+  head -c "$heap_size" /dev/zero
   head -c 8640 "$work/log.fits" | tail -c 5760
-} >"$work/vast.fits"
+}
+
+# With 10,000 rows, that comes to gigabytes. It's refused if there isn't the memory, and the scan
+# after it is still shown.
+shared_list_file 10000 >"$work/vast.fits"
 status=0
 LARGEST_BLOCK=10000000 "$work/scarce_recorder" show "$work/vast.fits" >"$work/output" \
   2>"$work/errors" || status=$?
 test "$status" -eq 1
 grep -qF "not enough memory" "$work/errors"
 scan 247680 "Cas A" | diff - "$work/output"
+
+# It's the same on a small machine that never refuses a request, so only the recorder's own limit
+# keeps it from being killed.
+compile small_recorder hosts/c/recorder.c hosts/c/small_machine.c -Wl,--wrap=sysconf
+status=0
+"$work/small_recorder" show "$work/vast.fits" >"$work/output" 2>"$work/errors" || status=$?
+test "$status" -eq 1 || { cat "$work/errors" >&2; exit 1; }
+grep -qF "not enough memory" "$work/errors"
+scan 247680 "Cas A" | diff - "$work/output"
+
+# That limit leaves room for a table of about 100 MB.
+shared_list_file 200 >"$work/large.fits"
+"$work/small_recorder" show "$work/large.fits" >"$work/output"
+test "$(head -n 1 "$work/output")" = "A table of 200 rows, at byte 2880"
 
 # Wherever the memory runs out, the recorder says so and leaves the file alone. This gives it one
 # more block each time, and leaves the status of the first run that has enough.
