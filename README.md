@@ -50,7 +50,7 @@ which is a fixed number or a length for each row. A second array can flag the mi
 - Free each result's `ok` or `failed` with its `fits_drop_…` function. If you make your calls with a
   `fits_Heap`, as the recorder does, use `fits_free_heap` instead.
 - The library's texts have no zero byte after them.
-- A string of over 68 characters goes on in CONTINUE cards, even for OBJECT or EXTNAME. A strict
+- A long string in one of your cards goes on in CONTINUE cards, even for OBJECT or EXTNAME. A strict
   reader may cut those short.
 - Text that isn't UTF-8, a negative size or a lack of memory aborts the program, unless you make the
   call inside `fits_TRY`, as the recorder does.

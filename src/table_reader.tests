@@ -97,6 +97,13 @@ test "a marker or an offset that can't be read isn't ignored" {
   ) fails Problem { reason: :bad_value, .. }
 }
 
+test "a name or a unit that isn't ASCII refuses the table" {
+  keyword = each("TTYPE1", "TUNIT1")
+  file = table_file(1, 1, ["TFIELDS=1", "TFORM1='B'", "{keyword}='uuJy'"], [7])
+  expect read(file.replace("uuJy", "µJy")) fails Problem { reason: :bad_value, place }
+    and place == keyword
+}
+
 test "a logical is T, F or zero" {
   expect read_cell("L", [], [1]) fails Problem { reason: :bad_value, place: "column 1" }
 }
