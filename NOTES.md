@@ -1,7 +1,10 @@
 # Notes
 
 ## Open questions
-None.
+1. Should `extract` leave out a malformed card, such as a COMMENT with a degree sign? Other cards
+   have to stay as they are, and a malformed one can't be written. So it refuses, and names the card.
+2. Should an empty COLUMNS or ROWS argument exit with 2? Either choice may be empty, so the recorder
+   takes it to choose nothing.
 
 ## Rules that must always hold
 1. Every integer that I write comes back exactly.
@@ -12,11 +15,14 @@ None.
 4. Each variable-length list lies inside its table's declared storage area, which is the heap. A
    file that says otherwise is refused.
 5. Headers and data are padded to whole blocks of 2,880 bytes.
-6. A damaged file never crashes the recorder.
+6. A damaged file, or one that another recorder cuts back meanwhile, never crashes the recorder.
 7. A scan that the recorder reports as saved can be found in its file.
 8. An integer that's returned as plain is the one that the file's sender recorded. If the header
    leaves that in doubt, the table is refused.
 9. Every table that the library writes, or has ever written, goes on reading back the same.
+10. Whenever the whole table can be read, a selection has exactly its values and gaps for those
+    columns and rows. Choosing everything, in order, gives that same table.
+11. A cell that isn't chosen never changes a selection's answer, or adds to the memory that it needs.
 
 ## Other rules
 Cards
@@ -44,7 +50,7 @@ Columns
 - Integers are read as `integers` whenever they all fit, even if they were written as `unsigned`. A
   column that fits neither type is refused. A missing integer reads as 0.
 - A NaN is always a missing value. TNULL only counts in a column of integers.
-- A table is refused as `bad_keyword` if it has TZERO, TSCAL or TNULL followed by one of its
+- A whole table is refused as `bad_keyword` if it has TZERO, TSCAL or TNULL followed by one of its
   columns' numbers with leading zeros, as in TZERO01. That goes for any kind of column, and even if
   the keyword is in small letters or runs past eight characters. The problem names it as it's
   written. The header can still be read by itself, and later tables can be reached.
@@ -68,12 +74,35 @@ Columns
 - A list that's longer than its TFORM says, as in `1PJ(5)`, is read.
 - Lists that are read may overlap, and an empty one may have any offset. Lists that are written
   never overlap, and use 64-bit descriptors only where 32 bits won't do.
-- A problem counts columns and rows from 1, as FITS does.
+- A problem counts columns and rows from 1, as FITS does, and gives the file's own numbers. A bad
+  text, a bad logical or a list outside the heap names its row.
+
+Descriptions and selections
+- A fault in the layout refuses the description and every selection. That's one in BITPIX, NAXIS,
+  NAXIS1, NAXIS2, PCOUNT, GCOUNT, TFIELDS, THEAP or any TFORM, or a table that's cut short.
+- A fault in a cell, or in a column's own cards, only refuses a selection that chooses it. Those
+  cards are TTYPE, TUNIT, TZERO, TSCAL, TNULL and a text column's TDIM, and any such as TZERO01.
+- A column whose own cards would refuse it is described by that problem, in place of its kind and
+  count. A name or a unit that can't be read is given as empty.
+- A name chooses the first column that has it, ignoring case. A name that can't be read matches
+  nothing.
+- `bad_selection` names the column or the range as the caller gave it. For a column that's chosen
+  twice, that's the second mention.
+- The chosen values alone decide between `integers` and `unsigned`, and count towards the limit each
+  time that they're returned.
+- A selection of more than 2^56 rows is refused as `too_large`.
+- The cards that README.md lists follow their column. One whose number has a leading zero, or isn't
+  one of the table's columns, stays as it is. A malformed one is renumbered, and keeps its bytes.
 
 The recorder
-- It only adds a scan to a file that's empty, or that's whole FITS parts to its end.
-- If a write fails, the file is put back as it was. A crash or a power cut can still leave part of a
-  scan. The recorder then refuses that file, and doesn't repair it.
-- Recorders that share a file take turns. `show` doesn't wait for them, so it may find the last scan
-  cut short.
-- It refuses a table that has over 100 million values, or needs over half of the machine's memory.
+- It only adds a scan or a selection to a file that's empty, or that's whole FITS parts to its end.
+- If a write fails, the file is put back as it was, and a new one is left empty. A crash or a power
+  cut can still leave part of a scan. The recorder then refuses that file, and doesn't repair it.
+- Recorders that share a file take turns to write. Reading doesn't wait for them, so it may find the
+  last scan cut short. If what it's reading is cut back meanwhile, it says so and exits with 1.
+- It refuses a table or a selection that has over 100 million values, or needs over half of the
+  machine's memory. The file itself may be any size.
+- `columns` prints a column's problem on that column's line. A table that can't be described still
+  has its number, and doesn't hide the later ones.
+- A number that's 0 or too large has the right form, so it exits with 1. An empty item, as in
+  `TIME,`, exits with 2. Only `all` by itself, in small letters, means everything.
