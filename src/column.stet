@@ -155,6 +155,27 @@ pub fn Shape.count_in(self, row: Size) -> Size {
   }
 }
 
+// Returns the row that has the value at this index.
+pub fn Shape.row_of(self, index: Size, rows: Size) -> Size {
+  proved require @suits(rows) and index < @values_in(rows)
+  claim result < rows and @values_in(result) <= index < @values_in(result + 1)
+
+  match self {
+    :fixed(count) => index / count
+    :lists(lengths) => {
+      var left = index
+      for row, length in lengths {
+        invariant left == index - lengths[..row].sum()
+
+        if left < length { return row }
+        left -= length
+      }
+
+      never
+    }
+  }
+}
+
 // Returns each text column's TDIM keyword. It includes the width, so it's the library's to write.
 pub fn text_axes_keywords(columns: [Column]) -> Set<Text> {
   var keywords = Set<Text>()

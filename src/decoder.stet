@@ -37,6 +37,8 @@ pub spec fn Stored.most_values(self) -> Int {
 
 fn Stored.place(self) -> Text { "column {@number}" }
 
+fn Stored.cell_place(self, row: Size) -> Text { "{@place()}, row {row + 1}" }
+
 // Returns the column without its name, unit and comment.
 pub fn decode(take stored: Stored, keywords: Keywords, written: Digits) -> Column fails Problem {
   proved require stored.is_whole()
@@ -79,8 +81,10 @@ fn decode_bits(stored: Stored) -> (Values, List<Bool>) {
 }
 
 fn decode_logicals(stored: Stored) -> (Values, List<Bool>) fails Problem {
-  if not stored.bytes.all(byte => byte is 'T' | 'F' | 0) {
-    fail Problem(:bad_value, stored.place())
+  proved require stored.shape.holds(stored.rows, stored.bytes.size)
+
+  if stored.bytes.find_where(byte => byte is not 'T' | 'F' | 0) is some(index) {
+    fail Problem(:bad_value, stored.cell_place(stored.shape.row_of(index, stored.rows)))
   }
 
   (:logicals(stored.bytes.map(byte => byte == 'T')), stored.bytes.map(byte => byte == 0))
@@ -139,7 +143,7 @@ fn decode_texts(stored: Stored, keywords: Keywords) -> Column fails Problem {
   claim if succeeds { result.is_whole(stored.rows) }
   claim if succeeds { result.values.size() <= stored.most_values() }
 
-  (shape, strings) = match stored.shape {
+  (shape, values) = match stored.shape {
     :fixed(cell_size) => {
       division = text_division(keywords, stored.number, cell_size)
       (Shape.fixed(division.count), texts.unpack(stored.bytes, stored.rows, cell_size, division))
@@ -153,9 +157,10 @@ fn decode_texts(stored: Stored, keywords: Keywords) -> Column fails Problem {
 
       (Shape.lists(List.filled(sizes.size, 1)), texts.unpack_lists(stored.bytes, sizes))
     }
+  } catch texts.Unprintable(bad) {
+    fail Problem(:bad_text, stored.cell_place(bad.row))
   }
 
-  values = strings else fail Problem(:bad_text, stored.place())
   Column { name: "", shape, missing: List.filled(values.size, false), values: :texts(values) }
 }
 

@@ -1,5 +1,6 @@
 import ./card { Card }
 import ./column { Complex, Scaled }
+import ./problem { Reason }
 import ./samples { empty_primary, odd_number, table_file }
 import ./table_writer
 
@@ -105,7 +106,7 @@ test "a name or a unit that isn't ASCII refuses the table" {
 }
 
 test "a logical is T, F or zero" {
-  expect read_cell("L", [], [1]) fails Problem { reason: :bad_value, place: "column 1" }
+  expect read_cell("L", [], [1]) fails Problem { reason: :bad_value, place: "column 1, row 1" }
 }
 
 test "the columns have to add up to a row" {
@@ -220,8 +221,21 @@ test "a text ends at a zero, and loses its padding" {
   expect read_cell("4A", [], ['M', '1', 0, 0xff]).values == :texts(["M1"])
   expect read_cell("2A", [], ['M', each(0xff, 0x7f, '\t')]) fails Problem {
     reason: :bad_text,
-    place: "column 1",
+    place: "column 1, row 1",
   }
+}
+
+test "a bad text or logical names its row, wherever it is in its cell" {
+  (letter, reason): (Str, Reason) = each(("L", :bad_value), ("A", :bad_text))
+  at = each(0..6)
+  bytes = List.filled_by(6, i => if i == at { u8(0xb0) } else { 'T' })
+  (file, row) = each(
+    (table_file(2, 3, ["TFIELDS=1", "TFORM1='2{letter}{each("", "1")}'"], bytes), at / 2 + 1),
+    (lists_file("P{letter}", [(0, 0), (1, 5), (0, 0), (5, 0)], bytes), if at == 5 { 2 } else { 4 }),
+  )
+  expect read(file) fails Problem { reason: found, place }
+    and found == reason
+    and place == "column 1, row {row}"
 }
 
 test "a cell can hold several texts" {

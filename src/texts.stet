@@ -37,16 +37,21 @@ pub spec fn Division.fits(self, cell_size: Int) -> Bool {
   @count == 0 or (@width > 0 and (@count - 1) * @width < cell_size)
 }
 
-pub fn unpack(bytes: [u8], rows: Size, cell_size: Size, division: Division) -> List<Text>? {
+pub type Unprintable { pub row: Size }
+
+pub fn unpack(bytes: [u8], rows: Size, cell_size: Size, division: Division) -> List<Text>
+    fails Unprintable {
   proved require bytes.size == cell_size * rows and division.fits(cell_size)
-  claim if result is some(texts) { texts.size == division.count * rows }
+  claim if succeeds { result.size == division.count * rows }
+  claim if fails Unprintable { row } { row < rows }
 
   var texts = List<Text>()
   if division.count == 0 { return texts }
   for row in 0..rows {
     cell = bytes[row * cell_size..(row + 1) * cell_size]
     for index in 0..division.count {
-      texts.push(try read_field(cell[index * division.width..].first_items(division.width)))
+      field = cell[index * division.width..].first_items(division.width)
+      texts.push(read_field(field) else fail Unprintable { row })
     }
   }
 
@@ -54,15 +59,16 @@ pub fn unpack(bytes: [u8], rows: Size, cell_size: Size, division: Division) -> L
 }
 
 // Reads fields of these sizes, which lie end to end.
-pub fn unpack_lists(bytes: [u8], sizes: [Size]) -> List<Text>? {
+pub fn unpack_lists(bytes: [u8], sizes: [Size]) -> List<Text> fails Unprintable {
   proved require bytes.size == sizes.sum()
-  claim if result is some(texts) { texts.size == sizes.size }
+  claim if succeeds { result.size == sizes.size }
+  claim if fails Unprintable { row } { row < sizes.size }
 
   var texts = List<Text>(), rest = bytes
   for row, size in sizes {
     invariant rest.size == sizes[row..].sum()
 
-    texts.push(try read_field(rest[..size]))
+    texts.push(read_field(rest[..size]) else fail Unprintable { row })
     rest = rest[size..]
   }
 
