@@ -1,14 +1,12 @@
 // Reads a binary table out of a file's bytes (FITS 4.0, section 7.3).
 
-import ./card { Card }
 import ./column { Column, Table }
 import ./decoder { Stored }
 import ./form { Form }
-import ./header { Keywords }
 import ./heap
+import ./layout { Heading, Layout }
 import ./part
 import ./problem { Problem }
-import ./scaling { Digits }
 import ./standard { Field }
 
 // How many more values the caller has room for.
@@ -39,116 +37,47 @@ export fn read_table(file: [u8], start: Int, max_values: Int) -> Table fails Pro
       and declared.is_read_as(found.area_in(file), result)
   }
 
-  found = part.read_part(file, start)
-  if found.kind != :binary_table { fail Problem(:not_a_table, "byte {start}") }
+  heading = layout.read_heading(file, start)
+  for _, keyword in heading.misnumbered { fail Problem(:bad_keyword, keyword) }
+  laid = layout.lay_out(heading, file)
 
-  keywords = Keywords(found.cards)
-  check_value(keywords, "BITPIX", 8)
-  check_value(keywords, "NAXIS", 2)
-  check_value(keywords, "GCOUNT", 1)
-
-  forms = read_forms(keywords)
-  refuse_leading_zeros(found.cards, forms.size)
-  rows = keywords.count("NAXIS2")
-  row_size = keywords.count("NAXIS1")
-  if forms.sum(each => i128(each.cell_size())) != row_size { fail Problem(:bad_value, "NAXIS1") }
-
-  prove header.integer_of(found.cards, "NAXIS1") == row_size
-  prove header.integer_of(found.cards, "NAXIS2") == rows
-  prove header.integer_of(found.cards, "PCOUNT") is some(rest) and rest >= 0
-  prove row_size * rows <= found.data_size
-  area = file[found.data_start..found.data_start + found.data_size]
-  areas = split_areas(area, row_size * rows, keywords)
-  prove standard.declared_by(found.cards) is not none
-  spec declared = standard.declared_by(found.cards) else never
-  prove declared.forms == forms and declared.rows == rows and declared.row_size == row_size
-  prove declared.matches(area)
-  prove areas.rows == standard.between(area, 0, row_size * rows)
-  prove areas.heap == declared.heap(area)
-
-  written = Digits(file[start..found.data_start])
-  var allowance = Allowance { left: max_values }, columns = List<Column>(), offset: Size = 0
-  for index, each in forms {
-    invariant offset == form.row_size_of(forms[..index])
+  spec declared = standard.declared_by(heading.found.cards) else never
+  spec area = heading.found.area_in(file)
+  var allowance = Allowance { left: max_values }, columns = List<Column>()
+  for index in 0..heading.forms.size {
     invariant columns.size == index
     invariant values_in(columns) <= max_values - allowance.left
     invariant index == 0 or values_in(columns) == 0 or allowance.left >= 0
     invariant every at, done in columns {
-      declared.field(area, at).means(areas.heap, declared.codings[at], done)
+      declared.field(area, at).means(laid.heap_bytes, declared.codings[at], done)
         and declared.codings[at].allows(done.values)
     }
 
-    number = index + 1
-    end = offset + each.cell_size()
-    prove end <= row_size
-    cells = gather(areas.rows, rows, row_size, offset, end)
-    stored = take_out(each, number, rows, cells, areas.heap, edit allowance)
-    decoded = decoder.decode(stored, keywords, written)
-    columns.push(Column {
-      ..decoded,
-      name: keywords.text("TTYPE{number}") else "",
-      unit: keywords.text("TUNIT{number}") else "",
-      comment: keywords.comment("TTYPE{number}"),
-    })
-
-    offset = end
+    columns.push(read_column(heading, laid, index, edit allowance))
   }
 
-  text_axes = column.text_axes_keywords(columns)
-  cards = found.cards.filter(entry => {
-    not header.is_structural(entry.keyword) and not text_axes.has(entry.keyword)
-  })
-
-  Table { cards, rows, columns }
+  Table { cards: heading.own_cards(), rows: laid.rows, columns }
 }
 
 spec fn values_in(columns: [Column]) -> Int { columns.sum(each => each.values.size()) }
 
-fn check_value(keywords: Keywords, keyword: Str, needed: Int) fails Problem {
-  if keywords.integer(keyword) != some(needed) { fail Problem(:bad_value, keyword) }
-}
+fn read_column(heading: Heading, laid: Layout, index: Size, edit allowance: Allowance) -> Column
+    fails Problem {
+  proved require laid.has_room_for(heading.forms) and index < heading.forms.size
 
-fn read_forms(keywords: Keywords) -> List<Form> fails Problem {
-  claim if succeeds {
-    header.integer_of(keywords.cards, "TFIELDS") is some(count)
-      and standard.forms_of(keywords.cards, count) == result
+  number = index + 1
+  of = heading.forms[index]
+  start = laid.offsets[index]
+  cells = gather(laid.row_bytes, laid.rows, laid.row_size, start, start + of.cell_size())
+  stored = take_out(of, number, laid.rows, cells, laid.heap_bytes, edit allowance)
+  keywords = heading.keywords
+  decoded = decoder.decode(stored, keywords, heading.written)
+  Column {
+    ..decoded,
+    name: keywords.text("TTYPE{number}") else "",
+    unit: keywords.text("TUNIT{number}") else "",
+    comment: keywords.comment("TTYPE{number}"),
   }
-
-  var forms = List<Form>()
-  for number in 1..=keywords.count("TFIELDS") {
-    invariant forms.size == number - 1 and standard.forms_of(keywords.cards, forms.size) == forms
-
-    keyword = "TFORM{number}"
-    code = keywords.text(keyword) else fail Problem(:missing_keyword, keyword)
-    forms.push(form.parse(code) else fail Problem(:bad_value, keyword))
-  }
-
-  forms
-}
-
-// The standard doesn't allow a keyword such as TZERO01, so applying it would be a guess. Ignoring
-// it would change the column's values without a word.
-fn refuse_leading_zeros(cards: [Card], columns: Size) fails Problem {
-  for entry in cards {
-    for stem in ["TZERO", "TSCAL", "TNULL"] {
-      if not entry.keyword.starts_with(stem) or not header.is_structural(entry.keyword) { continue }
-      written = entry.written_keyword()
-      if written.upper_ascii().strip_prefix("{stem}0")?.to_u64() is some(number)
-          and 1 <= number <= columns {
-        fail Problem(:bad_keyword, written)
-      }
-    }
-  }
-}
-
-data Areas { rows: [u8], heap: [u8] }
-
-// The heap starts at THEAP, or else straight after the rows. It ends with the data, so the padding
-// is no part of it.
-fn split_areas(area: [u8], rows_size: Size, keywords: Keywords) -> Areas fails Problem {
-  heap_start = keywords.integer("THEAP") else rows_size
-  if not (rows_size <= heap_start <= area.size) { fail Problem(:bad_value, "THEAP") }
-  Areas { rows: area[..rows_size], heap: area[heap_start..] }
 }
 
 // Returns a column's elements. They're its cells, or else the lists that those describe.

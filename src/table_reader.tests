@@ -1,5 +1,6 @@
 import ./card { Card }
 import ./column { Complex, Scaled }
+import ./header
 import ./problem { Reason }
 import ./samples { empty_primary, odd_number, table_file }
 import ./table_writer

@@ -1,0 +1,182 @@
+// Works out from a table's header where its cells are (FITS 4.0, section 7.3). A fault that's found
+// here leaves every column in doubt.
+
+import ./card { Card }
+import ./form { Form }
+import ./header { Keywords, integer_of }
+import ./part { Part }
+import ./problem { Problem }
+import ./scaling { Digits }
+import ./standard { Declared }
+
+// A table's header, with each column's form.
+pub data Heading {
+  found: Part,
+  keywords: Keywords,
+  written: Digits,
+  forms: List<Form>,
+  // By a column's number, the first keyword that gives that number with leading zeros.
+  misnumbered: Map<Size, Text>,
+}
+
+// Whether it's the header of a binary table that lies inside the file.
+pub spec fn Heading.is_in(self, file: [u8]) -> Bool {
+  cards = @found.cards
+  identical(@keywords.cards, cards)
+    and @found.data_start + @found.data_size <= file.size
+    and part.is_table_size(cards, @found.data_size)
+    and integer_of(cards, "BITPIX") == 8
+    and integer_of(cards, "NAXIS") == 2
+    and integer_of(cards, "GCOUNT") == 1
+    and integer_of(cards, "TFIELDS") is some(count)
+    and standard.forms_of(cards, count) == @forms
+}
+
+// Reads the header of the table that starts at this byte of the file.
+pub fn read_heading(file: [u8], start: Int) -> Heading fails Problem {
+  claim if succeeds { result.is_in(file) }
+  claim if succeeds {
+    part.read_part(file, start) returns found and identical(found, result.found)
+  }
+
+  found = part.read_part(file, start)
+  if found.kind != :binary_table { fail Problem(:not_a_table, "byte {start}") }
+
+  keywords = Keywords(found.cards)
+  check_value(keywords, "BITPIX", 8)
+  check_value(keywords, "NAXIS", 2)
+  check_value(keywords, "GCOUNT", 1)
+
+  forms = read_forms(keywords)
+  misnumbered = find_leading_zeros(found.cards, forms.size)
+  written = Digits(file[start..found.data_start])
+  Heading { found, keywords, written, forms, misnumbered }
+}
+
+fn check_value(keywords: Keywords, keyword: Str, needed: Int) fails Problem {
+  if keywords.integer(keyword) != some(needed) { fail Problem(:bad_value, keyword) }
+}
+
+fn read_forms(keywords: Keywords) -> List<Form> fails Problem {
+  claim if succeeds {
+    integer_of(keywords.cards, "TFIELDS") is some(count)
+      and standard.forms_of(keywords.cards, count) == result
+  }
+
+  var forms = List<Form>()
+  for number in 1..=keywords.count("TFIELDS") {
+    invariant forms.size == number - 1 and standard.forms_of(keywords.cards, forms.size) == forms
+
+    keyword = "TFORM{number}"
+    code = keywords.text(keyword) else fail Problem(:missing_keyword, keyword)
+    forms.push(form.parse(code) else fail Problem(:bad_value, keyword))
+  }
+
+  forms
+}
+
+// The standard doesn't allow a keyword such as TZERO01, so applying it would be a guess. Ignoring
+// it would change the column's values without a word.
+fn find_leading_zeros(cards: [Card], columns: Size) -> Map<Size, Text> {
+  var misnumbered = Map<Size, Text>()
+  for entry in cards {
+    for stem in ["TZERO", "TSCAL", "TNULL"] {
+      if not entry.keyword.starts_with(stem) or not header.is_structural(entry.keyword) { continue }
+      written = entry.written_keyword()
+      if written.upper_ascii().strip_prefix("{stem}0")?.to_u64() is some(number)
+          and 1 <= number <= columns {
+        _ = misnumbered.get_or_insert(Int(number), written)
+      }
+    }
+  }
+
+  misnumbered
+}
+
+// Returns the cards that don't say how the table is stored. A text column's TDIM does, since it
+// includes the width.
+pub fn Heading.own_cards(self) -> List<Card> {
+  var text_axes = Set<Text>()
+  for index, each in @forms {
+    if each.element == :character { text_axes.add("TDIM{index + 1}") }
+  }
+
+  @found.cards.filter(entry => {
+    not header.is_structural(entry.keyword) and not text_axes.has(entry.keyword)
+  })
+}
+
+// A table's data, where it lies in the file.
+pub data Layout {
+  rows: Size,
+  row_size: Size,
+  // Where each column starts in a row.
+  offsets: List<Size>,
+  row_bytes: [u8],
+  heap_bytes: [u8],
+}
+
+// Whether each of these columns lies inside each row.
+pub spec fn Layout.has_room_for(self, forms: [Form]) -> Bool {
+  @row_bytes.size == @row_size * @rows
+    and @offsets.size == forms.size
+    and every index, offset in @offsets {
+      offset == form.row_size_of(forms[..index]) and offset + forms[index].cell_size() <= @row_size
+    }
+}
+
+// Whether it divides this data as a header that declares this does.
+pub spec fn Layout.follows(self, declared: Declared, area: [u8]) -> Bool {
+  declared.matches(area)
+    and @rows == declared.rows
+    and @row_size == declared.row_size
+    and @row_bytes == standard.between(area, 0, @row_size * @rows)
+    and @heap_bytes == declared.heap(area)
+}
+
+pub fn lay_out(heading: Heading, file: [u8]) -> Layout fails Problem {
+  proved require heading.is_in(file)
+  claim if succeeds { result.has_room_for(heading.forms) }
+  claim if succeeds {
+    standard.declared_by(heading.found.cards) is some(declared)
+      and declared.forms == heading.forms
+      and result.follows(declared, heading.found.area_in(file))
+  }
+
+  Heading { found, keywords, forms, .. } = heading
+  rows = keywords.count("NAXIS2")
+  row_size = keywords.count("NAXIS1")
+  offsets = offsets_of(forms, row_size) else fail Problem(:bad_value, "NAXIS1")
+
+  // The heap starts at THEAP, or else straight after the rows. It ends with the data, so the
+  // padding is no part of it.
+  area = file[found.data_start..found.data_start + found.data_size]
+  prove row_size * rows <= area.size
+  rows_size = row_size * rows
+  heap_start = keywords.integer("THEAP") else rows_size
+  if not (rows_size <= heap_start <= area.size) { fail Problem(:bad_value, "THEAP") }
+  Layout { rows, row_size, offsets, row_bytes: area[..rows_size], heap_bytes: area[heap_start..] }
+}
+
+// Returns none unless the columns add up to a row.
+fn offsets_of(forms: [Form], row_size: Size) -> List<Size>? {
+  claim if result is some(offsets) {
+    form.row_size_of(forms) == row_size
+      and offsets.size == forms.size
+      and every index, offset in offsets {
+        offset == form.row_size_of(forms[..index]) and offset + forms[index].cell_size() <= row_size
+      }
+  }
+
+  var offsets = List<Size>(), offset: Size = 0
+  for index, each in forms {
+    invariant offsets.size == index and offset == form.row_size_of(forms[..index])
+
+    end = offset + each.cell_size()
+    if end > row_size { return none }
+    offsets.push(offset)
+    offset = end
+  }
+
+  if offset == row_size { offsets } else { none }
+}
