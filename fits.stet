@@ -12,6 +12,7 @@ import ./src/column { Column, Scaled, Table }
 import ./src/part
 import ./src/problem { Problem }
 import ./src/scaling { Scaling }
+import ./src/selection
 import ./src/table_reader
 import ./src/table_writer
 

@@ -8,6 +8,7 @@ import ./integer_format { Width }
 import ./integers { Packed, Unpacked }
 import ./problem { Problem }
 import ./reals { Precision }
+import ./row_choice { Rows }
 import ./scaling { Digits, Scaling }
 import ./standard
 import ./texts
@@ -17,7 +18,7 @@ pub data Stored {
   // The column's position, from 1, as its keywords give it.
   number: Size,
   element: Element,
-  rows: Size,
+  rows: Rows,
   // How many elements each row has.
   shape: Shape,
   // Each row's bytes, one row after another.
@@ -25,24 +26,29 @@ pub data Stored {
 }
 
 // Whether it has just the bytes that its rows take.
-pub spec fn Stored.is_whole(self) -> Bool { @shape.takes(@rows, @element, @bytes.size) }
+pub spec fn Stored.is_whole(self) -> Bool { @shape.takes(@rows.count, @element, @bytes.size) }
 
 // The most values that it can stand for. An empty list can be a text.
 pub spec fn Stored.most_values(self) -> Int {
   match @shape {
-    :fixed(count) => count * @rows
+    :fixed(count) => count * @rows.count
     :lists(lengths) => lengths.sum(each => max(each, 1))
   }
 }
 
 fn Stored.place(self) -> Text { "column {@number}" }
 
-fn Stored.cell_place(self, row: Size) -> Text { "{@place()}, row {row + 1}" }
+// Names a cell by the file's own numbers. The position is among the rows that are read.
+pub fn cell_place(number: Size, rows: Rows, position: Size) -> Text {
+  proved require position < rows.count
+
+  "column {number}, row {rows.number_at(position)}"
+}
 
 // Returns the column without its name, unit and comment.
 pub fn decode(take stored: Stored, keywords: Keywords, written: Digits) -> Column fails Problem {
   proved require stored.is_whole()
-  claim if succeeds { result.is_whole(old stored.rows) }
+  claim if succeeds { result.is_whole(old stored.rows.count) }
   claim if succeeds { result.values.size() <= (old stored).most_values() }
   claim if succeeds and old stored.element != :character { result.shape == old stored.shape }
   claim if succeeds {
@@ -51,7 +57,7 @@ pub fn decode(take stored: Stored, keywords: Keywords, written: Digits) -> Colum
   }
 
   if stored.element != :bit {
-    proof column.size_goes_by_values(stored.shape, stored.rows, stored.element)
+    proof column.size_goes_by_values(stored.shape, stored.rows.count, stored.element)
   }
 
   shape = stored.shape
@@ -75,16 +81,17 @@ pub fn decode(take stored: Stored, keywords: Keywords, written: Digits) -> Colum
 fn decode_bits(stored: Stored) -> (Values, List<Bool>) {
   proved require stored.is_whole() and stored.element == :bit
 
-  flags = bits.unpack(stored.bytes, stored.shape, stored.rows)
+  flags = bits.unpack(stored.bytes, stored.shape, stored.rows.count)
   missing = List.filled(flags.size, false)
   (:bits(flags), missing)
 }
 
 fn decode_logicals(stored: Stored) -> (Values, List<Bool>) fails Problem {
-  proved require stored.shape.holds(stored.rows, stored.bytes.size)
+  proved require stored.shape.holds(stored.rows.count, stored.bytes.size)
 
   if stored.bytes.find_where(byte => byte is not 'T' | 'F' | 0) is some(index) {
-    fail Problem(:bad_value, stored.cell_place(stored.shape.row_of(index, stored.rows)))
+    row = stored.shape.row_of(index, stored.rows.count)
+    fail Problem(:bad_value, cell_place(stored.number, stored.rows, row))
   }
 
   (:logicals(stored.bytes.map(byte => byte == 'T')), stored.bytes.map(byte => byte == 0))
@@ -140,13 +147,14 @@ fn decode_complex(stored: Stored, precision: Precision, keywords: Keywords) -> (
 
 fn decode_texts(stored: Stored, keywords: Keywords) -> Column fails Problem {
   proved require stored.is_whole() and stored.element == :character
-  claim if succeeds { result.is_whole(stored.rows) }
+  claim if succeeds { result.is_whole(stored.rows.count) }
   claim if succeeds { result.values.size() <= stored.most_values() }
 
   (shape, values) = match stored.shape {
     :fixed(cell_size) => {
       division = text_division(keywords, stored.number, cell_size)
-      (Shape.fixed(division.count), texts.unpack(stored.bytes, stored.rows, cell_size, division))
+      strings = texts.unpack(stored.bytes, stored.rows.count, cell_size, division)
+      (Shape.fixed(division.count), strings)
     }
     :lists(sizes) => {
       // Reading several texts as one would lose all but the first.
@@ -158,7 +166,7 @@ fn decode_texts(stored: Stored, keywords: Keywords) -> Column fails Problem {
       (Shape.lists(List.filled(sizes.size, 1)), texts.unpack_lists(stored.bytes, sizes))
     }
   } catch texts.Unprintable(bad) {
-    fail Problem(:bad_text, stored.cell_place(bad.row))
+    fail Problem(:bad_text, cell_place(stored.number, stored.rows, bad.row))
   }
 
   Column { name: "", shape, missing: List.filled(values.size, false), values: :texts(values) }

@@ -89,6 +89,7 @@ pub fn read_spans(
     every row in 0..result.size { is_inside(cells, descriptor, row, element, heap_size) }
   }
 
+  claim if fails Outside { row } { row < cells.size / descriptor.size }
   claim if heap_size <= 1 << 48 and fails Outside { row } {
     row < cells.size / descriptor.size and not is_inside(cells, descriptor, row, element, heap_size)
   }

@@ -6,8 +6,9 @@ import ./form { Form }
 import ./header { Keywords, integer_of }
 import ./part { Part }
 import ./problem { Problem }
+import ./row_choice { RowRange }
 import ./scaling { Digits }
-import ./standard { Declared }
+import ./standard { Declared, Field }
 
 // A table's header, with each column's form.
 pub data Heading {
@@ -93,6 +94,11 @@ fn find_leading_zeros(cards: [Card], columns: Size) -> Map<Size, Text> {
   misnumbered
 }
 
+// Returns a column's name, which is empty if it has none, or none if it can't be read.
+pub fn Heading.name_of(self, number: Size) -> Text? {
+  (@keywords.text("TTYPE{number}") catch _ { return none }) else ""
+}
+
 // Returns the cards that don't say how the table is stored. A text column's TDIM does, since it
 // includes the width.
 pub fn Heading.own_cards(self) -> List<Card> {
@@ -132,6 +138,15 @@ pub spec fn Layout.follows(self, declared: Declared, area: [u8]) -> Bool {
     and @row_size == declared.row_size
     and @row_bytes == standard.between(area, 0, @row_size * @rows)
     and @heap_bytes == declared.heap(area)
+}
+
+// These rows of a column that starts at this offset in each.
+pub spec fn Layout.field(self, of: Form, offset: Int, ranges: [RowRange]) -> Field {
+  Field {
+    form: of,
+    rows: row_choice.count_of(ranges),
+    cells: standard.chosen_cells(@row_bytes, ranges, @row_size, offset, offset + of.cell_size()),
+  }
 }
 
 pub fn lay_out(heading: Heading, file: [u8]) -> Layout fails Problem {

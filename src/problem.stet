@@ -19,6 +19,7 @@ pub table Reason      | explanation: Str {
   outside_heap        | "the list doesn't lie inside the table's storage area"
   cant_be_missing     | "FITS has no marker for a missing value of this kind"
   wrong_kind          | "the column holds another kind of value"
+  bad_selection       | "a column has to be in the table and be chosen once, and a range has to run forwards within the table's rows"
 }
 
 // The place is a keyword, a column or a part of the file, in words for a person.

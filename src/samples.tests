@@ -37,3 +37,67 @@ pub fn table_file(row_size: Int, rows: Int, cards: [Str], area: [u8]) -> List<u8
 
 // Returns an odd number of just this many bits. A double holds it only if that's 53 or fewer.
 pub fn odd_number(width: Int, noise: u64) -> i128 { i128((noise | 1 << 63) >> (64 - width) | 1) }
+
+// A table whose second OBJECT has a degree sign, and whose last list of PEAKS ends past the heap.
+pub fn survey() -> List<u8> {
+  objects: List<List<u8>> = [
+    copy "Sun ".bytes,
+    ['4', '5', 0xb0, ' '],
+    copy "Moon".bytes,
+    copy "Sun ".bytes,
+  ]
+  lists: List<(u32, u32)> = [(1, 0), (2, 4), (0, 0), (2, 8)]
+  var area = List<u8>()
+  for row, (count, offset) in lists {
+    area.put_be64(u64(10 * (row + 1)))
+    area.extend(objects[row])
+    for reading in 40001 + 4 * row..40005 + 4 * row {
+      area.put_be16(u16(if reading == 40010 { 0x8000 } else { reading - 32768 }))
+    }
+
+    area.put_be32(count)
+    area.put_be32(offset)
+  }
+
+  for peak in 1..=3 { area.put_be32(u32(peak)) }
+  cards = [
+    "TFIELDS=4",
+    "TTYPE1='TIME'",
+    "TFORM1='1K'",
+    "TTYPE2='OBJECT'",
+    "TFORM2='4A'",
+    "TTYPE3='DATA'",
+    "TFORM3='4I'",
+    "TZERO3=32768",
+    "TNULL3=-32768",
+    "TTYPE4='PEAKS'",
+    "TFORM4='1PJ'",
+    "TELESCOP='Dish'",
+    "TDISP1='I6'",
+    "TDIM3='(2,2)'",
+    "1CRVL3=1.42E9",
+    "TDMAX3=40016",
+  ]
+  table_file(28, 4, cards, area)
+}
+
+// A table whose column A holds 5 and the largest unsigned integer, and whose B has a TZERO02.
+pub fn misnumbered_pair(second_form: Str = "1I") -> List<u8> {
+  form_card = "TFORM2='{second_form}'"
+  cards: List<Str> = [
+    "TFIELDS=2",
+    "TTYPE1='A'",
+    "TFORM1='1K'",
+    "TZERO1=9223372036854775808",
+    "TTYPE2='B'",
+    form_card,
+    "TZERO02=32768",
+  ]
+  var area = List<u8>()
+  for stored in [u64(0x8000_0000_0000_0005), 0x7fff_ffff_ffff_ffff] {
+    area.put_be64(stored)
+    area.put_be16(7)
+  }
+
+  table_file(10, 2, cards, area)
+}

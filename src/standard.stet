@@ -9,6 +9,7 @@ import ./header { integer_of, value_of }
 import ./heap { count_at, offset_at }
 import ./integer_format { Format }
 import ./integers
+import ./row_choice { RowRange }
 import ./spelling
 
 part proofs/standard
@@ -300,6 +301,20 @@ pub spec fn cells_of(area: [u8], rows: Int, row_size: Int, start: Int, end: Int)
   if rows <= 0 { return [] }
   at = (rows - 1) * row_size
   cells_of(area, rows - 1, row_size, start, end) + between(area, at + start, at + end)
+}
+
+// The bytes from `start` to `end` of each row in these ranges, one range after another.
+pub spec fn chosen_cells(
+  area: [u8],
+  ranges: [RowRange],
+  row_size: Int,
+  start: Int,
+  end: Int,
+) -> [u8] {
+  range = ranges.last() else return []
+  rows = between(area, (range.first - 1) * row_size, range.last * row_size)
+  chosen_cells(area, ranges[..ranges.size - 1], row_size, start, end)
+    + cells_of(rows, range.last - range.first + 1, row_size, start, end)
 }
 
 // The lists that the first descriptors name, one after another.

@@ -7,13 +7,18 @@ import ./heap
 import ./layout { Heading, Layout }
 import ./part
 import ./problem { Problem }
-import ./standard { Field }
+import ./row_choice { Rows }
+import ./standard
 
 // How many more values the caller has room for.
-type Allowance { left: Int }
+pub data Allowance { left: Int }
+
+pub fn Allowance.check(self, count: Size) fails Problem {
+  if count > @left { fail Problem(:over_limit, "max_values") }
+}
 
 fn Allowance.spend(edit self, count: Size) fails Problem {
-  if count > @left { fail Problem(:over_limit, "max_values") }
+  @check(count)
   @left -= count
 }
 
@@ -40,6 +45,7 @@ export fn read_table(file: [u8], start: Int, max_values: Int) -> Table fails Pro
   heading = layout.read_heading(file, start)
   for _, keyword in heading.misnumbered { fail Problem(:bad_keyword, keyword) }
   laid = layout.lay_out(heading, file)
+  rows = Rows.all(laid.rows)
 
   spec declared = standard.declared_by(heading.found.cards) else never
   spec area = heading.found.area_in(file)
@@ -53,23 +59,29 @@ export fn read_table(file: [u8], start: Int, max_values: Int) -> Table fails Pro
         and declared.codings[at].allows(done.values)
     }
 
-    columns.push(read_column(heading, laid, index, edit allowance))
+    columns.push(read_column(heading, laid, index, rows, edit allowance))
   }
 
   Table { cards: heading.own_cards(), rows: laid.rows, columns }
 }
 
-spec fn values_in(columns: [Column]) -> Int { columns.sum(each => each.values.size()) }
+pub spec fn values_in(columns: [Column]) -> Int { columns.sum(each => each.values.size()) }
 
-fn read_column(heading: Heading, laid: Layout, index: Size, edit allowance: Allowance) -> Column
-    fails Problem {
+// Reads these rows of the column at this position, which counts from 0.
+pub fn read_column(
+  heading: Heading,
+  laid: Layout,
+  index: Size,
+  rows: Rows,
+  edit allowance: Allowance,
+) -> Column fails Problem {
   proved require laid.has_room_for(heading.forms) and index < heading.forms.size
+  proved require rows.among == laid.rows
 
   number = index + 1
-  of = heading.forms[index]
-  start = laid.offsets[index]
-  cells = gather(laid.row_bytes, laid.rows, laid.row_size, start, start + of.cell_size())
-  stored = take_out(of, number, laid.rows, cells, laid.heap_bytes, edit allowance)
+  if heading.misnumbered.get(number) is some(keyword) { fail Problem(:bad_keyword, keyword) }
+
+  stored = take_out(heading.forms[index], number, laid, laid.offsets[index], rows, edit allowance)
   keywords = heading.keywords
   decoded = decoder.decode(stored, keywords, heading.written)
   Column {
@@ -84,36 +96,42 @@ fn read_column(heading: Heading, laid: Layout, index: Size, edit allowance: Allo
 fn take_out(
   of: Form,
   number: Size,
-  rows: Size,
-  take cells: List<u8>,
-  heap_bytes: [u8],
+  laid: Layout,
+  offset: Size,
+  rows: Rows,
   edit allowance: Allowance,
 ) -> Stored fails Problem {
-  proved require cells.size == of.cell_size() * rows
-  claim if succeeds { result.is_whole() and result.rows == rows }
+  proved require laid.row_bytes.size == laid.row_size * rows.among
+  proved require offset + of.cell_size() <= laid.row_size
+  claim if succeeds { result.is_whole() and result.rows.count == rows.count }
   claim if succeeds {
     result.most_values() <= old allowance.left - allowance.left
       and (allowance.left >= 0 or allowance.left == old allowance.left)
   }
 
-  spec field = Field { form: of, rows, cells: old cells }
+  spec field = laid.field(of, offset, rows.ranges)
   claim if succeeds {
     result.number == number
       and result.element == of.element
-      and field.has_lists_inside(heap_bytes.size)
+      and field.has_lists_inside(laid.heap_bytes.size)
       and field.has_shape(result.shape)
-      and result.bytes == field.bytes(heap_bytes)
+      and result.bytes == field.bytes(laid.heap_bytes)
+  }
+
+  // The cells are counted before they're copied, since they may be most of the file.
+  if of.layout is :repeated(count) {
+    total = Size.of(i128(count) * rows.count) else fail Problem(:too_large, "column {number}")
+    allowance.spend(total)
   }
 
   element = of.element
+  heap_bytes = laid.heap_bytes
+  cells = rows.gather(laid.row_bytes, laid.row_size, offset, offset + of.cell_size())
   match of.layout {
-    :repeated(count) => {
-      allowance.spend(Size.of(i128(count) * rows) else fail Problem(:too_large, "column {number}"))
-      Stored { number, element, rows, shape: :fixed(count), bytes: cells }
-    }
+    :repeated(count) => Stored { number, element, rows, shape: :fixed(count), bytes: cells }
     :in_heap(descriptor) => {
       spans = heap.read_spans(cells, descriptor, element, heap_bytes.size) catch outside {
-        fail Problem(:outside_heap, "column {number}, row {outside.row + 1}")
+        fail Problem(:outside_heap, decoder.cell_place(number, rows, outside.row))
       }
 
       // Lists may share their bytes, so they're all counted before any is copied.
@@ -131,20 +149,4 @@ fn take_out(
       Stored { number, element, rows, shape: :lists(lengths), bytes }
     }
   }
-}
-
-// Returns the bytes from `start` to `end` of each row.
-fn gather(area: [u8], rows: Size, row_size: Size, start: Size, end: Size) -> List<u8> {
-  proved require area.size == row_size * rows and start <= end <= row_size
-  claim result.size == (end - start) * rows
-  claim result == standard.cells_of(area, rows, row_size, start, end)
-
-  var cells = List<u8>()
-  if start == end { return cells }  // Rows that take no bytes can be too many to count through.
-
-  for row in 0..rows {
-    cells.extend(area[row * row_size + start..row * row_size + end])
-  }
-
-  cells
 }

@@ -1,0 +1,166 @@
+import ./problem { Reason }
+import ./samples { misnumbered_pair, survey, table_file }
+import ./table_reader { read_table }
+
+// Takes the columns as in "TIME,3", and the rows as in "7,10-12".
+fn select(file: [u8], columns: Str, rows: Str, max_values: Int = 1000) -> Table {
+  choices: List<ColumnChoice> = items_of(columns).map(item => {
+    if item.to_int() is some(number) { :number(number) } else { :name(item) }
+  })
+
+  ranges = items_of(rows).map(item => {
+    (first, last) = item.cut('-')
+    RowRange { first: first.to_int() else never, last: (last else first).to_int() else never }
+  })
+
+  read_selection(file, 2880, choices, ranges, max_values)
+}
+
+fn items_of(list: Str) -> List<Str> {
+  if list.is_empty() { [] } else { list.split(',').list() }
+}
+
+fn refusal(file: [u8], columns: Str, rows: Str, max_values: Int = 1000) -> (Reason, Text)? {
+  _ = select(file, columns, rows, max_values) catch Problem(problem) {
+    return (problem.reason, problem.place)
+  }
+
+  none
+}
+
+test "columns and rows come in the order that they're asked for" {
+  found = select(survey(), "data,1", "3,1")
+  expect found.rows == 2
+    and found.columns == [
+      Column {
+        name: "DATA",
+        shape: :fixed(4),
+        values: :integers([40009, 0, 40011, 40012, 40001, 40002, 40003, 40004]),
+        missing: [false, true, false, false, false, false, false, false],
+      },
+      Column { name: "TIME", values: :integers([30, 10]), missing: [false, false] },
+    ]
+}
+
+test "just the chosen values count towards the limit, each time that they're returned" {
+  (columns, rows, needed) = each(
+    ("data,1", "3,1", 10),
+    ("TIME", "1,1,1-4", 6),
+    ("OBJECT", "1,1", 8),
+    ("PEAKS", "2,2,3", 5),
+    ("PEAKS", "3,3,3", 3),
+  )
+  expect refusal(survey(), columns, rows, needed) is none
+  expect refusal(survey(), columns, rows, needed - 1) == (:over_limit, "max_values")
+}
+
+test "a bad text only refuses its own row, by the file's numbers" {
+  expect select(survey(), "OBJECT", "3-4,4").columns[0].values == :texts(["Moon", "Sun", "Sun"])
+  expect refusal(survey(), "OBJECT", each("2-3", "4,3-4,1-2")) == (:bad_text, "column 2, row 2")
+  expect read_table(survey(), 2880, 1000) fails Problem {
+    reason: :bad_text,
+    place: "column 2, row 2",
+  }
+}
+
+test "a list outside the heap only refuses its own row" {
+  peaks = select(survey(), "PEAKS", "1-3").columns[0]
+  expect peaks.shape == :lists([1, 2, 0]) and peaks.values == :integers([1, 2, 3])
+  expect refusal(survey(), "PEAKS", each("4", "2,3-4")) == (:outside_heap, "column 4, row 4")
+}
+
+test "a bad logical only refuses its own row" {
+  file = table_file(3, 3, ["TFIELDS=2", "TFORM1='B'", "TFORM2='2L'"], "aTFbF?cFT")
+  expect select(file, "2", "3,1").columns[0].values == :logicals([false, true, true, false])
+  expect refusal(file, "2", "3,1,2") == (:bad_value, "column 2, row 2")
+}
+
+test "a bad selection is named" {
+  (columns, rows, place) = each(
+    ("FLUX", "1", "column FLUX"),
+    ("5", "1", "column 5"),
+    ("0", "1", "column 0"),
+    ("-9223372036854775808", "1", "column -9223372036854775808"),
+    ("TIME,1", "1", "column 1"),
+    ("1,DATA,time", "", "column time"),
+    ("TIME", "0", "row 0"),
+    ("TIME", "4-5", "rows 4-5"),
+    ("TIME", "1,3-2", "rows 3-2"),
+    ("", "1-9223372036854775807", "rows 1-9223372036854775807"),
+  )
+  expect refusal(survey(), columns, rows) == (:bad_selection, place)
+}
+
+test "either choice may be empty" {
+  times = select(survey(), "TIME", "")
+  expect times.rows == 0 and times.columns == [Column { name: "TIME", values: :integers([]) }]
+  expect select(survey(), "", "2-4,1", 0) is Table { rows: 4, columns: [], .. }
+}
+
+test "the chosen values alone decide between signed and unsigned" {
+  file = misnumbered_pair()
+  expect select(file, "A", "1").columns[0].values == :integers([5])
+  expect select(file, "A", "1-2").columns[0].values == :unsigned([5, u64.max_value()])
+
+  // These stand for -1 and 2^63, which no one type holds.
+  cards = ["TFIELDS=1", "TFORM1='K'", "TZERO1=1"]
+  mixed = table_file(8, 2, cards, concat([u64.wrap(-2).be_bytes(), u64((1 << 63) - 1).be_bytes()]))
+  expect select(mixed, "1", "1").columns[0].values == :integers([-1])
+  expect select(mixed, "1", "2").columns[0].values == :unsigned([1 << 63])
+  expect refusal(mixed, "1", "1-2") == (:out_of_range, "column 1")
+}
+
+test "a column's own cards only refuse that column, even with no rows" {
+  rows = each("", "1")
+  expect refusal(misnumbered_pair(), "B", rows) == (:bad_keyword, "TZERO02")
+
+  (code, bad, reason): (Str, Str, Reason) = each(
+    ("B", "TNULL002=1", :bad_keyword),
+    ("B", "TNULL2='x'", :bad_value),
+    ("B", "TSCAL2=1.0000000000000001", :out_of_range),
+    ("B", "TTYPE2=5", :bad_value),
+    ("B", "TUNIT2='uuJy'", :bad_value),
+    ("A", "TDIM2='(2,2)'", :bad_value),
+  )
+  form_card = "TFORM2='{code}'"
+  file = table_file(2, 1, ["TFIELDS=2", "TFORM1='B'", form_card, bad], "ab").replace("uu", "µ")
+  expect refusal(file, "1", rows) is none
+  expect refusal(file, "1,2", rows) == (reason, bad.cut('=').0)
+}
+
+test "a name chooses the first column that can be read to have it" {
+  forms: List<Str> = ["TFIELDS=4", "TFORM1='B'", "TFORM2='B'", "TFORM3='B'", "TFORM4='B'"]
+  names: List<Str> = ["TTYPE1='A'", "TTYPE1='B'", "TTYPE2='a'", "TTYPE3='A'"]
+  file = table_file(4, 1, forms + names, [1, 2, 3, 4])
+  found = read_selection(file, 2880, [:name("A"), :name("")], [RowRange { first: 1, last: 1 }], 2)
+  expect found.columns.map(each => each.values) == [:integers([2]), :integers([4])]
+  expect refusal(file, "B", "1") == (:bad_selection, "column B")
+}
+
+test "a fault in the layout refuses every selection" {
+  (file, problem): (List<u8>, (Reason, Text)) = each(
+    (misnumbered_pair("1Z"), (:bad_value, "TFORM2")),
+    (misnumbered_pair("1J"), (:bad_value, "NAXIS1")),
+    (table_file(1, 1, ["TFIELDS=1", "TFORM1='B'", "THEAP=2"], [7]), (:bad_value, "THEAP")),
+    (copy survey()[..5760], (:truncated, "byte 2880")),
+  )
+  expect refusal(file, each("", "1", "FLUX"), each("", "1", "9")) == problem
+}
+
+test "rows that take no bytes take no time, and can't add up to more than a table can have" {
+  file = table_file(0, 1 << 56, ["TFIELDS=1", "TFORM1='0J'"], [])
+  expect select(file, "1", "2-{1 << 56},7").rows == 1 << 56
+  expect refusal(file, "1", "1-{1 << 56},7") == (:too_large, "NAXIS2")
+}
+
+test "repeated rows are refused before they take any room" {
+  // Either column's cells would come to 80 GB.
+  rows = 100_000
+  form_card = "TFORM1='{each("K", "PB")}'"
+  file = table_file(8, rows, ["TFIELDS=1", form_card], List.filled(8 * rows, u8(0)))
+  ranges = List.filled(rows, RowRange { first: 1, last: rows })
+  expect read_selection(file, 2880, [:number(1)], ranges, 1 << 30) fails Problem {
+    reason: :over_limit,
+    ..,
+  }
+}
