@@ -46,6 +46,21 @@ pub fn Rows.all(among: Size) -> Rows {
   Rows { ranges, count: among, among }
 }
 
+// Whether no row of the table is left out.
+pub fn Rows.has_every_row(self) -> Bool {
+  claim result == every row in 1..=@among {
+    any range in @ranges { range.first <= row <= range.last }
+  }
+
+  var reached = 0
+  for range in @ranges.sorted_by(range => range.first) {
+    if range.first - 1 > reached { return false }
+    reached = max(reached, range.last)
+  }
+
+  reached == @among
+}
+
 // Returns the table's own number for the row that's read at this position, which counts from 0.
 pub fn Rows.number_at(self, position: Size) -> Int {
   proved require position < @count

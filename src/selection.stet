@@ -1,6 +1,7 @@
 // Reads some of a table's columns and rows, and leaves the rest of the file untouched.
 
 import ./column { Column, Table }
+import ./column_cards
 import ./layout { Heading }
 import ./problem { Problem }
 import ./row_choice { RowRange, Rows }
@@ -16,7 +17,8 @@ pub type ColumnChoice =
 // byte of the file. A row may be chosen more than once, but a column may not.
 //
 // A fault in a cell, or in a column's own cards, only matters if that's chosen. `max_values` counts
-// the values that are returned, as it does for `read_table`.
+// the values that are returned, as it does for `read_table`. A card such as TDISP3 takes its
+// column's new number, or goes if that column isn't chosen. README.md lists those cards.
 export fn read_selection(
   file: [u8],
   start: Int,
@@ -44,7 +46,9 @@ export fn read_selection(
     read.push(read_column(heading, laid, index, chosen, edit allowance))
   }
 
-  Table { cards: heading.own_cards(), rows: chosen.count, columns: read }
+  cards =
+    column_cards.follow(heading.own_cards(), heading.forms.size, indexes, chosen.has_every_row())
+  Table { cards, rows: chosen.count, columns: read }
 }
 
 // Returns each choice's position in the table, from 0.

@@ -1,3 +1,4 @@
+import ./card { Card }
 import ./problem { Reason }
 import ./samples { misnumbered_pair, survey, table_file }
 import ./table_reader { read_table }
@@ -163,4 +164,72 @@ test "repeated rows are refused before they take any room" {
     reason: :over_limit,
     ..,
   }
+}
+
+fn keywords_of(found: Table) -> Text { found.cards.map(entry => entry.keyword).join(" ") }
+
+test "the survey's cards follow their columns" {
+  expect select(survey(), "data,1", "3,1").cards == [
+    Card { keyword: "TELESCOP", value: :text("Dish") },
+    Card { keyword: "TDISP2", value: :text("I6") },
+    Card { keyword: "TDIM1", value: :text("(2,2)") },
+    Card { keyword: "1CRVL1", value: :real(1.42e9) },
+  ]
+  expect keywords_of(select(survey(), "DATA", "3-4,1-2")) == "TELESCOP TDIM1 1CRVL1 TDMAX1"
+}
+
+// Returns a file with this many columns of bytes.
+fn bytes_file(columns: Size, rows: Size, cards: [Str]) -> List<u8> {
+  start = ["TFIELDS={columns}"] + List.filled_by(columns, i => "TFORM{i + 1}='B'")
+  area = List.filled(columns * rows, u8(7))
+  table_file(columns, rows, start.map(entry => entry[..]) + cards, area)
+}
+
+test "each card that's listed takes its column's new number, or goes with it" {
+  stem = each(
+    each("TDIM", "TDISP", "TCOMM", "TUCD", "TLMIN", "TLMAX", "TDMIN", "TDMAX")[..],
+    "{each("T", "1", "5", "9")}{each("CTYP", "CUNI", "CRVL", "CDLT", "CRPX", "CROT")}",
+  )
+  given = [1, 2, 12].map(number => "{stem}{number}={number} / note")
+  file = bytes_file(12, 1, given.map(entry => entry[..]))
+  expect select(file, "12,3,4,5,6,7,8,9,10,1", "1").cards == [
+    Card { keyword: "{stem}10", value: :integer(1), comment: "note" },
+    Card { keyword: "{stem}1", value: :integer(12), comment: "note" },
+  ]
+}
+
+test "any other card stays as it is" {
+  keyword = each(
+    each("TDISP02", "TDISP0", "TDISP3", "TDMAX3", "TDISP", "TDISP-2", "TDIM2A", "TCTYP2A"),
+    each("0CRVL2", "12CRVL2", "XCRVL2", "CRVL2", "1DISP2", "1DIM2", "TCRVL", "TBCOL2", "T2"),
+  )
+  given = "{keyword}=5"
+  expect select(bytes_file(2, 2, [given]), each("", "1", "2", "2,1"), "2").cards
+    == [Card { keyword, value: :integer(5) }]
+}
+
+test "a text column's TDIM isn't passed on to the column that takes its number" {
+  cards = ["TFIELDS=2", "TFORM1='2A'", "TDIM1='(1,2)'", "TFORM2='2B'", "TDIM2='(2,1)'"]
+  found = select(table_file(4, 1, cards, "abcd"), each("2", "2,1"), "1")
+  expect found.cards == [Card { keyword: "TDIM1", value: :text("(2,1)") }]
+}
+
+test "a malformed card follows its column too" {
+  file = bytes_file(2, 1, ["TCOMM2='45uu'"]).replace("uu", "°")
+  expect select(file, "1", "1").cards == []
+  expect select(file, "2", "1").cards is [Card { keyword: "TCOMM1", value: :malformed(_), .. }]
+}
+
+type RowNumber = Int where 1 <= it <= 5
+
+test "the extremes go just when a row is left out" (ends: List<(RowNumber, RowNumber)>) {
+  ranges = ends.map(((a, b)) => RowRange { first: min(a, b), last: max(a, b) })
+  is_whole = [1, 2, 3, 4, 5].all(row => ranges.any(range => range.first <= row <= range.last))
+  file = bytes_file(1, 5, ["TDMIN1=7", "TLMIN1=0", "TDMAX1=7"])
+  expect keywords_of(read_selection(file, 2880, [:number(1)], ranges, Int.max_value()))
+    == if is_whole { "TDMIN1 TLMIN1 TDMAX1" } else { "TLMIN1" }
+}
+
+test "no row is left out of a table that has none" {
+  expect keywords_of(select(bytes_file(1, 0, ["TDMIN1=7"]), "1", "")) == "TDMIN1"
 }
