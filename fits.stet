@@ -3,12 +3,14 @@
 // The library only turns bytes into values and back, and the caller keeps the files. To make a
 // file, save what `write_primary` returns, and then what `write_table` returns for each table. To
 // read one, walk through it with `read_part`, and call `read_table` at each table that you want.
+// For only some of a table, call `describe_table` and then `read_selection`.
 
 // A panic would end the recorder, so it has to be proved that no call can reach one.
 must not panic
 
 import ./src/card { Card }
 import ./src/column { Column, Scaled, Table }
+import ./src/description
 import ./src/part
 import ./src/problem { Problem }
 import ./src/scaling { Scaling }

@@ -94,9 +94,10 @@ fn find_leading_zeros(cards: [Card], columns: Size) -> Map<Size, Text> {
   misnumbered
 }
 
-// Returns a column's name, which is empty if it has none, or none if it can't be read.
-pub fn Heading.name_of(self, number: Size) -> Text? {
-  (@keywords.text("TTYPE{number}") catch _ { return none }) else ""
+// Returns a name or a unit, which is empty if the header doesn't give it, or none if it can't be
+// read.
+pub fn Heading.readable_text(self, keyword: Str) -> Text? {
+  (@keywords.text(keyword) catch _ { return none }) else ""
 }
 
 // Returns the cards that don't say how the table is stored. A text column's TDIM does, since it

@@ -46,6 +46,8 @@ pub fn Rows.all(among: Size) -> Rows {
   Rows { ranges, count: among, among }
 }
 
+pub fn Rows.empty(among: Size) -> Rows { Rows { ranges: [], count: 0, among } }
+
 // Whether no row of the table is left out.
 pub fn Rows.has_every_row(self) -> Bool {
   claim result == every row in 1..=@among {

@@ -57,7 +57,7 @@ fn find_columns(heading: Heading, choices: [ColumnChoice]) -> List<Size> fails P
     result.size == choices.size and every index in result { index < heading.forms.size }
   }
 
-  names = List.filled_by(heading.forms.size, index => heading.name_of(index + 1))
+  names = List.filled_by(heading.forms.size, index => heading.readable_text("TTYPE{index + 1}"))
   var indexes = List<Size>()
   for choice in choices {
     (found, place) = match choice {
