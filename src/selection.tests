@@ -1,3 +1,4 @@
+import random
 import ./card { Card }
 import ./problem { Reason }
 import ./samples { misnumbered_pair, survey, table_file }
@@ -232,4 +233,203 @@ test "the extremes go just when a row is left out" (ends: List<(RowNumber, RowNu
 
 test "no row is left out of a table that has none" {
   expect keywords_of(select(bytes_file(1, 0, ["TDMIN1=7"]), "1", "")) == "TDMIN1"
+}
+
+// Each kind of column, with the size of its cell.
+const varied_forms: List<(Text, Size)> = [
+  ("2I", 4),
+  ("K", 8),
+  ("B", 1),
+  ("E", 4),
+  ("C", 8),
+  ("2L", 2),
+  ("11X", 2),
+  ("4A", 4),
+  ("0J", 0),
+  ("PI", 8),
+  ("QX", 16),
+  ("PA", 8),
+  ("PL", 8),
+]
+
+const varied_cards: List<Text> = [
+  "TZERO1=32768",
+  "TNULL1=0",
+  "TZERO2=9223372036854775808",
+  "TSCAL3=0.5",
+  "TNULL3=0",
+  "TDIM8='(2,2)'",
+  "TNULL10=0",
+  "TTYPE2='COUNT' / raw",
+  "TUNIT2='adu'",
+  "OBJECT='Sun'",
+  "TDMAX1=7",
+  "TDISP13='L1'",
+  "TDISP14='I1'",
+  "2CRVL4=1.5",
+]
+
+// A table's data, and for each row and column, where all of that cell's bytes are in it.
+data Varied { rows: Size, area: List<u8>, places: List<List<List<Size>>> }
+
+fn any_byte_for(code: Str, edit rng: random.Rng) -> u8 {
+  usual: List<u8> = if code.has('L') or code.has('A') {
+    [0, 'T', 'F']
+  } else {
+    [0, 0, 0x7f, 0xff, 5]
+  }
+
+  usual[rng.below(usual.size)]
+}
+
+// Returns a table that can be read whole. Its lists are apart, with a spare byte after each.
+fn varied(rows: Size, edit rng: random.Rng) -> Varied {
+  rows_size = rows * varied_forms.sum(each => each.1)
+  var area = List<u8>(), lists = List<u8>(), places = List.filled(rows, List<List<Size>>())
+  for edit row in places {
+    for (code, size) in varied_forms {
+      var cell = List<Size>.filled_by(size, i => area.size + i)
+      if code.has('P') or code.has('Q') {
+        count = rng.below(if code == "QX" { 20 } else { 4 })
+        for number in [count, lists.size] {
+          if code == "QX" { area.put_be64(u64(number)) } else { area.put_be32(u32(number)) }
+        }
+
+        for _ in 0..match code {
+          "PI" => 2 * count
+          "QX" => count.ceil_div(8)
+          else => count
+        } {
+          cell.push(rows_size + lists.size)
+          lists.push(any_byte_for(code, edit rng))
+        }
+
+        lists.push(0)
+      } else {
+        for _ in 0..size { area.push(any_byte_for(code, edit rng)) }
+      }
+
+      row.push(cell)
+    }
+  }
+
+  Varied { rows, area: area + lists, places }
+}
+
+fn Varied.file(self) -> List<u8> {
+  forms = List.filled_by(varied_forms.size, i => "TFORM{i + 1}='{varied_forms[i].0}'")
+  cards = ["TFIELDS={forms.size}"] + forms + varied_cards
+  table_file(varied_forms.sum(each => each.1), @rows, cards.map(entry => entry[..]), @area)
+}
+
+// Returns some columns' numbers, and some ranges of these rows.
+fn any_choice(rows: Size, edit rng: random.Rng) -> (List<Int>, List<RowRange>) {
+  var numbers = List.filled_by(varied_forms.size, i => i + 1), ranges = List<RowRange>()
+  rng.shuffle(edit numbers)
+  numbers.truncate(rng.below(numbers.size + 1))
+  for _ in 0..if rows == 0 { 0 } else { rng.below(4) } {
+    (a, b) = (rng.below(rows) + 1, rng.below(rows) + 1)
+    ranges.push(RowRange { first: min(a, b), last: max(a, b) })
+  }
+
+  (numbers, ranges)
+}
+
+fn select_numbers(file: [u8], numbers: [Int], ranges: [RowRange]) -> Table {
+  read_selection(file, 2880, numbers.map(number => :number(number)), ranges, Int.max_value())
+}
+
+// Spells out each row's values and gaps, in a way that tells any two apart but signed and unsigned.
+fn spelled_rows(source: Column, rows: Size) -> List<List<Text>> {
+  words: List<Text> = match source.values {
+    :integers(numbers) => numbers.map(number => "{number}")
+    :unsigned(numbers) => numbers.map(number => "{number}")
+    :scaled(scaled) => scaled.stored.map(number => "{scaled.zero} + {scaled.scale} * {number}")
+    :reals(numbers) => numbers.map(number => "real {number.bits()}")
+    :complex(numbers) => numbers.map(number => "{number.real.bits()} {number.imaginary.bits()}i")
+    :logicals(flags) => flags.map(flag => "logical {flag}")
+    :bits(flags) => flags.map(flag => "bit {flag}")
+    :texts(texts) => texts.map(text => "'{text}'")
+  }
+
+  var spelled = List<List<Text>>(), at = 0
+  for row in 0..rows {
+    count = match source.shape {
+      :fixed(count) => count
+      :lists(lengths) => lengths[row]
+    }
+
+    spelled.push(List.filled_by(count, i => "{words[at + i]} {source.missing[at + i]}"))
+    at += count
+  }
+
+  expect at == words.size
+  spelled
+}
+
+type FewRows = Size where it <= 6
+
+test "a selection has just what the whole table has there" (rows: FewRows, seed: u64) {
+  var rng = random.new(seed)
+  file = varied(rows, edit rng).file()
+  whole = read_table(file, 2880, Int.max_value())
+  (numbers, ranges) = any_choice(rows, edit rng)
+  found = select_numbers(file, numbers, ranges)
+
+  picked =
+    ranges.flat_map(range => List.filled_by(range.last - range.first + 1, i => range.first + i))
+  expect found.rows == picked.size and found.columns.size == numbers.size
+  for index, back in found.columns {
+    source = whole.columns[numbers[index] - 1]
+    all = spelled_rows(source, rows)
+    expect spelled_rows(back, found.rows) == picked.map(row => all[row - 1])
+    expect (back.name, back.unit, back.comment) == (source.name, source.unit, source.comment)
+    expect if source.shape is :fixed(_) {
+      back.shape == source.shape
+    } else {
+      back.shape is :lists(_)
+    }
+
+    if back.values is :unsigned(counts) { expect counts.any(count => count > Int.max_value()) }
+  }
+}
+
+// These are compared as text, since a NaN doesn't equal itself.
+fn answer(file: [u8], numbers: [Int], ranges: [RowRange]) -> Text {
+  "{select_numbers(file, numbers, ranges)}" catch Problem(problem) { problem.message() }
+}
+
+test "choosing everything gives the whole table" (rows: FewRows, seed: u64) {
+  var rng = random.new(seed)
+  file = varied(rows, edit rng).file()
+  split = rng.below(rows + 1)
+  ranges = [RowRange { first: 1, last: split }, RowRange { first: split + 1, last: rows }]
+  numbers = List.filled_by(varied_forms.size, i => i + 1)
+  expect answer(file, numbers, ranges.filter(range => range.first <= range.last))
+    == "{read_table(file, 2880, Int.max_value())}"
+}
+
+test "a cell that isn't chosen never changes the answer" (rows: FewRows, seed: u64) {
+  var rng = random.new(seed)
+  var source = varied(rows, edit rng)
+  (numbers, ranges) = any_choice(rows, edit rng)
+  var kept = Set<Size>()
+  for range in ranges {
+    for row in range.first..=range.last {
+      for number in numbers {
+        cell = source.places[row - 1][number - 1]
+        kept.extend(cell)
+
+        // Some answers are refusals. In a descriptor, this byte makes the list far too long.
+        if not cell.is_empty() and rng.below(30) == 0 { source.area[cell[0]] = 0xb0 }
+      }
+    }
+  }
+
+  before = answer(source.file(), numbers, ranges)
+  for at in 0..source.area.size {
+    if not kept.has(at) { source.area[at] = u8(rng.below(256)) }
+  }
+
+  expect answer(source.file(), numbers, ranges) == before
 }
