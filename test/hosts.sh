@@ -154,6 +154,58 @@ for round in $(seq 10); do
   test "$(sed -n 's/^OBJECT: Dish //p' "$work/output" | sort -n)" = "$(seq 20)"
 done
 
+compile cut_recorder hosts/c/recorder.c hosts/c/cut_back.c -Wl,--wrap=lseek
+
+# Runs a command on a copy of the log, which is cut to each of these sizes at each point in turn.
+# The second scan's data is lost at all of them, so it either prints what it would have, or prints
+# the start of that and exits with 1.
+survives_cuts() {
+  command=$1
+  shift
+  "$work/recorder" "$command" "$work/log.fits" "$@" >"$work/uncut"
+  for size in 0 2880 8192 8640 9000 11520 11530; do
+    calls=1
+    while :; do
+      cp "$work/log.fits" "$work/shrinking.fits"
+      status=0
+      CUT_FILE="$work/shrinking.fits" CUT_TO=$size CUT_AFTER=$calls "$work/cut_recorder" \
+        "$command" "$work/shrinking.fits" "$@" >"$work/output" 2>"$work/errors" || status=$?
+      test "$status" -eq 0 && break
+      test "$status" -eq 1 || { echo "$command gave $status when cut to $size" >&2; exit 1; }
+      grep -qF "the file was cut back" "$work/errors"
+      head -c "$(wc -c <"$work/output")" "$work/uncut" | cmp - "$work/output"
+      calls=$((calls + 1))
+    done
+    test "$calls" -gt 1
+    cmp "$work/uncut" "$work/output"
+  done
+}
+
+survives_cuts show
+
+# The scans before the cut are still printed.
+cp "$work/log.fits" "$work/shrinking.fits"
+status=0
+CUT_FILE="$work/shrinking.fits" CUT_TO=8640 CUT_AFTER=1 "$work/cut_recorder" show \
+  "$work/shrinking.fits" >"$work/output" 2>"$work/errors" || status=$?
+test "$status" -eq 1
+grep -qF "the file was cut back" "$work/errors"
+scan 2880 "Cas A" | diff - "$work/output"
+
+# A file is shown while real recorders keep running out of room in it, and taking their scans back.
+cp "$work/log.fits" "$work/full.fits"
+for round in $(seq 200); do record_within 38 || true; done &
+for round in $(seq 200); do
+  status=0
+  "$work/recorder" show "$work/full.fits" >"$work/output" 2>"$work/errors" || status=$?
+  test "$status" -le 1
+  diff "$work/expected" "$work/output"
+done
+wait
+
+: >"$work/empty.fits"
+expect_refusal "byte 0: the file ends before" show "$work/empty.fits"
+
 compile scarce_recorder hosts/c/recorder.c hosts/c/scarce_memory.c
 
 # Prints a file with a table of 250 KB, in which this many rows share one list of 10,000 complex

@@ -8,6 +8,7 @@
 
 #include <fcntl.h>
 #include <inttypes.h>
+#include <signal.h>
 #include <stdio.h>
 #include <stdlib.h>
 #include <string.h>
@@ -55,18 +56,94 @@ static bool report_errno(const char *path) {
   return false;
 }
 
-// Moves `start` past the part that's there, and gives its kind.
-static bool pass_part(fits_Bytes file, int64_t *start, fits_PartKind *kind) {
+// ---- Finding tables ----
+
+// A file is mapped, so it's only fetched where it's read, and may be larger than the memory.
+typedef struct {
+  int descriptor;
+  fits_Bytes bytes;
+} File;
+
+static const char cut_back[] = "recorder: the file was cut back or lost while it was being read\n";
+
+// The system sends SIGBUS for a mapped page that's no longer in its file. Only the library reads
+// those pages, so this never interrupts stdio or a write, and what's been printed is right.
+static void give_up(int signal_number) {
+  (void)signal_number;
+  fflush(stdout);
+  fputs(cut_back, stderr);
+  _exit(1);
+}
+
+// The rest of the page where a file was cut reads as zeros, with no signal. So an answer or a
+// problem only counts if the file still has what was read.
+static bool still_reaches(const File *file, int64_t end) {
+  if (lseek(file->descriptor, 0, SEEK_END) >= end) return true;
+  fputs(cut_back, stderr);
+  return false;
+}
+
+static bool map_file(int descriptor, const char *path, File *file) {
+  off_t size = lseek(descriptor, 0, SEEK_END);
+  if (size < 0) return report_errno(path);
+  uint8_t *bytes = size ? mmap(NULL, (size_t)size, PROT_READ, MAP_SHARED, descriptor, 0) : NULL;
+  if (bytes == MAP_FAILED) return report_errno(path);
+  *file = (File){descriptor, {bytes, (size_t)size}};
+  return true;
+}
+
+static void unmap_file(const File *file) {
+  if (file->bytes.size) munmap((void *)file->bytes.data, file->bytes.size);
+}
+
+static bool open_file(const char *path, File *file) {
+  int descriptor = open(path, O_RDONLY);
+  if (descriptor < 0) return report_errno(path);
+  if (map_file(descriptor, path, file)) return true;
+  close(descriptor);
+  return false;
+}
+
+static void close_file(const File *file) {
+  unmap_file(file);
+  close(file->descriptor);
+}
+
+// The part that a walk through a file has got to. It starts as {0}.
+typedef struct {
+  int64_t start, end;
+  bool is_table;
+  int64_t tables;  // How many binary tables there have been, including this part.
+} Walk;
+
+static bool next_part(const File *file, Walk *walk) {
   fits_Heap heap = new_heap();
   fits_PartOrProblem part;
-  bool is_read = CALL(&heap, part = fits_read_part(file, *start)) &&
-                 (part.kind == fits_PartOrProblem_ok || report(&heap, &part.failed));
+  bool is_read = CALL(&heap, part = fits_read_part(file->bytes, walk->end)) &&
+                 (part.kind == fits_PartOrProblem_ok
+                      ? still_reaches(file, part.ok.end)
+                      : still_reaches(file, file->bytes.size) && report(&heap, &part.failed));
   if (is_read) {
-    *start = part.ok.end;
-    *kind = part.ok.kind;
+    bool is_table = part.ok.kind == fits_PartKind_binary_table;
+    *walk = (Walk){walk->end, part.ok.end, is_table, walk->tables + is_table};
   }
   fits_free_heap(&heap);
   return is_read;
+}
+
+// One bad table doesn't hide the others, as long as its header says where it ends.
+static bool visit_tables(const char *path, bool visit(const File *, Walk)) {
+  File file;
+  if (!open_file(path, &file)) return false;
+
+  bool is_read, are_good = true;
+  Walk walk = {0};
+  do {
+    is_read = next_part(&file, &walk);
+    if (is_read && walk.is_table) are_good &= visit(&file, walk);
+  } while (is_read && (size_t)walk.end < file.bytes.size);
+  close_file(&file);
+  return is_read && are_good;
 }
 
 // ---- Recording ----
@@ -134,16 +211,15 @@ static bool save_primary(int file, const char *path) {
   return saved;
 }
 
-// Whether a walk through the file gets to its end. It's mapped, so that only its headers are read.
-static bool is_whole(int file, const char *path, size_t size) {
-  uint8_t *bytes = mmap(NULL, size, PROT_READ, MAP_SHARED, file, 0);
-  if (bytes == MAP_FAILED) return report_errno(path);
+// Whether a walk through the file gets to its end.
+static bool is_whole(int descriptor, const char *path) {
+  File file;
+  if (!map_file(descriptor, path, &file)) return false;
 
-  int64_t start = 0;
-  fits_PartKind kind;
-  while ((size_t)start < size && pass_part((fits_Bytes){bytes, size}, &start, &kind)) continue;
-  munmap(bytes, size);
-  return (size_t)start == size;
+  Walk walk = {0};
+  while ((size_t)walk.end < file.bytes.size && next_part(&file, &walk)) continue;
+  unmap_file(&file);
+  return (size_t)walk.end == file.bytes.size;
 }
 
 // A table that's after a broken part could never be found. So this doesn't add to a file that has
@@ -152,7 +228,7 @@ static bool add_scan(int file, const char *path, const fits_U8List *scan) {
   // Another recorder waits here until this one has closed the file.
   off_t size = flock(file, LOCK_EX) == 0 ? lseek(file, 0, SEEK_END) : -1;
   if (size < 0) return report_errno(path);
-  if (size > 0 && !is_whole(file, path, (size_t)size)) return false;
+  if (!is_whole(file, path)) return false;
 
   if ((size > 0 || save_primary(file, path)) && save(file, path, scan)) return true;
   if (ftruncate(file, size) != 0) perror(path);
@@ -243,46 +319,28 @@ static void show_table(const fits_Table *table, int64_t start) {
   for (size_t i = 0; i < table->columns.size; i++) show_column(&table->columns.data[i], table->rows);
 }
 
-static bool show_table_at(fits_Bytes file, int64_t start) {
+static bool show_whole(const File *file, Walk at) {
   fits_Heap heap = new_heap();
   fits_TableOrProblem read;
-  bool is_read = CALL(&heap, read = fits_read_table(file, start, max_values)) &&
+  bool is_read = CALL(&heap, read = fits_read_table(file->bytes, at.start, max_values)) &&
+                 still_reaches(file, at.end) &&
                  (read.kind == fits_TableOrProblem_ok || report(&heap, &read.failed));
-  if (is_read) show_table(&read.ok, start);
+  if (is_read) show_table(&read.ok, at.start);
   fits_free_heap(&heap);
   return is_read;
 }
 
-// One bad table doesn't hide the others, as long as its header says where it ends.
-static bool show_tables(fits_Bytes file) {
-  bool all_shown = true;
-  int64_t start = 0;
-  do {
-    int64_t here = start;
-    fits_PartKind kind;
-    if (!pass_part(file, &start, &kind)) return false;
-    if (kind == fits_PartKind_binary_table) all_shown &= show_table_at(file, here);
-  } while ((size_t)start < file.size);
-  return all_shown;
-}
-
-static bool show(const char *path) {
-  FILE *file = fopen(path, "rb");
-  if (!file) return report_errno(path);
-
-  long size = fseek(file, 0, SEEK_END) == 0 ? ftell(file) : -1;
-  uint8_t *bytes = size < 0 ? NULL : malloc((size_t)size + 1);
-  rewind(file);
-  bool is_loaded = bytes && fread(bytes, 1, (size_t)size, file) == (size_t)size;
-  bool shown = is_loaded ? show_tables((fits_Bytes){bytes, (size_t)size}) : report_errno(path);
-  free(bytes);
-  fclose(file);
-  return fflush(stdout) == 0 && !ferror(stdout) ? shown : report_errno("standard output");
+// Returns the exit status of a command that prints.
+static int finish(bool is_done) {
+  return !(fflush(stdout) == 0 && !ferror(stdout) ? is_done : report_errno("standard output"));
 }
 
 int main(int count, char **arguments) {
-  if (count == 4 && !strcmp(arguments[1], "record")) return !record(arguments[2], arguments[3]);
-  if (count == 3 && !strcmp(arguments[1], "show")) return !show(arguments[2]);
+  sigaction(SIGBUS, &(struct sigaction){.sa_handler = give_up}, NULL);
+
+  const char *command = count > 1 ? arguments[1] : "";
+  if (count == 4 && !strcmp(command, "record")) return !record(arguments[2], arguments[3]);
+  if (count == 3 && !strcmp(command, "show")) return finish(visit_tables(arguments[2], show_whole));
   fprintf(stderr, "usage: recorder record FILE SOURCE\n       recorder show FILE\n");
   return 2;
 }
