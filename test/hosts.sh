@@ -81,6 +81,79 @@ scan 8640 "$long_name" | diff - "$work/output"
 expect_refusal "recorder: TZERO01: " show "$work/misspelled.fits"
 scan 8640 "Cas A" | diff - "$work/output"
 
+# Prints what `columns` says of a scan that's this table, at this byte.
+scan_columns() {
+  cat <<END
+Table $1: 4 rows, at byte $2
+1 TIME (ns): integers, 1 a row
+2 POWER (adu): integers, 1 a row
+3 PEAKS (chan): integers, lists
+END
+}
+
+# Each table is described, whatever is in its cells.
+for file in log outside; do
+  "$work/recorder" columns "$work/$file.fits" >"$work/output"
+  { scan_columns 1 2880; scan_columns 2 8640; } | diff - "$work/output"
+done
+
+expect_refusal "byte 8640: the file ends before" columns "$work/cut.fits"
+scan_columns 1 2880 | diff - "$work/output"
+
+# Prints the header of a table with this row size and this many rows, and then these cards.
+table_header() {
+  sizes="NAXIS1 $1 NAXIS2 $2"
+  shift 2
+  printf '%-8s= %-70s' XTENSION "'BINTABLE'" BITPIX 8 NAXIS 2 $sizes PCOUNT 0 GCOUNT 1 "$@"
+  printf "%-$((2880 - 80 * (7 + $# / 2)))s" END
+}
+
+# Prints a file with an image, then a table whose column B has a TZERO02 and this form, and a scan.
+pair_file() {
+  head -c 2880 "$work/log.fits"
+  printf '%-8s= %-70s' XTENSION "'IMAGE'" BITPIX 8 NAXIS 0 PCOUNT 0 GCOUNT 1
+  printf '%-2480s' END
+  table_header 10 2 TFIELDS 2 TTYPE1 "'A'" TFORM1 "'1K'" TZERO1 9223372036854775808 \
+    TTYPE2 "'B'" TFORM2 "'$1'" TZERO02 32768
+  printf '\200\0\0\0\0\0\0\005..\177\377\377\377\377\377\377\377..'
+  head -c 2860 /dev/zero
+  head -c 8640 "$work/log.fits" | tail -c 5760
+}
+
+# A column that would be refused is listed with its problem.
+pair_file 1I >"$work/pair.fits"
+status=0
+"$work/recorder" columns "$work/pair.fits" >"$work/output" || status=$?
+test "$status" -eq 1
+diff - "$work/output" <<END
+Table 1: 2 rows, at byte 5760
+1 A (): integers, 1 a row
+2 B (): TZERO02: a keyword has up to 8 capitals, digits, hyphens or underscores, and a column's \
+number can't start with 0
+$(scan_columns 2 11520)
+END
+
+# A table that can't be described keeps its number.
+pair_file 1Z >"$work/formless.fits"
+expect_refusal "TFORM2: the value isn't" columns "$work/formless.fits"
+scan_columns 2 11520 | diff - "$work/output"
+
+{
+  head -c 2880 "$work/log.fits"
+  table_header 25 0 TFIELDS 6 TFORM1 "'B'" TSCAL1 2 TFORM2 "'E'" TFORM3 "'C'" TFORM4 "'2L'" \
+    TFORM5 "'9X'" TFORM6 "'PA'"
+} >"$work/kinds.fits"
+"$work/recorder" columns "$work/kinds.fits" >"$work/output"
+diff - "$work/output" <<END
+Table 1: 0 rows, at byte 2880
+1  (): scaled, 1 a row
+2  (): reals, 1 a row
+3  (): complex, 1 a row
+4  (): logicals, 2 a row
+5  (): bits, 9 a row
+6  (): texts, lists
+END
+
 # If the second scan has its header and no data, a third isn't added where that data should be.
 head -c 11520 "$work/log.fits" >"$work/cut.fits"
 expect_refusal "byte 8640: the file ends before" record "$work/cut.fits" "Sun"
@@ -182,6 +255,7 @@ survives_cuts() {
 }
 
 survives_cuts show
+survives_cuts columns
 
 # The scans before the cut are still printed.
 cp "$work/log.fits" "$work/shrinking.fits"
@@ -278,6 +352,11 @@ cp "$work/outside.fits" "$work/before"
 starve show "$work/starved.fits"
 test "$status" -eq 1
 grep -qF "the list doesn't lie inside" "$work/errors"
+
+cp "$work/pair.fits" "$work/before"
+starve columns "$work/starved.fits"
+test "$status" -eq 1
+grep -qF "2 B (): TZERO02" "$work/output"
 
 # A listing that couldn't be saved isn't reported as a success.
 status=0

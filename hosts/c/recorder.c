@@ -3,6 +3,7 @@
 //
 //   recorder record FILE SOURCE   adds a scan from a pretend receiver to the file
 //   recorder show FILE            prints each table in the file
+//   recorder columns FILE         describes each table's columns
 
 #include "fits.h"
 
@@ -44,9 +45,13 @@ static bool has_returned(fits_TryStatus status) {
   return false;
 }
 
+static bool explain(fits_Heap *heap, const fits_Problem *problem, fits_Text *message) {
+  return CALL(heap, *message = fits_Problem_message(problem));
+}
+
 static bool report(fits_Heap *heap, const fits_Problem *problem) {
   fits_Text message;
-  if (!CALL(heap, message = fits_Problem_message(problem))) return false;
+  if (!explain(heap, problem, &message)) return false;
   fprintf(stderr, "recorder: %.*s\n", PRINTED(message));
   return false;
 }
@@ -330,6 +335,60 @@ static bool show_whole(const File *file, Walk at) {
   return is_read;
 }
 
+// ---- Describing ----
+
+static bool describe(fits_Heap *heap, const File *file, Walk at, fits_Description *description) {
+  fits_DescriptionOrProblem read;
+  if (!CALL(heap, read = fits_describe_table(file->bytes, at.start))) return false;
+  if (!still_reaches(file, at.end)) return false;
+  if (read.kind == fits_DescriptionOrProblem_failed) return report(heap, &read.failed);
+  *description = read.ok;
+  return true;
+}
+
+static void list_cells(const fits_Cells *cells) {
+  static const char *const kinds[] = {
+      [fits_Kind_integers] = "integers", [fits_Kind_scaled] = "scaled",
+      [fits_Kind_reals] = "reals",       [fits_Kind_complex] = "complex",
+      [fits_Kind_logicals] = "logicals", [fits_Kind_bits] = "bits",
+      [fits_Kind_texts] = "texts",
+  };
+  if (cells->count.is_some) printf("%s, %" PRId64 " a row\n", kinds[cells->kind], cells->count.value);
+  else printf("%s, lists\n", kinds[cells->kind]);
+}
+
+// Returns whether every column can be read.
+static bool list_columns(fits_Heap *heap, const fits_Description *description) {
+  bool are_good = true;
+  for (size_t i = 0; i < description->columns.size; i++) {
+    const fits_ColumnDescription *column = &description->columns.data[i];
+    bool is_good = column->contents.kind == fits_Contents_readable;
+    fits_Text message = {0};
+    if (!is_good && !explain(heap, &column->contents.refused, &message)) return false;
+
+    printf("%zu %.*s (%.*s): ", i + 1, PRINTED(column->name), PRINTED(column->unit));
+    if (is_good) list_cells(&column->contents.readable);
+    else printf("%.*s\n", PRINTED(message));
+    are_good &= is_good;
+  }
+  return are_good;
+}
+
+static bool list_table(const File *file, Walk at) {
+  fits_Heap heap = new_heap();
+  fits_Description table;
+  bool is_good = describe(&heap, file, at, &table);
+  if (is_good) {
+    printf("Table %" PRId64 ": %" PRId64 " rows, at byte %" PRId64 "\n", at.tables, table.rows,
+           at.start);
+    is_good = list_columns(&heap, &table);
+  }
+  fits_free_heap(&heap);
+  return is_good;
+}
+
+// ---- Commands ----
+
 // Returns the exit status of a command that prints.
 static int finish(bool is_done) {
   return !(fflush(stdout) == 0 && !ferror(stdout) ? is_done : report_errno("standard output"));
@@ -341,6 +400,10 @@ int main(int count, char **arguments) {
   const char *command = count > 1 ? arguments[1] : "";
   if (count == 4 && !strcmp(command, "record")) return !record(arguments[2], arguments[3]);
   if (count == 3 && !strcmp(command, "show")) return finish(visit_tables(arguments[2], show_whole));
-  fprintf(stderr, "usage: recorder record FILE SOURCE\n       recorder show FILE\n");
+  if (count == 3 && !strcmp(command, "columns")) return finish(visit_tables(arguments[2], list_table));
+  fputs("usage: recorder record FILE SOURCE\n"
+        "       recorder columns FILE\n"
+        "       recorder show FILE\n",
+        stderr);
   return 2;
 }
