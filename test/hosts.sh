@@ -154,6 +154,92 @@ Table 1: 0 rows, at byte 2880
 6  (): texts, lists
 END
 
+cat >"$work/selected" <<END
+A table of 2 rows, at byte 2880
+OBJECT: Cas A
+RESTFRQ: 1420405751.768
+POWER (adu): 41500 -
+TIME (ns): 1799366400250000001 1799366400500000001
+END
+
+# Runs `show` on this file and selection, and expects it to end with this line.
+expect_last_line() {
+  line=$1
+  shift
+  "$work/recorder" show "$@" >"$work/output"
+  test "$(tail -n 1 "$work/output")" = "$line"
+}
+
+"$work/recorder" show "$work/log.fits" 1 POWER,TIME 2-3 >"$work/output"
+diff "$work/selected" "$work/output"
+"$work/recorder" show "$work/log.fits" 01 2,time 2,03 >"$work/output"
+diff "$work/selected" "$work/output"
+"$work/recorder" show "$work/log.fits" 2 all all >"$work/output"
+scan 8640 "$long_name" | diff - "$work/output"
+expect_last_line "PEAKS (chan): [141] [127 128] [] [141]" "$work/outside.fits" 1 all 4,2-4
+expect_last_line "TIME (ns):" "$work/log.fits" 1 TIME ""
+expect_last_line "RESTFRQ: 1420405751.768" "$work/log.fits" 1 "" all
+expect_last_line " ():" "$work/kinds.fits" 1 all all
+
+# Only binary tables are counted, and one that can't be read doesn't hide the next.
+expect_last_line "A (): 5 18446744073709551615" "$work/pair.fits" 1 A all
+expect_last_line "POWER (adu): 40000" "$work/formless.fits" 2 POWER 1
+
+# A refused selection prints its message, and nothing else.
+expect_refused_selection() {
+  words=$1
+  file=$work/$2.fits
+  shift 2
+  expect_refusal "$words" show "$file" "$@"
+  test ! -s "$work/output"
+  test "$(wc -l <"$work/errors")" -eq 1
+}
+
+head -c 8640 "$work/log.fits" >"$work/one.fits"
+vast=99999999999999999999
+expect_refused_selection "column FLUX: a column has to be" one 1 FLUX all
+expect_refused_selection "column 5: " one 1 5 all
+expect_refused_selection "column 1x: " one 1 1x all
+expect_refused_selection "column 1: " one 1 TIME,1 all
+expect_refused_selection "row 0: " one 1 TIME 0
+expect_refused_selection "rows 4-5: " one 1 TIME 4-5
+expect_refused_selection "rows 2-5: " one 1 POWER,TIME 2-5
+expect_refused_selection "rows 3-2: " one 1 TIME 3-2
+expect_refused_selection "table 2: " one 2 all all
+expect_refused_selection "table 0: " one 0 all all
+expect_refused_selection "$vast: " one $vast all all
+expect_refused_selection "$vast: " one 1 $vast all
+expect_refused_selection "$vast: " one 1 all 1-$vast
+expect_refused_selection "recorder: " one 1 "$(printf 'T\351')" all
+expect_refused_selection "absent.fits: " absent 1 all all
+expect_refused_selection "column 3, row 1: " outside 1 PEAKS 2,1
+expect_refused_selection "TZERO02: " pair 1 B ""
+expect_refused_selection "TZERO02: " pair 1 all all
+expect_refused_selection "TFORM2: " formless 1 A 1
+
+# Damage after a table doesn't matter to it.
+head -c 11520 "$work/log.fits" >"$work/cut.fits"
+"$work/recorder" show "$work/cut.fits" 1 all all >"$work/output"
+scan 2880 "Cas A" | diff - "$work/output"
+expect_refused_selection "byte 8640: the file ends before" cut 2 all all
+
+# An argument of the wrong form is noticed before the file is looked for.
+expect_usage() {
+  status=0
+  "$work/recorder" "$@" >"$work/output" 2>"$work/errors" || status=$?
+  test "$status" -eq 2 || { echo "$* gave $status, and not 2" >&2; exit 1; }
+  test ! -s "$work/output"
+}
+
+for rows in 2- x -2 1-2-3 1, ,1 1,,2 +1 " 1" 1.5 1-x ALL all,1 $vast-; do
+  expect_usage show "$work/absent.fits" 1 TIME "$rows"
+done
+for columns in , TIME, ,TIME 1,,2; do expect_usage show "$work/absent.fits" 1 "$columns" all; done
+for table in "" x -1 1x 1,2 all; do expect_usage show "$work/absent.fits" "$table" all all; done
+expect_usage show "$work/log.fits" 1 all
+expect_usage columns
+expect_usage
+
 # If the second scan has its header and no data, a third isn't added where that data should be.
 head -c 11520 "$work/log.fits" >"$work/cut.fits"
 expect_refusal "byte 8640: the file ends before" record "$work/cut.fits" "Sun"
@@ -256,6 +342,8 @@ survives_cuts() {
 
 survives_cuts show
 survives_cuts columns
+survives_cuts show 2 all all
+survives_cuts show 2 PEAKS,TIME 4,2
 
 # The scans before the cut are still printed.
 cp "$work/log.fits" "$work/shrinking.fits"
@@ -357,6 +445,11 @@ cp "$work/pair.fits" "$work/before"
 starve columns "$work/starved.fits"
 test "$status" -eq 1
 grep -qF "2 B (): TZERO02" "$work/output"
+
+cp "$work/log.fits" "$work/before"
+starve show "$work/starved.fits" 1 POWER,TIME 2-3
+test "$status" -eq 0
+diff "$work/selected" "$work/output"
 
 # A listing that couldn't be saved isn't reported as a success.
 status=0

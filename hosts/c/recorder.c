@@ -1,12 +1,17 @@
 // A small recorder, to start your own from. It keeps the receiver and the files, and leaves the
 // format to the library.
 //
-//   recorder record FILE SOURCE   adds a scan from a pretend receiver to the file
-//   recorder show FILE            prints each table in the file
-//   recorder columns FILE         describes each table's columns
+//   recorder record FILE SOURCE                    adds a scan from a pretend receiver to the file
+//   recorder columns FILE                          describes each table's columns
+//   recorder show FILE                             prints each table in the file
+//   recorder show FILE TABLE COLUMNS ROWS          prints a selection from one table
+//
+// TABLE counts binary tables from 1. COLUMNS is like TIME,3 and ROWS is like 7,10-12, or either is
+// `all`.
 
 #include "fits.h"
 
+#include <errno.h>
 #include <fcntl.h>
 #include <inttypes.h>
 #include <signal.h>
@@ -18,6 +23,9 @@
 #include <unistd.h>
 
 enum { samples = 4, max_peaks = 3 };
+
+// A keyword such as TFORM999 has room for only three digits.
+enum { max_columns = 999 };
 
 // Lists can share their storage, so a small file can stand for any number of values.
 static const int64_t max_values = 100000000;
@@ -387,11 +395,166 @@ static bool list_table(const File *file, Walk at) {
   return is_good;
 }
 
+// ---- Selecting ----
+
+typedef struct {
+  int64_t table;
+  bool has_all_columns, has_all_rows;
+  fits_ColumnChoice *columns;
+  fits_RowRange *ranges;
+  size_t column_count, range_count;
+  fits_Text too_large;  // A number that has the right form, but doesn't fit in 64 bits.
+} Request;
+
+static const char digits[] = "0123456789";
+
+// Moves `at` past the digits that are there, and returns false if there are none.
+static bool parse_number(const char **at, int64_t *number, Request *request) {
+  size_t size = strspn(*at, digits);
+  if (size == 0) return false;
+  errno = 0;
+  *number = strtoll(*at, NULL, 10);
+  if (errno == ERANGE) request->too_large = (fits_Text){*at, size, 0};
+  *at += size;
+  return true;
+}
+
+static bool parse_column(const char *item, const char *end, Request *request) {
+  fits_ColumnChoice *choice = &request->columns[request->column_count++];
+  if (item + strspn(item, digits) == end) {
+    choice->kind = fits_ColumnChoice_number;
+    return parse_number(&item, &choice->number, request);
+  }
+
+  *choice = (fits_ColumnChoice){.kind = fits_ColumnChoice_name, .name = {item, end - item, 0}};
+  return true;
+}
+
+static bool parse_range(const char *item, const char *end, Request *request) {
+  fits_RowRange *range = &request->ranges[request->range_count++];
+  if (!parse_number(&item, &range->first, request)) return false;
+  range->last = range->first;
+  if (item == end) return true;
+  return *item++ == '-' && parse_number(&item, &range->last, request) && item == end;
+}
+
+static bool parse_list(const char *list, bool parse_item(const char *, const char *, Request *),
+                       Request *request) {
+  if (!*list) return true;
+  for (const char *item = list, *end;; item = end + 1) {
+    end = item + strcspn(item, ",");
+    if (!parse_item(item, end, request)) return false;
+    if (!*end) return true;
+  }
+}
+
+// Returns whether the arguments have the right form. The request has to have room for their items.
+static bool parse_request(const char *table, const char *columns, const char *rows,
+                          Request *request) {
+  request->has_all_columns = !strcmp(columns, "all");
+  request->has_all_rows = !strcmp(rows, "all");
+  return parse_number(&table, &request->table, request) && !*table &&
+         (request->has_all_columns || parse_list(columns, parse_column, request)) &&
+         (request->has_all_rows || parse_list(rows, parse_range, request));
+}
+
+// Reads no further than that table's header, so damage after it doesn't matter.
+static bool find_table(const File *file, int64_t number, Walk *walk) {
+  *walk = (Walk){0};
+  do {
+    if (!next_part(file, walk)) return false;
+    if (walk->is_table && walk->tables == number) return true;
+  } while ((size_t)walk->end < file->bytes.size && walk->tables < number);
+  fprintf(stderr, "recorder: table %" PRId64 ": the file has no such binary table\n", number);
+  return false;
+}
+
+// Puts the table's own columns and rows in place of `all`.
+static bool expand_all(const File *file, Walk at, Request *request) {
+  if (!request->has_all_columns && !request->has_all_rows) return true;
+
+  fits_Heap heap = new_heap();
+  fits_Description table;
+  bool is_read = describe(&heap, file, at, &table);
+  if (is_read && request->has_all_columns) {
+    for (size_t i = 0; i < table.columns.size; i++) {
+      request->columns[i] = (fits_ColumnChoice){.kind = fits_ColumnChoice_number, .number = i + 1};
+    }
+    request->column_count = table.columns.size;
+  }
+  if (is_read && request->has_all_rows && table.rows > 0) {
+    request->ranges[request->range_count++] = (fits_RowRange){1, table.rows};
+  }
+  fits_free_heap(&heap);
+  return is_read;
+}
+
+static bool read_selection(fits_Heap *heap, const File *file, Walk at, const Request *request,
+                           fits_Table *table) {
+  fits_ColumnChoiceSlice columns = {request->columns, request->column_count};
+  fits_RowRangeSlice rows = {request->ranges, request->range_count};
+  fits_TableOrProblem read;
+  if (!CALL(heap, read = fits_read_selection(file->bytes, at.start, columns, rows, max_values))) {
+    return false;
+  }
+
+  if (!still_reaches(file, at.end)) return false;
+  if (read.kind == fits_TableOrProblem_failed) return report(heap, &read.failed);
+  *table = read.ok;
+  return true;
+}
+
+static bool select_from(const char *path, Request *request) {
+  if (request->too_large.size) {
+    fprintf(stderr, "recorder: %.*s: no file has a table, a column or a row with that number\n",
+            PRINTED(request->too_large));
+    return false;
+  }
+
+  File file;
+  if (!open_file(path, &file)) return false;
+
+  fits_Heap heap = new_heap();
+  fits_Table table;
+  Walk at;
+  bool is_done = find_table(&file, request->table, &at) && expand_all(&file, at, request) &&
+                 read_selection(&heap, &file, at, request, &table);
+  close_file(&file);
+  if (is_done) show_table(&table, at.start);
+  fits_free_heap(&heap);
+  return is_done;
+}
+
 // ---- Commands ----
+
+static int usage(void) {
+  fputs("usage: recorder record FILE SOURCE\n"
+        "       recorder columns FILE\n"
+        "       recorder show FILE\n"
+        "       recorder show FILE TABLE COLUMNS ROWS\n"
+        "TABLE counts from 1. COLUMNS is like TIME,3 and ROWS is like 7,10-12, or either is all.\n",
+        stderr);
+  return 2;
+}
 
 // Returns the exit status of a command that prints.
 static int finish(bool is_done) {
   return !(fflush(stdout) == 0 && !ferror(stdout) ? is_done : report_errno("standard output"));
+}
+
+// The arguments are FILE, TABLE, COLUMNS and ROWS.
+static int run_selection(char **arguments) {
+  // A list has no more items than characters, unless it's `all`.
+  const char *columns = arguments[2], *rows = arguments[3];
+  Request request = {.columns = calloc(strlen(columns) + max_columns, sizeof *request.columns),
+                     .ranges = calloc(strlen(rows) + 1, sizeof *request.ranges)};
+  int status;
+  if (!request.columns || !request.ranges) status = !report_errno("recorder");
+  else if (!parse_request(arguments[1], columns, rows, &request)) status = usage();
+  else status = finish(select_from(arguments[0], &request));
+  free(request.columns);
+  free(request.ranges);
+  return status;
 }
 
 int main(int count, char **arguments) {
@@ -400,10 +563,9 @@ int main(int count, char **arguments) {
   const char *command = count > 1 ? arguments[1] : "";
   if (count == 4 && !strcmp(command, "record")) return !record(arguments[2], arguments[3]);
   if (count == 3 && !strcmp(command, "show")) return finish(visit_tables(arguments[2], show_whole));
-  if (count == 3 && !strcmp(command, "columns")) return finish(visit_tables(arguments[2], list_table));
-  fputs("usage: recorder record FILE SOURCE\n"
-        "       recorder columns FILE\n"
-        "       recorder show FILE\n",
-        stderr);
-  return 2;
+  if (count == 6 && !strcmp(command, "show")) return run_selection(arguments + 2);
+  if (count == 3 && !strcmp(command, "columns")) {
+    return finish(visit_tables(arguments[2], list_table));
+  }
+  return usage();
 }
