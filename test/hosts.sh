@@ -185,17 +185,40 @@ expect_last_line " ():" "$work/kinds.fits" 1 all all
 expect_last_line "A (): 5 18446744073709551615" "$work/pair.fits" 1 A all
 expect_last_line "POWER (adu): 40000" "$work/formless.fits" 2 POWER 1
 
-# A refused selection prints its message, and nothing else.
+# A selection can start a new file, or go after the table that it came from.
+head -c 8640 "$work/log.fits" >"$work/one.fits"
+"$work/recorder" extract "$work/one.fits" 1 POWER,TIME 2-3 "$work/new.fits" >"$work/output"
+test ! -s "$work/output"
+"$work/recorder" show "$work/new.fits" >"$work/output"
+diff "$work/selected" "$work/output"
+
+cp "$work/one.fits" "$work/same.fits"
+"$work/recorder" extract "$work/same.fits" 1 POWER,TIME 2-3 "$work/same.fits"
+"$work/recorder" show "$work/same.fits" >"$work/output"
+{ scan 2880 "Cas A"; sed 's/byte 2880/byte 8640/' "$work/selected"; } | diff - "$work/output"
+
+# Extracting all of each scan gives the same file.
+for table in 1 2; do "$work/recorder" extract "$work/log.fits" $table all all "$work/copy.fits"; done
+cmp "$work/log.fits" "$work/copy.fits"
+
+# A refused selection prints its message, and nothing else. It neither makes OUT nor changes it.
 expect_refused_selection() {
   words=$1
   file=$work/$2.fits
   shift 2
-  expect_refusal "$words" show "$file" "$@"
+  expect_only_message "$words" show "$file" "$@"
+  expect_only_message "$words" extract "$file" "$@" "$work/unmade.fits"
+  test ! -e "$work/unmade.fits"
+  expect_only_message "$words" extract "$file" "$@" "$work/copy.fits"
+  cmp "$work/log.fits" "$work/copy.fits"
+}
+
+expect_only_message() {
+  expect_refusal "$@"
   test ! -s "$work/output"
   test "$(wc -l <"$work/errors")" -eq 1
 }
 
-head -c 8640 "$work/log.fits" >"$work/one.fits"
 vast=99999999999999999999
 expect_refused_selection "column FLUX: a column has to be" one 1 FLUX all
 expect_refused_selection "column 5: " one 1 5 all
@@ -223,6 +246,19 @@ head -c 11520 "$work/log.fits" >"$work/cut.fits"
 scan 2880 "Cas A" | diff - "$work/output"
 expect_refused_selection "byte 8640: the file ends before" cut 2 all all
 
+# As with a scan, nothing is added after that damage.
+expect_only_message "byte 8640: the file ends" extract "$work/cut.fits" 1 all all "$work/cut.fits"
+head -c 11520 "$work/log.fits" | cmp - "$work/cut.fits"
+
+# A card that can't be written only stops the extracts that would have it.
+{
+  head -c 2880 "$work/log.fits"
+  table_header 2 0 TFIELDS 2 TFORM1 "'B'" TFORM2 "'B'" TCOMM2 "'unclosed"
+} >"$work/malformed.fits"
+expect_only_message "TCOMM2: " extract "$work/malformed.fits" 1 all all "$work/unmade.fits"
+test ! -e "$work/unmade.fits"
+"$work/recorder" extract "$work/malformed.fits" 1 1 all "$work/new.fits"
+
 # An argument of the wrong form is noticed before the file is looked for.
 expect_usage() {
   status=0
@@ -233,10 +269,13 @@ expect_usage() {
 
 for rows in 2- x -2 1-2-3 1, ,1 1,,2 +1 " 1" 1.5 1-x ALL all,1 $vast-; do
   expect_usage show "$work/absent.fits" 1 TIME "$rows"
+  expect_usage extract "$work/log.fits" 1 TIME "$rows" "$work/unmade.fits"
+  test ! -e "$work/unmade.fits"
 done
 for columns in , TIME, ,TIME 1,,2; do expect_usage show "$work/absent.fits" 1 "$columns" all; done
 for table in "" x -1 1x 1,2 all; do expect_usage show "$work/absent.fits" "$table" all all; done
 expect_usage show "$work/log.fits" 1 all
+expect_usage extract "$work/log.fits" 1 all all
 expect_usage columns
 expect_usage
 
@@ -312,6 +351,28 @@ for round in $(seq 10); do
   "$work/recorder" show "$work/shared.fits" >"$work/output"
   test "$(sed -n 's/^OBJECT: Dish //p' "$work/output" | sort -n)" = "$(seq 20)"
 done
+
+# So do recorders that extract from a file into itself, while others record in it.
+cp "$work/one.fits" "$work/shared.fits"
+recorders=
+for dish in $(seq 20); do
+  "$work/recorder" extract "$work/shared.fits" 1 POWER 2 "$work/shared.fits" &
+  recorders="$recorders $!"
+  "$work/recorder" record "$work/shared.fits" "Dish $dish" &
+  recorders="$recorders $!"
+done
+for recorder in $recorders; do wait "$recorder"; done
+"$work/recorder" show "$work/shared.fits" >"$work/output"
+test "$(grep -cx "POWER (adu): 41500" "$work/output")" -eq 20
+test "$(sed -n 's/^OBJECT: Dish //p' "$work/output" | sort -n)" = "$(seq 20)"
+
+# A selection that doesn't fit is taken back.
+cp "$work/log.fits" "$work/full.fits"
+status=0
+(trap '' XFSZ; ulimit -f 32; exec "$work/recorder" extract "$work/full.fits" 1 all all \
+  "$work/full.fits" 2>/dev/null) || status=$?
+test "$status" -eq 1
+cmp "$work/log.fits" "$work/full.fits"
 
 compile cut_recorder hosts/c/recorder.c hosts/c/cut_back.c -Wl,--wrap=lseek
 
@@ -450,6 +511,11 @@ cp "$work/log.fits" "$work/before"
 starve show "$work/starved.fits" 1 POWER,TIME 2-3
 test "$status" -eq 0
 diff "$work/selected" "$work/output"
+
+cp "$work/one.fits" "$work/before"
+starve extract "$work/starved.fits" 1 POWER,TIME 2-3 "$work/starved.fits"
+test "$status" -eq 0
+cmp "$work/same.fits" "$work/starved.fits"
 
 # A listing that couldn't be saved isn't reported as a success.
 status=0

@@ -5,6 +5,7 @@
 //   recorder columns FILE                          describes each table's columns
 //   recorder show FILE                             prints each table in the file
 //   recorder show FILE TABLE COLUMNS ROWS          prints a selection from one table
+//   recorder extract FILE TABLE COLUMNS ROWS OUT   adds that selection to OUT, which may be FILE
 //
 // TABLE counts binary tables from 1. COLUMNS is like TIME,3 and ROWS is like 7,10-12, or either is
 // `all`.
@@ -161,6 +162,14 @@ static bool visit_tables(const char *path, bool visit(const File *, Walk)) {
 
 // ---- Recording ----
 
+static bool encode(fits_Heap *heap, const fits_Table *table, fits_U8List *bytes) {
+  fits_U8ListOrProblem written;
+  if (!CALL(heap, written = fits_write_table(table))) return false;
+  if (written.kind == fits_U8ListOrProblem_failed) return report(heap, &written.failed);
+  *bytes = written.ok;
+  return true;
+}
+
 static bool encode_scan(fits_Heap *heap, const char *source, fits_U8List *bytes) {
   // The third sample was lost, and each sample has its own number of peaks.
   int64_t nanoseconds[samples], power[samples], peak_counts[samples], peaks[samples * max_peaks];
@@ -197,12 +206,7 @@ static bool encode_scan(fits_Heap *heap, const char *source, fits_U8List *bytes)
        .comment = text("[Hz] the hydrogen line")},
   };
   fits_Table table = {.cards = {cards, 2, 0}, .rows = samples, .columns = {columns, 3, 0}};
-
-  fits_U8ListOrProblem written;
-  if (!CALL(heap, written = fits_write_table(&table))) return false;
-  if (written.kind == fits_U8ListOrProblem_failed) return report(heap, &written.failed);
-  *bytes = written.ok;
-  return true;
+  return encode(heap, &table, bytes);
 }
 
 static bool save(int file, const char *path, const fits_U8List *bytes) {
@@ -504,7 +508,8 @@ static bool read_selection(fits_Heap *heap, const File *file, Walk at, const Req
   return true;
 }
 
-static bool select_from(const char *path, Request *request) {
+// Adds the selection to the file at `out`, or prints it if that's NULL.
+static bool select_from(const char *path, Request *request, const char *out) {
   if (request->too_large.size) {
     fprintf(stderr, "recorder: %.*s: no file has a table, a column or a row with that number\n",
             PRINTED(request->too_large));
@@ -520,7 +525,11 @@ static bool select_from(const char *path, Request *request) {
   bool is_done = find_table(&file, request->table, &at) && expand_all(&file, at, request) &&
                  read_selection(&heap, &file, at, request, &table);
   close_file(&file);
-  if (is_done) show_table(&table, at.start);
+
+  // OUT isn't opened until all of its new bytes are ready, so a refusal can't even create it.
+  fits_U8List bytes;
+  if (is_done && out) is_done = encode(&heap, &table, &bytes) && save_scan(out, &bytes);
+  else if (is_done) show_table(&table, at.start);
   fits_free_heap(&heap);
   return is_done;
 }
@@ -532,6 +541,7 @@ static int usage(void) {
         "       recorder columns FILE\n"
         "       recorder show FILE\n"
         "       recorder show FILE TABLE COLUMNS ROWS\n"
+        "       recorder extract FILE TABLE COLUMNS ROWS OUT\n"
         "TABLE counts from 1. COLUMNS is like TIME,3 and ROWS is like 7,10-12, or either is all.\n",
         stderr);
   return 2;
@@ -543,7 +553,7 @@ static int finish(bool is_done) {
 }
 
 // The arguments are FILE, TABLE, COLUMNS and ROWS.
-static int run_selection(char **arguments) {
+static int run_selection(char **arguments, const char *out) {
   // A list has no more items than characters, unless it's `all`.
   const char *columns = arguments[2], *rows = arguments[3];
   Request request = {.columns = calloc(strlen(columns) + max_columns, sizeof *request.columns),
@@ -551,7 +561,7 @@ static int run_selection(char **arguments) {
   int status;
   if (!request.columns || !request.ranges) status = !report_errno("recorder");
   else if (!parse_request(arguments[1], columns, rows, &request)) status = usage();
-  else status = finish(select_from(arguments[0], &request));
+  else status = finish(select_from(arguments[0], &request, out));
   free(request.columns);
   free(request.ranges);
   return status;
@@ -563,7 +573,8 @@ int main(int count, char **arguments) {
   const char *command = count > 1 ? arguments[1] : "";
   if (count == 4 && !strcmp(command, "record")) return !record(arguments[2], arguments[3]);
   if (count == 3 && !strcmp(command, "show")) return finish(visit_tables(arguments[2], show_whole));
-  if (count == 6 && !strcmp(command, "show")) return run_selection(arguments + 2);
+  if (count == 6 && !strcmp(command, "show")) return run_selection(arguments + 2, NULL);
+  if (count == 7 && !strcmp(command, "extract")) return run_selection(arguments + 2, arguments[6]);
   if (count == 3 && !strcmp(command, "columns")) {
     return finish(visit_tables(arguments[2], list_table));
   }
