@@ -468,6 +468,62 @@ shared_list_file 200 >"$work/large.fits"
 "$work/small_recorder" show "$work/large.fits" >"$work/output"
 test "$(head -n 1 "$work/output")" = "A table of 200 rows, at byte 2880"
 
+compile frugal_recorder hosts/c/recorder.c hosts/c/frugal.c \
+  -Wl,--wrap=malloc,--wrap=calloc,--wrap=realloc
+
+# Makes a table of this many spectra. It's all zeros, which take no room on the disk, apart from
+# the time and the first and last readings of row 5000.
+make_spectra() {
+  {
+    head -c 2880 "$work/log.fits"
+    table_header 65560 "$1" TFIELDS 3 TTYPE1 "'TIME'" TFORM1 "'1D'" TTYPE2 "'OBJECT'" \
+      TFORM2 "'16A'" TTYPE3 "'DATA'" TFORM3 "'16384E'"
+  } >"$work/spectra.fits"
+  truncate -s $((5760 + (65560 * $1 + 2879) / 2880 * 2880)) "$work/spectra.fits"
+  for offset in 0 24 65556; do
+    printf '\100' | dd of="$work/spectra.fits" bs=1 seek=$((5760 + 65560 * 4999 + offset)) \
+      conv=notrunc 2>/dev/null
+  done
+}
+
+zeros() { printf ' 0%.0s' $(seq "$1"); }
+
+expect_small_reads() {
+  "$work/frugal_recorder" columns "$work/spectra.fits" >"$work/output"
+  diff - "$work/output" <<END
+Table 1: $1 rows, at byte 2880
+1 TIME (): reals, 1 a row
+2 OBJECT (): texts, 1 a row
+3 DATA (): reals, 16384 a row
+END
+  "$work/frugal_recorder" show "$work/spectra.fits" 1 DATA 5000 >"$work/output"
+  test "$(tail -n 1 "$work/output")" = "DATA (): [2$(zeros 16382) 2]"
+}
+
+# Reading a little of a large table takes under 20 MB.
+make_spectra 8000
+test "$(wc -c <"$work/spectra.fits")" -eq 524488320
+expect_small_reads 8000
+"$work/frugal_recorder" show "$work/spectra.fits" 1 TIME all >"$work/output"
+test "$(tail -n 1 "$work/output")" = "TIME ():$(zeros 4999) 2$(zeros 3000)"
+"$work/frugal_recorder" extract "$work/spectra.fits" 1 all 4999-5001 "$work/spectra.fits"
+expect_last_line "TIME (): 0 2 0" "$work/spectra.fits" 2 TIME all
+
+# So does refusing all of it.
+status=0
+"$work/frugal_recorder" show "$work/spectra.fits" >"$work/output" 2>"$work/errors" || status=$?
+test "$status" -eq 1
+grep -qF "more values than the caller allowed" "$work/errors"
+
+# A selection that does need more is killed, so the library's memory is being counted.
+status=0
+{ "$work/frugal_recorder" show "$work/spectra.fits" 1 DATA 1-400; } >"$work/output" 2>&1 || status=$?
+test "$status" -eq 137
+
+# The file may be larger than the machine's memory. This one is 131 GB.
+make_spectra 2000000
+expect_small_reads 2000000
+
 # Wherever the memory runs out, the recorder says so and leaves the file alone. This gives it one
 # more block each time, and leaves the status of the first run that has enough.
 starve() {

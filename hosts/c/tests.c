@@ -102,9 +102,37 @@ static fits_U8List varied_file(void) {
   return file_of((fits_Table){.cards = {&card, 1, 0}, .rows = 2, .columns = {columns, 6, 0}});
 }
 
+// Describes the table, and selects from each column in turn. A column's description has to agree
+// with a selection of no rows.
+static void select_each(fits_Bytes file, bool is_readable) {
+  fits_DescriptionOrProblem described = fits_describe_table(file, 2880);
+  if (described.kind == fits_DescriptionOrProblem_failed) {
+    CHECK(!is_readable);
+    fits_drop_Problem(&described.failed);
+    return;
+  }
+
+  fits_RowRange ranges[] = {{described.ok.rows, described.ok.rows}, {1, described.ok.rows}};
+  for (size_t i = 0; i < described.ok.columns.size; i++) {
+    fits_ColumnChoice choice = {.kind = fits_ColumnChoice_number, .number = i + 1};
+    bool is_refused = described.ok.columns.data[i].contents.kind == fits_Contents_refused;
+    for (size_t count = 0; count <= (described.ok.rows ? 2 : 0); count++) {
+      fits_TableOrProblem read = fits_read_selection(file, 2880, (fits_ColumnChoiceSlice){&choice, 1},
+                                                     (fits_RowRangeSlice){ranges, count}, 200000);
+      bool is_read = read.kind == fits_TableOrProblem_ok;
+      if (is_readable) CHECK(is_read);
+      if (is_refused || count == 0) CHECK(is_read == !is_refused);
+      if (is_read) fits_drop_Table(&read.ok);
+      else fits_drop_Problem(&read.failed);
+    }
+  }
+  fits_drop_Description(&described.ok);
+}
+
 // A panic would abort this program. Returns whether the table could still be read.
 static bool survives(fits_U8List file) {
   fits_TableOrProblem read = fits_read_table((fits_Bytes){file.data, file.size}, 2880, 100000);
+  select_each((fits_Bytes){file.data, file.size}, read.kind == fits_TableOrProblem_ok);
   if (read.kind == fits_TableOrProblem_failed) {
     fits_drop_Problem(&read.failed);
     return false;
