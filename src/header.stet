@@ -58,6 +58,7 @@ fn add_card(edit bytes: List<u8>, entry: Card, precedes_continue: Bool) fails Pr
 // none if the bytes end first.
 pub fn read(bytes: [u8]) -> (List<Card>, Size)? {
   claim if result is some((_, size)) { 0 < size <= bytes.size and size % 2880 == 0 }
+  claim if result is some((_, size)) { measure(bytes) is some((_, measured)) and measured == size }
   claim every at: Size {
     every size: Size {
       if ends_at(bytes, at, size) {
@@ -65,6 +66,20 @@ pub fn read(bytes: [u8]) -> (List<Card>, Size)? {
           and found == size
           and spelling.are_read_from(cards, bytes[..at])
       }
+    }
+  }
+
+  (at, size) = try measure(bytes)
+  (card.read_cards(bytes[..at]), size)
+}
+
+// Returns where that header's END card is, and its size with its padding, without reading its
+// cards.
+pub fn measure(bytes: [u8]) -> (Size, Size)? {
+  claim if result is some((at, size)) { at < size <= bytes.size and size % 2880 == 0 }
+  claim every at: Size {
+    every size: Size {
+      if ends_at(bytes, at, size) { result == (at, size) }
     }
   }
 
@@ -78,7 +93,7 @@ pub fn read(bytes: [u8]) -> (List<Card>, Size)? {
       proof spelling.keyword_is(bytes[at..at + 80], "END")
       size = block.padded_size(at + card_size)
       if size > bytes.size { return none }
-      return (card.read_cards(bytes[..at]), size)
+      return (at, size)
     }
   }
 

@@ -85,14 +85,16 @@ export fn read_part(file: [u8], start: Int) -> Part fails Problem {
     fail Problem(:not_fits, place)
   }
 
-  (cards, header_size) = header.read(file[start..]) else fail Problem(:truncated, place)
+  (_, header_size) = header.measure(file[start..]) else fail Problem(:truncated, place)
   data_start = start + header_size
 
   // If its END is damaged, a header runs on to the next one's, and would get that part's data.
+  // This comes before its cards are read, since they'd be a copy of all that lies between.
   if has_extension(file, start + block.block_size, data_start) {
     fail Problem(:missing_keyword, "END")
   }
 
+  (cards, _) = header.read(file[start..]) else fail Problem(:truncated, place)
   keywords = Keywords(cards)
   kind = kind_of(keywords, start)
   data_size = declared_size(keywords, kind) else fail Problem(:truncated, place)

@@ -520,6 +520,13 @@ status=0
 { "$work/frugal_recorder" show "$work/spectra.fits" 1 DATA 1-400; } >"$work/output" 2>&1 || status=$?
 test "$status" -eq 137
 
+# If its END is damaged, its data isn't copied as cards on the way to the next table's END.
+printf 'D' | dd of="$work/spectra.fits" bs=1 seek=$((2880 + 14 * 80)) conv=notrunc 2>/dev/null
+status=0
+"$work/frugal_recorder" columns "$work/spectra.fits" >"$work/output" 2>"$work/errors" || status=$?
+test "$status" -eq 1
+grep -qF "END: the header needs this keyword" "$work/errors"
+
 # The file may be larger than the machine's memory. This one is 131 GB.
 make_spectra 2000000
 expect_small_reads 2000000
