@@ -23,6 +23,29 @@ pub spec fn count_of(ranges: [RowRange]) -> Int {
   ranges.sum(range => range.last - range.first + 1)
 }
 
+pub spec fn is_all(ranges: [RowRange], among: Int) -> Bool {
+  if among == 0 {
+    ranges.size == 0
+  } else {
+    ranges is [range] and range.first == 1 and range.last == among
+  }
+}
+
+pub spec fn has_row(ranges: [RowRange], row: Int) -> Bool {
+  any range in ranges { range.first <= row <= range.last }
+}
+
+// The row that the ranges give at this position, which counts from 0.
+pub spec fn row_at(ranges: [RowRange], position: Int) -> Int {
+  range = ranges.last() else return 0
+  earlier = ranges[..ranges.size - 1]
+  if position < count_of(earlier) {
+    row_at(earlier, position)
+  } else {
+    range.first + position - count_of(earlier)
+  }
+}
+
 pub fn Rows.new(ranges: [RowRange], among: Size) -> Rows fails Problem {
   claim if succeeds { result.ranges == ranges and result.among == among }
 
@@ -42,6 +65,8 @@ pub fn Rows.new(ranges: [RowRange], among: Size) -> Rows fails Problem {
 }
 
 pub fn Rows.all(among: Size) -> Rows {
+  claim is_all(result.ranges, among) and result.among == among and result.count == among
+
   ranges: List<RowRange> = if among == 0 { [] } else { [RowRange { first: 1, last: among }] }
   Rows { ranges, count: among, among }
 }
@@ -50,16 +75,23 @@ pub fn Rows.empty(among: Size) -> Rows { Rows { ranges: [], count: 0, among } }
 
 // Whether no row of the table is left out.
 pub fn Rows.has_every_row(self) -> Bool {
-  claim result == every row in 1..=@among {
-    any range in @ranges { range.first <= row <= range.last }
-  }
+  claim result == every row in 1..=@among { has_row(@ranges, row) }
 
+  sorted = @ranges.sorted_by(range => range.first)
   var reached = 0
-  for range in @ranges.sorted_by(range => range.first) {
-    if range.first - 1 > reached { return false }
+  for index, range in sorted {
+    invariant 0 <= reached <= @among and every done in sorted[..index] { done.last <= reached }
+    invariant every row in 1..=reached { has_row(@ranges, row) }
+
+    if range.first - 1 > reached {
+      prove not has_row(@ranges, reached + 1)
+      return false
+    }
+
     reached = max(reached, range.last)
   }
 
+  prove not has_row(@ranges, reached + 1)
   reached == @among
 }
 
@@ -85,10 +117,23 @@ pub fn Rows.gather(self, area: [u8], row_size: Size, start: Size, end: Size) -> 
   claim result == standard.chosen_cells(area, @ranges, row_size, start, end)
 
   var cells = List<u8>()
-  if start == end { return cells }  // Rows that take no bytes can be too many to count through.
 
-  for range in @ranges {
+  // Rows that take no bytes can be too many to count through.
+  if start == end {
+    proof standard.chosen_cells_add_up(area, @ranges, @among, row_size, start, end)
+    return cells
+  }
+
+  for index, range in @ranges {
+    invariant cells.size == (end - start) * count_of(@ranges[..index])
+    invariant cells == standard.chosen_cells(area, @ranges[..index], row_size, start, end)
+
+    spec before = cells
     for row in range.first - 1..range.last {
+      invariant cells.size == before.size + (end - start) * (row - range.first + 1)
+      invariant cells
+        == before + standard.cells_between(area, range.first - 1, row, row_size, start, end)
+
       cells.extend(area[row * row_size + start..row * row_size + end])
     }
   }

@@ -3,8 +3,10 @@
 import ./column { Column, Table }
 import ./column_cards
 import ./layout { Heading }
+import ./part
 import ./problem { Problem }
 import ./row_choice { RowRange, Rows }
+import ./standard
 import ./table_reader { Allowance, read_column, values_in }
 
 pub type ColumnChoice =
@@ -12,6 +14,11 @@ pub type ColumnChoice =
   | name(Text)
   // The first column is number 1.
   | number(Int)
+
+// Whether it may stand for the column at this position, from 0. Claims don't follow names.
+pub spec fn ColumnChoice.admits(self, index: Int) -> Bool {
+  if self is :number(number) { index == number - 1 }
+}
 
 // Reads these columns and ranges of rows, in the order given, from the table that starts at this
 // byte of the file. A row may be chosen more than once, but a column may not.
@@ -33,13 +40,36 @@ export fn read_selection(
 
   claim if succeeds { values_in(result.columns) <= max(max_values, 0) }
 
+  // Each column is one that was asked for in that place, as the file stores it in just those rows.
+  claim if succeeds {
+    part.read_part(file, start) returns found
+      and standard.declared_by(found.cards) is some(declared)
+      and declared.matches(found.area_in(file))
+      and row_choice.are_inside(rows, declared.rows)
+      and result.rows == row_choice.count_of(rows)
+      and result.columns.size == columns.size
+      and every at, each in result.columns {
+        any index in 0..declared.forms.size {
+          columns[at].admits(index)
+            and declared.is_chosen_as(found.area_in(file), index, rows, each)
+        }
+      }
+  }
+
   heading = layout.read_heading(file, start)
   laid = layout.lay_out(heading, file)
   indexes = find_columns(heading, columns)
   chosen = Rows(rows, laid.rows)
 
+  spec declared = standard.declared_by(heading.found.cards) else never
+  spec area = heading.found.area_in(file)
   var allowance = Allowance { left: max_values }, read = List<Column>()
-  for index in indexes {
+  for position, index in indexes {
+    invariant read.size == position
+    invariant values_in(read) <= max_values - allowance.left
+    invariant values_in(read) == 0 or allowance.left >= 0
+    invariant every at, done in read { declared.is_chosen_as(area, indexes[at], rows, done) }
+
     // Each list counts as a value at least. Repeated rows could fill the memory with descriptors
     // before those were counted.
     if heading.forms[index].layout is :in_heap(_) { allowance.check(chosen.count) }
@@ -54,7 +84,8 @@ export fn read_selection(
 // Returns each choice's position in the table, from 0.
 fn find_columns(heading: Heading, choices: [ColumnChoice]) -> List<Size> fails Problem {
   claim if succeeds {
-    result.size == choices.size and every index in result { index < heading.forms.size }
+    result.size == choices.size
+      and every at, index in result { index < heading.forms.size and choices[at].admits(index) }
   }
 
   names = List.filled_by(heading.forms.size, index => heading.readable_text("TTYPE{index + 1}"))

@@ -9,10 +9,10 @@ import ./header { integer_of, value_of }
 import ./heap { count_at, offset_at }
 import ./integer_format { Format }
 import ./integers
-import ./row_choice { RowRange }
+import ./row_choice { RowRange, are_inside, count_of }
 import ./spelling
 
-part proofs/standard
+part proofs/standard, proofs/chosen_cells
 
 // ## What a header declares
 
@@ -204,6 +204,19 @@ pub spec fn Declared.field(self, area: [u8], index: Int) -> Field {
   }
 }
 
+// A column's form, and its share of each row in these ranges.
+pub spec fn Declared.chosen_field(self, area: [u8], index: Int, ranges: [RowRange]) -> Field {
+  require 0 <= index < @forms.size
+
+  start = row_size_of(@forms[..index])
+  end = start + @forms[index].cell_size()
+  Field {
+    form: @forms[index],
+    rows: count_of(ranges),
+    cells: chosen_cells(between(area, 0, @row_size * @rows), ranges, @row_size, start, end),
+  }
+}
+
 // Whether each of its lists is empty, or lies inside a heap of this size.
 pub spec fn Field.has_lists_inside(self, heap_size: Int) -> Bool {
   if @form.layout is :in_heap(descriptor) {
@@ -284,6 +297,20 @@ pub spec fn Declared.is_read_as(self, area: [u8], found: Table) -> Bool {
   @means(area, found) and every index, each in found.columns { @codings[index].allows(each.values) }
 }
 
+// Whether these rows of the column at this index are read as this.
+pub spec fn Declared.is_chosen_as(
+  self,
+  area: [u8],
+  index: Int,
+  ranges: [RowRange],
+  found: Column,
+) -> Bool {
+  0 <= index < @forms.size
+    and @codings.size == @forms.size
+    and @chosen_field(area, index, ranges).means(@heap(area), @codings[index], found)
+    and @codings[index].allows(found.values)
+}
+
 // Whether it stores this table as the library promises to: a reader is sure to take plain
 // integers for that, and no two lists overlap.
 pub spec fn Declared.keeps(self, area: [u8], source: Table) -> Bool {
@@ -312,9 +339,24 @@ pub spec fn chosen_cells(
   end: Int,
 ) -> [u8] {
   range = ranges.last() else return []
-  rows = between(area, (range.first - 1) * row_size, range.last * row_size)
   chosen_cells(area, ranges[..ranges.size - 1], row_size, start, end)
-    + cells_of(rows, range.last - range.first + 1, row_size, start, end)
+    + cells_between(area, range.first - 1, range.last, row_size, start, end)
+}
+
+// The same for the rows in `first..after`, which count from 0.
+pub spec fn cells_between(
+  area: [u8],
+  first: Int,
+  after: Int,
+  row_size: Int,
+  start: Int,
+  end: Int,
+) -> [u8] {
+  decreases max(after - first, 0)
+
+  if after <= first { return [] }
+  at = (after - 1) * row_size
+  cells_between(area, first, after - 1, row_size, start, end) + between(area, at + start, at + end)
 }
 
 // The lists that the first descriptors name, one after another.

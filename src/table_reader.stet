@@ -59,6 +59,7 @@ export fn read_table(file: [u8], start: Int, max_values: Int) -> Table fails Pro
         and declared.codings[at].allows(done.values)
     }
 
+    proof standard.every_row_is_the_field(declared, area, index, rows.ranges)
     columns.push(read_column(heading, laid, index, rows, edit allowance))
   }
 
@@ -77,6 +78,17 @@ pub fn read_column(
 ) -> Column fails Problem {
   proved require laid.has_room_for(heading.forms) and index < heading.forms.size
   proved require rows.among == laid.rows
+  claim if succeeds { result.is_whole(rows.count) }
+  claim if succeeds {
+    result.values.size() <= old allowance.left - allowance.left
+      and (allowance.left >= 0 or allowance.left == old allowance.left)
+  }
+
+  claim if succeeds {
+    coding = standard.coding_of(heading.keywords.cards, index + 1)
+    field = laid.field(heading.forms[index], laid.offsets[index], rows.ranges)
+    field.means(laid.heap_bytes, coding, result) and coding.allows(result.values)
+  }
 
   number = index + 1
   if heading.misnumbered.get(number) is some(keyword) { fail Problem(:bad_keyword, keyword) }
