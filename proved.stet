@@ -1,10 +1,12 @@
-// The rule about writing a table and then reading it, in any file that has the table's bytes at
-// some place, whatever is around them.
+// The rules about two calls: writing a table and then reading it, in any file that has the table's
+// bytes at some place, and reading a table whole and in part.
 
 import ./src/column { Column, Table }
 import ./src/header
 import ./src/part
-import ./src/standard { Coding, Field }
+import ./src/row_choice { RowRange, count_of, row_at }
+import ./src/selection { ColumnChoice, read_selection }
+import ./src/standard { Coding, Declared, Field }
 import ./src/table_reader { read_table }
 import ./src/table_writer { write_table }
 
@@ -74,4 +76,89 @@ proof fn columns_are_alike(field: Field, heap: [u8], coding: Coding, source: Col
   require field.means(heap, coding, source) and coding.is_plain_for(source.values)
   require field.means(heap, coding, back) and coding.allows(back.values)
   claim has_come_back(source, back)
+}
+
+// In a column of integers, each row of a selection has the length, the gaps and the values that the
+// whole table has in the row that was asked for.
+// - The values are left out if the column is scaled, or gives its TZERO or TSCAL as a real.
+// - That a name chooses the right column, and that the selection isn't refused, are only tested.
+pub proof fn selections_match_the_whole(
+  file: [u8],
+  start: Int,
+  columns: [ColumnChoice],
+  rows: [RowRange],
+  whole_limit: Int,
+  chosen_limit: Int,
+) {
+  claim if part.read_part(file, start) returns found
+      and read_table(file, start, whole_limit) returns whole
+      and read_selection(file, start, columns, rows, chosen_limit) returns chosen {
+    standard.declared_by(found.cards) is some(declared)
+      and declared.codings.size == whole.columns.size
+      and chosen.rows == count_of(rows)
+      and chosen.columns.size == columns.size
+      and every at, each in chosen.columns {
+        any index in 0..whole.columns.size {
+          columns[at].admits(index)
+            and has_rows_of(each, whole.columns[index], rows, declared.codings[index])
+        }
+      }
+  }
+
+  if part.read_part(file, start) returns found
+      and read_table(file, start, whole_limit) returns whole
+      and read_selection(file, start, columns, rows, chosen_limit) returns chosen {
+    declared = standard.declared_by(found.cards) else never
+    area = found.area_in(file)
+    prove every at, each in chosen.columns {
+      every index in 0..whole.columns.size {
+        if declared.is_chosen_as(area, index, rows, each) {
+          has_rows_of(each, whole.columns[index], rows, declared.codings[index])
+        }
+      }
+    } by {
+      rows_are_alike(declared, area, index, rows, each, whole)
+    }
+  }
+}
+
+spec fn has_rows_of(chosen: Column, whole: Column, rows: [RowRange], coding: Coding) -> Bool {
+  if whole.values is :integers(_) | :unsigned(_) | :scaled(_) {
+    every position in 0..count_of(rows) {
+      coding.has_same_row(chosen, position, whole, row_at(rows, position) - 1)
+    }
+  }
+}
+
+proof fn rows_are_alike(
+  declared: Declared,
+  area: [u8],
+  index: Int,
+  rows: [RowRange],
+  chosen: Column,
+  whole: Table,
+) {
+  require declared.is_read_as(area, whole) and row_choice.are_inside(rows, declared.rows)
+  require declared.is_chosen_as(area, index, rows, chosen)
+  claim has_rows_of(chosen, whole.columns[index], rows, declared.codings[index])
+
+  source = whole.columns[index]
+  coding = declared.codings[index]
+  if source.values is :integers(_) | :unsigned(_) | :scaled(_) {
+    prove every position in 0..count_of(rows) {
+      coding.has_same_row(chosen, position, source, row_at(rows, position) - 1)
+    } by {
+      standard.chosen_cell_is_shared(declared, area, index, rows, position)
+      standard.shared_cells_are_alike(
+        declared.heap(area),
+        coding,
+        declared.chosen_field(area, index, rows),
+        chosen,
+        position,
+        declared.field(area, index),
+        source,
+        row_at(rows, position) - 1,
+      )
+    }
+  }
 }

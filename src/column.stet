@@ -107,6 +107,14 @@ pub spec fn Shape.values_in(self, rows: Int) -> Int {
   }
 }
 
+// How many values a row holds.
+pub spec fn Shape.length_of(self, row: Int) -> Int {
+  match self {
+    :fixed(count) => count
+    :lists(lengths) => lengths.get(row) else 0
+  }
+}
+
 // How many bytes the first rows take. Each row starts a new byte.
 pub spec fn Shape.bytes_in(self, rows: Int, element: Element) -> Int {
   match self {

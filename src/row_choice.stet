@@ -46,6 +46,17 @@ pub spec fn row_at(ranges: [RowRange], position: Int) -> Int {
   }
 }
 
+proof fn later_ranges_are_ignored(ranges: [RowRange], among: Int, kept: Int, position: Int) {
+  require are_inside(ranges, among) and 0 <= kept <= ranges.size
+  require position < count_of(ranges[..kept])
+  claim row_at(ranges, position) == row_at(ranges[..kept], position)
+  claim count_of(ranges[..kept]) <= count_of(ranges)
+
+  if kept < ranges.size {
+    later_ranges_are_ignored(ranges[..ranges.size - 1], among, kept, position)
+  }
+}
+
 pub fn Rows.new(ranges: [RowRange], among: Size) -> Rows fails Problem {
   claim if succeeds { result.ranges == ranges and result.among == among }
 
@@ -98,12 +109,17 @@ pub fn Rows.has_every_row(self) -> Bool {
 // Returns the table's own number for the row that's read at this position, which counts from 0.
 pub fn Rows.number_at(self, position: Size) -> Int {
   proved require position < @count
+  claim result == row_at(@ranges, position)
 
   var left = position
   for index, range in @ranges {
     invariant left == position - count_of(@ranges[..index])
 
-    if left <= range.last - range.first { return range.first + left }
+    if left <= range.last - range.first {
+      proof later_ranges_are_ignored(@ranges, @among, index + 1, position)
+      return range.first + left
+    }
+
     left -= range.last - range.first + 1
   }
 

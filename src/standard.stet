@@ -12,7 +12,7 @@ import ./integers
 import ./row_choice { RowRange, are_inside, count_of }
 import ./spelling
 
-part proofs/standard, proofs/chosen_cells
+part proofs/standard, proofs/chosen_cells, proofs/shared_cells
 
 // ## What a header declares
 
