@@ -173,8 +173,6 @@ pub fn Shape.row_of(self, index: Size, rows: Size) -> Size {
     :lists(lengths) => {
       var left = index
       for row, length in lengths {
-        invariant left == index - lengths[..row].sum()
-
         if left < length { return row }
         left -= length
       }

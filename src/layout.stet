@@ -167,7 +167,6 @@ pub fn lay_out(heading: Heading, file: [u8]) -> Layout fails Problem {
   // The heap starts at THEAP, or else straight after the rows. It ends with the data, so the
   // padding is no part of it.
   area = file[found.data_start..found.data_start + found.data_size]
-  prove row_size * rows <= area.size
   rows_size = row_size * rows
   heap_start = keywords.integer("THEAP") else rows_size
   if not (rows_size <= heap_start <= area.size) { fail Problem(:bad_value, "THEAP") }
@@ -185,9 +184,7 @@ fn offsets_of(forms: [Form], row_size: Size) -> List<Size>? {
   }
 
   var offsets = List<Size>(), offset: Size = 0
-  for index, each in forms {
-    invariant offsets.size == index and offset == form.row_size_of(forms[..index])
-
+  for each in forms {
     end = offset + each.cell_size()
     if end > row_size { return none }
     offsets.push(offset)

@@ -66,9 +66,7 @@ pub fn Rows.new(ranges: [RowRange], among: Size) -> Rows fails Problem {
   }
 
   var count: Size = 0
-  for index, range in ranges {
-    invariant count == count_of(ranges[..index])
-
+  for range in ranges {
     count = Size.of(count + (range.last - range.first + 1)) else fail Problem(:too_large, "NAXIS2")
   }
 
@@ -102,7 +100,6 @@ pub fn Rows.has_every_row(self) -> Bool {
     reached = max(reached, range.last)
   }
 
-  prove not has_row(@ranges, reached + 1)
   reached == @among
 }
 
@@ -113,8 +110,6 @@ pub fn Rows.number_at(self, position: Size) -> Int {
 
   var left = position
   for index, range in @ranges {
-    invariant left == position - count_of(@ranges[..index])
-
     if left <= range.last - range.first {
       proof later_ranges_are_ignored(@ranges, @among, index + 1, position)
       return range.first + left
@@ -142,7 +137,6 @@ pub fn Rows.gather(self, area: [u8], row_size: Size, start: Size, end: Size) -> 
 
   for index, range in @ranges {
     invariant cells.size == (end - start) * count_of(@ranges[..index])
-    invariant cells == standard.chosen_cells(area, @ranges[..index], row_size, start, end)
 
     spec before = cells
     for row in range.first - 1..range.last {

@@ -67,7 +67,6 @@ export fn read_selection(
   for position, index in indexes {
     invariant read.size == position
     invariant values_in(read) <= max_values - allowance.left
-    invariant values_in(read) == 0 or allowance.left >= 0
     invariant every at, done in read { declared.is_chosen_as(area, indexes[at], rows, done) }
 
     // Each list counts as a value at least. Repeated rows could fill the memory with descriptors

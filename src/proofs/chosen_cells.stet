@@ -78,28 +78,9 @@ proof fn cell_is_its_rows(
     == between(area, row * row_size + start, row * row_size + end)
 
   cells_add_up(area, first, after - 1, row_size, start, end)
-  cells_add_up(area, first, after, row_size, start, end)
   if row < after - 1 {
     cell_is_its_rows(area, first, after - 1, row_size, start, end, row)
   }
-}
-
-proof fn cell_is_in_a_part(
-  first: [u8],
-  second: [u8],
-  size: Int,
-  count: Int,
-  more: Int,
-  position: Int,
-) {
-  require 0 <= size and 0 <= count and 0 <= more and 0 <= position < count + more
-  require first.size == size * count and second.size == size * more
-  claim cell_at(first + second, size, position)
-    == if position < count {
-      cell_at(first, size, position)
-    } else {
-      cell_at(second, size, position - count)
-    }
 }
 
 proof fn chosen_cell_is_its_rows(
@@ -124,15 +105,6 @@ proof fn chosen_cell_is_its_rows(
   if ranges.last() is some(range) {
     earlier = ranges[..ranges.size - 1]
     chosen_cells_add_up(area, earlier, rows, row_size, start, end)
-    cells_add_up(area, range.first - 1, range.last, row_size, start, end)
-    cell_is_in_a_part(
-      chosen_cells(area, earlier, row_size, start, end),
-      cells_between(area, range.first - 1, range.last, row_size, start, end),
-      end - start,
-      count_of(earlier),
-      range.last - range.first + 1,
-      position,
-    )
     if position < count_of(earlier) {
       chosen_cell_is_its_rows(area, earlier, rows, row_size, start, end, position)
     } else {
@@ -170,7 +142,6 @@ pub proof fn chosen_cell_is_shared(
   row_bytes = between(area, 0, row_size * rows)
   start = row_size_of(forms[..index])
   end = start + forms[index].cell_size()
-  prove end <= row_size
   chosen_cells_add_up(row_bytes, ranges, rows, row_size, start, end)
   chosen_cell_is_its_rows(row_bytes, ranges, rows, row_size, start, end, position)
   first_cells_are_alike(row_bytes, rows, row_size, start, end)

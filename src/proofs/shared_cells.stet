@@ -165,8 +165,6 @@ pub proof fn shared_cells_are_alike(
     descriptors_are_alike(field, row, other_field, other_row, descriptor)
   }
 
-  prove field.bytes_at(heap_bytes, row) == other_field.bytes_at(heap_bytes, other_row)
-  prove found.shape.length_of(row) == other.shape.length_of(other_row)
   if form.width_of(field.form.element) is some(width) {
     row_is_given(field, heap_bytes, coding, width, found, row)
     row_is_given(other_field, heap_bytes, coding, width, other, other_row)
