@@ -2,7 +2,7 @@
 
 ## Open questions
 1. Should `extract` leave out a malformed card, such as a COMMENT with a degree sign? Other cards
-   have to stay as they are, and a malformed one can't be written. So it refuses, and names the card.
+   have to stay as they are, and a malformed one can't be written. So it refuses, naming the card.
 2. Should an empty COLUMNS or ROWS argument exit with 2? Either choice may be empty, so the recorder
    takes it to choose nothing.
 
@@ -13,16 +13,17 @@
 3. A column is as narrow as it can be without changing a value. What FITS can't hold unchanged is
    refused, and never rounded or cut short.
 4. Each variable-length list lies inside its table's declared storage area, which is the heap. A
-   file that says otherwise is refused.
+   whole table that has one outside is refused, and so is any selection that chooses that list.
 5. Headers and data are padded to whole blocks of 2,880 bytes.
 6. A damaged file, or one that another recorder cuts back meanwhile, never crashes the recorder.
 7. A scan that the recorder reports as saved can be found in its file.
 8. An integer that's returned as plain is the one that the file's sender recorded. If the header
-   leaves that in doubt, the table is refused.
+   leaves that in doubt, the whole table is refused, and so is any selection of that column.
 9. Every table that the library writes, or has ever written, goes on reading back the same.
 10. Whenever the whole table can be read, a selection has exactly its values and gaps for those
     columns and rows. Choosing everything, in order, gives that same table.
-11. A cell that isn't chosen never changes a selection's answer, or adds to the memory that it needs.
+11. A cell that isn't chosen never changes a selection's answer, or adds to the memory that it
+    needs.
 
 ## Other rules
 Cards

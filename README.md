@@ -19,6 +19,17 @@ That prints:
     POWER (adu): 40000 41500 - 44500
     PEAKS (chan): [120] [127 128] [] [141]
 
+To read only some of a table, list its columns, and then choose columns and rows:
+
+    out/recorder columns out/log.fits
+    out/recorder show out/log.fits 1 POWER,TIME 2-3
+    out/recorder extract out/log.fits 1 POWER,TIME 2-3 out/cut.fits
+
+After the file comes the table, counting binary tables from 1. Columns are like `TIME,3`, where
+digits alone are a number, and rows are like `7,10-12`. Either may be `all`. `extract` adds the
+selection to its last file as a new table, and that may be the file that it came from. The recorder
+exits with 1 for a problem, and with 2 for arguments of the wrong form.
+
 Start your own program from hosts/c/recorder.c, which uses POSIX calls for its files. test/hosts.sh
 builds and runs it, along with the tests in hosts/c/tests.c.
 
@@ -31,6 +42,8 @@ out/fits.h has each type and function, with its comments.
 | `fits_write_table(&table)` | The bytes of a table, to add to the end of a file |
 | `fits_read_part(file, start)` | The cards of the header at that byte, and where the next one starts. The first is at 0 |
 | `fits_read_table(file, start, max_values)` | The table at that byte, unless it has more values than you allow |
+| `fits_describe_table(file, start)` | That table's rows and cards, and what each column holds or why it would be refused, from its header alone |
+| `fits_read_selection(file, start, columns, rows, max_values)` | A table of just those columns and ranges of rows, in that order |
 | `fits_find_card`, `fits_find_column` | A position, by name |
 | `fits_to_reals`, `fits_to_unsigned` | A column's numbers in that type, whichever way they were stored |
 | `fits_Problem_message(&problem)` | What went wrong, and where |
@@ -73,9 +86,29 @@ A text ends at its first zero byte, so any substrings after one are lost there.
 Images and ASCII tables are passed over, and only their headers are read. NOTES.md has the finer
 rules.
 
+## Selecting
+Columns are chosen by name or number, and rows by ranges. Both count from 1, rows may repeat, and
+either choice may be empty. A fault in a cell, or in a column's own cards, only refuses a selection
+that chooses it. The chosen values alone count towards `max_values`, and decide between `integers`
+and `unsigned`.
+
+These cards take their column's new number, or go if it isn't chosen:
+- TDIM, TDISP, TCOMM, TUCD, TLMIN and TLMAX
+- TDMIN and TDMAX, which also go if any row is left out
+- TCTYP, TCUNI, TCRVL, TCDLT, TCRPX and TCROT, and those six with an axis from 1 to 9 in place of
+  the first T, as in 1CRVL3
+
+**Every other card stays as it is.** So one that has a column's number, such as TCTY3A or 11PC3, may
+then be about the wrong column, and one that sums up the rows, such as DATE-END, may be out of date.
+
+Only the header and the chosen cells are looked at. So map a large file with `mmap`, as the recorder
+does, and it can be larger than the machine's memory. If a mapped file is cut back, the system sends
+SIGBUS or gives zeros, and the recorder shows how to notice both.
+
 ## What's proved
-These hold for every table and every file. proved.stet has the first, and src/standard.stet says
-what the claims take a table's header and bytes to mean.
+These hold for every table and every file, as long as its bytes don't change during the call.
+proved.stet has the ones about two calls, and src/standard.stet says what the claims take a table's
+header and bytes to mean.
 
 Writing and reading back
 - If a table is written, and then read from any file that has its bytes, each column of integers
@@ -96,8 +129,8 @@ Writing
   NaN or a missing one comes back as NaN. Carrying them through a file is only tested.
 
 Reading
-- A table is only returned if each of its lists is empty or lies inside the heap that PCOUNT and
-  THEAP declare, going by every bit of its descriptor.
+- A table or a selection is only returned if each of its lists is empty or lies inside the heap
+  that PCOUNT and THEAP declare, going by every bit of its descriptor.
 - In a column of integers, the gaps are those that TNULL marks. The values are the stored ones plus
   TZERO, if that's absent or written as an integer within 64 bits, and TSCAL is absent or the
   integer 1.
@@ -105,11 +138,20 @@ Reading
   parsing is only tested.
 - Each part that's read lies inside the file, on whole blocks. Its header never takes in a block
   that starts with XTENSION, as the next part does.
-- A table has no more values than `max_values`. Each column has just the values that its shape and
-  the rows call for, and a flag for each, so a C program can index them.
+- A table or a selection has no more values than `max_values`. Each column has just the values
+  that its shape and the rows call for, and a flag for each, so a C program can index them.
+
+Selecting
+- A selection is only returned if its ranges run forwards inside the table. It has as many rows as
+  they give, and a column for each choice.
+- If both a selection and the whole table are read, and a column of integers is chosen by number,
+  each of its rows has the length and the gaps that the whole table has in the row that was asked
+  for. It has the same values too, if its TZERO and TSCAL are of the kinds given under Reading. A
+  column that's chosen by name matches one of the table's in that way. Finding the right one is only
+  tested.
 
 Crashes
-- No call panics, and `read_part` and `read_table` always finish, whatever is in the file. That
+- No call panics, and each one that reads a file always finishes, whatever is in it. That
   leaves out a lack of memory, and the bad arguments from C that are listed above.
 
 ## What's only tested, or checked as it runs
@@ -117,6 +159,9 @@ Crashes
 - That a `scaled` column is read as that, with its scale and zero, and any other TSCAL or TZERO.
 - That a table is refused for a keyword such as TZERO01, or for a real TZERO or TSCAL that doesn't
   agree with the whole number that it's taken for.
+- That a selection has the whole table's values in every other kind of column, that choosing
+  everything gives that same table, and that a cell that isn't chosen changes nothing.
+- What a description says, which cards follow a column, and which row a problem names.
 - Reals and complex numbers through a whole file, the values of logicals, bits and texts, and
   `to_reals`.
 - A caller's own cards, a column's name and unit, continued strings and comments.
@@ -124,8 +169,8 @@ Crashes
 - That a header's padding is spaces, and that a column of reals is as narrow as it can be.
 - The sizes of images and other parts that are passed over.
 - How much memory and time a call takes.
-- The recorder's own C code, including how it copes with a broken log, a full disk, a lack of memory
-  and other recorders, and its limit of half the machine's memory.
+- The recorder's own C code, including how it copes with a broken log, a full disk, a lack of
+  memory, other recorders and a file that's cut back, and its limit of half the machine's memory.
 - Arguments from C are checked on every call, for text that isn't UTF-8 and negative sizes.
 
 The tests' files were made by hand from the standard, and so was src/standard.stet. No file came

@@ -462,7 +462,7 @@ static bool parse_request(const char *table, const char *columns, const char *ro
          (request->has_all_rows || parse_list(rows, parse_range, request));
 }
 
-// Reads no further than that table's header, so damage after it doesn't matter.
+// Stops at that table, so damage after it doesn't matter.
 static bool find_table(const File *file, int64_t number, Walk *walk) {
   *walk = (Walk){0};
   do {
