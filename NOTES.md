@@ -1,17 +1,17 @@
 # Notes
 
 ## Open questions
-1. Should `extract` leave out a malformed card, such as a COMMENT with a degree sign? Other cards
-   have to stay as they are, and a malformed one can't be written. So it refuses, naming the card.
-2. Should an empty COLUMNS or ROWS argument exit with 2? Either choice may be empty, so the recorder
-   takes it to choose nothing.
+1. What should happen when a real reading equals the chosen marker, such as a true -999? The ticket
+   doesn't say. Writing it would turn that reading into a gap (rule 2), and another marker would
+   break rule 12. So the table is refused as `marker_in_use`, naming the column, even if it has no
+   gaps.
 
 ## Rules that must always hold
 1. Every integer that I write comes back exactly.
 2. The marker for missing values never equals a real value in its column, so no reading turns into
    a gap, and no gap turns into a reading.
-3. A column is as narrow as it can be without changing a value. What FITS can't hold unchanged is
-   refused, and never rounded or cut short.
+3. A column is as narrow as it can be without changing a value or its chosen marker. What FITS can't
+   hold unchanged is refused, and never rounded or cut short.
 4. Each variable-length list lies inside its table's declared storage area, which is the heap. A
    whole table that has one outside is refused, and so is any selection that chooses that list.
 5. Headers and data are padded to whole blocks of 2,880 bytes.
@@ -24,6 +24,9 @@
     columns and rows. Choosing everything, in order, gives that same table.
 11. A cell that isn't chosen never changes a selection's answer, or adds to the memory that it
     needs.
+12. In a table that's written, every gap in a column with a chosen marker is stored as that marker.
+13. Without a chosen marker, a table is written byte for byte as it was before markers could be
+    chosen, and the club's C programs need no change.
 
 ## Other rules
 Cards
@@ -57,6 +60,10 @@ Columns
   written. The header can still be read by itself, and later tables can be reached.
 - Any other keyword with a leading zero, such as TUNIT01, says nothing about a column.
 - Texts and bits can't be missing.
+- A chosen marker is TNULL plus TZERO, or TNULL alone in a `scaled` column. TNULL is then written
+  even if there are no gaps, or no rows. A column that's read has no chosen marker.
+- A chosen marker is refused as `out_of_range` if no type holds both it and the readings, and as
+  `wrong_kind` on a column that isn't integers. What's in a missing value's place may equal it.
 - Another program's whole-number TZERO is added exactly. One that's written as a real goes by the
   nearest double, and only counts as whole if that's 2^63, or under 2^53 in size.
 - Where a column is plain integers because TZERO is taken for a whole number and TSCAL for 1, each
@@ -105,5 +112,12 @@ The recorder
   machine's memory. The file itself may be any size.
 - `columns` prints a column's problem on that column's line. A table that can't be described still
   has its number, and doesn't hide the later ones.
-- A number that's 0 or too large has the right form, so it exits with 1. An empty item, as in
-  `TIME,`, exits with 2. Only `all` by itself, in small letters, means everything.
+- A table, column or row number that's 0 or too large has the right form, so it exits with 1. An
+  empty item, as in `TIME,`, exits with 2, but an empty COLUMNS or ROWS chooses nothing. Only `all`
+  by itself, in small letters, means everything.
+- `extract` gives MARKER to signed and unsigned columns, and not to `scaled` ones. A MARKER beyond
+  64 signed bits exits with 1, even if the selection has no such column.
+- If a selection can't be written, the problem gives the column's number in the selection.
+- `extract` leaves out each malformed card that the selection has. Only once that's saved does it
+  print them on standard error, as the file has them, with `?` for a byte that can't be printed. A
+  well-formed CONTINUE card after one stays, and is never joined to another string.
