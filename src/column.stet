@@ -41,6 +41,10 @@ pub data Column {
   values: Values,
   // A flag for each value. To write a column that has no gaps, it can be left empty.
   missing: List<Bool> = [],
+  // The number that marks a gap in a column of integers, in the same terms as its values, or as a
+  // scaled column's stored ones. No reading may equal it. Without one, the library picks its own. A
+  // column that's read has none.
+  marker: Int? = none,
 }
 
 pub data Table {

@@ -8,7 +8,7 @@ import ./form { Element }
 import ./header { integer_card }
 import ./integer_format { Format, Readings }
 import ./integers
-import ./problem { Problem }
+import ./problem { Problem, Reason }
 import ./reals
 import ./scaling { Scaling }
 import ./standard
@@ -48,6 +48,11 @@ pub fn encode(source: Column, number: Size, rows: Size) -> Encoded fails Problem
   if source.shape.total(rows) != some(size) { fail Problem(:wrong_count, place) }
   missing = source.flags() else fail Problem(:wrong_count, place)
 
+  marker = source.marker
+  if marker is not none and source.values is not :integers(_) | :unsigned(_) | :scaled(_) {
+    fail Problem(:wrong_kind, place)
+  }
+
   shape = source.shape
   prove every element: Element {
     if element != :bit { shape.takes(rows, element, element.size * size) }
@@ -55,18 +60,19 @@ pub fn encode(source: Column, number: Size, rows: Size) -> Encoded fails Problem
 
   match source.values {
     :integers(numbers) => {
-      readings = Readings { numbers: :signed(numbers), missing }
+      readings = Readings { numbers: :signed(numbers), missing, marker }
       proof narrowest_is_alike(source, readings, true)
       encode_integers(readings, shape, number)
     }
     :unsigned(numbers) => {
-      readings = Readings { numbers: :unsigned(numbers), missing }
+      readings = Readings { numbers: :unsigned(numbers), missing, marker }
       proof narrowest_is_alike(source, readings, true)
       encode_integers(readings, shape, number)
     }
     :scaled(scaled) => {
-      proof narrowest_is_alike(source, Readings { numbers: :signed(scaled.stored), missing }, false)
-      encode_scaled(scaled, missing, shape, number)
+      spec readings = Readings { numbers: :signed(scaled.stored), missing, marker }
+      proof narrowest_is_alike(source, readings, false)
+      encode_scaled(scaled, missing, marker, shape, number)
     }
     :reals(numbers) => {
       (precision, bytes) = reals.pack(numbers, missing)
@@ -98,15 +104,25 @@ fn encode_integers(
   shape: Shape,
   number: Size,
   may_offset: Bool = true,
-) -> Encoded {
+) -> Encoded fails Problem {
   proved require may_offset or readings.numbers is :signed(_)
-  claim standard.are_for_column(result.cards, number)
-  claim form.width_of(result.element) is some(width) and readings.need(width, may_offset)
-  claim result.shape == shape and result.stores(readings, number)
-  claim may_offset or standard.zero_of(result.cards, number) == 0
-  claim may_offset or every entry in result.cards { entry.keyword == "TNULL{number}" }
+  claim if readings.marker is none { succeeds }
+  claim if succeeds { standard.are_for_column(result.cards, number) }
+  claim if succeeds {
+    form.width_of(result.element) is some(width) and readings.need(width, may_offset)
+  }
 
-  packed = integers.pack(readings, may_offset) else never
+  claim if succeeds { result.shape == shape and result.stores(readings, number) }
+  claim if succeeds and not may_offset {
+    standard.zero_of(result.cards, number) == 0
+      and every entry in result.cards { entry.keyword == "TNULL{number}" }
+  }
+
+  packed = integers.pack(readings, may_offset) else {
+    reason: Reason = if readings.is_marker_in_use() { :marker_in_use } else { :out_of_range }
+    fail Problem(reason, "column {number}")
+  }
+
   var cards = List<Card>()
   if packed.zero != 0 {
     cards.push(
@@ -122,8 +138,13 @@ fn encode_integers(
   Encoded { element: form.element_of(packed.width), shape, bytes: packed.bytes, cards }
 }
 
-fn encode_scaled(scaled: Scaled, missing: [Bool], shape: Shape, number: Size) -> Encoded
-    fails Problem {
+fn encode_scaled(
+  scaled: Scaled,
+  missing: [Bool],
+  marker: Int?,
+  shape: Shape,
+  number: Size,
+) -> Encoded fails Problem {
   require missing.size == scaled.stored.size
 
   // This would be read as plain integers, which is how the caller should give them.
@@ -132,7 +153,7 @@ fn encode_scaled(scaled: Scaled, missing: [Bool], shape: Shape, number: Size) ->
   }
 
   // TZERO is taken, so it can't make the column unsigned too.
-  readings = Readings { numbers: :signed(scaled.stored), missing }
+  readings = Readings { numbers: :signed(scaled.stored), missing, marker }
   var encoded = encode_integers(readings, shape, number, may_offset: false)
   encoded.cards.push(Card { keyword: "TSCAL{number}", value: :real(scaled.scale) })
   encoded.cards.push(Card { keyword: "TZERO{number}", value: :real(scaled.zero) })

@@ -32,8 +32,10 @@ pub spec fn Readings.need(self, width: Width, may_offset: Bool) -> Bool {
   }
 }
 
-// A column's integers, and for each of them whether it's missing.
-pub data Readings { numbers: Numbers, missing: [Bool] } where missing.size == numbers.size()
+// A column's integers, for each of them whether it's missing, and any value that the caller chose
+// to mark those that are.
+pub data Readings { numbers: Numbers, missing: [Bool], marker: Int? = none }
+  where missing.size == numbers.size()
 
 pub type Numbers = signed([Int]) | unsigned([u64])
 
@@ -64,9 +66,13 @@ pub spec fn Readings.lie_in(self, format: Format) -> Bool {
   }
 }
 
-// Whether the format has a place for every reading, and one to spare if any is missing.
+// Whether the format has a place for every reading, and another for the chosen marker. Without one,
+// any place to spare will do, and it's only needed if a reading is missing.
 pub spec fn Readings.fit(self, format: Format) -> Bool {
-  @lie_in(format) and (not @missing.has(true) or not @fill(format))
+  @lie_in(format) and match @marker {
+    some(chosen) => format.least() <= chosen <= format.greatest() and not @has(chosen)
+    none => not @missing.has(true) or not @fill(format)
+  }
 }
 
 spec fn Readings.fill(self, format: Format) -> Bool {
@@ -76,11 +82,18 @@ spec fn Readings.fill(self, format: Format) -> Bool {
 // The marker is a stored number, so it stands where the value `marker + format.zero` would.
 pub data Choice { format: Format, marker: Int? }
 
-// Returns the narrowest format for the readings. Without offsets, it returns none if they need one.
+// Returns the narrowest format for the readings. It returns none if they need an offset that they
+// may not have, or if no format has a place of its own for their chosen marker.
 pub fn choose(readings: Readings, may_offset: Bool) -> Choice? {
   claim if result is some(choice) { readings.lie_in(choice.format) }
   claim if result is some(choice) { may_offset or choice.format.zero == 0 }
-  claim if result is some(choice) { (choice.marker is not none) == readings.missing.has(true) }
+  claim if result is some(choice) {
+    (choice.marker is not none) == (readings.missing.has(true) or readings.marker is not none)
+  }
+
+  claim if result is some(choice) and readings.marker is some(chosen) {
+    choice.marker is some(marker) and marker + choice.format.zero == chosen
+  }
 
   // The marker can be stored, and never equals a real value.
   claim if result is some(Choice { format, marker: some(marker) }) {
@@ -94,12 +107,19 @@ pub fn choose(readings: Readings, may_offset: Bool) -> Choice? {
     }
   }
 
+  if readings.is_marker_in_use() { return none }
+
   extremes = extremes_of(readings)
   needs_marker = readings.missing.has(true)
   for format in Format.all {
     if format.zero != 0 and not may_offset { continue }
     if extremes is some((low, high)) and (low < format.least() or high > format.greatest()) {
       continue
+    }
+
+    if readings.marker is some(chosen) {
+      if chosen < format.least() or chosen > format.greatest() { continue }
+      return Choice { format, marker: Int(chosen - format.zero) }
     }
 
     if not needs_marker { return Choice { format, marker: none } }
@@ -110,6 +130,9 @@ pub fn choose(readings: Readings, may_offset: Bool) -> Choice? {
 
   none
 }
+
+// Whether a reading equals the chosen marker, and so would be read back as a gap.
+pub fn Readings.is_marker_in_use(self) -> Bool { @marker is some(chosen) and is_used(self, chosen) }
 
 // Returns the least and the greatest of the readings that aren't missing.
 fn extremes_of(readings: Readings) -> (i128, i128)? {

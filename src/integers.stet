@@ -13,9 +13,17 @@ pub type Integers = signed(List<Int>) | unsigned(List<u64>)
 // A number that's missing is 0.
 pub data Unpacked { numbers: Integers, missing: List<Bool> }
 
-// Without offsets, it returns none if the readings need one.
+// Returns none if the readings need an offset that they may not have, or can't have their chosen
+// marker.
 pub fn pack(readings: Readings, may_offset: Bool) -> Packed? {
-  claim if may_offset or readings.numbers is :signed(_) { result is not none }
+  claim if readings.marker is none and (may_offset or readings.numbers is :signed(_)) {
+    result is not none
+  }
+
+  claim if result is some(packed) and readings.marker is some(chosen) {
+    packed.marker is some(marker) and marker + packed.zero == chosen
+  }
+
   claim if result is some(packed) { packed.holds(readings) }
   claim if result is some(packed) { readings.need(packed.width, may_offset) }
   claim if result is some(packed) {

@@ -20,6 +20,7 @@ pub table Reason      | explanation: Str {
   cant_be_missing     | "FITS has no marker for a missing value of this kind"
   wrong_kind          | "the column holds another kind of value"
   bad_selection       | "a column has to be in the table and be chosen once, and a range has to run forwards within the table's rows"
+  marker_in_use       | "a reading equals the chosen marker, so it would be taken for a gap"
 }
 
 // The place is a keyword, a column or a part of the file, in words for a person.

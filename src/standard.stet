@@ -132,17 +132,26 @@ pub spec fn range_of(format: Format) -> (Int, Int) {
   }
 }
 
-// Whether `start..end` has a place for every value, and one to spare if any is missing.
+// Whether `start..end` has a place for every value, and one to spare if any is missing. With a
+// chosen marker, that's the place that has to be spare, even if none is missing.
 pub spec fn fits(source: Column, start: Int, end: Int) -> Bool {
   indexes = source.values.size()
   (every i in 0..indexes {
     source.is_missing(i) or (source.values.integer_at(i) is some(value) and start <= value < end)
   })
-    and if source.missing.has(true) {
-      any spare in start..end {
-        every i in 0..indexes { source.is_missing(i) or source.values.integer_at(i) != spare }
+    and match source.marker {
+      some(chosen) => start <= chosen < end and is_spare(source, chosen)
+      none => if source.missing.has(true) {
+        any spare in start..end { is_spare(source, spare) }
       }
     }
+}
+
+// Whether no reading has this value.
+pub spec fn is_spare(source: Column, value: Int) -> Bool {
+  every i in 0..source.values.size() {
+    source.is_missing(i) or source.values.integer_at(i) != value
+  }
 }
 
 // ## The cards that a table depends on

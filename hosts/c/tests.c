@@ -81,6 +81,31 @@ static void test_extreme_integers(void) {
   free(file.data);
 }
 
+static void test_chosen_marker(void) {
+  int64_t readings[] = {10, 0, 200};
+  bool missing[] = {false, true, false};
+  fits_Column column = {.shape = one, .missing = {missing, 3, 0},
+                        .values = {.kind = fits_Values_integers, .integers = {readings, 3, 0}},
+                        .marker = {.is_some = true, .value = -999}};
+  fits_Table source = {.rows = 3, .columns = {&column, 1, 0}};
+  fits_U8List file = file_of(source);
+  CHECK(!memcmp(file.data + 5760, "\x00\x0a\xfc\x19\x00\xc8", 6));
+
+  fits_Table table = table_in(file);
+  fits_Column *back = table.columns.data;
+  CHECK(!memcmp(back->values.integers.data, readings, sizeof readings));
+  CHECK(!memcmp(back->missing.data, missing, sizeof missing) && !back->marker.is_some);
+
+  column.marker.value = 200;
+  fits_U8ListOrProblem clash = fits_write_table(&source);
+  CHECK(clash.kind == fits_U8ListOrProblem_failed);
+  CHECK(clash.failed.reason == fits_Reason_marker_in_use);
+
+  fits_drop_Problem(&clash.failed);
+  fits_drop_Table(&table);
+  free(file.data);
+}
+
 // Returns a small file that has lists, texts, bits, an offset, a marker and a continued string.
 static fits_U8List varied_file(void) {
   int64_t lengths[] = {1, 3}, ones[] = {1, 1}, numbers[] = {40000, 0, 7, 65535};
@@ -214,6 +239,7 @@ int main(int count, char **arguments) {
     test_large_table(strtoull(arguments[1], NULL, 10));
   } else {
     test_extreme_integers();
+    test_chosen_marker();
     test_damaged_files();
   }
 }

@@ -17,7 +17,7 @@ spec fn Encoded.stores(self, readings: Readings, number: Size) -> Bool {
 // A type that's the narrowest for a column's readings is the narrowest for the column.
 proof fn narrowest_is_alike(source: Column, readings: Readings, may_offset: Bool) {
   require may_offset == (source.values is not :scaled(_))
-  require readings.missing.size == source.values.size()
+  require readings.missing.size == source.values.size() and readings.marker == source.marker
   require source.missing.is_empty() or source.missing.size == source.values.size()
   require every i, is_missing in readings.missing {
     is_missing == source.is_missing(i)
