@@ -279,6 +279,74 @@ expect_usage extract "$work/log.fits" 1 all all
 expect_usage columns
 expect_usage
 
+# Prints the cards that say how a file's columns are stored, without their spaces.
+storage_cards() {
+  fold -b -w 80 "$1" | grep -aE '^T(FORM|ZERO|SCAL|NULL)' | tr -d " '" | paste -sd ' '
+}
+
+# Without a marker, a scan has the bytes that it had before markers could be chosen.
+test "$(cksum <"$work/one.fits")" = "3682312373 8640"
+
+# With one, each column declares it, and has the same values.
+"$work/recorder" extract "$work/one.fits" 1 all all "$work/marked.fits" -999
+test "$(storage_cards "$work/marked.fits")" = \
+  "TFORM1=1K TNULL1=-999 TFORM2=1J TNULL2=-999 TFORM3=1PI(2) TNULL3=-999"
+"$work/recorder" show "$work/marked.fits" >"$work/output"
+scan 2880 "Cas A" | diff - "$work/output"
+
+# The third row's POWER is the gap. A row has 8 bytes of TIME, 4 of POWER and 8 for its list.
+test "$(od -An -tx1 -j $((5760 + 2 * 20 + 8)) -N 4 "$work/marked.fits")" = " ff ff fc 19"
+
+# A marker isn't read back, so the next extract picks its own again.
+"$work/recorder" extract "$work/marked.fits" 1 all all "$work/unmarked.fits"
+cmp "$work/one.fits" "$work/unmarked.fits"
+
+# Extracts this column of this file with this marker, and expects these cards.
+expect_marked() {
+  rm -f "$work/marked.fits"
+  "$work/recorder" extract "$work/$1.fits" 1 "$2" all "$work/marked.fits" "$3"
+  test "$(storage_cards "$work/marked.fits")" = "$4"
+}
+
+expect_marked one POWER -0 "TFORM1=1I TZERO1=32768 TNULL1=-32768"
+expect_marked one POWER 00000000000000000000065535 "TFORM1=1I TZERO1=32768 TNULL1=32767"
+expect_marked one POWER 9223372036854775807 "TFORM1=1K TNULL1=9223372036854775807"
+expect_marked one POWER -9223372036854775808 "TFORM1=1K TNULL1=-9223372036854775808"
+expect_marked pair A 0 "TFORM1=1K TZERO1=9223372036854775808 TNULL1=-9223372036854775808"
+
+# Scaled columns and those of other kinds don't get it.
+"$work/recorder" extract "$work/kinds.fits" 1 all all "$work/kinds_plain.fits"
+"$work/recorder" extract "$work/kinds.fits" 1 all all "$work/kinds_marked.fits" -999
+cmp "$work/kinds_plain.fits" "$work/kinds_marked.fits"
+
+# A marker that's refused neither makes OUT nor changes it.
+expect_refused_marker() {
+  expect_only_message "$1" extract "$work/$2.fits" 1 "$3" all "$work/unmade.fits" "$4"
+  test ! -e "$work/unmade.fits"
+  expect_only_message "$1" extract "$work/$2.fits" 1 "$3" all "$work/copy.fits" "$4"
+  cmp "$work/log.fits" "$work/copy.fits"
+}
+
+expect_refused_marker "MARKER has to fit" one all 9223372036854775808
+expect_refused_marker "MARKER has to fit" one all -9223372036854775809
+expect_refused_marker "MARKER has to fit" kinds all $vast
+expect_refused_marker "column 1: a value doesn't fit" pair A -999
+expect_refused_marker "column 2: a reading equals the chosen marker" one all 41500
+expect_refused_marker "column 1: a reading equals the chosen marker" one PEAKS 127
+
+# Only the chosen rows can clash with it.
+"$work/recorder" extract "$work/one.fits" 1 POWER 3-4 "$work/marked.fits" 41500
+expect_last_line "POWER (adu): - 44500" "$work/marked.fits" 2 all all
+
+for marker in x 1.5 - "" +1 " 1" "1 " --1 1- 1e3 0x10 ${vast}x; do
+  expect_usage extract "$work/one.fits" 1 all all "$work/unmade.fits" "$marker"
+  test ! -e "$work/unmade.fits"
+done
+expect_usage extract "$work/one.fits" $vast all all "$work/unmade.fits" x
+expect_usage extract "$work/one.fits" 1 all x "$work/unmade.fits" $vast
+expect_usage extract "$work/one.fits" 1 all all "$work/unmade.fits" -999 -999
+expect_usage show "$work/one.fits" 1 all all -999
+
 # If the second scan has its header and no data, a third isn't added where that data should be.
 head -c 11520 "$work/log.fits" >"$work/cut.fits"
 expect_refusal "byte 8640: the file ends before" record "$work/cut.fits" "Sun"

@@ -5,10 +5,11 @@
 //   recorder columns FILE                          describes each table's columns
 //   recorder show FILE                             prints each table in the file
 //   recorder show FILE TABLE COLUMNS ROWS          prints a selection from one table
-//   recorder extract FILE TABLE COLUMNS ROWS OUT   adds that selection to OUT, which may be FILE
+//   recorder extract FILE TABLE COLUMNS ROWS OUT [MARKER]
+//                                                  adds that selection to OUT, which may be FILE
 //
 // TABLE counts binary tables from 1. COLUMNS is like TIME,3 and ROWS is like 7,10-12, or either is
-// `all`.
+// `all`. MARKER is like -999, and marks the gaps in each column of plain integers.
 
 #include "fits.h"
 
@@ -408,6 +409,8 @@ typedef struct {
   fits_RowRange *ranges;
   size_t column_count, range_count;
   fits_Text too_large;  // A number that has the right form, but doesn't fit in 64 bits.
+  fits_IntOrNone marker;
+  bool is_marker_too_large;
 } Request;
 
 static const char digits[] = "0123456789";
@@ -452,14 +455,25 @@ static bool parse_list(const char *list, bool parse_item(const char *, const cha
   }
 }
 
-// Returns whether the arguments have the right form. The request has to have room for their items.
+static bool parse_marker(const char *marker, Request *request) {
+  const char *start = marker + (*marker == '-');
+  if (!*start || start[strspn(start, digits)]) return false;
+  errno = 0;
+  request->marker = (fits_IntOrNone){.is_some = true, .value = strtoll(marker, NULL, 10)};
+  request->is_marker_too_large = errno == ERANGE;
+  return true;
+}
+
+// Returns whether the arguments have the right form. The request has to have room for their items,
+// and the marker may be NULL.
 static bool parse_request(const char *table, const char *columns, const char *rows,
-                          Request *request) {
+                          const char *marker, Request *request) {
   request->has_all_columns = !strcmp(columns, "all");
   request->has_all_rows = !strcmp(rows, "all");
   return parse_number(&table, &request->table, request) && !*table &&
          (request->has_all_columns || parse_list(columns, parse_column, request)) &&
-         (request->has_all_rows || parse_list(rows, parse_range, request));
+         (request->has_all_rows || parse_list(rows, parse_range, request)) &&
+         (!marker || parse_marker(marker, request));
 }
 
 // Stops at that table, so damage after it doesn't matter.
@@ -508,11 +522,32 @@ static bool read_selection(fits_Heap *heap, const File *file, Walk at, const Req
   return true;
 }
 
+static void give_marker(fits_Table *table, fits_IntOrNone marker) {
+  for (size_t i = 0; i < table->columns.size; i++) {
+    fits_Column *column = &table->columns.data[i];
+    if (column->values.kind == fits_Values_integers || column->values.kind == fits_Values_unsigned) {
+      column->marker = marker;
+    }
+  }
+}
+
+// OUT isn't opened until all of its new bytes are ready, so a refusal can't even create it.
+static bool extract(fits_Heap *heap, fits_Table *table, fits_IntOrNone marker, const char *out) {
+  give_marker(table, marker);
+  fits_U8List bytes;
+  return encode(heap, table, &bytes) && save_scan(out, &bytes);
+}
+
 // Adds the selection to the file at `out`, or prints it if that's NULL.
 static bool select_from(const char *path, Request *request, const char *out) {
   if (request->too_large.size) {
     fprintf(stderr, "recorder: %.*s: no file has a table, a column or a row with that number\n",
             PRINTED(request->too_large));
+    return false;
+  }
+
+  if (request->is_marker_too_large) {
+    fputs("recorder: MARKER has to fit in a signed 64-bit number\n", stderr);
     return false;
   }
 
@@ -526,9 +561,7 @@ static bool select_from(const char *path, Request *request, const char *out) {
                  read_selection(&heap, &file, at, request, &table);
   close_file(&file);
 
-  // OUT isn't opened until all of its new bytes are ready, so a refusal can't even create it.
-  fits_U8List bytes;
-  if (is_done && out) is_done = encode(&heap, &table, &bytes) && save_scan(out, &bytes);
+  if (is_done && out) is_done = extract(&heap, &table, request->marker, out);
   else if (is_done) show_table(&table, at.start);
   fits_free_heap(&heap);
   return is_done;
@@ -541,8 +574,9 @@ static int usage(void) {
         "       recorder columns FILE\n"
         "       recorder show FILE\n"
         "       recorder show FILE TABLE COLUMNS ROWS\n"
-        "       recorder extract FILE TABLE COLUMNS ROWS OUT\n"
-        "TABLE counts from 1. COLUMNS is like TIME,3 and ROWS is like 7,10-12, or either is all.\n",
+        "       recorder extract FILE TABLE COLUMNS ROWS OUT [MARKER]\n"
+        "TABLE counts from 1. COLUMNS is like TIME,3 and ROWS is like 7,10-12, or either is all.\n"
+        "MARKER is like -999.\n",
         stderr);
   return 2;
 }
@@ -553,14 +587,14 @@ static int finish(bool is_done) {
 }
 
 // The arguments are FILE, TABLE, COLUMNS and ROWS.
-static int run_selection(char **arguments, const char *out) {
+static int run_selection(char **arguments, const char *out, const char *marker) {
   // A list has no more items than characters, unless it's `all`.
   const char *columns = arguments[2], *rows = arguments[3];
   Request request = {.columns = calloc(strlen(columns) + max_columns, sizeof *request.columns),
                      .ranges = calloc(strlen(rows) + 1, sizeof *request.ranges)};
   int status;
   if (!request.columns || !request.ranges) status = !report_errno("recorder");
-  else if (!parse_request(arguments[1], columns, rows, &request)) status = usage();
+  else if (!parse_request(arguments[1], columns, rows, marker, &request)) status = usage();
   else status = finish(select_from(arguments[0], &request, out));
   free(request.columns);
   free(request.ranges);
@@ -573,8 +607,10 @@ int main(int count, char **arguments) {
   const char *command = count > 1 ? arguments[1] : "";
   if (count == 4 && !strcmp(command, "record")) return !record(arguments[2], arguments[3]);
   if (count == 3 && !strcmp(command, "show")) return finish(visit_tables(arguments[2], show_whole));
-  if (count == 6 && !strcmp(command, "show")) return run_selection(arguments + 2, NULL);
-  if (count == 7 && !strcmp(command, "extract")) return run_selection(arguments + 2, arguments[6]);
+  if (count == 6 && !strcmp(command, "show")) return run_selection(arguments + 2, NULL, NULL);
+  if ((count == 7 || count == 8) && !strcmp(command, "extract")) {
+    return run_selection(arguments + 2, arguments[6], count == 8 ? arguments[7] : NULL);
+  }
   if (count == 3 && !strcmp(command, "columns")) {
     return finish(visit_tables(arguments[2], list_table));
   }
