@@ -250,14 +250,77 @@ expect_refused_selection "byte 8640: the file ends before" cut 2 all all
 expect_only_message "byte 8640: the file ends" extract "$work/cut.fits" 1 all all "$work/cut.fits"
 head -c 11520 "$work/log.fits" | cmp - "$work/cut.fits"
 
-# A card that can't be written only stops the extracts that would have it.
+# Runs `extract` into a new file, and expects it to name just the cards on standard input.
+expect_left_out() {
+  rm -f "$work/mended.fits"
+  "$work/recorder" extract "$work/$1.fits" 1 "$2" all "$work/mended.fits" >"$work/output" \
+    2>"$work/errors"
+  test ! -s "$work/output"
+  sed 's/^/recorder: left out a malformed card: /' | diff - "$work/errors"
+  "$work/recorder" show "$work/mended.fits" >"$work/output"
+}
+
+# A malformed card is only named by the extracts that would have had it, and by its old number.
 {
   head -c 2880 "$work/log.fits"
   table_header 2 0 TFIELDS 2 TFORM1 "'B'" TFORM2 "'B'" TCOMM2 "'unclosed"
 } >"$work/malformed.fits"
-expect_only_message "TCOMM2: " extract "$work/malformed.fits" 1 all all "$work/unmade.fits"
+for columns in all 2; do
+  echo "TCOMM2  = 'unclosed" | expect_left_out malformed $columns
+  test "$(grep -c TCOMM "$work/output")" -eq 0
+done
+expect_left_out malformed 1 </dev/null
+
+# Prints a file whose table has the readings 7 and 9, and these lines as its own cards.
+file_with_lines() {
+  head -c 2880 "$work/log.fits"
+  {
+    table_header 1 2 TFIELDS 1 TTYPE1 "'A'" TFORM1 "'B'" | head -c 800
+    for line in "$@" END; do printf "$line%80s" "" | head -c 80; done
+    printf '%2880s' ""
+  } | head -c 2880
+  printf '\007\011'
+  head -c 2878 /dev/zero
+}
+
+file_with_lines 'COMMENT elevation 45\260' "TELESCOP= 'Dish'" "DATE-OBS= 2026-01-01" \
+  >"$work/theirs.fits"
+expect_left_out theirs all <<END
+COMMENT elevation 45?
+DATE-OBS= 2026-01-01
+END
+diff - "$work/output" <<END
+A table of 2 rows, at byte 2880
+TELESCOP: Dish
+A (): 7 9
+END
+
+# They're still shown, and they aren't named if the selection isn't saved.
+"$work/recorder" show "$work/theirs.fits" 1 all all >"$work/output"
+test "$(grep -cF "(malformed)" "$work/output")" -eq 2
+expect_only_message "byte 8640: the file ends" extract "$work/theirs.fits" 1 all all "$work/cut.fits"
+expect_only_message "column 1: a reading" extract "$work/theirs.fits" 1 all all "$work/unmade.fits" 7
 test ! -e "$work/unmade.fits"
-"$work/recorder" extract "$work/malformed.fits" 1 1 all "$work/new.fits"
+
+# Leaving a card out doesn't join the cards on each side of it, and no control byte is printed.
+file_with_lines "OBJECT  = 'R&'" "NOTE    = '45\260&'" "CONTINUE  'north'" '        \033[2J\000.' \
+  >"$work/split.fits"
+expect_left_out split all <<END
+NOTE    = '45?&'
+        ?[2J?.
+END
+diff - "$work/output" <<END
+A table of 2 rows, at byte 2880
+OBJECT: R&
+CONTINUE:   'north'
+A (): 7 9
+END
+
+# A malformed card that a column depends on still refuses it, since its values are in doubt.
+for keyword in TZERO1 TSCAL1 TNULL1; do
+  file_with_lines "$keyword  = 7 adu" >"$work/doubtful.fits"
+  expect_refused_selection "$keyword: " doubtful 1 all all
+done
 
 # An argument of the wrong form is noticed before the file is looked for.
 expect_usage() {
@@ -647,6 +710,12 @@ cp "$work/one.fits" "$work/before"
 starve extract "$work/starved.fits" 1 POWER,TIME 2-3 "$work/starved.fits"
 test "$status" -eq 0
 cmp "$work/same.fits" "$work/starved.fits"
+
+cp "$work/theirs.fits" "$work/before"
+starve extract "$work/starved.fits" 1 all all "$work/starved.fits" -999
+test "$status" -eq 0
+test "$(grep -cF "left out" "$work/errors")" -eq 2
+test "$(storage_cards "$work/starved.fits")" = "TFORM1=B TFORM1=1I TNULL1=-999"
 
 # A listing that couldn't be saved isn't reported as a success.
 status=0

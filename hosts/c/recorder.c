@@ -29,6 +29,8 @@ enum { samples = 4, max_peaks = 3 };
 // A keyword such as TFORM999 has room for only three digits.
 enum { max_columns = 999 };
 
+enum { card_size = 80 };
+
 // Lists can share their storage, so a small file can stand for any number of values.
 static const int64_t max_values = 100000000;
 
@@ -531,11 +533,43 @@ static void give_marker(fits_Table *table, fits_IntOrNone marker) {
   }
 }
 
+// The library refuses to write a malformed card, and the club can't mend an observatory's file.
+static bool encode_well_formed(fits_Heap *heap, const fits_Table *table, fits_U8List *bytes) {
+  fits_Table kept = *table;
+  kept.cards = (fits_CardList){calloc(table->cards.size + 1, sizeof(fits_Card)), 0, 0};
+  if (!kept.cards.data) return report_errno("recorder");
+  for (size_t i = 0; i < table->cards.size; i++) {
+    const fits_Card *card = &table->cards.data[i];
+    if (card->value.kind != fits_Value_malformed) kept.cards.data[kept.cards.size++] = *card;
+  }
+
+  bool is_encoded = encode(heap, &kept, bytes);
+  free(kept.cards.data);
+  return is_encoded;
+}
+
+// Prints the card as its file has it, since its keyword may be blank, repeated or renumbered.
+static void report_left_out(const fits_U8List *card) {
+  char line[card_size + 1] = {0};
+  size_t size = card_size;
+  while (size > 0 && card->data[size - 1] == ' ') size--;
+  for (size_t i = 0; i < size; i++) {
+    line[i] = card->data[i] >= ' ' && card->data[i] <= '~' ? card->data[i] : '?';
+  }
+  fprintf(stderr, "recorder: left out a malformed card: %s\n", line);
+}
+
 // OUT isn't opened until all of its new bytes are ready, so a refusal can't even create it.
 static bool extract(fits_Heap *heap, fits_Table *table, fits_IntOrNone marker, const char *out) {
   give_marker(table, marker);
   fits_U8List bytes;
-  return encode(heap, table, &bytes) && save_scan(out, &bytes);
+  if (!encode_well_formed(heap, table, &bytes) || !save_scan(out, &bytes)) return false;
+
+  for (size_t i = 0; i < table->cards.size; i++) {
+    const fits_Value *value = &table->cards.data[i].value;
+    if (value->kind == fits_Value_malformed) report_left_out(&value->malformed);
+  }
+  return true;
 }
 
 // Adds the selection to the file at `out`, or prints it if that's NULL.
