@@ -3,6 +3,8 @@
 
 import ./src/column { Column, Table }
 import ./src/header
+import ./src/form
+import ./src/integers
 import ./src/part
 import ./src/row_choice { RowRange, count_of, row_at }
 import ./src/selection { ColumnChoice, read_selection }
@@ -76,6 +78,33 @@ proof fn columns_are_alike(field: Field, heap: [u8], coding: Coding, source: Col
   require field.means(heap, coding, source) and coding.is_plain_for(source.values)
   require field.means(heap, coding, back) and coding.allows(back.values)
   claim has_come_back(source, back)
+}
+
+// In a table that's written, a program that only looks for the chosen marker finds it in every gap,
+// and in no reading. That a good table isn't refused is only tested.
+pub proof fn just_the_gaps_have_the_marker(source: Table, file: [u8]) {
+  claim if write_table(source) returns written
+      and written.is_prefix_of(file)
+      and header.read(file) returns found {
+    found is some((cards, size))
+      and standard.declared_by(cards) is some(declared)
+      and declared.forms.size == source.columns.size
+      and declared.codings.size == source.columns.size
+      and every index, each in source.columns {
+        area = standard.between(file, size, size + declared.heap_end)
+        is_marked(declared.field(area, index), declared.heap(area), declared.codings[index], each)
+      }
+  }
+}
+
+// This goes by the stored numbers and TZERO, and not by TNULL.
+spec fn is_marked(field: Field, heap: [u8], coding: Coding, source: Column) -> Bool {
+  chosen = source.marker else return true
+  width = form.width_of(field.form.element) else return false
+  zero = (if source.values is :scaled(_) { some(0) } else { coding.zero }) else return false
+  every i in 0..source.values.size() {
+    source.is_missing(i) == (integers.stored_at(field.bytes(heap), width, i) + zero == chosen)
+  }
 }
 
 // In a column of integers, each row of a selection has the length, the gaps and the values that the

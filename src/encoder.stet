@@ -11,7 +11,7 @@ import ./integers
 import ./problem { Problem, Reason }
 import ./reals
 import ./scaling { Scaling }
-import ./standard
+import ./standard { Coding }
 import ./texts
 
 part proofs/encoder
@@ -41,6 +41,7 @@ pub fn encode(source: Column, number: Size, rows: Size) -> Encoded fails Problem
     coding.means(result.element, result.bytes, source)
       and coding.is_plain_for(source.values)
       and coding.allows(source.values)
+      and coding.marks(source)
   }
 
   place = "column {number}"
@@ -113,6 +114,11 @@ fn encode_integers(
   }
 
   claim if succeeds { result.shape == shape and result.stores(readings, number) }
+  claim if succeeds and readings.marker is some(chosen) {
+    standard.coding_of(result.cards, number) is Coding { marker: some(null), zero: some(zero) }
+      and null + zero == chosen
+  }
+
   claim if succeeds and not may_offset {
     standard.zero_of(result.cards, number) == 0
       and every entry in result.cards { entry.keyword == "TNULL{number}" }

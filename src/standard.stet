@@ -90,6 +90,17 @@ pub spec fn Coding.is_plain_for(self, values: Values) -> Bool {
   if values is :integers(_) | :unsigned(_) { @zero is not none }
 }
 
+// Whether TNULL is there and stands for the column's chosen marker, if it has one.
+pub spec fn Coding.marks(self, source: Column) -> Bool {
+  chosen = source.marker else return true
+  null = @marker else return false
+  match source.values {
+    :integers(_) | :unsigned(_) => @zero is some(zero) and null + zero == chosen
+    :scaled(_) => null == chosen
+    else => false
+  }
+}
+
 // Whether these elements are integers that stand for just this column's values and gaps. A scaled
 // column's values are the stored integers themselves.
 pub spec fn Coding.gives(self, element: Element, bytes: [u8], found: Column) -> Bool {
@@ -321,11 +332,12 @@ pub spec fn Declared.is_chosen_as(
 }
 
 // Whether it stores this table as the library promises to: a reader is sure to take plain
-// integers for that, and no two lists overlap.
+// integers for that, each chosen marker is declared, and no two lists overlap.
 pub spec fn Declared.keeps(self, area: [u8], source: Table) -> Bool {
   @means(area, source) and every index, each in source.columns {
     field = @field(area, index)
     @codings[index].is_plain_for(each.values)
+      and @codings[index].marks(each)
       and is_narrowest(field.form.element, each)
       and field.has_lists_in(0, @heap_end - @heap_start)
       and every earlier in 0..index { @field(area, earlier).comes_before(field) }

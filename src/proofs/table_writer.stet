@@ -146,6 +146,7 @@ spec fn Field.stores(self, source: Column, number: Int, rows: Int, heap_start: I
   @cells.size == @form.cell_size() * rows
     and @stored(rows).has_lists_in(heap_start, heap_start + @lists.size)
     and coding.is_plain_for(source.values)
+    and coding.marks(source)
     and standard.is_narrowest(@form.element, source)
     and every heap_bytes: List<u8> {
       if appears_at(heap_bytes, @lists, heap_start) {
@@ -185,6 +186,7 @@ proof fn table_is_kept(source: Table, fields: [Field], area: [u8]) {
     field.stored(rows).means(heap_of(fields), declared.codings[index], source.columns[index])
       and field.stored(rows).has_lists_in(0, heap_of(fields).size)
       and declared.codings[index].is_plain_for(source.columns[index].values)
+      and declared.codings[index].marks(source.columns[index])
   } by {
     lists_are_in_the_heap(fields, index)
   }
