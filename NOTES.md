@@ -5,6 +5,9 @@
    doesn't say. Writing it would turn that reading into a gap (rule 2), and another marker would
    break rule 12. So the table is refused as `marker_in_use`, naming the column, even if it has no
    gaps.
+2. Should a card such as `TZERO1 32768`, whose keyword runs into other text, refuse its column
+   (rule 8)? It's malformed and isn't taken for TZERO1, so the column is read without it. Reading
+   has to stay unchanged, so `extract` leaves it out and names it, like any malformed card.
 
 ## Rules that must always hold
 1. Every integer that I write comes back exactly.

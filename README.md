@@ -24,11 +24,14 @@ To read only some of a table, list its columns, and then choose columns and rows
     out/recorder columns out/log.fits
     out/recorder show out/log.fits 1 POWER,TIME 2-3
     out/recorder extract out/log.fits 1 POWER,TIME 2-3 out/cut.fits
+    out/recorder extract out/log.fits 1 all all out/sent.fits -999
 
 After the file comes the table, counting binary tables from 1. Columns are like `TIME,3`, where
 digits alone are a number, and rows are like `7,10-12`. Either may be `all`. `extract` adds the
-selection to its last file as a new table, and that may be the file that it came from. The recorder
-exits with 1 for a problem, and with 2 for arguments of the wrong form.
+selection to its last file as a new table, and that may be the file that it came from. A number
+after that file marks the gaps in each column of plain integers. `extract` leaves out any malformed
+card, and names it on standard error once the selection is saved. The recorder exits with 1 for a
+problem, and with 2 for arguments of the wrong form.
 
 Start your own program from hosts/c/recorder.c, which uses POSIX calls for its files. test/hosts.sh
 builds and runs it, along with the tests in hosts/c/tests.c.
@@ -53,12 +56,25 @@ which is a fixed number or a length for each row. A second array can flag the mi
 
 | Values | How they're stored |
 |-|-|
-| integers, unsigned | B, I, J or K, with the standard TZERO if that saves room, and a TNULL if any is missing |
+| integers, unsigned | B, I, J or K, with the standard TZERO if that saves room, and a TNULL if any is missing or you chose a marker |
 | scaled | B, I, J or K, with your TSCAL and TZERO |
 | reals, complex | E or C if that loses no bit, and otherwise D or M. A missing one is NaN |
 | logicals, bits | L, X |
 | texts | A, as wide as the longest |
 
+The library picks the number that marks a missing integer, unless you choose one for the column, as
+in `.marker = {.is_some = true, .value = -999}`. That's in the same terms as the values that you
+give, so it's TNULL plus TZERO, or TNULL alone in a `scaled` column. TNULL is then written even if
+there are no gaps, and the column takes the narrowest type that holds its readings and the marker. A
+column that's read has no chosen marker.
+
+| A table is refused as | If a column has a marker, and |
+|-|-|
+| `marker_in_use` | one of its readings equals it, and so would turn into a gap |
+| `out_of_range` | no type holds both, as with -999 and an unsigned reading of 2^63 or more |
+| `wrong_kind` | it isn't `integers`, `unsigned` or `scaled` |
+
+- Start each `fits_Column` from an initializer or from zeros, so that it has no marker by accident.
 - Leave `capacity` at 0 in an array or a text of your own, and the library reads it in place.
 - Free each result's `ok` or `failed` with its `fits_drop_…` function. If you make your calls with a
   `fits_Heap`, as the recorder does, use `fits_free_heap` instead.
@@ -121,6 +137,8 @@ Writing and reading back
 Writing
 - In the bytes that are written, the marker for a missing integer never equals a real value in its
   column.
+- If a column with a chosen marker is written, it's a column of integers, and its TNULL stands for
+  that marker. Every gap is stored as that marker, and no reading is.
 - No narrower standard integer type could hold that column and its marker. For a `scaled` column,
   that leaves out the types that need a TZERO.
 - Each list lies inside the PCOUNT that's written, and no two overlap.
@@ -156,6 +174,8 @@ Crashes
 
 ## What's only tested, or checked as it runs
 - That a good table or file isn't refused, and that a refusal gives the right reason.
+- That a table with no chosen marker has the same bytes as before markers could be chosen, and that
+  a column that's read has none.
 - That a `scaled` column is read as that, with its scale and zero, and any other TSCAL or TZERO.
 - That a table is refused for a keyword such as TZERO01, or for a real TZERO or TSCAL that doesn't
   agree with the whole number that it's taken for.
@@ -171,6 +191,7 @@ Crashes
 - How much memory and time a call takes.
 - The recorder's own C code, including how it copes with a broken log, a full disk, a lack of
   memory, other recorders and a file that's cut back, and its limit of half the machine's memory.
+  That also covers which columns `extract` gives its marker to, and which cards it leaves out.
 - Arguments from C are checked on every call, for text that isn't UTF-8 and negative sizes.
 
 The tests' files were made by hand from the standard, and so was src/standard.stet. No file came
