@@ -126,57 +126,61 @@ These hold for every table and every file, as long as its bytes don't change dur
 proved.stet has the ones about two calls, and src/standard.stet says what the claims take a table's
 header and bytes to mean.
 
+The rules share three gaps:
+- They say what a call returns when it succeeds. That a good table or file isn't refused is only
+  tested.
+- They go by a header's cards as the library reads them. Reading another program's header is only
+  tested, and so is which type a TFORM names. A mistyped card, such as `TZERO1 32768` with no equals
+  sign, can count as absent, and the values are then returned without it.
+- In a `scaled` column, they cover the stored integers. That it's read as `scaled`, with the right
+  scale and zero, is only tested.
+
 Writing and reading back
-- If a table is written, and then read from any file that has its bytes, each column of integers
-  comes back with the same values in the same rows, and the same ones missing. That covers lists,
-  and the whole way there and back: the type, TZERO and TNULL, the header's text, the rows and the
-  heap. It's only about a table that isn't refused, and a `scaled` column that's read as `scaled`.
-- `to_unsigned` changes no value that it returns. It accepts any column of plain integers whose
-  flags match and that has no negative reading, and never returns a value of another kind.
+- If you write a table and read it back, from any place in a file, each column of integers has the
+  same values and the same gaps in the same rows. That includes lists.
+- `to_unsigned` changes no reading. It accepts any column of plain integers that has no negative
+  reading and the right number of flags, and never returns a value of another kind.
 
 Writing
-- In the bytes that are written, the marker for a missing integer never equals a real value in its
-  column.
-- If a column with a chosen marker is written, it's a column of integers, and its TNULL stands for
-  that marker. Every gap is stored as that marker, and no reading is.
-- No narrower standard integer type could hold that column and its marker. For a `scaled` column,
-  that leaves out the types that need a TZERO.
-- Each list lies inside the PCOUNT that's written, and no two overlap.
+- The marker for a missing integer never equals a reading in its column.
+- If you choose a marker, the column's TNULL stands for it, and every gap is stored as it. A column
+  that isn't integers is never written with one.
+- Each column of integers takes the narrowest standard type that holds its readings and any marker
+  that it needs or that you chose. A `scaled` column only takes types that need no TZERO.
+- Each list lies inside the storage area that PCOUNT declares, and no two overlap.
 - Each header fills whole blocks, and a table's data is padded with zeros to the end of a block.
-- Packing a column of reals into bytes and unpacking it changes no bit of a number that's there. A
-  NaN or a missing one comes back as NaN. Carrying them through a file is only tested.
+- Turning a column of reals into bytes and back changes no number, and a NaN or a gap comes back as
+  NaN. The rest of their way through a file is only tested.
 
 Reading
-- A table or a selection is only returned if each of its lists is empty or lies inside the heap
-  that PCOUNT and THEAP declare, going by every bit of its descriptor.
-- In a column of integers, the gaps are those that TNULL marks. The values are the stored ones plus
-  TZERO, if that's absent or written as an integer within 64 bits, and TSCAL is absent or the
-  integer 1.
-- Those two go by the header's cards as the library parses them. For another program's header, that
-  parsing is only tested.
-- Each part that's read lies inside the file, on whole blocks. Its header never takes in a block
-  that starts with XTENSION, as the next part does.
+- A table or a selection is only returned if each of its lists is empty or lies inside the storage
+  area that PCOUNT and THEAP declare.
+- In a column of integers, the gaps are those that TNULL marks.
+- Its values are the stored ones plus TZERO. That's proved where TZERO is absent or written as an
+  integer within 64 bits, and TSCAL is absent or written as `1`. It's only tested where either is
+  written as a real, such as `32768.0` or `1.0`.
+- Each part that's read lies inside the file, on whole blocks. Its header never runs on into a block
+  that starts another part.
 - A table or a selection has no more values than `max_values`. Each column has just the values
   that its shape and the rows call for, and a flag for each, so a C program can index them.
 
 Selecting
 - A selection is only returned if its ranges run forwards inside the table. It has as many rows as
   they give, and a column for each choice.
-- If both a selection and the whole table are read, and a column of integers is chosen by number,
-  each of its rows has the length and the gaps that the whole table has in the row that was asked
-  for. It has the same values too, if its TZERO and TSCAL are of the kinds given under Reading. A
-  column that's chosen by name matches one of the table's in that way. Finding the right one is only
-  tested.
+- If you choose a column of integers by number, each chosen row has the same length and gaps as it
+  has when the whole table is read. It has the same values too, unless the column is `scaled` or its
+  TZERO or TSCAL is written as a real. Those values, and choosing by name, are only tested.
 
 Crashes
 - No call panics, and each one that reads a file always finishes, whatever is in it. That
   leaves out a lack of memory, and the bad arguments from C that are listed above.
 
 ## What's only tested, or checked as it runs
-- That a good table or file isn't refused, and that a refusal gives the right reason.
+Besides the gaps that are named above:
+- That a refusal gives the right reason.
 - That a table with no chosen marker has the same bytes as before markers could be chosen, and that
   a column that's read has none.
-- That a `scaled` column is read as that, with its scale and zero, and any other TSCAL or TZERO.
+- Any TSCAL or TZERO that the rules under Reading don't cover.
 - That a table is refused for a keyword such as TZERO01, or for a real TZERO or TSCAL that doesn't
   agree with the whole number that it's taken for.
 - That a selection has the whole table's values in every other kind of column, that choosing
@@ -185,7 +189,6 @@ Crashes
 - Reals and complex numbers through a whole file, the values of logicals, bits and texts, and
   `to_reals`.
 - A caller's own cards, a column's name and unit, continued strings and comments.
-- What a TFORM says, such as which letter names which type. The claims use the code's own parser.
 - That a header's padding is spaces, and that a column of reals is as narrow as it can be.
 - The sizes of images and other parts that are passed over.
 - How much memory and time a call takes.
