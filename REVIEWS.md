@@ -73,3 +73,85 @@ Most of these are known gaps, but each could hurt a user.
   as 1799366400. The file and `extract` keep them exactly.
 - **The recorder's limit of 100 million values counts each byte of a text column, even padding.** So
   a million rows of `128A`, each holding "a", are refused. Only fits.h says that characters count.
+
+## 2027-01-09, at b6cfebb
+The code is the same as in the review above, so its bugs and gaps stand. I looked where it didn't.
+- About 30 more hand-made files: compressed tables and images, wrapped files, a FITS file inside a
+  list, continued comments, and keywords and numbers that resemble the library's own.
+- About 27,000 random tables without a marker. They have the same bytes as at 8952728 and 61b110d.
+  Tables that those versions and 5c40fc0 wrote still read back the same.
+- The C interface: eight threads at once, results used after their arguments were freed, and 1,500
+  damaged files under valgrind with no heap. There was no leak or bad access.
+- A heap of 2.2 GB, which needs Q descriptors, 999 columns with 250,000 cards, 160,000 CONTINUE
+  cards, 10,000 ranges, and a scan added to a log of 50,000. Each write took under 5 seconds.
+- Time and memory, as the rows and `max_values` change.
+
+No other FITS program was at hand, so I made every foreign file by hand, from memory of the standard.
+
+### Bugs, worst first
+1. **A card such as `END     = '12:30'` ends the header, and wrong readings come back.**
+   - Input: a table of one `1I` column and one row, with 7232 stored. After TFORM1 come these cards,
+     and then the real END. Run `recorder show FILE`, and `recorder extract FILE 1 all all out.fits`.
+
+         START   = '12:00   '
+         END     = '12:30   '
+         TZERO1  =                32768
+
+   - Right answer: 40000, or a refusal. The standard's END card is blank after its keyword, so this
+     one breaks the rules. NOTES.md says that such a card is `malformed`, and rule 8 refuses integers
+     that the header leaves in doubt. It needs a sender that names a card END.
+   - What it did: `show` printed 7232, and `extract` saved the table with no TZERO. Both exited with
+     0, and neither mentioned the card. With 30 COMMENT cards in place of TZERO1, the header's second
+     block was taken for data. `show FILE 1 1 1` then printed 17231, which is the letters "CO", and
+     `extract` saved that, again with 0 and no warning.
+2. **A compressed table's bytes are returned as its readings.**
+   - Input: a table that's compressed as in section 10.3 of FITS 4.0. Its column POWER had 40000,
+     41500 and 44500, as `1I` with `TZERO1 = 32768`. So it keeps TTYPE1 and TZERO1, and has one row of
+     `1QB(26)` that holds the gzip of the six stored bytes. Its other cards are `ZTABLE = T`,
+     `ZTILELEN = 3`, `ZNAXIS1 = 2`, `ZNAXIS2 = 3`, `ZPCOUNT = 0`, `ZFORM1 = '1I'` and
+     `ZCTYP1 = 'GZIP_1'`. Run `show` and `extract` as above.
+   - Right answer: those three readings, or a refusal. By rule 8, a plain integer is the one that the
+     sender recorded. Neither README.md nor NOTES.md mentions compression.
+   - What it did: `show` printed the cards, and then `POWER (): [32799 32907 32776 32768 …]`, which
+     is each gzip byte plus 32768. `extract` saved those 26 numbers as `1PI(26)`, still under
+     `ZTABLE = T`, so the cell no longer holds the gzip stream. Both exited with 0.
+3. **`max_values` doesn't limit the memory that `fits_read_table` takes for a column of lists.**
+   - Input: a table of one `1PI` column, with 50 million empty lists, which is 400 MB of zeros. Map
+     it, and call `fits_read_table(file, 2880, 1000)`.
+   - Right answer: `over_limit`, in little memory. README.md says "about 50 bytes for each value that
+     `max_values` allows", which is 50 KB. The same rows as `1K` are refused at once, in 1 MB.
+   - What it did: it reached 2.3 GB before it said `over_limit`. In a heap with a `limit` of 10 MB,
+     it stopped for lack of memory instead. With 150 million rows, `recorder show FILE` reached
+     6.9 GB before it refused, though `show FILE 1 all all` refuses at once.
+4. **`extract` refuses a valid table if a continued string's comment is one word of 65 characters.**
+   - Input: any table with `ORIGIN  = 'abc&'`, and then `CONTINUE  '' / ` followed by 65 characters
+     with no space, as a web address would be. Run `recorder extract FILE 1 all all out.fits`.
+   - Right answer: the selection is saved with that card. It's well formed, and `show` reads it.
+   - What it did: it exited with 1 and "ORIGIN: it doesn't fit in a card". That's the same message as
+     for bug 2 in the review above, but no real is involved.
+
+### For the owner to decide
+- **A name can choose the wrong column, with no warning.** With the columns `t` and `T`, as for time
+  and temperature, asking for `T` shows or extracts `t`. NOTES.md says that the first match wins.
+- **An old C program can get a marker by accident.** One that mallocs a `fits_Column` and sets each
+  of the old fields used to write 10, a gap and 200 as B. With 1s left in that memory, it now writes K
+  with `TNULL1 = 72340172838076673`. README.md says to start from zeros, but the ticket says that the
+  club's programs need no change, so check them for this.
+- **`extract` with a MARKER rewrites a compressed image.** One with `ZIMAGE = T` counts as a binary
+  table, and -999 widens its compressed bytes from `1PB` to `1PI`. It exits with 0.
+- **A wrapped file hides every later table.** That's an `XTENSION= 'FOREIGN'` part with `NAXIS = 0`
+  and its size in PCOUNT. The walk stops with "no FITS header starts here", and `record` refuses the
+  file. With the size in NAXIS1, it's passed over.
+- **`fits_find_column` takes longer as the table grows,** since the whole table is checked on every
+  call. It took 2.5 ms for a million rows with a text column, so a call for each row would take about
+  40 minutes.
+- **`extract` leaves the primary header's cards behind,** such as OBJECT and TIMESYS, and doesn't say
+  so. It keeps `INHERIT = T`, which then refers to the new file's primary header.
+- **A blank `TZERO1  =` counts as absent,** and `extract` drops it with no warning.
+- **`extract` rounds a card's real to a double.** `MJDREF = 51544.000742870370370370` is saved as
+  `51544.00074287037`.
+- **A column's comment can stop `extract`.** If TTYPE1's comment goes on in a CONTINUE card, and
+  won't fit in one card with the name, the column is refused.
+- **A wrong DATASUM goes unnoticed,** as NOTES.md says. `extract` drops it, so the next reader can't
+  tell that the data was damaged.
+- **Forgetting OUT isn't noticed.** `extract log.fits 1 all all -999` makes a file named `-999`.
