@@ -295,3 +295,14 @@ test "any name and unit come back if they fit in a card, and are refused if they
     expect round_trip(source) fails Problem { reason: :too_long, place: "TTYPE1" }
   }
 }
+
+test "a table can't be written as compressed" {
+  is_compressed = each(false, true)
+  cards: List<Card> = [Card { keyword: "ZTABLE", value: :logical(is_compressed) }]
+  source = Table { cards, rows: 1, columns: [integer_column("A", [40000])] }
+  if is_compressed {
+    expect table_writer.write_table(source) fails Problem { place: "ZTABLE", .. }
+  } else {
+    expect round_trip(source) == source
+  }
+}

@@ -322,6 +322,23 @@ for keyword in TZERO1 TSCAL1 TNULL1; do
   expect_refused_selection "$keyword: " doubtful 1 all all
 done
 
+# A compressed table's bytes aren't its readings. It keeps its number, so a scan can follow it.
+{
+  head -c 2880 "$work/log.fits"
+  printf '%-8s= %-70s' XTENSION "'BINTABLE'" BITPIX 8 NAXIS 2 NAXIS1 16 NAXIS2 1 PCOUNT 26 \
+    GCOUNT 1 TFIELDS 1 TTYPE1 "'POWER'" TFORM1 "'1QB(26)'" TZERO1 32768 ZTABLE T ZTILELEN 3 \
+    ZNAXIS1 2 ZNAXIS2 3 ZPCOUNT 0 ZFORM1 "'1I'" ZCTYP1 "'GZIP_1'"
+  printf '%-1440s\0\0\0\0\0\0\0\032\0\0\0\0\0\0\0\0\037\213\010' END
+  head -c 2861 /dev/zero
+} >"$work/compressed.fits"
+for command in columns show; do
+  expect_only_message "ZTABLE: the table is compressed" $command "$work/compressed.fits"
+done
+expect_refused_selection "ZTABLE: the table is compressed" compressed 1 all all
+expect_refused_selection "ZTABLE: the table is compressed" compressed 1 POWER 1
+"$work/recorder" record "$work/compressed.fits" "Cas A"
+expect_last_line "POWER (adu): 40000" "$work/compressed.fits" 2 POWER 1
+
 # An argument of the wrong form is noticed before the file is looked for.
 expect_usage() {
   status=0
