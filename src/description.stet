@@ -3,8 +3,10 @@
 import ./card { Card }
 import ./column { Column }
 import ./layout { Heading, Layout }
+import ./part
 import ./problem { Problem }
 import ./row_choice { Rows }
+import ./standard
 import ./table_reader { Allowance, read_column }
 
 // Which of its Values a column is read as. `integers` covers `unsigned` too, since only the values
@@ -42,6 +44,9 @@ pub data Description {
 // read.
 export fn describe_table(file: [u8], start: Int) -> Description fails Problem {
   claim terminates
+  claim if succeeds {
+    part.read_part(file, start) returns found and standard.is_uncompressed(found.cards)
+  }
 
   heading = layout.read_heading(file, start)
   laid = layout.lay_out(heading, file)

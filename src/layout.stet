@@ -20,12 +20,13 @@ pub data Heading {
   misnumbered: Map<Size, Text>,
 }
 
-// Whether it's the header of a binary table that lies inside the file.
+// Whether it's the header of an uncompressed binary table that lies inside the file.
 pub spec fn Heading.is_in(self, file: [u8]) -> Bool {
   cards = @found.cards
   identical(@keywords.cards, cards)
     and @found.data_start + @found.data_size <= file.size
     and part.is_table_size(cards, @found.data_size)
+    and standard.is_uncompressed(cards)
     and integer_of(cards, "BITPIX") == 8
     and integer_of(cards, "NAXIS") == 2
     and integer_of(cards, "GCOUNT") == 1

@@ -43,6 +43,7 @@ export fn read_selection(
   // Each column is one that was asked for in that place, as the file stores it in just those rows.
   claim if succeeds {
     part.read_part(file, start) returns found
+      and standard.is_uncompressed(found.cards)
       and standard.declared_by(found.cards) is some(declared)
       and declared.matches(found.area_in(file))
       and row_choice.are_inside(rows, declared.rows)

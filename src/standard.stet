@@ -70,6 +70,14 @@ pub spec fn zero_of(cards: [Card], number: Int) -> Int? {
   }
 }
 
+// Whether the header leaves no doubt that the cells are the sender's own. A compressed table's hold
+// packed bytes instead (section 10.3), and all of its other cards look as they should.
+pub spec fn is_uncompressed(cards: [Card]) -> Bool {
+  every entry in cards {
+    if entry.keyword == "ZTABLE" { entry.value is not :logical(true) | :malformed(_) }
+  }
+}
+
 // ## What a column's bytes stand for
 
 // Whether these elements store this column, as far as integers go.

@@ -38,6 +38,7 @@ export fn read_table(file: [u8], start: Int, max_values: Int) -> Table fails Pro
   // The table is the one that the file stores, and each list lies inside the heap that it declares.
   claim if succeeds {
     part.read_part(file, start) returns found
+      and standard.is_uncompressed(found.cards)
       and standard.declared_by(found.cards) is some(declared)
       and declared.is_read_as(found.area_in(file), result)
   }

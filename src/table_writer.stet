@@ -36,6 +36,7 @@ spec fn Field.stored(self, rows: Int) -> standard.Field {
 // Returns a table as one whole part of a file, to go after the primary header or any later part.
 export fn write_table(source: Table) -> List<u8> fails Problem {
   claim if succeeds { result.size > 0 and result.size % 2880 == 0 }
+  claim if succeeds { standard.is_uncompressed(source.cards) }
 
   // In any file, it's read as a header, then data that stores just this table, and then zeros to
   // the end of the block. Its lists lie inside the PCOUNT that it gives, and never overlap.
