@@ -22,7 +22,8 @@
 7. A scan that the recorder reports as saved can be found in its file.
 8. An integer that's returned as plain is the one that the file's sender recorded. If the header
    leaves that in doubt, the whole table is refused, and so is any selection of that column.
-9. Every table that the library writes, or has ever written, goes on reading back the same.
+9. Every table that the library writes, or has ever written, goes on reading back the same. The one
+   exception is a table with `ZTABLE = T`.
 10. Whenever the whole table can be read, a selection has exactly its values and gaps for those
     columns and rows. Choosing everything, in order, gives that same table.
 11. A cell that isn't chosen never changes a selection's answer, or adds to the memory that it
@@ -91,6 +92,8 @@ Columns
 Descriptions and selections
 - A fault in the layout refuses the description and every selection. That's one in BITPIX, NAXIS,
   NAXIS1, NAXIS2, PCOUNT, GCOUNT, TFIELDS, THEAP or any TFORM, or a table that's cut short.
+- Any `ZTABLE = T` does the same, as `compressed`, and a malformed ZTABLE as `bad_value`. With any
+  other value it's an ordinary card, and so it is in a primary header.
 - A fault in a cell, or in a column's own cards, only refuses a selection that chooses it. Those
   cards are TTYPE, TUNIT, TZERO, TSCAL, TNULL and a text column's TDIM, and any such as TZERO01.
 - A column whose own cards would refuse it is described by that problem, in place of its kind and

@@ -99,8 +99,10 @@ A cell is read as several texts if it has a TDIM, or else a TFORM such as `8A4` 
 form with a separator, as in `8A:SSTR4/032`, is read as one text, and so is each list of characters.
 A text ends at its first zero byte, so any substrings after one are lost there.
 
-Images and ASCII tables are passed over, and only their headers are read. NOTES.md has the finer
-rules.
+Images and ASCII tables are passed over, and only their headers are read. A table with `ZTABLE = T`
+is refused as `compressed`, and so are its description and every selection. Its header can still be
+read, and it still counts as a binary table. A table can't be written with that card. NOTES.md has
+the finer rules.
 
 ## Selecting
 Columns are chosen by name or number, and rows by ranges. Both count from 1, rows may repeat, and
@@ -155,6 +157,8 @@ Writing
 Reading
 - A table or a selection is only returned if each of its lists is empty or lies inside the storage
   area that PCOUNT and THEAP declare.
+- No table is returned, described or selected from if it has `ZTABLE = T` or a malformed ZTABLE, and
+  none is written from such cards.
 - In a column of integers, the gaps are those that TNULL marks.
 - Its values are the stored ones plus TZERO. That's proved where TZERO is absent or written as an
   integer within 64 bits, and TSCAL is absent or written as `1`. It's only tested where either is

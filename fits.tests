@@ -1,5 +1,6 @@
 // Writes whole files, and reads them back.
 
+import ./src/card { Value }
 import ./src/column { Complex, Shape, Values }
 import ./src/samples { odd_number }
 
@@ -297,11 +298,11 @@ test "any name and unit come back if they fit in a card, and are refused if they
 }
 
 test "a table can't be written as compressed" {
-  is_compressed = each(false, true)
-  cards: List<Card> = [Card { keyword: "ZTABLE", value: :logical(is_compressed) }]
+  value: Value = each(:logical(true), :logical(false), :undefined, :integer(1), :text("T"))
+  cards: List<Card> = [Card { keyword: "ZTABLE", value }]
   source = Table { cards, rows: 1, columns: [integer_column("A", [40000])] }
-  if is_compressed {
-    expect table_writer.write_table(source) fails Problem { place: "ZTABLE", .. }
+  if value == :logical(true) {
+    expect table_writer.write_table(source) fails Problem { reason: :compressed, place: "ZTABLE" }
   } else {
     expect round_trip(source) == source
   }

@@ -239,4 +239,15 @@ pub fn refuse_structural(cards: [Card]) fails Problem {
   }
 }
 
+// A compressed table's cells hold packed bytes, which would pass for its readings.
+pub fn refuse_compressed(cards: [Card]) fails Problem {
+  claim succeeds == standard.is_uncompressed(cards)
+
+  for entry in cards {
+    if entry.keyword != "ZTABLE" { continue }
+    if entry.value is :logical(true) { fail Problem(:compressed, "ZTABLE") }
+    if entry.value is :malformed(_) { fail Problem(:bad_value, "ZTABLE") }
+  }
+}
+
 pub fn integer_card(keyword: Str, number: Int) -> Card { Card { keyword, value: :integer(number) } }

@@ -43,6 +43,7 @@ pub fn read_heading(file: [u8], start: Int) -> Heading fails Problem {
 
   found = part.read_part(file, start)
   if found.kind != :binary_table { fail Problem(:not_a_table, "byte {start}") }
+  header.refuse_compressed(found.cards)
 
   keywords = Keywords(found.cards)
   check_value(keywords, "BITPIX", 8)

@@ -21,6 +21,7 @@ pub table Reason      | explanation: Str {
   wrong_kind          | "the column holds another kind of value"
   bad_selection       | "a column has to be in the table and be chosen once, and a range has to run forwards within the table's rows"
   marker_in_use       | "a reading equals the chosen marker, so it would be taken for a gap"
+  compressed          | "the table is compressed, and the library neither packs nor unpacks one"
 }
 
 // The place is a keyword, a column or a part of the file, in words for a person.

@@ -1,6 +1,7 @@
 import ./card { Card }
 import ./column { Complex, Scaled }
 import ./header
+import ./part { Part }
 import ./problem { Reason }
 import ./samples { empty_primary, odd_number, table_file }
 import ./table_writer
@@ -548,4 +549,17 @@ test "digits don't matter for a scaled column, for floats, or for no column" {
 test "a card that's left after END has no say" {
   cards = ["TFIELDS=1", "TFORM1='B'", "TZERO1=5.0", "END=", "TZERO1=5.0000000000000001"]
   expect read(table_file(1, 1, cards, [7])).columns[0].values == :integers([12])
+}
+
+test "a table that's compressed, or may be, is refused, but its header is read" {
+  (given, reason): (List<Str>, Reason) = each(
+    (["ZTABLE=T"], :compressed),
+    (["ZTABLE=F", "ZTABLE=T"], :compressed),
+    (["ZTABLE=TRUE"], :bad_value),
+    (["ztable=T"], :bad_value),
+  )
+  start: List<Str> = ["TFIELDS=1", "TFORM1='B'"]
+  file = table_file(1, 1, start + given, [7])
+  expect read(file) fails Problem { reason: found, place: "ZTABLE" } and found == reason
+  expect part.read_part(file, 2880) is Part { kind: :binary_table, end: 8640, .. }
 }

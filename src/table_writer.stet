@@ -48,6 +48,7 @@ export fn write_table(source: Table) -> List<u8> fails Problem {
 
   if source.columns.size > max_columns { fail Problem(:too_many_columns, "TFIELDS") }
   header.refuse_structural(source.cards)
+  header.refuse_compressed(source.cards)
   text_axes = column.text_axes_keywords(source.columns)
   if source.cards.first_where(entry => text_axes.has(entry.keyword)) is some(entry) {
     fail Problem(:reserved_keyword, entry.keyword)
