@@ -1,15 +1,20 @@
 // Builds files by hand, with none of the library's code, for the tests of reading.
 
-// Takes cards as "KEY=value", and returns them as a padded header.
-pub fn header_of(cards: [Str]) -> List<u8> {
+// Returns these lines as cards, just as they're typed. A question mark stands for the byte 0xB0,
+// which FITS doesn't allow.
+pub fn typed(lines: [Str]) -> List<u8> {
+  lines.map(line => line.pad_end(80)).join("").bytes.replace("?", [0xb0])
+}
+
+// Takes cards as "KEY=value", and returns them as a padded header. The lines go after them.
+pub fn header_of(cards: [Str], lines: [Str] = []) -> List<u8> {
   var text = ""
   for entry in cards {
     (keyword, value) = entry.cut('=')
     text.add("{keyword.pad_end(8)}= {value else ""}".pad_end(80))
   }
 
-  text.add("END")
-  padded(text, ' ')
+  padded(concat([text, typed(lines), "END"]), ' ')
 }
 
 pub fn padded(bytes: [u8], fill: u8 = 0) -> List<u8> {
@@ -20,8 +25,14 @@ pub fn padded(bytes: [u8], fill: u8 = 0) -> List<u8> {
 
 pub fn empty_primary() -> List<u8> { header_of(["SIMPLE=T", "BITPIX=8", "NAXIS=0"]) }
 
-// Returns a file whose table starts at byte 2880. The cards go after NAXIS2.
-pub fn table_file(row_size: Int, rows: Int, cards: [Str], area: [u8]) -> List<u8> {
+// Returns a file whose table starts at byte 2880. The cards go after NAXIS2, and then the lines.
+pub fn table_file(
+  row_size: Int,
+  rows: Int,
+  cards: [Str],
+  area: [u8],
+  lines: [Str] = [],
+) -> List<u8> {
   sizes: List<Text> = ["NAXIS1={row_size}", "NAXIS2={rows}", "PCOUNT={area.size - row_size * rows}"]
   start: List<Str> = [
     "XTENSION='BINTABLE'",
@@ -32,7 +43,7 @@ pub fn table_file(row_size: Int, rows: Int, cards: [Str], area: [u8]) -> List<u8
     sizes[2],
     "GCOUNT=1",
   ]
-  empty_primary() + header_of(start + cards) + padded(area)
+  empty_primary() + header_of(start + cards, lines) + padded(area)
 }
 
 // Returns an odd number of just this many bits. A double holds it only if that's 53 or fewer.

@@ -322,6 +322,31 @@ for keyword in TZERO1 TSCAL1 TNULL1; do
   expect_refused_selection "$keyword: " doubtful 1 all all
 done
 
+# Prints a file whose table has one row of this many `1I` columns, each of which stores 7232, and
+# then these lines.
+file_of_7232() {
+  count=$1
+  shift
+  head -c 2880 "$work/log.fits"
+  {
+    table_header $((2 * count)) 1 TFIELDS "$count" | head -c 640
+    for number in $(seq "$count"); do printf '%-8s= %-70s' "TFORM$number" "'1I'"; done
+    for line in "$@" END; do printf "$line%80s" "" | head -c 80; done
+    printf '%2880s' ""
+  } | head -c 2880
+  printf '\034\100%.0s' $(seq "$count")
+  head -c $((2880 - 2 * count)) /dev/zero
+}
+
+# A card that's named END is only a malformed card.
+file_of_7232 1 "START   = '12:00'" "END     = '12:30'" "TZERO1  = 32768" >"$work/timed.fits"
+echo "END     = '12:30'" | expect_left_out timed all
+diff - "$work/output" <<END
+A table of 1 rows, at byte 2880
+START: 12:00
+ (): 40000
+END
+
 # A compressed table's bytes aren't its readings. It keeps its number, so a scan can follow it.
 {
   head -c 2880 "$work/log.fits"
