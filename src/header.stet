@@ -76,7 +76,15 @@ pub fn read(bytes: [u8]) -> (List<Card>, Size)? {
 // Returns where that header's END card is, and its size with its padding, without reading its
 // cards.
 pub fn measure(bytes: [u8]) -> (Size, Size)? {
-  claim if result is some((at, size)) { at < size <= bytes.size and size % 2880 == 0 }
+  claim if result is some((at, size)) { at + 80 <= size <= bytes.size and size % 2880 == 0 }
+
+  // In anyone's file, a header ends with the block that has its first true END.
+  claim if result is some((at, size)) {
+    spelling.is_end_at(bytes, at)
+      and size < at + 80 + 2880
+      and every earlier in 0..at { not spelling.is_end_at(bytes, earlier) }
+  }
+
   claim every at: Size {
     every size: Size {
       if ends_at(bytes, at, size) { result == (at, size) }

@@ -64,6 +64,11 @@ pub spec fn is_quoted(field: [u8], text: [u8]) -> Bool {
   }
 }
 
+// Whether the card that ends a header is at this byte. It's END, and then only spaces.
+pub spec fn is_end_at(bytes: [u8], at: Int) -> Bool {
+  at % 80 == 0 and appears_at(bytes, padded("END"), at)
+}
+
 // Whether the bytes are whole lines, each with a well-formed keyword that isn't END.
 pub spec fn is_tidy(lines: [u8]) -> Bool {
   lines.size % 80 == 0 and every index in 0..lines.size / 80 {

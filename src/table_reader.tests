@@ -585,3 +585,24 @@ test "a card that's named END doesn't end the header" {
   endless = file[..2880] + file[2880..].replace(typed(["END"]), typed([""]))
   expect read(endless) fails Problem { reason: :truncated, .. }
 }
+
+test "anything but spaces after END makes it one more malformed card, wherever it is" (mark: u8) {
+  var line = typed(["END"])
+  line[each(8, 9, 40, 79)] = if mark == ' ' { '=' } else { mark }
+
+  // The last card is in the second block. Whether it's refused goes by its digits, and not its
+  // Card.
+  (zero, is_exact) = each(("TZERO1  = 32768.0", true), ("TZERO1  = 32768.0000000000000001", false))
+  lines: List<Str> = List.filled(30, "COMMENT") + [zero]
+  position = each(0, 26, 27, 31)
+  stand_in: List<Str> = ["HERE"]
+  file =
+    stored_7232(1, lines[..position] + stand_in + lines[position..]).replace(typed(stand_in), line)
+  if is_exact {
+    var expected = read(stored_7232(1, lines))
+    expected.cards.insert(min(position, 30), Card { keyword: "END", value: :malformed(line) })
+    expect read(file) == expected
+  } else {
+    expect read(file) fails Problem { reason: :out_of_range, place: "TZERO1" }
+  }
+}
