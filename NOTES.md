@@ -42,7 +42,9 @@ Cards
   only stops a table from being read if the table depends on it. In a comment, a byte that FITS
   doesn't allow is read as `?`.
 - A part whose last padding is cut off is refused.
-- A header is refused for lack of an END if one of its later blocks starts with XTENSION.
+- Only END and 77 spaces ends a header, and any other card with that keyword is malformed. A header
+  with no such END is refused: as `missing_keyword` if it would run on through a block that starts
+  with XTENSION to a later END, and otherwise as `truncated`.
 - A HIERARCH card is commentary, so it's copied but not interpreted.
 - A keyword that a table depends on can't appear twice with different values.
 - The keywords that say how a part is stored, including CHECKSUM and DATASUM, are left out of a

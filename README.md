@@ -163,8 +163,8 @@ Reading
 - Its values are the stored ones plus TZERO. That's proved where TZERO is absent or written as an
   integer within 64 bits, and TSCAL is absent or written as `1`. It's only tested where either is
   written as a real, such as `32768.0` or `1.0`.
-- Each part that's read lies inside the file, on whole blocks. Its header never runs on into a block
-  that starts another part.
+- Each part that's read lies inside the file, on whole blocks. Its header ends with the block that
+  has its first END followed by 77 spaces, and never runs on into a block that starts another part.
 - A table or a selection has no more values than `max_values`. Each column has just the values
   that its shape and the rows call for, and a flag for each, so a C program can index them.
 

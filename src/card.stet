@@ -156,7 +156,7 @@ fn read_well_formed_card(line: [u8]) -> Card? {
 
   keyword = try line[..keyword_size].trim_end().utf8()
   rest = line[keyword_size..]
-  if not is_keyword(keyword) { return none }
+  if not is_keyword(keyword) or keyword == "END" { return none }
 
   if not is_always_commentary(keyword) and rest.strip_prefix("= ") is some(field) {
     (value, comment) = try read_field(field)

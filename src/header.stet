@@ -9,7 +9,8 @@ import ./standard
 
 part proofs/header
 
-pub const end_keyword = "END     "
+// Any other card with this keyword is malformed, and the header goes on after it.
+pub const end_card: Text = "END".pad_end(card_size)
 
 pub fn write(cards: [Card]) -> List<u8> fails Problem {
   claim if succeeds { result.size > 0 and result.size % 2880 == 0 }
@@ -93,11 +94,11 @@ pub fn measure(bytes: [u8]) -> (Size, Size)? {
 
   for index in 0..bytes.size / card_size {
     invariant every end: Size {
-      if end % 80 == 0 and appears_at(bytes, "END     ", end) { index * card_size <= end }
+      if spelling.is_end_at(bytes, end) { index * card_size <= end }
     }
 
     at = index * card_size
-    if bytes[at..].starts_with(end_keyword) {
+    if bytes[at..].starts_with(end_card) {
       proof spelling.keyword_is(bytes[at..at + 80], "END")
       size = block.padded_size(at + card_size)
       if size > bytes.size { return none }

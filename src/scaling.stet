@@ -60,7 +60,7 @@ pub type Digits { by_keyword: Map<Text, List<Text>> }
 pub fn Digits.new(header_bytes: [u8]) -> Digits {
   var by_keyword = Map<Text, List<Text>>()
   for line in header_bytes.chunks(card_size) {
-    if line.starts_with(header.end_keyword) { break }
+    if line.starts_with(header.end_card) { break }
     if not line.starts_with("TZERO") and not line.starts_with("TSCAL") { continue }
     (keyword, digits) = card.significant_digits(line) else continue
     by_keyword.get_or_insert(keyword, []).push(digits)

@@ -14,7 +14,7 @@ pub spec fn is_name(word: [u8]) -> Bool {
 
 // Whether a card with this keyword can have a value.
 pub spec fn is_valued(keyword: [u8]) -> Bool {
-  is_name(keyword) and keyword is not "" | "COMMENT" | "HISTORY" | "CONTINUE"
+  is_name(keyword) and keyword is not "" | "COMMENT" | "HISTORY" | "CONTINUE" | "END"
 }
 
 // Whether the proofs follow this card's value. They follow any integer, and the kinds of numeral

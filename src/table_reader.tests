@@ -547,8 +547,9 @@ test "digits don't matter for a scaled column, for floats, or for no column" {
 }
 
 test "a card that's left after END has no say" {
-  cards = ["TFIELDS=1", "TFORM1='B'", "TZERO1=5.0", "END=", "TZERO1=5.0000000000000001"]
-  expect read(table_file(1, 1, cards, [7])).columns[0].values == :integers([12])
+  cards = ["TFIELDS=1", "TFORM1='B'", "TZERO1=5.0"]
+  file = table_file(1, 1, cards, [7], ["END", "TZERO1  = 5.0000000000000001"])
+  expect read(file).columns[0].values == :integers([12])
 }
 
 test "a table that's compressed, or may be, is refused, but its header is read" {

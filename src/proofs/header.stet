@@ -9,7 +9,7 @@ spec fn ends_at(bytes: [u8], at: Int, size: Int) -> Bool {
     and size % 2880 == 0
     and size <= bytes.size
     and spelling.is_tidy(bytes[..at])
-    and appears_at(bytes, "END     ", at)
+    and spelling.is_end_at(bytes, at)
 }
 
 // Whether the lines are one card, and then perhaps some that continue it.
