@@ -46,6 +46,13 @@ pub fn table_file(
   empty_primary() + header_of(start + cards, lines) + padded(area)
 }
 
+// Returns a file with one row of this many `1I` columns, each of which stores 7232.
+pub fn stored_7232(count: Size, lines: [Str]) -> List<u8> {
+  cards = ["TFIELDS={count}"] + List.filled_by(count, i => "TFORM{i + 1}='1I'")
+  area = List.filled_by(2 * count, i => if i % 2 == 0 { u8(0x1c) } else { 0x40 })
+  table_file(2 * count, 1, cards.map(entry => entry[..]), area, lines)
+}
+
 // Returns an odd number of just this many bits. A double holds it only if that's 53 or fewer.
 pub fn odd_number(width: Int, noise: u64) -> i128 { i128((noise | 1 << 63) >> (64 - width) | 1) }
 

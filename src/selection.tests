@@ -1,7 +1,8 @@
 import random
 import ./card { Card }
+import ./description { describe_table }
 import ./problem { Reason }
-import ./samples { misnumbered_pair, survey, table_file }
+import ./samples { misnumbered_pair, stored_7232, survey, table_file }
 import ./table_reader { read_table }
 
 // Takes the columns as in "TIME,3", and the rows as in "7,10-12".
@@ -432,4 +433,44 @@ test "a cell that isn't chosen never changes the answer" (rows: FewRows, seed: u
   }
 
   expect answer(source.file(), numbers, ranges) == before
+}
+
+fn expect_7232(file: [u8], column: Str) {
+  expect select(file, column, "1").columns[0].values == :integers([7232])
+}
+
+test "an indented card counts as its own column's, until it's commentary" {
+  (keyword, value) = each(("TZERO12", 32768), ("TNULL12", 7232))
+  indent = each(1..=8)
+  line = "{" ".repeat(indent)}{keyword} = {value}"
+  file = stored_7232(12, [line])
+  expect_7232(file, "1")
+  if indent == 8 {
+    expect read_table(file, 2880, 12).columns.all(each => each.values == :integers([7232]))
+  } else {
+    expect refusal(file, "12", "1") == (:bad_value, keyword)
+    expect read_table(file, 2880, 12) fails Problem { reason: :bad_value, place }
+      and place == keyword
+  }
+}
+
+test "a mistyped offset, scale or marker refuses its column" {
+  (line, keyword) = each(
+    ("TZERO1 32768", "TZERO1"),
+    ("tzero1 32768", "TZERO1"),
+    ("TZERO 1 = 32768", "TZERO1"),
+    ("TSCAL1 2", "TSCAL1"),
+    ("TNULL1 7232", "TNULL1"),
+  )
+  expect refusal(stored_7232(12, [line]), "1", "1") == (:bad_value, keyword)
+  expect_7232(stored_7232(12, [line]), "12")
+  expect_7232(stored_7232(12, ["COMMENT TZERO1 = 32768"]), each("1", "12"))
+}
+
+test "a mistyped THEAP refuses the whole table" {
+  area: List<u8> = [0, 0, 0, 2, 0, 0, 0, 0, 0, 0, 0, 0, 7, 8]
+  file = table_file(8, 1, ["TFIELDS=1", "TFORM1='1PB(2)'"], area, ["THEAP 12"])
+  expect read_table(file, 2880, 10) fails Problem { reason: :bad_value, place: "THEAP" }
+  expect describe_table(file, 2880) fails Problem { reason: :bad_value, place: "THEAP" }
+  expect refusal(file, each("", "1"), "1") == (:bad_value, "THEAP")
 }

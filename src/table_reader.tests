@@ -3,7 +3,7 @@ import ./column { Complex, Scaled }
 import ./header
 import ./part { Part }
 import ./problem { Reason }
-import ./samples { empty_primary, odd_number, table_file, typed }
+import ./samples { empty_primary, odd_number, stored_7232, table_file, typed }
 import ./table_writer
 
 fn read(file: [u8]) -> Table { read_table(file, 2880, 1000) }
@@ -563,13 +563,6 @@ test "a table that's compressed, or may be, is refused, but its header is read" 
   file = table_file(1, 1, start + given, [7])
   expect read(file) fails Problem { reason: found, place: "ZTABLE" } and found == reason
   expect part.read_part(file, 2880) is Part { kind: :binary_table, end: 8640, .. }
-}
-
-// Returns a file with one row of this many `1I` columns, each of which stores 7232.
-fn stored_7232(count: Size, lines: [Str]) -> List<u8> {
-  cards = ["TFIELDS={count}"] + List.filled_by(count, i => "TFORM{i + 1}='1I'")
-  area = List.filled_by(2 * count, i => if i % 2 == 0 { u8(0x1c) } else { 0x40 })
-  table_file(2 * count, 1, cards.map(entry => entry[..]), area, lines)
 }
 
 test "a card that's named END doesn't end the header" {

@@ -347,6 +347,11 @@ START: 12:00
  (): 40000
 END
 
+# A mistyped offset refuses its own column, and no other.
+file_of_7232 12 "  TZERO12 = 32768" >"$work/indented.fits"
+expect_refused_selection "TZERO12: " indented 1 12 all
+expect_last_line " (): 7232" "$work/indented.fits" 1 1 all
+
 # A compressed table's bytes aren't its readings. It keeps its number, so a scan can follow it.
 {
   head -c 2880 "$work/log.fits"
