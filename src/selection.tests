@@ -2,7 +2,7 @@ import random
 import ./card { Card }
 import ./description { describe_table }
 import ./problem { Reason }
-import ./samples { misnumbered_pair, stored_7232, survey, table_file }
+import ./samples { misnumbered_pair, stored_7232, survey, table_file, typed }
 import ./table_reader { read_table }
 
 // Takes the columns as in "TIME,3", and the rows as in "7,10-12".
@@ -473,4 +473,51 @@ test "a mistyped THEAP refuses the whole table" {
   expect read_table(file, 2880, 10) fails Problem { reason: :bad_value, place: "THEAP" }
   expect describe_table(file, 2880) fails Problem { reason: :bad_value, place: "THEAP" }
   expect refusal(file, each("", "1"), "1") == (:bad_value, "THEAP")
+}
+
+// The ways to type a card that's meant to give a keyword its value.
+data Typing { indent: Spaces, is_small: List<Bool>, gap: Spaces, zeros: Zeros }
+
+type Spaces = Size where it <= 9
+type Zeros = Size where it <= 3
+
+// Returns such a line that's malformed, by a bad byte at its end if by nothing else.
+fn Typing.line(self, stem: Str, number: Str, rest: Str) -> Text {
+  letters = List.filled_by(stem.size, i => {
+    if @is_small.get(i) == true { stem[i].lower_ascii() } else { stem[i] }
+  })
+
+  line = "{" ".repeat(@indent)}{letters.utf8_lossy()}{" ".repeat(@gap)}{number}{rest}"
+  is_malformed = card.read_cards(typed([line]))[0].value is :malformed(_)
+  if is_malformed { line } else { "{line} ?" }
+}
+
+// Returns each refused column's number, the reason, and the keyword that's named, in capitals.
+fn refused_columns(file: [u8]) -> List<(Int, Reason, Text)> {
+  var refused = List<(Int, Reason, Text)>()
+  for index, each in describe_table(file, 2880).columns {
+    if each.contents is :refused(problem) {
+      refused.push((index + 1, problem.reason, problem.place.upper_ascii()))
+    }
+  }
+
+  refused
+}
+
+test "however a column's card is mistyped, that column is refused and no other" (typing: Typing) {
+  stem = each("TZERO", "TSCAL", "TNULL")
+  number = each(1, 10, 12, 100, 102, 1000)
+  digits = "{"0".repeat(typing.zeros)}{number}"
+  file = stored_7232(101, [typing.line(stem, digits, each("", " 7", "=7", "  = 7", "A = 7"))])
+  reason: Reason = if typing.zeros > 0 { :bad_keyword } else { :bad_value }
+  expect refused_columns(file)
+    == if number <= 101 { [(number, reason, "{stem}{digits}")] } else { [] }
+}
+
+test "however a card that all columns depend on is mistyped, the table is refused" (
+  typing: Typing,
+) {
+  (keyword, value) = each(("THEAP", "2"), ("ZTABLE", "T"))
+  file = stored_7232(1, [typing.line(keyword, "", each("", "=", "= ", "S = ") + value)])
+  expect refusal(file, "", "") == (:bad_value, keyword)
 }
