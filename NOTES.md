@@ -1,13 +1,9 @@
 # Notes
 
 ## Open questions
-1. What should happen when a real reading equals the chosen marker, such as a true -999? The ticket
-   doesn't say. Writing it would turn that reading into a gap (rule 2), and another marker would
-   break rule 12. So the table is refused as `marker_in_use`, naming the column, even if it has no
-   gaps.
-2. Should a card such as `TZERO1 32768`, whose keyword runs into other text, refuse its column
-   (rule 8)? It's malformed and isn't taken for TZERO1, so the column is read without it. Reading
-   has to stay unchanged, so `extract` leaves it out and names it, like any malformed card.
+1. Should a mistyped TTYPE, TUNIT, TDIM or TFORM go by all of its digits, as TZERO does? It still
+   goes by its first eight characters. So `  TUNIT12 = 'Jy'`, with two spaces, refuses column 1 and
+   leaves column 12 with no unit. It changes no integer.
 
 ## Rules that must always hold
 1. Every integer that I write comes back exactly.
@@ -41,6 +37,10 @@ Cards
 - A card that breaks the rules is returned as `malformed`, with its bytes, and can't be written. It
   only stops a table from being read if the table depends on it. In a comment, a byte that FITS
   doesn't allow is read as `?`.
+- A malformed card has the keyword that it counts as. README.md says which that is for TZERO, TSCAL,
+  TNULL, THEAP and ZTABLE. For any other, it's the first eight characters as far as an equals sign,
+  trimmed and in capitals. One that counts as a keyword of the library's isn't among a table's own
+  cards, so `extract` doesn't name it.
 - A part whose last padding is cut off is refused.
 - Only END and 77 spaces ends a header, and any other card with that keyword is malformed. A header
   with no such END is refused: as `missing_keyword` if it would run on through a block that starts
@@ -63,13 +63,14 @@ Columns
 - A whole table is refused as `bad_keyword` if it has TZERO, TSCAL or TNULL followed by one of its
   columns' numbers with leading zeros, as in TZERO01. That goes for any kind of column, and even if
   the keyword is in small letters or runs past eight characters. The problem names it as it's
-  written. The header can still be read by itself, and later tables can be reached.
+  written, without spaces. The header can still be read by itself, and later tables can be reached.
 - Any other keyword with a leading zero, such as TUNIT01, says nothing about a column.
 - Texts and bits can't be missing.
 - A chosen marker is TNULL plus TZERO, or TNULL alone in a `scaled` column. TNULL is then written
   even if there are no gaps, or no rows. A column that's read has no chosen marker.
 - A chosen marker is refused as `out_of_range` if no type holds both it and the readings, and as
-  `wrong_kind` on a column that isn't integers. What's in a missing value's place may equal it.
+  `wrong_kind` on a column that isn't integers. A reading that equals it refuses the table, gaps or
+  not, but what's in a missing value's place may equal it.
 - Another program's whole-number TZERO is added exactly. One that's written as a real goes by the
   nearest double, and only counts as whole if that's 2^63, or under 2^53 in size.
 - Where a column is plain integers because TZERO is taken for a whole number and TSCAL for 1, each

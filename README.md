@@ -104,6 +104,27 @@ is refused as `compressed`, and so are its description and every selection. Its 
 read, and it still counts as a binary table. A table can't be written with that card. NOTES.md has
 the finer rules.
 
+## Mistyped cards
+A card that breaks the format's rules is `malformed`. After any spaces, and in either case:
+
+| If a malformed card starts with | It counts as | And refuses |
+|-|-|-|
+| TZERO, TSCAL or TNULL, any spaces, and a number | that column's card, by all of the number's digits | that column, if its values go by that card |
+| THEAP or ZTABLE | that keyword | the table, its description and every selection |
+
+These still count as absent, so **the values are returned without them:**
+- Well-formed commentary under another keyword. That's a card after eight spaces or more, or after
+  COMMENT, HISTORY or HIERARCH, or one like `TZERO   1 = 32768`, whose number starts past the eighth
+  character.
+- A card whose keyword is misspelled or has something in front, such as `TZER01`, `T ZERO1`,
+  `TZERO_1` or `#TZERO1`.
+- A well-formed card for another keyword, such as `TZERO1A = 32768` or `THEAP1  = 12`.
+- A card with no number, with the number of no column, or with nothing after its equals sign.
+- A well-formed ZTABLE that isn't the logical T, such as `ZTABLE  = 'T'`, or `ZTABLE  =T`, which is
+  commentary.
+- A TTYPE, TUNIT or TDIM whose first eight characters have more or less than that keyword before any
+  equals sign, such as `TUNIT1 Jy`. If they spell another column's, it counts as that one's.
+
 ## Selecting
 Columns are chosen by name or number, and rows by ranges. Both count from 1, rows may repeat, and
 either choice may be empty. A fault in a cell, or in a column's own cards, only refuses a selection
@@ -132,8 +153,7 @@ The rules share three gaps:
 - They say what a call returns when it succeeds. That a good table or file isn't refused is only
   tested.
 - They go by a header's cards as the library reads them. Reading another program's header is only
-  tested, and so is which type a TFORM names. A mistyped card, such as `TZERO1 32768` with no equals
-  sign, can count as absent, and the values are then returned without it.
+  tested, and so are which type a TFORM names and which keyword a mistyped card counts as.
 - In a `scaled` column, they cover the stored integers. That it's read as `scaled`, with the right
   scale and zero, is only tested.
 
@@ -159,6 +179,7 @@ Reading
   area that PCOUNT and THEAP declare.
 - No table is returned, described or selected from if it has `ZTABLE = T` or a malformed ZTABLE, and
   none is written from such cards.
+- No column of integers is returned if a malformed card counts as its TZERO, TSCAL or TNULL.
 - In a column of integers, the gaps are those that TNULL marks.
 - Its values are the stored ones plus TZERO. That's proved where TZERO is absent or written as an
   integer within 64 bits, and TSCAL is absent or written as `1`. It's only tested where either is

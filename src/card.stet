@@ -32,7 +32,9 @@ pub data Card { keyword: Text, value: Value, comment: Text = "" }
 
 const digits = ascii_set("0123456789")
 const keyword_characters = ascii_set("ABCDEFGHIJKLMNOPQRSTUVWXYZ0123456789_-")
-const keyword_ends = ascii_set_where(byte => byte is not 'A'..='Z' | 'a'..='z' | '0'..='9')
+
+// With a column's number, these say what its stored numbers stand for.
+pub const coding_stems = ["TZERO", "TSCAL", "TNULL"]
 
 pub fn is_printable(bytes: [u8]) -> Bool { bytes.all(byte => ' ' <= byte <= '~') }
 
@@ -51,7 +53,7 @@ pub fn is_always_commentary(keyword: Str) -> Bool {
 // past its eight characters.
 pub fn Card.written_keyword(self) -> Text {
   match @value {
-    :malformed(line) => readable(line.trim_start().cut_in(keyword_ends).0)
+    :malformed(line) => coding_keyword(line) else @keyword
     :commentary(rest) if @keyword.size == keyword_size =>
       @keyword + readable(rest.bytes.span(digits))
     else => @keyword
@@ -136,13 +138,32 @@ fn continuation(line: [u8]) -> (Text, Text)? {
 // One bad card is common in real files, so it's kept for the caller and doesn't spoil the header.
 fn read_card(line: [u8]) -> Card {
   require line.size == card_size
-  claim if spelling.is_name(spelling.keyword_of(line)) { is_card_of(result, line) }
+  claim is_card_of(result, line)
 
-  if read_well_formed_card(line) is some(card) { return card }
+  read_well_formed_card(line) else malformed_card(line)
+}
 
-  // The keyword is tidied, so that a lookup of TZERO1 notices a card that says `tzero1=5`.
-  (name, _) = line[..keyword_size].cut('=')
-  Card { keyword: readable(name.upper_ascii()), value: :malformed(copy line) }
+fn malformed_card(line: [u8]) -> Card {
+  Card { keyword: meant_keyword(line).upper_ascii(), value: :malformed(copy line) }
+}
+
+// Returns the keyword that a malformed line counts as. A table's readings would change if a lookup
+// of TZERO12 missed `  tzero 12=5`, so those that they depend on are looked for in the whole line.
+fn meant_keyword(line: [u8]) -> Text {
+  if coding_keyword(line) is some(keyword) { return keyword }
+  for keyword in ["THEAP", "ZTABLE"] {
+    if line.trim_start().starts_with_no_case_ascii(keyword) { return keyword }
+  }
+
+  readable(line.first_items(keyword_size).cut('=').0)
+}
+
+// If a line starts with one of the coding stems and a number, returns those without their spaces.
+fn coding_keyword(line: [u8]) -> Text? {
+  start = line.trim_start()
+  stem = try coding_stems.first_where(each => start.starts_with_no_case_ascii(each))
+  number = start[stem.size..].trim_start().span(digits)
+  if number.is_empty() { none } else { readable(start[..stem.size]) + readable(number) }
 }
 
 fn read_well_formed_card(line: [u8]) -> Card? {

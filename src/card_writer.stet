@@ -21,6 +21,7 @@ pub fn is_storable_text(text: Str) -> Bool { card.is_printable(text) and not tex
 // Returns the lines that a Card takes, without their padding. Only a string can take several.
 pub fn lines_of(entry: Card, may_precede_continue: Bool = true) -> List<Text> fails Problem {
   claim if succeeds { spelling.is_name(entry.keyword) and entry.keyword != "END" }
+  claim if succeeds { entry.value is not :malformed(_) }
   claim if succeeds { result.size > 0 and are_lines_of(result, entry.keyword) }
   claim if succeeds and spelling.is_simple(entry) {
     spelling.gives(spelling.padded(result[0]), entry.value)

@@ -56,6 +56,10 @@ pub fn decode(take stored: Stored, keywords: Keywords, written: Digits) -> Colum
     coding.means(old stored.element, old stored.bytes, result) and coding.allows(result.values)
   }
 
+  claim if succeeds {
+    standard.is_beyond_doubt(keywords.cards, old stored.number, result.values)
+  }
+
   if stored.element != :bit {
     proof column.size_goes_by_values(stored.shape, stored.rows.count, stored.element)
   }

@@ -135,20 +135,25 @@ pub spec fn are_kept(cards: [Card], back: [Card]) -> Bool {
   }
 }
 
-// Whether no card has this keyword, or the first that does is a simple one.
+// Whether it's a well-formed card with this keyword. A malformed one gives no keyword a value.
+spec fn is_for(entry: Card, keyword: [u8]) -> Bool {
+  entry.keyword.bytes == keyword and entry.value is not :malformed(_)
+}
+
+// Whether no card is for this keyword, or the first that is is a simple one.
 pub spec fn is_simple_in(cards: [Card], keyword: [u8]) -> Bool {
-  at = cards.find_where(entry => entry.keyword.bytes == keyword) else return true
+  at = cards.find_where(entry => is_for(entry, keyword)) else return true
   spelling.is_simple(cards[at])
 }
 
-// The value on the first card that has this keyword, or undefined if none has it.
+// The value on the first card for this keyword, or undefined if there's none.
 pub spec fn value_of(cards: [Card], keyword: [u8]) -> Value {
-  at = cards.find_where(entry => entry.keyword.bytes == keyword) else return :undefined
+  at = cards.find_where(entry => is_for(entry, keyword)) else return :undefined
   cards[at].value
 }
 
 pub spec fn lacks(cards: [Card], keyword: [u8]) -> Bool {
-  every entry in cards { entry.keyword.bytes != keyword }
+  every entry in cards { not is_for(entry, keyword) }
 }
 
 pub spec fn integer_of(cards: [Card], keyword: [u8]) -> Int? {
@@ -169,9 +174,22 @@ spec fn is_index_of(values: Map<Text, Value?>, cards: [Card]) -> Bool {
       none => every entry in cards { entry.keyword != keyword }
       some(known) => {
         (any entry in cards { entry.keyword == keyword })
-          and if known is some(value) { identical(value, value_of(cards, keyword)) }
+          and if known is some(value) { is_found_in(cards, keyword, value) }
       }
     }
+  }
+}
+
+// Whether the cards give the keyword this value beyond doubt, or else it's malformed.
+spec fn is_found_in(cards: [Card], keyword: [u8], value: Value) -> Bool {
+  value is :malformed(_)
+    or (identical(value, value_of(cards, keyword)) and is_sound(cards, keyword))
+}
+
+// Whether no malformed card counts as this keyword.
+pub spec fn is_sound(cards: [Card], keyword: [u8]) -> Bool {
+  every entry in cards {
+    entry.keyword.bytes != keyword or entry.value is not :malformed(_)
   }
 }
 
@@ -194,14 +212,16 @@ pub fn Keywords.comment(self, keyword: Str) -> Text { @comments.get(keyword) els
 
 // Returns the keyword's value, which is undefined if the header doesn't have it.
 pub fn Keywords.value(self, keyword: Str) -> Value fails Problem {
-  claim if succeeds { identical(result, value_of(@cards, keyword)) }
+  claim if succeeds { is_found_in(@cards, keyword, result) }
 
   known = @values.get(keyword) else return :undefined
   known else fail Problem(:conflicting_keyword, keyword)
 }
 
 pub fn Keywords.integer(self, keyword: Str) -> Int? fails Problem {
-  claim if succeeds { result == integer_of(@cards, keyword) }
+  claim if succeeds {
+    result == integer_of(@cards, keyword) and is_sound(@cards, keyword)
+  }
 
   match @value(keyword) {
     :undefined => none

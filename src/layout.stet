@@ -83,7 +83,7 @@ fn read_forms(keywords: Keywords) -> List<Form> fails Problem {
 fn find_leading_zeros(cards: [Card], columns: Size) -> Map<Size, Text> {
   var misnumbered = Map<Size, Text>()
   for entry in cards {
-    for stem in ["TZERO", "TSCAL", "TNULL"] {
+    for stem in card.coding_stems {
       if not entry.keyword.starts_with(stem) or not header.is_structural(entry.keyword) { continue }
       written = entry.written_keyword()
       if written.upper_ascii().strip_prefix("{stem}0")?.to_u64() is some(number)

@@ -136,7 +136,14 @@ fn declared_size(keywords: Keywords, kind: PartKind) -> Size? fails Problem {
   if bits is not 8 | 16 | 32 | 64 | -32 | -64 { fail Problem(:bad_value, "BITPIX") }
 
   var axes = List<Size>()
-  for axis in 1..=keywords.count("NAXIS") { axes.push(keywords.count("NAXIS{axis}")) }
+  for axis in 1..=keywords.count("NAXIS") {
+    invariant axes.size == axis - 1
+    invariant if axes.size > 0 { integer_of(keywords.cards, "NAXIS1") == axes[0] }
+    invariant if axes.size > 1 { integer_of(keywords.cards, "NAXIS2") == axes[1] }
+
+    axes.push(keywords.count("NAXIS{axis}"))
+  }
+
   if axes.is_empty() { return 0 }
 
   // Interferometers write "random groups", whose first axis is a placeholder.

@@ -53,6 +53,7 @@ export fn read_selection(
         any index in 0..declared.forms.size {
           columns[at].admits(index)
             and declared.is_chosen_as(found.area_in(file), index, rows, each)
+            and standard.is_beyond_doubt(found.cards, index + 1, each.values)
         }
       }
   }
@@ -68,7 +69,10 @@ export fn read_selection(
   for position, index in indexes {
     invariant read.size == position
     invariant values_in(read) <= max_values - allowance.left
-    invariant every at, done in read { declared.is_chosen_as(area, indexes[at], rows, done) }
+    invariant every at, done in read {
+      declared.is_chosen_as(area, indexes[at], rows, done)
+        and standard.is_beyond_doubt(heading.found.cards, indexes[at] + 1, done.values)
+    }
 
     // Each list counts as a value at least. Repeated rows could fill the memory with descriptors
     // before those were counted.

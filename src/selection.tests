@@ -521,3 +521,18 @@ test "however a card that all columns depend on is mistyped, the table is refuse
   file = stored_7232(1, [typing.line(keyword, "", each("", "=", "= ", "S = ") + value)])
   expect refusal(file, "", "") == (:bad_value, keyword)
 }
+
+test "the mistyped cards that README.md lists count as absent" {
+  line = each(
+    each(
+      "HISTORY TZERO1 = 5",
+      "HIERARCH TZERO1 = 5",
+      "TZERO   1 = 5",
+      "TZER01  = 5",
+      "T ZERO1 = 5",
+    ),
+    each("TZERO_1 = 5", "#TZERO1 = 5", "TZERO1A = 5", "THEAP1  = 12", "tzero = 5", "TZERO2 5"),
+    each("TZERO1  =", "ZTABLE  = 'T'", "ZTABLE  =T", "TUNIT1 Jy"),
+  )
+  expect_7232(stored_7232(1, [line]), "1")
+}

@@ -89,8 +89,8 @@ pub spec fn line_for(lines: [u8], keyword: [u8]) -> [u8]? {
   if keyword_of(last) == keyword { last } else { none }
 }
 
-// Whether the cards have each keyword that the lines have and no other, with any value that's
-// spelled there.
+// Whether the cards have any value that's spelled in the lines, and no well-formed one has a
+// keyword that the lines don't.
 pub spec fn are_read_from(cards: [Card], lines: [u8]) -> Bool {
   every keyword: Text {
     if is_valued(keyword) { is_read_from(cards, lines, keyword) }
@@ -99,7 +99,7 @@ pub spec fn are_read_from(cards: [Card], lines: [u8]) -> Bool {
 
 pub spec fn is_read_from(cards: [Card], lines: [u8], keyword: [u8]) -> Bool {
   line = line_for(lines, keyword) else return lacks(cards, keyword)
-  not lacks(cards, keyword) and every value: Value {
+  every value: Value {
     if gives(line, value) { value_of(cards, keyword) == value }
   }
 }

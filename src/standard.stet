@@ -5,7 +5,7 @@
 import ./card { Card }
 import ./column { Column, Shape, Table, Values }
 import ./form { Descriptor, Element, Form, bytes_needed, row_size_of }
-import ./header { integer_of, value_of }
+import ./header { integer_of, is_sound, value_of }
 import ./heap { count_at, offset_at }
 import ./integer_format { Format }
 import ./integers
@@ -75,6 +75,15 @@ pub spec fn zero_of(cards: [Card], number: Int) -> Int? {
 pub spec fn is_uncompressed(cards: [Card]) -> Bool {
   every entry in cards {
     if entry.keyword == "ZTABLE" { entry.value is not :logical(true) | :malformed(_) }
+  }
+}
+
+// Whether these are no integers, or else no malformed card leaves what they stand for in doubt.
+pub spec fn is_beyond_doubt(cards: [Card], number: Int, values: Values) -> Bool {
+  if values is :integers(_) | :unsigned(_) | :scaled(_) {
+    is_sound(cards, "TZERO{number}")
+      and is_sound(cards, "TSCAL{number}")
+      and is_sound(cards, "TNULL{number}")
   }
 }
 

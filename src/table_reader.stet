@@ -41,6 +41,9 @@ export fn read_table(file: [u8], start: Int, max_values: Int) -> Table fails Pro
       and standard.is_uncompressed(found.cards)
       and standard.declared_by(found.cards) is some(declared)
       and declared.is_read_as(found.area_in(file), result)
+      and every at, each in result.columns {
+        standard.is_beyond_doubt(found.cards, at + 1, each.values)
+      }
   }
 
   heading = layout.read_heading(file, start)
@@ -58,6 +61,7 @@ export fn read_table(file: [u8], start: Int, max_values: Int) -> Table fails Pro
     invariant every at, done in columns {
       declared.field(area, at).means(laid.heap_bytes, declared.codings[at], done)
         and declared.codings[at].allows(done.values)
+        and standard.is_beyond_doubt(heading.found.cards, at + 1, done.values)
     }
 
     proof standard.every_row_is_the_field(declared, area, index, rows.ranges)
@@ -89,6 +93,10 @@ pub fn read_column(
     coding = standard.coding_of(heading.keywords.cards, index + 1)
     field = laid.field(heading.forms[index], laid.offsets[index], rows.ranges)
     field.means(laid.heap_bytes, coding, result) and coding.allows(result.values)
+  }
+
+  claim if succeeds {
+    standard.is_beyond_doubt(heading.keywords.cards, index + 1, result.values)
   }
 
   number = index + 1

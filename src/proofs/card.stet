@@ -4,10 +4,11 @@ part of card
 
 spec fn is_unfinished(value: Value) -> Bool { value is :text(text) and text.ends_with("&") }
 
-// Whether the card has the line's keyword, and any value that's spelled there.
+// Whether the card has any value that's spelled in the line, and its keyword unless it's malformed.
 spec fn is_card_of(card: Card, line: [u8]) -> Bool {
-  card.keyword.bytes == spelling.keyword_of(line) and every value: Value {
-    if spelling.is_valued(card.keyword) and spelling.gives(line, value) { card.value == value }
+  keyword = spelling.keyword_of(line)
+  (card.value is :malformed(_) or card.keyword.bytes == keyword) and every value: Value {
+    if spelling.is_valued(keyword) and spelling.gives(line, value) { card.value == value }
   }
 }
 
@@ -15,7 +16,7 @@ spec fn is_card_of(card: Card, line: [u8]) -> Bool {
 spec fn is_tidied(before: Card, after: Card) -> Bool {
   after.keyword == before.keyword
     and (identical(after.value, before.value)
-      or (before.value is :text(text) and not spelling.is_word(text)))
+      or (before.value is :text(text) and not spelling.is_word(text) and after.value is :text(_)))
 }
 
 proof fn tidying_changes_nothing(before: [Card], after: [Card], lines: [u8]) {

@@ -18,6 +18,7 @@ spec fn is_written_as(entry: Card, lines: [u8]) -> Bool {
     and lines.size % 80 == 0
     and spelling.is_name(entry.keyword)
     and entry.keyword != "END"
+    and entry.value is not :malformed(_)
     and spelling.keyword_of(lines[..80]) == entry.keyword.bytes
     and (not spelling.is_simple(entry) or spelling.gives(lines[..80], entry.value))
     and every index in 1..lines.size / 80 { spelling.keyword_at(lines, index) == "CONTINUE" }
