@@ -1,4 +1,5 @@
 import ./card { Value }
+import ./samples { typed }
 
 fn written(value: Value, comment: Str = "") -> List<Text> {
   lines_of(Card { keyword: "KEY", value, comment })
@@ -117,4 +118,25 @@ test "a value that would be read as another is refused" {
 test "a bad keyword is refused" {
   entry = Card { keyword: each("lower", "NINECHARS", "A B", "END"), value: :integer(1) }
   expect lines_of(entry) fails Problem { reason: :bad_keyword, .. }
+}
+
+test "a sender's real is saved with its whole comment" {
+  (start, real, comment) = each(
+    (
+      "RESTFRQ = 1.42E9",
+      1420000000.0,
+      "[Hz] rest frequency of the hydrogen line, as set at the dish",
+    ),
+    ("NH      =              1.0E+20", 1e20, "[cm-2] column density of hydrogen on this line."),
+  )
+  sent = card.read_cards(typed(["{start} / {comment}"]))
+  expect sent[0].value == :real(real) and sent[0].comment == comment
+  expect read_back(sent) == sent
+}
+
+test "a real is spelled as usual wherever that fits" {
+  expect written(:real(1420000000.0), "short") == ["KEY     =         1420000000.0 / short"]
+  comment = "c".repeat(57)
+  expect written(:real(1420000000.0), comment) == ["KEY     = 1420000000.0/{comment}"]
+  expect written(:real(1420000000.0), "c".repeat(70)) fails Problem { reason: :too_long, .. }
 }

@@ -352,6 +352,20 @@ file_of_7232 12 "  TZERO12 = 32768" >"$work/indented.fits"
 expect_refused_selection "TZERO12: " indented 1 12 all
 expect_last_line " (): 7232" "$work/indented.fits" 1 1 all
 
+# A card that only just fits in the sender's file fits in ours.
+frequency="[Hz] rest frequency of the hydrogen line, as set at the dish"
+density="[cm-2] column density of hydrogen on this line."
+file_of_7232 1 "RESTFRQ = 1.42E9 / $frequency" "NH      =              1.0E+20 / $density" \
+  >"$work/crowded.fits"
+expect_left_out crowded all </dev/null
+diff - "$work/output" <<END
+A table of 1 rows, at byte 2880
+RESTFRQ: 1420000000
+NH: 1e+20
+ (): 7232
+END
+for comment in "$frequency" "$density"; do grep -qaF "$comment" "$work/mended.fits"; done
+
 # A compressed table's bytes aren't its readings. It keeps its number, so a scan can follow it.
 {
   head -c 2880 "$work/log.fits"
