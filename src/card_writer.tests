@@ -140,3 +140,51 @@ test "a real is spelled as usual wherever that fits" {
   expect written(:real(1420000000.0), comment) == ["KEY     = 1420000000.0/{comment}"]
   expect written(:real(1420000000.0), "c".repeat(70)) fails Problem { reason: :too_long, .. }
 }
+
+// Returns a line that starts with this, and whose comment is one word that fills it.
+fn filled(start: Str) -> Text { "{start}/".pad_end(80, 'c') }
+
+fn expect_saved(lines: [Text]) {
+  sent = card.read_cards(typed(lines.map(line => line[..])))
+  expect sent.all(entry => entry.value is not :malformed(_))
+
+  // Cards are left out of a table, so this can come next whatever did in the sender's file.
+  orphan = Card { keyword: "CONTINUE", value: :commentary("  'not mine'") }
+  expect read_back(sent + [orphan]) == sent + [orphan]
+}
+
+test "any number that a sender fits in a card is saved" (noise: u64, width: u8, power: i16) {
+  digits = copy "{noise}".first_bytes(1 + width % 20)
+  mantissa = each(digits, "{digits}00", "00{digits}")
+  at = each(0, 1, mantissa.size)
+  point = "{mantissa[..at]}.{mantissa[at..]}"
+  exponent = "E{power % each(12, 120, 350)}"
+  number = each(mantissa, point, "{mantissa}{exponent}", "{point}{exponent}")
+  expect_saved([filled("KEY     = {each("", "-")}{number}")])
+}
+
+test "so is every other kind of value, and a real at any edge" {
+  token: Text = each(
+    each("", "T", "(1,2)", "''", "'&'", "''''", "'{"x".repeat(each(1, 65, 66))}&'"),
+    each("0.", "-0.", "1E23", "5E-324", "22250738585072014E-324", "17976931348623157E292"),
+  )
+  expect_saved([filled("KEY     = {token}")])
+}
+
+// One card of a continued string: the spaces before its quote, its text, and how much of the card
+// its comment leaves, if it has one.
+data Piece { gap: Gap, text: List<u8>, spare: u8? }
+
+type Gap = Size where it <= 2
+
+fn Piece.line(self, is_first: Bool, end: Str) -> Text {
+  text = @text.first_items(30).map(pick => ["''", "&", " ", "/", "ab"][pick % 5]).join("")
+  value = "{if is_first { "KEY     = " } else { "CONTINUE" }}{" ".repeat(@gap)}'{text}{end}'"
+  spare = @spare else return value
+  filled(value).first_bytes(max(80 - Int(spare), value.size))
+}
+
+test "any string that a sender continues is saved" (pieces: List<Piece>, last: Piece) {
+  lines = List.filled_by(pieces.size, i => pieces[i].line(i == 0, "&"))
+  expect_saved(lines + [last.line(pieces.is_empty(), each("", "&"))])
+}
