@@ -27,6 +27,8 @@
 12. In a table that's written, every gap in a column with a chosen marker is stored as that marker.
 13. Without a chosen marker, a table is written byte for byte as it was before markers could be
     chosen, and the club's C programs need no change.
+14. A card that's read as well formed is whole. If it's one of a table's own, `extract` can save it,
+    and it reads back with the same value and comment.
 
 ## Other rules
 Cards
@@ -51,6 +53,9 @@ Cards
   table's cards, and a caller can't give them. Checksums are neither written nor verified.
 - A caller's long string is continued, even for OBJECT or EXTNAME.
 - A string that ends in `&` only gets a CONTINUE card for that if the caller's next card is one.
+- A real whose comment leaves no room for its usual spelling takes its shortest, as in `142E7`.
+- A word in a string's comment may take the two spaces after CONTINUE, if it fits no other way. The
+  standard doesn't allow that, so a strict reader may take that string to end in `&`.
 - Only a string's comment can go on to another card. A column's name with its comment, and its unit,
   have to fit in one card each.
 

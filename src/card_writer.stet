@@ -10,6 +10,9 @@ const fixed_width = 20
 // How many characters fit between the quotes of one card.
 const string_room = 68
 
+// How many characters a value and its comment can share, besides the slash between them.
+const shared_room = 69
+
 // How much of a comment fits after `CONTINUE  '&' / `.
 const comment_room = 64
 
@@ -39,7 +42,7 @@ pub fn lines_of(entry: Card, may_precede_continue: Bool = true) -> List<Text> fa
     :undefined => ""
     :logical(is_true) => if is_true { "T" } else { "F" }
     :integer(number) => "{number}"
-    :real(number) if number.is_finite() => real_token(number)
+    :real(number) if number.is_finite() => real_token(number, shared_room - comment.size)
     :numeral(numeral) if card.read_token(numeral) == entry.value => numeral
     :text(text) => return string_lines(keyword, text, comment, may_precede_continue)
     :commentary(text) if comment.is_empty() => return [commentary_line(keyword, text)]
@@ -104,11 +107,31 @@ fn value_line(start: Str, aligned: Str, token: Str, comment: Str) -> Text? {
 }
 
 // Uses the fewest digits that give the same number back. The point keeps it from being an integer.
-fn real_token(number: F64) -> Text {
+fn real_token(number: F64, room: Int) -> Text {
   shortest = if number.bits() == (-0.0).bits() { "-0" } else { "{number}" }
   (mantissa, exponent) = shortest.cut('e')
   point = if mantissa.has('.') { "" } else { ".0" }
-  if exponent is some(power) { "{mantissa}{point}E{power}" } else { "{mantissa}{point}" }
+  usual = if exponent is some(power) { "{mantissa}{point}E{power}" } else { "{mantissa}{point}" }
+  if usual.size <= room { return usual }
+  sign = if usual.starts_with("-") { "-" } else { "" }
+  sign + squeezed(usual.trim_prefix("-"))
+}
+
+// Respells a real that has a point and no sign in the fewest characters, as in `.5`, `12.` or
+// `142E7`, so that it fits wherever a sender's did.
+fn squeezed(real: Str) -> Text {
+  (mantissa, exponent) = real.cut('E')
+  figures = mantissa.replace(".", "").trim_end_chars("0")
+  if figures.is_empty() { return "0." }
+
+  power = i128(exponent?.to_int() else 0) + mantissa.find_or_end('.') - figures.size
+  with_exponent = "{figures.trim_start_chars("0")}E{power}"
+  with_point = mantissa.trim_chars("0")
+  if exponent is none and with_point.size <= with_exponent.size {
+    with_point
+  } else {
+    with_exponent
+  }
 }
 
 fn commentary_line(keyword: Str, text: Str) -> Text fails Problem {
@@ -193,21 +216,30 @@ fn closing_lines(comment: Str) -> List<Text>? {
 
   var lines = List<Text>(), rest = comment
   while rest.size > comment_room {
-    at = try last_lone_space(rest.first_bytes(comment_room + 2))
-    lines.push("{continued}'&' / {rest.first_bytes(at)}")
+    at = next_break(rest) else break
+    lines.push(try closing_line("'&'", rest.first_bytes(at)))
     rest = rest.last_bytes(rest.size - at - 1)
   }
 
-  lines.push(if rest.is_empty() { "{continued}''" } else { "{continued}'' / {rest}" })
+  lines.push(try closing_line("''", rest))
   lines
 }
 
-fn last_lone_space(text: [u8]) -> Size? {
-  claim if result is some(at) { at < text.size - 1 }
+// The standard has two spaces after CONTINUE. They only go if a word needs their room, since a
+// sender's card is read without them.
+fn closing_line(token: Str, comment: Str) -> Text? {
+  value_line(continued, token, token, comment) else value_line("CONTINUE", token, token, comment)
+}
 
-  for at in reverse 1..text.size - 1 {
-    if text[at] == ' ' and text[at - 1] != ' ' and text[at + 1] != ' ' { return at }
+// Returns the last lone space that's within a card's usual room, or else the first.
+fn next_break(comment: [u8]) -> Size? {
+  claim if result is some(at) { at < comment.size - 1 }
+
+  var found: Size? = none
+  for at in 1..comment.size - 1 {
+    if at > comment_room and found is not none { break }
+    if comment[at] == ' ' and comment[at - 1] != ' ' and comment[at + 1] != ' ' { found = at }
   }
 
-  none
+  found
 }

@@ -39,6 +39,14 @@ test "a long comment is only broken where it has to be" {
     == ["KEY     = 'R&&'", "CONTINUE  '&' / {word}", "CONTINUE  '' / d"]
 }
 
+test "a long word only takes the spaces that it needs" {
+  word = "c".repeat(65)
+  expect written(:text("R&"), "{word} ab {word}")[1..]
+    == ["CONTINUE  '&'/{word}", "CONTINUE  '&' / ab", "CONTINUE  '' / {word}"]
+  expect written(:text("R&"), "{word}cc")[1] == "CONTINUE  ''/{word}cc"
+  expect written(:text("R&"), "{word}cccc")[1] == "CONTINUE''/{word}cccc"
+}
+
 test "a doubled quote is never split between cards" {
   start = "x".repeat(66)
   expect written(:text("{start}'yz")) == ["KEY     = '{start}&'", "CONTINUE  '''yz'"]
