@@ -516,6 +516,19 @@ record_within 32 || status=$?
 test "$status" -eq 1
 "$work/recorder" record "$work/full.fits" "Moon"
 
+# It's the same under a limit on file size that's set as a user would, so that it sends a signal.
+expect_too_large() {
+  (ulimit -f 20; expect_refusal "File too large" "$@")
+  cmp "$work/one.fits" "$work/full.fits"
+}
+
+cp "$work/one.fits" "$work/full.fits"
+expect_too_large record "$work/full.fits" B
+expect_too_large extract "$work/full.fits" 1 all all "$work/full.fits"
+"$work/recorder" record "$work/full.fits" C
+"$work/recorder" show "$work/full.fits" >"$work/output"
+{ scan 2880 "Cas A"; scan 8640 C; } | diff - "$work/output"
+
 # Wherever the room runs out, in a new file or an old one, the file is left as it was.
 for size in 0 2880 8640; do
   head -c "$size" "$work/log.fits" >"$work/before"
