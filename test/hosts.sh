@@ -579,6 +579,70 @@ status=0
 test "$status" -eq 1
 cmp "$work/log.fits" "$work/full.fits"
 
+compile upset_recorder hosts/c/recorder.c hosts/c/mishap.c -Wl,--wrap=write,--wrap=close
+ulimit -c 0
+
+# Runs this command with a mishap at each of several places in its save, to a new file and to an old
+# one. It has to end with this status, and its file has the whole scan if that's 0, and else none.
+upset() {
+  expected=$1
+  shift
+  for start in empty one; do
+    for after in 1440 2880 4320; do
+      cp "$work/$start.fits" "$work/upset.fits"
+      status=0
+      AFTER=$after "$@" 2>"$work/errors" || status=$?
+      test "$status" -eq "$expected" || { echo "$*: gave $status, and not $expected" >&2; exit 1; }
+      case $status-$start in
+        0-empty) kept=one ;;
+        0-one) kept=twice ;;
+        *) kept=$start ;;
+      esac
+      cmp "$work/$kept.fits" "$work/upset.fits" || { echo "$*: changed the file" >&2; exit 1; }
+    done
+  done
+}
+
+# Does that for each command that saves, with these settings.
+upset_saves() {
+  outcome=$1
+  shift
+  upset "$outcome" "$@" "$work/upset_recorder" record "$work/upset.fits" "Cas A"
+  upset "$outcome" "$@" "$work/upset_recorder" extract "$work/one.fits" 1 all all "$work/upset.fits"
+}
+
+without_errors() { "$@" 2>&-; }
+
+: >"$work/empty.fits"
+{ cat "$work/one.fits"; tail -c 5760 "$work/one.fits"; } >"$work/twice.fits"
+
+# Whatever signal comes, short of a crash or a pause, a save is either finished or taken back.
+for number in $(seq 31) 34 64; do
+  case $(kill -l "$number") in
+    KILL | ILL | TRAP | ABRT | BUS | FPE | SEGV | SYS | STOP | TSTP | TTIN | TTOU) ;;
+    CHLD | CONT | URG | WINCH | XFSZ) upset_saves 0 env MISHAP="$number" ;;
+    *) upset_saves $((128 + number)) env MISHAP="$number" ;;
+  esac
+done
+
+# A signal that's ignored, as under nohup, stays so.
+upset_saves 0 env MISHAP=1 IGNORED=1
+
+# So it is whichever call fails, and even if the reason can't be printed.
+for call in write close; do
+  upset_saves 1 env MISHAP=$call
+  test -s "$work/errors"
+  upset_saves 1 without_errors env MISHAP=$call
+  upset_saves 141 env MISHAP=$call UNHEARD=yes
+done
+
+# With nowhere to print a refusal, it doesn't go into the file that's refused.
+echo "my notes" >"$work/notes"
+status=0
+without_errors "$work/recorder" record "$work/notes" "Cas A" || status=$?
+test "$status" -eq 1
+echo "my notes" | cmp - "$work/notes"
+
 compile cut_recorder hosts/c/recorder.c hosts/c/cut_back.c -Wl,--wrap=lseek
 
 # Runs a command on a copy of the log, which is cut to each of these sizes at each point in turn.
@@ -631,7 +695,6 @@ for round in $(seq 200); do
 done
 wait
 
-: >"$work/empty.fits"
 expect_refusal "byte 0: the file ends before" show "$work/empty.fits"
 
 compile scarce_recorder hosts/c/recorder.c hosts/c/scarce_memory.c
