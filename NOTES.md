@@ -29,6 +29,7 @@
     chosen, and the club's C programs need no change.
 14. A card that's read as well formed is whole. If it's one of a table's own, `extract` can save it,
     and it reads back with the same value and comment.
+15. Short of a crash or a power cut, an unfinished save leaves its file as it was.
 
 ## Other rules
 Cards
@@ -118,8 +119,11 @@ Descriptions and selections
 
 The recorder
 - It only adds a scan or a selection to a file that's empty, or that's whole FITS parts to its end.
-- If a write fails, the file is put back as it was, and a new one is left empty. A crash or a power
-  cut can still leave part of a scan. The recorder then refuses that file, and doesn't repair it.
+- If a write fails, as on a full disk or past a limit on file size, it says so and exits with 1. The
+  file is put back as it was, and a new one is left empty, since another recorder may have it open.
+- A signal that ends it during a save, such as Ctrl-C's, puts the file back first.
+- A crash, SIGKILL or a power cut can still leave part of a scan. The recorder then refuses that
+  file, and doesn't repair it.
 - Recorders that share a file take turns to write. Reading doesn't wait for them, so it may find the
   last scan cut short. If what it's reading is cut back meanwhile, it says so and exits with 1.
 - It refuses a table or a selection that has over 100 million values, or needs over half of the

@@ -217,9 +217,10 @@ Besides the gaps that are named above:
 - That a header's padding is spaces, and that a column of reals is as narrow as it can be.
 - The sizes of images and other parts that are passed over.
 - How much memory and time a call takes.
-- The recorder's own C code, including how it copes with a broken log, a full disk, a lack of
-  memory, other recorders and a file that's cut back, and its limit of half the machine's memory.
-  That also covers which columns `extract` gives its marker to, and which cards it leaves out.
+- The recorder's own C code, including how it copes with a broken log, a full disk, a limit on
+  file size, signals, a lack of memory, other recorders and a file that's cut back, and its limit of
+  half the machine's memory. That also covers which columns `extract` gives its marker to, and which
+  cards it leaves out.
 - Arguments from C are checked on every call, for text that isn't UTF-8 and negative sizes.
 
 The tests' files were made by hand from the standard, and so was src/standard.stet. No file came

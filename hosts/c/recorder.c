@@ -242,6 +242,46 @@ static bool is_whole(int descriptor, const char *path) {
   return (size_t)walk.end == file.bytes.size;
 }
 
+// The file that a save is under way in, or else -1, and the size that it had before.
+static volatile sig_atomic_t unfinished_file = -1;
+static volatile off_t size_before;
+
+static bool take_back(void) {
+  return unfinished_file < 0 || ftruncate(unfinished_file, size_before) == 0;
+}
+
+static void take_back_and_end(int signal_number) {
+  take_back();
+  signal(signal_number, SIG_DFL);
+  raise(signal_number);
+}
+
+static bool would_end_program(int signal_number) {
+  switch (signal_number) {
+    case SIGCHLD: case SIGCONT: case SIGURG: case SIGWINCH: return false;
+    case SIGTSTP: case SIGTTIN: case SIGTTOU: return false;
+  }
+
+  struct sigaction action;
+  return sigaction(signal_number, NULL, &action) == 0 && action.sa_handler == SIG_DFL;
+}
+
+// A signal such as Ctrl-C's still ends the program, but not with part of a scan in the file.
+static void start_save(int file, off_t size) {
+  size_before = size;
+  unfinished_file = file;
+  for (int number = 1; number < NSIG; number++) {
+    if (would_end_program(number)) signal(number, take_back_and_end);
+  }
+}
+
+// A file server may only report a failed write when the file is closed. Closing a copy brings that
+// out while the file is still open and locked.
+static bool flush(int file, const char *path) {
+  int copy = dup(file);
+  return (copy >= 0 && close(copy) == 0) || report_errno(path);
+}
+
 // A table that's after a broken part could never be found. So this doesn't add to a file that has
 // one, and takes back what it wrote if it can't finish.
 static bool add_scan(int file, const char *path, const fits_U8List *scan) {
@@ -250,16 +290,29 @@ static bool add_scan(int file, const char *path, const fits_U8List *scan) {
   if (size < 0) return report_errno(path);
   if (!is_whole(file, path)) return false;
 
-  if ((size > 0 || save_primary(file, path)) && save(file, path, scan)) return true;
-  if (ftruncate(file, size) != 0) perror(path);
-  return false;
+  start_save(file, size);
+  bool saved = (size > 0 || save_primary(file, path)) && save(file, path, scan) &&
+               flush(file, path);
+  if (!saved && !take_back()) perror(path);
+  unfinished_file = -1;
+  return saved;
+}
+
+// If standard error is closed, the file mustn't take its number, or it would get the messages.
+static int open_log(const char *path) {
+  int file = open(path, O_RDWR | O_APPEND | O_CREAT, 0666);
+  if (file != STDERR_FILENO) return file;
+  int moved = dup(file);
+  close(file);
+  return moved;
 }
 
 static bool save_scan(const char *path, const fits_U8List *scan) {
-  int file = open(path, O_RDWR | O_APPEND | O_CREAT, 0666);
+  int file = open_log(path);
   if (file < 0) return report_errno(path);
   bool saved = add_scan(file, path, scan);
-  return close(file) == 0 ? saved : report_errno(path);
+  close(file);
+  return saved;
 }
 
 static bool record(const char *path, const char *source) {
@@ -637,6 +690,9 @@ static int run_selection(char **arguments, const char *out, const char *marker) 
 
 int main(int count, char **arguments) {
   sigaction(SIGBUS, &(struct sigaction){.sa_handler = give_up}, NULL);
+
+  // A write that's past a limit on file size then fails, as it does on a full disk.
+  signal(SIGXFSZ, SIG_IGN);
 
   const char *command = count > 1 ? arguments[1] : "";
   if (count == 4 && !strcmp(command, "record")) return !record(arguments[2], arguments[3]);
