@@ -600,3 +600,19 @@ test "anything but spaces after END makes it one more malformed card, wherever i
     expect read(file) fails Problem { reason: :out_of_range, place: "TZERO1" }
   }
 }
+
+test "a string that goes on in a malformed card isn't cut short" {
+  lines: List<Str> = ["OBJECT  = 'abc&'", "CONTINUE  'd?f&'", "CONTINUE  'ghi'", "TELESCOP= 'Dish'"]
+  found = read(stored_7232(1, lines))
+  expect found.columns[0].values == :integers([7232])
+  expect found.cards == [
+    Card { keyword: "OBJECT", value: :malformed(typed([lines[0]])) },
+    Card { keyword: "CONTINUE", value: :malformed(typed([lines[1]])) },
+    Card { keyword: "CONTINUE", value: :malformed(typed([lines[2]])) },
+    Card { keyword: "TELESCOP", value: :text("Dish") },
+  ]
+
+  expect read(stored_7232(1, [lines[0], "CONTINUE  'def&'", lines[2]])).cards[0].value
+    == :text("abcdefghi")
+  expect read(stored_7232(1, [lines[0], lines[3]])).cards[0].value == :text("abc&")
+}

@@ -316,6 +316,20 @@ CONTINUE:   'north'
 A (): 7 9
 END
 
+# A string that's damaged partway is left out whole.
+file_with_lines "OBJECT  = 'abc&'" "CONTINUE  'd\260f&'" "CONTINUE  'ghi'" "TELESCOP= 'Dish'" \
+  >"$work/damaged.fits"
+expect_left_out damaged all <<END
+OBJECT  = 'abc&'
+CONTINUE  'd?f&'
+CONTINUE  'ghi'
+END
+diff - "$work/output" <<END
+A table of 2 rows, at byte 2880
+TELESCOP: Dish
+A (): 7 9
+END
+
 # A malformed card that a column depends on still refuses it, since its values are in doubt.
 for keyword in TZERO1 TSCAL1 TNULL1; do
   file_with_lines "$keyword  = 7 adu" >"$work/doubtful.fits"
