@@ -1,6 +1,6 @@
-fn cards_of(lines: [Str]) -> List<Card> {
-  read_cards(lines.map(line => line.pad_end(card_size)).join(""))
-}
+import ./samples { typed }
+
+fn cards_of(lines: [Str]) -> List<Card> { read_cards(typed(lines)) }
 
 fn value_of(field: Str) -> Value { cards_of(["KEY     = {field}"])[0].value }
 
@@ -78,4 +78,43 @@ test "an ampersand stays unless a string continues it" {
     == [:text("R&"), :commentary("  5")]
   expect cards_of(["A       = 'R&&'", "CONTINUE  ''", "CONTINUE  'x'"]).map(card => card.value)
     == [:text("R&"), :commentary("  'x'")]
+}
+
+// Each way that a CONTINUE card can be spoiled while it's still plain what it was.
+table Damage  | line: Str {
+  bad_byte    | "CONTINUE  'd?f&'"
+  unclosed    | "CONTINUE  'def&"
+  stray_text  | "CONTINUE  'def&' x"
+  equals_sign | "CONTINUE= 'def&'"
+  small       | "continue  'def&'"
+  indented    | "  CONTINUE  'def&'"
+  only_bad    | "CONTINUE  ?"
+}
+
+// A card of a string that's whole, and goes on in the next, or else is damaged.
+fn piece_line(damage: Damage?) -> Str {
+  if damage is some(kind) { kind.line } else { "CONTINUE  'def&' / note" }
+}
+
+test "a continued string is whole, or else all of its cards are malformed" (pieces: List<Damage?>) {
+  first: List<Str> = ["KEY     = 'abc&'"]
+  last: List<Str> = ["CONTINUE  'ghi'"]
+  orphans: List<Str> = each([], ["CONTINUE  'x'"], ["CONTINUE  5", "CONTINUE  ?"])
+  string = first + pieces.map(piece => piece_line(piece)) + last
+  before: List<Str> = ["A       = 'a&'", "CONTINUE  'b&'"]
+  after: List<Str> = each([], ["B       = 'c&'", "CONTINUE  'd'"], ["", "CONTINUE  'e'"])
+
+  var expected = cards_of(before)
+  if pieces.all(piece => piece is none) {
+    value: Value = :text("abc{"def".repeat(pieces.size)}ghi")
+    expected.push(Card { keyword: "KEY", value, comment: "note ".repeat(pieces.size).trim() })
+    expected.append(cards_of(orphans))
+  } else {
+    for index, line in string + orphans {
+      keyword = if index == 0 { "KEY" } else { "CONTINUE" }
+      expected.push(Card { keyword, value: :malformed(typed([line])) })
+    }
+  }
+
+  expect cards_of(before + string + orphans + after) == expected + cards_of(after)
 }
