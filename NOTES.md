@@ -4,6 +4,10 @@
 1. Should a mistyped TTYPE, TUNIT, TDIM or TFORM go by all of its digits, as TZERO does? It still
    goes by its first eight characters. So `  TUNIT12 = 'Jy'`, with two spaces, refuses column 1 and
    leaves column 12 with no unit. It changes no integer.
+2. Is `CONTINUE  'def`, with no closing quote, a malformed CONTINUE card? By itself it's commentary,
+   and so is `CONTINUE= 'def'`. But a string that goes on in one would be cut short (rule 14), so
+   there it counts as malformed. One that opens no quote, such as `CONTINUE  5`, is still commentary,
+   and the string before it keeps its `&`.
 
 ## Rules that must always hold
 1. Every integer that I write comes back exactly.
@@ -41,7 +45,7 @@ Cards
   only stops a table from being read if the table depends on it. In a comment, a byte that FITS
   doesn't allow is read as `?`.
 - A malformed card has the keyword that it counts as. README.md says which that is for TZERO, TSCAL,
-  TNULL, THEAP and ZTABLE. For any other, it's the first eight characters as far as an equals sign,
+  TNULL, THEAP, ZTABLE and CONTINUE. For any other, it's the first eight characters as far as an equals sign,
   trimmed and in capitals. One that counts as a keyword of the library's isn't among a table's own
   cards, so `extract` doesn't name it.
 - A part whose last padding is cut off is refused.
@@ -138,4 +142,5 @@ The recorder
 - If a selection can't be written, the problem gives the column's number in the selection.
 - `extract` leaves out each malformed card that the selection has. Only once that's saved does it
   print them on standard error, as the file has them, with `?` for a byte that can't be printed. A
-  well-formed CONTINUE card after one stays, and is never joined to another string.
+  well-formed CONTINUE card after a string's malformed first card stays, and is never joined to
+  another string.

@@ -111,6 +111,11 @@ A card that breaks the format's rules is `malformed`. After any spaces, and in e
 |-|-|-|
 | TZERO, TSCAL or TNULL, any spaces, and a number | that column's card, by all of the number's digits | that column, if its values go by that card |
 | THEAP or ZTABLE | that keyword | the table, its description and every selection |
+| CONTINUE | that keyword | only what depends on the string that it cuts |
+
+If a string goes on in a malformed CONTINUE card, its first card and the whole unbroken run of
+CONTINUE cards after that are each returned as `malformed`. So `extract` leaves out and names them
+all.
 
 These still count as absent, so **the values are returned without them:**
 - Well-formed commentary under another keyword. That's a card after eight spaces or more, or after

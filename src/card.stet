@@ -60,11 +60,12 @@ pub fn Card.written_keyword(self) -> Text {
   }
 }
 
-// Reads a series of whole cards, and joins each continued string.
+// Reads a series of whole cards, and joins each continued string. If one breaks off, its first card
+// and the whole run of CONTINUE cards after that are malformed.
 pub fn read_cards(bytes: [u8]) -> List<Card> {
   claim if spelling.is_tidy(bytes) { spelling.are_read_from(result, bytes) }
 
-  var cards = List<Card>(), may_continue = false
+  var cards = List<Card>(), may_continue = false, is_broken = false
   for index in 0..bytes.size / card_size {
     invariant if spelling.is_tidy(bytes) {
       spelling.are_read_from(cards, bytes[..index * card_size])
@@ -85,8 +86,12 @@ pub fn read_cards(bytes: [u8]) -> List<Card> {
         continuation_changes_nothing(cards, done, line)
       }
     } else {
-      card = read_card(line)
-      may_continue = card.value is :text(text) and text.ends_with("&")
+      var card = read_card(line)
+      is_open = card.value is :text(text) and text.ends_with("&")
+      is_broken = (is_broken and card.keyword == "CONTINUE")
+        or (is_open and breaks_off(bytes[(index + 1) * card_size..]))
+      if is_broken { card = malformed_card(line) }
+      may_continue = is_open and not is_broken
       spec added = card
       cards.push(card)
       prove if spelling.is_tidy(bytes) { spelling.are_read_from(cards, done + line) } by {
@@ -135,6 +140,25 @@ fn continuation(line: [u8]) -> (Text, Text)? {
   (text, comment)
 }
 
+// Whether a string that goes on in these lines comes to a damaged CONTINUE card before it ends.
+fn breaks_off(lines: [u8]) -> Bool {
+  for index in 0..lines.size / card_size {
+    line = lines[index * card_size..(index + 1) * card_size]
+    (more, _) = continuation(line) else return is_damaged_continuation(read_card(line))
+    if not more.ends_with("&") { return false }
+  }
+
+  false
+}
+
+// A CONTINUE card that has no string is commentary. One that opens a quote was meant to have one.
+fn is_damaged_continuation(card: Card) -> Bool {
+  card.keyword == "CONTINUE" and match card.value {
+    :commentary(rest) => rest.trim_start().trim_prefix("=").trim_start().starts_with("'")
+    else => true
+  }
+}
+
 // One bad card is common in real files, so it's kept for the caller and doesn't spoil the header.
 fn read_card(line: [u8]) -> Card {
   require line.size == card_size
@@ -151,7 +175,7 @@ fn malformed_card(line: [u8]) -> Card {
 // of TZERO12 missed `  tzero 12=5`, so those that they depend on are looked for in the whole line.
 fn meant_keyword(line: [u8]) -> Text {
   if coding_keyword(line) is some(keyword) { return keyword }
-  for keyword in ["THEAP", "ZTABLE"] {
+  for keyword in ["THEAP", "ZTABLE", "CONTINUE"] {
     if line.trim_start().starts_with_no_case_ascii(keyword) { return keyword }
   }
 
