@@ -45,9 +45,9 @@ Cards
   only stops a table from being read if the table depends on it. In a comment, a byte that FITS
   doesn't allow is read as `?`.
 - A malformed card has the keyword that it counts as. README.md says which that is for TZERO, TSCAL,
-  TNULL, THEAP, ZTABLE and CONTINUE. For any other, it's the first eight characters as far as an equals sign,
-  trimmed and in capitals. One that counts as a keyword of the library's isn't among a table's own
-  cards, so `extract` doesn't name it.
+  TNULL, THEAP, ZTABLE and CONTINUE. For any other, it's the first eight characters as far as an
+  equals sign, trimmed and in capitals. One that counts as a keyword that says how the table is
+  stored isn't among its own cards, so `extract` doesn't name it.
 - A part whose last padding is cut off is refused.
 - Only END and 77 spaces ends a header, and any other card with that keyword is malformed. A header
   with no such END is refused: as `missing_keyword` if it would run on through a block that starts

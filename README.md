@@ -86,7 +86,8 @@ column that's read has no chosen marker.
 - A whole table is held in memory, at 9 bytes for each integer. One with 17 million takes under a
   second each way. For a long observation, add a table for each scan.
 - While it's read, a table can take about 50 bytes for each value that `max_values` allows, however
-  small its file is. To cap its memory, set a heap's `limit`.
+  small its file is. For a column of lists, `fits_read_table` can also take that much for each row
+  before it refuses the table. To cap its memory, set a heap's `limit`.
 
 A header's real is read as the nearest double. Where that makes a column plain integers, because
 TZERO is taken for a whole number and TSCAL for 1, each written number has to agree with what it's
@@ -101,8 +102,8 @@ A text ends at its first zero byte, so any substrings after one are lost there.
 
 Images and ASCII tables are passed over, and only their headers are read. A table with `ZTABLE = T`
 is refused as `compressed`, and so are its description and every selection. Its header can still be
-read, and it still counts as a binary table. A table can't be written with that card. NOTES.md has
-the finer rules.
+read, and it still counts as a binary table. A table can't be written with that card. A compressed
+image, with `ZIMAGE = T`, is read as a table of its packed bytes. NOTES.md has the finer rules.
 
 ## Mistyped cards
 A card that breaks the format's rules is `malformed`. After any spaces, and in either case:
@@ -113,22 +114,23 @@ A card that breaks the format's rules is `malformed`. After any spaces, and in e
 | THEAP or ZTABLE | that keyword | the table, its description and every selection |
 | CONTINUE | that keyword | only what depends on the string that it cuts |
 
-If a string goes on in a malformed CONTINUE card, its first card and the whole unbroken run of
-CONTINUE cards after that are each returned as `malformed`. So `extract` leaves out and names them
-all.
-
-These still count as absent, so **the values are returned without them:**
+These mistyped cards still count as absent, so **the values are returned without them:**
 - Well-formed commentary under another keyword. That's a card after eight spaces or more, or after
   COMMENT, HISTORY or HIERARCH, or one like `TZERO   1 = 32768`, whose number starts past the eighth
   character.
 - A card whose keyword is misspelled or has something in front, such as `TZER01`, `T ZERO1`,
   `TZERO_1` or `#TZERO1`.
 - A well-formed card for another keyword, such as `TZERO1A = 32768` or `THEAP1  = 12`.
-- A card with no number, with the number of no column, or with nothing after its equals sign.
+- A card with no number or the number of no column, or a well-formed one that has nothing after its
+  equals sign.
 - A well-formed ZTABLE that isn't the logical T, such as `ZTABLE  = 'T'`, or `ZTABLE  =T`, which is
   commentary.
 - A TTYPE, TUNIT or TDIM whose first eight characters have more or less than that keyword before any
   equals sign, such as `TUNIT1 Jy`. If they spell another column's, it counts as that one's.
+
+If a string goes on in a malformed CONTINUE card, its first card and the whole unbroken run of
+CONTINUE cards after that are each returned as `malformed`. So `extract` leaves out and names them
+all.
 
 ## Selecting
 Columns are chosen by name or number, and rows by ranges. Both count from 1, rows may repeat, and
@@ -219,6 +221,8 @@ Besides the gaps that are named above:
 - Reals and complex numbers through a whole file, the values of logicals, bits and texts, and
   `to_reals`.
 - A caller's own cards, a column's name and unit, continued strings and comments.
+- That a sender's well-formed card can be written with the same value and comment, that a string
+  which breaks off is malformed, and that any other card named END is.
 - That a header's padding is spaces, and that a column of reals is as narrow as it can be.
 - The sizes of images and other parts that are passed over.
 - How much memory and time a call takes.

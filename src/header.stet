@@ -140,7 +140,7 @@ spec fn is_for(entry: Card, keyword: [u8]) -> Bool {
   entry.keyword.bytes == keyword and entry.value is not :malformed(_)
 }
 
-// Whether no card is for this keyword, or the first that is is a simple one.
+// Whether no card is for this keyword, or the first is a simple one.
 pub spec fn is_simple_in(cards: [Card], keyword: [u8]) -> Bool {
   at = cards.find_where(entry => is_for(entry, keyword)) else return true
   spelling.is_simple(cards[at])

@@ -36,6 +36,7 @@ export fn read_table(file: [u8], start: Int, max_values: Int) -> Table fails Pro
   claim if succeeds { values_in(result.columns) <= max(max_values, 0) }
 
   // The table is the one that the file stores, and each list lies inside the heap that it declares.
+  // It isn't compressed, and no malformed card leaves its integers in doubt.
   claim if succeeds {
     part.read_part(file, start) returns found
       and standard.is_uncompressed(found.cards)
