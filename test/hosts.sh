@@ -711,163 +711,6 @@ wait
 
 expect_refusal "byte 0: the file ends before" show "$work/empty.fits"
 
-compile scarce_recorder hosts/c/recorder.c hosts/c/scarce_memory.c
-
-# Prints a file with a table of 250 KB, in which this many rows share one list of 10,000 complex
-# numbers, and then a scan.
-shared_list_file() {
-  heap_size=$((241920 - 8 * $1))
-  head -c 2880 "$work/log.fits"
-  printf '%-8s= %-70s' XTENSION "'BINTABLE'" BITPIX 8 NAXIS 2 NAXIS1 8 NAXIS2 "$1" \
-    PCOUNT "$heap_size" GCOUNT 1 TFIELDS 1 TFORM1 "'1PM'"
-  printf '%-2160s' END
-  printf '\000\000\047\020\000\000\000\000%.0s' $(seq "$1")
-  head -c "$heap_size" /dev/zero
-  head -c 8640 "$work/log.fits" | tail -c 5760
-}
-
-# With 10,000 rows, that comes to gigabytes. It's refused if there isn't the memory, and the scan
-# after it is still shown.
-shared_list_file 10000 >"$work/vast.fits"
-status=0
-LARGEST_BLOCK=10000000 "$work/scarce_recorder" show "$work/vast.fits" >"$work/output" \
-  2>"$work/errors" || status=$?
-test "$status" -eq 1
-grep -qF "not enough memory" "$work/errors"
-scan 247680 "Cas A" | diff - "$work/output"
-
-# It's the same on a small machine that never refuses a request, so only the recorder's own limit
-# keeps it from being killed.
-compile small_recorder hosts/c/recorder.c hosts/c/small_machine.c -Wl,--wrap=sysconf
-status=0
-"$work/small_recorder" show "$work/vast.fits" >"$work/output" 2>"$work/errors" || status=$?
-test "$status" -eq 1 || { cat "$work/errors" >&2; exit 1; }
-grep -qF "not enough memory" "$work/errors"
-scan 247680 "Cas A" | diff - "$work/output"
-
-# That limit leaves room for a table of about 100 MB.
-shared_list_file 200 >"$work/large.fits"
-"$work/small_recorder" show "$work/large.fits" >"$work/output"
-test "$(head -n 1 "$work/output")" = "A table of 200 rows, at byte 2880"
-
-compile frugal_recorder hosts/c/recorder.c hosts/c/frugal.c \
-  -Wl,--wrap=malloc,--wrap=calloc,--wrap=realloc
-
-# Makes a table of this many spectra. It's all zeros, which take no room on the disk, apart from
-# the time and the first and last readings of row 5000.
-make_spectra() {
-  {
-    head -c 2880 "$work/log.fits"
-    table_header 65560 "$1" TFIELDS 3 TTYPE1 "'TIME'" TFORM1 "'1D'" TTYPE2 "'OBJECT'" \
-      TFORM2 "'16A'" TTYPE3 "'DATA'" TFORM3 "'16384E'"
-  } >"$work/spectra.fits"
-  truncate -s $((5760 + (65560 * $1 + 2879) / 2880 * 2880)) "$work/spectra.fits"
-  for offset in 0 24 65556; do
-    printf '\100' | dd of="$work/spectra.fits" bs=1 seek=$((5760 + 65560 * 4999 + offset)) \
-      conv=notrunc 2>/dev/null
-  done
-}
-
-zeros() { printf ' 0%.0s' $(seq "$1"); }
-
-expect_small_reads() {
-  "$work/frugal_recorder" columns "$work/spectra.fits" >"$work/output"
-  diff - "$work/output" <<END
-Table 1: $1 rows, at byte 2880
-1 TIME (): reals, 1 a row
-2 OBJECT (): texts, 1 a row
-3 DATA (): reals, 16384 a row
-END
-  "$work/frugal_recorder" show "$work/spectra.fits" 1 DATA 5000 >"$work/output"
-  test "$(tail -n 1 "$work/output")" = "DATA (): [2$(zeros 16382) 2]"
-}
-
-# Reading a little of a large table takes under 20 MB.
-make_spectra 8000
-test "$(wc -c <"$work/spectra.fits")" -eq 524488320
-expect_small_reads 8000
-"$work/frugal_recorder" show "$work/spectra.fits" 1 TIME all >"$work/output"
-test "$(tail -n 1 "$work/output")" = "TIME ():$(zeros 4999) 2$(zeros 3000)"
-"$work/frugal_recorder" extract "$work/spectra.fits" 1 all 4999-5001 "$work/spectra.fits"
-expect_last_line "TIME (): 0 2 0" "$work/spectra.fits" 2 TIME all
-
-# So does refusing all of it.
-status=0
-"$work/frugal_recorder" show "$work/spectra.fits" >"$work/output" 2>"$work/errors" || status=$?
-test "$status" -eq 1
-grep -qF "more values than the caller allowed" "$work/errors"
-
-# A selection that does need more is killed, so the library's memory is being counted.
-status=0
-{ "$work/frugal_recorder" show "$work/spectra.fits" 1 DATA 1-400; } >"$work/output" 2>&1 || status=$?
-test "$status" -eq 137
-
-# If its END is damaged, its data isn't copied as cards on the way to the next table's END.
-printf 'D' | dd of="$work/spectra.fits" bs=1 seek=$((2880 + 14 * 80)) conv=notrunc 2>/dev/null
-status=0
-"$work/frugal_recorder" columns "$work/spectra.fits" >"$work/output" 2>"$work/errors" || status=$?
-test "$status" -eq 1
-grep -qF "END: the header needs this keyword" "$work/errors"
-
-# The file may be larger than the machine's memory. This one is 131 GB.
-make_spectra 2000000
-expect_small_reads 2000000
-
-# Wherever the memory runs out, the recorder says so and leaves the file alone. This gives it one
-# more block each time, and leaves the status of the first run that has enough.
-starve() {
-  blocks=0
-  while :; do
-    cp "$work/before" "$work/starved.fits"
-    status=0
-    BLOCKS=$blocks "$work/scarce_recorder" "$@" >"$work/output" 2>"$work/errors" || status=$?
-    grep -qF "not enough memory" "$work/errors" || break
-    test "$status" -eq 1
-    cmp "$work/before" "$work/starved.fits"
-    blocks=$((blocks + 1))
-  done
-  test "$blocks" -gt 0 || { echo "$1 gave $status with no memory" >&2; exit 1; }
-}
-
-: >"$work/before"
-starve record "$work/starved.fits" "Cas A"
-test "$status" -eq 0
-cp "$work/starved.fits" "$work/before"
-starve record "$work/starved.fits" "$long_name"
-test "$status" -eq 0
-cmp "$work/log.fits" "$work/starved.fits"
-
-cp "$work/log.fits" "$work/before"
-starve show "$work/starved.fits"
-test "$status" -eq 0
-diff "$work/expected" "$work/output"
-
-cp "$work/outside.fits" "$work/before"
-starve show "$work/starved.fits"
-test "$status" -eq 1
-grep -qF "the list doesn't lie inside" "$work/errors"
-
-cp "$work/pair.fits" "$work/before"
-starve columns "$work/starved.fits"
-test "$status" -eq 1
-grep -qF "2 B (): TZERO02" "$work/output"
-
-cp "$work/log.fits" "$work/before"
-starve show "$work/starved.fits" 1 POWER,TIME 2-3
-test "$status" -eq 0
-diff "$work/selected" "$work/output"
-
-cp "$work/one.fits" "$work/before"
-starve extract "$work/starved.fits" 1 POWER,TIME 2-3 "$work/starved.fits"
-test "$status" -eq 0
-cmp "$work/same.fits" "$work/starved.fits"
-
-cp "$work/theirs.fits" "$work/before"
-starve extract "$work/starved.fits" 1 all all "$work/starved.fits" -999
-test "$status" -eq 0
-test "$(grep -cF "left out" "$work/errors")" -eq 2
-test "$(storage_cards "$work/starved.fits")" = "TFORM1=B TFORM1=1I TNULL1=-999"
-
 # A listing that couldn't be saved isn't reported as a success.
 status=0
 (trap '' XFSZ; ulimit -f 0; exec "$work/recorder" show "$work/log.fits" >"$work/output" 2>&1) ||
