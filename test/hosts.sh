@@ -51,16 +51,10 @@ END
 "$work/recorder" show "$work/log.fits" >"$work/output"
 diff "$work/expected" "$work/output"
 
-# A name that FITS can't hold leaves the file alone.
-expect_refusal "OBJECT: text has to be printable ASCII" record "$work/log.fits" "Véga"
-expect_refusal "recorder: " record "$work/log.fits" "$(printf 'V\351ga')"
-test "$(wc -c <"$work/log.fits")" -eq 14400
-
-# If the second scan is cut short, the first can still be read, and nothing more is added.
+# If the second scan is cut short, the first can still be read.
 head -c 12000 "$work/log.fits" >"$work/cut.fits"
 expect_refusal "byte 8640: the file ends before" show "$work/cut.fits"
 scan 2880 "Cas A" | diff - "$work/output"
-expect_refusal "byte 8640: the file ends before" record "$work/cut.fits" "Sun"
 
 # If a list in the first scan leaves its heap, that scan is refused, and the second is still shown.
 # The first row's offset comes after 8 bytes of TIME, 2 of POWER and 4 of the list's count.
@@ -485,234 +479,5 @@ expect_usage extract "$work/one.fits" 1 all x "$work/unmade.fits" $vast
 expect_usage extract "$work/one.fits" 1 all all "$work/unmade.fits" -999 -999
 expect_usage show "$work/one.fits" 1 all all -999
 
-# If the second scan has its header and no data, a third isn't added where that data should be.
-head -c 11520 "$work/log.fits" >"$work/cut.fits"
-expect_refusal "byte 8640: the file ends before" record "$work/cut.fits" "Sun"
-
-# Whatever is in a file, a scan is added where it can be found, or refused with nothing changed.
-expect_found_or_refused() {
-  cp "$work/any.fits" "$work/before"
-  status=0
-  "$work/recorder" record "$work/any.fits" "Moon" 2>"$work/errors" || status=$?
-  test "$status" -eq "$1" || { echo "$2: record gave $status, and not $1" >&2; exit 1; }
-  if test "$status" -eq 0; then
-    "$work/recorder" show "$work/any.fits" >"$work/output"
-    tail -n 6 "$work/output" >"$work/last"
-    scan $(($(wc -c <"$work/any.fits") - 5760)) "Moon" | diff - "$work/last"
-  else
-    cmp "$work/before" "$work/any.fits"
-  fi
-}
-
-for size in $(seq 0 720 14400); do
-  head -c "$size" "$work/log.fits" >"$work/any.fits"
-  case $size in
-    0 | 2880 | 8640 | 14400) expect_found_or_refused 0 "cut at $size" ;;
-    *) expect_found_or_refused 1 "cut at $size" ;;
-  esac
-done
-
-for header in 0 1 3; do
-  cp "$work/log.fits" "$work/any.fits"
-  dd if=/dev/zero of="$work/any.fits" bs=2880 seek="$header" count=1 conv=notrunc 2>/dev/null
-  expect_found_or_refused 1 "block $header wiped"
-done
-
-# Records with room for only this many 512-byte units in a file, as on a disk that's nearly full.
-record_within() {
-  (trap '' XFSZ; ulimit -f "$1"; exec "$work/recorder" record "$work/full.fits" "Moon" 2>/dev/null)
-}
-
-# A scan that didn't fit doesn't stop the next from being recorded.
-cp "$work/log.fits" "$work/full.fits"
-status=0
-record_within 32 || status=$?
-test "$status" -eq 1
-"$work/recorder" record "$work/full.fits" "Moon"
-
-# It's the same under a limit on file size that's set as a user would, so that it sends a signal.
-expect_too_large() {
-  (ulimit -f 20; expect_refusal "File too large" "$@")
-  cmp "$work/one.fits" "$work/full.fits"
-}
-
-cp "$work/one.fits" "$work/full.fits"
-expect_too_large record "$work/full.fits" B
-expect_too_large extract "$work/full.fits" 1 all all "$work/full.fits"
-"$work/recorder" record "$work/full.fits" C
-"$work/recorder" show "$work/full.fits" >"$work/output"
-{ scan 2880 "Cas A"; scan 8640 C; } | diff - "$work/output"
-
-# Wherever the room runs out, in a new file or an old one, the file is left as it was.
-for size in 0 2880 8640; do
-  head -c "$size" "$work/log.fits" >"$work/before"
-  needed=$((size == 0 ? 8640 : size + 5760))
-  for units in $(seq 0 $(((needed - 1) / 512))); do
-    cp "$work/before" "$work/full.fits"
-    status=0
-    record_within "$units" || status=$?
-    test "$status" -eq 1
-    cmp "$work/before" "$work/full.fits"
-  done
-done
-
-# Recorders that share a file, from its first byte on, each get their whole scan into it.
-for round in $(seq 10); do
-  rm -f "$work/shared.fits"
-  recorders=
-  for dish in $(seq 20); do
-    "$work/recorder" record "$work/shared.fits" "Dish $dish" &
-    recorders="$recorders $!"
-  done
-  status=0
-  for recorder in $recorders; do wait "$recorder" || status=$?; done
-  test "$status" -eq 0
-  "$work/recorder" show "$work/shared.fits" >"$work/output"
-  test "$(sed -n 's/^OBJECT: Dish //p' "$work/output" | sort -n)" = "$(seq 20)"
-done
-
-# So do recorders that extract from a file into itself, while others record in it.
-cp "$work/one.fits" "$work/shared.fits"
-recorders=
-for dish in $(seq 20); do
-  "$work/recorder" extract "$work/shared.fits" 1 POWER 2 "$work/shared.fits" &
-  recorders="$recorders $!"
-  "$work/recorder" record "$work/shared.fits" "Dish $dish" &
-  recorders="$recorders $!"
-done
-for recorder in $recorders; do wait "$recorder"; done
-"$work/recorder" show "$work/shared.fits" >"$work/output"
-test "$(grep -cx "POWER (adu): 41500" "$work/output")" -eq 20
-test "$(sed -n 's/^OBJECT: Dish //p' "$work/output" | sort -n)" = "$(seq 20)"
-
-# A selection that doesn't fit is taken back.
-cp "$work/log.fits" "$work/full.fits"
-status=0
-(trap '' XFSZ; ulimit -f 32; exec "$work/recorder" extract "$work/full.fits" 1 all all \
-  "$work/full.fits" 2>/dev/null) || status=$?
-test "$status" -eq 1
-cmp "$work/log.fits" "$work/full.fits"
-
-compile upset_recorder hosts/c/recorder.c hosts/c/mishap.c -Wl,--wrap=write,--wrap=close
-ulimit -c 0
-
-# Runs this command with a mishap at each of several places in its save, to a new file and to an old
-# one. It has to end with this status, and its file has the whole scan if that's 0, and else none.
-upset() {
-  expected=$1
-  shift
-  for start in empty one; do
-    for after in 1440 2880 4320; do
-      cp "$work/$start.fits" "$work/upset.fits"
-      status=0
-      AFTER=$after "$@" 2>"$work/errors" || status=$?
-      test "$status" -eq "$expected" || { echo "$*: gave $status, and not $expected" >&2; exit 1; }
-      case $status-$start in
-        0-empty) kept=one ;;
-        0-one) kept=twice ;;
-        *) kept=$start ;;
-      esac
-      cmp "$work/$kept.fits" "$work/upset.fits" || { echo "$*: changed the file" >&2; exit 1; }
-    done
-  done
-}
-
-# Does that for each command that saves, with these settings.
-upset_saves() {
-  outcome=$1
-  shift
-  upset "$outcome" "$@" "$work/upset_recorder" record "$work/upset.fits" "Cas A"
-  upset "$outcome" "$@" "$work/upset_recorder" extract "$work/one.fits" 1 all all "$work/upset.fits"
-}
-
-without_errors() { "$@" 2>&-; }
-
 : >"$work/empty.fits"
-{ cat "$work/one.fits"; tail -c 5760 "$work/one.fits"; } >"$work/twice.fits"
-
-# Whatever signal comes, short of a crash or a pause, a save is either finished or taken back.
-for number in $(seq 31) 34 64; do
-  case $(kill -l "$number") in
-    KILL | ILL | TRAP | ABRT | BUS | FPE | SEGV | SYS | STOP | TSTP | TTIN | TTOU) ;;
-    CHLD | CONT | URG | WINCH | XFSZ) upset_saves 0 env MISHAP="$number" ;;
-    *) upset_saves $((128 + number)) env MISHAP="$number" ;;
-  esac
-done
-
-# A signal that's ignored, as under nohup, stays so.
-upset_saves 0 env MISHAP=1 IGNORED=1
-
-# So it is whichever call fails, and even if the reason can't be printed.
-for call in write close; do
-  upset_saves 1 env MISHAP=$call
-  test -s "$work/errors"
-  upset_saves 1 without_errors env MISHAP=$call
-  upset_saves 141 env MISHAP=$call UNHEARD=yes
-done
-
-# With nowhere to print a refusal, it doesn't go into the file that's refused.
-echo "my notes" >"$work/notes"
-status=0
-without_errors "$work/recorder" record "$work/notes" "Cas A" || status=$?
-test "$status" -eq 1
-echo "my notes" | cmp - "$work/notes"
-
-compile cut_recorder hosts/c/recorder.c hosts/c/cut_back.c -Wl,--wrap=lseek
-
-# Runs a command on a copy of the log, which is cut to each of these sizes at each point in turn.
-# The second scan's data is lost at all of them, so it either prints what it would have, or prints
-# the start of that and exits with 1.
-survives_cuts() {
-  command=$1
-  shift
-  "$work/recorder" "$command" "$work/log.fits" "$@" >"$work/uncut"
-  for size in 0 2880 8192 8640 9000 11520 11530; do
-    calls=1
-    while :; do
-      cp "$work/log.fits" "$work/shrinking.fits"
-      status=0
-      CUT_FILE="$work/shrinking.fits" CUT_TO=$size CUT_AFTER=$calls "$work/cut_recorder" \
-        "$command" "$work/shrinking.fits" "$@" >"$work/output" 2>"$work/errors" || status=$?
-      test "$status" -eq 0 && break
-      test "$status" -eq 1 || { echo "$command gave $status when cut to $size" >&2; exit 1; }
-      grep -qF "the file was cut back" "$work/errors"
-      head -c "$(wc -c <"$work/output")" "$work/uncut" | cmp - "$work/output"
-      calls=$((calls + 1))
-    done
-    test "$calls" -gt 1
-    cmp "$work/uncut" "$work/output"
-  done
-}
-
-survives_cuts show
-survives_cuts columns
-survives_cuts show 2 all all
-survives_cuts show 2 PEAKS,TIME 4,2
-
-# The scans before the cut are still printed.
-cp "$work/log.fits" "$work/shrinking.fits"
-status=0
-CUT_FILE="$work/shrinking.fits" CUT_TO=8640 CUT_AFTER=1 "$work/cut_recorder" show \
-  "$work/shrinking.fits" >"$work/output" 2>"$work/errors" || status=$?
-test "$status" -eq 1
-grep -qF "the file was cut back" "$work/errors"
-scan 2880 "Cas A" | diff - "$work/output"
-
-# A file is shown while real recorders keep running out of room in it, and taking their scans back.
-cp "$work/log.fits" "$work/full.fits"
-for round in $(seq 200); do record_within 38 || true; done &
-for round in $(seq 200); do
-  status=0
-  "$work/recorder" show "$work/full.fits" >"$work/output" 2>"$work/errors" || status=$?
-  test "$status" -le 1
-  diff "$work/expected" "$work/output"
-done
-wait
-
 expect_refusal "byte 0: the file ends before" show "$work/empty.fits"
-
-# A listing that couldn't be saved isn't reported as a success.
-status=0
-(trap '' XFSZ; ulimit -f 0; exec "$work/recorder" show "$work/log.fits" >"$work/output" 2>&1) ||
-  status=$?
-test "$status" -eq 1

@@ -59,6 +59,10 @@ attempt() {
   "$@" >output 2>errors || status=$?
 }
 
+# Runs a command with room for only this many 512-byte units in any file. The limit sends SIGXFSZ,
+# as it does in a user's shell, even if whatever runs the tests ignores that.
+with_room() { (ulimit -f "$1"; shift; exec env --default-signal=XFSZ "$@"); }
+
 # ---- Expecting ----
 
 fail() {
