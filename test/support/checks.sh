@@ -86,6 +86,10 @@ expect_success() { expect_exit 0 "$@"; }
 
 expect_equal() { test "$1" = "$2" || fail "found '$1', and not '$2'"; }
 
+expect_empty() { test ! -s "$1" || fail "$attempted: $1 isn't empty: $(head -c 500 "$1")"; }
+
+expect_absent() { test ! -e "$1" || fail "$attempted: made $1"; }
+
 # Expects these words in this file.
 expect_in() { grep -qaF -- "$1" "$2" || fail "$2 lacks '$1': $(head -c 500 "$2")"; }
 
@@ -95,6 +99,29 @@ expect_refusal() {
   shift
   expect_exit 1 "$@"
   expect_in "$wanted_words" errors
+}
+
+# The same, and it prints nothing but that one line.
+expect_only_message() {
+  expect_refusal "$@"
+  expect_empty output
+  expect_equal "$(wc -l <errors)" 1
+}
+
+# Takes the words, then FILE, TABLE, COLUMNS and ROWS, and perhaps MARKER. Expects `extract` to be
+# refused with just that message, and neither to make OUT nor to change it.
+expect_refused_extract() {
+  expect_only_message "$1" recorder extract "$2" "$3" "$4" "$5" unmade.fits ${6+"$6"}
+  expect_absent unmade.fits
+  log_file >kept.fits
+  expect_only_message "$1" recorder extract "$2" "$3" "$4" "$5" kept.fits ${6+"$6"}
+  log_file | cmp - kept.fits
+}
+
+# Takes the same without MARKER, and expects `show` to refuse that selection too.
+expect_refused_selection() {
+  expect_only_message "$1" recorder show "$2" "$3" "$4" "$5"
+  expect_refused_extract "$@"
 }
 
 # Expects a command to succeed, and end with this line.

@@ -41,6 +41,14 @@ file_of_7_and_9() {
   table_file '\007\011' 1 2 0 "TFIELDS = 1" "TTYPE1  = 'A'" "TFORM1  = 'B'" "$@"
 }
 
+# One row of this many `1I` columns, each of which stores 7232, and then these cards.
+file_of_7232() {
+  count=$1
+  shift
+  for number in $(seq "$count" -1 1); do set -- "$(printf "%-8s= '1I'" "TFORM$number")" "$@"; done
+  table_file "$(printf '\\034\\100%.0s' $(seq "$count"))" $((2 * count)) 1 0 "TFIELDS = $count" "$@"
+}
+
 two_malformed_cards_file() {
   file_of_7_and_9 'COMMENT elevation 45\260' "TELESCOP= 'Dish'" "DATE-OBS= 2026-01-01"
 }
@@ -54,6 +62,12 @@ pair_file() {
     "TZERO1  = 9223372036854775808" "TTYPE2  = 'B'" "TFORM2  = '$1'" "TZERO02 = 32768"
   printf '\200\0\0\0\0\0\0\005..\177\377\377\377\377\377\377\377..' | padded
   scan_part
+}
+
+# No rows, and a column of each kind but plain integers.
+kinds_file() {
+  table_file "" 25 0 0 "TFIELDS = 6" "TFORM1  = 'B'" "TSCAL1  = 2" "TFORM2  = 'E'" "TFORM3  = 'C'" \
+    "TFORM4  = '2L'" "TFORM5  = '9X'" "TFORM6  = 'PA'"
 }
 
 # Prints the cards that say how this file's columns are stored, without their spaces.
