@@ -33,8 +33,8 @@ after that file marks the gaps in each column of plain integers. `extract` leave
 card, and names it on standard error once the selection is saved. The recorder exits with 1 for a
 problem, and with 2 for arguments of the wrong form.
 
-Start your own program from hosts/c/recorder.c, which uses POSIX calls for its files. test/hosts.sh
-builds and runs it, along with the tests in hosts/c/tests.c.
+Start your own program from hosts/c/recorder.c, which uses POSIX calls for its files. The scripts in
+test/ build and run it.
 
 ## Calling it
 out/fits.h has each type and function, with its comments.

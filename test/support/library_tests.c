@@ -1,7 +1,7 @@
 // Tests the library as C sees it.
 //
-//   tests          the edges of the integer types, and damaged files
-//   tests ROWS     a table of that many rows, with the time that it takes
+//   library_tests          the edges of the integer types, and damaged files
+//   library_tests ROWS     a table of that many rows, with the time that it takes
 
 #include "fits.h"
 
