@@ -4,6 +4,7 @@ import ./description { describe_table }
 import ./problem { Reason }
 import ./samples { misnumbered_pair, stored_7232, survey, table_file, typed }
 import ./table_reader { read_table }
+import ./table_writer
 
 // Takes the columns as in "TIME,3", and the rows as in "7,10-12".
 fn select(file: [u8], columns: Str, rows: Str, max_values: Int = 1000) -> Table {
@@ -148,6 +149,38 @@ test "a fault in the layout refuses every selection" {
     (copy survey()[..5760], (:truncated, "byte 2880")),
   )
   expect refusal(file, each("", "1", "FLUX"), each("", "1", "9")) == problem
+}
+
+test "a whole table names a leading zero first, and a selection when it comes to that column" {
+  cards: List<Str> = ["TFIELDS=2", "TFORM1='1L'", "TFORM2='1I'", "TZERO02=32768"]
+  (more, place): (List<Str>, Str) = each(([], "column 1, row 1"), (["THEAP=99"], "THEAP"))
+  file = table_file(3, 1, cards + more, ['x', 0x1c, 0x40])
+  expect read_table(file, 2880, 1000) fails Problem { reason: :bad_keyword, place: "TZERO02" }
+  expect refusal(file, "1,2", "1") == (:bad_value, place)
+}
+
+// Three lists, of which the first is outside the heap.
+fn three_lists(lines: [Str]) -> List<u8> {
+  area = List.filled_by(24, i => if i == 3 { u8(1) } else { 0 })
+  table_file(8, 3, ["TFIELDS=1", "TFORM1='1PB'"], area, lines)
+}
+
+test "a selection counts its lists before it looks at them, and a whole table after" {
+  file = three_lists([])
+  expect read_table(file, 2880, each(2, 3)) fails Problem {
+    reason: :outside_heap,
+    place: "column 1, row 1",
+  }
+
+  expect refusal(file, "1", "1-3", 2) == (:over_limit, "max_values")
+  expect refusal(file, "1", "1-3", 3) == (:outside_heap, "column 1, row 1")
+}
+
+test "a selection counts its lists before it looks at their cards, and its cells after" {
+  lines: List<Str> = ["TZERO01 = 32768"]
+  expect refusal(three_lists(lines), "1", "1-3", 2) == (:over_limit, "max_values")
+  expect refusal(three_lists(lines), "1", "1-3", 3) == (:bad_keyword, "TZERO01")
+  expect refusal(stored_7232(1, lines), "1", "1", 0) == (:bad_keyword, "TZERO01")
 }
 
 test "rows that take no bytes take no time, and can't add up to more than a table can have" {
@@ -465,6 +498,31 @@ test "a mistyped offset, scale or marker refuses its column" {
   expect refusal(stored_7232(12, [line]), "1", "1") == (:bad_value, keyword)
   expect_7232(stored_7232(12, [line]), "12")
   expect_7232(stored_7232(12, ["COMMENT TZERO1 = 32768"]), each("1", "12"))
+}
+
+test "a mistyped unit goes by its first eight characters" {
+  file = stored_7232(12, ["  TUNIT12 = 'Jy'"])
+  expect refusal(file, "1", "1") == (:bad_value, "TUNIT1")
+  expect select(file, "12", "1") == Table {
+    rows: 1,
+    columns: [Column { name: "", values: :integers([7232]), missing: [false] }],
+  }
+}
+
+test "a name or a unit with a leading zero is neither a column's nor the caller's" {
+  file = stored_7232(1, ["TTYPE01 = 'A'", "TUNIT01 = 'Jy'", "TDISP01 = 'I6'"])
+  found = read_table(file, 2880, 1)
+  expect found == Table {
+    cards: [Card { keyword: "TDISP01", value: :text("I6") }],
+    rows: 1,
+    columns: [Column { name: "", values: :integers([7232]), missing: [false] }],
+  }
+
+  cards: List<Card> = [Card { keyword: "TUNIT01", value: :text("Jy") }]
+  expect table_writer.write_table(Table { ..found, cards }) fails Problem {
+    reason: :reserved_keyword,
+    place: "TUNIT01",
+  }
 }
 
 test "a mistyped THEAP refuses the whole table" {

@@ -62,6 +62,15 @@ check_a_marker_thats_too_large_is_refused_even_if_no_column_would_get_it() {
   expect_refused_extract "MARKER has to fit" kinds.fits 1 all all $vast
 }
 
+check_of_several_that_are_too_large_the_last_before_the_marker_is_named() {
+  marker=77777777777777777777
+  expect_refused_extract "$vast" absent.fits 1 88888888888888888888 $vast $marker
+  expect_equal "$(cat errors)" \
+    "recorder: $vast: no file has a table, a column or a row with that number"
+  expect_refused_extract MARKER absent.fits 1 all all $marker
+  expect_equal "$(cat errors)" "recorder: MARKER has to fit in a signed 64-bit number"
+}
+
 check_the_wrong_form_comes_before_a_number_thats_too_large() {
   scans_file "Cas A" >one.fits
   expect_usage extract one.fits $vast all all unmade.fits x

@@ -25,6 +25,14 @@ check_extracting_all_of_each_scan_gives_the_same_file() {
   cmp log.fits copy.fits
 }
 
+check_an_A3DTABLE_is_read_as_a_binary_table_and_saved_as_one() {
+  file_of_7232 1 | LC_ALL=C sed s/BINTABLE/A3DTABLE/ >aips.fits
+  expect_in "XTENSION= 'A3DTABLE'" aips.fits
+  expect_last_line " (): 7232" recorder show aips.fits 1 all all
+  expect_success recorder extract aips.fits 1 all all new.fits
+  expect_in "XTENSION= 'BINTABLE'" new.fits
+}
+
 # ---- Refusing one ----
 
 check_a_choice_that_the_file_doesnt_have_is_named() {

@@ -4,6 +4,24 @@
 
 # ---- Whole tables ----
 
+check_each_kind_of_value_is_shown() {
+  table_file '\007\077\300\0\0\300\0\0\0TF\0\240M1  \177\300\0\0' 21 1 0 "TFIELDS = 6" \
+    "TTYPE1  = 'A'" "TFORM1  = '1B'" "TSCAL1  = 0.5" "TZERO1  = 10" \
+    "TTYPE2  = 'B'" "TFORM2  = '1C'" "TTYPE3  = 'C'" "TFORM3  = '3L'" \
+    "TTYPE4  = 'D'" "TFORM4  = '3X'" "TTYPE5  = 'E'" "TFORM5  = '4A'" \
+    "TTYPE6  = 'F'" "TFORM6  = '1E'" >values.fits
+  expect_success recorder show values.fits
+  diff - output <<END
+A table of 1 rows, at byte 2880
+A (): 13.5
+B (): 1.5-2i
+C (): [T F -]
+D (): [1 0 1]
+E (): "M1"
+F (): -
+END
+}
+
 check_an_empty_file_is_refused() {
   : >empty.fits
   expect_refusal "byte 0: the file ends before" recorder show empty.fits
