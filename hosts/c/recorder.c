@@ -92,12 +92,18 @@ static void give_up(int signal_number) {
   _exit(1);
 }
 
+// Returns whether a call that read the file as far as `end` gave a true answer, and says why if it
+// didn't. The problem is NULL if the call succeeded.
+//
 // The rest of the page where a file was cut reads as zeros, with no signal. So an answer or a
 // problem only counts if the file still has what was read.
-static bool still_reaches(const File *file, int64_t end) {
-  if (lseek(file->descriptor, 0, SEEK_END) >= end) return true;
-  fputs(cut_back, stderr);
-  return false;
+static bool confirm_read(fits_Heap *heap, const File *file, int64_t end,
+                         const fits_Problem *problem) {
+  if (lseek(file->descriptor, 0, SEEK_END) < end) {
+    fputs(cut_back, stderr);
+    return false;
+  }
+  return problem ? report(heap, problem) : true;
 }
 
 static bool map_file(int descriptor, const char *path, File *file) {
@@ -133,16 +139,53 @@ typedef struct {
   int64_t tables;  // How many binary tables there have been, including this part.
 } Walk;
 
+static bool read_part(fits_Heap *heap, const File *file, int64_t start, fits_Part *part) {
+  fits_PartOrProblem read;
+  if (!CALL(heap, read = fits_read_part(file->bytes, start))) return false;
+  bool is_ok = read.kind == fits_PartOrProblem_ok;
+  if (is_ok) *part = read.ok;
+
+  // A part that's refused has no known end, so any of the file may have been read.
+  int64_t end = is_ok ? part->end : (int64_t)file->bytes.size;
+  return confirm_read(heap, file, end, is_ok ? NULL : &read.failed);
+}
+
+static bool read_table(fits_Heap *heap, const File *file, Walk at, fits_Table *table) {
+  fits_TableOrProblem read;
+  if (!CALL(heap, read = fits_read_table(file->bytes, at.start, max_values))) return false;
+  bool is_ok = read.kind == fits_TableOrProblem_ok;
+  if (is_ok) *table = read.ok;
+  return confirm_read(heap, file, at.end, is_ok ? NULL : &read.failed);
+}
+
+static bool read_description(fits_Heap *heap, const File *file, Walk at,
+                             fits_Description *description) {
+  fits_DescriptionOrProblem read;
+  if (!CALL(heap, read = fits_describe_table(file->bytes, at.start))) return false;
+  bool is_ok = read.kind == fits_DescriptionOrProblem_ok;
+  if (is_ok) *description = read.ok;
+  return confirm_read(heap, file, at.end, is_ok ? NULL : &read.failed);
+}
+
+static bool read_selection(fits_Heap *heap, const File *file, Walk at,
+                           fits_ColumnChoiceSlice columns, fits_RowRangeSlice rows,
+                           fits_Table *table) {
+  fits_TableOrProblem read;
+  if (!CALL(heap, read = fits_read_selection(file->bytes, at.start, columns, rows, max_values))) {
+    return false;
+  }
+  bool is_ok = read.kind == fits_TableOrProblem_ok;
+  if (is_ok) *table = read.ok;
+  return confirm_read(heap, file, at.end, is_ok ? NULL : &read.failed);
+}
+
 static bool next_part(const File *file, Walk *walk) {
   fits_Heap heap = new_heap();
-  fits_PartOrProblem part;
-  bool is_read = CALL(&heap, part = fits_read_part(file->bytes, walk->end)) &&
-                 (part.kind == fits_PartOrProblem_ok
-                      ? still_reaches(file, part.ok.end)
-                      : still_reaches(file, file->bytes.size) && report(&heap, &part.failed));
+  fits_Part part = {0};
+  bool is_read = read_part(&heap, file, walk->end, &part);
   if (is_read) {
-    bool is_table = part.ok.kind == fits_PartKind_binary_table;
-    *walk = (Walk){walk->end, part.ok.end, is_table, walk->tables + is_table};
+    bool is_table = part.kind == fits_PartKind_binary_table;
+    *walk = (Walk){walk->end, part.end, is_table, walk->tables + is_table};
   }
   fits_free_heap(&heap);
   return is_read;
@@ -212,7 +255,7 @@ static bool encode_scan(fits_Heap *heap, const char *source, fits_U8List *bytes)
   return encode(heap, &table, bytes);
 }
 
-static bool save(int file, const char *path, const fits_U8List *bytes) {
+static bool write_all(int file, const char *path, const fits_U8List *bytes) {
   for (size_t done = 0; done < bytes->size;) {
     ssize_t count = write(file, bytes->data + done, bytes->size - done);
     if (count < 0) return report_errno(path);
@@ -221,12 +264,12 @@ static bool save(int file, const char *path, const fits_U8List *bytes) {
   return true;
 }
 
-static bool save_primary(int file, const char *path) {
+static bool write_primary(int file, const char *path) {
   fits_Heap heap = new_heap();
   fits_U8ListOrProblem primary;
   bool saved = CALL(&heap, primary = fits_write_primary((fits_CardSlice){NULL, 0})) &&
                (primary.kind == fits_U8ListOrProblem_ok || report(&heap, &primary.failed)) &&
-               save(file, path, &primary.ok);
+               write_all(file, path, &primary.ok);
   fits_free_heap(&heap);
   return saved;
 }
@@ -266,7 +309,7 @@ static bool would_end_program(int signal_number) {
   return sigaction(signal_number, NULL, &action) == 0 && action.sa_handler == SIG_DFL;
 }
 
-// A signal such as Ctrl-C's still ends the program, but not with part of a scan in the file.
+// A signal such as Ctrl-C's still ends the program, but not with part of a table in the file.
 static void start_save(int file, off_t size) {
   size_before = size;
   unfinished_file = file;
@@ -284,14 +327,14 @@ static bool flush(int file, const char *path) {
 
 // A table that's after a broken part could never be found. So this doesn't add to a file that has
 // one, and takes back what it wrote if it can't finish.
-static bool add_scan(int file, const char *path, const fits_U8List *scan) {
+static bool lock_and_append(int file, const char *path, const fits_U8List *table) {
   // Another recorder waits here until this one has closed the file.
   off_t size = flock(file, LOCK_EX) == 0 ? lseek(file, 0, SEEK_END) : -1;
   if (size < 0) return report_errno(path);
   if (!is_whole(file, path)) return false;
 
   start_save(file, size);
-  bool saved = (size > 0 || save_primary(file, path)) && save(file, path, scan) &&
+  bool saved = (size > 0 || write_primary(file, path)) && write_all(file, path, table) &&
                flush(file, path);
   if (!saved && !take_back()) perror(path);
   unfinished_file = -1;
@@ -307,10 +350,10 @@ static int open_log(const char *path) {
   return moved;
 }
 
-static bool save_scan(const char *path, const fits_U8List *scan) {
+static bool save_table(const char *path, const fits_U8List *table) {
   int file = open_log(path);
   if (file < 0) return report_errno(path);
-  bool saved = add_scan(file, path, scan);
+  bool saved = lock_and_append(file, path, table);
   close(file);
   return saved;
 }
@@ -318,7 +361,7 @@ static bool save_scan(const char *path, const fits_U8List *scan) {
 static bool record(const char *path, const char *source) {
   fits_Heap heap = new_heap();
   fits_U8List scan;
-  bool saved = encode_scan(&heap, source, &scan) && save_scan(path, &scan);
+  bool saved = encode_scan(&heap, source, &scan) && save_table(path, &scan);
   fits_free_heap(&heap);
   return saved;
 }
@@ -394,25 +437,14 @@ static void show_table(const fits_Table *table, int64_t start) {
 
 static bool show_whole(const File *file, Walk at) {
   fits_Heap heap = new_heap();
-  fits_TableOrProblem read;
-  bool is_read = CALL(&heap, read = fits_read_table(file->bytes, at.start, max_values)) &&
-                 still_reaches(file, at.end) &&
-                 (read.kind == fits_TableOrProblem_ok || report(&heap, &read.failed));
-  if (is_read) show_table(&read.ok, at.start);
+  fits_Table table;
+  bool is_read = read_table(&heap, file, at, &table);
+  if (is_read) show_table(&table, at.start);
   fits_free_heap(&heap);
   return is_read;
 }
 
 // ---- Describing ----
-
-static bool describe(fits_Heap *heap, const File *file, Walk at, fits_Description *description) {
-  fits_DescriptionOrProblem read;
-  if (!CALL(heap, read = fits_describe_table(file->bytes, at.start))) return false;
-  if (!still_reaches(file, at.end)) return false;
-  if (read.kind == fits_DescriptionOrProblem_failed) return report(heap, &read.failed);
-  *description = read.ok;
-  return true;
-}
 
 static void list_cells(const fits_Cells *cells) {
   static const char *const kinds[] = {
@@ -445,7 +477,7 @@ static bool list_columns(fits_Heap *heap, const fits_Description *description) {
 static bool list_table(const File *file, Walk at) {
   fits_Heap heap = new_heap();
   fits_Description table;
-  bool is_good = describe(&heap, file, at, &table);
+  bool is_good = read_description(&heap, file, at, &table);
   if (is_good) {
     printf("Table %" PRId64 ": %" PRId64 " rows, at byte %" PRId64 "\n", at.tables, table.rows,
            at.start);
@@ -548,7 +580,7 @@ static bool expand_all(const File *file, Walk at, Request *request) {
 
   fits_Heap heap = new_heap();
   fits_Description table;
-  bool is_read = describe(&heap, file, at, &table);
+  bool is_read = read_description(&heap, file, at, &table);
   if (is_read && request->has_all_columns) {
     for (size_t i = 0; i < table.columns.size; i++) {
       request->columns[i] = (fits_ColumnChoice){.kind = fits_ColumnChoice_number, .number = i + 1};
@@ -562,19 +594,12 @@ static bool expand_all(const File *file, Walk at, Request *request) {
   return is_read;
 }
 
-static bool read_selection(fits_Heap *heap, const File *file, Walk at, const Request *request,
-                           fits_Table *table) {
+static bool read_request(fits_Heap *heap, const File *file, Request *request, Walk *at,
+                         fits_Table *table) {
+  if (!find_table(file, request->table, at) || !expand_all(file, *at, request)) return false;
   fits_ColumnChoiceSlice columns = {request->columns, request->column_count};
   fits_RowRangeSlice rows = {request->ranges, request->range_count};
-  fits_TableOrProblem read;
-  if (!CALL(heap, read = fits_read_selection(file->bytes, at.start, columns, rows, max_values))) {
-    return false;
-  }
-
-  if (!still_reaches(file, at.end)) return false;
-  if (read.kind == fits_TableOrProblem_failed) return report(heap, &read.failed);
-  *table = read.ok;
-  return true;
+  return read_selection(heap, file, *at, columns, rows, table);
 }
 
 static void give_marker(fits_Table *table, fits_IntOrNone marker) {
@@ -616,7 +641,7 @@ static void report_left_out(const fits_U8List *card) {
 static bool extract(fits_Heap *heap, fits_Table *table, fits_IntOrNone marker, const char *out) {
   give_marker(table, marker);
   fits_U8List bytes;
-  if (!encode_well_formed(heap, table, &bytes) || !save_scan(out, &bytes)) return false;
+  if (!encode_well_formed(heap, table, &bytes) || !save_table(out, &bytes)) return false;
 
   for (size_t i = 0; i < table->cards.size; i++) {
     const fits_Value *value = &table->cards.data[i].value;
@@ -644,8 +669,7 @@ static bool select_from(const char *path, Request *request, const char *out) {
   fits_Heap heap = new_heap();
   fits_Table table;
   Walk at;
-  bool is_done = find_table(&file, request->table, &at) && expand_all(&file, at, request) &&
-                 read_selection(&heap, &file, at, request, &table);
+  bool is_done = read_request(&heap, &file, request, &at, &table);
   close_file(&file);
 
   if (is_done && out) is_done = extract(&heap, &table, request->marker, out);
