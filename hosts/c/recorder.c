@@ -31,6 +31,9 @@ enum { max_columns = 999 };
 
 enum { card_size = 80 };
 
+// What the recorder exits with.
+typedef enum { status_ok = 0, status_problem = 1, status_wrong_form = 2 } Status;
+
 // Lists can share their storage, so a small file can stand for any number of values.
 static const int64_t max_values = 100000000;
 
@@ -489,27 +492,38 @@ static bool list_table(const File *file, Walk at) {
 
 // ---- Selecting ----
 
+// What to say of a number that has the right form, but doesn't fit in 64 bits.
+typedef struct {
+  fits_Text name;
+  const char *complaint;  // This follows the name, and is NULL if every number fits.
+} TooLarge;
+
 typedef struct {
   int64_t table;
   bool has_all_columns, has_all_rows;
   fits_ColumnChoice *columns;
   fits_RowRange *ranges;
   size_t column_count, range_count;
-  fits_Text too_large;  // A number that has the right form, but doesn't fit in 64 bits.
   fits_IntOrNone marker;
-  bool is_marker_too_large;
+  TooLarge too_large;  // The last that was parsed.
 } Request;
 
 static const char digits[] = "0123456789";
 
+static int64_t to_number(const char *start, TooLarge if_too_large, Request *request) {
+  errno = 0;
+  int64_t number = strtoll(start, NULL, 10);
+  if (errno == ERANGE) request->too_large = if_too_large;
+  return number;
+}
+
 // Moves `at` past the digits that are there, and returns false if there are none.
 static bool parse_number(const char **at, int64_t *number, Request *request) {
-  size_t size = strspn(*at, digits);
-  if (size == 0) return false;
-  errno = 0;
-  *number = strtoll(*at, NULL, 10);
-  if (errno == ERANGE) request->too_large = (fits_Text){*at, size, 0};
-  *at += size;
+  fits_Text written = {*at, strspn(*at, digits), 0};
+  if (written.size == 0) return false;
+  TooLarge if_too_large = {written, ": no file has a table, a column or a row with that number"};
+  *number = to_number(*at, if_too_large, request);
+  *at += written.size;
   return true;
 }
 
@@ -545,22 +559,48 @@ static bool parse_list(const char *list, bool parse_item(const char *, const cha
 static bool parse_marker(const char *marker, Request *request) {
   const char *start = marker + (*marker == '-');
   if (!*start || start[strspn(start, digits)]) return false;
-  errno = 0;
-  request->marker = (fits_IntOrNone){.is_some = true, .value = strtoll(marker, NULL, 10)};
-  request->is_marker_too_large = errno == ERANGE;
+  TooLarge if_too_large = {text("MARKER"), " has to fit in a signed 64-bit number"};
+  request->marker.is_some = true;
+  request->marker.value = to_number(marker, if_too_large, request);
   return true;
 }
 
-// Returns whether the arguments have the right form. The request has to have room for their items,
-// and the marker may be NULL.
-static bool parse_request(const char *table, const char *columns, const char *rows,
-                          const char *marker, Request *request) {
+// Returns whether the arguments have the right form. The marker is parsed first, so that any other
+// number that's too large is named in its place.
+static bool parse_arguments(const char *table, const char *columns, const char *rows,
+                            const char *marker, Request *request) {
   request->has_all_columns = !strcmp(columns, "all");
   request->has_all_rows = !strcmp(rows, "all");
-  return parse_number(&table, &request->table, request) && !*table &&
+  return (!marker || parse_marker(marker, request)) &&
+         parse_number(&table, &request->table, request) && !*table &&
          (request->has_all_columns || parse_list(columns, parse_column, request)) &&
-         (request->has_all_rows || parse_list(rows, parse_range, request)) &&
-         (!marker || parse_marker(marker, request));
+         (request->has_all_rows || parse_list(rows, parse_range, request));
+}
+
+// The marker may be NULL. Whatever the status is, the caller has to free the request.
+static Status parse_request(const char *table, const char *columns, const char *rows,
+                            const char *marker, Request *request) {
+  // A list has no more items than characters, unless it's `all`.
+  *request = (Request){.columns = calloc(strlen(columns) + max_columns, sizeof *request->columns),
+                       .ranges = calloc(strlen(rows) + 1, sizeof *request->ranges)};
+  if (!request->columns || !request->ranges) {
+    perror("recorder");
+    return status_problem;
+  }
+
+  if (!parse_arguments(table, columns, rows, marker, request)) return status_wrong_form;
+
+  const TooLarge *too_large = &request->too_large;
+  if (too_large->complaint) {
+    fprintf(stderr, "recorder: %.*s%s\n", PRINTED(too_large->name), too_large->complaint);
+    return status_problem;
+  }
+  return status_ok;
+}
+
+static void free_request(Request *request) {
+  free(request->columns);
+  free(request->ranges);
 }
 
 // Stops at that table, so damage after it doesn't matter.
@@ -652,17 +692,6 @@ static bool extract(fits_Heap *heap, fits_Table *table, fits_IntOrNone marker, c
 
 // Adds the selection to the file at `out`, or prints it if that's NULL.
 static bool select_from(const char *path, Request *request, const char *out) {
-  if (request->too_large.size) {
-    fprintf(stderr, "recorder: %.*s: no file has a table, a column or a row with that number\n",
-            PRINTED(request->too_large));
-    return false;
-  }
-
-  if (request->is_marker_too_large) {
-    fputs("recorder: MARKER has to fit in a signed 64-bit number\n", stderr);
-    return false;
-  }
-
   File file;
   if (!open_file(path, &file)) return false;
 
@@ -680,36 +709,42 @@ static bool select_from(const char *path, Request *request, const char *out) {
 
 // ---- Commands ----
 
-static int usage(void) {
-  fputs("usage: recorder record FILE SOURCE\n"
-        "       recorder columns FILE\n"
-        "       recorder show FILE\n"
-        "       recorder show FILE TABLE COLUMNS ROWS\n"
-        "       recorder extract FILE TABLE COLUMNS ROWS OUT [MARKER]\n"
-        "TABLE counts from 1. COLUMNS is like TIME,3 and ROWS is like 7,10-12, or either is all.\n"
-        "MARKER is like -999.\n",
-        stderr);
-  return 2;
-}
+static const char usage[] =
+    "usage: recorder record FILE SOURCE\n"
+    "       recorder columns FILE\n"
+    "       recorder show FILE\n"
+    "       recorder show FILE TABLE COLUMNS ROWS\n"
+    "       recorder extract FILE TABLE COLUMNS ROWS OUT [MARKER]\n"
+    "TABLE counts from 1. COLUMNS is like TIME,3 and ROWS is like 7,10-12, or either is all.\n"
+    "MARKER is like -999.\n";
 
-// Returns the exit status of a command that prints.
-static int finish(bool is_done) {
-  return !(fflush(stdout) == 0 && !ferror(stdout) ? is_done : report_errno("standard output"));
-}
+static Status status_of(bool is_done) { return is_done ? status_ok : status_problem; }
 
 // The arguments are FILE, TABLE, COLUMNS and ROWS.
-static int run_selection(char **arguments, const char *out, const char *marker) {
-  // A list has no more items than characters, unless it's `all`.
-  const char *columns = arguments[2], *rows = arguments[3];
-  Request request = {.columns = calloc(strlen(columns) + max_columns, sizeof *request.columns),
-                     .ranges = calloc(strlen(rows) + 1, sizeof *request.ranges)};
-  int status;
-  if (!request.columns || !request.ranges) status = !report_errno("recorder");
-  else if (!parse_request(arguments[1], columns, rows, marker, &request)) status = usage();
-  else status = finish(select_from(arguments[0], &request, out));
-  free(request.columns);
-  free(request.ranges);
+static Status run_selection(char **arguments, const char *out, const char *marker) {
+  Request request;
+  Status status = parse_request(arguments[1], arguments[2], arguments[3], marker, &request);
+  if (status == status_ok) status = status_of(select_from(arguments[0], &request, out));
+  free_request(&request);
   return status;
+}
+
+// The arguments are those after the command's name.
+static Status run(const char *command, int count, char **arguments) {
+  if (!strcmp(command, "record") && count == 2) {
+    return status_of(record(arguments[0], arguments[1]));
+  }
+  if (!strcmp(command, "columns") && count == 1) {
+    return status_of(visit_tables(arguments[0], list_table));
+  }
+  if (!strcmp(command, "show") && count == 1) {
+    return status_of(visit_tables(arguments[0], show_whole));
+  }
+  if (!strcmp(command, "show") && count == 4) return run_selection(arguments, NULL, NULL);
+  if (!strcmp(command, "extract") && (count == 5 || count == 6)) {
+    return run_selection(arguments, arguments[4], count == 6 ? arguments[5] : NULL);
+  }
+  return status_wrong_form;
 }
 
 int main(int count, char **arguments) {
@@ -718,15 +753,13 @@ int main(int count, char **arguments) {
   // A write that's past a limit on file size then fails, as it does on a full disk.
   signal(SIGXFSZ, SIG_IGN);
 
-  const char *command = count > 1 ? arguments[1] : "";
-  if (count == 4 && !strcmp(command, "record")) return !record(arguments[2], arguments[3]);
-  if (count == 3 && !strcmp(command, "show")) return finish(visit_tables(arguments[2], show_whole));
-  if (count == 6 && !strcmp(command, "show")) return run_selection(arguments + 2, NULL, NULL);
-  if ((count == 7 || count == 8) && !strcmp(command, "extract")) {
-    return run_selection(arguments + 2, arguments[6], count == 8 ? arguments[7] : NULL);
+  Status status = count > 1 ? run(arguments[1], count - 2, arguments + 2) : status_wrong_form;
+  if (status == status_wrong_form) fputs(usage, stderr);
+
+  // A command hasn't succeeded if what it printed was lost.
+  if (fflush(stdout) != 0 || ferror(stdout)) {
+    perror("standard output");
+    return status_problem;
   }
-  if (count == 3 && !strcmp(command, "columns")) {
-    return finish(visit_tables(arguments[2], list_table));
-  }
-  return usage();
+  return status;
 }
