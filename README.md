@@ -6,7 +6,7 @@ back, so your program keeps the receiver and the files.
 
 ## Try it
     stet release fits.stet --lib c -o out
-    cc -O2 -iquote out hosts/c/recorder.c out/fits_rt.c out/libfits.a -pthread -lm -o out/recorder
+    cc -O2 -iquote out hosts/c/recorder/*.c out/fits_rt.c out/libfits.a -pthread -lm -o out/recorder
     out/recorder record out/log.fits "Cas A"
     out/recorder show out/log.fits
 
@@ -33,7 +33,7 @@ after that file marks the gaps in each column of plain integers. `extract` leave
 card, and names it on standard error once the selection is saved. The recorder exits with 1 for a
 problem, and with 2 for arguments of the wrong form.
 
-Start your own program from hosts/c/recorder.c, which uses POSIX calls for its files. The scripts in
+Start your own program from hosts/c/recorder/, which uses POSIX calls for its files. The scripts in
 test/ build and run it.
 
 ## Calling it

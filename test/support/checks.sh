@@ -28,7 +28,7 @@ compile() {
 }
 
 # The same, with the recorder's own files too.
-compile_recorder() { compile "$@" hosts/c/recorder.c; }
+compile_recorder() { compile "$@" hosts/c/recorder/*.c; }
 
 compile_recorder recorder
 

@@ -11,18 +11,12 @@
 // TABLE counts binary tables from 1. COLUMNS is like TIME,3 and ROWS is like 7,10-12, or either is
 // `all`. MARKER is like -999, and marks the gaps in each column of plain integers.
 
-#include "fits.h"
+#include "recorder.h"
 
 #include <errno.h>
-#include <fcntl.h>
 #include <inttypes.h>
-#include <signal.h>
 #include <stdio.h>
 #include <stdlib.h>
-#include <string.h>
-#include <sys/file.h>
-#include <sys/mman.h>
-#include <unistd.h>
 
 enum { samples = 4, max_peaks = 3 };
 
@@ -34,190 +28,7 @@ enum { card_size = 80 };
 // What the recorder exits with.
 typedef enum { status_ok = 0, status_problem = 1, status_wrong_form = 2 } Status;
 
-// Lists can share their storage, so a small file can stand for any number of values.
-static const int64_t max_values = 100000000;
-
-// The library reads a caller's text in place, as long as its capacity is 0.
-static fits_Text text(const char *string) { return (fits_Text){string, strlen(string), 0}; }
-
-// The arguments for printf's "%.*s", since the library's text has no zero byte after it.
-#define PRINTED(string) (int)(string).size, (string).size ? (string).data : ""
-
-// Holds the results of the library's calls, until fits_free_heap frees them all. Without a limit,
-// the system could kill the program before any allocation failed.
-static fits_Heap new_heap(void) {
-  return (fits_Heap){.limit = (size_t)sysconf(_SC_PHYS_PAGES) / 2 * (size_t)sysconf(_SC_PAGESIZE)};
-}
-
-// A call stops if it runs out of memory or is given text that isn't UTF-8. Without fits_TRY, that
-// would end the program.
-#define CALL(heap, ...) has_returned(fits_TRY(heap, __VA_ARGS__))
-
-static bool has_returned(fits_TryStatus status) {
-  if (status == fits_RETURNED) return true;
-  const char *reason = status == fits_OUT_OF_MEMORY ? "not enough memory" : fits_stopped();
-  fprintf(stderr, "recorder: %s\n", reason);
-  return false;
-}
-
-static bool explain(fits_Heap *heap, const fits_Problem *problem, fits_Text *message) {
-  return CALL(heap, *message = fits_Problem_message(problem));
-}
-
-static bool report(fits_Heap *heap, const fits_Problem *problem) {
-  fits_Text message;
-  if (!explain(heap, problem, &message)) return false;
-  fprintf(stderr, "recorder: %.*s\n", PRINTED(message));
-  return false;
-}
-
-static bool report_errno(const char *path) {
-  perror(path);
-  return false;
-}
-
-// ---- Finding tables ----
-
-// A file is mapped, so it's only fetched where it's read, and may be larger than the memory.
-typedef struct {
-  int descriptor;
-  fits_Bytes bytes;
-} File;
-
-static const char cut_back[] = "recorder: the file was cut back or lost while it was being read\n";
-
-// The system sends SIGBUS for a mapped page that's no longer in its file. Only the library reads
-// those pages, so this never interrupts stdio or a write, and what's been printed is right.
-static void give_up(int signal_number) {
-  (void)signal_number;
-  fflush(stdout);
-  fputs(cut_back, stderr);
-  _exit(1);
-}
-
-// Returns whether a call that read the file as far as `end` gave a true answer, and says why if it
-// didn't. The problem is NULL if the call succeeded.
-//
-// The rest of the page where a file was cut reads as zeros, with no signal. So an answer or a
-// problem only counts if the file still has what was read.
-static bool confirm_read(fits_Heap *heap, const File *file, int64_t end,
-                         const fits_Problem *problem) {
-  if (lseek(file->descriptor, 0, SEEK_END) < end) {
-    fputs(cut_back, stderr);
-    return false;
-  }
-  return problem ? report(heap, problem) : true;
-}
-
-static bool map_file(int descriptor, const char *path, File *file) {
-  off_t size = lseek(descriptor, 0, SEEK_END);
-  if (size < 0) return report_errno(path);
-  uint8_t *bytes = size ? mmap(NULL, (size_t)size, PROT_READ, MAP_SHARED, descriptor, 0) : NULL;
-  if (bytes == MAP_FAILED) return report_errno(path);
-  *file = (File){descriptor, {bytes, (size_t)size}};
-  return true;
-}
-
-static void unmap_file(const File *file) {
-  if (file->bytes.size) munmap((void *)file->bytes.data, file->bytes.size);
-}
-
-static bool open_file(const char *path, File *file) {
-  int descriptor = open(path, O_RDONLY);
-  if (descriptor < 0) return report_errno(path);
-  if (map_file(descriptor, path, file)) return true;
-  close(descriptor);
-  return false;
-}
-
-static void close_file(const File *file) {
-  unmap_file(file);
-  close(file->descriptor);
-}
-
-// The part that a walk through a file has got to. It starts as {0}.
-typedef struct {
-  int64_t start, end;
-  bool is_table;
-  int64_t tables;  // How many binary tables there have been, including this part.
-} Walk;
-
-static bool read_part(fits_Heap *heap, const File *file, int64_t start, fits_Part *part) {
-  fits_PartOrProblem read;
-  if (!CALL(heap, read = fits_read_part(file->bytes, start))) return false;
-  bool is_ok = read.kind == fits_PartOrProblem_ok;
-  if (is_ok) *part = read.ok;
-
-  // A part that's refused has no known end, so any of the file may have been read.
-  int64_t end = is_ok ? part->end : (int64_t)file->bytes.size;
-  return confirm_read(heap, file, end, is_ok ? NULL : &read.failed);
-}
-
-static bool read_table(fits_Heap *heap, const File *file, Walk at, fits_Table *table) {
-  fits_TableOrProblem read;
-  if (!CALL(heap, read = fits_read_table(file->bytes, at.start, max_values))) return false;
-  bool is_ok = read.kind == fits_TableOrProblem_ok;
-  if (is_ok) *table = read.ok;
-  return confirm_read(heap, file, at.end, is_ok ? NULL : &read.failed);
-}
-
-static bool read_description(fits_Heap *heap, const File *file, Walk at,
-                             fits_Description *description) {
-  fits_DescriptionOrProblem read;
-  if (!CALL(heap, read = fits_describe_table(file->bytes, at.start))) return false;
-  bool is_ok = read.kind == fits_DescriptionOrProblem_ok;
-  if (is_ok) *description = read.ok;
-  return confirm_read(heap, file, at.end, is_ok ? NULL : &read.failed);
-}
-
-static bool read_selection(fits_Heap *heap, const File *file, Walk at,
-                           fits_ColumnChoiceSlice columns, fits_RowRangeSlice rows,
-                           fits_Table *table) {
-  fits_TableOrProblem read;
-  if (!CALL(heap, read = fits_read_selection(file->bytes, at.start, columns, rows, max_values))) {
-    return false;
-  }
-  bool is_ok = read.kind == fits_TableOrProblem_ok;
-  if (is_ok) *table = read.ok;
-  return confirm_read(heap, file, at.end, is_ok ? NULL : &read.failed);
-}
-
-static bool next_part(const File *file, Walk *walk) {
-  fits_Heap heap = new_heap();
-  fits_Part part = {0};
-  bool is_read = read_part(&heap, file, walk->end, &part);
-  if (is_read) {
-    bool is_table = part.kind == fits_PartKind_binary_table;
-    *walk = (Walk){walk->end, part.end, is_table, walk->tables + is_table};
-  }
-  fits_free_heap(&heap);
-  return is_read;
-}
-
-// One bad table doesn't hide the others, as long as its header says where it ends.
-static bool visit_tables(const char *path, bool visit(const File *, Walk)) {
-  File file;
-  if (!open_file(path, &file)) return false;
-
-  bool is_read, are_good = true;
-  Walk walk = {0};
-  do {
-    is_read = next_part(&file, &walk);
-    if (is_read && walk.is_table) are_good &= visit(&file, walk);
-  } while (is_read && (size_t)walk.end < file.bytes.size);
-  close_file(&file);
-  return is_read && are_good;
-}
-
 // ---- Recording ----
-
-static bool encode(fits_Heap *heap, const fits_Table *table, fits_U8List *bytes) {
-  fits_U8ListOrProblem written;
-  if (!CALL(heap, written = fits_write_table(table))) return false;
-  if (written.kind == fits_U8ListOrProblem_failed) return report(heap, &written.failed);
-  *bytes = written.ok;
-  return true;
-}
 
 static bool encode_scan(fits_Heap *heap, const char *source, fits_U8List *bytes) {
   // The third sample was lost, and each sample has its own number of peaks.
@@ -255,110 +66,7 @@ static bool encode_scan(fits_Heap *heap, const char *source, fits_U8List *bytes)
        .comment = text("[Hz] the hydrogen line")},
   };
   fits_Table table = {.cards = {cards, 2, 0}, .rows = samples, .columns = {columns, 3, 0}};
-  return encode(heap, &table, bytes);
-}
-
-static bool write_all(int file, const char *path, const fits_U8List *bytes) {
-  for (size_t done = 0; done < bytes->size;) {
-    ssize_t count = write(file, bytes->data + done, bytes->size - done);
-    if (count < 0) return report_errno(path);
-    done += (size_t)count;
-  }
-  return true;
-}
-
-static bool write_primary(int file, const char *path) {
-  fits_Heap heap = new_heap();
-  fits_U8ListOrProblem primary;
-  bool saved = CALL(&heap, primary = fits_write_primary((fits_CardSlice){NULL, 0})) &&
-               (primary.kind == fits_U8ListOrProblem_ok || report(&heap, &primary.failed)) &&
-               write_all(file, path, &primary.ok);
-  fits_free_heap(&heap);
-  return saved;
-}
-
-// Whether a walk through the file gets to its end.
-static bool is_whole(int descriptor, const char *path) {
-  File file;
-  if (!map_file(descriptor, path, &file)) return false;
-
-  Walk walk = {0};
-  while ((size_t)walk.end < file.bytes.size && next_part(&file, &walk)) continue;
-  unmap_file(&file);
-  return (size_t)walk.end == file.bytes.size;
-}
-
-// The file that a save is under way in, or else -1, and the size that it had before.
-static volatile sig_atomic_t unfinished_file = -1;
-static volatile off_t size_before;
-
-static bool take_back(void) {
-  return unfinished_file < 0 || ftruncate(unfinished_file, size_before) == 0;
-}
-
-static void take_back_and_end(int signal_number) {
-  take_back();
-  signal(signal_number, SIG_DFL);
-  raise(signal_number);
-}
-
-static bool would_end_program(int signal_number) {
-  switch (signal_number) {
-    case SIGCHLD: case SIGCONT: case SIGURG: case SIGWINCH: return false;
-    case SIGTSTP: case SIGTTIN: case SIGTTOU: return false;
-  }
-
-  struct sigaction action;
-  return sigaction(signal_number, NULL, &action) == 0 && action.sa_handler == SIG_DFL;
-}
-
-// A signal such as Ctrl-C's still ends the program, but not with part of a table in the file.
-static void start_save(int file, off_t size) {
-  size_before = size;
-  unfinished_file = file;
-  for (int number = 1; number < NSIG; number++) {
-    if (would_end_program(number)) signal(number, take_back_and_end);
-  }
-}
-
-// A file server may only report a failed write when the file is closed. Closing a copy brings that
-// out while the file is still open and locked.
-static bool flush(int file, const char *path) {
-  int copy = dup(file);
-  return (copy >= 0 && close(copy) == 0) || report_errno(path);
-}
-
-// A table that's after a broken part could never be found. So this doesn't add to a file that has
-// one, and takes back what it wrote if it can't finish.
-static bool lock_and_append(int file, const char *path, const fits_U8List *table) {
-  // Another recorder waits here until this one has closed the file.
-  off_t size = flock(file, LOCK_EX) == 0 ? lseek(file, 0, SEEK_END) : -1;
-  if (size < 0) return report_errno(path);
-  if (!is_whole(file, path)) return false;
-
-  start_save(file, size);
-  bool saved = (size > 0 || write_primary(file, path)) && write_all(file, path, table) &&
-               flush(file, path);
-  if (!saved && !take_back()) perror(path);
-  unfinished_file = -1;
-  return saved;
-}
-
-// If standard error is closed, the file mustn't take its number, or it would get the messages.
-static int open_log(const char *path) {
-  int file = open(path, O_RDWR | O_APPEND | O_CREAT, 0666);
-  if (file != STDERR_FILENO) return file;
-  int moved = dup(file);
-  close(file);
-  return moved;
-}
-
-static bool save_table(const char *path, const fits_U8List *table) {
-  int file = open_log(path);
-  if (file < 0) return report_errno(path);
-  bool saved = lock_and_append(file, path, table);
-  close(file);
-  return saved;
+  return encode_table(heap, &table, bytes);
 }
 
 static bool record(const char *path, const char *source) {
@@ -603,17 +311,6 @@ static void free_request(Request *request) {
   free(request->ranges);
 }
 
-// Stops at that table, so damage after it doesn't matter.
-static bool find_table(const File *file, int64_t number, Walk *walk) {
-  *walk = (Walk){0};
-  do {
-    if (!next_part(file, walk)) return false;
-    if (walk->is_table && walk->tables == number) return true;
-  } while ((size_t)walk->end < file->bytes.size && walk->tables < number);
-  fprintf(stderr, "recorder: table %" PRId64 ": the file has no such binary table\n", number);
-  return false;
-}
-
 // Puts the table's own columns and rows in place of `all`.
 static bool expand_all(const File *file, Walk at, Request *request) {
   if (!request->has_all_columns && !request->has_all_rows) return true;
@@ -661,7 +358,7 @@ static bool encode_well_formed(fits_Heap *heap, const fits_Table *table, fits_U8
     if (card->value.kind != fits_Value_malformed) kept.cards.data[kept.cards.size++] = *card;
   }
 
-  bool is_encoded = encode(heap, &kept, bytes);
+  bool is_encoded = encode_table(heap, &kept, bytes);
   free(kept.cards.data);
   return is_encoded;
 }
@@ -748,10 +445,8 @@ static Status run(const char *command, int count, char **arguments) {
 }
 
 int main(int count, char **arguments) {
-  sigaction(SIGBUS, &(struct sigaction){.sa_handler = give_up}, NULL);
-
-  // A write that's past a limit on file size then fails, as it does on a full disk.
-  signal(SIGXFSZ, SIG_IGN);
+  catch_cut_files();
+  catch_size_limit();
 
   Status status = count > 1 ? run(arguments[1], count - 2, arguments + 2) : status_wrong_form;
   if (status == status_wrong_form) fputs(usage, stderr);
