@@ -8,6 +8,9 @@
 
 #include <string.h>
 
+// What the recorder exits with.
+typedef enum { status_ok = 0, status_problem = 1, status_wrong_form = 2 } Status;
+
 // ---- calls.c: calling the library, and reporting problems ----
 
 // The library reads a caller's text in place, as long as its capacity is 0.
@@ -67,5 +70,43 @@ void catch_size_limit(void);
 
 bool encode_table(fits_Heap *heap, const fits_Table *table, fits_U8List *bytes);
 bool save_table(const char *path, const fits_U8List *table);
+
+// ---- record.c: building a table from a receiver's readings ----
+
+bool record(const char *path, const char *source);
+
+// ---- printing.c: printing tables and their descriptions ----
+
+void show_table(const fits_Table *table, int64_t start);
+bool show_file(const char *path);
+bool list_file(const char *path);
+
+// ---- request.c: parsing the arguments that choose a selection ----
+
+// What to say of a number that has the right form, but doesn't fit in 64 bits.
+typedef struct {
+  fits_Text name;
+  const char *complaint;  // This follows the name, and is NULL if every number fits.
+} TooLarge;
+
+typedef struct {
+  int64_t table;
+  bool has_all_columns, has_all_rows;
+  fits_ColumnChoice *columns;
+  fits_RowRange *ranges;
+  size_t column_count, range_count;
+  fits_IntOrNone marker;
+  TooLarge too_large;  // The last that was parsed.
+} Request;
+
+// The marker may be NULL. Whatever the status is, the caller has to free the request.
+Status parse_request(const char *table, const char *columns, const char *rows, const char *marker,
+                     Request *request);
+void free_request(Request *request);
+
+// ---- selection.c: showing or extracting that selection ----
+
+// Adds the selection to the file at `out`, or prints it if that's NULL.
+bool select_from(const char *path, Request *request, const char *out);
 
 #endif
