@@ -5,6 +5,7 @@
 // card, if that one's keyword is CONTINUE.
 
 import ./header
+import ./keyword_rules
 import ./spelling
 
 part proofs/card
@@ -30,11 +31,8 @@ pub type Value =
 // A keyword and its value. A long string takes several cards in a file, and one Card here.
 pub data Card { keyword: Text, value: Value, comment: Text = "" }
 
-const digits = ascii_set("0123456789")
+pub const digits = ascii_set("0123456789")
 const keyword_characters = ascii_set("ABCDEFGHIJKLMNOPQRSTUVWXYZ0123456789_-")
-
-// With a column's number, these say what its stored numbers stand for.
-pub const coding_stems = ["TZERO", "TSCAL", "TNULL"]
 
 pub fn is_printable(bytes: [u8]) -> Bool { bytes.all(byte => ' ' <= byte <= '~') }
 
@@ -47,17 +45,6 @@ pub fn is_keyword(word: [u8]) -> Bool {
 // Whether cards with this keyword are free text, even if they seem to have an equals sign.
 pub fn is_always_commentary(keyword: Str) -> Bool {
   keyword is "" | "COMMENT" | "HISTORY" | "CONTINUE"
-}
-
-// Returns the keyword as it's written, which may be in small letters, or have a number that runs
-// past its eight characters.
-pub fn Card.written_keyword(self) -> Text {
-  match @value {
-    :malformed(line) => coding_keyword(line) else @keyword
-    :commentary(rest) if @keyword.size == keyword_size =>
-      @keyword + readable(rest.bytes.span(digits))
-    else => @keyword
-  }
 }
 
 // Reads a series of whole cards, and joins each continued string. If one breaks off, its first card
@@ -168,26 +155,7 @@ fn read_card(line: [u8]) -> Card {
 }
 
 fn malformed_card(line: [u8]) -> Card {
-  Card { keyword: meant_keyword(line).upper_ascii(), value: :malformed(copy line) }
-}
-
-// Returns the keyword that a malformed line counts as. A table's readings would change if a lookup
-// of TZERO12 missed `  tzero 12=5`, so those that they depend on are looked for in the whole line.
-fn meant_keyword(line: [u8]) -> Text {
-  if coding_keyword(line) is some(keyword) { return keyword }
-  for keyword in ["THEAP", "ZTABLE", "CONTINUE"] {
-    if line.trim_start().starts_with_no_case_ascii(keyword) { return keyword }
-  }
-
-  readable(line.first_items(keyword_size).cut('=').0)
-}
-
-// If a line starts with one of the coding stems and a number, returns those without their spaces.
-fn coding_keyword(line: [u8]) -> Text? {
-  start = line.trim_start()
-  stem = try coding_stems.first_where(each => start.starts_with_no_case_ascii(each))
-  number = start[stem.size..].trim_start().span(digits)
-  if number.is_empty() { none } else { readable(start[..stem.size]) + readable(number) }
+  Card { keyword: keyword_rules.meant_keyword(line), value: :malformed(copy line) }
 }
 
 fn read_well_formed_card(line: [u8]) -> Card? {
@@ -313,7 +281,7 @@ fn without_sign(token: [u8]) -> [u8] {
 }
 
 // Trims a comment, and puts a question mark for each byte that FITS doesn't allow.
-fn readable(bytes: [u8]) -> Text {
+pub fn readable(bytes: [u8]) -> Text {
   claim if is_printable(bytes.trim()) { result.bytes == bytes.trim() }
 
   var text = ""

@@ -185,13 +185,3 @@ pub fn Shape.row_of(self, index: Size, rows: Size) -> Size {
     }
   }
 }
-
-// Returns each text column's TDIM keyword. It includes the width, so it's the library's to write.
-pub fn text_axes_keywords(columns: [Column]) -> Set<Text> {
-  var keywords = Set<Text>()
-  for index, each in columns {
-    if each.values is :texts(_) { keywords.add("TDIM{index + 1}") }
-  }
-
-  keywords
-}

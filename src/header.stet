@@ -3,6 +3,7 @@
 import ./block
 import ./card { Card, Value, card_size }
 import ./card_writer
+import ./keyword_rules
 import ./problem { Problem }
 import ./spelling
 import ./standard
@@ -246,24 +247,12 @@ pub fn Keywords.text(self, keyword: Str) -> Text? fails Problem {
   }
 }
 
-// Whether the keyword says how a part is stored. One that a caller gave could contradict the
-// library's own, and a checksum would be stale.
-pub fn is_structural(keyword: Str) -> Bool {
-  claim if standard.is_table_keyword(keyword) { result }
-
-  keyword is "SIMPLE" | "XTENSION" | "BITPIX" | "NAXIS" | "PCOUNT" | "GCOUNT" | "GROUPS" | "EXTEND"
-    or keyword is "TFIELDS" | "THEAP" | "CHECKSUM" | "DATASUM"
-    or ["NAXIS", "TFORM", "TTYPE", "TUNIT", "TNULL", "TZERO", "TSCAL"].any(stem => {
-      keyword.strip_prefix(stem)?.to_u64() is not none
-    })
-}
-
 pub fn refuse_structural(cards: [Card]) fails Problem {
   claim if succeeds {
     every entry in cards { not standard.is_table_keyword(entry.keyword) }
   }
 
-  if cards.first_where(entry => is_structural(entry.keyword)) is some(entry) {
+  if cards.first_where(entry => keyword_rules.is_structural(entry.keyword)) is some(entry) {
     fail Problem(:reserved_keyword, entry.keyword)
   }
 }

@@ -4,6 +4,7 @@
 import ./card { Card }
 import ./form { Form }
 import ./header { Keywords, integer_of }
+import ./keyword_rules
 import ./part { Part }
 import ./problem { Problem }
 import ./row_choice { RowRange }
@@ -51,7 +52,7 @@ pub fn read_heading(file: [u8], start: Int) -> Heading fails Problem {
   check_value(keywords, "GCOUNT", 1)
 
   forms = read_forms(keywords)
-  misnumbered = find_leading_zeros(found.cards, forms.size)
+  misnumbered = keyword_rules.find_misnumbered(found.cards, forms.size)
   written = Digits(file[start..found.data_start])
   Heading { found, keywords, written, forms, misnumbered }
 }
@@ -78,40 +79,18 @@ fn read_forms(keywords: Keywords) -> List<Form> fails Problem {
   forms
 }
 
-// The standard doesn't allow a keyword such as TZERO01, so applying it would be a guess. Ignoring
-// it would change the column's values without a word.
-fn find_leading_zeros(cards: [Card], columns: Size) -> Map<Size, Text> {
-  var misnumbered = Map<Size, Text>()
-  for entry in cards {
-    for stem in card.coding_stems {
-      if not entry.keyword.starts_with(stem) or not header.is_structural(entry.keyword) { continue }
-      written = entry.written_keyword()
-      if written.upper_ascii().strip_prefix("{stem}0")?.to_u64() is some(number)
-          and 1 <= number <= columns {
-        _ = misnumbered.get_or_insert(Int(number), written)
-      }
-    }
-  }
-
-  misnumbered
-}
-
 // Returns a name or a unit, which is empty if the header doesn't give it, or none if it can't be
 // read.
 pub fn Heading.readable_text(self, keyword: Str) -> Text? {
   (@keywords.text(keyword) catch _ { return none }) else ""
 }
 
-// Returns the cards that don't say how the table is stored. A text column's TDIM does, since it
-// includes the width.
+// Returns the cards that don't say how the table is stored.
 pub fn Heading.own_cards(self) -> List<Card> {
-  var text_axes = Set<Text>()
-  for index, each in @forms {
-    if each.element == :character { text_axes.add("TDIM{index + 1}") }
-  }
-
+  holds_texts = @forms.map(each => each.element == :character)
   @found.cards.filter(entry => {
-    not header.is_structural(entry.keyword) and not text_axes.has(entry.keyword)
+    not keyword_rules.is_structural(entry.keyword)
+      and not keyword_rules.is_text_axes(entry.keyword, holds_texts)
   })
 }
 

@@ -1,7 +1,7 @@
 // Reads some of a table's columns and rows, and leaves the rest of the file untouched.
 
 import ./column { Column, Table }
-import ./column_cards
+import ./keyword_rules
 import ./layout { Heading }
 import ./part
 import ./problem { Problem }
@@ -81,7 +81,7 @@ export fn read_selection(
   }
 
   cards =
-    column_cards.follow(heading.own_cards(), heading.forms.size, indexes, chosen.has_every_row())
+    keyword_rules.follow(heading.own_cards(), heading.forms.size, indexes, chosen.has_every_row())
   Table { cards, rows: chosen.count, columns: read }
 }
 

@@ -8,6 +8,7 @@ import ./encoder { Encoded }
 import ./form { Form }
 import ./header { integer_card, lacks }
 import ./heap
+import ./keyword_rules { is_text_axes }
 import ./problem { Problem }
 import ./spelling
 import ./standard
@@ -49,8 +50,8 @@ export fn write_table(source: Table) -> List<u8> fails Problem {
   if source.columns.size > max_columns { fail Problem(:too_many_columns, "TFIELDS") }
   header.refuse_structural(source.cards)
   header.refuse_compressed(source.cards)
-  text_axes = column.text_axes_keywords(source.columns)
-  if source.cards.first_where(entry => text_axes.has(entry.keyword)) is some(entry) {
+  holds_texts = source.columns.map(each => each.values is :texts(_))
+  if source.cards.first_where(entry => is_text_axes(entry.keyword, holds_texts)) is some(entry) {
     fail Problem(:reserved_keyword, entry.keyword)
   }
 
