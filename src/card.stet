@@ -52,51 +52,77 @@ pub fn is_always_commentary(keyword: Str) -> Bool {
 pub fn read_cards(bytes: [u8]) -> List<Card> {
   claim if spelling.is_tidy(bytes) { spelling.are_read_from(result, bytes) }
 
-  var cards = List<Card>(), may_continue = false, is_broken = false
-  for index in 0..bytes.size / card_size {
-    invariant if spelling.is_tidy(bytes) {
-      spelling.are_read_from(cards, bytes[..index * card_size])
-    }
+  var cards = List<Card>(), index: Size = 0
+  while index < bytes.size / card_size {
+    invariant index <= bytes.size / card_size and are_read_up_to(cards, bytes, index)
 
-    invariant if may_continue { cards.last() is some(last) and is_unfinished(last.value) }
-
-    spec before = cards
-    spec done = bytes[..index * card_size]
-    line = bytes[index * card_size..(index + 1) * card_size]
-    prove bytes[..(index + 1) * card_size] == done + line
-    if may_continue and continuation(line) is some((more, comment)) {
-      edit last = cards.last() else never
-      last.join(more, comment)
-      may_continue = more.ends_with("&")
-      prove if spelling.is_tidy(bytes) { spelling.are_read_from(cards, done + line) } by {
-        tidying_changes_nothing(before, cards, done)
-        continuation_changes_nothing(cards, done, line)
-      }
-    } else {
-      var card = read_card(line)
-      is_open = card.value is :text(text) and text.ends_with("&")
-      is_broken = (is_broken and card.keyword == "CONTINUE")
-        or (is_open and breaks_off(bytes[(index + 1) * card_size..]))
-      if is_broken { card = malformed_card(line) }
-      may_continue = is_open and not is_broken
-      spec added = card
+    if read_joined(bytes, index) is some((card, next)) {
+      proof one_more_card(cards, bytes, index, card, next)
       cards.push(card)
-      prove if spelling.is_tidy(bytes) { spelling.are_read_from(cards, done + line) } by {
-        one_more_card(before, done, added, line)
-      }
+      index = next
+    } else {
+      index = add_broken_string(edit cards, bytes, index)
     }
-  }
-
-  // A space before an `&` is padding too, if nothing came after it.
-  spec joined = cards
-  for edit card in cards { card.trim() }
-  prove if spelling.is_tidy(bytes) { spelling.are_read_from(cards, bytes) } by {
-    tidying_changes_nothing(joined, cards, bytes)
   }
 
   cards
 }
 
+fn line_at(bytes: [u8], index: Size) -> [u8] {
+  proved require index < bytes.size / card_size
+
+  bytes[index * card_size..(index + 1) * card_size]
+}
+
+// Reads the card on this line, along with any that continue its string, and returns the index of
+// the line after them. Returns none if the string comes to a damaged CONTINUE card before it ends.
+fn read_joined(bytes: [u8], first: Size) -> (Card, Size)? {
+  proved require first < bytes.size / card_size
+  claim if result is some((card, next)) { is_joined_from(card, bytes, first, next) }
+  claim if result is none { not gives_any(line_at(bytes, first)) }
+
+  var card = read_card(line_at(bytes, first)), next = first + 1
+  var goes_on = card.value is :text(text) and text.ends_with("&")
+  while goes_on and next < bytes.size / card_size {
+    invariant is_joined_from(card, bytes, first, next)
+    invariant if goes_on { is_unfinished(card.value) }
+
+    line = line_at(bytes, next)
+    (more, comment) = continuation(line) else {
+      if is_damaged_continuation(read_card(line)) { return none }
+      break
+    }
+
+    card.join(more, comment)
+    goes_on = more.ends_with("&")
+    next += 1
+  }
+
+  card.trim()
+  (card, next)
+}
+
+// Adds the first line of a string that breaks off, and each CONTINUE card after it, as malformed
+// cards. Returns the index of the line after them.
+fn add_broken_string(edit cards: List<Card>, bytes: [u8], first: Size) -> Size {
+  proved require first < bytes.size / card_size and not gives_any(line_at(bytes, first))
+  proved require are_read_up_to(cards, bytes, first)
+  claim first < result <= bytes.size / card_size and are_read_up_to(cards, bytes, result)
+
+  for index in first..bytes.size / card_size {
+    invariant are_read_up_to(cards, bytes, index)
+
+    line = line_at(bytes, index)
+    if index > first and read_card(line).keyword != "CONTINUE" { return index }
+    card = malformed_card(line)
+    proof one_more_card(cards, bytes, index, card, index + 1)
+    cards.push(card)
+  }
+
+  bytes.size / card_size
+}
+
+// A space before an `&` is padding too, if nothing came after it.
 fn Card.trim(edit self) {
   claim is_tidied(old self, self)
 
@@ -125,17 +151,6 @@ fn continuation(line: [u8]) -> (Text, Text)? {
   (value, comment) = try read_field(try line.strip_prefix("CONTINUE"))
   :text(text) = value else return none
   (text, comment)
-}
-
-// Whether a string that goes on in these lines comes to a damaged CONTINUE card before it ends.
-fn breaks_off(lines: [u8]) -> Bool {
-  for index in 0..lines.size / card_size {
-    line = lines[index * card_size..(index + 1) * card_size]
-    (more, _) = continuation(line) else return is_damaged_continuation(read_card(line))
-    if not more.ends_with("&") { return false }
-  }
-
-  false
 }
 
 // A CONTINUE card that has no string is commentary. One that opens a quote was meant to have one.

@@ -1,4 +1,5 @@
-// Why joining and trimming strings changes no keyword, and no value that the proofs follow.
+// Why the cards that are read have their lines' keywords, and each value that the proofs follow,
+// however their strings are joined, trimmed or broken.
 
 part of card
 
@@ -19,10 +20,39 @@ spec fn is_tidied(before: Card, after: Card) -> Bool {
       or (before.value is :text(text) and not spelling.is_word(text) and after.value is :text(_)))
 }
 
-proof fn tidying_changes_nothing(before: [Card], after: [Card], lines: [u8]) {
-  require after.size == before.size and every at, card in before { is_tidied(card, after[at]) }
-  require spelling.are_read_from(before, lines)
-  claim spelling.are_read_from(after, lines)
+// Whether the line spells a value that the proofs follow.
+spec fn gives_any(line: [u8]) -> Bool {
+  spelling.is_valued(spelling.keyword_of(line)) and any value: Value { spelling.gives(line, value) }
+}
+
+// Whether the card is that of the first line, and the others before `next` only continue it.
+spec fn is_joined_from(card: Card, bytes: [u8], first: Int, next: Int) -> Bool {
+  0 <= first < next <= bytes.size / 80
+    and is_card_of(card, bytes[80 * first..80 * first + 80])
+    and every index in first + 1..next { spelling.keyword_at(bytes, index) == "CONTINUE" }
+}
+
+// Whether the cards are those of this many lines.
+spec fn are_read_up_to(cards: [Card], bytes: [u8], count: Int) -> Bool {
+  0 <= count <= bytes.size / 80 and spelling.are_read_from(cards, bytes[..80 * count])
+}
+
+proof fn one_more_card(cards: [Card], bytes: [u8], first: Int, card: Card, next: Int) {
+  require are_read_up_to(cards, bytes, first) and is_joined_from(card, bytes, first, next)
+  decreases next
+  claim are_read_up_to(cards + [card], bytes, next)
+
+  last = next - 1
+  done = bytes[..80 * last]
+  line = bytes[80 * last..80 * next]
+  prove bytes[..80 * next] == done + line
+  if last == first {
+    one_more_line(cards, done, card, line)
+  } else {
+    one_more_card(cards, bytes, first, card, last)
+    prove spelling.keyword_at(bytes, last) == "CONTINUE"
+    continuation_changes_nothing(cards + [card], done, line)
+  }
 }
 
 proof fn continuation_changes_nothing(cards: [Card], lines: [u8], line: [u8]) {
@@ -31,7 +61,7 @@ proof fn continuation_changes_nothing(cards: [Card], lines: [u8], line: [u8]) {
   claim spelling.are_read_from(cards, lines + line)
 }
 
-proof fn one_more_card(cards: [Card], lines: [u8], card: Card, line: [u8]) {
+proof fn one_more_line(cards: [Card], lines: [u8], card: Card, line: [u8]) {
   require spelling.are_read_from(cards, lines)
   require line.size == 80 and is_card_of(card, line)
   claim spelling.are_read_from(cards + [card], lines + line)
