@@ -10,6 +10,7 @@
 //   follow             stays as it is              stays as it is
 
 import ./card { Card, digits, keyword_size, readable }
+import ./spelling
 import ./standard
 
 // These say what a column's stored numbers stand for, so its readings depend on them.
@@ -75,6 +76,10 @@ pub fn is_text_axes(keyword: Str, holds_texts: [Bool]) -> Bool {
 // of TZERO12 missed `  tzero 12=5`, so those that they depend on are looked for in the whole line.
 // Any other, even a TUNIT12, goes by the first eight characters.
 pub fn meant_keyword(line: [u8]) -> Text {
+  claim if spelling.is_valued(spelling.keyword_of(line)) {
+    result.bytes == spelling.counted_keyword(line)
+  }
+
   if coding_keyword(line) is some(keyword) { return keyword.upper_ascii() }
   for keyword in ["THEAP", "ZTABLE", "CONTINUE"] {
     if line.trim_start().starts_with_no_case_ascii(keyword) { return keyword }

@@ -89,12 +89,38 @@ pub spec fn line_for(lines: [u8], keyword: [u8]) -> [u8]? {
   if keyword_of(last) == keyword { last } else { none }
 }
 
-// Whether the cards have any value that's spelled in the lines, and no well-formed one has a
-// keyword that the lines don't.
+// Whether each line's keyword has a card, the cards have any value that's spelled in the lines, and
+// no well-formed one has a keyword that the lines don't.
 pub spec fn are_read_from(cards: [Card], lines: [u8]) -> Bool {
-  every keyword: Text {
-    if is_valued(keyword) { is_read_from(cards, lines, keyword) }
+  (every index in 0..lines.size / 80 { has_card_for(cards, lines[80 * index..80 * index + 80]) })
+    and every keyword: Text {
+      if is_valued(keyword) { is_read_from(cards, lines, keyword) }
+    }
+}
+
+pub spec fn has_card_for(cards: [Card], line: [u8]) -> Bool {
+  if is_valued(keyword_of(line)) {
+    any entry in cards { has_keyword_of(entry, line) }
   }
+}
+
+// Whether the card has the line's keyword, or if it's malformed, the one that the line counts as.
+pub spec fn has_keyword_of(entry: Card, line: [u8]) -> Bool {
+  entry.keyword.bytes
+    == if entry.value is :malformed(_) { counted_keyword(line) } else { keyword_of(line) }
+}
+
+// README.md's rule for mistyped cards, for a line whose first eight characters are a valued
+// keyword. `TZERO1  = 7 adu` counts as its own keyword, but `TZERO1A = 7 adu` counts as TZERO1.
+pub spec fn counted_keyword(line: [u8]) -> [u8] {
+  if line.starts_with("TZERO") or line.starts_with("TSCAL") or line.starts_with("TNULL") {
+    number = line[5..].trim_start().span(ascii_set("0123456789"))
+    if number.size > 0 { return line[..5] + number }
+  }
+
+  if line.starts_with("THEAP") { return "THEAP" }
+  if line.starts_with("ZTABLE") { return "ZTABLE" }
+  keyword_of(line)
 }
 
 pub spec fn is_read_from(cards: [Card], lines: [u8], keyword: [u8]) -> Bool {

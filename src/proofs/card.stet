@@ -5,11 +5,14 @@ part of card
 
 spec fn is_unfinished(value: Value) -> Bool { value is :text(text) and text.ends_with("&") }
 
-// Whether the card has any value that's spelled in the line, and its keyword unless it's malformed.
+// Whether the card has the line's keyword, and any value that's spelled there.
 spec fn is_card_of(card: Card, line: [u8]) -> Bool {
   keyword = spelling.keyword_of(line)
-  (card.value is :malformed(_) or card.keyword.bytes == keyword) and every value: Value {
-    if spelling.is_valued(keyword) and spelling.gives(line, value) { card.value == value }
+  if card.value is not :malformed(_) and card.keyword.bytes != keyword { return false }
+  if spelling.is_valued(keyword) {
+    spelling.has_keyword_of(card, line) and every value: Value {
+      if spelling.gives(line, value) { card.value == value }
+    }
   }
 }
 
@@ -56,13 +59,13 @@ proof fn one_more_card(cards: [Card], bytes: [u8], first: Int, card: Card, next:
 }
 
 proof fn continuation_changes_nothing(cards: [Card], lines: [u8], line: [u8]) {
-  require spelling.are_read_from(cards, lines)
+  require lines.size % 80 == 0 and spelling.are_read_from(cards, lines)
   require line.size == 80 and spelling.keyword_of(line) == "CONTINUE"
   claim spelling.are_read_from(cards, lines + line)
 }
 
 proof fn one_more_line(cards: [Card], lines: [u8], card: Card, line: [u8]) {
-  require spelling.are_read_from(cards, lines)
+  require lines.size % 80 == 0 and spelling.are_read_from(cards, lines)
   require line.size == 80 and is_card_of(card, line)
   claim spelling.are_read_from(cards + [card], lines + line)
 }
