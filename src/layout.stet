@@ -17,7 +17,8 @@ pub data Heading {
   keywords: Keywords,
   written: Digits,
   forms: List<Form>,
-  // By a column's number, the first keyword that gives that number with leading zeros.
+  // By a column's number, the first keyword that gives that number with leading zeros. They're in
+  // the header's order.
   misnumbered: Map<Size, Text>,
 }
 

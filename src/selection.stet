@@ -65,7 +65,7 @@ export fn read_selection(
 
   spec declared = standard.declared_by(heading.found.cards) else never
   spec area = heading.found.area_in(file)
-  var allowance = Allowance { left: max_values }, read = List<Column>()
+  var allowance = Allowance { left: max_values, counts_lists_first: true }, read = List<Column>()
   for position, index in indexes {
     invariant read.size == position
     invariant values_in(read) <= max_values - allowance.left
@@ -74,9 +74,6 @@ export fn read_selection(
         and standard.is_beyond_doubt(heading.found.cards, indexes[at] + 1, done.values)
     }
 
-    // Each list counts as a value at least. Repeated rows could fill the memory with descriptors
-    // before those were counted.
-    if heading.forms[index].layout is :in_heap(_) { allowance.check(chosen.count) }
     read.push(read_column(heading, laid, index, chosen, edit allowance))
   }
 

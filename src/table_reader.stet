@@ -11,9 +11,15 @@ import ./row_choice { Rows }
 import ./standard
 
 // How many more values the caller has room for.
-pub data Allowance { left: Int }
+pub data Allowance {
+  left: Int,
+  // Whether a column needs room for a value in each of its lists before they're looked at. A
+  // selection asks for that, since repeated rows could fill the memory with descriptors. A whole
+  // table's are no larger than its file, so it names a list that's outside the heap first.
+  counts_lists_first: Bool = false,
+}
 
-pub fn Allowance.check(self, count: Size) fails Problem {
+fn Allowance.check(self, count: Size) fails Problem {
   if count > @left { fail Problem(:over_limit, "max_values") }
 }
 
@@ -48,7 +54,13 @@ export fn read_table(file: [u8], start: Int, max_values: Int) -> Table fails Pro
   }
 
   heading = layout.read_heading(file, start)
-  for _, keyword in heading.misnumbered { fail Problem(:bad_keyword, keyword) }
+
+  // Its column would be refused anyway, but a whole table names the header's first keyword such as
+  // TZERO01 ahead of any fault in the layout's sizes or in an earlier column.
+  if not heading.misnumbered.is_empty() {
+    fail Problem(:bad_keyword, heading.misnumbered.value_at(0))
+  }
+
   laid = layout.lay_out(heading, file)
   rows = Rows.all(laid.rows)
 
@@ -101,9 +113,7 @@ pub fn read_column(
   }
 
   number = index + 1
-  if heading.misnumbered.get(number) is some(keyword) { fail Problem(:bad_keyword, keyword) }
-
-  stored = take_out(heading.forms[index], number, laid, laid.offsets[index], rows, edit allowance)
+  stored = take_out(heading, laid, index, rows, edit allowance)
   keywords = heading.keywords
   decoded = decoder.decode(stored, keywords, heading.written)
   Column {
@@ -114,31 +124,35 @@ pub fn read_column(
   }
 }
 
-// Returns a column's elements. They're its cells, or else the lists that those describe.
+// Returns a column's elements, which are its cells or else the lists that those describe. All of
+// its values are counted here, and the order of the checks decides which problem is named first.
 fn take_out(
-  of: Form,
-  number: Size,
+  heading: Heading,
   laid: Layout,
-  offset: Size,
+  index: Size,
   rows: Rows,
   edit allowance: Allowance,
 ) -> Stored fails Problem {
-  proved require laid.row_bytes.size == laid.row_size * rows.among
-  proved require offset + of.cell_size() <= laid.row_size
+  proved require laid.has_room_for(heading.forms) and index < heading.forms.size
+  proved require rows.among == laid.rows
   claim if succeeds { result.is_whole() and result.rows.count == rows.count }
   claim if succeeds {
     result.most_values() <= old allowance.left - allowance.left
       and (allowance.left >= 0 or allowance.left == old allowance.left)
   }
 
-  spec field = laid.field(of, offset, rows.ranges)
+  spec field = laid.field(heading.forms[index], laid.offsets[index], rows.ranges)
   claim if succeeds {
-    result.number == number
-      and result.element == of.element
+    result.number == index + 1
+      and result.element == field.form.element
       and field.has_lists_inside(laid.heap_bytes.size)
       and field.has_shape(result.shape)
       and result.bytes == field.bytes(laid.heap_bytes)
   }
+
+  (of, offset, number) = (heading.forms[index], laid.offsets[index], index + 1)
+  if of.layout is :in_heap(_) and allowance.counts_lists_first { allowance.check(rows.count) }
+  if heading.misnumbered.get(number) is some(keyword) { fail Problem(:bad_keyword, keyword) }
 
   // The cells are counted before they're copied, since they may be most of the file.
   if of.layout is :repeated(count) {
