@@ -108,9 +108,9 @@ fn decode_integers(
   written: Digits,
 ) -> (Values, List<Bool>) fails Problem {
   place = stored.place()
-  marker = keywords.integer("TNULL{stored.number}")
+  null = keywords.integer("TNULL{stored.number}")
   whole_zero = scaling.whole_zero(keywords, written, stored.number)
-  packed = Packed { width, zero: whole_zero else 0, marker, bytes: take stored.bytes }
+  packed = Packed { width, zero: whole_zero else 0, null, bytes: take stored.bytes }
   Unpacked { numbers, missing } = integers.unpack(packed) else fail Problem(:out_of_range, place)
 
   // Without a zero, every stored number is a signed one.

@@ -115,7 +115,7 @@ fn encode_integers(
 
   claim if succeeds { result.shape == shape and result.stores(readings, number) }
   claim if succeeds and readings.marker is some(chosen) {
-    standard.coding_of(result.cards, number) is Coding { marker: some(null), zero: some(zero) }
+    standard.coding_of(result.cards, number) is Coding { null: some(null), zero: some(zero) }
       and null + zero == chosen
   }
 
@@ -140,7 +140,7 @@ fn encode_integers(
     )
   }
 
-  if packed.marker is some(marker) { cards.push(integer_card("TNULL{number}", marker)) }
+  if packed.null is some(null) { cards.push(integer_card("TNULL{number}", null)) }
   Encoded { element: form.element_of(packed.width), shape, bytes: packed.bytes, cards }
 }
 

@@ -79,8 +79,8 @@ spec fn Readings.fill(self, format: Format) -> Bool {
   every value in format.least()..=format.greatest() { @has(value) }
 }
 
-// The marker is a stored number, so it stands where the value `marker + format.zero` would.
-pub data Choice { format: Format, marker: Int? }
+// The null is the header's TNULL. It's a stored number, so the marker is `null + format.zero`.
+pub data Choice { format: Format, null: Int? }
 
 // Returns the narrowest format for the readings. It returns none if they need an offset that they
 // may not have, or if no format has a place of its own for their chosen marker.
@@ -88,16 +88,16 @@ pub fn choose(readings: Readings, may_offset: Bool) -> Choice? {
   claim if result is some(choice) { readings.lie_in(choice.format) }
   claim if result is some(choice) { may_offset or choice.format.zero == 0 }
   claim if result is some(choice) {
-    (choice.marker is not none) == (readings.missing.has(true) or readings.marker is not none)
+    (choice.null is not none) == (readings.missing.has(true) or readings.marker is not none)
   }
 
   claim if result is some(choice) and readings.marker is some(chosen) {
-    choice.marker is some(marker) and marker + choice.format.zero == chosen
+    choice.null is some(null) and null + choice.format.zero == chosen
   }
 
-  // The marker can be stored, and never equals a real value.
-  claim if result is some(Choice { format, marker: some(marker) }) {
-    format.width.least <= marker <= format.width.greatest and not readings.has(marker + format.zero)
+  // The null can be stored, and its marker never equals a real value.
+  claim if result is some(Choice { format, null: some(null) }) {
+    format.width.least <= null <= format.width.greatest and not readings.has(null + format.zero)
   }
 
   // No format that would do is narrower.
@@ -119,12 +119,12 @@ pub fn choose(readings: Readings, may_offset: Bool) -> Choice? {
 
     if readings.marker is some(chosen) {
       if chosen < format.least() or chosen > format.greatest() { continue }
-      return Choice { format, marker: Int(chosen - format.zero) }
+      return Choice { format, null: Int(chosen - format.zero) }
     }
 
-    if not needs_marker { return Choice { format, marker: none } }
+    if not needs_marker { return Choice { format, null: none } }
     if spare_value(readings, format) is some(spare) {
-      return Choice { format, marker: Int(spare - format.zero) }
+      return Choice { format, null: Int(spare - format.zero) }
     }
   }
 

@@ -25,7 +25,7 @@ test "the width changes just at each type's edges" {
     (-2147483649, 0, Format.signed_64),
     (Int.min_value(), Int.max_value(), Format.signed_64),
   ] {
-    expect choice_for([high, low]) == Choice { format, marker: none }
+    expect choice_for([high, low]) == Choice { format, null: none }
   }
 }
 
@@ -33,21 +33,21 @@ test "the largest unsigned numbers need the offset" {
   numbers = [u64(0), u64.max_value()]
   missing = [false, false]
   readings = Readings { numbers: :unsigned(numbers), missing }
-  expect choose(readings, true) == Choice { format: :unsigned_64, marker: none }
+  expect choose(readings, true) == Choice { format: :unsigned_64, null: none }
   expect choose(readings, false) is none
   expect choice_for([65535], may_offset: false)?.format == :signed_32
 }
 
 test "the marker is at the far end of the range, if that's free" {
-  expect choice_for([], true) == Choice { format: :unsigned_8, marker: 255 }
-  expect choice_for([-5], true) == Choice { format: :signed_8, marker: 0 }
-  expect choice_for([300], true) == Choice { format: :signed_16, marker: -32768 }
-  expect choice_for([40000], true) == Choice { format: :unsigned_16, marker: 32767 }
+  expect choice_for([], true) == Choice { format: :unsigned_8, null: 255 }
+  expect choice_for([-5], true) == Choice { format: :signed_8, null: 0 }
+  expect choice_for([300], true) == Choice { format: :signed_16, null: -32768 }
+  expect choice_for([40000], true) == Choice { format: :unsigned_16, null: 32767 }
 }
 
 test "the marker finds the only spare byte" (spare: u8) {
   numbers = List.filled_by(256, i => 255 - i).filter(number => number != spare)
-  expect choice_for(numbers, true) == Choice { format: :unsigned_8, marker: Int(spare) }
+  expect choice_for(numbers, true) == Choice { format: :unsigned_8, null: Int(spare) }
 }
 
 test "a full range is widened only if it needs a marker" {
@@ -59,5 +59,5 @@ test "a full range is widened only if it needs a marker" {
 
 test "the widest type still has a marker when both of its ends are taken" {
   low = Int.min_value()
-  expect choice_for([low + 1, Int.max_value(), low], true)?.marker == low + 2
+  expect choice_for([low + 1, Int.max_value(), low], true)?.null == low + 2
 }

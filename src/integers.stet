@@ -2,8 +2,8 @@
 
 import ./integer_format { Readings, Width }
 
-// The zero and the marker are the header's TZERO and TNULL.
-pub data Packed { width: Width, zero: Zero, marker: Int?, bytes: List<u8> }
+// The zero and the null are the header's TZERO and TNULL.
+pub data Packed { width: Width, zero: Zero, null: Int?, bytes: List<u8> }
 
 // A zero that's further out than this would leave no value that 64 bits can hold.
 pub type Zero = i128 where -0x2_0000_0000_0000_0000 <= it <= 0x2_0000_0000_0000_0000
@@ -21,7 +21,7 @@ pub fn pack(readings: Readings, may_offset: Bool) -> Packed? {
   }
 
   claim if result is some(packed) and readings.marker is some(chosen) {
-    packed.marker is some(marker) and marker + packed.zero == chosen
+    packed.null is some(null) and null + packed.zero == chosen
   }
 
   claim if result is some(packed) { packed.holds(readings) }
@@ -37,13 +37,13 @@ pub fn pack(readings: Readings, may_offset: Bool) -> Packed? {
   stored.reserve(readings.missing.size)
   for i, is_missing in readings.missing {
     if is_missing {
-      stored.push(choice.marker else never)
+      stored.push(choice.null else never)
     } else {
       stored.push(Int(readings.numbers.at(i) - zero))
     }
   }
 
-  Packed { width, zero, marker: choice.marker, bytes: to_bytes(stored, width) }
+  Packed { width, zero, null: choice.null, bytes: to_bytes(stored, width) }
 }
 
 // The numbers are unsigned only if one is too large for an Int. Returns none if they fit neither
@@ -52,7 +52,7 @@ pub fn unpack(packed: Packed) -> Unpacked? {
   claim if result is some(unpacked) { packed.gives(unpacked) }
 
   stored = from_bytes(packed.bytes, packed.width)
-  missing = stored.map(number => some(number) == packed.marker)
+  missing = stored.map(number => some(number) == packed.null)
 
   if stored.all(number => Int.of(packed.value_of(number)) is not none) {
     return Unpacked {
@@ -72,7 +72,7 @@ pub fn unpack(packed: Packed) -> Unpacked? {
 }
 
 fn Packed.value_of(self, stored: Int) -> i128 {
-  if some(stored) == @marker { 0 } else { @zero + stored }
+  if some(stored) == @null { 0 } else { @zero + stored }
 }
 
 fn to_bytes(stored: [Int], width: Width) -> List<u8> {
@@ -123,7 +123,7 @@ pub spec fn stored_at(bytes: [u8], width: Width, index: Int) -> Int {
 pub spec fn Packed.holds(self, readings: Readings) -> Bool {
   @bytes.size == readings.missing.size * @width.size and every i in 0..readings.missing.size {
     stored = stored_at(@bytes, @width, i)
-    readings.missing[i] == (@marker is some(marker) and marker == stored)
+    readings.missing[i] == (@null is some(null) and null == stored)
       and (readings.missing[i] or stored + @zero == readings.numbers.at(i))
   }
 }
@@ -132,7 +132,7 @@ pub spec fn Packed.holds(self, readings: Readings) -> Bool {
 pub spec fn Packed.gives(self, unpacked: Unpacked) -> Bool {
   unpacked.missing.size == @bytes.size / @width.size and every i, is_missing in unpacked.missing {
     stored = stored_at(@bytes, @width, i)
-    is_missing == (@marker is some(marker) and marker == stored)
+    is_missing == (@null is some(null) and null == stored)
       and unpacked.numbers.at(i) == if is_missing { 0 } else { stored + @zero }
   }
 }

@@ -8,7 +8,7 @@ test "the bytes, worked by hand" {
   expect packed_signed([0, 65534, 7], [false, false, true]) == Packed {
     width: :bits_16,
     zero: 32768,
-    marker: 32767,
+    null: 32767,
     bytes: [0x80, 0, 0x7f, 0xfe, 0x7f, 0xff],
   }
 
@@ -30,7 +30,7 @@ test "the largest unsigned readings come back" {
 }
 
 test "another program's offset is added exactly, or refused" {
-  packed = Packed { width: :bits_8, zero: 1_800_000_000_000_000_001, marker: none, bytes: [2] }
+  packed = Packed { width: :bits_8, zero: 1_800_000_000_000_000_001, null: none, bytes: [2] }
   expect unpack(packed)?.numbers == :signed([1_800_000_000_000_000_003])
   expect unpack(Packed { ..packed, zero: i128(u64.max_value()) }) is none
 }

@@ -28,7 +28,7 @@ pub spec data Declared {
 
 // How a column's stored integers stand for its values: its TNULL, and the whole number that its
 // TZERO adds. The zero is none if the column has some other scaling, or gives it as a real.
-pub spec data Coding { marker: Int?, zero: Int? }
+pub spec data Coding { null: Int?, zero: Int? }
 
 // Returns none if a keyword that every table needs is absent.
 pub spec fn declared_by(cards: [Card]) -> Declared? {
@@ -57,7 +57,7 @@ pub spec fn form_of(cards: [Card], number: Int) -> Form? {
 }
 
 pub spec fn coding_of(cards: [Card], number: Int) -> Coding {
-  Coding { marker: integer_of(cards, "TNULL{number}"), zero: zero_of(cards, number) }
+  Coding { null: integer_of(cards, "TNULL{number}"), zero: zero_of(cards, number) }
 }
 
 pub spec fn zero_of(cards: [Card], number: Int) -> Int? {
@@ -110,7 +110,7 @@ pub spec fn Coding.is_plain_for(self, values: Values) -> Bool {
 // Whether TNULL is there and stands for the column's chosen marker, if it has one.
 pub spec fn Coding.marks(self, source: Column) -> Bool {
   chosen = source.marker else return true
-  null = @marker else return false
+  null = @null else return false
   match source.values {
     :integers(_) | :unsigned(_) => @zero is some(zero) and null + zero == chosen
     :scaled(_) => null == chosen
@@ -124,7 +124,7 @@ pub spec fn Coding.gives(self, element: Element, bytes: [u8], found: Column) -> 
   width = form.width_of(element) else return false
   bytes.size == found.values.size() * width.size and every i in 0..found.values.size() {
     stored = integers.stored_at(bytes, width, i)
-    found.is_missing(i) == (@marker == stored)
+    found.is_missing(i) == (@null == stored)
       and (found.is_missing(i) or @stands_for(stored, found.values, i))
   }
 }

@@ -9,7 +9,7 @@ spec fn Encoded.stores(self, readings: Readings, number: Size) -> Bool {
   zero = coding.zero else return false
   @bytes.size == readings.missing.size * width.size and every i, is_missing in readings.missing {
     stored = integers.stored_at(@bytes, width, i)
-    is_missing == (coding.marker == stored)
+    is_missing == (coding.null == stored)
       and (is_missing or stored + zero == readings.numbers.at(i))
   }
 }

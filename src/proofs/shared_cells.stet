@@ -94,7 +94,7 @@ spec fn Coding.gives_row(
   every i in 0..found.shape.length_of(row) {
     at = found.shape.values_in(row) + i
     stored = integers.stored_at(piece, width, i)
-    found.is_missing(at) == (@marker == stored)
+    found.is_missing(at) == (@null == stored)
       and (found.is_missing(at) or @stands_for(stored, found.values, at))
   }
 }

@@ -13,9 +13,9 @@ proof fn value_is_kept(cards: [Card], back: [Card], keyword: [u8]) {
       and (keyword.starts_with("TZERO") or keyword.starts_with("TSCAL")))
 }
 
-// The same marker, and the same offset if it had a plain one.
+// The same TNULL, and the same offset if it had a plain one.
 spec fn Coding.is_kept_in(self, back: Coding) -> Bool {
-  back.marker == @marker and (@zero is none or back.zero == @zero)
+  back.null == @null and (@zero is none or back.zero == @zero)
 }
 
 proof fn column_is_kept(cards: [Card], back: [Card], number: Size) {
