@@ -146,9 +146,10 @@ pub spec fn Shape.takes(self, rows: Int, element: Element, size: Int) -> Bool {
   @suits(rows) and size == @bytes_in(rows, element)
 }
 
-// Apart from bits, a column's size goes by how many values it has, however they're divided.
-pub proof fn size_goes_by_values(shape: Shape, rows: Size, element: Element) {
-  require element != :bit and shape.suits(rows)
+// Apart from bits, the size of a column's first rows goes by how many values they have, however
+// those are divided.
+pub proof fn size_goes_by_values(shape: Shape, rows: Int, element: Element) {
+  require element != :bit and 0 <= rows
   claim shape.bytes_in(rows, element) == element.size * shape.values_in(rows)
 }
 

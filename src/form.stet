@@ -67,19 +67,19 @@ pub table Descriptor | letter: u8 | size: Size {
   wide               | 'Q'        | 16
 }
 
-pub data Form { element: Element, layout: Layout }
+pub data Form { element: Element, placement: Placement }
 
-pub type Layout = repeated(Size) | in_heap(Descriptor)
+pub type Placement = repeated(Size) | in_heap(Descriptor)
 
 // Returns how many bytes of each row the column takes.
 pub fn Form.cell_size(self) -> Int {
-  claim result == match @layout {
+  claim result == match @placement {
     :repeated(count) => bytes_needed(@element, count)
     :in_heap(:narrow) => 8
     :in_heap(:wide) => 16
   }
 
-  match @layout {
+  match @placement {
     :repeated(count) => @element.bytes_for(count)
     :in_heap(descriptor) => descriptor.size
   }
@@ -96,7 +96,7 @@ pub spec fn row_size_of(forms: [Form]) -> Int {
 pub fn Form.code(self, longest: Size) -> Text {
   claim spelling.is_word(result)
 
-  match @layout {
+  match @placement {
     :repeated(count) => "{count}{Char(@element.letter)}"
     :in_heap(descriptor) => "1{Char(descriptor.letter)}{Char(@element.letter)}({longest})"
   }
@@ -106,7 +106,7 @@ pub proof fn code_reads_back(written: Form, longest: Size) {
   claim parse(written.code(longest)) == written
 
   code = written.code(longest)
-  match written.layout {
+  match written.placement {
     :repeated(count) => {
       prove code.bytes == decimal(count) + [written.element.letter]
       prove code.trim() == code
@@ -127,13 +127,13 @@ pub fn parse(code: Str) -> Form? {
   repeat = if digits == 0 { 1 } else { try Size.of(try text[..digits].to_int()) }
   letter = try text.get(digits)
   if letter is not 'P' | 'Q' {
-    return Form { element: try element_named(letter), layout: :repeated(repeat) }
+    return Form { element: try element_named(letter), placement: :repeated(repeat) }
   }
 
   element = try element_named(try text.get(digits + 1))
   match repeat {
-    0 => Form { element, layout: :repeated(0) }
-    1 => Form { element, layout: :in_heap(if letter == 'P' { :narrow } else { :wide }) }
+    0 => Form { element, placement: :repeated(0) }
+    1 => Form { element, placement: :in_heap(if letter == 'P' { :narrow } else { :wide }) }
     else => none
   }
 }

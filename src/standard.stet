@@ -256,7 +256,7 @@ pub spec fn Declared.chosen_field(self, area: [u8], index: Int, ranges: [RowRang
 
 // Whether each of its lists is empty, or lies inside a heap of this size.
 pub spec fn Field.has_lists_inside(self, heap_size: Int) -> Bool {
-  if @form.layout is :in_heap(descriptor) {
+  if @form.placement is :in_heap(descriptor) {
     every row in 0..@rows {
       heap.is_inside(@cells, descriptor, row, @form.element, heap_size)
     }
@@ -265,7 +265,7 @@ pub spec fn Field.has_lists_inside(self, heap_size: Int) -> Bool {
 
 // Whether its lists lie in this stretch of the heap, in order and without overlapping.
 pub spec fn Field.has_lists_in(self, start: Int, end: Int) -> Bool {
-  if @form.layout is :in_heap(descriptor) {
+  if @form.placement is :in_heap(descriptor) {
     every row in 0..@rows {
       offset = offset_at(@cells, descriptor, row)
       start <= offset
@@ -277,7 +277,7 @@ pub spec fn Field.has_lists_in(self, start: Int, end: Int) -> Bool {
 
 // Whether all of its lists end before any of the other's starts.
 pub spec fn Field.comes_before(self, other: Field) -> Bool {
-  if @form.layout is :in_heap(descriptor) and other.form.layout is :in_heap(others) {
+  if @form.placement is :in_heap(descriptor) and other.form.placement is :in_heap(others) {
     every row in 0..@rows {
       every other_row in 0..other.rows {
         @list_end(descriptor, row) <= offset_at(other.cells, others, other_row)
@@ -293,7 +293,7 @@ pub spec fn Field.list_end(self, descriptor: Descriptor, row: Int) -> Int {
 
 // Whether this is how many elements each row has.
 pub spec fn Field.has_shape(self, shape: Shape) -> Bool {
-  match @form.layout {
+  match @form.placement {
     :repeated(count) => shape == :fixed(count)
     :in_heap(descriptor) => {
       shape is :lists(lengths)
@@ -305,7 +305,7 @@ pub spec fn Field.has_shape(self, shape: Shape) -> Bool {
 
 // Its elements' bytes, row after row.
 pub spec fn Field.bytes(self, heap_bytes: [u8]) -> [u8] {
-  match @form.layout {
+  match @form.placement {
     :repeated(_) => @cells
     :in_heap(descriptor) => lists_of(heap_bytes, @cells, descriptor, @form.element, @rows)
   }

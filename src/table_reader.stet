@@ -151,11 +151,11 @@ fn take_out(
   }
 
   (of, offset, number) = (heading.forms[index], laid.offsets[index], index + 1)
-  if of.layout is :in_heap(_) and allowance.counts_lists_first { allowance.check(rows.count) }
+  if of.placement is :in_heap(_) and allowance.counts_lists_first { allowance.check(rows.count) }
   if heading.misnumbered.get(number) is some(keyword) { fail Problem(:bad_keyword, keyword) }
 
   // The cells are counted before they're copied, since they may be most of the file.
-  if of.layout is :repeated(count) {
+  if of.placement is :repeated(count) {
     total = Size.of(i128(count) * rows.count) else fail Problem(:too_large, "column {number}")
     allowance.spend(total)
   }
@@ -163,7 +163,7 @@ fn take_out(
   element = of.element
   heap_bytes = laid.heap_bytes
   cells = rows.gather(laid.row_bytes, laid.row_size, offset, offset + of.cell_size())
-  match of.layout {
+  match of.placement {
     :repeated(count) => Stored { number, element, rows, shape: :fixed(count), bytes: cells }
     :in_heap(descriptor) => {
       spans = heap.read_spans(cells, descriptor, element, heap_bytes.size) catch outside {

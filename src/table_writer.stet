@@ -19,18 +19,18 @@ part proofs/table_writer
 const max_columns = 999
 
 // What a column puts in the file.
-data Field {
+data Share {
   form: Form,
-  // Its share of each row, one row after another.
+  // Its part of each row, one row after another.
   cells: List<u8>,
-  // Its share of the heap, and the length of its longest list there.
+  // Its part of the heap, and the length of its longest list there.
   lists: List<u8> = [],
   longest: Size = 0,
-  // Its share of the header.
+  // Its part of the header.
   cards: List<Card> = [],
 }
 
-spec fn Field.stored(self, rows: Int) -> standard.Field {
+spec fn Share.stored(self, rows: Int) -> standard.Field {
   standard.Field { form: @form, rows, cells: @cells }
 }
 
@@ -55,13 +55,13 @@ export fn write_table(source: Table) -> List<u8> fails Problem {
     fail Problem(:reserved_keyword, entry.keyword)
   }
 
-  fields = fields_of(source)
-  cards = cards_for(source, fields)
+  shares = shares_of(source)
+  cards = cards_for(source, shares)
   var bytes = header.write(cards)
   spec start = bytes
-  add_data(edit bytes, fields, source.rows)
+  add_data(edit bytes, shares, source.rows)
   spec area = bytes[start.size..]
-  proof table_is_kept(source, fields, area)
+  proof table_is_kept(source, shares, area)
   block.pad(edit bytes, 0)
   prove standard.between(bytes, start.size, start.size + area.size) == area
   prove every file: List<u8> {
@@ -88,41 +88,41 @@ pub spec fn is_table(cards: [Card], size: Int, file: [u8], written: [u8], source
     and block.is_padded(written, size + declared.heap_end, 0)
 }
 
-fn fields_of(source: Table) -> List<Field> fails Problem {
+fn shares_of(source: Table) -> List<Share> fails Problem {
   claim if succeeds {
-    result.size == source.columns.size and are_fields_of(result, source)
+    result.size == source.columns.size and are_shares_of(result, source)
   }
 
-  var fields = List<Field>(), heap_size: Size = 0
+  var shares = List<Share>(), heap_size: Size = 0
   for index, each in source.columns {
-    invariant fields.size == index and heap_size == heap_of(fields).size
+    invariant shares.size == index and heap_size == heap_of(shares).size
 
-    // Each field stores its column, with its lists just after those of the fields before it.
-    invariant are_fields_of(fields, source)
+    // Each share stores its column, with its lists just after those of the shares before it.
+    invariant are_shares_of(shares, source)
 
-    field = described_field(each, index + 1, source.rows, heap_size)
-    heap_size = Size.of(heap_size + field.lists.size) else fail Problem(:too_large, "PCOUNT")
-    fields.push(field)
+    share = share_for_column(each, index + 1, source.rows, heap_size)
+    heap_size = Size.of(heap_size + share.lists.size) else fail Problem(:too_large, "PCOUNT")
+    shares.push(share)
   }
 
-  fields
+  shares
 }
 
-fn cards_for(source: Table, fields: [Field]) -> List<Card> fails Problem {
-  proved require every index, field in fields { field.is_described(index + 1) }
+fn cards_for(source: Table, shares: [Share]) -> List<Card> fails Problem {
+  proved require every index, share in shares { share.has_cards_for(index + 1) }
   proved require every entry in source.cards { not standard.is_table_keyword(entry.keyword) }
   claim if succeeds {
-    standard.declared_by(result) == declared_for(fields, source.rows)
+    standard.declared_by(result) == declared_for(shares, source.rows)
   }
 
   claim if succeeds {
     every entry in result { standard.is_followed(entry) }
   }
 
-  row_size = Size.of(fields.sum(field => i128(field.form.cell_size())))
+  row_size = Size.of(shares.sum(share => i128(share.form.cell_size())))
     else fail Problem(:too_large, "NAXIS1")
   heap_size =
-    Size.of(fields.sum(field => i128(field.lists.size))) else fail Problem(:too_large, "PCOUNT")
+    Size.of(shares.sum(share => i128(share.lists.size))) else fail Problem(:too_large, "PCOUNT")
   required: List<Card> = [
     text_card("XTENSION", "BINTABLE"),
     integer_card("BITPIX", 8),
@@ -131,47 +131,48 @@ fn cards_for(source: Table, fields: [Field]) -> List<Card> fails Problem {
     integer_card("NAXIS2", source.rows),
     integer_card("PCOUNT", heap_size),
     integer_card("GCOUNT", 1),
-    integer_card("TFIELDS", fields.size),
+    integer_card("TFIELDS", shares.size),
   ]
 
   spec before = required
-  cards = required + fields.flat_map(field => field.cards) + source.cards
-  prove row_size == form.row_size_of(forms_of(fields)) and heap_size == heap_of(fields).size
-  prove every index, field in fields {
-    standard.form_of(cards, index + 1) == field.form
-      and standard.coding_of(cards, index + 1) == standard.coding_of(field.cards, index + 1)
+  cards = required + shares.flat_map(share => share.cards) + source.cards
+  prove row_size == form.row_size_of(forms_of(shares)) and heap_size == heap_of(shares).size
+  prove every index, share in shares {
+    standard.form_of(cards, index + 1) == share.form
+      and standard.coding_of(cards, index + 1) == standard.coding_of(share.cards, index + 1)
   } by {
-    own_cards_decide(before, fields, source.cards, index)
+    own_cards_decide(before, shares, source.cards, index)
   }
 
-  proof forms_are_declared(cards, fields, fields.size)
-  proof no_field_moves_the_heap(fields)
+  proof forms_are_declared(cards, shares, shares.size)
+  proof no_share_moves_the_heap(shares)
   prove header.value_of(cards, "THEAP") is :undefined
   prove header.integer_of(cards, "NAXIS1") == row_size
   prove header.integer_of(cards, "NAXIS2") == source.rows
   prove header.integer_of(cards, "PCOUNT") == heap_size
-  prove header.integer_of(cards, "TFIELDS") == fields.size
+  prove header.integer_of(cards, "TFIELDS") == shares.size
   cards
 }
 
 // The number is the column's position, from 1, as its keywords give it.
-fn described_field(source: Column, number: Size, rows: Size, heap_start: Size) -> Field
+fn share_for_column(source: Column, number: Size, rows: Size, heap_start: Size) -> Share
     fails Problem {
-  claim if succeeds { result.is_described(number) }
+  claim if succeeds { result.has_cards_for(number) }
   claim if succeeds { result.stores(source, number, rows, heap_start) }
 
   encoded = encoder.encode(source, number, rows)
   storage_cards = encoded.cards
-  var field = field_for(encoded, rows, heap_start)
-  code = field.form.code(field.longest)
-  proof form.code_reads_back(field.form, field.longest)
-  naming_cards = describe(source, number, code)
-  field.cards = naming_cards + storage_cards
-  prove standard.coding_of(field.cards, number) == standard.coding_of(storage_cards, number)
-  field
+  var share = place_elements(encoded, rows, heap_start)
+  code = share.form.code(share.longest)
+  proof form.code_reads_back(share.form, share.longest)
+  first_cards = naming_cards(source, number, code)
+  share.cards = first_cards + storage_cards
+  prove standard.coding_of(share.cards, number) == standard.coding_of(storage_cards, number)
+  share
 }
 
-fn field_for(take encoded: Encoded, rows: Size, heap_start: Size) -> Field fails Problem {
+// Puts a column's elements in its cells, or else in lists that start at this place in the heap.
+fn place_elements(take encoded: Encoded, rows: Size, heap_start: Size) -> Share fails Problem {
   proved require encoded.shape.takes(rows, encoded.element, encoded.bytes.size)
   claim if succeeds {
     result.form.element == old encoded.element
@@ -191,7 +192,7 @@ fn field_for(take encoded: Encoded, rows: Size, heap_start: Size) -> Field fails
 
   Encoded { element, shape, bytes, .. } = take encoded
   match shape {
-    :fixed(count) => Field { form: Form { element, layout: :repeated(count) }, cells: bytes }
+    :fixed(count) => Share { form: Form { element, placement: :repeated(count) }, cells: bytes }
     :lists(lengths) => {
       heap_end = Size.of(heap_start + bytes.size) else fail Problem(:too_large, "PCOUNT")
       spans = heap.lay_out(lengths, element, heap_start, heap_end) else never
@@ -205,12 +206,18 @@ fn field_for(take encoded: Encoded, rows: Size, heap_start: Size) -> Field fails
       }
 
       longest = lengths.max() else 0
-      Field { form: Form { element, layout: :in_heap(descriptor) }, cells, lists: bytes, longest }
+      Share {
+        form: Form { element, placement: :in_heap(descriptor) },
+        cells,
+        lists: bytes,
+        longest,
+      }
     }
   }
 }
 
-fn describe(source: Column, number: Size, code: Str) -> List<Card> fails Problem {
+// Returns a column's TTYPE, TFORM and TUNIT.
+fn naming_cards(source: Column, number: Size, code: Str) -> List<Card> fails Problem {
   proved require spelling.is_word(code)
   claim if succeeds { standard.are_for_column(result, number) }
   claim if succeeds {
@@ -243,39 +250,39 @@ fn text_card(keyword: Str, text: Str, comment: Str = "") -> Card {
 }
 
 // Adds the rows, and then the heap.
-fn add_data(edit bytes: List<u8>, fields: [Field], rows: Size) {
-  proved require are_whole(fields, rows)
-  claim (old bytes).is_prefix_of(bytes) and has_fields(bytes[old bytes.size..], fields, rows)
+fn add_data(edit bytes: List<u8>, shares: [Share], rows: Size) {
+  proved require are_whole(shares, rows)
+  claim (old bytes).is_prefix_of(bytes) and has_shares(bytes[old bytes.size..], shares, rows)
 
-  add_rows(edit bytes, fields, rows)
+  add_rows(edit bytes, shares, rows)
   spec with_rows = bytes
-  for index, field in fields {
-    invariant bytes == with_rows + heap_of(fields[..index])
+  for index, share in shares {
+    invariant bytes == with_rows + heap_of(shares[..index])
 
-    bytes.extend(field.lists)
+    bytes.extend(share.lists)
   }
 
-  proof fields_come_back(fields, rows)
+  proof shares_come_back(shares, rows)
 }
 
-fn add_rows(edit bytes: List<u8>, fields: [Field], rows: Size) {
-  proved require are_whole(fields, rows)
-  claim bytes == old bytes + rows_of(fields, rows)
+fn add_rows(edit bytes: List<u8>, shares: [Share], rows: Size) {
+  proved require are_whole(shares, rows)
+  claim bytes == old bytes + rows_of(shares, rows)
 
   // Rows that take no bytes can be too many to count through.
-  if fields.all(field => field.cells.is_empty()) {
-    proof rows_have_one_size(fields, rows, rows)
+  if shares.all(share => share.cells.is_empty()) {
+    proof rows_have_one_size(shares, rows, rows)
     return
   }
 
   for row in 0..rows {
-    invariant bytes == old bytes + rows_of(fields, row)
+    invariant bytes == old bytes + rows_of(shares, row)
 
-    for index, field in fields {
-      invariant bytes == old bytes + rows_of(fields, row) + row_of(fields[..index], row)
+    for index, share in shares {
+      invariant bytes == old bytes + rows_of(shares, row) + row_of(shares[..index], row)
 
-      size = field.cells.size / rows
-      bytes.extend(field.cells[row * size..(row + 1) * size])
+      size = share.cells.size / rows
+      bytes.extend(share.cells[row * size..(row + 1) * size])
     }
   }
 }

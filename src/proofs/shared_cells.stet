@@ -4,7 +4,7 @@ part of standard
 
 // The bytes of one row's elements.
 spec fn Field.bytes_at(self, heap_bytes: [u8], row: Int) -> [u8] {
-  match @form.layout {
+  match @form.placement {
     :repeated(_) => cell_at(@cells, @form.cell_size(), row)
     :in_heap(descriptor) =>
       between(heap_bytes, offset_at(@cells, descriptor, row), @list_end(descriptor, row))
@@ -19,7 +19,7 @@ proof fn list_is_in_its_place(
   rows: Int,
   row: Int,
 ) {
-  require field.form.layout == :in_heap(descriptor) and field.has_lists_inside(heap_bytes.size)
+  require field.form.placement == :in_heap(descriptor) and field.has_lists_inside(heap_bytes.size)
   require lengths.size == field.rows
     and every at, length in lengths { length == count_at(field.cells, descriptor, at) }
   require 0 <= rows <= field.rows and 0 <= row
@@ -48,7 +48,7 @@ proof fn row_is_in_its_place(field: Field, heap_bytes: [u8], shape: Shape, row: 
     shape.bytes_in(row, element),
   )
 
-  if field.form.layout is :in_heap(descriptor) and shape is :lists(lengths) {
+  if field.form.placement is :in_heap(descriptor) and shape is :lists(lengths) {
     list_is_in_its_place(field, heap_bytes, descriptor, lengths, field.rows, row)
   }
 }
@@ -60,7 +60,7 @@ proof fn descriptors_are_alike(
   other_row: Int,
   descriptor: Descriptor,
 ) {
-  require field.shares_cell(row, other, other_row) and field.form.layout == :in_heap(descriptor)
+  require field.shares_cell(row, other, other_row) and field.form.placement == :in_heap(descriptor)
   claim count_at(field.cells, descriptor, row) == count_at(other.cells, descriptor, other_row)
   claim offset_at(field.cells, descriptor, row) == offset_at(other.cells, descriptor, other_row)
 }
@@ -76,11 +76,6 @@ proof fn integer_is_in_its_place(
     and 0 <= i
     and width.size * (i + 1) <= piece.size
   claim integers.stored_at(bytes, width, before + i) == integers.stored_at(piece, width, i)
-}
-
-proof fn first_rows_go_by_values(shape: Shape, element: Element, rows: Int) {
-  require element != :bit and 0 <= rows
-  claim shape.bytes_in(rows, element) == element.size * shape.values_in(rows)
 }
 
 // Whether a row of this column has the integers that these bytes store.
@@ -112,7 +107,7 @@ proof fn row_is_given(
   claim coding.gives_row(width, field.bytes_at(heap_bytes, row), found, row)
 
   row_is_in_its_place(field, heap_bytes, found.shape, row)
-  first_rows_go_by_values(found.shape, field.form.element, row)
+  column.size_goes_by_values(found.shape, row, field.form.element)
   bytes = field.bytes(heap_bytes)
   piece = field.bytes_at(heap_bytes, row)
   before = found.shape.values_in(row)
@@ -161,7 +156,7 @@ pub proof fn shared_cells_are_alike(
   require other_field.means(heap_bytes, coding, other) and coding.allows(other.values)
   claim coding.has_same_row(found, row, other, other_row)
 
-  if field.form.layout is :in_heap(descriptor) {
+  if field.form.placement is :in_heap(descriptor) {
     descriptors_are_alike(field, row, other_field, other_row, descriptor)
   }
 
