@@ -2,6 +2,7 @@
 
 import ./src/card { Value }
 import ./src/column { Complex, Shape, Values }
+import ./src/helpers { integer_column }
 import ./src/samples { odd_number }
 
 fn round_trip(source: Table) -> Table {
@@ -12,11 +13,6 @@ fn round_trip(source: Table) -> Table {
 
 // A row with a value for each kind of column. The small types lead to the narrow formats.
 data Row { tiny: i8?, short: u16?, long: i32?, wide: Int?, huge: u64, real: i32, flag: Bool? }
-
-fn integer_column(name: Str, readings: [Int?]) -> Column {
-  values: Values = :integers(readings.map(reading => reading else 0))
-  Column { name, values, missing: readings.map(reading => reading is none) }
-}
 
 test "any table comes back" (first: Row, others: List<Row>) {
   // The first row makes sure that the unsigned column is read as that.

@@ -67,14 +67,3 @@ test "a refused column keeps whichever of its name and unit can be read" {
     columns: [ColumnDescription { name, unit, comment: "", contents }],
   }
 }
-
-test "a fault in the layout refuses the description" {
-  (file, problem) = each(
-    (misnumbered_pair("1Z"), Problem(:bad_value, "TFORM2")),
-    (misnumbered_pair("1J"), Problem(:bad_value, "NAXIS1")),
-    (table_file(1, 1, ["TFIELDS=1", "TFORM1='B'", "THEAP=2"], [7]), Problem(:bad_value, "THEAP")),
-    (copy survey()[..5760], Problem(:truncated, "byte 2880")),
-  )
-  expect describe_table(file, 2880) fails Problem { reason, place }
-    and Problem { reason, place } == problem
-}

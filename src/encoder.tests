@@ -2,16 +2,11 @@
 
 import ./card { Value }
 import ./column { Complex, Table, Values }
+import ./helpers { integer_column }
 import ./part
 import ./samples { empty_primary, padded }
 import ./table_reader { read_table }
 import ./table_writer { write_table }
-
-// A gap has 0 in its place, as it does when it's read.
-fn column_of(readings: [Int?], marker: Int?) -> Column {
-  values: Values = :integers(readings.map(reading => reading else 0))
-  Column { name: "A", values, missing: readings.map(reading => reading is none), marker }
-}
 
 fn table_of(source: Column) -> Table {
   rows = if source.shape is :lists(lengths) { lengths.size } else { source.values.size() }
@@ -45,39 +40,41 @@ fn longs(numbers: [Int]) -> List<u8> { numbers.flat_map(number => u32.wrap(numbe
 
 test "a chosen marker widens a column that has no room for it" {
   readings: List<Int?> = [10, none, 200]
-  expect written(column_of(readings, -999))
+  expect written(integer_column("A", readings, -999))
     == stored("1I", :undefined, -999, shorts([10, -999, 200]))
-  expect written(column_of(readings, none)) == stored("1B", :undefined, 255, [10, 255, 200])
+  expect written(integer_column("A", readings, none))
+    == stored("1B", :undefined, 255, [10, 255, 200])
 }
 
 test "a chosen marker is TNULL plus TZERO" {
   readings: List<Int?> = [40000, none, 44500]
   (marker, null) = each((65535, 32767), (0, -32768))
-  expect written(column_of(readings, marker))
+  expect written(integer_column("A", readings, marker))
     == stored("1I", :integer(32768), null, shorts([7232, null, 11732]))
-  expect written(column_of(readings, -999))
+  expect written(integer_column("A", readings, -999))
     == stored("1J", :undefined, -999, longs([40000, -999, 44500]))
 }
 
 test "a chosen marker is declared even if there are no gaps" {
-  expect written(column_of([1, 2, 3], -1)) == stored("1B", :integer(-128), 127, [129, 130, 131])
-  expect written(column_of([], -999)) == stored("1I", :undefined, -999, [])
+  expect written(integer_column("A", [1, 2, 3], -1))
+    == stored("1B", :integer(-128), 127, [129, 130, 131])
+  expect written(integer_column("A", [], -999)) == stored("1I", :undefined, -999, [])
 }
 
 test "lists have their chosen marker in the heap" {
-  source = Column { ..column_of([1, none, 3], -999), shape: :lists([2, 0, 1]) }
+  source = Column { ..integer_column("A", [1, none, 3], -999), shape: :lists([2, 0, 1]) }
   expect written(source)
     == stored("1PI(2)", :undefined, -999, longs([2, 0, 0, 4, 1, 4]) + shorts([1, -999, 3]))
 }
 
 test "a scaled column's chosen marker is TNULL alone" {
   values: Values = :scaled(Scaled { stored: [4, 0, 6], scale: 0.5, zero: 100.0 })
-  expect written(Column { ..column_of([4, none, 6], -1), values })
+  expect written(Column { ..integer_column("A", [4, none, 6], -1), values })
     == stored("1I", :real(100.0), -1, shorts([4, -1, 6]))
 }
 
 test "the largest unsigned readings can't have a negative marker" {
-  source = Column { ..column_of([1, none], 0), values: :unsigned([u64.max_value(), 0]) }
+  source = Column { ..integer_column("A", [1, none], 0), values: :unsigned([u64.max_value(), 0]) }
   area = longs([0x7fff_ffff, -1, 0x8000_0000, 0])
   expect written(source) == stored("1K", :numeral("9223372036854775808"), Int.min_value(), area)
   expect write_table(table_of(Column { ..source, marker: -999 })) fails Problem {
@@ -87,7 +84,11 @@ test "the largest unsigned readings can't have a negative marker" {
 }
 
 test "smaller unsigned readings can have a negative marker" {
-  source = Column { ..column_of([1, none], -999), values: :unsigned([u64(Int.max_value()), 0]) }
+  source = Column {
+    ..integer_column("A", [1, none], -999),
+    values: :unsigned([u64(Int.max_value()), 0]),
+  }
+
   expect write_table(table_of(source))[2880..] == padded(longs([0x7fff_ffff, -1, -1, -999]))
 }
 
@@ -115,12 +116,12 @@ test "a reading that equals the chosen marker is refused, with or without gaps" 
   clashing = Column { name: "B", shape, values, missing: each([], [true, false]), marker: 999 }
   expect write_table(Table {
     rows: 2,
-    columns: [column_of([1, none], 999), clashing],
+    columns: [integer_column("A", [1, none], 999), clashing],
   }) fails Problem { reason: :marker_in_use, place: "column 2" }
 }
 
 test "what's in a gap's place may equal the chosen marker" {
-  expect written(column_of([7, none], 0)) == stored("1B", :undefined, 0, [7, 0])
+  expect written(integer_column("A", [7, none], 0)) == stored("1B", :undefined, 0, [7, 0])
 }
 
 // The letter of the narrowest type that has both numbers, by the standard's ranges.
@@ -140,7 +141,7 @@ fn edges() -> List<Int> {
 test "any reading and marker at a type's edges take the narrowest type for both" {
   for reading in edges() {
     for marker in edges() {
-      source = column_of([reading, none], marker)
+      source = integer_column("A", [reading, none], marker)
       if reading == marker {
         expect write_table(table_of(source)) fails Problem { reason: :marker_in_use, .. }
         continue

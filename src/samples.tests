@@ -46,11 +46,38 @@ pub fn table_file(
   empty_primary() + header_of(start + cards, lines) + padded(area)
 }
 
-// Returns a file with one row of this many `1I` columns, each of which stores 7232.
+// Returns a file with this many columns of one form, all of whose cells store these bytes.
+pub fn like_columns(
+  count: Size,
+  code: Str,
+  cell: [u8],
+  cards: [Str] = [],
+  lines: [Str] = [],
+  rows: Size = 1,
+) -> List<u8> {
+  start = ["TFIELDS={count}"] + List.filled_by(count, i => "TFORM{i + 1}='{code}'")
+  area = List.filled_by(rows * count * cell.size, i => cell[i % cell.size])
+  table_file(count * cell.size, rows, start.map(entry => entry[..]) + cards, area, lines)
+}
+
+// With the standard's offset, these columns would read as 40000.
 pub fn stored_7232(count: Size, lines: [Str]) -> List<u8> {
-  cards = ["TFIELDS={count}"] + List.filled_by(count, i => "TFORM{i + 1}='1I'")
-  area = List.filled_by(2 * count, i => if i % 2 == 0 { u8(0x1c) } else { 0x40 })
-  table_file(2 * count, 1, cards.map(entry => entry[..]), area, lines)
+  like_columns(count, "1I", [0x1c, 0x40], lines: lines)
+}
+
+// Returns a file with a column of lists. Each row is a count and an offset.
+pub fn lists_file(code: Str, rows: [(Int, Int)], after_rows: [u8], cards: [Str] = []) -> List<u8> {
+  is_wide = code.contains("Q")
+  var area = List<u8>()
+  for (count, offset) in rows {
+    for number in [count, offset] {
+      if is_wide { area.put_be64(u64.wrap(number)) } else { area.put_be32(u32.wrap(number)) }
+    }
+  }
+
+  form_card = "TFORM1='{code}'"
+  start: List<Str> = ["TFIELDS=1", form_card]
+  table_file(if is_wide { 16 } else { 8 }, rows.size, start + cards, area + after_rows)
 }
 
 // Returns an odd number of just this many bits. A double holds it only if that's 53 or fewer.

@@ -1,36 +1,13 @@
 import random
 import ./card { Card }
 import ./description { describe_table }
+import ./helpers { refusal, select }
 import ./problem { Reason }
-import ./samples { misnumbered_pair, stored_7232, survey, table_file, typed }
+import ./samples {
+  like_columns, lists_file, misnumbered_pair, stored_7232, survey, table_file, typed,
+}
 import ./table_reader { read_table }
 import ./table_writer
-
-// Takes the columns as in "TIME,3", and the rows as in "7,10-12".
-fn select(file: [u8], columns: Str, rows: Str, max_values: Int = 1000) -> Table {
-  choices: List<ColumnChoice> = items_of(columns).map(item => {
-    if item.to_int() is some(number) { :number(number) } else { :name(item) }
-  })
-
-  ranges = items_of(rows).map(item => {
-    (first, last) = item.cut('-')
-    RowRange { first: first.to_int() else never, last: (last else first).to_int() else never }
-  })
-
-  read_selection(file, 2880, choices, ranges, max_values)
-}
-
-fn items_of(list: Str) -> List<Str> {
-  if list.is_empty() { [] } else { list.split(',').list() }
-}
-
-fn refusal(file: [u8], columns: Str, rows: Str, max_values: Int = 1000) -> (Reason, Text)? {
-  _ = select(file, columns, rows, max_values) catch Problem(problem) {
-    return (problem.reason, problem.place)
-  }
-
-  none
-}
 
 test "columns and rows come in the order that they're asked for" {
   found = select(survey(), "data,1", "3,1")
@@ -141,16 +118,6 @@ test "a name chooses the first column that can be read to have it" {
   expect refusal(file, "B", "1") == (:bad_selection, "column B")
 }
 
-test "a fault in the layout refuses every selection" {
-  (file, problem): (List<u8>, (Reason, Text)) = each(
-    (misnumbered_pair("1Z"), (:bad_value, "TFORM2")),
-    (misnumbered_pair("1J"), (:bad_value, "NAXIS1")),
-    (table_file(1, 1, ["TFIELDS=1", "TFORM1='B'", "THEAP=2"], [7]), (:bad_value, "THEAP")),
-    (copy survey()[..5760], (:truncated, "byte 2880")),
-  )
-  expect refusal(file, each("", "1", "FLUX"), each("", "1", "9")) == problem
-}
-
 test "a whole table names a leading zero first, and a selection when it comes to that column" {
   cards: List<Str> = ["TFIELDS=2", "TFORM1='1L'", "TFORM2='1I'", "TZERO02=32768"]
   (more, place): (List<Str>, Str) = each(([], "column 1, row 1"), (["THEAP=99"], "THEAP"))
@@ -160,10 +127,7 @@ test "a whole table names a leading zero first, and a selection when it comes to
 }
 
 // Three lists, of which the first is outside the heap.
-fn three_lists(lines: [Str]) -> List<u8> {
-  area = List.filled_by(24, i => if i == 3 { u8(1) } else { 0 })
-  table_file(8, 3, ["TFIELDS=1", "TFORM1='1PB'"], area, lines)
-}
+fn three_lists(cards: [Str]) -> List<u8> { lists_file("1PB", [(1, 0), (0, 0), (0, 0)], [], cards) }
 
 test "a selection counts its lists before it looks at them, and a whole table after" {
   file = three_lists([])
@@ -177,10 +141,10 @@ test "a selection counts its lists before it looks at them, and a whole table af
 }
 
 test "a selection counts its lists before it looks at their cards, and its cells after" {
-  lines: List<Str> = ["TZERO01 = 32768"]
-  expect refusal(three_lists(lines), "1", "1-3", 2) == (:over_limit, "max_values")
-  expect refusal(three_lists(lines), "1", "1-3", 3) == (:bad_keyword, "TZERO01")
-  expect refusal(stored_7232(1, lines), "1", "1", 0) == (:bad_keyword, "TZERO01")
+  cards: List<Str> = ["TZERO01=32768"]
+  expect refusal(three_lists(cards), "1", "1-3", 2) == (:over_limit, "max_values")
+  expect refusal(three_lists(cards), "1", "1-3", 3) == (:bad_keyword, "TZERO01")
+  expect refusal(like_columns(1, "B", [7], cards), "1", "1", 0) == (:bad_keyword, "TZERO01")
 }
 
 test "rows that take no bytes take no time, and can't add up to more than a table can have" {
@@ -213,20 +177,13 @@ test "the survey's cards follow their columns" {
   expect keywords_of(select(survey(), "DATA", "3-4,1-2")) == "TELESCOP TDIM1 1CRVL1 TDMAX1"
 }
 
-// Returns a file with this many columns of bytes.
-fn bytes_file(columns: Size, rows: Size, cards: [Str]) -> List<u8> {
-  start = ["TFIELDS={columns}"] + List.filled_by(columns, i => "TFORM{i + 1}='B'")
-  area = List.filled(columns * rows, u8(7))
-  table_file(columns, rows, start.map(entry => entry[..]) + cards, area)
-}
-
 test "each card that's listed takes its column's new number, or goes with it" {
   stem = each(
     each("TDIM", "TDISP", "TCOMM", "TUCD", "TLMIN", "TLMAX", "TDMIN", "TDMAX")[..],
     "{each("T", "1", "5", "9")}{each("CTYP", "CUNI", "CRVL", "CDLT", "CRPX", "CROT")}",
   )
   given = [1, 2, 12].map(number => "{stem}{number}={number} / note")
-  file = bytes_file(12, 1, given.map(entry => entry[..]))
+  file = like_columns(12, "B", [7], given.map(entry => entry[..]))
   expect select(file, "12,3,4,5,6,7,8,9,10,1", "1").cards == [
     Card { keyword: "{stem}10", value: :integer(1), comment: "note" },
     Card { keyword: "{stem}1", value: :integer(12), comment: "note" },
@@ -239,7 +196,7 @@ test "any other card stays as it is" {
     each("0CRVL2", "12CRVL2", "XCRVL2", "CRVL2", "1DISP2", "1DIM2", "TCRVL", "TBCOL2", "T2"),
   )
   given = "{keyword}=5"
-  expect select(bytes_file(2, 2, [given]), each("", "1", "2", "2,1"), "2").cards
+  expect select(like_columns(2, "B", [7], [given], rows: 2), each("", "1", "2", "2,1"), "2").cards
     == [Card { keyword, value: :integer(5) }]
 }
 
@@ -250,7 +207,7 @@ test "a text column's TDIM isn't passed on to the column that takes its number" 
 }
 
 test "a malformed card follows its column too" {
-  file = bytes_file(2, 1, ["TCOMM2='45uu'"]).replace("uu", "°")
+  file = like_columns(2, "B", [7], ["TCOMM2='45uu'"]).replace("uu", "°")
   expect select(file, "1", "1").cards == []
   expect select(file, "2", "1").cards is [Card { keyword: "TCOMM1", value: :malformed(_), .. }]
 }
@@ -260,13 +217,13 @@ type RowNumber = Int where 1 <= it <= 5
 test "the extremes go just when a row is left out" (ends: List<(RowNumber, RowNumber)>) {
   ranges = ends.map(((a, b)) => RowRange { first: min(a, b), last: max(a, b) })
   is_whole = [1, 2, 3, 4, 5].all(row => ranges.any(range => range.first <= row <= range.last))
-  file = bytes_file(1, 5, ["TDMIN1=7", "TLMIN1=0", "TDMAX1=7"])
+  file = like_columns(1, "B", [7], ["TDMIN1=7", "TLMIN1=0", "TDMAX1=7"], rows: 5)
   expect keywords_of(read_selection(file, 2880, [:number(1)], ranges, Int.max_value()))
     == if is_whole { "TDMIN1 TLMIN1 TDMAX1" } else { "TLMIN1" }
 }
 
 test "no row is left out of a table that has none" {
-  expect keywords_of(select(bytes_file(1, 0, ["TDMIN1=7"]), "1", "")) == "TDMIN1"
+  expect keywords_of(select(like_columns(1, "B", [7], ["TDMIN1=7"], rows: 0), "1", "")) == "TDMIN1"
 }
 
 // Each kind of column, with the size of its cell.

@@ -1,19 +1,13 @@
 import ./card { Card }
 import ./column { Complex, Scaled }
 import ./header
+import ./helpers { read_cell, read_whole }
 import ./part { Part }
 import ./problem { Reason }
-import ./samples { empty_primary, odd_number, stored_7232, table_file, typed }
-import ./table_writer
-
-fn read(file: [u8]) -> Table { read_table(file, 2880, 1000) }
-
-// Reads a table that has one row and one column.
-fn read_cell(code: Str, cards: [Str], cell: [u8]) -> Column {
-  form_card = "TFORM1='{code}'"
-  start: List<Str> = ["TFIELDS=1", form_card]
-  read(table_file(cell.size, 1, start + cards, cell)).columns[0]
+import ./samples {
+  empty_primary, like_columns, lists_file, odd_number, stored_7232, table_file, typed,
 }
+import ./table_writer
 
 fn sample() -> List<u8> {
   cards = [
@@ -32,7 +26,7 @@ fn sample() -> List<u8> {
 }
 
 test "a table that was made by hand" {
-  expect read(sample()) == Table {
+  expect read_whole(sample()) == Table {
     cards: [Card { keyword: "TELESCOP", value: :text("Dish") }],
     rows: 2,
     columns: [
@@ -103,7 +97,7 @@ test "a marker or an offset that can't be read isn't ignored" {
 test "a name or a unit that isn't ASCII refuses the table" {
   keyword = each("TTYPE1", "TUNIT1")
   file = table_file(1, 1, ["TFIELDS=1", "TFORM1='B'", "{keyword}='uuJy'"], [7])
-  expect read(file.replace("uuJy", "µJy")) fails Problem { reason: :bad_value, place }
+  expect read_whole(file.replace("uuJy", "µJy")) fails Problem { reason: :bad_value, place }
     and place == keyword
 }
 
@@ -124,7 +118,7 @@ test "a form has to be known" {
     place: "TFORM1",
   }
 
-  expect read(table_file(0, 0, ["TFIELDS=1"], [])) fails Problem {
+  expect read_whole(table_file(0, 0, ["TFIELDS=1"], [])) fails Problem {
     reason: :missing_keyword,
     place: "TFORM1",
   }
@@ -137,7 +131,7 @@ test "a table has one group of bytes, in two axes" {
     "{keyword.pad_end(8)}= {usual} ",
     "{keyword.pad_end(8)}= {"{other}".pad_end(2)}",
   )
-  expect read(file[..2880] + table_part) fails Problem { reason: :bad_value, place }
+  expect read_whole(file[..2880] + table_part) fails Problem { reason: :bad_value, place }
     and place == keyword
 }
 
@@ -151,33 +145,18 @@ test "the caller's limit counts the values of every column" {
 }
 
 test "rows that take no bytes take no time" {
-  expect read(table_file(0, 1 << 56, ["TFIELDS=1", "TFORM1='0J'"], [])).rows == 1 << 56
-}
-
-// Returns a file with a column of lists. Each row is a count and an offset.
-fn lists_file(code: Str, rows: [(Int, Int)], after_rows: [u8], cards: [Str] = []) -> List<u8> {
-  is_wide = code.contains("Q")
-  var area = List<u8>()
-  for (count, offset) in rows {
-    for number in [count, offset] {
-      if is_wide { area.put_be64(u64.wrap(number)) } else { area.put_be32(u32.wrap(number)) }
-    }
-  }
-
-  form_card = "TFORM1='{code}'"
-  start: List<Str> = ["TFIELDS=1", form_card]
-  table_file(if is_wide { 16 } else { 8 }, rows.size, start + cards, area + after_rows)
+  expect read_whole(table_file(0, 1 << 56, ["TFIELDS=1", "TFORM1='0J'"], [])).rows == 1 << 56
 }
 
 test "lists may be out of order, shared, empty, or longer than their form says" {
   file = lists_file(each("PB", "1PB(1)", "1QB(3)"), [(2, 2), (0, -1), (3, 0)], [1, 2, 3, 4])
-  lists = read(file).columns[0]
+  lists = read_whole(file).columns[0]
   expect lists.shape == :lists([2, 0, 3]) and lists.values == :integers([3, 4, 1, 2, 3])
 }
 
 test "a list can't reach the padding, or the rows" {
   bad = each((2, 1), (3, 0), (1, 4), (1, -2), (-1, 0))
-  expect read(lists_file(each("1PI", "1QI"), [(2, 0), bad], [0, 1, 0, 2])) fails Problem {
+  expect read_whole(lists_file(each("1PI", "1QI"), [(2, 0), bad], [0, 1, 0, 2])) fails Problem {
     reason: :outside_heap,
     place: "column 1, row 2",
   }
@@ -186,24 +165,23 @@ test "a list can't reach the padding, or the rows" {
 test "no bit of a count or an offset is ignored" {
   (code, bits) = each(("1PB", 32), ("1QB", 64))
   number = Int.wrap(u64(1) << each(0..bits))
-  expect read(lists_file(code, [each((1, number), (number + 1, 0))], [7])) fails Problem {
+  expect read_whole(lists_file(code, [each((1, number), (number + 1, 0))], [7])) fails Problem {
     reason: :outside_heap,
     place: "column 1, row 1",
   }
 }
 
 test "THEAP moves the heap's start, and not its end" {
-  expect read(lists_file("PB", [(1, 0)], [9, 9, 5], ["THEAP=10"])).columns[0].values
+  expect read_whole(lists_file("PB", [(1, 0)], [9, 9, 5], ["THEAP=10"])).columns[0].values
     == :integers([5])
-  expect read(lists_file("PB", [(2, 0)], [9, 9, 5], ["THEAP=10"])) fails Problem {
+  expect read_whole(lists_file("PB", [(2, 0)], [9, 9, 5], ["THEAP=10"])) fails Problem {
     reason: :outside_heap,
     ..,
   }
 
-  expect read(lists_file("PB", [(0, 0)], [9, 9, 5], [each("THEAP=7", "THEAP=12")])) fails Problem {
-    reason: :bad_value,
-    place: "THEAP",
-  }
+  expect read_whole(
+    lists_file("PB", [(0, 0)], [9, 9, 5], [each("THEAP=7", "THEAP=12")])
+  ) fails Problem { reason: :bad_value, place: "THEAP" }
 }
 
 test "a row has at most one list in a column" {
@@ -212,7 +190,7 @@ test "a row has at most one list in a column" {
 }
 
 test "shared lists count toward the limit each time" {
-  expect read(lists_file("PB", List.filled(11, (100, 0)), [0; 100])) fails Problem {
+  expect read_whole(lists_file("PB", List.filled(11, (100, 0)), [0; 100])) fails Problem {
     reason: :over_limit,
     ..,
   }
@@ -235,7 +213,7 @@ test "a bad text or logical names its row, wherever it is in its cell" {
     (table_file(2, 3, ["TFIELDS=1", "TFORM1='2{letter}{each("", "1")}'"], bytes), at / 2 + 1),
     (lists_file("P{letter}", [(0, 0), (1, 5), (0, 0), (5, 0)], bytes), if at == 5 { 2 } else { 4 }),
   )
-  expect read(file) fails Problem { reason: found, place }
+  expect read_whole(file) fails Problem { reason: found, place }
     and found == reason
     and place == "column 1, row {row}"
 }
@@ -291,7 +269,7 @@ test "each text that's packed into a cell is read, however its width is declared
 test "substrings with a separator, or in a list, are one text" {
   expect read_cell("8A:SSTR4/032", [], "XX YY\0\0\0").values == :texts(["XX YY"])
   file = lists_file(each("1PA(8):SSTR4", "1PA:SSTR4"), [(8, 0)], "XX  YY  ")
-  expect read(file).columns[0].values == :texts(["XX  YY"])
+  expect read_whole(file).columns[0].values == :texts(["XX  YY"])
 }
 
 test "a TDIM comes before a width for substrings" {
@@ -305,8 +283,9 @@ test "a width of 0, or a cell of no characters, divides nothing" {
 }
 
 test "a list of characters is one text" {
-  expect read(lists_file("PA", [(3, 0), (0, 0)], "Sun")).columns[0].values == :texts(["Sun", ""])
-  expect read(lists_file("PA", [(4, 0)], "XXYY", ["TDIM1='(2,2)'"])) fails Problem {
+  expect read_whole(lists_file("PA", [(3, 0), (0, 0)], "Sun")).columns[0].values
+    == :texts(["Sun", ""])
+  expect read_whole(lists_file("PA", [(4, 0)], "XXYY", ["TDIM1='(2,2)'"])) fails Problem {
     reason: :bad_value,
     place: "TDIM1",
   }
@@ -408,12 +387,6 @@ test "the header of a table with a leading zero can be read by itself" {
   expect found.cards.has(header.integer_card("TZERO01", 32768)) and found.end == file.size
 }
 
-// Reads a row of columns that have this form, each of which stores a byte that's 7.
-fn read_sevens(count: Size, code: Str, cards: [Str]) -> Table {
-  start = ["TFIELDS={count}"] + List.filled_by(count, i => "TFORM{i + 1}='{code}'")
-  read(table_file(count, 1, start.map(entry => entry[..]) + cards, List.filled(count, u8(7))))
-}
-
 test "a card that scales or marks a column is applied or refused, however it's numbered" {
   (count, number) = each((1, 0), (1, 1), (1, 2), (1, 10), (12, 10), (12, 12), (12, 13), (101, 100))
   stem = each("TZERO", "TSCAL", "TNULL", "tzero")
@@ -421,14 +394,17 @@ test "a card that scales or marks a column is applied or refused, however it's n
   keyword = "{stem}{"0".repeat(zeros)}{number}"
   given = "{keyword}=7"
   code = each("B", "8X")
-  without = read_sevens(count, code, [])
+  without = read_whole(like_columns(count, code, [7], []))
   if not (1 <= number <= count) {
-    expect read_sevens(count, code, [given]) == without
+    expect read_whole(like_columns(count, code, [7], [given])) == without
   } else if zeros > 0 {
-    expect read_sevens(count, code, [given]) fails Problem { reason: :bad_keyword, place }
-      and place == keyword
+    expect read_whole(like_columns(count, code, [7], [given])) fails Problem {
+      reason: :bad_keyword,
+      place,
+    } and place == keyword
   } else if code == "B" and stem != "tzero" {
-    expect read_sevens(count, code, [given]).columns[number - 1] != without.columns[number - 1]
+    expect read_whole(like_columns(count, code, [7], [given])).columns[number - 1]
+      != without.columns[number - 1]
   }
 }
 
@@ -440,7 +416,7 @@ test "a caller's card that only looks like a misnumbered one comes back" {
 
   columns: List<Column> = [Column { name: "A", values: :integers([7]), missing: [false] }]
   source = Table { cards: [entry], rows: 1, columns }
-  expect read(empty_primary() + table_writer.write_table(source)) == source
+  expect read_whole(empty_primary() + table_writer.write_table(source)) == source
 }
 
 test "the standard's widest offset counts only if that's what its digits say" {
@@ -529,8 +505,9 @@ test "a scale that's taken for 1 has to be 1, however it and the offset are writ
 
 test "each card of a repeated offset has to agree, in any column" {
   (exact, other) = ("TZERO2=32768.0", "TZERO2=32768.0000000000000001")
-  expect read_sevens(2, "B", [exact, "TZERO2=3.2768E4"]).columns[1].values == :integers([32775])
-  expect read_sevens(2, "B", each([exact, other], [other, exact])) fails Problem {
+  expect read_whole(like_columns(2, "B", [7], [exact, "TZERO2=3.2768E4"])).columns[1].values
+    == :integers([32775])
+  expect read_whole(like_columns(2, "B", [7], each([exact, other], [other, exact]))) fails Problem {
     reason: :out_of_range,
     place: "TZERO2",
   }
@@ -549,7 +526,7 @@ test "digits don't matter for a scaled column, for floats, or for no column" {
 test "a card that's left after END has no say" {
   cards = ["TFIELDS=1", "TFORM1='B'", "TZERO1=5.0"]
   file = table_file(1, 1, cards, [7], ["END", "TZERO1  = 5.0000000000000001"])
-  expect read(file).columns[0].values == :integers([12])
+  expect read_whole(file).columns[0].values == :integers([12])
 }
 
 test "a table that's compressed, or may be, is refused, but its header is read" {
@@ -561,7 +538,7 @@ test "a table that's compressed, or may be, is refused, but its header is read" 
   )
   start: List<Str> = ["TFIELDS=1", "TFORM1='B'"]
   file = table_file(1, 1, start + given, [7])
-  expect read(file) fails Problem { reason: found, place: "ZTABLE" } and found == reason
+  expect read_whole(file) fails Problem { reason: found, place: "ZTABLE" } and found == reason
   expect part.read_part(file, 2880) is Part { kind: :binary_table, end: 8640, .. }
 }
 
@@ -570,14 +547,14 @@ test "a card that's named END doesn't end the header" {
   (later, reading): (List<Str>, Int) =
     each((["TZERO1  = 32768"], 40000), (List.filled(30, "COMMENT"), 7232))
   file = stored_7232(1, times + later)
-  expect read(file).columns[0].values == :integers([reading])
-  expect read(file).cards[..2] == [
+  expect read_whole(file).columns[0].values == :integers([reading])
+  expect read_whole(file).cards[..2] == [
     Card { keyword: "START", value: :text("12:00") },
     Card { keyword: "END", value: :malformed(typed(times[1..])) },
   ]
 
   endless = file[..2880] + file[2880..].replace(typed(["END"]), typed([""]))
-  expect read(endless) fails Problem { reason: :truncated, .. }
+  expect read_whole(endless) fails Problem { reason: :truncated, .. }
 }
 
 test "anything but spaces after END makes it one more malformed card, wherever it is" (mark: u8) {
@@ -593,17 +570,17 @@ test "anything but spaces after END makes it one more malformed card, wherever i
   file =
     stored_7232(1, lines[..position] + stand_in + lines[position..]).replace(typed(stand_in), line)
   if is_exact {
-    var expected = read(stored_7232(1, lines))
+    var expected = read_whole(stored_7232(1, lines))
     expected.cards.insert(min(position, 30), Card { keyword: "END", value: :malformed(line) })
-    expect read(file) == expected
+    expect read_whole(file) == expected
   } else {
-    expect read(file) fails Problem { reason: :out_of_range, place: "TZERO1" }
+    expect read_whole(file) fails Problem { reason: :out_of_range, place: "TZERO1" }
   }
 }
 
 test "a string that goes on in a malformed card isn't cut short" {
   lines: List<Str> = ["OBJECT  = 'abc&'", "CONTINUE  'd?f&'", "CONTINUE  'ghi'", "TELESCOP= 'Dish'"]
-  found = read(stored_7232(1, lines))
+  found = read_whole(stored_7232(1, lines))
   expect found.columns[0].values == :integers([7232])
   expect found.cards == [
     Card { keyword: "OBJECT", value: :malformed(typed([lines[0]])) },
@@ -612,7 +589,7 @@ test "a string that goes on in a malformed card isn't cut short" {
     Card { keyword: "TELESCOP", value: :text("Dish") },
   ]
 
-  expect read(stored_7232(1, [lines[0], "CONTINUE  'def&'", lines[2]])).cards[0].value
+  expect read_whole(stored_7232(1, [lines[0], "CONTINUE  'def&'", lines[2]])).cards[0].value
     == :text("abcdefghi")
-  expect read(stored_7232(1, [lines[0], lines[3]])).cards[0].value == :text("abc&")
+  expect read_whole(stored_7232(1, [lines[0], lines[3]])).cards[0].value == :text("abc&")
 }
