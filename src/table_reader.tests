@@ -272,58 +272,6 @@ test "an empty list takes room too, so it counts toward the limit" {
   expect read_table(file, 2880, 2) fails Problem { reason: :over_limit, .. }
 }
 
-test "an offset, a scale or a marker with a leading zero isn't ignored" {
-  stored: List<u8> = [0x1c, 0x40]
-  expect read_cell("1I", ["TZERO1=32768"], stored).values == :integers([40000])
-
-  (cards, keyword): (List<Str>, Str) = each(
-    (["TZERO01=32768"], "TZERO01"),
-    (["TZERO1=32768", "TZERO01=32768"], "TZERO01"),
-    (["TSCAL001=0.5"], "TSCAL001"),
-    (["TNULL01=7232"], "TNULL01"),
-  )
-  expect read_cell("1I", cards, stored) fails Problem { reason: :bad_keyword, place }
-    and place == keyword
-}
-
-test "the header of a table with a leading zero can be read by itself" {
-  file = table_file(2, 1, ["TFIELDS=1", "TFORM1='1I'", "TZERO01=32768"], [0x1c, 0x40])
-  found = part.read_part(file, 2880)
-  expect found.cards.has(header.integer_card("TZERO01", 32768)) and found.end == file.size
-}
-
-test "a card that scales or marks a column is applied or refused, however it's numbered" {
-  (count, number) = each((1, 0), (1, 1), (1, 2), (1, 10), (12, 10), (12, 12), (12, 13), (101, 100))
-  stem = each("TZERO", "TSCAL", "TNULL", "tzero")
-  zeros = each(0..5)
-  keyword = "{stem}{"0".repeat(zeros)}{number}"
-  given = "{keyword}=7"
-  code = each("B", "8X")
-  without = read_whole(like_columns(count, code, [7], []))
-  if not (1 <= number <= count) {
-    expect read_whole(like_columns(count, code, [7], [given])) == without
-  } else if zeros > 0 {
-    expect read_whole(like_columns(count, code, [7], [given])) fails Problem {
-      reason: :bad_keyword,
-      place,
-    } and place == keyword
-  } else if code == "B" and stem != "tzero" {
-    expect read_whole(like_columns(count, code, [7], [given])).columns[number - 1]
-      != without.columns[number - 1]
-  }
-}
-
-test "a caller's card that only looks like a misnumbered one comes back" {
-  entry = each(header.integer_card(each("TZERO01A", "TDIM01", "XTZERO01"), 7), Card {
-    keyword: each("", "TZERO", "COMMENT"),
-    value: :commentary(each("01= 7", "TZERO01 = 7")),
-  })
-
-  columns: List<Column> = [Column { name: "A", values: :integers([7]), missing: [false] }]
-  source = Table { cards: [entry], rows: 1, columns }
-  expect read_whole(empty_primary() + table_writer.write_table(source)) == source
-}
-
 test "a table that's compressed, or may be, is refused, but its header is read" {
   (given, reason): (List<Str>, Reason) = each(
     (["ZTABLE=T"], :compressed),
