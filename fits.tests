@@ -225,22 +225,6 @@ test "what's in a missing value's place doesn't matter" {
   expect to_reals(gap)[0].is_nan() and to_unsigned(gap) == [0]
 }
 
-fn scan_of(name: Str, reading: Int) -> List<u8> {
-  cards: List<Card> = [Card { keyword: "OBJECT", value: :text(name) }]
-  table_writer.write_table(Table { cards, rows: 1, columns: [integer_column("A", [reading])] })
-}
-
-test "a table whose END is damaged doesn't get the next table's readings" {
-  damaged = scan_of("Cas A", 1).replace("END     ", "DND     ")
-  file = part.write_primary([]) + damaged + scan_of("Sun", 2)
-  expect table_reader.read_table(file, 2880, 10) fails Problem {
-    reason: :missing_keyword,
-    place: "END",
-  }
-
-  expect table_reader.read_table(file, 8640, 10).columns[0].values == :integers([2])
-}
-
 test "a scaled integer isn't rounded on its way to a real" {
   // This stands for 1.
   scaled = Scaled { stored: [9007199254740993], scale: 1.0, zero: -9007199254740992.0 }

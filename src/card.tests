@@ -1,8 +1,11 @@
-import ./samples { typed }
+import ./helpers { read_whole }
+import ./samples { stored_7232, typed }
 
 fn cards_of(lines: [Str]) -> List<Card> { read_cards(typed(lines)) }
 
 fn value_of(field: Str) -> Value { cards_of(["KEY     = {field}"])[0].value }
+
+// ## One card
 
 test "each kind of value" {
   expect value_of("") == :undefined
@@ -34,14 +37,6 @@ test "both parts of a complex number have to be reals" {
   expect value_of(each("(x, 1)", "(1, x)", "(1, \t2)")) is :malformed(_)
 }
 
-test "commentary has to be printable" {
-  expect cards_of(["COMMENT a\tb"]) is [Card { keyword: "COMMENT", value: :malformed(_), .. }]
-}
-
-test "CONTINUE never has a value of its own" {
-  expect cards_of(["CONTINUE= 5"]) == [Card { keyword: "CONTINUE", value: :commentary("= 5") }]
-}
-
 test "a bad keyword can still be found" {
   expect cards_of(["tzero1=5"]) is [Card { keyword: "TZERO1", value: :malformed(_), .. }]
 }
@@ -59,6 +54,16 @@ test "commentary" {
     Card { keyword: "HIERARCH", value: :commentary(" DISH SIZE = 3") },
   ]
 }
+
+test "commentary has to be printable" {
+  expect cards_of(["COMMENT a\tb"]) is [Card { keyword: "COMMENT", value: :malformed(_), .. }]
+}
+
+test "CONTINUE never has a value of its own" {
+  expect cards_of(["CONTINUE= 5"]) == [Card { keyword: "CONTINUE", value: :commentary("= 5") }]
+}
+
+// ## Continued strings
 
 test "a continued string is joined, and so are its comments" {
   lines = [
@@ -78,6 +83,22 @@ test "an ampersand stays unless a string continues it" {
     == [:text("R&"), :commentary("  5")]
   expect cards_of(["A       = 'R&&'", "CONTINUE  ''", "CONTINUE  'x'"]).map(card => card.value)
     == [:text("R&"), :commentary("  'x'")]
+}
+
+test "a string that goes on in a malformed card isn't cut short" {
+  lines: List<Str> = ["OBJECT  = 'abc&'", "CONTINUE  'd?f&'", "CONTINUE  'ghi'", "TELESCOP= 'Dish'"]
+  found = read_whole(stored_7232(1, lines))
+  expect found.columns[0].values == :integers([7232])
+  expect found.cards == [
+    Card { keyword: "OBJECT", value: :malformed(typed([lines[0]])) },
+    Card { keyword: "CONTINUE", value: :malformed(typed([lines[1]])) },
+    Card { keyword: "CONTINUE", value: :malformed(typed([lines[2]])) },
+    Card { keyword: "TELESCOP", value: :text("Dish") },
+  ]
+
+  expect read_whole(stored_7232(1, [lines[0], "CONTINUE  'def&'", lines[2]])).cards[0].value
+    == :text("abcdefghi")
+  expect read_whole(stored_7232(1, [lines[0], lines[3]])).cards[0].value == :text("abc&")
 }
 
 // Each way that a CONTINUE card can be spoiled while it's still plain what it was.
