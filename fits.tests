@@ -11,6 +11,16 @@ fn round_trip(source: Table) -> Table {
   table_reader.read_table(file, 2880, Int.max_value())
 }
 
+fn whole_column(shape: Shape, values: Values) -> Column {
+  Column { name: "A", shape, values, missing: List.filled(values.size(), false) }
+}
+
+fn text_column(shape: Shape, texts: List<Text>) -> Column {
+  Column { name: "TEXT", shape, values: :texts(texts), missing: List.filled(texts.size, false) }
+}
+
+// ## Whole tables
+
 // A row with a value for each kind of column. The small types lead to the narrow formats.
 data Row { tiny: i8?, short: u16?, long: i32?, wide: Int?, huge: u64, real: i32, flag: Bool? }
 
@@ -35,6 +45,20 @@ test "any table comes back" (first: Row, others: List<Row>) {
   expect round_trip(source) == source
 }
 
+test "a table with no rows, or no columns, comes back" {
+  columns: List<Column> = [Column { name: "A", shape: :fixed(3), values: :integers([]) }]
+  source = each(Table { rows: 0, columns }, Table { rows: 5, columns: [] })
+  expect round_trip(source) == source
+}
+
+test "rows that take no bytes take no time, whatever their kind" {
+  values: Values = each(:integers([]), :reals([]), :logicals([]), :bits([]), :texts([]))
+  source = Table { rows: 1 << 56, columns: [Column { name: "A", shape: :fixed(0), values }] }
+  expect round_trip(source) == source
+}
+
+// ## Integers
+
 // Fills a type's range apart from one value, which then has to be the marker, and adds a gap.
 fn expect_gap_comes_back(least: Int, count: Size, spare: Int) {
   readings: List<Int?> =
@@ -53,18 +77,6 @@ test "a gap comes back when its marker is -1, 0 or 1" {
   expect_gap_comes_back(zero - 32768, 65536, zero + each(-1, 0, 1))
 }
 
-test "a table with no rows, or no columns, comes back" {
-  columns: List<Column> = [Column { name: "A", shape: :fixed(3), values: :integers([]) }]
-  source = each(Table { rows: 0, columns }, Table { rows: 5, columns: [] })
-  expect round_trip(source) == source
-}
-
-test "rows that take no bytes take no time, whatever their kind" {
-  values: Values = each(:integers([]), :reals([]), :logicals([]), :bits([]), :texts([]))
-  source = Table { rows: 1 << 56, columns: [Column { name: "A", shape: :fixed(0), values }] }
-  expect round_trip(source) == source
-}
-
 fn list_column(name: Str, lists: [List<Int?>]) -> Column {
   Column { ..integer_column(name, lists.join([])), shape: :lists(lists.map(list => list.size)) }
 }
@@ -79,39 +91,9 @@ test "any lists come back" (rows: List<(List<Int?>, List<u8?>)>) {
   expect round_trip(source) == source
 }
 
-fn text_column(shape: Shape, texts: List<Text>) -> Column {
-  Column { name: "TEXT", shape, values: :texts(texts), missing: List.filled(texts.size, false) }
-}
-
-test "any texts come back" (rows: List<(List<u8>, List<u8>)>) {
-  firsts = rows.map(row => storable(row.0))
-  columns: List<Column> = [
-    text_column(:fixed(0), []),
-    text_column(:fixed(1), firsts),
-    text_column(:fixed(2), rows.flat_map(row => [storable(row.0), storable(row.1)])),
-    text_column(:lists(List.filled(rows.size, 1)), firsts),
-  ]
-  source = Table { rows: rows.size, columns }
-  expect round_trip(source) == source
-}
-
-fn storable(bytes: [u8]) -> Text { bytes.map(byte => ' ' + byte % 95).trim_end().utf8_lossy() }
-
-fn whole_column(shape: Shape, values: Values) -> Column {
-  Column { name: "A", shape, values, missing: List.filled(values.size(), false) }
-}
-
-test "any bits and complex numbers come back" (rows: List<(List<Bool>, [Bool; 11], i32, i8)>) {
-  columns: List<Column> = [
-    whole_column(:lists(rows.map(row => row.0.size)), :bits(rows.flat_map(row => row.0))),
-    whole_column(:fixed(11), :bits(rows.flat_map(row => row.1))),
-    whole_column(
-      :fixed(1),
-      :complex(rows.map(row => Complex { real: F64(row.2), imaginary: F64(row.3) })),
-    ),
-  ]
-  source = Table { rows: rows.size, columns }
-  expect round_trip(source) == source
+test "any unsigned integers come back as unsigned" (numbers: List<u64>) {
+  source = Table { rows: numbers.size, columns: [whole_column(:fixed(1), :unsigned(numbers))] }
+  expect to_unsigned(round_trip(source).columns[0]) == numbers
 }
 
 test "any scaled integers come back" (wide: List<Int>, narrow: List<u16>) {
@@ -139,6 +121,8 @@ test "a scaled column comes back with any scale and zero" (scale_bits: u64, zero
     and back.zero.bits() == zero.bits()
 }
 
+// ## Reals, complex numbers and bits
+
 fn expect_same_real(found: F64, written: F64) {
   expect found.bits() == written.bits()  // Every NaN has the same bits.
 }
@@ -160,6 +144,24 @@ test "any reals come back with the same bits, and their gaps" (
   }
 }
 
+test "zero keeps its sign" {
+  source = Table { rows: 1, columns: [whole_column(:fixed(1), :reals([-0.0]))] }
+  expect round_trip(source).columns[0].values is :reals([zero]) and zero.bits() == 1 << 63
+}
+
+test "any bits and complex numbers come back" (rows: List<(List<Bool>, [Bool; 11], i32, i8)>) {
+  columns: List<Column> = [
+    whole_column(:lists(rows.map(row => row.0.size)), :bits(rows.flat_map(row => row.0))),
+    whole_column(:fixed(11), :bits(rows.flat_map(row => row.1))),
+    whole_column(
+      :fixed(1),
+      :complex(rows.map(row => Complex { real: F64(row.2), imaginary: F64(row.3) })),
+    ),
+  ]
+  source = Table { rows: rows.size, columns }
+  expect round_trip(source) == source
+}
+
 test "a complex number that's missing comes back as missing" {
   given = Complex { real: each(1.5, 0.1), imaginary: -2.0 }
   values: Values = :complex([given, given, given])
@@ -169,87 +171,20 @@ test "a complex number that's missing comes back as missing" {
   expect back.values is :complex([first, _, last]) and first == given and last == given
 }
 
-test "zero keeps its sign" {
-  source = Table { rows: 1, columns: [whole_column(:fixed(1), :reals([-0.0]))] }
-  expect round_trip(source).columns[0].values is :reals([zero]) and zero.bits() == 1 << 63
-}
+// ## Texts, names and cards
 
-test "cards and columns are found by name" {
-  cards: List<Card> = [Card { keyword: "OBJECT", value: :text("Sun") }]
-  source = Table {
-    cards,
-    rows: 0,
-    columns: [integer_column("TIME", []), integer_column("Power", [])],
-  }
+fn storable(bytes: [u8]) -> Text { bytes.map(byte => ' ' + byte % 95).trim_end().utf8_lossy() }
 
-  expect find_card(cards, "OBJECT") == 0 and find_card(cards, "OBJ") is none
-  expect find_column(source, "POWER") == 1 and find_column(source, "FLUX") is none
-}
-
-test "integers become reals only if that's exact" {
-  expect to_reals(integer_column("A", [0, -9007199254740991, Int.min_value(), none]))
-      is [zero, odd, least, gap]
-    and zero.bits() == 0
-    and odd == -9007199254740991.0
-    and least == -9223372036854775808.0
-    and gap.is_nan()
-  values: Values = each(:integers([9007199254740993]), :unsigned([u64.max_value()]))
-  expect to_reals(whole_column(:fixed(1), values)) fails Problem { reason: :out_of_range, .. }
-}
-
-test "scaled integers become the reals that they stand for" {
-  values: Values = :scaled(Scaled { stored: [3], scale: 0.5, zero: 10.0 })
-  expect to_reals(whole_column(:fixed(1), values)) == [11.5]
-  expect to_reals(text_column(:fixed(1), ["1"])) fails Problem { reason: :wrong_kind, .. }
-}
-
-test "any unsigned integers come back as unsigned" (numbers: List<u64>) {
-  source = Table { rows: numbers.size, columns: [whole_column(:fixed(1), :unsigned(numbers))] }
-  expect to_unsigned(round_trip(source).columns[0]) == numbers
-}
-
-test "a column needs a flag for each value, or none at all" {
-  source = Column { name: "A", values: :integers([1, 2]), missing: [false] }
-  expect to_reals(source) fails Problem { reason: :wrong_count, place: "A" }
-  expect to_unsigned(source) fails Problem { reason: :wrong_count, place: "A" }
-}
-
-test "only integers from 0 up become unsigned" {
-  expect to_unsigned(integer_column("A", [-1])) fails Problem { reason: :out_of_range, .. }
-  values: Values = each(:reals([1.0]), :scaled(Scaled { stored: [3], scale: 0.5, zero: 10.0 }))
-  expect to_unsigned(whole_column(:fixed(1), values)) fails Problem { reason: :wrong_kind, .. }
-}
-
-test "what's in a missing value's place doesn't matter" {
-  gap = Column { name: "A", values: :integers([-9007199254740993]), missing: [true] }
-  expect to_reals(gap)[0].is_nan() and to_unsigned(gap) == [0]
-}
-
-test "a scaled integer isn't rounded on its way to a real" {
-  // This stands for 1.
-  scaled = Scaled { stored: [9007199254740993], scale: 1.0, zero: -9007199254740992.0 }
-  expect to_reals(whole_column(:fixed(1), :scaled(scaled))) fails Problem {
-    reason: :out_of_range,
-    ..,
-  }
-}
-
-test "any integer becomes just that real, or is refused if no double holds it" (noise: u64) {
-  width = each(1, 52, 53, 54, 63)
-  size = Int(odd_number(width, noise) << each(0, 63 - width))
-  (number, values): (Int, Values) = each(
-    (size, :integers([size])),
-    (-size, :integers([-size])),
-    (size, :unsigned([u64(size)])),
-    (-size, :scaled(Scaled { stored: [size], scale: -1.0, zero: 0.0 })),
-    (size, :scaled(Scaled { stored: [-size], scale: -1.0, zero: 0.0 })),
-  )
-  source = whole_column(:fixed(1), values)
-  if width > 53 {
-    expect to_reals(source) fails Problem { reason: :out_of_range, .. }
-  } else {
-    expect to_reals(source)[0].to_int() == number
-  }
+test "any texts come back" (rows: List<(List<u8>, List<u8>)>) {
+  firsts = rows.map(row => storable(row.0))
+  columns: List<Column> = [
+    text_column(:fixed(0), []),
+    text_column(:fixed(1), firsts),
+    text_column(:fixed(2), rows.flat_map(row => [storable(row.0), storable(row.1)])),
+    text_column(:lists(List.filled(rows.size, 1)), firsts),
+  ]
+  source = Table { rows: rows.size, columns }
+  expect round_trip(source) == source
 }
 
 test "a column's name or unit can end in an ampersand" {
@@ -286,4 +221,79 @@ test "a table can't be written as compressed" {
   } else {
     expect round_trip(source) == source
   }
+}
+
+test "cards and columns are found by name" {
+  cards: List<Card> = [Card { keyword: "OBJECT", value: :text("Sun") }]
+  source = Table {
+    cards,
+    rows: 0,
+    columns: [integer_column("TIME", []), integer_column("Power", [])],
+  }
+
+  expect find_card(cards, "OBJECT") == 0 and find_card(cards, "OBJ") is none
+  expect find_column(source, "POWER") == 1 and find_column(source, "FLUX") is none
+}
+
+// ## A column's numbers in another type
+
+test "integers become reals only if that's exact" {
+  expect to_reals(integer_column("A", [0, -9007199254740991, Int.min_value(), none]))
+      is [zero, odd, least, gap]
+    and zero.bits() == 0
+    and odd == -9007199254740991.0
+    and least == -9223372036854775808.0
+    and gap.is_nan()
+  values: Values = each(:integers([9007199254740993]), :unsigned([u64.max_value()]))
+  expect to_reals(whole_column(:fixed(1), values)) fails Problem { reason: :out_of_range, .. }
+}
+
+test "any integer becomes just that real, or is refused if no double holds it" (noise: u64) {
+  width = each(1, 52, 53, 54, 63)
+  size = Int(odd_number(width, noise) << each(0, 63 - width))
+  (number, values): (Int, Values) = each(
+    (size, :integers([size])),
+    (-size, :integers([-size])),
+    (size, :unsigned([u64(size)])),
+    (-size, :scaled(Scaled { stored: [size], scale: -1.0, zero: 0.0 })),
+    (size, :scaled(Scaled { stored: [-size], scale: -1.0, zero: 0.0 })),
+  )
+  source = whole_column(:fixed(1), values)
+  if width > 53 {
+    expect to_reals(source) fails Problem { reason: :out_of_range, .. }
+  } else {
+    expect to_reals(source)[0].to_int() == number
+  }
+}
+
+test "scaled integers become the reals that they stand for" {
+  values: Values = :scaled(Scaled { stored: [3], scale: 0.5, zero: 10.0 })
+  expect to_reals(whole_column(:fixed(1), values)) == [11.5]
+  expect to_reals(text_column(:fixed(1), ["1"])) fails Problem { reason: :wrong_kind, .. }
+}
+
+test "a scaled integer isn't rounded on its way to a real" {
+  // This stands for 1.
+  scaled = Scaled { stored: [9007199254740993], scale: 1.0, zero: -9007199254740992.0 }
+  expect to_reals(whole_column(:fixed(1), :scaled(scaled))) fails Problem {
+    reason: :out_of_range,
+    ..,
+  }
+}
+
+test "only integers from 0 up become unsigned" {
+  expect to_unsigned(integer_column("A", [-1])) fails Problem { reason: :out_of_range, .. }
+  values: Values = each(:reals([1.0]), :scaled(Scaled { stored: [3], scale: 0.5, zero: 10.0 }))
+  expect to_unsigned(whole_column(:fixed(1), values)) fails Problem { reason: :wrong_kind, .. }
+}
+
+test "a column needs a flag for each value, or none at all" {
+  source = Column { name: "A", values: :integers([1, 2]), missing: [false] }
+  expect to_reals(source) fails Problem { reason: :wrong_count, place: "A" }
+  expect to_unsigned(source) fails Problem { reason: :wrong_count, place: "A" }
+}
+
+test "what's in a missing value's place doesn't matter" {
+  gap = Column { name: "A", values: :integers([-9007199254740993]), missing: [true] }
+  expect to_reals(gap)[0].is_nan() and to_unsigned(gap) == [0]
 }
