@@ -4,6 +4,8 @@ fn with_data(cards: [Str], size: Size) -> List<u8> {
   header_of(cards) + padded(List.filled(size, u8(1)))
 }
 
+// ## Writing a primary header
+
 test "the primary header, byte for byte" {
   lines = [
     "SIMPLE  =                    T",
@@ -25,11 +27,22 @@ test "END starts a new block when the cards fill one" {
   expect file.size == size and part.end == size and part.cards[4..] == cards
 }
 
+test "a final ampersand is only closed off where a CONTINUE card follows" {
+  entry = Card { keyword: "A", value: :text("R&") }
+  orphan = Card { keyword: "CONTINUE", value: :commentary("  'not mine'") }
+  (cards, closings): (List<Card>, Int) = each(([entry, entry], 0), ([entry, entry, orphan], 1))
+  file = write_primary(cards)
+  expect read_part(file, 0).cards[4..] == cards
+  expect file.utf8_lossy().count("CONTINUE  '' ") == closings
+}
+
 test "a caller can't give a structural keyword" {
   keyword = each("SIMPLE", "NAXIS", "NAXIS1", "GROUPS", "TZERO12", "CHECKSUM")
   expect write_primary([integer_card(keyword, 1)]) fails Problem { reason: :reserved_keyword, .. }
   _ = write_primary([integer_card("TZEROING", 1)])
 }
+
+// ## Walking through a file
 
 test "a walk passes over images" {
   first = ["SIMPLE=T", "BITPIX=-32", "NAXIS=2", "NAXIS1=100", "NAXIS2=8"]
@@ -46,6 +59,14 @@ test "a walk passes over random groups" {
   expect read_part(header_of(axes), 0).data_size == 0
 }
 
+test "an axis of 0 leaves no data, however large the others are" {
+  axes: List<Str> = ["NAXIS=3", "NAXIS1=4294967296", "NAXIS2=4294967296", "NAXIS3=0"]
+  start: List<Str> = ["SIMPLE=T", "BITPIX=8"]
+  expect read_part(header_of(start + axes), 0).data_size == 0
+}
+
+// ## What's refused
+
 test "a file that's cut short anywhere is refused" {
   file = with_data(["SIMPLE=T", "BITPIX=8", "NAXIS=1", "NAXIS1=10"], 10)
   expect read_part(file[..each(0, 5, 80, 400, 2879, 2880, 2890, 5759)], 0) fails Problem {
@@ -57,12 +78,6 @@ test "a file that's cut short anywhere is refused" {
 test "a size that overflows is refused" {
   cards = ["SIMPLE=T", "BITPIX=64", "NAXIS=2", "NAXIS1=4294967296", "NAXIS2=4294967296"]
   expect read_part(header_of(cards), 0) fails Problem { reason: :truncated, .. }
-}
-
-test "an axis of 0 leaves no data, however large the others are" {
-  axes: List<Str> = ["NAXIS=3", "NAXIS1=4294967296", "NAXIS2=4294967296", "NAXIS3=0"]
-  start: List<Str> = ["SIMPLE=T", "BITPIX=8"]
-  expect read_part(header_of(start + axes), 0).data_size == 0
 }
 
 test "only a header can be read as one" {
@@ -104,13 +119,4 @@ test "only a block's first card can start another part" {
   } else {
     expect read_part(file, 2880).end == file.size
   }
-}
-
-test "a final ampersand is only closed off where a CONTINUE card follows" {
-  entry = Card { keyword: "A", value: :text("R&") }
-  orphan = Card { keyword: "CONTINUE", value: :commentary("  'not mine'") }
-  (cards, closings): (List<Card>, Int) = each(([entry, entry], 0), ([entry, entry, orphan], 1))
-  file = write_primary(cards)
-  expect read_part(file, 0).cards[4..] == cards
-  expect file.utf8_lossy().count("CONTINUE  '' ") == closings
 }

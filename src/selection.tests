@@ -1,13 +1,10 @@
 import random
-import ./card { Card }
-import ./description { describe_table }
 import ./helpers { refusal, select }
 import ./problem { Reason }
-import ./samples {
-  like_columns, lists_file, misnumbered_pair, stored_7232, survey, table_file, typed,
-}
+import ./samples { like_columns, lists_file, misnumbered_pair, survey, table_file }
 import ./table_reader { read_table }
-import ./table_writer
+
+// ## Choosing
 
 test "columns and rows come in the order that they're asked for" {
   found = select(survey(), "data,1", "3,1")
@@ -23,17 +20,51 @@ test "columns and rows come in the order that they're asked for" {
     ]
 }
 
-test "just the chosen values count towards the limit, each time that they're returned" {
-  (columns, rows, needed) = each(
-    ("data,1", "3,1", 10),
-    ("TIME", "1,1,1-4", 6),
-    ("OBJECT", "1,1", 8),
-    ("PEAKS", "2,2,3", 5),
-    ("PEAKS", "3,3,3", 3),
-  )
-  expect refusal(survey(), columns, rows, needed) is none
-  expect refusal(survey(), columns, rows, needed - 1) == (:over_limit, "max_values")
+test "either choice may be empty" {
+  times = select(survey(), "TIME", "")
+  expect times.rows == 0 and times.columns == [Column { name: "TIME", values: :integers([]) }]
+  expect select(survey(), "", "2-4,1", 0) is Table { rows: 4, columns: [], .. }
 }
+
+test "a name chooses the first column that can be read to have it" {
+  forms: List<Str> = ["TFIELDS=4", "TFORM1='B'", "TFORM2='B'", "TFORM3='B'", "TFORM4='B'"]
+  names: List<Str> = ["TTYPE1='A'", "TTYPE1='B'", "TTYPE2='a'", "TTYPE3='A'"]
+  file = table_file(4, 1, forms + names, [1, 2, 3, 4])
+  found = read_selection(file, 2880, [:name("A"), :name("")], [RowRange { first: 1, last: 1 }], 2)
+  expect found.columns.map(each => each.values) == [:integers([2]), :integers([4])]
+  expect refusal(file, "B", "1") == (:bad_selection, "column B")
+}
+
+test "a bad selection is named" {
+  (columns, rows, place) = each(
+    ("FLUX", "1", "column FLUX"),
+    ("5", "1", "column 5"),
+    ("0", "1", "column 0"),
+    ("-9223372036854775808", "1", "column -9223372036854775808"),
+    ("TIME,1", "1", "column 1"),
+    ("1,DATA,time", "", "column time"),
+    ("TIME", "0", "row 0"),
+    ("TIME", "4-5", "rows 4-5"),
+    ("TIME", "1,3-2", "rows 3-2"),
+    ("", "1-9223372036854775807", "rows 1-9223372036854775807"),
+  )
+  expect refusal(survey(), columns, rows) == (:bad_selection, place)
+}
+
+test "the chosen values alone decide between signed and unsigned" {
+  file = misnumbered_pair()
+  expect select(file, "A", "1").columns[0].values == :integers([5])
+  expect select(file, "A", "1-2").columns[0].values == :unsigned([5, u64.max_value()])
+
+  // These stand for -1 and 2^63, which no one type holds.
+  cards = ["TFIELDS=1", "TFORM1='K'", "TZERO1=1"]
+  mixed = table_file(8, 2, cards, concat([u64.wrap(-2).be_bytes(), u64((1 << 63) - 1).be_bytes()]))
+  expect select(mixed, "1", "1").columns[0].values == :integers([-1])
+  expect select(mixed, "1", "2").columns[0].values == :unsigned([1 << 63])
+  expect refusal(mixed, "1", "1-2") == (:out_of_range, "column 1")
+}
+
+// ## Faults in what isn't chosen
 
 test "a bad text only refuses its own row, by the file's numbers" {
   expect select(survey(), "OBJECT", "3-4,4").columns[0].values == :texts(["Moon", "Sun", "Sun"])
@@ -56,41 +87,6 @@ test "a bad logical only refuses its own row" {
   expect refusal(file, "2", "3,1,2") == (:bad_value, "column 2, row 2")
 }
 
-test "a bad selection is named" {
-  (columns, rows, place) = each(
-    ("FLUX", "1", "column FLUX"),
-    ("5", "1", "column 5"),
-    ("0", "1", "column 0"),
-    ("-9223372036854775808", "1", "column -9223372036854775808"),
-    ("TIME,1", "1", "column 1"),
-    ("1,DATA,time", "", "column time"),
-    ("TIME", "0", "row 0"),
-    ("TIME", "4-5", "rows 4-5"),
-    ("TIME", "1,3-2", "rows 3-2"),
-    ("", "1-9223372036854775807", "rows 1-9223372036854775807"),
-  )
-  expect refusal(survey(), columns, rows) == (:bad_selection, place)
-}
-
-test "either choice may be empty" {
-  times = select(survey(), "TIME", "")
-  expect times.rows == 0 and times.columns == [Column { name: "TIME", values: :integers([]) }]
-  expect select(survey(), "", "2-4,1", 0) is Table { rows: 4, columns: [], .. }
-}
-
-test "the chosen values alone decide between signed and unsigned" {
-  file = misnumbered_pair()
-  expect select(file, "A", "1").columns[0].values == :integers([5])
-  expect select(file, "A", "1-2").columns[0].values == :unsigned([5, u64.max_value()])
-
-  // These stand for -1 and 2^63, which no one type holds.
-  cards = ["TFIELDS=1", "TFORM1='K'", "TZERO1=1"]
-  mixed = table_file(8, 2, cards, concat([u64.wrap(-2).be_bytes(), u64((1 << 63) - 1).be_bytes()]))
-  expect select(mixed, "1", "1").columns[0].values == :integers([-1])
-  expect select(mixed, "1", "2").columns[0].values == :unsigned([1 << 63])
-  expect refusal(mixed, "1", "1-2") == (:out_of_range, "column 1")
-}
-
 test "a column's own cards only refuse that column, even with no rows" {
   rows = each("", "1")
   expect refusal(misnumbered_pair(), "B", rows) == (:bad_keyword, "TZERO02")
@@ -109,14 +105,39 @@ test "a column's own cards only refuse that column, even with no rows" {
   expect refusal(file, "1,2", rows) == (reason, bad.cut('=').0)
 }
 
-test "a name chooses the first column that can be read to have it" {
-  forms: List<Str> = ["TFIELDS=4", "TFORM1='B'", "TFORM2='B'", "TFORM3='B'", "TFORM4='B'"]
-  names: List<Str> = ["TTYPE1='A'", "TTYPE1='B'", "TTYPE2='a'", "TTYPE3='A'"]
-  file = table_file(4, 1, forms + names, [1, 2, 3, 4])
-  found = read_selection(file, 2880, [:name("A"), :name("")], [RowRange { first: 1, last: 1 }], 2)
-  expect found.columns.map(each => each.values) == [:integers([2]), :integers([4])]
-  expect refusal(file, "B", "1") == (:bad_selection, "column B")
+// ## Limits
+
+test "just the chosen values count towards the limit, each time that they're returned" {
+  (columns, rows, needed) = each(
+    ("data,1", "3,1", 10),
+    ("TIME", "1,1,1-4", 6),
+    ("OBJECT", "1,1", 8),
+    ("PEAKS", "2,2,3", 5),
+    ("PEAKS", "3,3,3", 3),
+  )
+  expect refusal(survey(), columns, rows, needed) is none
+  expect refusal(survey(), columns, rows, needed - 1) == (:over_limit, "max_values")
 }
+
+test "rows that take no bytes take no time, and can't add up to more than a table can have" {
+  file = table_file(0, 1 << 56, ["TFIELDS=1", "TFORM1='0J'"], [])
+  expect select(file, "1", "2-{1 << 56},7").rows == 1 << 56
+  expect refusal(file, "1", "1-{1 << 56},7") == (:too_large, "NAXIS2")
+}
+
+test "repeated rows are refused before they take any room" {
+  // Either column's cells would come to 80 GB.
+  rows = 100_000
+  form_card = "TFORM1='{each("K", "PB")}'"
+  file = table_file(8, rows, ["TFIELDS=1", form_card], List.filled(8 * rows, u8(0)))
+  ranges = List.filled(rows, RowRange { first: 1, last: rows })
+  expect read_selection(file, 2880, [:number(1)], ranges, 1 << 30) fails Problem {
+    reason: :over_limit,
+    ..,
+  }
+}
+
+// ## Which problem is named first
 
 test "a whole table names a leading zero first, and a selection when it comes to that column" {
   cards: List<Str> = ["TFIELDS=2", "TFORM1='1L'", "TFORM2='1I'", "TZERO02=32768"]
@@ -124,6 +145,12 @@ test "a whole table names a leading zero first, and a selection when it comes to
   file = table_file(3, 1, cards + more, ['x', 0x1c, 0x40])
   expect read_table(file, 2880, 1000) fails Problem { reason: :bad_keyword, place: "TZERO02" }
   expect refusal(file, "1,2", "1") == (:bad_value, place)
+}
+
+test "a whole table names the header's first leading zero, and a selection its first column's" {
+  file = like_columns(2, "B", [7], ["TNULL02=1", "TZERO01=1", "TSCAL01=1"])
+  expect read_table(file, 2880, 1000) fails Problem { reason: :bad_keyword, place: "TNULL02" }
+  expect refusal(file, "1,2", "1") == (:bad_keyword, "TZERO01")
 }
 
 // Three lists, of which the first is outside the heap.
@@ -147,23 +174,7 @@ test "a selection counts its lists before it looks at their cards, and its cells
   expect refusal(like_columns(1, "B", [7], cards), "1", "1", 0) == (:bad_keyword, "TZERO01")
 }
 
-test "rows that take no bytes take no time, and can't add up to more than a table can have" {
-  file = table_file(0, 1 << 56, ["TFIELDS=1", "TFORM1='0J'"], [])
-  expect select(file, "1", "2-{1 << 56},7").rows == 1 << 56
-  expect refusal(file, "1", "1-{1 << 56},7") == (:too_large, "NAXIS2")
-}
-
-test "repeated rows are refused before they take any room" {
-  // Either column's cells would come to 80 GB.
-  rows = 100_000
-  form_card = "TFORM1='{each("K", "PB")}'"
-  file = table_file(8, rows, ["TFIELDS=1", form_card], List.filled(8 * rows, u8(0)))
-  ranges = List.filled(rows, RowRange { first: 1, last: rows })
-  expect read_selection(file, 2880, [:number(1)], ranges, 1 << 30) fails Problem {
-    reason: :over_limit,
-    ..,
-  }
-}
+// ## Any selection from a table of every kind
 
 // Each kind of column, with the size of its cell.
 const varied_forms: List<(Text, Size)> = [
