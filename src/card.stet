@@ -113,7 +113,7 @@ fn add_broken_string(edit cards: List<Card>, bytes: [u8], first: Size) -> Size {
     invariant are_read_up_to(cards, bytes, index)
 
     line = line_at(bytes, index)
-    if index > first and read_card(line).keyword != "CONTINUE" { return index }
+    if index > first and not counts_as_continue(line) { return index }
     card = malformed_card(line)
     proof one_more_card(cards, bytes, index, card, index + 1)
     cards.push(card)
@@ -151,6 +151,13 @@ fn continuation(line: [u8]) -> (Text, Text)? {
   (value, comment) = try read_field(try line.strip_prefix("CONTINUE"))
   :text(text) = value else return none
   (text, comment)
+}
+
+// Only a line whose keyword may be mistyped has to be read to tell.
+fn counts_as_continue(line: [u8]) -> Bool {
+  require line.size == card_size
+
+  line.starts_with("CONTINUE") or read_card(line).keyword == "CONTINUE"
 }
 
 // A CONTINUE card that has no string is commentary. One that opens a quote was meant to have one.

@@ -34,7 +34,7 @@ data Numbered { stem: Str, number: u64, has_leading_zero: Bool }
 // Returns none unless the keyword ends in a number that 64 bits hold.
 fn split(keyword: Str) -> Numbered? {
   stem = keyword.trim_end_chars(digits)
-  figures = try keyword.strip_prefix(stem)
+  figures = keyword.bytes[stem.size..]
   Numbered { stem, number: try figures.to_u64(), has_leading_zero: figures.starts_with("0") }
 }
 
@@ -64,8 +64,9 @@ pub fn is_structural(keyword: Str) -> Bool {
 // Whether it's the TDIM of a column that holds texts. That includes their width, so it says how
 // they're stored too. There's a flag for each of the table's columns.
 pub fn is_text_axes(keyword: Str, holds_texts: [Bool]) -> Bool {
-  numbered = split(keyword) else return false
-  numbered.stem == "TDIM"
+  keyword.starts_with("TDIM")
+    and split(keyword) is some(numbered)
+    and numbered.stem == "TDIM"
     and numbered.column(holds_texts.size) is some(number)
     and holds_texts[number - 1]
 }
@@ -102,11 +103,10 @@ fn coding_keyword(line: [u8]) -> Text? {
 pub fn find_misnumbered(cards: [Card], columns: Size) -> Map<Size, Text> {
   var misnumbered = Map<Size, Text>()
   for entry in cards {
-    Numbered { stem, .. } = split(entry.keyword) else continue
-    if not coding_stems.has(stem) { continue }
-
+    stem = coding_stems.first_where(each => entry.keyword.starts_with(each)) else continue
     written = written_keyword(entry)
     numbered = split(written) else continue
+    if not numbered.stem.equals_no_case_ascii(stem) { continue }
     if numbered.has_leading_zero and numbered.meant_column(columns) is some(number) {
       _ = misnumbered.get_or_insert(number, written)
     }
