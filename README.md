@@ -1,30 +1,135 @@
 # Radio Observation Tables
-A library for C programs that reads and writes the header cards and binary tables of FITS files. It
-chooses the narrowest type for each column that changes no value, and handles continued strings,
-unsigned offsets, missing values and variable-length lists. It only turns bytes into values and
-back, so your program keeps the receiver and the files.
+This is a library for C programs that reads and writes the header cards and binary tables of FITS
+files, so that a radio astronomy club can exchange measurements with observatories. It stores each
+column in the narrowest type that changes no value, and it handles continued strings, unsigned
+offsets, missing values and variable-length lists. It only turns bytes into values and back, so your
+program keeps the receiver and the files.
 
-## Try it
-    stet release fits.stet --lib c -o out
-    cc -O2 -iquote out hosts/c/recorder/*.c out/fits_rt.c out/libfits.a -pthread -lm -o out/recorder
-    out/recorder record out/log.fits "Cas A"
-    out/recorder show out/log.fits
+## Write a table and read it back
+Start your own program from this one, which is hosts/c/example.c.
 
-That prints:
+```c
+// Writes a table to a file, and reads it back.
 
-    A table of 4 rows, at byte 2880
-    OBJECT: Cas A
-    RESTFRQ: 1420405751.768
-    TIME (ns): 1799366400000000001 1799366400250000001 1799366400500000001 1799366400750000001
-    POWER (adu): 40000 41500 - 44500
-    PEAKS (chan): [120] [127 128] [] [141]
+#include "fits.h"
+
+#include <inttypes.h>
+#include <stdio.h>
+#include <stdlib.h>
+
+static const char path[] = "out/power.fits";
+
+static void refused(const fits_Problem *problem) {
+  fits_Text message = fits_Problem_message(problem);
+  fprintf(stderr, "%.*s\n", (int)message.size, message.data);
+  exit(1);
+}
+
+static void file_failed(void) {
+  perror(path);
+  exit(1);
+}
+
+static void save(FILE *file, fits_U8ListOrProblem bytes) {
+  if (bytes.kind == fits_U8ListOrProblem_failed) refused(&bytes.failed);
+  if (fwrite(bytes.ok.data, 1, bytes.ok.size, file) < bytes.ok.size) file_failed();
+  fits_drop_U8List(&bytes.ok);
+}
+
+int main(void) {
+  // There are three rows, and the second reading was lost.
+  int64_t readings[] = {40000, 0, 44500};
+  bool lost[] = {false, true, false};
+  fits_Column power = {.name = {.data = "POWER", .size = 5},
+                       .shape = {.kind = fits_Shape_fixed, .fixed = 1},
+                       .values = {.kind = fits_Values_integers, .integers = {readings, 3, 0}},
+                       .missing = {lost, 3, 0}};
+  fits_Table table = {.rows = 3, .columns = {&power, 1, 0}};
+
+  // A file is a primary header, and then any number of tables.
+  FILE *file = fopen(path, "w+b");
+  if (!file) file_failed();
+  save(file, fits_write_primary((fits_CardSlice){NULL, 0}));
+  save(file, fits_write_table(&table));
+
+  // This one has three blocks, and its table starts at the second.
+  uint8_t bytes[3 * fits_block_size];
+  if (fseek(file, 0, SEEK_SET) != 0 || fread(bytes, sizeof bytes, 1, file) != 1) file_failed();
+  fclose(file);
+  int64_t start = fits_block_size, max_values = 1000;
+  fits_TableOrProblem back = fits_read_table((fits_Bytes){bytes, sizeof bytes}, start, max_values);
+  if (back.kind == fits_TableOrProblem_failed) refused(&back.failed);
+
+  const fits_Column *column = &back.ok.columns.data[0];
+  for (int64_t row = 0; row < back.ok.rows; row++) {
+    if (column->missing.data[row]) puts("missing");
+    else printf("%" PRId64 "\n", column->values.integers.data[row]);
+  }
+  fits_drop_Table(&back.ok);
+}
+```
+
+These commands build the library into out/, and then build and run the example. Run them from the
+project's top folder.
+
+```sh
+stet release fits.stet --lib c -o out
+cc -O2 -iquote out hosts/c/example.c out/fits_rt.c out/libfits.a -pthread -lm -o out/example
+out/example
+```
+
+It prints the readings that came back:
+
+```text
+40000
+missing
+44500
+```
+
+## Use the recorder
+The recorder in hosts/c/recorder/ is a whole program that's built on the library. It adds scans from
+a pretend receiver to a log, and shows or extracts tables from any file. Borrow from it when your
+own files are large, shared or damaged. It uses POSIX calls.
+
+```sh
+cc -O2 -iquote out hosts/c/recorder/*.c out/fits_rt.c out/libfits.a -pthread -lm -o out/recorder
+out/recorder record out/log.fits "Cas A"
+out/recorder show out/log.fits
+```
+
+That prints the scan:
+
+```text
+A table of 4 rows, at byte 2880
+OBJECT: Cas A
+RESTFRQ: 1420405751.768
+TIME (ns): 1799366400000000001 1799366400250000001 1799366400500000001 1799366400750000001
+POWER (adu): 40000 41500 - 44500
+PEAKS (chan): [120] [127 128] [] [141]
+```
 
 To read only some of a table, list its columns, and then choose columns and rows:
 
-    out/recorder columns out/log.fits
-    out/recorder show out/log.fits 1 POWER,TIME 2-3
-    out/recorder extract out/log.fits 1 POWER,TIME 2-3 out/cut.fits
-    out/recorder extract out/log.fits 1 all all out/sent.fits -999
+```sh
+out/recorder columns out/log.fits
+out/recorder show out/log.fits 1 POWER,TIME 2-3
+out/recorder extract out/log.fits 1 POWER,TIME 2-3 out/cut.fits
+out/recorder extract out/log.fits 1 all all out/sent.fits -999
+```
+
+The first two commands print this, and the others print nothing:
+
+```text
+Table 1: 4 rows, at byte 2880
+1 TIME (ns): integers, 1 a row
+2 POWER (adu): integers, 1 a row
+3 PEAKS (chan): integers, lists
+A table of 2 rows, at byte 2880
+OBJECT: Cas A
+RESTFRQ: 1420405751.768
+POWER (adu): 41500 -
+TIME (ns): 1799366400250000001 1799366400500000001
+```
 
 After the file comes the table, counting binary tables from 1. Columns are like `TIME,3`, where
 digits alone are a number, and rows are like `7,10-12`. Either may be `all`. `extract` adds the
@@ -32,9 +137,6 @@ selection to its last file as a new table, and that may be the file that it came
 after that file marks the gaps in each column of plain integers. `extract` leaves out any malformed
 card, and names it on standard error once the selection is saved. The recorder exits with 1 for a
 problem, and with 2 for arguments of the wrong form.
-
-Start your own program from hosts/c/recorder/, which uses POSIX calls for its files. The scripts in
-test/ build and run it.
 
 ## Calling it
 out/fits.h has each type and function, with its comments.
