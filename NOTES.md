@@ -43,12 +43,10 @@ Cards
 - The keywords that say how a part is stored, including CHECKSUM and DATASUM, are left out of a
   table's cards, and a caller can't give them. That goes for a number with leading zeros too, as in
   TUNIT01, and for a malformed card that counts as one, so `extract` doesn't name it.
-- Checksums are neither written nor verified.
 - A string that ends in `&` only gets a CONTINUE card for that if the caller's next card is one.
 - A real whose comment leaves no room for its usual spelling takes its shortest, as in `142E7`.
-- A word in a string's comment may take the two spaces after CONTINUE, if it fits no other way.
-- Only a string's comment can go on to another card. A column's name with its comment, and its unit,
-  have to fit in one card each.
+- Only a string's comment can go on to another card. A column's name and its unit never do, so each
+  has to fit in one.
 
 Parts
 - A part whose last padding is cut off is refused.
@@ -81,9 +79,8 @@ Columns
   returned with the scaling applied. A `scaled` column is refused if its TSCAL or TZERO is an
   integer that no double holds, or a real beyond a double's range.
 - A `scaled` column can't be written if its scaling only adds a whole number. Give it as integers.
-- TDIM on a column of numbers is an ordinary card, which isn't checked. On a column of texts, any
-  axes after the width are flattened into one. Where TFORM gives the width instead, the last text of
-  a cell may be shorter.
+- TDIM on a column of numbers is an ordinary card, which isn't checked. On a column of texts, its
+  first axis is each text's width. Where TFORM gives that instead, a cell's last text may be shorter.
 - Lists that are read may overlap or be longer than their TFORM says, as in `1PJ(5)`, and an empty
   one may have any offset. Lists that are written use 64-bit descriptors only where 32 bits won't do.
 
@@ -104,8 +101,7 @@ Problems
 
 Descriptions and selections
 - A description gives a name or a unit that can't be read as empty.
-- A name chooses the first column that has it, ignoring case. A name that can't be read matches
-  nothing.
+- A column whose name can't be read can't be chosen by any name.
 - A chosen value counts towards `max_values` each time that it's returned. A selection of more than
   2^56 rows is refused as `too_large`.
 - A card doesn't follow a column if its number has a leading zero, or isn't one of the table's
@@ -113,11 +109,9 @@ Descriptions and selections
 
 The recorder
 - It only adds a scan or a selection to a file that's empty, or that's whole FITS parts to its end.
-  It doesn't repair any other.
 - Recorders that share a file take turns to write. Reading doesn't wait for them, so it may find the
   last scan cut short. If what it's reading is cut back meanwhile, it says so and exits with 1.
-- It refuses a table or a selection that has over 100 million values, or needs over half of the
-  machine's memory.
+- It refuses a table or a selection that needs over half of the machine's memory.
 - `columns` prints a column's problem on that column's line. A table that can't be described still
   has its number, and doesn't hide the later ones.
 - A table, column or row number that's 0 or too large has the right form, so it exits with 1, and so

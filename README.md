@@ -138,7 +138,128 @@ after that file marks the gaps in each column of plain integers. `extract` leave
 card, and names it on standard error once the selection is saved. The recorder exits with 1 for a
 problem, and with 2 for arguments of the wrong form.
 
-## Calling it
+## What's proved
+The compiler proves these rules for every table and every file, as long as its bytes don't change
+during the call. They share three gaps:
+- They say what a call returns when it succeeds. That a good table or file isn't refused is only
+  tested.
+- They go by a header's cards as the library reads them. How it reads another program's header is
+  only tested, apart from the rule below that no card is dropped. So is which type a TFORM names.
+- In a `scaled` column, they cover the stored integers. That it's read as `scaled`, with the right
+  scale and zero, is only tested.
+
+### Writing and reading back
+- If you write a table and read it back, from any place in a file, each column of integers has the
+  same values and the same gaps in the same rows. That includes lists.
+- `fits_to_unsigned` changes no reading. It accepts any column of plain integers that has no
+  negative reading and the right number of flags, and never returns a value of another kind.
+
+### Writing
+- The marker for a missing integer never equals a reading in its column.
+- If you choose a marker, the column's TNULL stands for it, and every gap is stored as it. A column
+  that isn't integers is never written with one.
+- Each column of integers takes the narrowest standard type that holds its readings and any marker
+  that it needs or that you chose. A `scaled` column only takes types that need no TZERO.
+- Each list lies inside the storage area that PCOUNT declares, and no two overlap.
+- Each header fills whole blocks, and a table's data is padded with zeros to the end of a block.
+- Turning a column of reals into bytes and back changes no number, and a NaN or a gap comes back as
+  NaN. The rest of their way through a file is only tested.
+
+### Reading
+- A table or a selection is only returned if each of its lists is empty or lies inside the storage
+  area that PCOUNT and THEAP declare.
+- No table is returned, described or selected from if it has `ZTABLE = T` or a malformed ZTABLE, and
+  none is written from such cards.
+- No column of integers is returned if a malformed card counts as its TZERO, TSCAL or TNULL.
+- In a column of integers, the gaps are those that TNULL marks.
+- Its values are the stored ones plus TZERO. That's proved where TZERO is absent or written as an
+  integer within 64 bits, and TSCAL is absent or written as `1`. It's only tested where either is
+  written as a real, such as `32768.0` or `1.0`.
+- No keyword is dropped from a header whose lines all have a well-formed keyword, other than END, in
+  their first eight characters. Each line's keyword has a card, or else there's a malformed card
+  under the keyword that the line counts as. That leaves out COMMENT, HISTORY, CONTINUE and the blank
+  keyword. What a card with a mistyped keyword counts as is only tested.
+- Each part that's read lies inside the file, on whole blocks. Its header ends with the block that
+  has its first END followed by 77 spaces, and never runs on into a block that starts another part.
+- A table or a selection has no more values than `max_values`. Each column has just the values
+  that its shape and the rows call for, and a flag for each, so a C program can index them.
+
+### Selecting
+- A selection is only returned if its ranges run forwards inside the table. It has as many rows as
+  they give, and a column for each choice.
+- If you choose a column of integers by number, each chosen row has the same length and gaps as it
+  has when the whole table is read. It has the same values too, unless the column is `scaled` or its
+  TZERO or TSCAL is written as a real. Those values, and choosing by name, are only tested.
+
+### Crashes
+- No call panics, and each one that reads a file always finishes, whatever is in it. That leaves out
+  a lack of memory, and text that isn't UTF-8 or a negative size. Arguments from C are checked for
+  those two on every call.
+
+## What's only tested
+Tests alone cover the gaps that are named above, and these things too:
+- A refusal gives the right reason and the right row, and the right one of several problems.
+- Reals, complex numbers, logicals, bits and texts come back from a file as they were written, and
+  `fits_to_reals` gives the right numbers.
+- Your own cards come back, as do a column's name and unit, continued strings and comments.
+- A header's padding is spaces, and a column of reals is as narrow as it can be.
+- A column that's read has no chosen marker, and a sample scan has the bytes that it's always had.
+- Any other TSCAL or TZERO is applied. A table is refused for a keyword such as TZERO01, or for a
+  real TZERO or TSCAL that doesn't agree with the whole number that it's taken for.
+- A sender's well-formed card can be written with the same value and comment. A string that breaks
+  off is malformed, and so is a card named END that doesn't end its header.
+- A selection has the whole table's values in every other kind of column, and choosing everything
+  gives that same table. A cell that isn't chosen changes nothing.
+- A description is right, and the right cards follow a column into a selection.
+- Images and other parts are passed over by their true sizes.
+- Reading a little of a large table takes little memory.
+- The recorder copes with a broken log, a full disk, a limit on file size, signals, a lack of
+  memory, other recorders and a file that's cut back. Nothing is proved of its C code, including
+  which columns `extract` gives its marker to and which cards it leaves out.
+
+## Limits
+These are the known gaps, and most of them give no warning.
+- **No other FITS program has read this one's output,** and no test file came from an observatory.
+  The files and the claims' idea of the format were made by hand from the standard.
+- **A gap can pass for a reading** if its TNULL breaks the standard, as on a column of floats, or as
+  `TNULL1 = 65535` does beside `TZERO1 = 32768` on an `I` column. `extract` then drops that TNULL.
+- **Some mistyped cards count as absent,** such as `TZER01 = 32768` or a blank `TZERO1  =`, so the
+  values come back without them. `extract` drops the blank one. The section on mistyped cards lists
+  them all.
+- **A card's real is rounded to a double,** so `extract` saves `51544.000742870370370370` as
+  `51544.00074287037`. A TZERO such as `1799366400000000001.0` then moves a scaled column's values.
+- **Text can be lost.** A list of characters, or a cell such as `8A:SSTR4/032`, is one text that ends
+  at its first zero byte. `extract` also flattens a text column's TDIM from `(2,2,2)` to `(2,4)`.
+- **A strict reader may get another string.** A long string goes on in CONTINUE cards, even for
+  OBJECT or EXTNAME. And a comment's word of 68 or 69 characters takes the two spaces after
+  CONTINUE, which the standard doesn't allow, so such a reader takes the string to end in `&`.
+- **A selection can leave a card on the wrong column,** such as TCTY3A or TRPOS1, or leave one out
+  of date, such as DATE-END.
+- **A name can choose the wrong column.** Case is ignored, so of `t` and `T`, both choose the first.
+- **A compressed image is read as a table of its packed bytes.** That's one with `ZIMAGE = T`, and
+  `extract` with a marker widens those bytes, which spoils it.
+- **A wrapped file hides every later table,** and the recorder won't add to its file. That's a part
+  with `XTENSION= 'FOREIGN'` and `NAXIS = 0`, whose size is in PCOUNT.
+- **Checksums aren't written or verified,** and `extract` drops them, so a wrong DATASUM is lost.
+- **A `fits_Column` that isn't zeroed can get a marker by accident.** Check any older program that
+  allocates one and sets its fields one by one.
+- **`max_values` doesn't limit the memory for a column of lists** in `fits_read_table`, which can
+  take about 50 bytes for each row before it refuses the table. A heap's `limit` does cap it.
+- **`fits_find_column` checks the whole table on each call,** so don't call it for every row.
+- **`extract` leaves the primary header's cards behind,** such as OBJECT and TIMESYS. It keeps
+  `INHERIT = T`, which then refers to the new file's primary header.
+- **`extract` refuses a column whose name and comment don't fit in one card,** as when the sender
+  continued that comment.
+- **`extract` doesn't notice a forgotten OUT.** With a marker of -999, it makes a file of that name.
+- **`show` rounds reals to 15 digits,** though the file and `extract` keep them exactly.
+- **The recorder refuses a table or a selection of over 100 million values,** and counts each byte
+  of a text column as one, even padding.
+- **A scan can go to a file that's been replaced,** if `mv` replaces the log while a recorder waits
+  for its turn. That recorder still exits with 0.
+- **A crash, SIGKILL or a power cut can leave part of a table.** The recorder then refuses to add to
+  that file, and has no command to repair it.
+
+## Calling the library
 out/fits.h has each type and function, with its comments.
 
 | Function | What it returns |
@@ -153,6 +274,23 @@ out/fits.h has each type and function, with its comments.
 | `fits_to_reals`, `fits_to_unsigned` | A column's numbers in that type, whichever way they were stored |
 | `fits_Problem_message(&problem)` | What went wrong, and where |
 
+- Start each `fits_Column` from an initializer or from zeros.
+- Leave `capacity` at 0 in an array or a text of your own, and the library reads it in place.
+- Free each result's `ok` or `failed` with its `fits_drop_…` function. If you make your calls with a
+  `fits_Heap`, as the recorder does, use `fits_free_heap` instead.
+- The library's texts have no zero byte after them.
+- Text that isn't UTF-8, a negative size or a lack of memory aborts the program, unless you make the
+  call inside `fits_TRY`, as the recorder does.
+- A whole table is held in memory, at 9 bytes for each integer. One with 17 million takes under a
+  second each way. For a long observation, add a table for each scan.
+- While it's read, a table can take about 50 bytes for each value that `max_values` allows, however
+  small its file is.
+
+Images and ASCII tables are passed over, and only their headers are read. A table with `ZTABLE = T`
+is refused as `compressed`, and so are its description and every selection. Its header can still be
+read, and it still counts as a binary table. A table can't be written with that card.
+
+### Columns
 A column has all of its values in one array, row after row. Its shape says how many each row has,
 which is a fixed number or a length for each row. A second array can flag the missing ones.
 
@@ -164,32 +302,7 @@ which is a fixed number or a length for each row. A second array can flag the mi
 | logicals, bits | L, X |
 | texts | A, as wide as the longest |
 
-The library picks the number that marks a missing integer, unless you choose one for the column, as
-in `.marker = {.is_some = true, .value = -999}`. That's in the same terms as the values that you
-give, so it's TNULL plus TZERO, or TNULL alone in a `scaled` column. TNULL is then written even if
-there are no gaps, and the column takes the narrowest type that holds its readings and the marker. A
-column that's read has no chosen marker.
-
-| A table is refused as | If a column has a marker, and |
-|-|-|
-| `marker_in_use` | one of its readings equals it, and so would turn into a gap |
-| `out_of_range` | no type holds both, as with -999 and an unsigned reading of 2^63 or more |
-| `wrong_kind` | it isn't `integers`, `unsigned` or `scaled` |
-
-- Start each `fits_Column` from an initializer or from zeros, so that it has no marker by accident.
-- Leave `capacity` at 0 in an array or a text of your own, and the library reads it in place.
-- Free each result's `ok` or `failed` with its `fits_drop_…` function. If you make your calls with a
-  `fits_Heap`, as the recorder does, use `fits_free_heap` instead.
-- The library's texts have no zero byte after them.
-- A long string in one of your cards goes on in CONTINUE cards, even for OBJECT or EXTNAME. A strict
-  reader may cut those short.
-- Text that isn't UTF-8, a negative size or a lack of memory aborts the program, unless you make the
-  call inside `fits_TRY`, as the recorder does.
-- A whole table is held in memory, at 9 bytes for each integer. One with 17 million takes under a
-  second each way. For a long observation, add a table for each scan.
-- While it's read, a table can take about 50 bytes for each value that `max_values` allows, however
-  small its file is. For a column of lists, `fits_read_table` can also take that much for each row
-  before it refuses the table. To cap its memory, set a heap's `limit`.
+A cell is read as several texts if it has a TDIM, or else a TFORM such as `8A4` or `8A:SSTR4`.
 
 A header's real is read as the nearest double. Where that makes a column plain integers, because
 TZERO is taken for a whole number and TSCAL for 1, each written number has to agree with what it's
@@ -198,17 +311,38 @@ that isn't 0. So `9.223372036854776E18` counts as 2^63, the standard's offset, b
 `9223372036854775807.0` is refused as `out_of_range`. The rule leaves out `scaled` columns and
 columns of floats.
 
-A cell is read as several texts if it has a TDIM, or else a TFORM such as `8A4` or `8A:SSTR4`. The
-form with a separator, as in `8A:SSTR4/032`, is read as one text, and so is each list of characters.
-A text ends at its first zero byte, so any substrings after one are lost there.
+### Markers
+The library picks the number that marks a missing integer, unless you choose one for the column, as
+in `.marker = {.is_some = true, .value = -999}`. That's in the same terms as the values that you
+give, so it's TNULL plus TZERO, or TNULL alone in a `scaled` column. TNULL is then written even if
+there are no gaps, and the column takes the narrowest type that holds its readings and the marker. A
+column that's read has no chosen marker.
 
-Images and ASCII tables are passed over, and only their headers are read. A table with `ZTABLE = T`
-is refused as `compressed`, and so are its description and every selection. Its header can still be
-read, and it still counts as a binary table. A table can't be written with that card. A compressed
-image, with `ZIMAGE = T`, is read as a table of its packed bytes. NOTES.md has the finer rules.
+A table is refused as `marker_in_use` if a reading equals its column's marker, since it would turn
+into a gap. It's refused as `out_of_range` if no type holds both, as with -999 and an unsigned
+reading of 2^63 or more, and as `wrong_kind` if the column isn't `integers`, `unsigned` or `scaled`.
 
-## Mistyped cards
-A card that breaks the format's rules is `malformed`. After any spaces, and in either case:
+### Selections
+Columns are chosen by name or number, and rows by ranges. Both count from 1, rows may repeat, and
+either choice may be empty. A fault in a cell, or in a column's own cards, only refuses a selection
+that chooses it. The chosen values alone count towards `max_values`, and decide between `integers`
+and `unsigned`.
+
+These cards take their column's new number, or go if it isn't chosen:
+- TDIM, TDISP, TCOMM, TUCD, TLMIN and TLMAX
+- TDMIN and TDMAX, which also go if any row is left out
+- TCTYP, TCUNI, TCRVL, TCDLT, TCRPX and TCROT, and those six with an axis from 1 to 9 in place of
+  the first T, as in 1CRVL3
+
+Every other card stays as it is, even one that has a column's number, such as 11PC3.
+
+Only the header and the chosen cells are looked at. So map a large file with `mmap`, as the recorder
+does, and it can be larger than the machine's memory. If a mapped file is cut back, the system sends
+SIGBUS or gives zeros, and hosts/c/recorder/reading.c shows how to notice both.
+
+### Mistyped cards
+A card that breaks the format's rules is `malformed`. If it starts with one of these, after any
+spaces and in either case, it still counts as that keyword.
 
 | If a malformed card starts with | It counts as | And refuses |
 |-|-|-|
@@ -216,7 +350,7 @@ A card that breaks the format's rules is `malformed`. After any spaces, and in e
 | THEAP or ZTABLE | that keyword | the table, its description and every selection |
 | CONTINUE | that keyword | only what depends on the string that it cuts |
 
-These mistyped cards still count as absent, so **the values are returned without them:**
+These mistyped cards count as absent, so **the values are returned without them:**
 - Well-formed commentary under another keyword. That's a card after eight spaces or more, or after
   COMMENT, HISTORY or HIERARCH, or one like `TZERO   1 = 32768`, whose number starts past the eighth
   character.
@@ -234,105 +368,11 @@ If a string goes on in a malformed CONTINUE card, its first card and the whole u
 CONTINUE cards after that are each returned as `malformed`. So `extract` leaves out and names them
 all.
 
-## Selecting
-Columns are chosen by name or number, and rows by ranges. Both count from 1, rows may repeat, and
-either choice may be empty. A fault in a cell, or in a column's own cards, only refuses a selection
-that chooses it. The chosen values alone count towards `max_values`, and decide between `integers`
-and `unsigned`.
-
-These cards take their column's new number, or go if it isn't chosen:
-- TDIM, TDISP, TCOMM, TUCD, TLMIN and TLMAX
-- TDMIN and TDMAX, which also go if any row is left out
-- TCTYP, TCUNI, TCRVL, TCDLT, TCRPX and TCROT, and those six with an axis from 1 to 9 in place of
-  the first T, as in 1CRVL3
-
-**Every other card stays as it is.** So one that has a column's number, such as TCTY3A or 11PC3, may
-then be about the wrong column, and one that sums up the rows, such as DATE-END, may be out of date.
-
-Only the header and the chosen cells are looked at. So map a large file with `mmap`, as the recorder
-does, and it can be larger than the machine's memory. If a mapped file is cut back, the system sends
-SIGBUS or gives zeros, and the recorder shows how to notice both.
-
-## What's proved
-These hold for every table and every file, as long as its bytes don't change during the call.
-proved.stet has the ones about two calls, and src/standard.stet says what the claims take a table's
-header and bytes to mean.
-
-The rules share three gaps:
-- They say what a call returns when it succeeds. That a good table or file isn't refused is only
-  tested.
-- They go by a header's cards as the library reads them. Reading another program's header is only
-  tested, and so are which type a TFORM names and which keyword a mistyped card counts as.
-- In a `scaled` column, they cover the stored integers. That it's read as `scaled`, with the right
-  scale and zero, is only tested.
-
-Writing and reading back
-- If you write a table and read it back, from any place in a file, each column of integers has the
-  same values and the same gaps in the same rows. That includes lists.
-- `to_unsigned` changes no reading. It accepts any column of plain integers that has no negative
-  reading and the right number of flags, and never returns a value of another kind.
-
-Writing
-- The marker for a missing integer never equals a reading in its column.
-- If you choose a marker, the column's TNULL stands for it, and every gap is stored as it. A column
-  that isn't integers is never written with one.
-- Each column of integers takes the narrowest standard type that holds its readings and any marker
-  that it needs or that you chose. A `scaled` column only takes types that need no TZERO.
-- Each list lies inside the storage area that PCOUNT declares, and no two overlap.
-- Each header fills whole blocks, and a table's data is padded with zeros to the end of a block.
-- Turning a column of reals into bytes and back changes no number, and a NaN or a gap comes back as
-  NaN. The rest of their way through a file is only tested.
-
-Reading
-- A table or a selection is only returned if each of its lists is empty or lies inside the storage
-  area that PCOUNT and THEAP declare.
-- No table is returned, described or selected from if it has `ZTABLE = T` or a malformed ZTABLE, and
-  none is written from such cards.
-- No column of integers is returned if a malformed card counts as its TZERO, TSCAL or TNULL.
-- In a column of integers, the gaps are those that TNULL marks.
-- Its values are the stored ones plus TZERO. That's proved where TZERO is absent or written as an
-  integer within 64 bits, and TSCAL is absent or written as `1`. It's only tested where either is
-  written as a real, such as `32768.0` or `1.0`.
-- Each part that's read lies inside the file, on whole blocks. Its header ends with the block that
-  has its first END followed by 77 spaces, and never runs on into a block that starts another part.
-- A table or a selection has no more values than `max_values`. Each column has just the values
-  that its shape and the rows call for, and a flag for each, so a C program can index them.
-
-Selecting
-- A selection is only returned if its ranges run forwards inside the table. It has as many rows as
-  they give, and a column for each choice.
-- If you choose a column of integers by number, each chosen row has the same length and gaps as it
-  has when the whole table is read. It has the same values too, unless the column is `scaled` or its
-  TZERO or TSCAL is written as a real. Those values, and choosing by name, are only tested.
-
-Crashes
-- No call panics, and each one that reads a file always finishes, whatever is in it. That
-  leaves out a lack of memory, and the bad arguments from C that are listed above.
-
-## What's only tested, or checked as it runs
-Besides the gaps that are named above:
-- That a refusal gives the right reason.
-- That a table with no chosen marker has the same bytes as before markers could be chosen, and that
-  a column that's read has none.
-- Any TSCAL or TZERO that the rules under Reading don't cover.
-- That a table is refused for a keyword such as TZERO01, or for a real TZERO or TSCAL that doesn't
-  agree with the whole number that it's taken for.
-- That a selection has the whole table's values in every other kind of column, that choosing
-  everything gives that same table, and that a cell that isn't chosen changes nothing.
-- What a description says, which cards follow a column, and which row a problem names.
-- Reals and complex numbers through a whole file, the values of logicals, bits and texts, and
-  `to_reals`.
-- A caller's own cards, a column's name and unit, continued strings and comments.
-- That a sender's well-formed card can be written with the same value and comment, that a string
-  which breaks off is malformed, and that any other card named END is.
-- That a header's padding is spaces, and that a column of reals is as narrow as it can be.
-- The sizes of images and other parts that are passed over.
-- How much memory and time a call takes.
-- The recorder's own C code, including how it copes with a broken log, a full disk, a limit on
-  file size, signals, a lack of memory, other recorders and a file that's cut back, and its limit of
-  half the machine's memory. That also covers which columns `extract` gives its marker to, and which
-  cards it leaves out.
-- Arguments from C are checked on every call, for text that isn't UTF-8 and negative sizes.
-
-The tests' files were made by hand from the standard, and so was src/standard.stet. No file came
-from an observatory, and no other FITS program has read this one's output.
+## Changing the library
+- NOTES.md has the rules that must always hold, and the finer ones that this page leaves out.
+- The library is fits.stet and src/, and each module's tests are in a .tests file beside it.
+- proved.stet has the claims about two calls, and src/standard.stet says what the claims take a
+  table's header and bytes to mean.
+- The scripts in test/ build and test the C programs. test/support/checks.sh says how to run one
+  check by itself.
+- A change has to pass `stet prove --thorough`, and then `stet test --thorough --scripts`.
