@@ -50,7 +50,7 @@ static void give_up(int signal_number) {
   (void)signal_number;
   fflush(stdout);
   fputs(cut_back, stderr);
-  _exit(1);
+  _exit(status_problem);
 }
 
 void catch_cut_files(void) { sigaction(SIGBUS, &(struct sigaction){.sa_handler = give_up}, NULL); }
