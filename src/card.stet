@@ -54,6 +54,7 @@ pub fn read_cards(bytes: [u8]) -> List<Card> {
 
   var cards = List<Card>(), index: Size = 0
   while index < bytes.size / card_size {
+    // The cards so far are those of the lines before this one.
     invariant index <= bytes.size / card_size and are_read_up_to(cards, bytes, index)
 
     if read_joined(bytes, index) is some((card, next)) {

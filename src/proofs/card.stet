@@ -46,26 +46,8 @@ proof fn one_more_card(cards: [Card], bytes: [u8], first: Int, card: Card, next:
   claim are_read_up_to(cards + [card], bytes, next)
 
   last = next - 1
-  done = bytes[..80 * last]
-  line = bytes[80 * last..80 * next]
-  prove bytes[..80 * next] == done + line
-  if last == first {
-    one_more_line(cards, done, card, line)
-  } else {
+  if last > first {
     one_more_card(cards, bytes, first, card, last)
     prove spelling.keyword_at(bytes, last) == "CONTINUE"
-    continuation_changes_nothing(cards + [card], done, line)
   }
-}
-
-proof fn continuation_changes_nothing(cards: [Card], lines: [u8], line: [u8]) {
-  require lines.size % 80 == 0 and spelling.are_read_from(cards, lines)
-  require line.size == 80 and spelling.keyword_of(line) == "CONTINUE"
-  claim spelling.are_read_from(cards, lines + line)
-}
-
-proof fn one_more_line(cards: [Card], lines: [u8], card: Card, line: [u8]) {
-  require lines.size % 80 == 0 and spelling.are_read_from(cards, lines)
-  require line.size == 80 and is_card_of(card, line)
-  claim spelling.are_read_from(cards + [card], lines + line)
 }
