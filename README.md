@@ -204,8 +204,9 @@ Tests alone cover the gaps that are named above, and these things too:
 - Your own cards come back, as do a column's name and unit, continued strings and comments.
 - A header's padding is spaces, and a column of reals is as narrow as it can be.
 - A column that's read has no chosen marker, and a sample scan has the bytes that it's always had.
-- Any other TSCAL or TZERO is applied. A table is refused for a keyword such as TZERO01, or for a
-  real TZERO or TSCAL that doesn't agree with the whole number that it's taken for.
+- Each TSCAL or TZERO that the rules under Reading leave out is applied.
+- A table is refused for a keyword such as TZERO01, or for a real TZERO or TSCAL that doesn't agree
+  with the whole number that it's taken for.
 - A sender's well-formed card can be written with the same value and comment. A string that breaks
   off is malformed, and so is a card named END that doesn't end its header.
 - A selection has the whole table's values in every other kind of column, and choosing everything
