@@ -36,7 +36,7 @@ Cards
   sign, trimmed and in capitals, as does any other malformed card that README.md's table doesn't
   list. So `  TUNIT12 = 'Jy'`, with two spaces, refuses column 1 and leaves column 12 with no unit.
 - A CONTINUE card that opens a quote but gives no string, such as `CONTINUE  'def` or
-  `CONTINUE= 'def'`, is malformed where it would cut a string, and is commentary anywhere else. One
+  `CONTINUE= 'def'`, is malformed where it would cut a string, and is commentary by itself. One
   that opens no quote, such as `CONTINUE  5`, is commentary, and the string before it keeps its `&`.
 - A HIERARCH card is commentary, so it's copied but not interpreted.
 - A keyword that a table depends on can't appear twice with different values.
@@ -80,9 +80,11 @@ Columns
   integer that no double holds, or a real beyond a double's range.
 - A `scaled` column can't be written if its scaling only adds a whole number. Give it as integers.
 - TDIM on a column of numbers is an ordinary card, which isn't checked. On a column of texts, its
-  first axis is each text's width. Where TFORM gives that instead, a cell's last text may be shorter.
+  first axis is each text's width. Where TFORM gives that instead, a cell's last text may be
+  shorter.
 - Lists that are read may overlap or be longer than their TFORM says, as in `1PJ(5)`, and an empty
-  one may have any offset. Lists that are written use 64-bit descriptors only where 32 bits won't do.
+  one may have any offset. Lists that are written use 64-bit descriptors only where 32 bits won't
+  do.
 
 Problems
 - A problem counts columns and rows from 1, as FITS does, and gives the file's own numbers. A bad

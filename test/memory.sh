@@ -4,7 +4,8 @@
 
 compile_recorder scarce_recorder test/support/scarce_memory.c
 compile_recorder small_recorder test/support/small_machine.c -Wl,--wrap=sysconf
-compile_recorder frugal_recorder test/support/frugal.c -Wl,--wrap=malloc,--wrap=calloc,--wrap=realloc
+compile_recorder frugal_recorder test/support/frugal.c \
+  -Wl,--wrap=malloc,--wrap=calloc,--wrap=realloc
 
 # ---- A small file that stands for a vast table ----
 

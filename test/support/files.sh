@@ -93,7 +93,7 @@ scan_part() { scans_file "Cas A" | tail -c 5760; }
 # Two scans, at bytes 2880 and 8640. The second's data starts at 11520, and ends at 14400.
 log_file() { scans_file "Cas A" "$long_name"; }
 
-# The log's first bytes. At each of `cut_sizes`, the second scan has its header but not all its data.
+# The log's first bytes. At each of `cut_sizes`, the second scan has its header but lacks data.
 cut_log_file() { log_file | head -c "$1"; }
 cut_sizes="11520 12000"
 
